@@ -1,0 +1,181 @@
+// What the audit knows about an amount of money, and how Python's operations change that. An
+// amount's size is never known, only its kind, its decimal places and its history.
+
+// `text` is a number written as a string, as in str(fee).
+pub type Kind = int | decimal | float | text | unknown
+
+pub table Mode | constant: Str {
+  half_up      | "ROUND_HALF_UP"
+  half_even    | "ROUND_HALF_EVEN"
+  half_down    | "ROUND_HALF_DOWN"
+  up           | "ROUND_UP"
+  down         | "ROUND_DOWN"
+  ceiling      | "ROUND_CEILING"
+  floor        | "ROUND_FLOOR"
+  zero_five_up | "ROUND_05UP"
+}
+
+// `twice` stands for two or more.
+pub type Roundings = zero | once | twice
+
+pub data History {
+  was_binary: Bool = false,
+  was_untraced: Bool = false,
+  roundings: Roundings = :zero,
+  mode: Mode? = none,  // The mode of all its roundings, if they're known to share one.
+}
+
+pub data Amount { kind: Kind, places: Int?, history: History }
+
+pub type Operator = add | subtract | multiply | divide | floor_divide | remainder
+
+// Nothing that happened to `earlier` has been forgotten in `later`.
+pub spec fn remembers(later: History, earlier: History) -> Bool {
+  (later.was_binary or not earlier.was_binary)
+    and (later.was_untraced or not earlier.was_untraced)
+    and Int(later.roundings) >= Int(earlier.roundings)
+    and (earlier.roundings == :zero or later.mode is none or later.mode == earlier.mode)
+}
+
+// A float, or something of an unknown kind, has that in its history.
+pub spec fn records_its_kind(amount: Amount) -> Bool {
+  (amount.kind != :float or amount.history.was_binary)
+    and (amount.kind != :unknown or amount.history.was_untraced)
+}
+
+spec fn is_exact(amount: Amount) -> Bool { amount.kind is :int | :decimal }
+
+pub fn Amount.new(kind: Kind, places: Int?, history: History = History {}) -> Amount {
+  claim records_its_kind(result) and remembers(result.history, history)
+
+  was_binary = history.was_binary or kind == :float
+  was_untraced = history.was_untraced or kind == :unknown
+  Amount { kind, places, history: History { ..history, was_binary, was_untraced } }
+}
+
+// The history of something that's computed from two amounts. Roundings side by side don't add up,
+// so a total of rounded lines has been rounded once.
+pub fn History.merged(self, other: History) -> History {
+  claim remembers(result, self) and remembers(result, other)
+  claim result.roundings == @roundings or result.roundings == other.roundings
+
+  History {
+    was_binary: @was_binary or other.was_binary,
+    was_untraced: @was_untraced or other.was_untraced,
+    roundings: if Int(@roundings) >= Int(other.roundings) { @roundings } else { other.roundings },
+    mode: if @roundings == :zero {
+      other.mode
+    } else if other.roundings == :zero or @mode == other.mode {
+      @mode
+    } else {
+      none
+    },
+  }
+}
+
+// Python refuses to mix a Decimal with a float. It's a float here, so that it's still reported.
+table result_kind(left: Kind, operator: Operator, right: Kind) -> Kind {
+  :unknown or :text | _       | _                 => :unknown
+  _                 | _       | :unknown or :text => :unknown
+  :float            | _       | _                 => :float
+  _                 | _       | :float            => :float
+  :int              | :divide | :int              => :float
+  :int              | _       | :int              => :int
+  _                 | _       | _                 => :decimal
+}
+
+fn exact_places(left: Int?, operator: Operator, right: Int?) -> Int? {
+  match operator {
+    :add | :subtract | :remainder => max(try left, try right)
+    :multiply => (try left).checked_add(try right)
+    :divide | :floor_divide => none
+  }
+}
+
+pub fn Amount.combined(self, operator: Operator, other: Amount) -> Amount {
+  claim remembers(result.history, @history) and remembers(result.history, other.history)
+  claim records_its_kind(result)
+  claim if is_exact(self) and is_exact(other) and @places is some(a) and other.places is some(b) {
+    (if operator is :add | :subtract { result.places == max(a, b) })
+      and (if operator == :multiply and Int.min_value() <= a + b <= Int.max_value() {
+        result.places is some(places) and places == a + b
+      })
+  }
+
+  claim if operator == :divide { result.places is none }
+  claim if operator != :floor_divide and (@places is none or other.places is none) {
+    result.places is none
+  }
+
+  kind = result_kind(@kind, operator, other.kind)
+  history = @history.merged(other.history)
+  if operator == :floor_divide and kind != :unknown {
+    mode: Mode = if kind == :decimal { :down } else { :floor }
+    return Amount(kind, none, history).rounded(0, mode)
+  }
+
+  places = if kind is :int | :decimal {
+    exact_places(@places, operator, other.places)
+  } else {
+    none
+  }
+
+  Amount(kind, places, history)
+}
+
+// `count` is the exponent's value, if it's a known integer.
+pub fn Amount.raised(self, exponent: Amount, count: Int?) -> Amount {
+  claim remembers(result.history, @history) and remembers(result.history, exponent.history)
+  claim records_its_kind(result)
+  claim if @places is none { result.places is none }
+
+  if count is some(times) and times >= 0 {
+    product = @combined(:multiply, exponent)
+    places = if product.places is none { none } else { @places?.checked_mul(times) }
+    return Amount { ..product, places }
+  }
+
+  // An exponent that may be negative divides, which turns an int into a float.
+  @combined(:divide, exponent)
+}
+
+// `places` and `mode` are none if the audit can't tell what they are.
+pub fn Amount.rounded(self, places: Int?, mode: Mode?) -> Amount {
+  claim remembers(result.history, @history)
+  claim result.kind == @kind and result.places == places
+  claim if @places is some(had) and places is some(kept) and had <= kept {
+    result.history == @history
+  } else {
+    result.history.roundings == (if @history.roundings == :zero { :once } else { :twice })
+      and (result.history.mode is none or result.history.mode == mode)
+  }
+
+  if @fits(places) { return Amount { ..self, places } }
+
+  is_first = @history.roundings == :zero
+  history = History {
+    ..@history,
+    roundings: if is_first { :once } else { :twice },
+    mode: if is_first or @history.mode == mode { mode } else { none },
+  }
+
+  Amount { kind: @kind, places, history }
+}
+
+// Whether the amount is known to have no more than that many places.
+pub fn Amount.fits(self, places: Int?) -> Bool {
+  @places is some(own) and places is some(limit) and own <= limit
+}
+
+// What int(), Decimal(), float() or str() makes of the amount.
+pub fn Amount.converted(self, kind: Kind) -> Amount {
+  claim remembers(result.history, @history)
+  claim result.kind == kind and records_its_kind(result)
+  claim if kind != :int and @places is none { result.places is none }
+
+  if kind == :int { return Amount(:int, 0, @rounded(0, :down).history) }
+
+  // Decimal(0.1) keeps the whole binary fraction, where Decimal(str(0.1)) has one place.
+  exposes_fraction = @kind == :float and kind == :decimal
+  Amount(kind, if exposes_fraction { none } else { @places }, @history)
+}
