@@ -1,0 +1,93 @@
+// The office's rounding policy: which functions supply amounts, which post charges, and what an
+// amount on a bill has to be like.
+import json { Json }
+import ./amount { Amount, Kind, Mode }
+
+// A function's name, with as many of its leading modules and classes as it takes to tell it apart.
+pub type Name = Text where is_dotted_name(it), "must be a name like post_charge or fees.tuition"
+
+fn is_dotted_name(text: Str) -> Bool {
+  text.split('.').all(word => {
+    not word.is_empty()
+      and word.bytes.all(c => c.is_letter() or c.is_digit() or c == '_' or c > 127)
+  })
+}
+
+pub data Source { function: Name, kind: Kind, places: Size? = none }
+  where kind != :int or (places else 0) == 0, "an int has no decimal places"
+
+// `argument` is the name of the amount's parameter, and `position` counts from 1, without self. The
+// position is only needed where the audit can't see the function's definition.
+pub data Charge { function: Name, argument: Text = "amount", position: Position? = none }
+pub type Position = Int where it >= 1
+
+pub data Policy {
+  places: Size = 2,
+  rounding: Mode? = none,
+  sources: List<Source>,
+  charges: List<Charge>,
+} where not charges.is_empty(), "must name a function that posts charges"
+
+pub Policy is Json
+
+pub table Fault | description: Str {
+  binary        | "passes through a binary fraction"
+  rounded_twice | "is rounded twice"
+  unrounded     | "reaches the bill unrounded"
+  wrong_mode    | "isn't rounded in the policy's mode"
+  untraced      | "can't be traced to a source"
+}
+
+pub fn Policy.has_fault(self, amount: Amount, fault: Fault) -> Bool {
+  history = amount.history
+  match fault {
+    :binary => history.was_binary
+    :rounded_twice => history.roundings == :twice
+    :unrounded => amount.kind != :unknown and not amount.fits(@places)
+    :wrong_mode =>
+      @rounding is not none and history.roundings != :zero and history.mode != @rounding
+    :untraced => history.was_untraced or amount.kind == :unknown
+  }
+}
+
+// What the bursar wants of an amount on a bill.
+pub spec fn is_billable(policy: Policy, amount: Amount) -> Bool {
+  amount.kind != :unknown
+    and not amount.history.was_untraced
+    and not amount.history.was_binary
+    and (amount.places is some(places) and places <= policy.places)
+    and match amount.history.roundings {
+      :zero => true
+      :once => policy.rounding is none or amount.history.mode == policy.rounding
+      :twice => false
+    }
+}
+
+pub fn Policy.faults(self, amount: Amount) -> List<Fault> {
+  claim result.is_empty() == is_billable(self, amount)
+  claim result.has(:binary) == amount.history.was_binary
+  claim result.has(:rounded_twice) == (amount.history.roundings == :twice)
+
+  Fault.all.filter(fault => @has_fault(amount, fault))
+}
+
+// Whether `name` is `full_name` or its last few words.
+pub fn is_short_for(name: Str, full_name: Str) -> Bool {
+  full_name.strip_suffix(name) is some(rest) and (rest.is_empty() or rest.ends_with("."))
+}
+
+pub fn last_word(name: Str) -> Str { name.cut_last('.').1 else name }
+
+pub fn Policy.sources_named(self, full_name: Str) -> List<Source> {
+  @sources.filter(source => is_short_for(source.function, full_name))
+}
+
+pub fn Policy.charges_named(self, full_name: Str) -> List<Charge> {
+  @charges.filter(charge => is_short_for(charge.function, full_name))
+}
+
+// For a call whose definition can't be seen, such as books.post(fee). Only the last word is
+// compared, since missing a charge is worse than listing one too many.
+pub fn Policy.charges_resembling(self, name: Str) -> List<Charge> {
+  @charges.filter(charge => last_word(charge.function) == last_word(name))
+}
