@@ -1,0 +1,424 @@
+"""The Python side of syntax.stet. It only translates syntax, and never runs the code it reads."""
+import ast
+import decimal
+import importlib.util
+import re
+import sys
+import warnings
+from dataclasses import dataclass, field
+
+from stet import (Argument, Binding, Expression, Form, Operator, Parameter, ParameterKind, Program,
+                  Scope, ScopeKind, Statement, Unreadable)
+
+# Each term of a long sum, and each elif, is a level deeper than the one before.
+sys.setrecursionlimit(20_000)
+warnings.simplefilter("ignore")
+
+CODE_WIDTH = 60
+OPERATORS = {ast.Add: Operator.add, ast.Sub: Operator.subtract, ast.Mult: Operator.multiply,
+             ast.Div: Operator.divide, ast.FloorDiv: Operator.floor_divide, ast.Mod: Operator.remainder}
+BINDINGS = {"staticmethod": Binding.static_method, "classmethod": Binding.class_method,
+            "property": Binding.getter, "cached_property": Binding.getter}
+
+
+def parse(files):
+    translator = Translator()
+    modules = []
+    for file, data in enumerate(files):
+        try:
+            modules.append(translator.module(file, data))
+        except SyntaxError as error:
+            raise Unreadable(file, error.lineno or None, valid_text(error.msg))
+        except ValueError as error:
+            raise Unreadable(file, None, valid_text(str(error)))
+        except (RecursionError, MemoryError):
+            raise Unreadable(file, None, "it's nested too deeply for Python")
+    scopes = [Scope(**vars(draft)) for draft in translator.scopes]
+    return Program(modules, scopes, translator.statements, translator.expressions)
+
+
+def valid_text(text):
+    """A Python string may hold half of a surrogate pair, which UTF-8 can't."""
+    return text.encode("utf-8", "backslashreplace").decode()
+
+
+def decimal_places(text):
+    try:
+        number = decimal.Decimal(text)
+    except (decimal.InvalidOperation, ValueError):
+        return None
+    return -number.as_tuple().exponent if number.is_finite() else None
+
+
+def constant_form(value):
+    match value:
+        case None:
+            return Form.nothing
+        case int():
+            return Form.integer(int(value) if abs(value) < 2**63 else None)
+        case float():
+            return Form.fraction(decimal_places(repr(value)))
+        case str():
+            return Form.string(valid_text(value), decimal_places(value))
+    return Form.opaque([])
+
+
+def last_name(node):
+    return getattr(node, "id", None) or getattr(node, "attr", None)
+
+
+@dataclass
+class ScopeDraft:
+    """A Scope that's still being filled in."""
+    kind: ScopeKind
+    file: int
+    name: str
+    parent: int | None
+    body: list = field(default_factory=list)
+    locals: set = field(default_factory=set)
+    globals: set = field(default_factory=set)
+    captured: set = field(default_factory=set)
+    star_imports: list = field(default_factory=list)
+    decorators: list = field(default_factory=list)
+    binding: Binding = Binding.instance_method
+    parameters: list = field(default_factory=list)
+    bases: list = field(default_factory=list)
+    fields: list = field(default_factory=list)
+
+
+class Translator:
+    def __init__(self):
+        self.scopes, self.statements, self.expressions = [], [], []
+        self.open_scopes = []
+        self.nonlocals = set()  # Pairs of a scope and a name that it declares nonlocal.
+        self.renamed = {}  # A comprehension's variables get names that nothing else can have.
+
+    def module(self, file, data):
+        tree = ast.parse(data)
+        self.file = file
+        self.lines = importlib.util.decode_source(data).encode().split(b"\n")
+        self.open_scope(ScopeKind.module, "")
+        return self.close_scope(self.block(tree.body))
+
+    # Scopes and names
+
+    @property
+    def scope(self):
+        return self.scopes[self.open_scopes[-1]]
+
+    def open_scope(self, kind, name, **details):
+        parent = self.open_scopes[-1] if self.open_scopes else None
+        if parent is not None and self.scope.name:
+            name = f"{self.scope.name}.{name}"
+        self.open_scopes.append(len(self.scopes))
+        self.scopes.append(ScopeDraft(kind, self.file, name, parent, **details))
+
+    def close_scope(self, body):
+        self.scope.body = body
+        return self.open_scopes.pop()
+
+    def mention(self, name):
+        name = self.renamed.get(name, name)
+        for outer in self.open_scopes[:-1]:
+            self.scopes[outer].captured.add(name)
+        return name
+
+    def bind(self, name):
+        name = self.mention(name)
+        if name in self.scope.globals:
+            self.scopes[self.open_scopes[0]].locals.add(name)
+        elif (self.open_scopes[-1], name) not in self.nonlocals:
+            self.scope.locals.add(name)
+        return name
+
+    def function(self, name, arguments, decorator_list, body):
+        binding, decorators = Binding.instance_method, []
+        for decorator in decorator_list:
+            if last_name(decorator) in BINDINGS:
+                binding = BINDINGS[last_name(decorator)]
+            else:
+                decorators.append(self.expression(decorator))
+        parameters = self.parameters(arguments)
+        names = {parameter.name for parameter in parameters}
+
+        outer_renamed = self.renamed
+        self.renamed = {old: new for old, new in outer_renamed.items() if old not in names}
+        self.open_scope(ScopeKind.function, name, binding=binding, decorators=decorators,
+                        parameters=parameters, locals=names)
+        scope = self.close_scope(self.block(body))
+        self.renamed = outer_renamed
+        return Form.define(scope)
+
+    def parameters(self, arguments):
+        ordinary = arguments.posonlyargs + arguments.args
+        defaults = [None] * (len(ordinary) - len(arguments.defaults)) + arguments.defaults
+        groups = [(ParameterKind.ordinary, ordinary, defaults),
+                  (ParameterKind.extra_positional, [arguments.vararg], [None]),
+                  (ParameterKind.keyword_only, arguments.kwonlyargs, arguments.kw_defaults),
+                  (ParameterKind.extra_named, [arguments.kwarg], [None])]
+        return [Parameter(node.arg, kind, self.add(node, Form.variable(node.arg)), self.optional(default))
+                for kind, nodes, presets in groups for node, default in zip(nodes, presets) if node]
+
+    def class_body(self, node):
+        fields = [line.target.id for line in node.body
+                  if isinstance(line, ast.AnnAssign) and line.simple
+                  and not re.search(r"\b(ClassVar|KW_ONLY)\b", ast.unparse(line.annotation))]
+        self.open_scope(ScopeKind.class_body, node.name, bases=self.each(node.bases),
+                        decorators=self.each(node.decorator_list), fields=fields)
+        return Form.define(self.close_scope(self.block(node.body)))
+
+    # Statements
+
+    def add_statements(self, *statements):
+        first = len(self.statements)
+        self.statements += statements
+        return list(range(first, len(self.statements)))
+
+    def block(self, nodes):
+        return [id for node in nodes for id in self.add_statements(*self.statement(node))]
+
+    def evaluations(self, *nodes):
+        return [Statement.evaluate(id) for id in self.each(nodes)]
+
+    def assignment(self, node, name, form):
+        return Statement.assign([self.add(node, Form.variable(self.bind(name)))], self.add(node, form))
+
+    def statement(self, node):
+        """Returns the Statements that stand for one of Python's."""
+        match node:
+            case ast.Assign(targets, value):
+                return [Statement.assign(self.each(targets), self.expression(value))]
+            case ast.AnnAssign(target, _, value):
+                return [Statement.assign(self.each([target]), self.expression(value))] if value else []
+            case ast.AugAssign(target, operator, value):
+                result = self.add(node, self.operation(target, operator, value, in_place=True))
+                return [Statement.assign(self.each([target]), result)]
+            case ast.Return(value):
+                return [Statement.give(self.expression(value) if value else self.add(node, Form.nothing))]
+            case ast.Raise(exception, cause):
+                return [*self.evaluations(exception, cause), Statement.throw]
+            case ast.Break():
+                return [Statement.leave_loop]
+            case ast.Continue():
+                return [Statement.next_round]
+            case ast.If(test, body, otherwise):
+                return [*self.evaluations(test), Statement.branch([self.block(body), self.block(otherwise)])]
+            case ast.Match():
+                return self.match(node)
+            case ast.For() | ast.AsyncFor():
+                target, items = self.each([node.target, node.iter])
+                return [Statement.for_each(target, items, self.block(node.body), self.block(node.orelse))]
+            case ast.While(test, body, otherwise):
+                is_endless = isinstance(test, ast.Constant) and test.value
+                condition = None if is_endless else self.expression(test)
+                return [Statement.repeat(condition, self.block(body), self.block(otherwise))]
+            case ast.Try() | ast.TryStar():
+                return [Statement.attempt(self.block(node.body), [self.handler(h) for h in node.handlers],
+                                          self.block(node.orelse), self.block(node.finalbody))]
+            case ast.With() | ast.AsyncWith():
+                return self.with_block(node)
+            case ast.FunctionDef() | ast.AsyncFunctionDef():
+                function = self.function(node.name, node.args, node.decorator_list, node.body)
+                return [self.assignment(node, node.name, function)]
+            case ast.ClassDef(name):
+                return [self.assignment(node, name, self.class_body(node))]
+            case ast.Import(aliases):
+                return [self.import_module(node, alias) for alias in aliases]
+            case ast.ImportFrom(_, aliases):
+                return [self.import_name(node, alias) for alias in aliases]
+            case ast.Global(names):
+                self.scope.globals.update(names)
+            case ast.Nonlocal(names):
+                self.nonlocals.update((self.open_scopes[-1], name) for name in names)
+        return [Statement.evaluate(id) for id in self.children(node)]
+
+    def handler(self, node):
+        caught = [self.assignment(node, node.name, Form.opaque([]))] if node.name else []
+        return self.add_statements(*caught) + self.block(node.body)
+
+    def with_block(self, node):
+        statements, swallows_errors = [], False
+        for item in node.items:
+            manager = item.context_expr
+            entered = self.add(manager, Form.opaque(self.each([manager])))
+            statements.append(Statement.assign(self.each([item.optional_vars]), entered))
+            swallows_errors |= isinstance(manager, ast.Call) and last_name(manager.func) == "suppress"
+        body = self.block(node.body)
+        return statements + [Statement.attempt(body, [[]], [], []) if swallows_errors else Statement.branch([body])]
+
+    def match(self, node):
+        """Captures are assigned before any arm, since one whose guard fails still keeps its value."""
+        subject = self.expression(node.subject)
+        statements, arms = [Statement.evaluate(subject)], []
+        for case in node.cases:
+            for pattern in ast.walk(case.pattern):
+                if name := getattr(pattern, "name", None) or getattr(pattern, "rest", None):
+                    value = subject if pattern is case.pattern else self.add(pattern, Form.opaque([subject]))
+                    statements.append(Statement.evaluate(self.add(pattern, Form.may_assign(self.bind(name), value))))
+            statements += self.evaluations(case.guard)
+            arms.append(self.block(case.body))
+        last = node.cases[-1]
+        always_matches = isinstance(last.pattern, ast.MatchAs) and not last.pattern.pattern and not last.guard
+        return statements + [Statement.branch(arms if always_matches else arms + [[]])]
+
+    def import_module(self, node, alias):
+        if alias.asname:
+            return self.assignment(node, alias.asname, Form.module(0, alias.name))
+        top = alias.name.split(".")[0]
+        loaded, named = self.add(node, Form.module(0, alias.name)), self.add(node, Form.module(0, top))
+        return self.assignment(node, top, Form.then(loaded, named))
+
+    def import_name(self, node, alias):
+        module = self.add(node, Form.module(node.level, node.module or ""))
+        if alias.name == "*":
+            self.scope.star_imports.append(module)
+            return Statement.evaluate(module)
+        return self.assignment(alias, alias.asname or alias.name, Form.attribute(module, alias.name))
+
+    # Expressions
+
+    def add(self, node, form):
+        is_one_line = node.lineno == node.end_lineno
+        line = self.lines[node.lineno - 1]
+        end = min(node.end_col_offset if is_one_line else len(line), node.col_offset + 5 * CODE_WIDTH)
+        code = line[node.col_offset:end].decode(errors="ignore").rstrip()
+        if len(code) > CODE_WIDTH or not is_one_line:
+            code = code[:CODE_WIDTH - 3] + "..."
+        self.expressions.append(Expression(self.file, node.lineno, node.col_offset, code, form))
+        return len(self.expressions) - 1
+
+    def expression(self, node):
+        return self.add(node, self.number_format(node) or self.form(node))
+
+    def optional(self, node):
+        return None if node is None else self.expression(node)
+
+    def each(self, nodes):
+        return [self.expression(node) for node in nodes if node is not None]
+
+    def children(self, node):
+        return self.each([child for child in ast.iter_child_nodes(node) if isinstance(child, ast.expr)])
+
+    def form(self, node):
+        match node:
+            case ast.Constant(value):
+                return constant_form(value)
+            case ast.UnaryOp(ast.USub(), ast.Constant(int() as value)):
+                return constant_form(-value)
+            case ast.UnaryOp(ast.USub() | ast.UAdd(), operand):
+                return Form.sign(self.expression(operand))
+            case ast.UnaryOp(ast.Not()) | ast.Compare():
+                return Form.condition(self.children(node))
+            case ast.BinOp(left, operator, right):
+                return self.operation(left, operator, right, in_place=False)
+            case ast.BoolOp() | ast.Await():
+                return Form.either(self.children(node))
+            case ast.IfExp(test, body, otherwise):
+                return Form.then(self.expression(test), self.add(node, Form.either(self.each([body, otherwise]))))
+            case ast.Name(name, context):
+                return Form.variable(self.bind(name) if isinstance(context, ast.Store) else self.mention(name))
+            case ast.NamedExpr(target, value):
+                return Form.may_assign(self.bind(target.id), self.expression(value))
+            case ast.Attribute(value, name):
+                return Form.attribute(self.expression(value), name)
+            case ast.Subscript(value, key):
+                return Form.item(self.expression(value), self.expression(key))
+            case ast.Slice():
+                return Form.slice(self.children(node))
+            case ast.Call(function, positional, keywords):
+                return Form.call(self.expression(function), [self.argument(a) for a in positional + keywords])
+            case ast.Lambda(arguments, body):
+                return self.function("<lambda>", arguments, [], [ast.Return(body)])
+            case ast.Starred(value, ast.Store()):
+                return Form.rest(self.expression(value))
+            case ast.Tuple(items, ast.Store()) | ast.List(items, ast.Store()):
+                return Form.sequence(self.each(items))
+            case ast.Tuple(items) if not any(isinstance(item, ast.Starred) for item in items):
+                return Form.sequence(self.each(items))
+            case ast.Tuple(items) | ast.List(items) | ast.Set(items):
+                return Form.collect(False, [self.emit_item(item) for item in items])
+            case ast.Dict(keys, values):
+                return Form.collect(True, [self.emit_entry(key, value) for key, value in zip(keys, values)])
+            case ast.ListComp() | ast.SetComp() | ast.DictComp():
+                return Form.collect(isinstance(node, ast.DictComp), self.comprehension(node))
+            case ast.GeneratorExp():
+                # It runs later, and sees what its variables hold then, as a function would.
+                self.open_scope(ScopeKind.generator, "<generator>")
+                return Form.call(self.add(node, Form.define(self.close_scope(self.comprehension(node)))), [])
+            case ast.Yield(value) | ast.YieldFrom(value):
+                if self.scope.kind not in (ScopeKind.function, ScopeKind.generator):
+                    raise SyntaxError("'yield' outside function", (None, node.lineno, None, None))
+                self.scope.kind = ScopeKind.generator
+                item = self.expression(value) if value else self.add(node, Form.nothing)
+                return Form.emit(None, self.add(node, Form.any_item(item)) if isinstance(node, ast.YieldFrom) else item)
+        return Form.opaque(self.children(node))
+
+    def operation(self, left, operator, right, in_place):
+        left, right = self.expression(left), self.expression(right)
+        if type(operator) in OPERATORS:
+            return Form.arithmetic(left, OPERATORS[type(operator)], right, in_place)
+        return Form.power(left, right) if isinstance(operator, ast.Pow) else Form.opaque([left, right])
+
+    def number_format(self, node):
+        """Recognizes f"{x:.2f}" and its older spellings, which round a number as they write it."""
+        match node:
+            case ast.JoinedStr([ast.FormattedValue(value, -1, None)]):
+                return Form.formatted(self.expression(value), None)
+            case (ast.JoinedStr([ast.FormattedValue(value, -1, ast.JoinedStr([ast.Constant(spec)]))])
+                  | ast.Call(ast.Name("format"), [value, ast.Constant(str() as spec)], [])):
+                found = re.fullmatch(r"\.(\d{1,9})f", spec)
+            case ast.Call(ast.Attribute(ast.Constant(str() as spec), "format"), [value], []):
+                found = re.fullmatch(r"\{0?:\.(\d{1,9})f\}", spec)
+            case ast.BinOp(ast.Constant(str() as spec), ast.Mod(), number):
+                found = re.fullmatch(r"%\.(\d{1,9})f", spec)
+                # Unlike the others, % makes a float of a Decimal first.
+                value = ast.copy_location(ast.Call(ast.copy_location(ast.Name("float", ast.Load()), node), [number], []), node)
+            case _:
+                return None
+        return found and Form.formatted(self.expression(value), int(found[1]))
+
+    def argument(self, node):
+        match node:
+            case ast.Starred(value):
+                return Argument.spread(self.add(node, Form.any_item(self.expression(value))))
+            case ast.keyword(None, value):
+                return Argument.spread(self.any_value(value))
+            case ast.keyword(name, value):
+                return Argument.named(name, self.expression(value))
+            case ast.GeneratorExp():
+                # As in sum(…), it's taken to run during the call.
+                return Argument.positional(self.add(node, Form.collect(False, self.comprehension(node))))
+        return Argument.positional(self.expression(node))
+
+    def any_value(self, mapping):
+        return self.add(mapping, Form.item(self.expression(mapping), self.add(mapping, Form.opaque([]))))
+
+    def emit(self, node, key, item):
+        [statement] = self.add_statements(Statement.evaluate(self.add(node, Form.emit(key, item))))
+        return statement
+
+    def emit_item(self, node):
+        if isinstance(node, ast.Starred):
+            return self.emit(node, None, self.add(node, Form.any_item(self.expression(node.value))))
+        return self.emit(node, None, self.expression(node))
+
+    def emit_entry(self, key, value):
+        if key is None:
+            return self.emit(value, self.add(value, Form.opaque([])), self.any_value(value))
+        return self.emit(value, self.expression(key), self.expression(value))
+
+    def comprehension(self, node):
+        """Returns nested loops that emit each of its items."""
+        outer_renamed, loops = self.renamed, []
+        for clause in node.generators:
+            items = self.expression(clause.iter)
+            names = [name.id for name in ast.walk(clause.target)
+                     if isinstance(name, ast.Name) and isinstance(name.ctx, ast.Store)]
+            self.renamed = self.renamed | {name: f"{name}#{items}" for name in names}
+            loops.append((self.expression(clause.target), items, self.add_statements(*self.evaluations(*clause.ifs))))
+
+        body = [self.emit_entry(node.key, node.value) if isinstance(node, ast.DictComp) else self.emit_item(node.elt)]
+        for target, items, conditions in reversed(loops):
+            body = self.add_statements(Statement.for_each(target, items, conditions + body, []))
+        self.renamed = outer_renamed
+        return body

@@ -1,0 +1,106 @@
+// The billing code, reduced to the few forms that matter to an amount. syntax.py makes these with
+// Python's ast module. Nodes refer to each other by their positions in Program's lists, since a
+// deeply nested value can't cross from Python.
+import ./amount { Operator }
+
+pub type ExpressionId = Size
+pub type StatementId = Size
+pub type ScopeId = Size
+pub type Block = List<StatementId>
+
+pub data Program {
+  modules: List<ScopeId>,  // One for each file, in order.
+  scopes: List<Scope>,
+  statements: List<Statement>,
+  expressions: List<Expression>,
+}
+
+// `code` is the expression as it's written, cut down to one short line.
+pub data Expression { file: Size, line: Size, column: Size, code: Text, form: Form }
+
+pub type Form =
+  | nothing
+  | integer(Int?)                     // none if it's too large for an Int
+  | fraction(places: Int?)            // a float literal
+  | string(text: Text, places: Int?)  // it has places if Decimal() can read it
+  | variable(Text)
+  | attribute(ExpressionId, Text)
+  | item(container: ExpressionId, key: ExpressionId)
+  | slice(List<ExpressionId>)  // the key in xs[a:b]
+  | any_item(ExpressionId)     // what a loop over it would get
+  | arithmetic(left: ExpressionId, operator: Operator, right: ExpressionId, in_place: Bool)
+  | power(ExpressionId, ExpressionId)
+  | sign(ExpressionId)
+  | formatted(ExpressionId, Int?)     // written as text, and rounded if there's a number of places
+  | either(List<ExpressionId>)        // the value of any one of them
+  | condition(List<ExpressionId>)     // True or False, after evaluating them
+  | then(ExpressionId, ExpressionId)  // the second's value, after evaluating the first
+  | call(ExpressionId, List<Argument>)
+  | sequence(List<ExpressionId>)         // a tuple, or the targets of an unpacking
+  | rest(ExpressionId)                   // the target in `first, *rest = xs`
+  | collect(is_dict: Bool, body: Block)  // a container of all that the block emits
+  | emit(key: ExpressionId?, item: ExpressionId)
+  | may_assign(Text, ExpressionId)  // `:=`, which may be in a part that doesn't run
+  | define(ScopeId)
+  | module(level: Size, path: Text)  // `level` counts a relative import's dots
+  | opaque(List<ExpressionId>)       // anything else, with the expressions in it
+
+// A spread stands for any one of the values in *args or **kwargs.
+pub type Argument = positional(ExpressionId) | named(Text, ExpressionId) | spread(ExpressionId)
+
+pub type Statement =
+  | evaluate(ExpressionId)
+  | assign(targets: List<ExpressionId>, source: ExpressionId)
+  | give(ExpressionId)  // return
+  | throw
+  | leave_loop
+  | next_round
+  | branch(List<Block>)
+  | for_each(target: ExpressionId, items: ExpressionId, body: Block, otherwise: Block)
+  | repeat(condition: ExpressionId?, body: Block, otherwise: Block)  // none for `while True`
+  | attempt(body: Block, handlers: List<Block>, otherwise: Block, cleanup: Block)
+
+pub type ScopeKind = module | class_body | function | generator
+
+// What a function is given when it's reached through an object.
+pub type Binding = instance_method | class_method | static_method | getter
+
+pub type ParameterKind = ordinary | keyword_only | extra_positional | extra_named
+pub data Parameter { name: Text, kind: ParameterKind, site: ExpressionId, preset: ExpressionId? }
+
+pub data Scope {
+  kind: ScopeKind,
+  file: Size,
+  name: Text,  // Within its module, as in Invoice.total.
+  parent: ScopeId?,
+  body: Block,
+  locals: Set<Text>,
+  globals: Set<Text>,
+  captured: Set<Text>,  // The names that scopes inside this one mention.
+  star_imports: List<ExpressionId>,
+  decorators: List<ExpressionId>,
+  binding: Binding,
+  parameters: List<Parameter>,
+  bases: List<ExpressionId>,
+  fields: List<Text>,  // A class's annotated names, which a dataclass takes as parameters.
+}
+
+pub data Unreadable { file: Size, line: Size?, reason: Text }
+
+pub port Python {
+  parse(files: [List<u8>]) readonly -> Program fails Unreadable
+}
+
+// The scope whose variable `name` means, in code that's in `user`. It's none for a builtin.
+pub fn Program.owner(self, user: ScopeId, name: Str) -> ScopeId? {
+  var id = user
+  loop {
+    scope = @scopes[id]
+    if id == user or scope.kind != :class_body {
+      if scope.locals.has(name) { return id }
+      if scope.globals.has(name) { return @modules[scope.file] }
+    }
+
+    id = try scope.parent
+  }
+}

@@ -1,0 +1,65 @@
+fn parsed(code: Str) -> Program { Python.parse([copy code.bytes]) }
+
+fn Program.scope_named(self, name: Str) -> ScopeId {
+  @scopes.find_where(scope => scope.name == name) else panic("no such scope")
+}
+
+test "an expression keeps its place and its spelling" {
+  program = parsed("# Frais\né = 1; fee * rate")
+  expect program.expressions.last() is some(Expression {
+    line: 2,
+    code: "fee * rate",
+    form: :arithmetic(_, :multiply, _, false),
+    ..,
+  })
+}
+
+test "a literal's places are counted as Decimal counts them" {
+  expect parsed("'12.500'").expressions[0].form == :string("12.500", 3)
+  expect parsed("'1e-4'").expressions[0].form == :string("1e-4", 4)
+  expect parsed("'NaN'").expressions[0].form == :string("NaN", none)
+  expect parsed("0.075").expressions[0].form == :fraction(3)
+  expect parsed("-2").expressions[0].form == :integer(-2)
+  expect parsed("9".repeat(30)).expressions[0].form == :integer(none)
+}
+
+test "each way of formatting a number to fixed places is recognized" {
+  code = each(`f"{x:.2f}"`, `format(x, ".2f")`, `"{:.2f}".format(x)`, `"%.2f" % x`)
+  expect parsed(code).expressions.last()?.form is some(:formatted(_, some(2)))
+}
+
+test "a name belongs to the scope that Python gives it" {
+  program = parsed("""
+    rate = 1
+    class Bill:
+      rate = 2
+      def total(self, fee):
+        global count
+        count = [line for line in rate]
+        def add():
+          nonlocal fee
+          fee = 1
+    """)
+  total = program.scope_named("Bill.total")
+  expect program.owner(total, "rate") == 0 and program.owner(total, "count") == 0
+  expect program.owner(program.scope_named("Bill.total.add"), "fee") == total
+  expect program.owner(total, "line") is none and program.owner(total, "round") is none
+}
+
+test "code that Python can't read is refused" {
+  expect Python.parse([[], copy "x = 1\ny = = 2".bytes]) fails Unreadable {
+    file: 1,
+    line: some(2),
+    ..,
+  }
+
+  expect Python.parse([[each<u8>(0, 0xff)]]) fails Unreadable { .. }
+  expect parsed("x = 1" + " + 1".repeat(100_000)) fails Unreadable { .. }
+}
+
+test "odd code that Python accepts is read" {
+  _ = Python.parse([concat(["# coding: latin-1\nx = '", [0xa3], "'\n"])])
+  _ = Python.parse([concat([[0xef, 0xbb, 0xbf], "x = 1\r\ny = 2\rz = 3"])])
+  _ = parsed(`x = "\ud800"`)
+  _ = parsed("x = 1" + " + 1".repeat(2500))
+}
