@@ -1,0 +1,66 @@
+// What a Python expression may evaluate to, over all the routes that reach it.
+import ./amount { Amount }
+import ./trail { StepId }
+
+// A constant that may turn out to matter, as the 2 does in round(fee, 2).
+pub type Constant = integer(Int) | string(Text)
+
+pub type Thing =
+  | nothing
+  | number(Amount, Constant?)  // Also a string, or something of an unknown kind.
+  | named(Text)  // A module, or something outside the audited code, by its dotted name.
+
+// One way in which an amount can come about.
+pub data Route { amount: Amount, constant: Constant? = none, step: StepId }
+
+pub fn Route.integer(self) -> Int? {
+  if @constant is some(:integer(n)) { n } else { none }
+}
+
+// Routes that leave an amount in the same condition get the same verdict from there on, so only the
+// first one's steps are kept. That's what stops n branches in a row from making 2^n routes.
+pub type Value { pub readonly things: Map<Thing, StepId?> }
+
+// A value with more things than this forgets which constants further ones are, so that a long table
+// of prices is a few things and not thousands.
+const max_constants = 16
+
+pub fn Value.new() -> Value { Value { things: Map() } }
+
+pub fn Value.of(thing: Thing, step: StepId? = none) -> Value {
+  Value { things: Map.of_pairs([(thing, step)]) }
+}
+
+pub fn Route.value(self) -> Value { Value.of(:number(@amount, @constant), @step) }
+
+fn Thing.without_constant(self) -> Thing {
+  if self is :number(amount, _) { :number(amount, none) } else { self }
+}
+
+pub fn Value.covers(self, thing: Thing) -> Bool {
+  @things.has(thing) or @things.has(thing.without_constant())
+}
+
+pub fn Value.add(edit self, thing: Thing, step: StepId? = none) {
+  claim @covers(thing)
+  claim every kept: Thing {
+    if (old @things).has(kept) { @things.has(kept) }
+  }
+
+  if @covers(thing) { return }
+  @things[if @things.size < max_constants { thing } else { thing.without_constant() }] = step
+}
+
+pub fn Value.add_route(edit self, route: Route) {
+  @add(:number(route.amount, route.constant), route.step)
+}
+
+// Where two routes meet, nothing that either may hold is lost.
+pub fn Value.join(edit self, other: Value) {
+  claim every thing, _ in other.things { @covers(thing) }
+  claim every kept: Thing {
+    if (old @things).has(kept) { @things.has(kept) }
+  }
+
+  for thing, step in other.things { @add(thing, step) }
+}
