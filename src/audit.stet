@@ -1,0 +1,59 @@
+// The verdict on each charge.
+import ./policy { Fault, Policy }
+import ./syntax { Expression, Program }
+import ./tracer/tracer
+import ./amount { Amount }
+import ./trail { StepId, Trail }
+
+// An amount as it reaches a charge by one route.
+pub data Arrival { amount: Amount, step: StepId }
+
+pub data TracedCharge { call: Expression, arrivals: List<Arrival> }
+
+pub data Audit {
+  trail: Trail,
+  charges: List<TracedCharge>,  // In the order of the code.
+  never_called: List<Text>,     // Charge functions that the policy names, perhaps with a typo.
+}
+
+pub fn Audit.new(program: Frozen<Program>, office: Policy) -> Audit {
+  tracing = tracer.follow_amounts(program, office)
+  var charges = tracing.charges.map((site, steps) => TracedCharge {
+    call: program.expressions[site],
+    arrivals: steps.map(step => Arrival { amount: tracing.trail.step(step).amount, step }),
+  })
+
+  charges.sort_by(charge => (charge.call.file, charge.call.line, charge.call.column))
+  unused = office.charges.filter(charge => not tracing.used_charges.has(charge))
+  Audit { trail: tracing.trail, charges, never_called: unused.map(charge => "{charge.function}") }
+}
+
+pub fn TracedCharge.passes(self, office: Policy) -> Bool {
+  claim result
+    == (not @arrivals.is_empty()
+      and every arrival in @arrivals { policy.is_billable(office, arrival.amount) })
+
+  not @arrivals.is_empty() and @arrivals.all(arrival => office.faults(arrival.amount).is_empty())
+}
+
+// Everything that's wrong on any of its routes.
+pub fn TracedCharge.faults(self, office: Policy) -> List<Fault> {
+  if @arrivals.is_empty() { return [:untraced] }
+  Fault.all.filter(fault => @arrivals.any(arrival => office.has_fault(arrival.amount, fault)))
+}
+
+pub fn Audit.is_clean(self, office: Policy) -> Bool {
+  // A clean audit hides no amount that could be off by a cent.
+  claim if result {
+    every charge in @charges {
+      every arrival in charge.arrivals {
+        not arrival.amount.history.was_binary
+          and not arrival.amount.history.was_untraced
+          and arrival.amount.history.roundings != :twice
+          and (arrival.amount.places is some(places) and places <= office.places)
+      }
+    }
+  }
+
+  @never_called.is_empty() and @charges.all(charge => charge.passes(office))
+}

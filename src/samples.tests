@@ -1,0 +1,34 @@
+// Audits snippets of Python under one office's policy, for the other tests.
+import ./audit { Audit }
+import ./policy { Charge, Fault, Policy, Source }
+import ./syntax { Python }
+
+pub const office = Policy {
+  rounding: :half_even,
+  sources: [
+    Source { function: "tuition", kind: :decimal, places: 2 },
+    Source { function: "rate", kind: :decimal, places: 4 },
+    Source { function: "credits", kind: :int },
+    Source { function: "legacy_fee", kind: :float, places: 2 },
+  ],
+  charges: [Charge { function: "post", position: 1 }],
+}
+
+pub fn audited(code: Str) -> Audit { Audit(Frozen.of(Python.parse([copy code.bytes])), office) }
+
+// The faults of each charge, in the order of the code.
+pub fn verdicts(code: Str) -> List<List<Fault>> {
+  audited(code).charges.map(charge => charge.faults(office))
+}
+
+// The faults of the code's only charge.
+pub fn faults(code: Str) -> List<Fault> {
+  [only] = verdicts(code) else panic("expected one charge")
+  only
+}
+
+// The places on each route to the code's only charge.
+pub fn places(code: Str) -> List<Int?> {
+  [only] = audited(code).charges else panic("expected one charge")
+  only.arrivals.map(arrival => arrival.amount.places)
+}

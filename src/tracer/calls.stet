@@ -1,0 +1,91 @@
+// Calls: of sources, of charges, and of code outside the audit.
+part of tracer
+
+type Arguments {
+  positional: List<Value> = [],
+  named: Map<Text, Value> = Map(),
+  spread: Value? = none,  // What any other argument may be, after *args or **kwargs.
+}
+
+// What's passed for a parameter, or none if it's surely left out.
+fn Arguments.find(self, position: Int?, name: Str = "") -> Value? {
+  if position is some(index) and @positional.get(index) is some(given) { return given }
+  if @named.get(name) is some(given) { return given }
+  @spread
+}
+
+fn Arguments.all(self) -> List<Value> {
+  var all = @positional + @named.values()
+  if @spread is some(spread) { all.push(spread) }
+  all
+}
+
+fn Tracer.evaluate_arguments(edit self, edit frame: Frame, written: [Argument]) -> Arguments {
+  var arguments = Arguments {}
+  for argument in written {
+    match argument {
+      :named(name, site) => arguments.named[name] = @evaluate(edit frame, site)
+      :positional(site) if arguments.spread is none => {
+        arguments.positional.push(@evaluate(edit frame, site))
+      }
+      :positional(site) | :spread(site) => {
+        arguments.spread = union([arguments.spread else Value(), @evaluate(edit frame, site)])
+      }
+    }
+  }
+
+  arguments
+}
+
+fn Tracer.evaluate_call(
+  edit self,
+  edit frame: Frame,
+  site: ExpressionId,
+  callee: ExpressionId,
+  written: [Argument],
+) -> Value {
+  function = @evaluate(edit frame, callee)
+  @call(site, function, @evaluate_arguments(edit frame, written))
+}
+
+fn Tracer.call(edit self, site: ExpressionId, callee: Value, arguments: Arguments) -> Value {
+  var results = Value()
+  for thing, _ in callee.things {
+    results.join(match thing {
+      :nothing => Value()
+      :named(name) => @call_named(site, name, arguments)
+      :number(_, _) => @made_outside(site, arguments.all())
+    })
+  }
+
+  results
+}
+
+fn Tracer.call_named(edit self, site: ExpressionId, name: Str, arguments: Arguments) -> Value {
+  charges = @policy.charges_resembling(name)
+  for charge in charges {
+    @post(site, charge, arguments.find(charge.position.map(n => n - 1), charge.argument))
+  }
+
+  sources = @policy.sources_named(name)
+  if not sources.is_empty() { return @supply(site, sources) }
+  if not charges.is_empty() { return @untraced(site).value() }
+
+  @made_outside(site, arguments.all())
+}
+
+fn Tracer.supply(edit self, site: ExpressionId, sources: [Source]) -> Value {
+  union(sources.map(source => {
+    places: Int? = if source.kind == :int { 0 } else { source.places }
+    @record(site, :supplied, Amount(source.kind, places)).value()
+  }))
+}
+
+// `charged` is none if the call has no argument that the policy describes. The charge is then noted
+// with no routes, and doesn't pass.
+fn Tracer.post(edit self, site: ExpressionId, charge: Charge, charged: Value?) {
+  routes = if charged is some(given) { @routes(site, given) } else { [] }
+  steps = routes.map(route => @record(site, :charged, route.amount, [route]).step)
+  @charges.get_or_insert(site, Set()).extend(steps)
+  @used_charges.add(charge)
+}

@@ -1,0 +1,85 @@
+// Expressions and arithmetic.
+part of tracer
+
+fn Tracer.evaluate(edit self, edit frame: Frame, site: ExpressionId) -> Value {
+  program = copy @program
+  match program.expressions[site].form {
+    :nothing => Value.of(:nothing)
+    :integer(n) => @literal(site, Amount(:int, 0), n.map(known => Constant.integer(known)))
+    :fraction(places) => @literal(site, Amount(:float, places), none)
+    :string(text, places) => @literal(site, Amount(:text, places), :string(text))
+    :variable(name) => frame.variables?.get(name) else @named(site, "builtins.{name}")
+    :arithmetic(left, operator, right, _) => {
+      operands = @evaluate_each(edit frame, [left, right])
+      @arithmetic(site, operands[0], operator, operands[1])
+    }
+    :sign(operand) => @without_constants(site, @evaluate(edit frame, operand))
+    :either(options) => union(@evaluate_each(edit frame, options))
+    :condition(parts) => {
+      _ = @evaluate_each(edit frame, parts)
+      @count(site)
+    }
+    :then(first, second) => {
+      _ = @evaluate(edit frame, first)
+      @evaluate(edit frame, second)
+    }
+    :call(callee, arguments) => @evaluate_call(edit frame, site, callee, arguments)
+    :opaque(parts) | :slice(parts) => @made_outside(site, @evaluate_each(edit frame, parts))
+    else => @untraced(site).value()
+  }
+}
+
+fn Tracer.evaluate_each(edit self, edit frame: Frame, sites: [ExpressionId]) -> List<Value> {
+  sites.map(site => @evaluate(edit frame, site))
+}
+
+fn union(options: [Value]) -> Value {
+  var joined = Value()
+  for option in options { joined.join(option) }
+  joined
+}
+
+fn Tracer.literal(edit self, site: ExpressionId, written: Amount, constant: Constant?) -> Value {
+  Route { ..@record(site, :written, written), constant }.value()
+}
+
+// A whole number that isn't made from any amount, such as a length.
+fn Tracer.count(edit self, site: ExpressionId) -> Value {
+  @record(site, :counted, Amount(:int, 0)).value()
+}
+
+fn Tracer.named(edit self, site: ExpressionId, name: Str) -> Value {
+  Value.of(:named(name), @untraced(site).step)
+}
+
+// For a change of sign, which leaves an amount's kind, places and history alone.
+fn Tracer.without_constants(edit self, site: ExpressionId, operand: Value) -> Value {
+  union(@routes(site, operand).map(route => Route { ..route, constant: none }.value()))
+}
+
+table action_of(operator: Operator) -> Action {
+  :add                                   => :added
+  :subtract                              => :subtracted
+  :multiply                              => :multiplied
+  :divide or :floor_divide or :remainder => :divided
+}
+
+// Combines each route on the left with each on the right.
+fn Tracer.arithmetic(
+  edit self,
+  site: ExpressionId,
+  left: Value,
+  operator: Operator,
+  right: Value,
+) -> Value {
+  var results = Value()
+  rights = @routes(site, right)
+  for a in @routes(site, left) {
+    for b in rights {
+      combined = a.amount.combined(operator, b.amount)
+      results.add_route(@record(site, action_of(operator), combined, [a, b]))
+    }
+  }
+
+  results
+}

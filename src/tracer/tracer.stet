@@ -1,0 +1,95 @@
+// Walks the billing code as Python would run it, but down every route at once and with Values in
+// place of numbers, and notes what reaches each charge.
+part statements, expressions, calls
+
+import ../amount { Amount, History, Operator }
+import ../policy { Charge, Policy, Source }
+import ../syntax { Argument, Block, ExpressionId, Program, ScopeId }
+import ../trail { Action, Step, StepId, Trail }
+import ../value { Constant, Route, Value }
+
+pub data Tracing {
+  trail: Trail,
+  charges: Map<ExpressionId, Set<StepId>>,  // The last step of each route to each charge.
+  used_charges: Set<Charge>,
+}
+
+type Tracer {
+  program: Frozen<Program>,
+  policy: Frozen<Policy>,
+  trail: Trail = Trail(),
+  charges: Map<ExpressionId, Set<StepId>> = Map(),
+  used_charges: Set<Charge> = Set(),
+}
+
+pub fn follow_amounts(program: Frozen<Program>, office: Policy) -> Tracing {
+  var tracer = Tracer { program, policy: Frozen.of(office) }
+  for module in program.modules {
+    var frame = Frame { scope: module }
+    tracer.run_block(edit frame, program.scopes[module].body)
+  }
+
+  Tracing { trail: tracer.trail, charges: tracer.charges, used_charges: tracer.used_charges }
+}
+
+// Adds a step to the trail, and returns the route that ends with it.
+fn Tracer.record(
+  edit self,
+  site: ExpressionId,
+  action: Action,
+  reached: Amount,
+  inputs: [Route] = [],
+) -> Route {
+  step = Step { site, action, amount: reached, inputs: inputs.map(input => input.step) }
+  Route { amount: reached, step: @trail.add(step) }
+}
+
+// The same value, with one more step on each of its routes.
+fn Tracer.carried(edit self, site: ExpressionId, action: Action, held: Value) -> Value {
+  var carried = Value()
+  for thing, step in held.things {
+    if thing is :number(reached, _) and step is some(last) {
+      carried.add(thing, @trail.add(Step { site, action, amount: reached, inputs: [last] }))
+    } else {
+      carried.add(thing, step)
+    }
+  }
+
+  carried
+}
+
+// The routes of a value that's used as a number. None has no route, since Python would raise an
+// error, and anything else that isn't a number can't be traced.
+fn Tracer.routes(edit self, site: ExpressionId, held: Value) -> List<Route> {
+  var routes = List<Route>()
+  for thing, step in held.things {
+    if thing is :nothing { continue }
+
+    last = step else @untraced(site).step
+    routes.push(match thing {
+      :number(reached, constant) => Route { amount: reached, constant, step: last }
+      else => Route { amount: Amount(:unknown, none), step: last }
+    })
+  }
+
+  routes
+}
+
+fn Tracer.untraced(edit self, site: ExpressionId) -> Route {
+  @record(site, :unfollowed, Amount(:unknown, none))
+}
+
+// What code that the audit can't follow makes of these values. It keeps all of their history.
+fn Tracer.made_outside(edit self, site: ExpressionId, inputs: [Value]) -> Value {
+  var history = History {}, routes = List<Route>()
+  for input in inputs {
+    for thing, step in input.things {
+      if thing is :number(given, none) and step is some(last) {
+        history = history.merged(given.history)
+        routes.push(Route { amount: given, step: last })
+      }
+    }
+  }
+
+  @record(site, :unfollowed, Amount(:unknown, none, history), routes).value()
+}
