@@ -1,0 +1,42 @@
+// Finds and reads the billing code.
+import io
+
+pub data CodeFile {
+  name: Text,  // As the command line led to it.
+  real_path: Text,
+  contents: List<u8>,
+}
+
+// Reads each file that's named, and the Python files in each folder. None is read twice.
+pub fn read_all(paths: [Path]) -> List<CodeFile> {
+  var files = List<CodeFile>(), seen = Set<Text>()
+  for named in paths {
+    for path in python_files(named) {
+      real_path = io.real_path(path)
+      if seen.has(real_path) { continue }
+
+      seen.add(real_path)
+      files.push(CodeFile {
+        name: path.display().trim_prefix("./"),
+        real_path,
+        contents: io.read(path),
+      })
+    }
+  }
+
+  files
+}
+
+fn python_files(path: Path) -> List<Path> {
+  if io.stat(path)?.kind != :folder { return [path] }
+
+  io
+    .walk(path, enter: below => not is_installed_or_hidden(below))
+    .filter(entry => entry.name.ends_with(".py") and entry.stat.kind != :folder)
+    .map(entry => entry.path)
+}
+
+fn is_installed_or_hidden(folder: Str) -> Bool {
+  name = folder.cut_last('/').1 else folder
+  name.starts_with(".") or name == "site-packages"
+}

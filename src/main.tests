@@ -1,0 +1,78 @@
+import server/scenarios { CommandResult, run_command, write_file }
+
+const policy_text = `{"sources": [{"function": "tuition", "kind": "decimal", "places": 2}],`
+  + `"charges": [{"function": "post", "position": 1}]}`
+
+fn with_tool(scene: fn()) {
+  scenarios.run(main, autostart: false, files: [("policy.json", policy_text)], scene)
+}
+
+fn run_audit(code: Str) -> CommandResult {
+  write_file("a.py", code)
+  run_command("--policy policy.json a.py")
+}
+
+fn refusal(message: Str) -> CommandResult {
+  CommandResult { exit_code: 2, stderr: "rounding-audit: {message}\n" }
+}
+
+test "clean code exits with 0" with scenarios {
+  with_tool(() => {
+    expect run_audit("post(tuition())")
+      == CommandResult { stdout: "1 charge checked: 1 passed, 0 failed.\n" }
+  })
+}
+
+test "a broken charge is listed with each step of its broken routes" with scenarios {
+  stdout = """
+    FAIL a.py:3: post(tuition() if whole else half)
+      Route 2 of 2 reaches the bill unrounded:
+        a.py:2  tuition()                           supplied             decimal, 2 places
+        a.py:2  2                                   written in the code  int
+        a.py:2  tuition() / 2                       divided              decimal, unknown places
+        a.py:2  half                                assigned             decimal, unknown places
+        a.py:3  post(tuition() if whole else half)  charged              decimal, unknown places
+
+    2 charges checked: 1 passed, 1 failed.
+
+    """
+  with_tool(() => {
+    expect run_audit("post(5)\nhalf = tuition() / 2\npost(tuition() if whole else half)")
+      == CommandResult { exit_code: 1, stdout }
+  })
+}
+
+test "a policy that doesn't fit the code isn't a clean audit" with scenarios {
+  with_tool(() => {
+    misspelled = run_audit("psot(1)")
+    expect misspelled.exit_code == 1 and misspelled.stdout.contains("no call of it was found")
+    no_amount = run_audit("post(fee=1)")
+    expect no_amount.exit_code == 1 and no_amount.stdout.contains("No amount was found")
+  })
+}
+
+test "a folder's own Python files are each read once" with scenarios {
+  with_tool(() => {
+    for name in ["a.py", "deep/b.py", "notes.txt", ".git/c.py", "env/site-packages/d.py"] {
+      write_file("code/{name}", "post(1)")
+    }
+
+    expect run_command("--policy policy.json code code/a.py").stdout
+      .starts_with("2 charges checked")
+  })
+}
+
+test "input that can't be read gets no verdict" with scenarios {
+  with_tool(() => {
+    expect run_audit("post(1)\nx = = 1") == refusal("a.py:2: invalid syntax")
+    expect run_command("--policy policy.json b.py") == refusal(`"b.py": no such file or folder`)
+    expect run_command("--policy policy.json").exit_code == 2
+
+    write_file("papers/notes.txt", "")
+    expect run_command("--policy policy.json papers")
+      == refusal("there are no Python files to audit")
+
+    write_file("policy.json", `{"sources": [], "charges": []}`)
+    expect run_audit("") == refusal("policy.json: must name a function that posts charges")
+  })
+}
