@@ -14,7 +14,11 @@ pub const office = Policy {
   charges: [Charge { function: "post", position: 1 }],
 }
 
-pub fn audited(code: Str) -> Audit { Audit(Frozen.of(Python.parse([copy code.bytes])), office) }
+const preamble = "import decimal, math; from decimal import Decimal; CENT = Decimal('0.01')\n"
+
+pub fn audited(code: Str) -> Audit {
+  Audit(Frozen.of(Python.parse([concat([preamble, code])])), office)
+}
 
 // The faults of each charge, in the order of the code.
 pub fn verdicts(code: Str) -> List<List<Fault>> {

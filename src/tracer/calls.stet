@@ -4,7 +4,8 @@ part of tracer
 type Arguments {
   positional: List<Value> = [],
   named: Map<Text, Value> = Map(),
-  spread: Value? = none,  // What any other argument may be, after *args or **kwargs.
+  spread: Value? = none,      // What any other argument may be, after *args or **kwargs.
+  receiver: Value = Value(),  // The x in x.f().
 }
 
 // What's passed for a parameter, or none if it's surely left out.
@@ -44,6 +45,12 @@ fn Tracer.evaluate_call(
   callee: ExpressionId,
   written: [Argument],
 ) -> Value {
+  program = copy @program
+  if program.expressions[callee].form is :attribute(owner, name) {
+    receivers = @evaluate(edit frame, owner)
+    return @call_method(site, receivers, name, @evaluate_arguments(edit frame, written))
+  }
+
   function = @evaluate(edit frame, callee)
   @call(site, function, @evaluate_arguments(edit frame, written))
 }
@@ -54,7 +61,7 @@ fn Tracer.call(edit self, site: ExpressionId, callee: Value, arguments: Argument
     results.join(match thing {
       :nothing => Value()
       :named(name) => @call_named(site, name, arguments)
-      :number(_, _) => @made_outside(site, arguments.all())
+      :number(_, _) => @call_outside(site, arguments)
     })
   }
 
@@ -71,7 +78,11 @@ fn Tracer.call_named(edit self, site: ExpressionId, name: Str, arguments: Argume
   if not sources.is_empty() { return @supply(site, sources) }
   if not charges.is_empty() { return @untraced(site).value() }
 
-  @made_outside(site, arguments.all())
+  @call_number_function(site, name, arguments) else @call_outside(site, arguments)
+}
+
+fn Tracer.call_outside(edit self, site: ExpressionId, arguments: Arguments) -> Value {
+  @made_outside(site, [arguments.receiver] + arguments.all())
 }
 
 fn Tracer.supply(edit self, site: ExpressionId, sources: [Source]) -> Value {

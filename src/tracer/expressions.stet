@@ -13,6 +13,19 @@ fn Tracer.evaluate(edit self, edit frame: Frame, site: ExpressionId) -> Value {
       operands = @evaluate_each(edit frame, [left, right])
       @arithmetic(site, operands[0], operator, operands[1])
     }
+    :power(base, exponent) => {
+      operands = @evaluate_each(edit frame, [base, exponent])
+      @power(site, operands[0], operands[1])
+    }
+    :formatted(number, places) => {
+      given = @evaluate(edit frame, number)
+      @convert(site, if places is none { given } else { @round(site, given, [places]) }, :text)
+    }
+    :attribute(owner, name) => @attribute(site, @evaluate(edit frame, owner), name)
+    :module(_, path) => {
+      @imported.add(path)
+      @named(site, path)
+    }
     :sign(operand) => @without_constants(site, @evaluate(edit frame, operand))
     :either(options) => union(@evaluate_each(edit frame, options))
     :condition(parts) => {

@@ -1,8 +1,8 @@
 // Walks the billing code as Python would run it, but down every route at once and with Values in
 // place of numbers, and notes what reaches each charge.
-part statements, expressions, calls
+part statements, expressions, calls, attributes, numbers
 
-import ../amount { Amount, History, Operator }
+import ../amount { Amount, History, Kind, Mode, Operator }
 import ../policy { Charge, Policy, Source }
 import ../syntax { Argument, Block, ExpressionId, Program, ScopeId }
 import ../trail { Action, Step, StepId, Trail }
@@ -20,6 +20,7 @@ type Tracer {
   trail: Trail = Trail(),
   charges: Map<ExpressionId, Set<StepId>> = Map(),
   used_charges: Set<Charge> = Set(),
+  imported: Set<Text> = Set(),
 }
 
 pub fn follow_amounts(program: Frozen<Program>, office: Policy) -> Tracing {

@@ -1,0 +1,52 @@
+// Reading attributes, and calling methods.
+part of tracer
+
+fn Tracer.attribute(edit self, site: ExpressionId, owners: Value, name: Str) -> Value {
+  var results = Value()
+  for thing, _ in owners.things {
+    results.join(match thing {
+      :nothing => Value()
+      :named(path) => @member(site, path, name)
+      :number(_, _) => @unknown_attribute(site, name)
+    })
+  }
+
+  results
+}
+
+// A name outside the audit grows at most two words past an import, as decimal.Decimal.from_float
+// does. Otherwise a loop such as `node = node.parent` would make new names forever.
+fn Tracer.member(edit self, site: ExpressionId, path: Str, name: Str) -> Value {
+  if @imported.has(path) or @imported.has(path.cut_last('.').0) {
+    @named(site, "{path}.{name}")
+  } else {
+    @unknown_attribute(site, name)
+  }
+}
+
+// The name is kept, since it may be a source's or a charge's.
+fn Tracer.unknown_attribute(edit self, site: ExpressionId, name: Str) -> Value {
+  @named(site, "?.{name}")
+}
+
+fn Tracer.call_method(
+  edit self,
+  site: ExpressionId,
+  receivers: Value,
+  name: Str,
+  take arguments: Arguments,
+) -> Value {
+  var results = Value()
+  for thing, step in receivers.things {
+    receiver = Value.of(thing, step)
+    arguments.receiver = receiver
+    builtin = match thing {
+      :number(_, _) | :named(_) => @call_number_method(site, receiver, name, arguments)
+      :nothing => none
+    }
+
+    results.join(builtin else @call(site, @attribute(site, receiver, name), arguments))
+  }
+
+  results
+}

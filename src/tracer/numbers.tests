@@ -1,0 +1,60 @@
+import ../samples { faults, places }
+
+test "decimal literals and powers have exact places" {
+  expect places("post(Decimal('1.050') * tuition())") == [5]
+  expect places(each("post(rate() ** 3)", "post(pow(rate(), 3))")) == [12]
+  expect places("post(rate() ** credits())") == [none]
+  expect places("post(Decimal(credits()).scaleb(-2))") == [2]
+}
+
+test "one rounding to cents passes, however it's written" {
+  rounding = each(
+    "x.quantize(CENT)",
+    "x.quantize(Decimal(10) ** -2)",
+    "x.quantize(exp=decimal.Decimal('1e-2'), rounding=decimal.ROUND_HALF_EVEN)",
+    "x.quantize(CENT, 'ROUND_HALF_EVEN')",
+    "abs(round(x, 2))",
+    "round(x.quantize(CENT), ndigits=2)",
+    `Decimal(f"{x:.2f}")`,
+    "round(x)",
+  )
+  expect faults("x = tuition() / 3; post({rounding})") == []
+}
+
+test "a float's history survives every way back to decimal" {
+  expect faults("post(Decimal(str(float(tuition()))))") == [:binary]
+  expect faults("post(Decimal(str(round(legacy_fee() * 1.1, 2))))") == [:binary]
+  expect faults("post((tuition() * Decimal(0.1)).quantize(CENT))") == [:binary]
+  expect faults("post(Decimal('%.2f' % tuition()))") == [:binary]
+  expect faults("post(round(math.sqrt(tuition())))") == [:binary]
+  expect faults("post(Decimal.from_float(legacy_fee()))") == [:binary, :unrounded]
+  expect faults("post(legacy_fee().hex())") == [:binary, :untraced]
+}
+
+test "a second rounding is found" {
+  expect faults("post(round(round(tuition() / 3, 3), 2))") == [:rounded_twice]
+  expect faults("post(((tuition() / 3).quantize(CENT) * rate()).quantize(CENT))")
+    == [:rounded_twice]
+}
+
+test "rounding to too many places, or to an unknown number, leaves an amount unrounded" {
+  rounding = each("round(x, 3)", "round(x, n)", "x.quantize(step)", "x.quantize(Decimal(0.01))")
+  expect faults("x = tuition() / 3; post({rounding})") == [:unrounded]
+}
+
+test "a rounding in another mode, or an unknown one, breaks the policy" {
+  rounding = each(
+    "x.quantize(CENT, decimal.ROUND_HALF_UP)",
+    "x.quantize(CENT, rounding=mode)",
+    "x.quantize(CENT, context=ours)",
+    "x.to_integral_value(decimal.ROUND_UP)",
+    "int(x)",
+    "math.ceil(x)",
+    "x // 1",
+  )
+  expect faults("x = tuition() / 3; post({rounding})") == [:wrong_mode]
+}
+
+test "rounding doesn't make up for an unknown origin" {
+  expect faults("post(Decimal(row.fee).quantize(CENT))") == [:untraced]
+}
