@@ -37,6 +37,11 @@ fn Tracer.evaluate(edit self, edit frame: Frame, site: ExpressionId) -> Value {
       @evaluate(edit frame, second)
     }
     :call(callee, arguments) => @evaluate_call(edit frame, site, callee, arguments)
+    :may_assign(name, source) => {
+      assigned = @evaluate(edit frame, source)
+      frame.set(name, union([frame.variables?.get(name) else Value(), assigned]))
+      assigned
+    }
     :opaque(parts) | :slice(parts) => @made_outside(site, @evaluate_each(edit frame, parts))
     else => @untraced(site).value()
   }

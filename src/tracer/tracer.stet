@@ -6,7 +6,7 @@ import ../amount { Amount, History, Kind, Mode, Operator }
 import ../policy { Charge, Policy, Source }
 import ../syntax { Argument, Block, ExpressionId, Program, ScopeId }
 import ../trail { Action, Step, StepId, Trail }
-import ../value { Constant, Route, Value }
+import ../value { Constant, Route, Thing, Value }
 
 pub data Tracing {
   trail: Trail,
@@ -93,4 +93,33 @@ fn Tracer.made_outside(edit self, site: ExpressionId, inputs: [Value]) -> Value 
   }
 
   @record(site, :unfollowed, Amount(:unknown, none, history), routes).value()
+}
+
+// The digits that a Decimal holds by default.
+const decimal_precision = 28
+
+// Joins `from` to a value that builds up over many rounds, and returns whether that grew. A loop of
+// `balance *= rate` would add places forever. So after the first round, if the value already has
+// too many for a bill, any further count is recorded as unknown.
+fn Tracer.accumulate(edit self, edit into: Value, from: Value, round: Int) -> Bool {
+  size_before = into.things.size
+  is_compounding = round > 1 and into.things.any((thing, _) => @is_long(thing))
+  for thing, step in from.things {
+    if into.covers(thing) { continue }
+
+    if is_compounding and @is_long(thing) and thing is :number(grown, _) and step is some(last) {
+      unbounded = Amount { ..grown, places: none }
+      site = @trail.step(last).site
+      into.add_route(@record(site, :compounded, unbounded, [Route { amount: grown, step: last }]))
+    } else {
+      into.add(thing, step)
+    }
+  }
+
+  into.things.size > size_before
+}
+
+fn Tracer.is_long(self, thing: Thing) -> Bool {
+  thing is :number(Amount { places: some(places), .. }, _)
+    and not 0 <= places <= min(@policy.places, decimal_precision)
 }
