@@ -1,4 +1,5 @@
 // The verdict on each charge.
+import ./modules { Modules }
 import ./policy { Fault, Policy }
 import ./syntax { Expression, Program }
 import ./tracer/tracer
@@ -16,8 +17,8 @@ pub data Audit {
   never_called: List<Text>,     // Charge functions that the policy names, perhaps with a typo.
 }
 
-pub fn Audit.new(program: Frozen<Program>, office: Policy) -> Audit {
-  tracing = tracer.follow_amounts(program, office)
+pub fn Audit.new(program: Frozen<Program>, module_names: [Text], office: Policy) -> Audit {
+  tracing = tracer.follow_amounts(program, Modules(module_names), office)
   var charges = tracing.charges.map((site, steps) => TracedCharge {
     call: program.expressions[site],
     arrivals: steps.map(step => Arrival { amount: tracing.trail.step(step).amount, step }),

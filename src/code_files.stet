@@ -7,6 +7,13 @@ pub data CodeFile {
   contents: List<u8>,
 }
 
+// The whole path, with dots, as in srv.billing.fees. Where imports start from isn't known, so they
+// and the policy's names are matched against the end of it.
+pub fn CodeFile.module_name(self) -> Text {
+  path = @real_path.trim_prefix("/").trim_suffix(".py")
+  path.replace(".", "-").replace("/", ".")
+}
+
 // Reads each file that's named, and the Python files in each folder. None is read twice.
 pub fn read_all(paths: [Path]) -> List<CodeFile> {
   var files = List<CodeFile>(), seen = Set<Text>()

@@ -43,7 +43,7 @@ fn run(options: Options) -> Bool {
   office = read_policy(options.policy)
   files = code_files.read_all(options.code.map(file => file.path()))
   program = Frozen.of(parse(files))
-  findings = Audit(program, office)
+  findings = Audit(program, files.map(file => file.module_name()), office)
   file_names = files.map(file => file.name)
   io.write_stdout(Report { audit: findings, office, program, file_names }.text())
   findings.is_clean(office)

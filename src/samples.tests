@@ -16,8 +16,12 @@ pub const office = Policy {
 
 const preamble = "import decimal, math; from decimal import Decimal; CENT = Decimal('0.01')\n"
 
-pub fn audited(code: Str) -> Audit {
-  Audit(Frozen.of(Python.parse([concat([preamble, code])])), office)
+pub fn audited(code: Str) -> Audit { audited_files([("billing", code)]) }
+
+// Each file is a module's name and its code.
+pub fn audited_files(files: [(Str, Str)]) -> Audit {
+  program = Python.parse(files.map(((_, code)) => concat([preamble, code])))
+  Audit(Frozen.of(program), files.map(((name, _)) => "{name}"), office)
 }
 
 // The faults of each charge, in the order of the code.

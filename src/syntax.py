@@ -15,6 +15,7 @@ sys.setrecursionlimit(20_000)
 warnings.simplefilter("ignore")
 
 CODE_WIDTH = 60
+TOP_OF_FILE = ast.Pass(lineno=1, end_lineno=1, col_offset=0, end_col_offset=0)
 OPERATORS = {ast.Add: Operator.add, ast.Sub: Operator.subtract, ast.Mult: Operator.multiply,
              ast.Div: Operator.divide, ast.FloorDiv: Operator.floor_divide, ast.Mod: Operator.remainder}
 BINDINGS = {"staticmethod": Binding.static_method, "classmethod": Binding.class_method,
@@ -73,6 +74,7 @@ class ScopeDraft:
     kind: ScopeKind
     file: int
     name: str
+    site: int
     parent: int | None
     body: list = field(default_factory=list)
     locals: set = field(default_factory=set)
@@ -97,7 +99,7 @@ class Translator:
         tree = ast.parse(data)
         self.file = file
         self.lines = importlib.util.decode_source(data).encode().split(b"\n")
-        self.open_scope(ScopeKind.module, "")
+        self.open_scope(ScopeKind.module, "", TOP_OF_FILE)
         return self.close_scope(self.block(tree.body))
 
     # Scopes and names
@@ -106,12 +108,12 @@ class Translator:
     def scope(self):
         return self.scopes[self.open_scopes[-1]]
 
-    def open_scope(self, kind, name, **details):
+    def open_scope(self, kind, name, node, **details):
         parent = self.open_scopes[-1] if self.open_scopes else None
         if parent is not None and self.scope.name:
             name = f"{self.scope.name}.{name}"
         self.open_scopes.append(len(self.scopes))
-        self.scopes.append(ScopeDraft(kind, self.file, name, parent, **details))
+        self.scopes.append(ScopeDraft(kind, self.file, name, self.add(node, Form.nothing), parent, **details))
 
     def close_scope(self, body):
         self.scope.body = body
@@ -131,19 +133,19 @@ class Translator:
             self.scope.locals.add(name)
         return name
 
-    def function(self, name, arguments, decorator_list, body):
+    def function(self, node, name, decorator_list, body):
         binding, decorators = Binding.instance_method, []
         for decorator in decorator_list:
             if last_name(decorator) in BINDINGS:
                 binding = BINDINGS[last_name(decorator)]
             else:
                 decorators.append(self.expression(decorator))
-        parameters = self.parameters(arguments)
+        parameters = self.parameters(node.args)
         names = {parameter.name for parameter in parameters}
 
         outer_renamed = self.renamed
         self.renamed = {old: new for old, new in outer_renamed.items() if old not in names}
-        self.open_scope(ScopeKind.function, name, binding=binding, decorators=decorators,
+        self.open_scope(ScopeKind.function, name, node, binding=binding, decorators=decorators,
                         parameters=parameters, locals=names)
         scope = self.close_scope(self.block(body))
         self.renamed = outer_renamed
@@ -163,7 +165,7 @@ class Translator:
         fields = [line.target.id for line in node.body
                   if isinstance(line, ast.AnnAssign) and line.simple
                   and not re.search(r"\b(ClassVar|KW_ONLY)\b", ast.unparse(line.annotation))]
-        self.open_scope(ScopeKind.class_body, node.name, bases=self.each(node.bases),
+        self.open_scope(ScopeKind.class_body, node.name, node, bases=self.each(node.bases),
                         decorators=self.each(node.decorator_list), fields=fields)
         return Form.define(self.close_scope(self.block(node.body)))
 
@@ -218,7 +220,7 @@ class Translator:
             case ast.With() | ast.AsyncWith():
                 return self.with_block(node)
             case ast.FunctionDef() | ast.AsyncFunctionDef():
-                function = self.function(node.name, node.args, node.decorator_list, node.body)
+                function = self.function(node, node.name, node.decorator_list, node.body)
                 return [self.assignment(node, node.name, function)]
             case ast.ClassDef(name):
                 return [self.assignment(node, name, self.class_body(node))]
@@ -327,8 +329,8 @@ class Translator:
                 return Form.slice(self.children(node))
             case ast.Call(function, positional, keywords):
                 return Form.call(self.expression(function), [self.argument(a) for a in positional + keywords])
-            case ast.Lambda(arguments, body):
-                return self.function("<lambda>", arguments, [], [ast.Return(body)])
+            case ast.Lambda(_, body):
+                return self.function(node, "<lambda>", [], [ast.Return(body)])
             case ast.Starred(value, ast.Store()):
                 return Form.rest(self.expression(value))
             case ast.Tuple(items, ast.Store()) | ast.List(items, ast.Store()):
@@ -343,7 +345,7 @@ class Translator:
                 return Form.collect(isinstance(node, ast.DictComp), self.comprehension(node))
             case ast.GeneratorExp():
                 # It runs later, and sees what its variables hold then, as a function would.
-                self.open_scope(ScopeKind.generator, "<generator>")
+                self.open_scope(ScopeKind.generator, "<generator>", node)
                 return Form.call(self.add(node, Form.define(self.close_scope(self.comprehension(node)))), [])
             case ast.Yield(value) | ast.YieldFrom(value):
                 if self.scope.kind not in (ScopeKind.function, ScopeKind.generator):

@@ -72,6 +72,7 @@ pub data Scope {
   kind: ScopeKind,
   file: Size,
   name: Text,  // Within its module, as in Invoice.total.
+  site: ExpressionId,
   parent: ScopeId?,
   body: Block,
   locals: Set<Text>,
@@ -98,9 +99,26 @@ pub fn Program.owner(self, user: ScopeId, name: Str) -> ScopeId? {
     scope = @scopes[id]
     if id == user or scope.kind != :class_body {
       if scope.locals.has(name) { return id }
-      if scope.globals.has(name) { return @modules[scope.file] }
+      if scope.globals.has(name) { return @module_of(id) }
     }
 
     id = try scope.parent
   }
+}
+
+pub fn Program.module_of(self, id: ScopeId) -> ScopeId { @modules[@scopes[id].file] }
+
+// Every function.
+pub fn Program.definitions(self) -> List<ScopeId> {
+  var found = List<ScopeId>()
+  for id, scope in @scopes {
+    if scope.kind is :function | :generator { found.push(id) }
+  }
+
+  found
+}
+
+// Whether code outside the scope may read this variable of it.
+pub fn Scope.shares(self, name: Str) -> Bool {
+  @kind is :module | :class_body or @captured.has(name)
 }

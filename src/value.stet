@@ -1,5 +1,6 @@
 // What a Python expression may evaluate to, over all the routes that reach it.
 import ./amount { Amount }
+import ./syntax { ScopeId }
 import ./trail { StepId }
 
 // A constant that may turn out to matter, as the 2 does in round(fee, 2).
@@ -7,6 +8,7 @@ pub type Constant = integer(Int) | string(Text)
 
 pub type Thing =
   | nothing
+  | function(ScopeId)
   | number(Amount, Constant?)  // Also a string, or something of an unknown kind.
   | named(Text)  // A module, or something outside the audited code, by its dotted name.
 

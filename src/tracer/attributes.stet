@@ -7,21 +7,11 @@ fn Tracer.attribute(edit self, site: ExpressionId, owners: Value, name: Str) -> 
     results.join(match thing {
       :nothing => Value()
       :named(path) => @member(site, path, name)
-      :number(_, _) => @unknown_attribute(site, name)
+      :number(_, _) | :function(_) => @unknown_attribute(site, name)
     })
   }
 
   results
-}
-
-// A name outside the audit grows at most two words past an import, as decimal.Decimal.from_float
-// does. Otherwise a loop such as `node = node.parent` would make new names forever.
-fn Tracer.member(edit self, site: ExpressionId, path: Str, name: Str) -> Value {
-  if @imported.has(path) or @imported.has(path.cut_last('.').0) {
-    @named(site, "{path}.{name}")
-  } else {
-    @unknown_attribute(site, name)
-  }
 }
 
 // The name is kept, since it may be a source's or a charge's.
@@ -42,7 +32,7 @@ fn Tracer.call_method(
     arguments.receiver = receiver
     builtin = match thing {
       :number(_, _) | :named(_) => @call_number_method(site, receiver, name, arguments)
-      :nothing => none
+      :nothing | :function(_) => none
     }
 
     results.join(builtin else @call(site, @attribute(site, receiver, name), arguments))

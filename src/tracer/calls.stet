@@ -4,8 +4,9 @@ part of tracer
 type Arguments {
   positional: List<Value> = [],
   named: Map<Text, Value> = Map(),
-  spread: Value? = none,      // What any other argument may be, after *args or **kwargs.
-  receiver: Value = Value(),  // The x in x.f().
+  spread: Value? = none,          // What any other argument may be, after *args or **kwargs.
+  receiver: Value = Value(),      // The x in x.f().
+  is_from_outside: Bool = false,  // Any parameter that's left may be given anything.
 }
 
 // What's passed for a parameter, or none if it's surely left out.
@@ -13,6 +14,10 @@ fn Arguments.find(self, position: Int?, name: Str = "") -> Value? {
   if position is some(index) and @positional.get(index) is some(given) { return given }
   if @named.get(name) is some(given) { return given }
   @spread
+}
+
+fn Arguments.amount_of(self, charge: Charge) -> Value? {
+  @named.get(charge.argument) else @find(charge.position.map(n => n - 1))
 }
 
 fn Arguments.all(self) -> List<Value> {
@@ -60,6 +65,7 @@ fn Tracer.call(edit self, site: ExpressionId, callee: Value, arguments: Argument
   for thing, _ in callee.things {
     results.join(match thing {
       :nothing => Value()
+      :function(function) => @call_function(site, function, arguments)
       :named(name) => @call_named(site, name, arguments)
       :number(_, _) => @call_outside(site, arguments)
     })
@@ -70,9 +76,7 @@ fn Tracer.call(edit self, site: ExpressionId, callee: Value, arguments: Argument
 
 fn Tracer.call_named(edit self, site: ExpressionId, name: Str, arguments: Arguments) -> Value {
   charges = @policy.charges_resembling(name)
-  for charge in charges {
-    @post(site, charge, arguments.find(charge.position.map(n => n - 1), charge.argument))
-  }
+  for charge in charges { @post(site, charge, arguments.amount_of(charge)) }
 
   sources = @policy.sources_named(name)
   if not sources.is_empty() { return @supply(site, sources) }
@@ -97,6 +101,6 @@ fn Tracer.supply(edit self, site: ExpressionId, sources: [Source]) -> Value {
 fn Tracer.post(edit self, site: ExpressionId, charge: Charge, charged: Value?) {
   routes = if charged is some(given) { @routes(site, given) } else { [] }
   steps = routes.map(route => @record(site, :charged, route.amount, [route]).step)
-  @charges.get_or_insert(site, Set()).extend(steps)
-  @used_charges.add(charge)
+  @pass.charges.get_or_insert(site, Set()).extend(steps)
+  @pass.used_charges.add(charge)
 }

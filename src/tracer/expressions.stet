@@ -8,7 +8,8 @@ fn Tracer.evaluate(edit self, edit frame: Frame, site: ExpressionId) -> Value {
     :integer(n) => @literal(site, Amount(:int, 0), n.map(known => Constant.integer(known)))
     :fraction(places) => @literal(site, Amount(:float, places), none)
     :string(text, places) => @literal(site, Amount(:text, places), :string(text))
-    :variable(name) => frame.variables?.get(name) else @named(site, "builtins.{name}")
+    :variable(name) => @read_variable(frame, site, name)
+    :define(function) => @define_function(edit frame, function)
     :arithmetic(left, operator, right, _) => {
       operands = @evaluate_each(edit frame, [left, right])
       @arithmetic(site, operands[0], operator, operands[1])
@@ -22,10 +23,7 @@ fn Tracer.evaluate(edit self, edit frame: Frame, site: ExpressionId) -> Value {
       @convert(site, if places is none { given } else { @round(site, given, [places]) }, :text)
     }
     :attribute(owner, name) => @attribute(site, @evaluate(edit frame, owner), name)
-    :module(_, path) => {
-      @imported.add(path)
-      @named(site, path)
-    }
+    :module(_, _) => @import_module(site)
     :sign(operand) => @without_constants(site, @evaluate(edit frame, operand))
     :either(options) => union(@evaluate_each(edit frame, options))
     :condition(parts) => {
@@ -39,7 +37,7 @@ fn Tracer.evaluate(edit self, edit frame: Frame, site: ExpressionId) -> Value {
     :call(callee, arguments) => @evaluate_call(edit frame, site, callee, arguments)
     :may_assign(name, source) => {
       assigned = @evaluate(edit frame, source)
-      frame.set(name, union([frame.variables?.get(name) else Value(), assigned]))
+      @write_variable(edit frame, name, union([frame.variables?.get(name) else Value(), assigned]))
       assigned
     }
     :opaque(parts) | :slice(parts) => @made_outside(site, @evaluate_each(edit frame, parts))

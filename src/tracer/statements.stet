@@ -4,7 +4,12 @@ part of tracer
 type Variables = Map<Text, Value>
 
 // One run of a module's or a function's body. Each set of variables is none if no route gets there.
-type Frame { scope: ScopeId, variables: Variables? = Map(), exits: Exits = Exits {} }
+type Frame {
+  scope: ScopeId,
+  variables: Variables? = Map(),
+  exits: Exits = Exits {},
+  returned: Value? = none,
+}
 
 // The variables on routes that have jumped, and are waiting for their statement to pick them up.
 type Exits {
@@ -38,7 +43,12 @@ fn Tracer.run_block(edit self, edit frame: Frame, block: Block) {
         assigned = @evaluate(edit frame, source)
         for target in targets { @assign(edit frame, target, assigned) }
       }
-      :give(_) | :throw => frame.variables = none
+      :give(expression) => {
+        frame.returned =
+          union([frame.returned.take() else Value(), @evaluate(edit frame, expression)])
+        frame.variables = none
+      }
+      :throw => frame.variables = none
       :leave_loop => join_into(edit frame.exits.broken, frame.variables.take())
       :next_round => join_into(edit frame.exits.continued, frame.variables.take())
       :branch(arms) => @run_any(edit frame, arms)
@@ -130,7 +140,7 @@ fn Tracer.assign(edit self, edit frame: Frame, target: ExpressionId, source: Val
   program = copy @program
   assigned = @carried(target, :assigned, source)
   match program.expressions[target].form {
-    :variable(name) => frame.set(name, assigned)
+    :variable(name) => @write_variable(edit frame, name, assigned)
     else => panic("only variables are assigned so far")
   }
 }

@@ -1,10 +1,11 @@
 // Walks the billing code as Python would run it, but down every route at once and with Values in
 // place of numbers, and notes what reaches each charge.
-part statements, expressions, calls, attributes, numbers
+part statements, expressions, variables, imports, calls, functions, attributes, numbers
 
 import ../amount { Amount, History, Kind, Mode, Operator }
+import ../modules { Modules }
 import ../policy { Charge, Policy, Source }
-import ../syntax { Argument, Block, ExpressionId, Program, ScopeId }
+import ../syntax { Argument, Block, ExpressionId, Parameter, Program, ScopeId }
 import ../trail { Action, Step, StepId, Trail }
 import ../value { Constant, Route, Thing, Value }
 
@@ -16,21 +17,64 @@ pub data Tracing {
 
 type Tracer {
   program: Frozen<Program>,
-  policy: Frozen<Policy>,
+  modules: Modules,
+  policy: Policy,
   trail: Trail = Trail(),
-  charges: Map<ExpressionId, Set<StepId>> = Map(),
-  used_charges: Set<Charge> = Set(),
+  cells: Map<Cell, Value> = Map(),
   imported: Set<Text> = Set(),
+  running: Set<ScopeId> = Set(),
+  reached: Set<ScopeId> = Set(),
+  called: Set<ScopeId> = Set(),  // By the audited code.
+  recursive: Set<ScopeId> = Set(),
+  passes: Int = 0,
+  pass: Pass = Pass {},
 }
 
-pub fn follow_amounts(program: Frozen<Program>, office: Policy) -> Tracing {
-  var tracer = Tracer { program, policy: Frozen.of(office) }
-  for module in program.modules {
-    var frame = Frame { scope: module }
-    tracer.run_block(edit frame, program.scopes[module].body)
+// One walk through all of the code.
+type Pass {
+  has_grown: Bool = false,  // It learned something that code before that point may have needed.
+  started_files: Set<Size> = Set(),
+  charges: Map<ExpressionId, Set<StepId>> = Map(),
+  used_charges: Set<Charge> = Set(),
+}
+
+// Routes start at the top of each module, and at each function that the audited code never calls. A
+// survey that starts everywhere finds out which those are.
+pub fn follow_amounts(program: Frozen<Program>, modules: Modules, office: Policy) -> Tracing {
+  var survey = Tracer { program, modules, policy: office }
+  definitions = program.definitions()
+  survey.settle(definitions)
+
+  var tracer = Tracer { program, modules, policy: office }
+  var entries = definitions.filter(id => not survey.called.has(id))
+  tracer.settle(entries)
+
+  // Functions that only call each other need a start too, before the helpers that they call.
+  settled_count = entries.size
+  for id in survey.recursive.keys() + definitions {
+    if tracer.reached.has(id) { continue }
+    entries.push(id)
+    tracer.call_from_outside(id)
   }
 
-  Tracing { trail: tracer.trail, charges: tracer.charges, used_charges: tracer.used_charges }
+  if entries.size > settled_count { tracer.settle(entries) }
+  Tracing {
+    trail: tracer.trail,
+    charges: tracer.pass.charges,
+    used_charges: tracer.pass.used_charges,
+  }
+}
+
+// Walks through the code until a whole pass adds nothing to any cell.
+fn Tracer.settle(edit self, entries: [ScopeId]) {
+  loop {
+    @passes += 1
+    @pass = Pass {}
+    for file in 0..@program.modules.size { @run_module(file) }
+    for entry in entries { @call_from_outside(entry) }
+    for function in @recursive.keys() { @run_recursion(function) }
+    if not @pass.has_grown { return }
+  }
 }
 
 // Adds a step to the trail, and returns the route that ends with it.

@@ -1,0 +1,108 @@
+// Calls of the audited code's own functions.
+part of tracer
+
+fn Tracer.define_function(edit self, edit frame: Frame, function: ScopeId) -> Value {
+  for preset in @program.scopes[function].parameters.filter_map(parameter => parameter.preset) {
+    @store(:preset(preset), @evaluate(edit frame, preset))
+  }
+
+  Value.of(:function(function))
+}
+
+fn Tracer.full_name(self, function: ScopeId) -> Text {
+  scope = @program.scopes[function]
+  "{@modules.name(scope.file)}.{scope.name}"
+}
+
+// Calls a function as code outside the audit might, with any arguments.
+fn Tracer.call_from_outside(edit self, function: ScopeId) {
+  _ = @call_function(@program.scopes[function].site, function, Arguments { is_from_outside: true })
+}
+
+fn Tracer.call_function(
+  edit self,
+  site: ExpressionId,
+  function: ScopeId,
+  arguments: Arguments,
+) -> Value {
+  program = copy @program
+  parameters = program.scopes[function].parameters
+  values = List.filled_by(parameters.size, index => @argument_for(parameters, index, arguments))
+  name = @full_name(function)
+  for charge in @policy.charges_named(name) {
+    index = parameters.find_where(parameter => parameter.name == charge.argument)
+    @post(site, charge, index.map(found => values[found]) else arguments.amount_of(charge))
+  }
+
+  returned = @run_call(function, values)
+  sources = @policy.sources_named(name)
+  if sources.is_empty() { return @carried(site, :returned, returned) }
+
+  // The policy is believed about a source, except that it can't hide a float that's in plain sight.
+  var supplied = @supply(site, sources)
+  for thing, step in @carried(site, :returned, returned).things {
+    if thing is :number(seen, _) and seen.history.was_binary { supplied.add(thing, step) }
+  }
+
+  supplied
+}
+
+fn Tracer.argument_for(
+  edit self,
+  parameters: [Parameter],
+  index: Int,
+  arguments: Arguments,
+) -> Value {
+  parameter = parameters[index]
+  if parameter.kind is :extra_positional | :extra_named {
+    return @made_outside(parameter.site, arguments.all())
+  }
+
+  if parameter.kind == :ordinary and arguments.positional.get(index) is some(given) { return given }
+  if arguments.named.get(parameter.name) is some(given) { return given }
+
+  var options = arguments.spread else Value()
+  if parameter.preset is some(preset) { options.join(@load(:preset(preset))) }
+  if arguments.is_from_outside or (parameter.preset is none and arguments.spread is none) {
+    options.add_route(@untraced(parameter.site))
+  }
+
+  options
+}
+
+// A function is traced afresh for each call, so one caller's amounts don't reach another's charges.
+// Only its recursive calls are pooled, in cells, and `run_recursion` traces those all at once.
+fn Tracer.run_call(edit self, function: ScopeId, values: [Value]) -> Value {
+  if not @running.is_empty() { @called.add(function) }
+  if not @running.has(function) { return @run_body(function, values) }
+
+  if not @recursive.has(function) { @pass.has_grown = true }
+  @recursive.add(function)
+  for index, given in values { @store(:recursive_argument(function, index), given) }
+  @load(:recursive_result(function))
+}
+
+fn Tracer.run_recursion(edit self, function: ScopeId) {
+  count = @program.scopes[function].parameters.size
+  values = List.filled_by(count, index => @load(:recursive_argument(function, index)))
+  @store(:recursive_result(function), @run_body(function, values))
+}
+
+fn Tracer.run_body(edit self, id: ScopeId, values: [Value]) -> Value {
+  program = copy @program
+  scope = program.scopes[id]
+  var frame = Frame { scope: id }
+  for index, parameter in scope.parameters {
+    @write_variable(edit frame, parameter.name, @carried(parameter.site, :passed, values[index]))
+  }
+
+  @reached.add(id)
+  @running.add(id)
+  @run_block(edit frame, scope.body)
+  @running.swap_remove(id)
+
+  // A function with no `return` may be a stub that something else replaces.
+  var returned = frame.returned.take() else return @untraced(scope.site).value()
+  if frame.variables is not none { returned.add(:nothing) }
+  returned
+}

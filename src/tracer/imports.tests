@@ -1,0 +1,44 @@
+import ../policy { Fault }
+import ../samples { audited_files, office }
+
+fn verdicts(files: [(Str, Str)]) -> List<List<Fault>> {
+  audited_files(files).charges.map(charge => charge.faults(office))
+}
+
+test "a helper in another file is followed, however it's imported" {
+  code = each(
+    "import billing.money; post(billing.money.half())",
+    "import billing.money as m; post(m.half())",
+    "from billing import money; post(money.half())",
+    "from billing import half as share; post(share())",
+    "from ..money import half; post(half())",
+    "from .. import money; post(money.half())",
+    "from billing import *; post(half())",
+  )
+  expect verdicts([
+    ("srv.billing.terms.fall", code),
+    ("srv.billing.__init__", "from .money import *"),
+    ("srv.billing.money", "def half(): return tuition() / 2"),
+  ]) == [[:unrounded]]
+}
+
+test "a star import may replace a setting" {
+  expect verdicts([("settings", "FEE = 5\nfrom local import *\npost(FEE)"), ("local", "FEE = 5.5")])
+    == [[:binary]]
+}
+
+test "modules may import each other" {
+  expect verdicts([
+    ("a", "import b\nFEE = 0.5\ndef bill(): post(b.fee())"),
+    ("b", "import a\ndef fee(): return a.FEE"),
+  ]) == [[:binary]]
+}
+
+test "a charge is found under another name, or on an unknown object" {
+  code = each(
+    "from erp import post as send; send(rate())",
+    "import erp; erp.a.b.c.d.post(rate())",
+    "send = connect().post; send(rate())",
+  )
+  expect verdicts([("a", code)]) == [[:unrounded]]
+}

@@ -1,0 +1,61 @@
+// Variables, and the cells that hold what's shared between functions.
+part of tracer
+
+// The order in which functions run isn't known, so a cell holds all that's ever stored in it.
+type Cell =
+  | variable(ScopeId, Text)
+  | overwritten(ScopeId, Text)  // What other scopes assign to the variable.
+  | preset(ExpressionId)        // A parameter's default.
+  | recursive_argument(ScopeId, Int)
+  | recursive_result(ScopeId)
+
+fn Tracer.load(self, cell: Cell) -> Value { @cells.get(cell) else Value() }
+
+fn Tracer.store(edit self, cell: Cell, stored: Value) {
+  var held = replace(edit @cells.get_or_insert(cell, Value()), Value())
+  if @accumulate(edit held, stored, @passes) { @pass.has_grown = true }
+  @cells[cell] = held
+}
+
+fn Tracer.read_variable(edit self, frame: Frame, site: ExpressionId, name: Str) -> Value {
+  module = @program.module_of(frame.scope)
+  owner = @program.owner(frame.scope, name) else return @unassigned(site, module, name)
+  var held = if owner == module { @starred(site, module, name) else Value() } else { Value() }
+  if owner != frame.scope { return union([@load(:variable(owner, name)), held]) }
+
+  held.join(@load(:overwritten(owner, name)))
+  if frame.variables?.get(name) is some(local) {
+    held.join(local)
+  } else if @program.scopes[owner].kind is :module | :class_body {
+    // Until these assign a name, it has its meaning from further out.
+    outer = if @program.scopes[owner].parent is some(parent) {
+      @program.owner(parent, name)
+    } else {
+      none
+    }
+
+    held.join(
+      if outer is some(id) { @load(:variable(id, name)) } else { @unassigned(site, module, name) }
+    )
+  }
+
+  held
+}
+
+fn Tracer.unassigned(edit self, site: ExpressionId, module: ScopeId, name: Str) -> Value {
+  @starred(site, module, name) else @named(site, "builtins.{name}")
+}
+
+fn Tracer.write_variable(edit self, edit frame: Frame, name: Str, assigned: Value) {
+  // Python's parser accepts a `nonlocal` that has no owner, though its compiler doesn't.
+  owner = @program.owner(frame.scope, name) else return
+  if owner != frame.scope { return @overwrite(owner, name, assigned) }
+
+  frame.set(name, assigned)
+  if @program.scopes[owner].shares(name) { @store(:variable(owner, name), assigned) }
+}
+
+fn Tracer.overwrite(edit self, owner: ScopeId, name: Str, assigned: Value) {
+  @store(:variable(owner, name), assigned)
+  @store(:overwritten(owner, name), assigned)
+}
