@@ -325,6 +325,8 @@ class Translator:
                 return Form.attribute(self.expression(value), name)
             case ast.Subscript(value, key):
                 return Form.item(self.expression(value), self.expression(key))
+            case ast.JoinedStr() | ast.FormattedValue():
+                return Form.message(self.children(node))
             case ast.Slice():
                 return Form.slice(self.children(node))
             case ast.Call(function, positional, keywords):

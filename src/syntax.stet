@@ -43,6 +43,7 @@ pub type Form =
   | may_assign(Text, ExpressionId)  // `:=`, which may be in a part that doesn't run
   | define(ScopeId)
   | module(level: Size, path: Text)  // `level` counts a relative import's dots
+  | message(List<ExpressionId>)      // any other f-string
   | opaque(List<ExpressionId>)       // anything else, with the expressions in it
 
 // A spread stands for any one of the values in *args or **kwargs.

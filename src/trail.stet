@@ -7,6 +7,7 @@ pub table Action | description: Str {
   supplied       | "supplied"
   counted        | "counted"
   unfollowed     | "not traced further"
+  released       | "may be changed by outside code"
   assigned       | "assigned"
   passed         | "passed in"
   returned       | "returned"

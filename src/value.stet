@@ -1,14 +1,19 @@
 // What a Python expression may evaluate to, over all the routes that reach it.
 import ./amount { Amount }
-import ./syntax { ScopeId }
+import ./syntax { ExpressionId, ScopeId }
 import ./trail { StepId }
 
 // A constant that may turn out to matter, as the 2 does in round(fee, 2).
 pub type Constant = integer(Int) | string(Text)
 
+// All that one place in the code creates is one object to the audit.
+pub data Object { site: ExpressionId, shape: Shape }
+pub type Shape = list | tuple | dict
+
 pub type Thing =
   | nothing
   | function(ScopeId)
+  | object(Object)
   | number(Amount, Constant?)  // Also a string, or something of an unknown kind.
   | named(Text)  // A module, or something outside the audited code, by its dotted name.
 
@@ -34,6 +39,20 @@ pub fn Value.of(thing: Thing, step: StepId? = none) -> Value {
 }
 
 pub fn Route.value(self) -> Value { Value.of(:number(@amount, @constant), @step) }
+
+pub fn Object.value(self) -> Value { Value.of(:object(self)) }
+
+pub fn Thing.container(self) -> Object? {
+  if self is :object(object) { object } else { none }
+}
+
+pub fn Value.containers(self) -> List<Object> {
+  @things.filter_map((thing, _) => thing.container())
+}
+
+pub fn Value.without_containers(self) -> Value {
+  Value { things: @things.filter((thing, _) => thing.container() is none) }
+}
 
 fn Thing.without_constant(self) -> Thing {
   if self is :number(amount, _) { :number(amount, none) } else { self }

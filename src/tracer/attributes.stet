@@ -7,7 +7,7 @@ fn Tracer.attribute(edit self, site: ExpressionId, owners: Value, name: Str) -> 
     results.join(match thing {
       :nothing => Value()
       :named(path) => @member(site, path, name)
-      :number(_, _) | :function(_) => @unknown_attribute(site, name)
+      :number(_, _) | :function(_) | :object(_) => @unknown_attribute(site, name)
     })
   }
 
@@ -32,7 +32,7 @@ fn Tracer.call_method(
     arguments.receiver = receiver
     builtin = match thing {
       :number(_, _) | :named(_) => @call_number_method(site, receiver, name, arguments)
-      :nothing | :function(_) => none
+      :nothing | :function(_) | :object(_) => none
     }
 
     results.join(builtin else @call(site, @attribute(site, receiver, name), arguments))

@@ -67,7 +67,7 @@ fn Tracer.call(edit self, site: ExpressionId, callee: Value, arguments: Argument
       :nothing => Value()
       :function(function) => @call_function(site, function, arguments)
       :named(name) => @call_named(site, name, arguments)
-      :number(_, _) => @call_outside(site, arguments)
+      :number(_, _) | :object(_) => @call_outside(site, arguments)
     })
   }
 
@@ -83,10 +83,6 @@ fn Tracer.call_named(edit self, site: ExpressionId, name: Str, arguments: Argume
   if not charges.is_empty() { return @untraced(site).value() }
 
   @call_number_function(site, name, arguments) else @call_outside(site, arguments)
-}
-
-fn Tracer.call_outside(edit self, site: ExpressionId, arguments: Arguments) -> Value {
-  @made_outside(site, [arguments.receiver] + arguments.all())
 }
 
 fn Tracer.supply(edit self, site: ExpressionId, sources: [Source]) -> Value {

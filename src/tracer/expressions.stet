@@ -10,8 +10,12 @@ fn Tracer.evaluate(edit self, edit frame: Frame, site: ExpressionId) -> Value {
     :string(text, places) => @literal(site, Amount(:text, places), :string(text))
     :variable(name) => @read_variable(frame, site, name)
     :define(function) => @define_function(edit frame, function)
-    :arithmetic(left, operator, right, _) => {
+    :arithmetic(left, operator, right, in_place) => {
       operands = @evaluate_each(edit frame, [left, right])
+      if operator is :add | :multiply {
+        return @add_or_multiply(site, operands, operator, in_place)
+      }
+
       @arithmetic(site, operands[0], operator, operands[1])
     }
     :power(base, exponent) => {
@@ -40,8 +44,28 @@ fn Tracer.evaluate(edit self, edit frame: Frame, site: ExpressionId) -> Value {
       @write_variable(edit frame, name, union([frame.variables?.get(name) else Value(), assigned]))
       assigned
     }
-    :opaque(parts) | :slice(parts) => @made_outside(site, @evaluate_each(edit frame, parts))
-    else => @untraced(site).value()
+    :sequence(items) => @new_tuple(site, @evaluate_each(edit frame, items))
+    :collect(is_dict, body) => {
+      @collect(edit frame, Object { site, shape: if is_dict { :dict } else { :list } }, body)
+    }
+    :emit(key, item) => {
+      collector = frame.collector else panic("only a container or a generator emits")
+      keys = if key is some(written) { @evaluate(edit frame, written) } else { Value.of(:nothing) }
+      @set_item(site, collector.value(), keys, @evaluate(edit frame, item))
+      @untraced(site).value()
+    }
+    :item(container, key) => {
+      operands = @evaluate_each(edit frame, [container, key])
+      if program.expressions[key].form is not :slice(_) {
+        return @item(site, operands[0], operands[1])
+      }
+
+      @new_list(site, @any_item(site, operands[0]))
+    }
+    :any_item(container) => @any_item(site, @evaluate(edit frame, container))
+    :message(parts) | :slice(parts) => @made_outside(site, @evaluate_each(edit frame, parts))
+    :opaque(parts) => @hand_outside(site, @evaluate_each(edit frame, parts))
+    :rest(_) => panic("*rest is only ever assigned to")
   }
 }
 

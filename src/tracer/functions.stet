@@ -55,7 +55,7 @@ fn Tracer.argument_for(
 ) -> Value {
   parameter = parameters[index]
   if parameter.kind is :extra_positional | :extra_named {
-    return @made_outside(parameter.site, arguments.all())
+    return @extra_arguments(parameters, index, arguments)
   }
 
   if parameter.kind == :ordinary and arguments.positional.get(index) is some(given) { return given }
@@ -68,6 +68,31 @@ fn Tracer.argument_for(
   }
 
   options
+}
+
+// The container that *args or **kwargs gets.
+fn Tracer.extra_arguments(
+  edit self,
+  parameters: [Parameter],
+  index: Int,
+  arguments: Arguments,
+) -> Value {
+  site = parameters[index].site
+  var unplaced = arguments.spread else Value()
+  if arguments.is_from_outside { unplaced.add_route(@untraced(site)) }
+  if parameters[index].kind == :extra_positional {
+    extras = arguments.positional[min(index, arguments.positional.size)..]
+    return @new_list(site, union([union(extras), unplaced]))
+  }
+
+  dict = Object { site, shape: :dict }
+  @put(dict, :elsewhere, unplaced)
+  @store(:slot(dict, :keys), @untraced(site).value())
+  for name, given in arguments.named {
+    if not parameters.any(other => other.name == name) { @put(dict, :at(:string(name)), given) }
+  }
+
+  dict.value()
 }
 
 // A function is traced afresh for each call, so one caller's amounts don't reach another's charges.
@@ -92,6 +117,7 @@ fn Tracer.run_body(edit self, id: ScopeId, values: [Value]) -> Value {
   program = copy @program
   scope = program.scopes[id]
   var frame = Frame { scope: id }
+  if scope.kind == :generator { frame.collector = Object { site: scope.site, shape: :list } }
   for index, parameter in scope.parameters {
     @write_variable(edit frame, parameter.name, @carried(parameter.site, :passed, values[index]))
   }
@@ -100,6 +126,7 @@ fn Tracer.run_body(edit self, id: ScopeId, values: [Value]) -> Value {
   @running.add(id)
   @run_block(edit frame, scope.body)
   @running.swap_remove(id)
+  if frame.collector is some(yielded) { return yielded.value() }
 
   // A function with no `return` may be a stub that something else replaces.
   var returned = frame.returned.take() else return @untraced(scope.site).value()

@@ -9,6 +9,7 @@ type Frame {
   variables: Variables? = Map(),
   exits: Exits = Exits {},
   returned: Value? = none,
+  collector: Object? = none,  // The container that's being filled, or what a generator yields.
 }
 
 // The variables on routes that have jumped, and are waiting for their statement to pick them up.
@@ -53,7 +54,7 @@ fn Tracer.run_block(edit self, edit frame: Frame, block: Block) {
       :next_round => join_into(edit frame.exits.continued, frame.variables.take())
       :branch(arms) => @run_any(edit frame, arms)
       :for_each(target, items, body, otherwise) => {
-        item = @made_outside(items, [@evaluate(edit frame, items)])
+        item = @any_item(items, @evaluate(edit frame, items))
         @run_loop(edit frame, :each(target, item), body, otherwise)
       }
       :repeat(some(condition), body, otherwise) =>
@@ -141,6 +142,13 @@ fn Tracer.assign(edit self, edit frame: Frame, target: ExpressionId, source: Val
   assigned = @carried(target, :assigned, source)
   match program.expressions[target].form {
     :variable(name) => @write_variable(edit frame, name, assigned)
-    else => panic("only variables are assigned so far")
+    :sequence(targets) => @unpack(edit frame, targets, source)
+    :item(container, key) => {
+      operands = @evaluate_each(edit frame, [container, key])
+      is_slice = program.expressions[key].form is :slice(_)
+      item = if is_slice { @any_item(target, source) } else { assigned }
+      @set_item(target, operands[0], operands[1], item)
+    }
+    else => @release(target, source)
   }
 }

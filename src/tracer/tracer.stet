@@ -1,13 +1,22 @@
 // Walks the billing code as Python would run it, but down every route at once and with Values in
 // place of numbers, and notes what reaches each charge.
-part statements, expressions, variables, imports, calls, functions, attributes, numbers
+part statements
+part expressions
+part variables
+part imports
+part calls
+part functions
+part attributes
+part numbers
+part containers
+part outside
 
 import ../amount { Amount, History, Kind, Mode, Operator }
 import ../modules { Modules }
 import ../policy { Charge, Policy, Source }
 import ../syntax { Argument, Block, ExpressionId, Parameter, Program, ScopeId }
 import ../trail { Action, Step, StepId, Trail }
-import ../value { Constant, Route, Thing, Value }
+import ../value { Constant, Object, Route, Thing, Value }
 
 pub data Tracing {
   trail: Trail,
@@ -34,6 +43,7 @@ type Tracer {
 type Pass {
   has_grown: Bool = false,  // It learned something that code before that point may have needed.
   started_files: Set<Size> = Set(),
+  released: Set<Thing> = Set(),
   charges: Map<ExpressionId, Set<StepId>> = Map(),
   used_charges: Set<Charge> = Set(),
 }

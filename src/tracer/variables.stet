@@ -8,6 +8,7 @@ type Cell =
   | preset(ExpressionId)        // A parameter's default.
   | recursive_argument(ScopeId, Int)
   | recursive_result(ScopeId)
+  | slot(Object, Slot)
 
 fn Tracer.load(self, cell: Cell) -> Value { @cells.get(cell) else Value() }
 

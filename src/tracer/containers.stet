@@ -1,0 +1,141 @@
+// Lists, tuples, dicts and generators. A set counts as a list.
+part of tracer
+
+type Slot =
+  | at(Constant)  // A tuple's position, or a dict's constant key.
+  | elsewhere     // What's stored where the audit can't tell, and so may be under any key.
+  | anywhere      // All of the above.
+  | keys
+
+// A list's items move, so only a tuple's positions and a dict's keys are told apart.
+fn slot_for(container: Object, key: Thing) -> Slot? {
+  :number(_, some(constant)) = key else return none
+  match (container.shape, constant) {
+    (:tuple, :integer(0..)) | (:dict, :string(_)) => :at(constant)
+    else => none
+  }
+}
+
+fn Tracer.put(edit self, container: Object, slot: Slot, item: Value) {
+  @store(:slot(container, slot), item)
+  @store(:slot(container, :anywhere), item)
+}
+
+fn Tracer.get(self, container: Object, slot: Slot?) -> Value {
+  known = slot else return @load(:slot(container, :anywhere))
+  union([@load(:slot(container, known)), @load(:slot(container, :elsewhere))])
+}
+
+fn Tracer.new_list(edit self, site: ExpressionId, items: Value) -> Value {
+  list = Object { site, shape: :list }
+  @put(list, :elsewhere, items)
+  list.value()
+}
+
+fn Tracer.new_tuple(edit self, site: ExpressionId, items: [Value]) -> Value {
+  tuple = Object { site, shape: :tuple }
+  for index, item in items { @put(tuple, :at(:integer(index)), item) }
+  tuple.value()
+}
+
+fn Tracer.collect(edit self, edit frame: Frame, container: Object, body: Block) -> Value {
+  outer = replace(edit frame.collector, container)
+  @run_block(edit frame, body)
+  frame.collector = outer
+  container.value()
+}
+
+// Looks inside each container that a value may be. What's inside anything else can't be traced.
+fn Tracer.inside(
+  edit self,
+  site: ExpressionId,
+  containers: Value,
+  look: fn(Tracer, Object) -> Value,
+) -> Value {
+  var found = Value()
+  for thing, step in containers.things {
+    if thing.container() is some(container) {
+      found.join(look(self, container))
+    } else if thing is not :nothing {
+      found.join(@made_outside(site, [Value.of(thing, step)]))
+    }
+  }
+
+  found
+}
+
+fn Tracer.item(edit self, site: ExpressionId, containers: Value, keys: Value) -> Value {
+  @inside(site, containers, (tracer, container) => {
+    union(keys.things.map((key, _) => tracer.get(container, slot_for(container, key))))
+  })
+}
+
+// What a loop gets, or what unpacking puts at `position`.
+fn Tracer.any_item(
+  edit self,
+  site: ExpressionId,
+  containers: Value,
+  position: Int? = none,
+) -> Value {
+  @inside(site, containers, (tracer, container) => match (container.shape, position) {
+    (:dict, _) => tracer.load(:slot(container, :keys))
+    (:tuple, some(index)) => tracer.get(container, :at(:integer(index)))
+    else => tracer.get(container, none)
+  })
+}
+
+fn Tracer.set_item(edit self, site: ExpressionId, containers: Value, keys: Value, item: Value) {
+  for thing, _ in containers.things {
+    container = thing.container() else {
+      if thing is not :nothing { @release(site, item) }
+      continue
+    }
+
+    @store(:slot(container, :keys), keys)
+    for key, _ in keys.things {
+      @put(container, slot_for(container, key) else :elsewhere, item)
+    }
+  }
+}
+
+fn Tracer.unpack(edit self, edit frame: Frame, targets: [ExpressionId], source: Value) {
+  var is_past_rest = false
+  for index, target in targets {
+    if @program.expressions[target].form is :rest(inner) {
+      is_past_rest = true
+      @assign(edit frame, inner, @new_list(target, @any_item(target, source)))
+    } else {
+      @assign(
+        edit frame,
+        target,
+        @any_item(target, source, if is_past_rest { none } else { index }),
+      )
+    }
+  }
+}
+
+// `+` and `*`, where either side may be a list.
+fn Tracer.add_or_multiply(
+  edit self,
+  site: ExpressionId,
+  operands: [Value],
+  operator: Operator,
+  in_place: Bool,
+) -> Value {
+  var results =
+    @arithmetic(site, operands[0].without_containers(), operator, operands[1].without_containers())
+  lists = operands.flat_map(operand => operand.containers())
+  if lists.is_empty() { return results }
+
+  parts = if operator == :add { union(operands) } else { union(lists.map(list => list.value())) }
+  items = @any_item(site, parts)
+  results.join(@new_list(site, items))
+  for list in operands[0].containers() {
+    if in_place and list.shape == :list {
+      @put(list, :elsewhere, items)
+      results.join(list.value())
+    }
+  }
+
+  results
+}

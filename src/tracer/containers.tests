@@ -1,0 +1,37 @@
+import ../samples { faults, places, verdicts }
+
+test "a tuple's positions and a dict's keys are kept apart" {
+  expect verdicts("""
+    def priced(student): return student, tuition(), rate()
+    who, fee, tax = priced(someone)
+    line = \{"who": who, "fee": fee, "tax": tax}
+    post(fee); post(line["fee"]); post(line["tax"]); post(line[column])
+    first, *middle, last = 1, 2, 3, 0.5
+    post(first); post(last); post((1, 0.5)[-1])
+    """)
+    == [[], [], [:unrounded], [:unrounded, :untraced], [], [:binary], [:binary]]
+}
+
+test "a change to a container is seen under its other names" {
+  change = each("same[0] = 0.5", "same += [0.5]", "same[:] = [0.5]", "same[0] += 0.5")
+  expect faults("fees = same = [1]; {change}; post(fees[1:][0])").has(:binary)
+}
+
+test "loops, comprehensions and generators carry their items" {
+  expect places("for fee in [tuition()] * 2 + [*[rate()]]: post(fee)") == [2, 4]
+  expect places("for fee in [x * rate() for x in (1, tuition()) if x]: post(fee)") == [4, 6]
+  expect places("x = 1; [x for x in [rate()]]; post(x)") == [0]
+  expect places("def fees(): yield 1; yield from [rate()]\nfor fee in fees(): post(fee)") == [0, 4]
+  expect faults("x = 1; fees = (x for _ in term); x = 0.5\nfor fee in fees: post(fee)") == [:binary]
+}
+
+test "*args and **kwargs carry amounts" {
+  code = "def bill(*args, **kwargs): post(*args, **kwargs)\n"
+  expect places(code + each("bill(rate())", "bill(amount=rate())")) == [4]
+}
+
+test "outside code may change a container, or call a function, that it's given" {
+  expect faults("fees = [1]; adjust([fees]); post(fees[0])") == [:untraced]
+  expect faults("def bill(fee): post(fee)\nbill(1); queue.submit(bill, 0.5)") == [:untraced]
+  expect verdicts("post(1); queue.submit(post, 0.5)") == [[], [:untraced]]
+}

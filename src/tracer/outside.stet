@@ -1,0 +1,33 @@
+// What code outside the audit may do with the things that it's given.
+part of tracer
+
+fn Tracer.call_outside(edit self, site: ExpressionId, arguments: Arguments) -> Value {
+  @hand_outside(site, [arguments.receiver] + arguments.all())
+}
+
+fn Tracer.hand_outside(edit self, site: ExpressionId, inputs: [Value]) -> Value {
+  for input in inputs { @release(site, input) }
+  @made_outside(site, inputs)
+}
+
+// It may call a function with anything, and put anything in a container.
+fn Tracer.release(edit self, site: ExpressionId, given: Value) {
+  for thing, _ in given.things {
+    if thing is :nothing | :number(_, _) or @pass.released.has(thing) { continue }
+    if thing is not :named(_) { @pass.released.add(thing) }
+
+    match thing {
+      :nothing | :number(_, _) => {}
+      :named(name) => for charge in @policy.charges_named(name) {
+        @post(site, charge, @untraced(site).value())
+      }
+      :function(function) => _ = @call_function(site, function, Arguments { is_from_outside: true })
+      :object(object) => {
+        anything = @record(site, :released, Amount(:unknown, none)).value()
+        @put(object, :elsewhere, anything)
+        @store(:slot(object, :keys), anything)
+        @release(site, @get(object, none))
+      }
+    }
+  }
+}
