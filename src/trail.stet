@@ -9,6 +9,8 @@ pub table Action | description: Str {
   unfollowed     | "not traced further"
   released       | "may be changed by outside code"
   assigned       | "assigned"
+  stored         | "stored"
+  started        | "starts from a whole number"
   passed         | "passed in"
   returned       | "returned"
   reused         | "returned, as in an earlier call"

@@ -7,7 +7,11 @@ fn Tracer.attribute(edit self, site: ExpressionId, owners: Value, name: Str) -> 
     results.join(match thing {
       :nothing => Value()
       :named(path) => @member(site, path, name)
-      :number(_, _) | :function(_) | :object(_) => @unknown_attribute(site, name)
+      :number(_, _) | :function(_) => @unknown_attribute(site, name)
+      :object(object) => {
+        @release(site, object.value())
+        @unknown_attribute(site, name)
+      }
     })
   }
 
@@ -31,8 +35,10 @@ fn Tracer.call_method(
     receiver = Value.of(thing, step)
     arguments.receiver = receiver
     builtin = match thing {
+      :number(Amount { kind: :text, .. }, _) => @made_outside(site, [receiver] + arguments.all())
       :number(_, _) | :named(_) => @call_number_method(site, receiver, name, arguments)
-      :nothing | :function(_) | :object(_) => none
+      :object(container) => @call_container_method(site, container, name, arguments)
+      :nothing | :function(_) => none
     }
 
     results.join(builtin else @call(site, @attribute(site, receiver, name), arguments))

@@ -82,7 +82,10 @@ fn Tracer.call_named(edit self, site: ExpressionId, name: Str, arguments: Argume
   if not sources.is_empty() { return @supply(site, sources) }
   if not charges.is_empty() { return @untraced(site).value() }
 
-  @call_number_function(site, name, arguments) else @call_outside(site, arguments)
+  @call_number_function(site, name, arguments)
+    else @call_container_function(site, name, arguments)
+    else @call_observer(site, name)
+    else @call_outside(site, arguments)
 }
 
 fn Tracer.supply(edit self, site: ExpressionId, sources: [Source]) -> Value {

@@ -86,12 +86,12 @@ fn Tracer.extra_arguments(
   }
 
   dict = Object { site, shape: :dict }
-  @put(dict, :elsewhere, unplaced)
-  @store(:slot(dict, :keys), @untraced(site).value())
-  for name, given in arguments.named {
-    if not parameters.any(other => other.name == name) { @put(dict, :at(:string(name)), given) }
+  if not unplaced.things.is_empty() {
+    @set_item(site, dict.value(), @untraced(site).value(), unplaced)
   }
 
+  extras = arguments.named.filter((name, _) => not parameters.any(other => other.name == name))
+  @update(site, dict, Value(), extras)
   dict.value()
 }
 

@@ -8,7 +8,9 @@ fn Tracer.call_number_function(
   name: Str,
   arguments: Arguments,
 ) -> Value? {
-  first = try (arguments.find(0, "value") else arguments.find(0, "number"))
+  // With no argument, Decimal(), int() and float() make a zero.
+  zero = if arguments.all().is_empty() { @literal(site, Amount(:int, 0), none) } else { none }
+  first = try (arguments.find(0, "value") else arguments.find(0, "number") else zero)
   match name {
     "decimal.Decimal" | "decimal.Decimal.from_float" => @convert(site, first, :decimal)
     "builtins.float" => @convert(site, first, :float)

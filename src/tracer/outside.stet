@@ -1,6 +1,16 @@
 // What code outside the audit may do with the things that it's given.
 part of tracer
 
+// Printing and logging only look. Returns none for any other function.
+fn Tracer.call_observer(edit self, site: ExpressionId, name: Str) -> Value? {
+  if name == "logging.getLogger" { return @named(site, "logging.Logger") }
+  if name is "builtins.print" | "builtins.type" or name.starts_with("logging.") {
+    return @untraced(site).value()
+  }
+
+  none
+}
+
 fn Tracer.call_outside(edit self, site: ExpressionId, arguments: Arguments) -> Value {
   @hand_outside(site, [arguments.receiver] + arguments.all())
 }

@@ -9,6 +9,7 @@ part functions
 part attributes
 part numbers
 part containers
+part container_calls
 part outside
 
 import ../amount { Amount, History, Kind, Mode, Operator }
