@@ -68,6 +68,14 @@ def last_name(node):
     return getattr(node, "id", None) or getattr(node, "attr", None)
 
 
+def is_abstract_method(node):
+    match node:
+        case ast.FunctionDef(body=[ast.Raise(error)] | [ast.Expr(), ast.Raise(error)]) if error:
+            if ast.unparse(error).startswith("NotImplementedError"):
+                return True
+    return any(last_name(decorator) == "abstractmethod" for decorator in getattr(node, "decorator_list", []))
+
+
 @dataclass
 class ScopeDraft:
     """A Scope that's still being filled in."""
@@ -85,6 +93,7 @@ class ScopeDraft:
     binding: Binding = Binding.instance_method
     parameters: list = field(default_factory=list)
     bases: list = field(default_factory=list)
+    is_abstract: bool = False
     fields: list = field(default_factory=list)
 
 
@@ -166,7 +175,8 @@ class Translator:
                   if isinstance(line, ast.AnnAssign) and line.simple
                   and not re.search(r"\b(ClassVar|KW_ONLY)\b", ast.unparse(line.annotation))]
         self.open_scope(ScopeKind.class_body, node.name, node, bases=self.each(node.bases),
-                        decorators=self.each(node.decorator_list), fields=fields)
+                        decorators=self.each(node.decorator_list), fields=fields,
+                        is_abstract=any(is_abstract_method(line) for line in node.body))
         return Form.define(self.close_scope(self.block(node.body)))
 
     # Statements

@@ -84,6 +84,7 @@ pub data Scope {
   binding: Binding,
   parameters: List<Parameter>,
   bases: List<ExpressionId>,
+  is_abstract: Bool,
   fields: List<Text>,  // A class's annotated names, which a dataclass takes as parameters.
 }
 
@@ -109,14 +110,38 @@ pub fn Program.owner(self, user: ScopeId, name: Str) -> ScopeId? {
 
 pub fn Program.module_of(self, id: ScopeId) -> ScopeId { @modules[@scopes[id].file] }
 
-// Every function.
+// Every function and class.
 pub fn Program.definitions(self) -> List<ScopeId> {
   var found = List<ScopeId>()
   for id, scope in @scopes {
-    if scope.kind is :function | :generator { found.push(id) }
+    if scope.kind != :module { found.push(id) }
   }
 
   found
+}
+
+// The class that a function is a method of.
+pub fn Program.class_of(self, function: ScopeId) -> ScopeId? {
+  parent = try @scopes[function].parent
+  is_method = @scopes[parent].kind == :class_body and @scopes[function].kind != :class_body
+  if is_method { parent } else { none }
+}
+
+pub fn Program.methods(self) -> Map<Text, List<ScopeId>> {
+  var by_name = Map<Text, List<ScopeId>>()
+  for id, scope in @scopes {
+    if @class_of(id) is not none and scope.name.cut_last('.').1 is some(name) {
+      by_name.get_or_insert(name, []).push(id)
+    }
+  }
+
+  by_name
+}
+
+// The f in a call that's written f(…) or x.f(…).
+pub fn Program.callee_name(self, call: ExpressionId) -> Str? {
+  :call(callee, _) = @expressions[call].form else return none
+  if @expressions[callee].form is :variable(name) | :attribute(_, name) { name } else { none }
 }
 
 // Whether code outside the scope may read this variable of it.

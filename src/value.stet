@@ -6,14 +6,21 @@ import ./trail { StepId }
 // A constant that may turn out to matter, as the 2 does in round(fee, 2).
 pub type Constant = integer(Int) | string(Text)
 
-// All that one place in the code creates is one object to the audit.
-pub data Object { site: ExpressionId, shape: Shape }
-pub type Shape = list | tuple | dict
+// All that one expression creates is one object to the audit, for each place that calls its
+// function. So each `Invoice()` in the code has a list of lines of its own.
+pub data Object { site: ExpressionId, caller: ExpressionId?, shape: Shape }
+pub type Shape = list | tuple | dict | instance(ScopeId)
+
+// What a method is reached through: a class, or an instance of it.
+pub data Receiver { class: ScopeId, instance: Object? }
 
 pub type Thing =
   | nothing
   | function(ScopeId)
   | object(Object)
+  | class(ScopeId)
+  | method(ScopeId, Receiver)
+  | parent(ScopeId, Receiver)  // What super() returns in that class.
   | number(Amount, Constant?)  // Also a string, or something of an unknown kind.
   | named(Text)  // A module, or something outside the audited code, by its dotted name.
 
@@ -42,8 +49,18 @@ pub fn Route.value(self) -> Value { Value.of(:number(@amount, @constant), @step)
 
 pub fn Object.value(self) -> Value { Value.of(:object(self)) }
 
+pub fn Receiver.value(self) -> Value { @instance?.value() else Value.of(:class(@class)) }
+
 pub fn Thing.container(self) -> Object? {
-  if self is :object(object) { object } else { none }
+  if self is :object(object) and object.shape is not :instance(_) { object } else { none }
+}
+
+pub fn Thing.receiver(self) -> Receiver? {
+  match self {
+    :class(class) => Receiver { class, instance: none }
+    :object(instance) if instance.shape is :instance(class) => Receiver { class, instance }
+    else => none
+  }
 }
 
 pub fn Value.containers(self) -> List<Object> {

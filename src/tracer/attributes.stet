@@ -1,4 +1,4 @@
-// Reading attributes, and calling methods.
+// Reading and writing attributes, and calling methods.
 part of tracer
 
 fn Tracer.attribute(edit self, site: ExpressionId, owners: Value, name: Str) -> Value {
@@ -7,7 +7,10 @@ fn Tracer.attribute(edit self, site: ExpressionId, owners: Value, name: Str) -> 
     results.join(match thing {
       :nothing => Value()
       :named(path) => @member(site, path, name)
-      :number(_, _) | :function(_) => @unknown_attribute(site, name)
+      :number(_, _) | :function(_) | :method(_, _) => @unknown_attribute(site, name)
+      :class(class) => @object_attribute(site, Receiver { class, instance: none }, name)
+      :parent(class, receiver) => @object_attribute(site, receiver, name, above: class)
+      :object(_) if thing.receiver() is some(receiver) => @object_attribute(site, receiver, name)
       :object(object) => {
         @release(site, object.value())
         @unknown_attribute(site, name)
@@ -16,6 +19,21 @@ fn Tracer.attribute(edit self, site: ExpressionId, owners: Value, name: Str) -> 
   }
 
   results
+}
+
+fn Tracer.set_attribute(edit self, site: ExpressionId, owners: Value, name: Str, assigned: Value) {
+  for thing, _ in owners.things {
+    match thing {
+      :nothing => {}
+      :object(object) => @put(object, :at(:string(name)), assigned)
+      :class(class) if @program.scopes[class].locals.has(name) => @overwrite(class, name, assigned)
+      :named(path) if @module_scope(path) is some(module) => @overwrite(module, name, assigned)
+      else => {
+        @store(:stray_attribute(name), assigned)
+        @release(site, assigned)
+      }
+    }
+  }
 }
 
 // The name is kept, since it may be a source's or a charge's.
@@ -37,8 +55,9 @@ fn Tracer.call_method(
     builtin = match thing {
       :number(Amount { kind: :text, .. }, _) => @made_outside(site, [receiver] + arguments.all())
       :number(_, _) | :named(_) => @call_number_method(site, receiver, name, arguments)
-      :object(container) => @call_container_method(site, container, name, arguments)
-      :nothing | :function(_) => none
+      _ if thing.container() is some(container) =>
+        @call_container_method(site, container, name, arguments)
+      else => none
     }
 
     results.join(builtin else @call(site, @attribute(site, receiver, name), arguments))

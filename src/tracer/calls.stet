@@ -57,6 +57,10 @@ fn Tracer.evaluate_call(
   }
 
   function = @evaluate(edit frame, callee)
+  if function.things.has(:named("builtins.super")) and @parents(frame, site) is some(parents) {
+    return parents
+  }
+
   @call(site, function, @evaluate_arguments(edit frame, written))
 }
 
@@ -67,7 +71,11 @@ fn Tracer.call(edit self, site: ExpressionId, callee: Value, arguments: Argument
       :nothing => Value()
       :function(function) => @call_function(site, function, arguments)
       :named(name) => @call_named(site, name, arguments)
-      :number(_, _) | :object(_) => @call_outside(site, arguments)
+      :method(function, receiver) => @call_function(site, function, arguments, receiver.value())
+      :class(class) => @construct(site, class, arguments)
+      :number(_, _) | :object(_) | :parent(_, _) => {
+        @call_named(site, "?.{@program.callee_name(site) else ""}", arguments)
+      }
     })
   }
 
@@ -75,6 +83,10 @@ fn Tracer.call(edit self, site: ExpressionId, callee: Value, arguments: Argument
 }
 
 fn Tracer.call_named(edit self, site: ExpressionId, name: Str, arguments: Arguments) -> Value {
+  owner = name.cut_last('.').0
+  is_in_module = owner == "builtins" or @imported.has(owner)
+  if not is_in_module { @call_namesakes(site, policy.last_word(name), arguments) }
+
   charges = @policy.charges_resembling(name)
   for charge in charges { @post(site, charge, arguments.amount_of(charge)) }
 
@@ -85,7 +97,7 @@ fn Tracer.call_named(edit self, site: ExpressionId, name: Str, arguments: Argume
   @call_number_function(site, name, arguments)
     else @call_container_function(site, name, arguments)
     else @call_observer(site, name)
-    else @call_outside(site, arguments)
+    else @call_outside(site, name, arguments)
 }
 
 fn Tracer.supply(edit self, site: ExpressionId, sources: [Source]) -> Value {

@@ -17,6 +17,10 @@ fn Tracer.call_container_function(
     "math.fsum" => @float_of(site, @total(site, first, :add, none))
     "builtins.min" | "builtins.max" => @extreme(site, arguments)
     "builtins.next" => union([@any_item(site, first), second])
+    "dataclasses.field" => {
+      made = @call(site, arguments.named.get("default_factory") else Value(), Arguments {})
+      union([made, arguments.named.get("default") else Value()])
+    }
     "builtins.range" => @new_list(site, @count(site))
     "builtins.list" | "builtins.tuple" | "builtins.set" | "builtins.frozenset" | "builtins.iter"
         | "builtins.reversed" | "builtins.sorted" => {
@@ -37,12 +41,12 @@ fn Tracer.call_container_function(
       @new_tuple(site, [quotient, @arithmetic(site, first, :remainder, second)])
     }
     "builtins.dict" | "collections.OrderedDict" => {
-      dict = Object { site, shape: :dict }
+      dict = @object(site, :dict)
       @update(site, dict, first, arguments.named)
       dict.value()
     }
     "collections.defaultdict" => {
-      dict = Object { site, shape: :dict }
+      dict = @object(site, :dict)
       @put(dict, :elsewhere, @call(site, first, Arguments {}))
       @update(site, dict, second, arguments.named)
       dict.value()

@@ -16,6 +16,10 @@ fn slot_for(container: Object, key: Thing) -> Slot? {
   }
 }
 
+fn Tracer.object(self, site: ExpressionId, shape: Shape) -> Object {
+  Object { site, caller: @caller, shape }
+}
+
 fn Tracer.put(edit self, container: Object, slot: Slot, item: Value) {
   @store(:slot(container, slot), item)
   @store(:slot(container, :anywhere), item)
@@ -27,13 +31,13 @@ fn Tracer.get(self, container: Object, slot: Slot?) -> Value {
 }
 
 fn Tracer.new_list(edit self, site: ExpressionId, items: Value) -> Value {
-  list = Object { site, shape: :list }
+  list = @object(site, :list)
   @put(list, :elsewhere, items)
   list.value()
 }
 
 fn Tracer.new_tuple(edit self, site: ExpressionId, items: [Value]) -> Value {
-  tuple = Object { site, shape: :tuple }
+  tuple = @object(site, :tuple)
   for index, item in items { @put(tuple, :at(:integer(index)), item) }
   tuple.value()
 }

@@ -9,6 +9,7 @@ fn Tracer.evaluate(edit self, edit frame: Frame, site: ExpressionId) -> Value {
     :fraction(places) => @literal(site, Amount(:float, places), none)
     :string(text, places) => @literal(site, Amount(:text, places), :string(text))
     :variable(name) => @read_variable(frame, site, name)
+    :define(class) if program.scopes[class].kind == :class_body => @define_class(edit frame, class)
     :define(function) => @define_function(edit frame, function)
     :arithmetic(left, operator, right, in_place) => {
       operands = @evaluate_each(edit frame, [left, right])
@@ -46,7 +47,7 @@ fn Tracer.evaluate(edit self, edit frame: Frame, site: ExpressionId) -> Value {
     }
     :sequence(items) => @new_tuple(site, @evaluate_each(edit frame, items))
     :collect(is_dict, body) => {
-      @collect(edit frame, Object { site, shape: if is_dict { :dict } else { :list } }, body)
+      @collect(edit frame, @object(site, if is_dict { :dict } else { :list }), body)
     }
     :emit(key, item) => {
       collector = frame.collector else panic("only a container or a generator emits")

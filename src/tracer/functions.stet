@@ -14,9 +14,16 @@ fn Tracer.full_name(self, function: ScopeId) -> Text {
   "{@modules.name(scope.file)}.{scope.name}"
 }
 
-// Calls a function as code outside the audit might, with any arguments.
-fn Tracer.call_from_outside(edit self, function: ScopeId) {
-  _ = @call_function(@program.scopes[function].site, function, Arguments { is_from_outside: true })
+// Calls a function or a class as code outside the audit might, with any arguments.
+fn Tracer.call_from_outside(edit self, id: ScopeId) {
+  site = @program.scopes[id].site
+  anything = Arguments { is_from_outside: true }
+  if @program.scopes[id].kind == :class_body {
+    _ = @construct(site, id, anything)
+  } else {
+    // It isn't a charge in the audited code, even if the function is one that posts them.
+    _ = @run_call(id, @parameter_values(id, anything, @any_receiver(id)))
+  }
 }
 
 fn Tracer.call_function(
@@ -24,17 +31,21 @@ fn Tracer.call_function(
   site: ExpressionId,
   function: ScopeId,
   arguments: Arguments,
+  receiver: Value? = none,
 ) -> Value {
-  program = copy @program
-  parameters = program.scopes[function].parameters
-  values = List.filled_by(parameters.size, index => @argument_for(parameters, index, arguments))
+  values = @parameter_values(function, arguments, receiver)
   name = @full_name(function)
   for charge in @policy.charges_named(name) {
-    index = parameters.find_where(parameter => parameter.name == charge.argument)
+    index = @program.scopes[function].parameters.find_where(
+      parameter => parameter.name == charge.argument
+    )
     @post(site, charge, index.map(found => values[found]) else arguments.amount_of(charge))
   }
 
+  outer = replace(edit @caller, site)
   returned = @run_call(function, values)
+  @caller = outer
+
   sources = @policy.sources_named(name)
   if sources.is_empty() { return @carried(site, :returned, returned) }
 
@@ -45,6 +56,18 @@ fn Tracer.call_function(
   }
 
   supplied
+}
+
+fn Tracer.parameter_values(
+  edit self,
+  function: ScopeId,
+  take arguments: Arguments,
+  receiver: Value?,
+) -> List<Value> {
+  program = copy @program
+  parameters = program.scopes[function].parameters
+  if receiver is some(first) { arguments.positional.insert(0, first) }
+  List.filled_by(parameters.size, index => @argument_for(parameters, index, arguments))
 }
 
 fn Tracer.argument_for(
@@ -85,7 +108,7 @@ fn Tracer.extra_arguments(
     return @new_list(site, union([union(extras), unplaced]))
   }
 
-  dict = Object { site, shape: :dict }
+  dict = @object(site, :dict)
   if not unplaced.things.is_empty() {
     @set_item(site, dict.value(), @untraced(site).value(), unplaced)
   }
@@ -117,7 +140,7 @@ fn Tracer.run_body(edit self, id: ScopeId, values: [Value]) -> Value {
   program = copy @program
   scope = program.scopes[id]
   var frame = Frame { scope: id }
-  if scope.kind == :generator { frame.collector = Object { site: scope.site, shape: :list } }
+  if scope.kind == :generator { frame.collector = @object(scope.site, :list) }
   for index, parameter in scope.parameters {
     @write_variable(edit frame, parameter.name, @carried(parameter.site, :passed, values[index]))
   }

@@ -136,9 +136,12 @@ fn Tracer.round(
 }
 
 // A mode is none if the audit can't tell which it is.
-fn Tracer.modes(self, _kind: Kind, rounding: Value) -> List<Mode?> {
+fn Tracer.modes(self, kind: Kind, rounding: Value) -> List<Mode?> {
+  // Only a Decimal follows the context, which `getcontext().rounding = …` changes.
+  is_context_changed =
+    kind == :decimal and not @load(:stray_attribute("rounding")).things.is_empty()
   rounding.things.map((thing, _) => match thing {
-    :nothing => some(Mode.half_even)
+    :nothing if not is_context_changed => some(Mode.half_even)
     :named(name) | :number(_, some(:string(name))) => {
       Mode.all.first_where(mode => mode.constant == policy.last_word(name))
     }

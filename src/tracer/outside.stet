@@ -11,7 +11,11 @@ fn Tracer.call_observer(edit self, site: ExpressionId, name: Str) -> Value? {
   none
 }
 
-fn Tracer.call_outside(edit self, site: ExpressionId, arguments: Arguments) -> Value {
+fn Tracer.call_outside(edit self, site: ExpressionId, name: Str, arguments: Arguments) -> Value {
+  if name is "decimal.setcontext" | "decimal.localcontext" and not arguments.all().is_empty() {
+    @store(:stray_attribute("rounding"), @untraced(site).value())
+  }
+
   @hand_outside(site, [arguments.receiver] + arguments.all())
 }
 
@@ -20,7 +24,7 @@ fn Tracer.hand_outside(edit self, site: ExpressionId, inputs: [Value]) -> Value 
   @made_outside(site, inputs)
 }
 
-// It may call a function with anything, and put anything in a container.
+// It may call a function with anything, and put anything in a container or a field.
 fn Tracer.release(edit self, site: ExpressionId, given: Value) {
   for thing, _ in given.things {
     if thing is :nothing | :number(_, _) or @pass.released.has(thing) { continue }
@@ -31,7 +35,10 @@ fn Tracer.release(edit self, site: ExpressionId, given: Value) {
       :named(name) => for charge in @policy.charges_named(name) {
         @post(site, charge, @untraced(site).value())
       }
-      :function(function) => _ = @call_function(site, function, Arguments { is_from_outside: true })
+      :function(_) | :method(_, _) | :class(_) => {
+        _ = @call(site, Value.of(thing), Arguments { is_from_outside: true })
+      }
+      :parent(_, receiver) => @release(site, receiver.value())
       :object(object) => {
         anything = @record(site, :released, Amount(:unknown, none)).value()
         @put(object, :elsewhere, anything)

@@ -149,6 +149,8 @@ fn Tracer.assign(edit self, edit frame: Frame, target: ExpressionId, source: Val
       item = if is_slice { @any_item(target, source) } else { assigned }
       @set_item(target, operands[0], operands[1], item)
     }
-    else => @release(target, source)
+    :attribute(owner, name) => @set_attribute(target, @evaluate(edit frame, owner), name, assigned)
+    :rest(_) => @unpack(edit frame, [target], source)
+    else => panic("Python has no other kind of target")
   }
 }

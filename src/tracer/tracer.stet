@@ -10,6 +10,7 @@ part attributes
 part numbers
 part containers
 part container_calls
+part classes
 part outside
 
 import ../amount { Amount, History, Kind, Mode, Operator }
@@ -17,7 +18,7 @@ import ../modules { Modules }
 import ../policy { Charge, Policy, Source }
 import ../syntax { Argument, Block, ExpressionId, Parameter, Program, ScopeId }
 import ../trail { Action, Step, StepId, Trail }
-import ../value { Constant, Object, Route, Thing, Value }
+import ../value { Constant, Object, Receiver, Route, Shape, Thing, Value }
 
 pub data Tracing {
   trail: Trail,
@@ -29,14 +30,17 @@ type Tracer {
   program: Frozen<Program>,
   modules: Modules,
   policy: Policy,
+  methods: Map<Text, List<ScopeId>>,  // By their names.
   trail: Trail = Trail(),
   cells: Map<Cell, Value> = Map(),
   imported: Set<Text> = Set(),
   running: Set<ScopeId> = Set(),
+  caller: ExpressionId? = none,  // The call that's being traced.
   reached: Set<ScopeId> = Set(),
   called: Set<ScopeId> = Set(),  // By the audited code.
   recursive: Set<ScopeId> = Set(),
   passes: Int = 0,
+  has_settled: Bool = false,  // The cells hold all that the audited code itself stores.
   pass: Pass = Pass {},
 }
 
@@ -52,23 +56,25 @@ type Pass {
 // Routes start at the top of each module, and at each function that the audited code never calls. A
 // survey that starts everywhere finds out which those are.
 pub fn follow_amounts(program: Frozen<Program>, modules: Modules, office: Policy) -> Tracing {
-  var survey = Tracer { program, modules, policy: office }
+  methods = program.methods()
+  var survey = Tracer { program, modules, policy: office, methods }
   definitions = program.definitions()
   survey.settle(definitions)
 
-  var tracer = Tracer { program, modules, policy: office }
+  var tracer = Tracer { program, modules, policy: office, methods }
   var entries = definitions.filter(id => not survey.called.has(id))
   tracer.settle(entries)
 
   // Functions that only call each other need a start too, before the helpers that they call.
-  settled_count = entries.size
   for id in survey.recursive.keys() + definitions {
     if tracer.reached.has(id) { continue }
     entries.push(id)
     tracer.call_from_outside(id)
   }
 
-  if entries.size > settled_count { tracer.settle(entries) }
+  if tracer.pass.has_grown { tracer.settle(entries) }
+  tracer.has_settled = true
+  tracer.settle(entries)
   Tracing {
     trail: tracer.trail,
     charges: tracer.pass.charges,

@@ -9,6 +9,9 @@ type Cell =
   | recursive_argument(ScopeId, Int)
   | recursive_result(ScopeId)
   | slot(Object, Slot)
+  | bases(ScopeId)
+  | instances(ScopeId)     // Including those of its subclasses.
+  | stray_attribute(Text)  // What's assigned to that attribute of unknown objects.
 
 fn Tracer.load(self, cell: Cell) -> Value { @cells.get(cell) else Value() }
 

@@ -1,0 +1,175 @@
+// Classes, their instances and their methods.
+part of tracer
+
+fn Tracer.define_class(edit self, edit frame: Frame, class: ScopeId) -> Value {
+  program = copy @program
+  bases = union(@evaluate_each(edit frame, program.scopes[class].bases))
+  @store(:bases(class), bases)
+
+  // Outside code is taken to use an abstract class only through its audited subclasses.
+  for base, _ in bases.things {
+    if base is :class(id) and @program.scopes[id].is_abstract {
+      @called.add(id)
+      @reached.add(id)
+    }
+  }
+
+  var body = Frame { scope: class }
+  @run_block(edit body, program.scopes[class].body)
+  Value.of(:class(class))
+}
+
+// The class and all that it inherits from in the audited code.
+fn Tracer.ancestry(self, class: ScopeId) -> List<ScopeId> {
+  var found: List<ScopeId> = [class], next = 0
+  while next < found.size {
+    for base, _ in @load(:bases(found[next])).things {
+      if base is :class(id) { found.push_unique(id) }
+    }
+
+    next += 1
+  }
+
+  found
+}
+
+// The ancestors whose `name` isn't overridden. With several bases there may be more than one, and
+// each is a route. For super(), `above` is the class to look past.
+fn Tracer.definers(self, class: ScopeId, name: Str, above: ScopeId? = none) -> List<ScopeId> {
+  candidates = @ancestry(class).filter(id => {
+    @program.scopes[id].locals.has(name) and not (above is some(past) and @ancestry(id).has(past))
+  })
+
+  candidates.filter(id => not candidates.any(other => other != id and @ancestry(other).has(id)))
+}
+
+fn Tracer.construct(edit self, site: ExpressionId, class: ScopeId, arguments: Arguments) -> Value {
+  @reached.add(class)
+  if not @running.is_empty() { @called.add(class) }
+
+  instance = @object(site, :instance(class))
+  for id in @ancestry(class) { @store(:instances(id), instance.value()) }
+
+  receiver = Receiver { class, instance }
+  if @definers(class, "__init__").is_empty() {
+    @fill_fields(instance, class, arguments)
+    _ = @call(site, @class_attribute(site, receiver, "__post_init__"), Arguments {})
+  } else {
+    _ = @call(site, @class_attribute(site, receiver, "__init__"), arguments)
+  }
+
+  instance.value()
+}
+
+// What a dataclass or a NamedTuple does with its arguments.
+fn Tracer.fill_fields(edit self, instance: Object, class: ScopeId, arguments: Arguments) {
+  var fields = List<Text>()
+  for id in reverse @ancestry(class) {
+    for field in @program.scopes[id].fields { fields.push_unique(field) }
+
+    // Any other base, such as a database model, may convert what it's given.
+    is_plain = @load(:bases(id)).things.all((base, _) => {
+      base is :class(_) | :named("typing.NamedTuple" | "builtins.object" | "abc.ABC")
+    })
+
+    if not is_plain { @release(instance.site, instance.value()) }
+  }
+
+  for name in arguments.named.keys() { fields.push_unique(name) }
+  for index, field in fields {
+    given = if arguments.is_from_outside {
+      @untraced(instance.site).value()
+    } else {
+      arguments.find(index, field) else continue
+    }
+
+    @put(instance, :at(:string(field)), @carried(instance.site, :stored, given))
+  }
+}
+
+// What the receiver's class has under that name, with methods bound and properties called.
+fn Tracer.class_attribute(
+  edit self,
+  site: ExpressionId,
+  receiver: Receiver,
+  name: Str,
+  above: ScopeId? = none,
+) -> Value {
+  var found = Value()
+  for definer in @definers(receiver.class, name, above) {
+    for thing, step in @load(:variable(definer, name)).things {
+      found.join(
+        if thing is :function(function) {
+          @bind(site, function, receiver)
+        } else {
+          Value.of(thing, step)
+        }
+      )
+    }
+  }
+
+  found
+}
+
+fn Tracer.bind(edit self, site: ExpressionId, function: ScopeId, receiver: Receiver) -> Value {
+  match (@program.scopes[function].binding, receiver.instance) {
+    (:class_method, _) => Value.of(:method(function, Receiver { ..receiver, instance: none }))
+    (:static_method, _) | (_, none) => Value.of(:function(function))
+    (:instance_method, _) => Value.of(:method(function, receiver))
+    (:getter, _) => @call_function(site, function, Arguments {}, receiver.value())
+  }
+}
+
+fn Tracer.object_attribute(
+  edit self,
+  site: ExpressionId,
+  receiver: Receiver,
+  name: Str,
+  above: ScopeId? = none,
+) -> Value {
+  var found = @class_attribute(site, receiver, name, above)
+  if receiver.instance is some(instance) { found.join(@load(:slot(instance, :at(:string(name))))) }
+
+  // What no audited code ever sets must come from outside, as a base class's methods do.
+  if @has_settled and found.things.is_empty() {
+    if name != "__init__" { @release(site, receiver.value()) }
+    return @unknown_attribute(site, name)
+  }
+
+  if found.things.any((thing, _) => thing is :method(_, _) | :function(_)) { return found }
+  if receiver.instance is some(instance) { found.join(@load(:slot(instance, :elsewhere))) }
+  union([found, @load(:stray_attribute(name))])
+}
+
+// What super() returns in a method.
+fn Tracer.parents(edit self, frame: Frame, site: ExpressionId) -> Value? {
+  class = try @program.class_of(frame.scope)
+  first = try @program.scopes[frame.scope].parameters.first()
+  selves = @read_variable(frame, site, first.name)
+  union(selves.things.map((thing, step) => {
+    if thing.receiver() is some(receiver) {
+      Value.of(:parent(class, receiver))
+    } else {
+      Value.of(thing, step)
+    }
+  }))
+}
+
+// What a method gets as `self` or `cls` when the audit can't see what it's called on.
+fn Tracer.any_receiver(self, function: ScopeId) -> Value? {
+  instances = @load(:instances(try @program.class_of(function)))
+  match @program.scopes[function].binding {
+    :instance_method | :getter => instances
+    :class_method => union(
+      instances.things.filter_map((thing, _) => Value.of(:class((try thing.receiver()).class)))
+    )
+    :static_method => none
+  }
+}
+
+// An unknown object may be of any audited class, so each method of that name gets the arguments.
+fn Tracer.call_namesakes(edit self, site: ExpressionId, name: Str, arguments: Arguments) {
+  for method in copy (@methods.get(name) else return) {
+    _ = @call_function(site, method, arguments, @any_receiver(method))
+  }
+}

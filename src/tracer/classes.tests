@@ -1,0 +1,89 @@
+import ../samples { faults, places, verdicts }
+
+test "amounts are followed through fields, methods and properties" {
+  expect verdicts("""
+    class Invoice:
+      def __init__(self): self.lines = []
+      def add(self, fee): self.lines.append(fee)
+      @property
+      def total(self): return sum(self.lines)
+    fall = Invoice(); fall.add(tuition())
+    spring = Invoice(); spring.add(rate())
+    post(fall.total); post(spring.total)
+    """)
+    == [[], [:unrounded]]
+}
+
+test "a dataclass's fields take its arguments or their defaults" {
+  expect verdicts("""
+    from dataclasses import dataclass, field
+    @dataclass(frozen=True)
+    class Line:
+      who: str
+      fee: Decimal
+      extras: list = field(default_factory=list)
+      tax: float = 0.5
+    line = Line(someone, tuition())
+    line.extras.append(rate())
+    post(line.fee); post(sum(line.extras)); post(line.tax)
+    """)
+    == [[], [:unrounded], [:binary]]
+}
+
+test "each subclass is a route through an inherited method" {
+  expect places("""
+    class Plan:
+      def share(self): raise NotImplementedError
+      def bill(self): post(tuition() * self.share())
+    class Full(Plan):
+      SHARE = 1
+      def share(self): return self.SHARE
+    class Half(Full): SHARE = Decimal("0.5")
+    class Taxed(Full):
+      def share(self): return super().share() * rate()
+    """)
+    == [2, 3, 6]
+}
+
+test "static methods and class methods get the right arguments" {
+  expect places("""
+    class Fees:
+      @staticmethod
+      def taxed(fee): return fee * rate()
+      @classmethod
+      def bill(cls): post(cls.taxed(tuition()))
+    """)
+    == [6]
+}
+
+test "an unknown object may be one of ours" {
+  code = """
+    class Account:
+      def __init__(self): self.fee = 1
+      def bill(self, extra): post(self.fee + extra)
+    Account().bill(1)
+
+    """
+  expect faults(code) == []
+  expect faults(code + each("other.bill(rate())", "other.fee = rate()")) == [:unrounded]
+}
+
+test "a field that outside code may set can't be traced" {
+  code = each(
+    "class Line(Model): pass\npost(Line(fee=1).fee)",
+    "class Line: pass\npost(Line().fee if x else 1)",
+    "class Line: fee = 1\nline = Line(); setattr(line, name, 0.5); post(line.fee)",
+  )
+  expect faults(code) == [:untraced]
+}
+
+test "a charge function that's handed in is known by its name" {
+  expect faults("def bill(post): post(rate())") == [:unrounded]
+}
+
+test "once the code changes decimal's context, the default mode isn't known" {
+  change = each("decimal.getcontext().rounding = mode", "decimal.setcontext(ours)")
+  expect verdicts(
+    "{change}; post(round(rate(), 2)); post(rate().quantize(CENT, 'ROUND_HALF_EVEN'))"
+  ) == [[:wrong_mode], []]
+}
