@@ -394,7 +394,7 @@ class Translator:
     def argument(self, node):
         match node:
             case ast.Starred(value):
-                return Argument.spread(self.add(node, Form.any_item(self.expression(value))))
+                return Argument.starred(self.expression(value))
             case ast.keyword(None, value):
                 return Argument.spread(self.any_value(value))
             case ast.keyword(name, value):

@@ -46,8 +46,11 @@ pub type Form =
   | message(List<ExpressionId>)      // any other f-string
   | opaque(List<ExpressionId>)       // anything else, with the expressions in it
 
-// A spread stands for any one of the values in *args or **kwargs.
-pub type Argument = positional(ExpressionId) | named(Text, ExpressionId) | spread(ExpressionId)
+pub type Argument =
+  | positional(ExpressionId)
+  | named(Text, ExpressionId)
+  | starred(ExpressionId)
+  | spread(ExpressionId)  // any one of the values in **kwargs
 
 pub type Statement =
   | evaluate(ExpressionId)

@@ -9,17 +9,20 @@ pub type Constant = integer(Int) | string(Text)
 // All that one expression creates is one object to the audit, for each place that calls its
 // function. So each `Invoice()` in the code has a list of lines of its own.
 pub data Object { site: ExpressionId, caller: ExpressionId?, shape: Shape }
-pub type Shape = list | tuple | dict | instance(ScopeId)
+pub type Shape = list | tuple(size: Size) | dict | instance(ScopeId)
+
+// `made_by` is the call of the enclosing function that defined this one, if that's known.
+pub data Function { scope: ScopeId, made_by: ExpressionId? = none }
 
 // What a method is reached through: a class, or an instance of it.
 pub data Receiver { class: ScopeId, instance: Object? }
 
 pub type Thing =
   | nothing
-  | function(ScopeId)
+  | function(Function)
   | object(Object)
   | class(ScopeId)
-  | method(ScopeId, Receiver)
+  | method(Function, Receiver)
   | parent(ScopeId, Receiver)  // What super() returns in that class.
   | number(Amount, Constant?)  // Also a string, or something of an unknown kind.
   | named(Text)  // A module, or something outside the audited code, by its dotted name.

@@ -26,6 +26,23 @@ fn Arguments.all(self) -> List<Value> {
   all
 }
 
+// A spread may leave any argument out, which None stands for.
+fn Arguments.add_spread(edit self, given: Value) {
+  @spread = union([@spread.take() else Value.of(:nothing), given])
+}
+
+// If a value is surely a tuple, and of one size.
+fn tuple_size(held: Value) -> Size? {
+  sizes = held.things.map((thing, _) => if thing.container()?.shape is some(:tuple(size)) {
+    some(size)
+  } else {
+    none
+  })
+
+  first = try sizes.first()
+  if sizes.all(size => size == first) { first } else { none }
+}
+
 fn Tracer.evaluate_arguments(edit self, edit frame: Frame, written: [Argument]) -> Arguments {
   var arguments = Arguments {}
   for argument in written {
@@ -34,8 +51,14 @@ fn Tracer.evaluate_arguments(edit self, edit frame: Frame, written: [Argument]) 
       :positional(site) if arguments.spread is none => {
         arguments.positional.push(@evaluate(edit frame, site))
       }
-      :positional(site) | :spread(site) => {
-        arguments.spread = union([arguments.spread else Value(), @evaluate(edit frame, site)])
+      :positional(site) | :spread(site) => arguments.add_spread(@evaluate(edit frame, site))
+      :starred(site) => {
+        items = @evaluate(edit frame, site)
+        if arguments.spread is none and tuple_size(items) is some(size) {
+          for index in 0..size { arguments.positional.push(@any_item(site, items, index)) }
+        } else {
+          arguments.add_spread(@any_item(site, items))
+        }
       }
     }
   }

@@ -9,7 +9,7 @@ fn Tracer.define_class(edit self, edit frame: Frame, class: ScopeId) -> Value {
   // Outside code is taken to use an abstract class only through its audited subclasses.
   for base, _ in bases.things {
     if base is :class(id) and @program.scopes[id].is_abstract {
-      @called.add(id)
+      @note_call(id)
       @reached.add(id)
     }
   }
@@ -45,7 +45,7 @@ fn Tracer.definers(self, class: ScopeId, name: Str, above: ScopeId? = none) -> L
 
 fn Tracer.construct(edit self, site: ExpressionId, class: ScopeId, arguments: Arguments) -> Value {
   @reached.add(class)
-  if not @running.is_empty() { @called.add(class) }
+  @note_call(class)
 
   instance = @object(site, :instance(class))
   for id in @ancestry(class) { @store(:instances(id), instance.value()) }
@@ -111,8 +111,8 @@ fn Tracer.class_attribute(
   found
 }
 
-fn Tracer.bind(edit self, site: ExpressionId, function: ScopeId, receiver: Receiver) -> Value {
-  match (@program.scopes[function].binding, receiver.instance) {
+fn Tracer.bind(edit self, site: ExpressionId, function: Function, receiver: Receiver) -> Value {
+  match (@program.scopes[function.scope].binding, receiver.instance) {
     (:class_method, _) => Value.of(:method(function, Receiver { ..receiver, instance: none }))
     (:static_method, _) | (_, none) => Value.of(:function(function))
     (:instance_method, _) => Value.of(:method(function, receiver))
@@ -170,6 +170,6 @@ fn Tracer.any_receiver(self, function: ScopeId) -> Value? {
 // An unknown object may be of any audited class, so each method of that name gets the arguments.
 fn Tracer.call_namesakes(edit self, site: ExpressionId, name: Str, arguments: Arguments) {
   for method in copy (@methods.get(name) else return) {
-    _ = @call_function(site, method, arguments, @any_receiver(method))
+    _ = @call_function(site, Function { scope: method }, arguments, @any_receiver(method))
   }
 }

@@ -11,7 +11,7 @@ type Slot =
 fn slot_for(container: Object, key: Thing) -> Slot? {
   :number(_, some(constant)) = key else return none
   match (container.shape, constant) {
-    (:tuple, :integer(0..)) | (:dict, :string(_)) => :at(constant)
+    (:tuple(_), :integer(0..)) | (:dict, :string(_)) => :at(constant)
     else => none
   }
 }
@@ -37,7 +37,7 @@ fn Tracer.new_list(edit self, site: ExpressionId, items: Value) -> Value {
 }
 
 fn Tracer.new_tuple(edit self, site: ExpressionId, items: [Value]) -> Value {
-  tuple = @object(site, :tuple)
+  tuple = @object(site, :tuple(items.size))
   for index, item in items { @put(tuple, :at(:integer(index)), item) }
   tuple.value()
 }
@@ -83,7 +83,7 @@ fn Tracer.any_item(
 ) -> Value {
   @inside(site, containers, (tracer, container) => match (container.shape, position) {
     (:dict, _) => tracer.load(:slot(container, :keys))
-    (:tuple, some(index)) => tracer.get(container, :at(:integer(index)))
+    (:tuple(_), some(index)) => tracer.get(container, :at(:integer(index)))
     else => tracer.get(container, none)
   })
 }

@@ -9,8 +9,7 @@ fn Tracer.evaluate(edit self, edit frame: Frame, site: ExpressionId) -> Value {
     :fraction(places) => @literal(site, Amount(:float, places), none)
     :string(text, places) => @literal(site, Amount(:text, places), :string(text))
     :variable(name) => @read_variable(frame, site, name)
-    :define(class) if program.scopes[class].kind == :class_body => @define_class(edit frame, class)
-    :define(function) => @define_function(edit frame, function)
+    :define(id) => @define(edit frame, id)
     :arithmetic(left, operator, right, in_place) => {
       operands = @evaluate_each(edit frame, [left, right])
       if operator is :add | :multiply {

@@ -6,7 +6,7 @@ fn Tracer.define_function(edit self, edit frame: Frame, function: ScopeId) -> Va
     @store(:preset(preset), @evaluate(edit frame, preset))
   }
 
-  Value.of(:function(function))
+  Value.of(:function(Function { scope: function, made_by: @caller }))
 }
 
 fn Tracer.full_name(self, function: ScopeId) -> Text {
@@ -22,21 +22,21 @@ fn Tracer.call_from_outside(edit self, id: ScopeId) {
     _ = @construct(site, id, anything)
   } else {
     // It isn't a charge in the audited code, even if the function is one that posts them.
-    _ = @run_call(id, @parameter_values(id, anything, @any_receiver(id)))
+    _ = @run_call(Function { scope: id }, @parameter_values(id, anything, @any_receiver(id)))
   }
 }
 
 fn Tracer.call_function(
   edit self,
   site: ExpressionId,
-  function: ScopeId,
+  function: Function,
   arguments: Arguments,
   receiver: Value? = none,
 ) -> Value {
-  values = @parameter_values(function, arguments, receiver)
-  name = @full_name(function)
+  values = @parameter_values(function.scope, arguments, receiver)
+  name = @full_name(function.scope)
   for charge in @policy.charges_named(name) {
-    index = @program.scopes[function].parameters.find_where(
+    index = @program.scopes[function.scope].parameters.find_where(
       parameter => parameter.name == charge.argument
     )
     @post(site, charge, index.map(found => values[found]) else arguments.amount_of(charge))
@@ -105,6 +105,10 @@ fn Tracer.extra_arguments(
   if arguments.is_from_outside { unplaced.add_route(@untraced(site)) }
   if parameters[index].kind == :extra_positional {
     extras = arguments.positional[min(index, arguments.positional.size)..]
+    if arguments.spread is none and not arguments.is_from_outside {
+      return @new_tuple(site, extras)
+    }
+
     return @new_list(site, union([union(extras), unplaced]))
   }
 
@@ -120,8 +124,8 @@ fn Tracer.extra_arguments(
 
 // A function is traced afresh for each call, so one caller's amounts don't reach another's charges.
 // Only its recursive calls are pooled, in cells, and `run_recursion` traces those all at once.
-fn Tracer.run_call(edit self, function: ScopeId, values: [Value]) -> Value {
-  if not @running.is_empty() { @called.add(function) }
+fn Tracer.run_call(edit self, function: Function, values: [Value]) -> Value {
+  @note_call(function.scope)
   if not @running.has(function) { return @run_body(function, values) }
 
   if not @recursive.has(function) { @pass.has_grown = true }
@@ -130,25 +134,29 @@ fn Tracer.run_call(edit self, function: ScopeId, values: [Value]) -> Value {
   @load(:recursive_result(function))
 }
 
-fn Tracer.run_recursion(edit self, function: ScopeId) {
-  count = @program.scopes[function].parameters.size
+fn Tracer.note_call(edit self, callee: ScopeId) {
+  if @running.last() is some(running) { @callers.get_or_insert(callee, Set()).add(running.scope) }
+}
+
+fn Tracer.run_recursion(edit self, function: Function) {
+  count = @program.scopes[function.scope].parameters.size
   values = List.filled_by(count, index => @load(:recursive_argument(function, index)))
   @store(:recursive_result(function), @run_body(function, values))
 }
 
-fn Tracer.run_body(edit self, id: ScopeId, values: [Value]) -> Value {
+fn Tracer.run_body(edit self, function: Function, values: [Value]) -> Value {
   program = copy @program
-  scope = program.scopes[id]
-  var frame = Frame { scope: id }
+  scope = program.scopes[function.scope]
+  var frame = Frame { scope: function.scope, made_by: function.made_by }
   if scope.kind == :generator { frame.collector = @object(scope.site, :list) }
   for index, parameter in scope.parameters {
     @write_variable(edit frame, parameter.name, @carried(parameter.site, :passed, values[index]))
   }
 
-  @reached.add(id)
-  @running.add(id)
+  @reached.add(function.scope)
+  @running.push(function)
   @run_block(edit frame, scope.body)
-  @running.swap_remove(id)
+  _ = @running.pop()
   if frame.collector is some(yielded) { return yielded.value() }
 
   // A function with no `return` may be a stub that something else replaces.

@@ -5,9 +5,10 @@ fn Tracer.run_module(edit self, file: Size) {
   if @pass.started_files.has(file) { return }
 
   @pass.started_files.add(file)
-  callers = replace(edit @running, Set())
-  _ = @run_body(@program.modules[file], [])
-  @running = callers
+  outer = (replace(edit @running, []), @caller.take())
+  _ = @run_body(Function { scope: @program.modules[file] }, [])
+  @running = outer.0
+  @caller = outer.1
 }
 
 fn Tracer.imported_names(self, site: ExpressionId) -> List<Text> {

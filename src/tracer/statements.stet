@@ -6,6 +6,7 @@ type Variables = Map<Text, Value>
 // One run of a module's or a function's body. Each set of variables is none if no route gets there.
 type Frame {
   scope: ScopeId,
+  made_by: ExpressionId? = none,
   variables: Variables? = Map(),
   exits: Exits = Exits {},
   returned: Value? = none,

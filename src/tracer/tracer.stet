@@ -11,6 +11,7 @@ part numbers
 part containers
 part container_calls
 part classes
+part decorators
 part outside
 
 import ../amount { Amount, History, Kind, Mode, Operator }
@@ -18,7 +19,7 @@ import ../modules { Modules }
 import ../policy { Charge, Policy, Source }
 import ../syntax { Argument, Block, ExpressionId, Parameter, Program, ScopeId }
 import ../trail { Action, Step, StepId, Trail }
-import ../value { Constant, Object, Receiver, Route, Shape, Thing, Value }
+import ../value { Constant, Function, Object, Receiver, Route, Shape, Thing, Value }
 
 pub data Tracing {
   trail: Trail,
@@ -34,11 +35,11 @@ type Tracer {
   trail: Trail = Trail(),
   cells: Map<Cell, Value> = Map(),
   imported: Set<Text> = Set(),
-  running: Set<ScopeId> = Set(),
+  running: List<Function> = [],
   caller: ExpressionId? = none,  // The call that's being traced.
   reached: Set<ScopeId> = Set(),
-  called: Set<ScopeId> = Set(),  // By the audited code.
-  recursive: Set<ScopeId> = Set(),
+  callers: Map<ScopeId, Set<ScopeId>> = Map(),
+  recursive: Set<Function> = Set(),
   passes: Int = 0,
   has_settled: Bool = false,  // The cells hold all that the audited code itself stores.
   pass: Pass = Pass {},
@@ -62,11 +63,13 @@ pub fn follow_amounts(program: Frozen<Program>, modules: Modules, office: Policy
   survey.settle(definitions)
 
   var tracer = Tracer { program, modules, policy: office, methods }
-  var entries = definitions.filter(id => not survey.called.has(id))
+  var entries = definitions.filter(id => not survey.callers.has(id))
   tracer.settle(entries)
 
-  // Functions that only call each other need a start too, before the helpers that they call.
-  for id in survey.recursive.keys() + definitions {
+  // Whatever that didn't reach needs a start too, such as functions that only call each other.
+  var unreached = List<ScopeId>(), seen = copy tracer.reached
+  for id in definitions { survey.list_after_callers(id, edit seen, edit unreached) }
+  for id in unreached {
     if tracer.reached.has(id) { continue }
     entries.push(id)
     tracer.call_from_outside(id)
@@ -80,6 +83,17 @@ pub fn follow_amounts(program: Frozen<Program>, modules: Modules, office: Policy
     charges: tracer.pass.charges,
     used_charges: tracer.pass.used_charges,
   }
+}
+
+fn Tracer.list_after_callers(self, id: ScopeId, edit seen: Set<ScopeId>, edit list: List<ScopeId>) {
+  if seen.has(id) { return }
+
+  seen.add(id)
+  if @callers.get(id) is some(callers) {
+    for caller in callers { @list_after_callers(caller, edit seen, edit list) }
+  }
+
+  list.push(id)
 }
 
 // Walks through the code until a whole pass adds nothing to any cell.

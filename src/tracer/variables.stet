@@ -4,10 +4,11 @@ part of tracer
 // The order in which functions run isn't known, so a cell holds all that's ever stored in it.
 type Cell =
   | variable(ScopeId, Text)
-  | overwritten(ScopeId, Text)  // What other scopes assign to the variable.
-  | preset(ExpressionId)        // A parameter's default.
-  | recursive_argument(ScopeId, Int)
-  | recursive_result(ScopeId)
+  | overwritten(ScopeId, Text)                   // What other scopes assign to the variable.
+  | captured(ScopeId, Text, call: ExpressionId)  // What it's assigned in one call of its function.
+  | preset(ExpressionId)                         // A parameter's default.
+  | recursive_argument(Function, Int)
+  | recursive_result(Function)
   | slot(Object, Slot)
   | bases(ScopeId)
   | instances(ScopeId)     // Including those of its subclasses.
@@ -25,7 +26,7 @@ fn Tracer.read_variable(edit self, frame: Frame, site: ExpressionId, name: Str) 
   module = @program.module_of(frame.scope)
   owner = @program.owner(frame.scope, name) else return @unassigned(site, module, name)
   var held = if owner == module { @starred(site, module, name) else Value() } else { Value() }
-  if owner != frame.scope { return union([@load(:variable(owner, name)), held]) }
+  if owner != frame.scope { return union([@read_outer(frame, owner, name), held]) }
 
   held.join(@load(:overwritten(owner, name)))
   if frame.variables?.get(name) is some(local) {
@@ -46,6 +47,14 @@ fn Tracer.read_variable(edit self, frame: Frame, site: ExpressionId, name: Str) 
   held
 }
 
+fn Tracer.read_outer(self, frame: Frame, owner: ScopeId, name: Str) -> Value {
+  if frame.made_by is some(call) and @program.scopes[frame.scope].parent == owner {
+    union([@load(:captured(owner, name, call)), @load(:overwritten(owner, name))])
+  } else {
+    @load(:variable(owner, name))
+  }
+}
+
 fn Tracer.unassigned(edit self, site: ExpressionId, module: ScopeId, name: Str) -> Value {
   @starred(site, module, name) else @named(site, "builtins.{name}")
 }
@@ -56,7 +65,10 @@ fn Tracer.write_variable(edit self, edit frame: Frame, name: Str, assigned: Valu
   if owner != frame.scope { return @overwrite(owner, name, assigned) }
 
   frame.set(name, assigned)
-  if @program.scopes[owner].shares(name) { @store(:variable(owner, name), assigned) }
+  if @program.scopes[owner].shares(name) {
+    @store(:variable(owner, name), assigned)
+    if @caller is some(call) { @store(:captured(owner, name, call), assigned) }
+  }
 }
 
 fn Tracer.overwrite(edit self, owner: ScopeId, name: Str, assigned: Value) {

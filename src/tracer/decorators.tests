@@ -1,0 +1,50 @@
+import ../samples { faults, verdicts }
+
+const logged = """
+  import functools
+  def logged(function):
+    @functools.wraps(function)
+    def wrapper(*args, **kwargs): return function(*args, **kwargs)
+    return wrapper
+
+  """
+
+test "functions that share a decorator are kept apart" {
+  expect verdicts(
+    logged + """
+      def send(fee): post(fee)
+      @logged
+      def doubled(student, fee): return fee * 2
+      @logged
+      def halved(student, fee): return fee / 2
+      @logged
+      def by_hand(fee): post(fee)
+      @logged
+      def nightly(): send(doubled(someone, tuition())); post(halved(someone, tuition()))
+      """
+  ) == [[], [:untraced], [:unrounded]]
+}
+
+test "a decorator may spoil an amount" {
+  expect faults("""
+    def as_float(function): return lambda: float(function())
+    @as_float
+    def fee(): return tuition()
+    post(fee())
+    """)
+    == [:binary]
+}
+
+test "an outside decorator hides no charge, and vouches for no result" {
+  expect verdicts("""
+    import functools
+    @atomic
+    def post(amount): pass
+    @atomic
+    def bill(fee): post(fee); return fee
+    @functools.lru_cache(maxsize=9)
+    def cached(): return tuition()
+    post(bill(cached()))
+    """)
+    == [[], [:untraced]]
+}
