@@ -233,7 +233,8 @@ class Translator:
                 function = self.function(node, node.name, node.decorator_list, node.body)
                 return [self.assignment(node, node.name, function)]
             case ast.ClassDef(name):
-                return [self.assignment(node, name, self.class_body(node))]
+                options = self.evaluations(*(keyword.value for keyword in node.keywords))
+                return [*options, self.assignment(node, name, self.class_body(node))]
             case ast.Import(aliases):
                 return [self.import_module(node, alias) for alias in aliases]
             case ast.ImportFrom(_, aliases):
@@ -246,7 +247,7 @@ class Translator:
 
     def handler(self, node):
         caught = [self.assignment(node, node.name, Form.opaque([]))] if node.name else []
-        return self.add_statements(*caught) + self.block(node.body)
+        return self.add_statements(*self.evaluations(node.type), *caught) + self.block(node.body)
 
     def with_block(self, node):
         statements, swallows_errors = [], False
@@ -336,7 +337,7 @@ class Translator:
             case ast.Subscript(value, key):
                 return Form.item(self.expression(value), self.expression(key))
             case ast.JoinedStr() | ast.FormattedValue():
-                return Form.message(self.children(node))
+                return Form.interpolated(self.children(node))
             case ast.Slice():
                 return Form.slice(self.children(node))
             case ast.Call(function, positional, keywords):

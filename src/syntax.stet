@@ -42,9 +42,9 @@ pub type Form =
   | emit(key: ExpressionId?, item: ExpressionId)
   | may_assign(Text, ExpressionId)  // `:=`, which may be in a part that doesn't run
   | define(ScopeId)
-  | module(level: Size, path: Text)  // `level` counts a relative import's dots
-  | message(List<ExpressionId>)      // any other f-string
-  | opaque(List<ExpressionId>)       // anything else, with the expressions in it
+  | module(level: Size, path: Text)   // `level` counts a relative import's dots
+  | interpolated(List<ExpressionId>)  // any other f-string
+  | opaque(List<ExpressionId>)        // anything else, with the expressions in it
 
 pub type Argument =
   | positional(ExpressionId)

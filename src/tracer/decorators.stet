@@ -37,10 +37,11 @@ fn Tracer.is_transparent(edit self, edit frame: Frame, decorator: ExpressionId) 
 
 // A decorator from outside the audit is taken to pass arguments on, but may return anything.
 fn Tracer.decorate(edit self, edit frame: Frame, decorator: ExpressionId, defined: Value) -> Value {
+  arguments = Arguments { positional: [defined] }
   var results = Value()
   for thing, _ in @evaluate(edit frame, decorator).things {
     if thing is :function(_) | :method(_, _) {
-      results.join(@call(decorator, Value.of(thing), Arguments { positional: [defined] }))
+      results.join(@call(decorator, Value.of(thing), arguments))
     } else {
       results.join(defined)
       results.add_route(@untraced(decorator))

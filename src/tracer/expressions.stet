@@ -63,7 +63,7 @@ fn Tracer.evaluate(edit self, edit frame: Frame, site: ExpressionId) -> Value {
       @new_list(site, @any_item(site, operands[0]))
     }
     :any_item(container) => @any_item(site, @evaluate(edit frame, container))
-    :message(parts) | :slice(parts) => @made_outside(site, @evaluate_each(edit frame, parts))
+    :interpolated(parts) | :slice(parts) => @made_outside(site, @evaluate_each(edit frame, parts))
     :opaque(parts) => @hand_outside(site, @evaluate_each(edit frame, parts))
     :rest(_) => panic("*rest is only ever assigned to")
   }

@@ -28,3 +28,23 @@ test "an amount that can't be followed doesn't pass" {
   expect faults(code) == [:untraced]
   expect faults("post(adjust(legacy_fee()))") == [:binary, :untraced]
 }
+
+test "a charge is found wherever it's written" {
+  code = each(
+    `print(f"posted {CALL!r:>{9}}")`,
+    `x = {**other, 1: {CALL}}`,
+    `x = {k: v for k, v in rows if CALL}`,
+    "x = rows[1:CALL]",
+    "assert x, ~CALL | b'1'",
+    "del rows[CALL]",
+    "raise Error from CALL",
+    "with CALL as (a, b): pass",
+    "def f(a, /, *, b=CALL): pass",
+    "f = lambda: CALL",
+    "class A(metaclass=CALL): pass",
+    "match x:\n  case [a, *b] | (a, b) if CALL: pass",
+    "try: pass\nexcept* CALL as e: pass",
+    "async def f():\n  async for x in y:\n    async with z: await CALL",
+  )
+  expect faults(code.replace("CALL", "post(rate())")) == [:unrounded]
+}
