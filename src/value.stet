@@ -40,7 +40,7 @@ pub type Value { pub readonly things: Map<Thing, StepId?> }
 
 // A value with more things than this forgets which constants further ones are, so that a long table
 // of prices is a few things and not thousands.
-const max_constants = 16
+const max_constants = 6
 
 pub fn Value.new() -> Value { Value { things: Map() } }
 

@@ -170,6 +170,8 @@ fn Tracer.any_receiver(self, function: ScopeId) -> Value? {
 // An unknown object may be of any audited class, so each method of that name gets the arguments.
 fn Tracer.call_namesakes(edit self, site: ExpressionId, name: Str, arguments: Arguments) {
   for method in copy (@methods.get(name) else return) {
-    _ = @call_function(site, Function { scope: method }, arguments, @any_receiver(method))
+    values = @parameter_values(method, arguments, @any_receiver(method))
+    @post_if_charge(site, method, arguments, values)
+    _ = @pool(Function { scope: method }, values)
   }
 }

@@ -16,6 +16,12 @@ fn slot_for(container: Object, key: Thing) -> Slot? {
   }
 }
 
+// A key that isn't known covers all the others.
+fn slots_for(container: Object, keys: Value) -> List<Slot?> {
+  slots = keys.things.map((key, _) => slot_for(container, key))
+  if slots.has(none) { [none] } else { slots }
+}
+
 fn Tracer.object(self, site: ExpressionId, shape: Shape) -> Object {
   Object { site, caller: @caller, shape }
 }
@@ -70,7 +76,7 @@ fn Tracer.inside(
 
 fn Tracer.item(edit self, site: ExpressionId, containers: Value, keys: Value) -> Value {
   @inside(site, containers, (tracer, container) => {
-    union(keys.things.map((key, _) => tracer.get(container, slot_for(container, key))))
+    union(slots_for(container, keys).map(slot => tracer.get(container, slot)))
   })
 }
 
@@ -96,9 +102,7 @@ fn Tracer.set_item(edit self, site: ExpressionId, containers: Value, keys: Value
     }
 
     @store(:slot(container, :keys), keys)
-    for key, _ in keys.things {
-      @put(container, slot_for(container, key) else :elsewhere, item)
-    }
+    for slot in slots_for(container, keys) { @put(container, slot else :elsewhere, item) }
   }
 }
 

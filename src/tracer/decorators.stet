@@ -36,7 +36,12 @@ fn Tracer.is_transparent(edit self, edit frame: Frame, decorator: ExpressionId) 
 }
 
 // A decorator from outside the audit is taken to pass arguments on, but may return anything.
-fn Tracer.decorate(edit self, edit frame: Frame, decorator: ExpressionId, defined: Value) -> Value {
+fn Tracer.decorate(
+  edit self,
+  edit frame: Frame,
+  decorator: ExpressionId,
+  take defined: Value,
+) -> Value {
   arguments = Arguments { positional: [defined] }
   var results = Value()
   for thing, _ in @evaluate(edit frame, decorator).things {

@@ -2,6 +2,7 @@
 part of tracer
 
 fn Tracer.evaluate(edit self, edit frame: Frame, site: ExpressionId) -> Value {
+  @pass.work += 1
   program = copy @program
   match program.expressions[site].form {
     :nothing => Value.of(:nothing)
@@ -117,6 +118,9 @@ fn Tracer.arithmetic(
   for a in @routes(site, left) {
     for b in rights {
       combined = a.amount.combined(operator, b.amount)
+      @pass.work += 1
+      if results.covers(:number(combined, none)) { continue }
+
       results.add_route(@record(site, action_of(operator), combined, [a, b]))
     }
   }

@@ -34,19 +34,13 @@ fn Tracer.call_function(
   receiver: Value? = none,
 ) -> Value {
   values = @parameter_values(function.scope, arguments, receiver)
-  name = @full_name(function.scope)
-  for charge in @policy.charges_named(name) {
-    index = @program.scopes[function.scope].parameters.find_where(
-      parameter => parameter.name == charge.argument
-    )
-    @post(site, charge, index.map(found => values[found]) else arguments.amount_of(charge))
-  }
+  @post_if_charge(site, function.scope, arguments, values)
 
   outer = replace(edit @caller, site)
   returned = @run_call(function, values)
   @caller = outer
 
-  sources = @policy.sources_named(name)
+  sources = @policy.sources_named(@full_name(function.scope))
   if sources.is_empty() { return @carried(site, :returned, returned) }
 
   // The policy is believed about a source, except that it can't hide a float that's in plain sight.
@@ -56,6 +50,19 @@ fn Tracer.call_function(
   }
 
   supplied
+}
+
+fn Tracer.post_if_charge(
+  edit self,
+  site: ExpressionId,
+  function: ScopeId,
+  arguments: Arguments,
+  values: [Value],
+) {
+  for charge in @policy.charges_named(@full_name(function)) {
+    index = @program.scopes[function].parameters.find_where(each => each.name == charge.argument)
+    @post(site, charge, index.map(found => values[found]) else arguments.amount_of(charge))
+  }
 }
 
 fn Tracer.parameter_values(
@@ -120,28 +127,6 @@ fn Tracer.extra_arguments(
   extras = arguments.named.filter((name, _) => not parameters.any(other => other.name == name))
   @update(site, dict, Value(), extras)
   dict.value()
-}
-
-// A function is traced afresh for each call, so one caller's amounts don't reach another's charges.
-// Only its recursive calls are pooled, in cells, and `run_recursion` traces those all at once.
-fn Tracer.run_call(edit self, function: Function, values: [Value]) -> Value {
-  @note_call(function.scope)
-  if not @running.has(function) { return @run_body(function, values) }
-
-  if not @recursive.has(function) { @pass.has_grown = true }
-  @recursive.add(function)
-  for index, given in values { @store(:recursive_argument(function, index), given) }
-  @load(:recursive_result(function))
-}
-
-fn Tracer.note_call(edit self, callee: ScopeId) {
-  if @running.last() is some(running) { @callers.get_or_insert(callee, Set()).add(running.scope) }
-}
-
-fn Tracer.run_recursion(edit self, function: Function) {
-  count = @program.scopes[function.scope].parameters.size
-  values = List.filled_by(count, index => @load(:recursive_argument(function, index)))
-  @store(:recursive_result(function), @run_body(function, values))
 }
 
 fn Tracer.run_body(edit self, function: Function, values: [Value]) -> Value {

@@ -79,3 +79,15 @@ test "recursion is followed, and ends" {
     """)
     == [[], [:unrounded], [:binary]]
 }
+
+test "helpers that each call the next one twice are traced quickly" {
+  var code = "def f0(x): return x\n"
+  for n in 1..=60 { code.add("def f{n}(x): return f{n - 1}(x) + f{n - 1}(x)\n") }
+  expect verdicts(code + "post(f60(tuition())); post(f60(rate()))") == [[], [:unrounded]]
+}
+
+test "pooling a costly function's calls loses no route" {
+  var code = "def bill(fee):\n" + "  fee = fee + 1\n".repeat(400) + "  post(fee)\n  return fee\n"
+  for n in 0..20 { code.add("bill({n})\n") }
+  expect verdicts(code + "post(bill(rate()))") == [[:unrounded], [:unrounded]]
+}

@@ -6,6 +6,7 @@ part variables
 part imports
 part calls
 part functions
+part pooling
 part attributes
 part numbers
 part containers
@@ -39,7 +40,7 @@ type Tracer {
   caller: ExpressionId? = none,  // The call that's being traced.
   reached: Set<ScopeId> = Set(),
   callers: Map<ScopeId, Set<ScopeId>> = Map(),
-  recursive: Set<Function> = Set(),
+  pooled: Set<Function> = Set(),
   passes: Int = 0,
   has_settled: Bool = false,  // The cells hold all that the audited code itself stores.
   pass: Pass = Pass {},
@@ -50,6 +51,8 @@ type Pass {
   has_grown: Bool = false,  // It learned something that code before that point may have needed.
   started_files: Set<Size> = Set(),
   released: Set<Thing> = Set(),
+  work: Int = 0,  // Expressions evaluated, and pairs of routes combined.
+  costly_calls: Map<Function, List<CostlyCall>> = Map(),
   charges: Map<ExpressionId, Set<StepId>> = Map(),
   used_charges: Set<Charge> = Set(),
 }
@@ -103,7 +106,7 @@ fn Tracer.settle(edit self, entries: [ScopeId]) {
     @pass = Pass {}
     for file in 0..@program.modules.size { @run_module(file) }
     for entry in entries { @call_from_outside(entry) }
-    for function in @recursive.keys() { @run_recursion(function) }
+    for function in @pooled.keys() { @run_pool(function) }
     if not @pass.has_grown { return }
   }
 }

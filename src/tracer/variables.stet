@@ -7,8 +7,8 @@ type Cell =
   | overwritten(ScopeId, Text)                   // What other scopes assign to the variable.
   | captured(ScopeId, Text, call: ExpressionId)  // What it's assigned in one call of its function.
   | preset(ExpressionId)                         // A parameter's default.
-  | recursive_argument(Function, Int)
-  | recursive_result(Function)
+  | pooled_argument(Function, Int)
+  | pooled_result(Function)
   | slot(Object, Slot)
   | bases(ScopeId)
   | instances(ScopeId)     // Including those of its subclasses.
@@ -17,6 +17,10 @@ type Cell =
 fn Tracer.load(self, cell: Cell) -> Value { @cells.get(cell) else Value() }
 
 fn Tracer.store(edit self, cell: Cell, stored: Value) {
+  if @cells.get(cell) is some(known) and stored.things.all((thing, _) => known.covers(thing)) {
+    return
+  }
+
   var held = replace(edit @cells.get_or_insert(cell, Value()), Value())
   if @accumulate(edit held, stored, @passes) { @pass.has_grown = true }
   @cells[cell] = held
