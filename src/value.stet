@@ -36,16 +36,16 @@ pub fn Route.integer(self) -> Int? {
 
 // Routes that leave an amount in the same condition get the same verdict from there on, so only the
 // first one's steps are kept. That's what stops n branches in a row from making 2^n routes.
-pub type Value { pub readonly things: Map<Thing, StepId?> }
+pub type Value { pub readonly things: Frozen<Map<Thing, StepId?>> }
 
 // A value with more things than this forgets which constants further ones are, so that a long table
 // of prices is a few things and not thousands.
 const max_constants = 6
 
-pub fn Value.new() -> Value { Value { things: Map() } }
+pub fn Value.new() -> Value { Value { things: Frozen.of(Map()) } }
 
 pub fn Value.of(thing: Thing, step: StepId? = none) -> Value {
-  Value { things: Map.of_pairs([(thing, step)]) }
+  Value { things: Frozen.of(Map.of_pairs([(thing, step)])) }
 }
 
 pub fn Route.value(self) -> Value { Value.of(:number(@amount, @constant), @step) }
@@ -71,7 +71,7 @@ pub fn Value.containers(self) -> List<Object> {
 }
 
 pub fn Value.without_containers(self) -> Value {
-  Value { things: @things.filter((thing, _) => thing.container() is none) }
+  Value { things: Frozen.of(@things.filter((thing, _) => thing.container() is none)) }
 }
 
 fn Thing.without_constant(self) -> Thing {
@@ -89,7 +89,8 @@ pub fn Value.add(edit self, thing: Thing, step: StepId? = none) {
   }
 
   if @covers(thing) { return }
-  @things[if @things.size < max_constants { thing } else { thing.without_constant() }] = step
+  added = if @things.size < max_constants { thing } else { thing.without_constant() }
+  @things.edit_value(things => things[added] = step)
 }
 
 pub fn Value.add_route(edit self, route: Route) {
@@ -103,5 +104,9 @@ pub fn Value.join(edit self, other: Value) {
     if (old @things).has(kept) { @things.has(kept) }
   }
 
-  for thing, step in other.things { @add(thing, step) }
+  if @things.is_empty() {
+    self = other
+  } else if @things != other.things {
+    for thing, step in other.things { @add(thing, step) }
+  }
 }

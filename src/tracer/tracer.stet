@@ -63,7 +63,11 @@ pub fn follow_amounts(program: Frozen<Program>, modules: Modules, office: Policy
   methods = program.methods()
   var survey = Tracer { program, modules, policy: office, methods }
   definitions = program.definitions()
-  survey.settle(definitions)
+  loop {
+    called_before = survey.callers.size
+    survey.run_pass(definitions)
+    if survey.callers.size == called_before { break }
+  }
 
   var tracer = Tracer { program, modules, policy: office, methods }
   var entries = definitions.filter(id => not survey.callers.has(id))
@@ -101,14 +105,16 @@ fn Tracer.list_after_callers(self, id: ScopeId, edit seen: Set<ScopeId>, edit li
 
 // Walks through the code until a whole pass adds nothing to any cell.
 fn Tracer.settle(edit self, entries: [ScopeId]) {
-  loop {
-    @passes += 1
-    @pass = Pass {}
-    for file in 0..@program.modules.size { @run_module(file) }
-    for entry in entries { @call_from_outside(entry) }
-    for function in @pooled.keys() { @run_pool(function) }
-    if not @pass.has_grown { return }
-  }
+  @run_pass(entries)
+  while @pass.has_grown { @run_pass(entries) }
+}
+
+fn Tracer.run_pass(edit self, entries: [ScopeId]) {
+  @passes += 1
+  @pass = Pass {}
+  for file in 0..@program.modules.size { @run_module(file) }
+  for entry in entries { @call_from_outside(entry) }
+  for function in @pooled.keys() { @run_pool(function) }
 }
 
 // Adds a step to the trail, and returns the route that ends with it.
