@@ -26,7 +26,8 @@ pub fn Report.text(self) -> Text {
 
   total = @audit.charges.size
   checked = total.with_noun("charge", "charges")
-  text.add("{checked} checked: {total - broken.size} passed, {broken.size} failed.\n")
+  passed = (total - broken.size).with_commas()
+  text.add("{checked} checked: {passed} passed, {broken.size.with_commas()} failed.\n")
   text
 }
 

@@ -14,7 +14,7 @@ from stet import (Argument, Binding, Expression, Form, Operator, Parameter, Para
 sys.setrecursionlimit(20_000)
 warnings.simplefilter("ignore")
 
-CODE_WIDTH = 60
+CODE_WIDTH = 48
 TOP_OF_FILE = ast.Pass(lineno=1, end_lineno=1, col_offset=0, end_col_offset=0)
 OPERATORS = {ast.Add: Operator.add, ast.Sub: Operator.subtract, ast.Mult: Operator.multiply,
              ast.Div: Operator.divide, ast.FloorDiv: Operator.floor_divide, ast.Mod: Operator.remainder}

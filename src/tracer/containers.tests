@@ -35,3 +35,7 @@ test "outside code may change a container, or call a function, that it's given" 
   expect faults("def bill(fee): post(fee)\nbill(1); queue.submit(bill, 0.5)") == [:untraced]
   expect verdicts("post(1); queue.submit(post, 0.5)") == [[], [:untraced]]
 }
+
+test "each call has its own *args" {
+  expect places("def first(*args): return args[0]\nfirst(rate()); post(first(tuition()))") == [2]
+}

@@ -33,10 +33,10 @@ fn Tracer.call_function(
   arguments: Arguments,
   receiver: Value? = none,
 ) -> Value {
+  outer = replace(edit @caller, site)
   values = @parameter_values(function.scope, arguments, receiver)
   @post_if_charge(site, function.scope, arguments, values)
 
-  outer = replace(edit @caller, site)
   returned = @run_call(function, values)
   @caller = outer
 

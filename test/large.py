@@ -1,0 +1,51 @@
+#!/usr/bin/env python3
+"""Runs the built program, $PROGRAM, on about 50,000 lines, some of them very long or deep."""
+import json
+import os
+import subprocess
+from pathlib import Path
+
+SHARED = """\
+from decimal import Decimal
+def cents(x): return x.quantize(Decimal("0.01"))
+class Invoice:
+    def __init__(self): self.lines = []
+    def add(self, fee): self.lines.append(cents(fee))
+    def total(self): return sum(self.lines)
+"""
+BILL = """\
+def bill{n}(student):
+    invoice = Invoice()
+    for course in student.courses:
+        fee = tuition(course) * Decimal("1.5")
+        if course.has_lab:
+            fee += {extra}
+        elif course.is_shared:
+            fee /= 2
+        invoice.add(fee)
+    post(invoice.total())
+"""
+
+Path("code").mkdir()
+Path("code/shared.py").write_text(SHARED)
+for department in range(200):
+    bills = [BILL.format(n=n, extra="25" if n else "Decimal(0.5)") for n in range(20)]
+    Path(f"code/department{department}.py").write_text("from shared import *\n" + "".join(bills))
+
+# Each of these has one float, at its far end.
+awkward = {
+    "chain": "def f0(): return 0.5\n" + "".join(f"def f{n + 1}(): return f{n}()\n" for n in range(900)) + "post(f900())",
+    "terms": "post(0.5" + " + 1" * 2500 + ")",
+    "elifs": "if x: fee = 1\n" + "elif x: fee = 2\n" * 900 + "else: fee = 0.5\npost(fee)",
+    "table": "FEES = {\n" + "".join(f"'c{n}': {{'fee': {n}}},\n" for n in range(5000)) + "'z': {'fee': 0.5}}\npost(FEES[c]['fee'])",
+}
+for name, code in awkward.items():
+    Path(f"code/{name}.py").write_text(code)
+
+Path("policy.json").write_text(json.dumps({
+    "sources": [{"function": "tuition", "kind": "decimal", "places": 2}],
+    "charges": [{"function": "post", "position": 1}],
+}))
+done = subprocess.run([os.environ["PROGRAM"], "--policy", "policy.json", "code"], capture_output=True, text=True)
+assert done.returncode == 1, done.stderr[:2000]
+assert done.stdout.endswith("4,004 charges checked: 3,800 passed, 204 failed.\n"), done.stdout[-200:]
