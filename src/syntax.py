@@ -379,8 +379,7 @@ class Translator:
         match node:
             case ast.JoinedStr([ast.FormattedValue(value, -1, None)]):
                 return Form.formatted(self.expression(value), None)
-            case (ast.JoinedStr([ast.FormattedValue(value, -1, ast.JoinedStr([ast.Constant(spec)]))])
-                  | ast.Call(ast.Name("format"), [value, ast.Constant(str() as spec)], [])):
+            case ast.JoinedStr([ast.FormattedValue(value, -1, ast.JoinedStr([ast.Constant(spec)]))]):
                 found = re.fullmatch(r"\.(\d{1,9})f", spec)
             case ast.Call(ast.Attribute(ast.Constant(str() as spec), "format"), [value], []):
                 found = re.fullmatch(r"\{0?:\.(\d{1,9})f\}", spec)

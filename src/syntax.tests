@@ -24,7 +24,7 @@ test "a literal's places are counted as Decimal counts them" {
 }
 
 test "each way of formatting a number to fixed places is recognized" {
-  code = each(`f"{x:.2f}"`, `format(x, ".2f")`, `"{:.2f}".format(x)`, `"%.2f" % x`)
+  code = each(`f"{x:.2f}"`, `"{:.2f}".format(x)`, `"%.2f" % x`)
   expect parsed(code).expressions.last()?.form is some(:formatted(_, some(2)))
 }
 

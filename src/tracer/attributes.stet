@@ -65,3 +65,22 @@ fn Tracer.call_method(
 
   results
 }
+
+// Follows getattr with a constant name. After globals(), eval or exec, any of the module's
+// functions may have been called. Returns none for what's then treated as outside code.
+fn Tracer.call_lookup(edit self, site: ExpressionId, name: Str, arguments: Arguments) -> Value? {
+  if name is "builtins.globals" | "builtins.eval" | "builtins.exec" {
+    @release(site, Value.of(:named(@modules.name(@program.expressions[site].file))))
+  }
+
+  if name != "builtins.getattr" { return none }
+
+  [owners, names, ..] = arguments.positional else return none
+  var found = arguments.find(2) else Value()
+  for thing, _ in names.things {
+    :number(_, some(:string(wanted))) = thing else return none
+    found.join(@attribute(site, owners, wanted))
+  }
+
+  found
+}

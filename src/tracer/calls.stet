@@ -119,6 +119,7 @@ fn Tracer.call_named(edit self, site: ExpressionId, name: Str, arguments: Argume
 
   @call_number_function(site, name, arguments)
     else @call_container_function(site, name, arguments)
+    else @call_lookup(site, name, arguments)
     else @call_observer(site, name)
     else @call_outside(site, name, arguments)
 }
@@ -133,7 +134,9 @@ fn Tracer.supply(edit self, site: ExpressionId, sources: [Source]) -> Value {
 // `charged` is none if the call has no argument that the policy describes. The charge is then noted
 // with no routes, and doesn't pass.
 fn Tracer.post(edit self, site: ExpressionId, charge: Charge, charged: Value?) {
-  routes = if charged is some(given) { @routes(site, given) } else { [] }
+  var routes = if charged is some(given) { @routes(site, given) } else { [] }
+  if routes.any(route => route.amount.kind == :decimal) { routes.append(@lost_digits(site)) }
+
   steps = routes.map(route => @record(site, :charged, route.amount, [route]).step)
   @pass.charges.get_or_insert(site, Set()).extend(steps)
   @pass.used_charges.add(charge)

@@ -33,6 +33,13 @@ fn Tracer.ancestry(self, class: ScopeId) -> List<ScopeId> {
   found
 }
 
+fn Tracer.has_outside_base(self, class: ScopeId) -> Bool {
+  bases = union(@ancestry(class).map(id => @load(:bases(id))))
+  bases.things.any((base, _) => {
+    base is not :class(_) | :named("typing.NamedTuple" | "builtins.object" | "abc.ABC")
+  })
+}
+
 // The ancestors whose `name` isn't overridden. With several bases there may be more than one, and
 // each is a route. For super(), `above` is the class to look past.
 fn Tracer.definers(self, class: ScopeId, name: Str, above: ScopeId? = none) -> List<ScopeId> {
@@ -66,14 +73,10 @@ fn Tracer.fill_fields(edit self, instance: Object, class: ScopeId, arguments: Ar
   var fields = List<Text>()
   for id in reverse @ancestry(class) {
     for field in @program.scopes[id].fields { fields.push_unique(field) }
-
-    // Any other base, such as a database model, may convert what it's given.
-    is_plain = @load(:bases(id)).things.all((base, _) => {
-      base is :class(_) | :named("typing.NamedTuple" | "builtins.object" | "abc.ABC")
-    })
-
-    if not is_plain { @release(instance.site, instance.value()) }
   }
+
+  // A base such as a database model may convert what it's given.
+  if @has_outside_base(class) { @release(instance.site, instance.value()) }
 
   for name in arguments.named.keys() { fields.push_unique(name) }
   for index, field in fields {
@@ -132,7 +135,9 @@ fn Tracer.object_attribute(
 
   // What no audited code ever sets must come from outside, as a base class's methods do.
   if @has_settled and found.things.is_empty() {
-    if name != "__init__" { @release(site, receiver.value()) }
+    if name == "__init__" and not @has_outside_base(receiver.class) { return found }
+
+    @release(site, receiver.value())
     return @unknown_attribute(site, name)
   }
 

@@ -87,3 +87,10 @@ test "once the code changes decimal's context, the default mode isn't known" {
     "{change}; post(round(rate(), 2)); post(rate().quantize(CENT, 'ROUND_HALF_EVEN'))"
   ) == [[:wrong_mode], []]
 }
+
+test "only an outside base's __init__ may change the fields" {
+  code =
+    "class Line(BASE):\n  def __init__(self): self.fee = 1; super().__init__()\npost(Line().fee)"
+  expect faults(code.replace("BASE", "object")) == []
+  expect faults(code.replace("BASE", "Model")) == [:untraced]
+}

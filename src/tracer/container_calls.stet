@@ -8,7 +8,7 @@ fn Tracer.call_container_function(
   name: Str,
   arguments: Arguments,
 ) -> Value? {
-  first = arguments.find(0) else Value()
+  first = arguments.find(0, "iterable") else Value()
   second = arguments.find(1, "default") else Value()
   has_fixed_count = arguments.spread is none
   match name {
@@ -21,7 +21,7 @@ fn Tracer.call_container_function(
       made = @call(site, arguments.named.get("default_factory") else Value(), Arguments {})
       union([made, arguments.named.get("default") else Value()])
     }
-    "builtins.range" => @new_list(site, @count(site))
+    "builtins.range" => @new_list(site, @without_constants(site, union(arguments.all())))
     "builtins.list" | "builtins.tuple" | "builtins.set" | "builtins.frozenset" | "builtins.iter"
         | "builtins.reversed" | "builtins.sorted" => {
       @new_list(site, @shown_to(site, arguments.named.get("key"), @any_item(site, first)))

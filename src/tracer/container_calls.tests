@@ -18,6 +18,7 @@ test "an amount is followed through Python's own functions" {
     "next(iter(reversed(list((x,)))))",
     "next(filter(None, [x]))",
     "next(enumerate([x]))[1]",
+    "next(enumerate(iterable=[x]))[1]",
     "next(zip([1], [x]))[1]",
     "next(map(lambda n: n * x, range(3)))",
     "dict(dict(a=x, b=1))['a']",
@@ -50,4 +51,8 @@ test "logging a list doesn't change it, but an unknown method may" {
     == []
   expect faults("fees = [1]; '\{}'.format(fees); post(fees[0])") == []
   expect faults("fees = [1]; add = fees.append; add(0.5); post(fees[0])") == [:untraced]
+}
+
+test "a range keeps the history of its bounds" {
+  expect faults("for n in range(round(legacy_fee())): post(n)") == [:binary]
 }

@@ -48,3 +48,15 @@ test "an outside decorator hides no charge, and vouches for no result" {
     """)
     == [[], [:untraced]]
 }
+
+test "a class that's used as a decorator may change the arguments" {
+  expect faults("""
+    class Spoiled:
+      def __init__(self, function): self.function = function
+      def __call__(self, fee): self.function(float(fee))
+    @Spoiled
+    def bill(fee): post(fee)
+    bill(1)
+    """)
+    .has(:binary)
+}

@@ -23,10 +23,7 @@ fn Tracer.evaluate(edit self, edit frame: Frame, site: ExpressionId) -> Value {
       operands = @evaluate_each(edit frame, [base, exponent])
       @power(site, operands[0], operands[1])
     }
-    :formatted(number, places) => {
-      given = @evaluate(edit frame, number)
-      @convert(site, if places is none { given } else { @round(site, given, [places]) }, :text)
-    }
+    :formatted(number, places) => @format(site, @evaluate(edit frame, number), places)
     :attribute(owner, name) => @attribute(site, @evaluate(edit frame, owner), name)
     :module(_, _) => @import_module(site)
     :sign(operand) => @without_constants(site, @evaluate(edit frame, operand))
@@ -93,7 +90,7 @@ fn Tracer.named(edit self, site: ExpressionId, name: Str) -> Value {
   Value.of(:named(name), @untraced(site).step)
 }
 
-// For a change of sign, which leaves an amount's kind, places and history alone.
+// For what changes only an amount's size or sign, and not its kind, places or history.
 fn Tracer.without_constants(edit self, site: ExpressionId, operand: Value) -> Value {
   union(@routes(site, operand).map(route => Route { ..route, constant: none }.value()))
 }

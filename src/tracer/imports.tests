@@ -42,3 +42,10 @@ test "a charge is found under another name, or on an unknown object" {
   )
   expect verdicts([("a", code)]) == [[:unrounded]]
 }
+
+test "a function that's looked up by name isn't missed" {
+  fees = "def bill(fee): post(fee)\nbill(1)\n"
+  expect verdicts([("fees", fees), ("a", "import fees; getattr(fees, 'bill')(0.5)")]) == [[:binary]]
+  expect verdicts([("fees", fees), ("a", "import fees; getattr(fees, job)(0.5)")]) == [[:untraced]]
+  expect verdicts([("fees", fees + "globals()[job](0.5)")]) == [[:untraced]]
+}

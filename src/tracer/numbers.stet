@@ -16,6 +16,7 @@ fn Tracer.call_number_function(
     "builtins.float" => @convert(site, first, :float)
     "builtins.int" => @convert(site, first, :int)
     "builtins.str" | "builtins.repr" => @convert(site, first, :text)
+    "builtins.format" => @format(site, first, try fixed_places(try arguments.find(1)))
     "builtins.abs" => @without_constants(site, first)
     "builtins.len" | "builtins.bool" | "builtins.isinstance" | "builtins.hasattr" => @count(site)
     "builtins.pow" if arguments.all().size == 2 => @power(site, first, try arguments.find(1))
@@ -160,4 +161,23 @@ fn Tracer.round_to_int(edit self, site: ExpressionId, given: Value, mode: Mode) 
     action: Action = if route.amount.fits(0) { :unchanged } else { :rounded }
     @record(site, action, route.amount.rounded(0, mode).converted(:int), [route]).value()
   }))
+}
+
+// Once any code lowers `getcontext().prec`, any sum or product of Decimals may be rounded. These
+// are the routes that say so.
+fn Tracer.lost_digits(edit self, site: ExpressionId) -> List<Route> {
+  @routes(site, @load(:stray_attribute("prec")))
+    .filter(route => not (route.integer() is some(digits) and digits >= decimal_precision))
+    .map(route => @record(site, :cut_short, Amount(:unknown, none), [route]))
+}
+
+// Writes a number as text, as f"{x:.2f}" does, or without `places`, as f"{x}" does.
+fn Tracer.format(edit self, site: ExpressionId, given: Value, places: Int?) -> Value {
+  @convert(site, if places is none { given } else { @round(site, given, [places]) }, :text)
+}
+
+// The places in a format that's surely one like ".2f".
+fn fixed_places(formats: Value) -> Int? {
+  [:number(_, some(:string(format)))] = formats.things.keys() else return none
+  (try (try format.strip_prefix(".")).strip_suffix("f")).to_int()
 }

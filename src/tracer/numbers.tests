@@ -17,6 +17,7 @@ test "one rounding to cents passes, however it's written" {
     "round(x.quantize(CENT), ndigits=2)",
     `Decimal(f"{x:.2f}")`,
     "round(x)",
+    "Decimal(format(x, '.2f'))",
   )
   expect faults("x = tuition() / 3; post({rounding})") == []
 }
@@ -57,4 +58,16 @@ test "a rounding in another mode, or an unknown one, breaks the policy" {
 
 test "rounding doesn't make up for an unknown origin" {
   expect faults("post(Decimal(row.fee).quantize(CENT))") == [:untraced]
+}
+
+test "no decimal passes once the code lowers decimal's precision" {
+  expect faults("decimal.getcontext().prec = 50; post(tuition() * 3)") == []
+
+  change = each("decimal.getcontext().prec = 2", "decimal.setcontext(decimal.Context(prec=6))")
+  expect faults("{change}; post(tuition() * 3)") == [:untraced]
+}
+
+test "the code's own round or format isn't taken for Python's" {
+  expect faults("def round(x, n): return x\npost(round(rate(), 2))") == [:unrounded]
+  expect faults("def format(x, n): return x\npost(format(rate(), '.2f'))") == [:unrounded]
 }

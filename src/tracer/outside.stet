@@ -12,8 +12,10 @@ fn Tracer.call_observer(edit self, site: ExpressionId, name: Str) -> Value? {
 }
 
 fn Tracer.call_outside(edit self, site: ExpressionId, name: Str, arguments: Arguments) -> Value {
-  if name is "decimal.setcontext" | "decimal.localcontext" and not arguments.all().is_empty() {
+  if name is "decimal.Context" | "decimal.setcontext" | "decimal.localcontext"
+      and not arguments.all().is_empty() {
     @store(:stray_attribute("rounding"), @untraced(site).value())
+    if arguments.named.get("prec") is some(digits) { @store(:stray_attribute("prec"), digits) }
   }
 
   @hand_outside(site, [arguments.receiver] + arguments.all())
@@ -28,10 +30,18 @@ fn Tracer.hand_outside(edit self, site: ExpressionId, inputs: [Value]) -> Value 
 fn Tracer.release(edit self, site: ExpressionId, given: Value) {
   for thing, _ in given.things {
     if thing is :nothing | :number(_, _) or @pass.released.has(thing) { continue }
-    if thing is not :named(_) { @pass.released.add(thing) }
+
+    // A charge function from outside is noted at each place that hands it over.
+    is_outside = thing is :named(name) and @module_scope(name) is none
+    if not is_outside { @pass.released.add(thing) }
 
     match thing {
       :nothing | :number(_, _) => {}
+      :named(path) if @module_scope(path) is some(module) => {
+        for name in @program.scopes[module].locals.keys().sorted() {
+          @release(site, @load(:variable(module, name)))
+        }
+      }
       :named(name) => for charge in @policy.charges_named(name) {
         @post(site, charge, @untraced(site).value())
       }
