@@ -43,6 +43,10 @@ pub spec fn records_its_kind(amount: Amount) -> Bool {
     and (amount.kind != :unknown or amount.history.was_untraced)
 }
 
+spec fn is_rounded_again(later: History, earlier: History) -> Bool {
+  later.roundings == :twice or (later.roundings == :once and earlier.roundings == :zero)
+}
+
 spec fn is_exact(amount: Amount) -> Bool { amount.kind is :int | :decimal }
 
 pub fn Amount.new(kind: Kind, places: Int?, history: History = History {}) -> Amount {
@@ -103,6 +107,10 @@ pub fn Amount.combined(self, operator: Operator, other: Amount) -> Amount {
   }
 
   claim if operator == :divide { result.places is none }
+  claim if operator == :floor_divide and result.kind != :unknown {
+    is_rounded_again(result.history, @history) and is_rounded_again(result.history, other.history)
+  }
+
   claim if operator != :floor_divide and (@places is none or other.places is none) {
     result.places is none
   }
@@ -171,6 +179,10 @@ pub fn Amount.fits(self, places: Int?) -> Bool {
 pub fn Amount.converted(self, kind: Kind) -> Amount {
   claim remembers(result.history, @history)
   claim result.kind == kind and records_its_kind(result)
+  claim if kind == :int and not (@places is some(had) and had <= 0) {
+    is_rounded_again(result.history, @history)
+  }
+
   claim if kind != :int and @places is none { result.places is none }
 
   if kind == :int { return Amount(:int, 0, @rounded(0, :down).history) }

@@ -1,6 +1,6 @@
 // The verdict on each charge.
 import ./modules { Modules }
-import ./policy { Fault, Policy }
+import ./policy { Policy }
 import ./syntax { Expression, Program }
 import ./tracer/tracer
 import ./amount { Amount }
@@ -35,12 +35,6 @@ pub fn TracedCharge.passes(self, office: Policy) -> Bool {
       and every arrival in @arrivals { policy.is_billable(office, arrival.amount) })
 
   not @arrivals.is_empty() and @arrivals.all(arrival => office.faults(arrival.amount).is_empty())
-}
-
-// Everything that's wrong on any of its routes.
-pub fn TracedCharge.faults(self, office: Policy) -> List<Fault> {
-  if @arrivals.is_empty() { return [:untraced] }
-  Fault.all.filter(fault => @arrivals.any(arrival => office.has_fault(arrival.amount, fault)))
 }
 
 pub fn Audit.is_clean(self, office: Policy) -> Bool {

@@ -38,7 +38,7 @@ pub table Fault | description: Str {
   untraced      | "can't be traced to a source"
 }
 
-pub fn Policy.has_fault(self, amount: Amount, fault: Fault) -> Bool {
+fn Policy.has_fault(self, amount: Amount, fault: Fault) -> Bool {
   history = amount.history
   match fault {
     :binary => history.was_binary

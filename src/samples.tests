@@ -1,5 +1,5 @@
 // Audits snippets of Python under one office's policy, for the other tests.
-import ./audit { Audit }
+import ./audit { Audit, TracedCharge }
 import ./policy { Charge, Fault, Policy, Source }
 import ./syntax { Python }
 
@@ -24,10 +24,17 @@ pub fn audited_files(files: [(Str, Str)]) -> Audit {
   Audit(Frozen.of(program), files.map(((name, _)) => "{name}"), office)
 }
 
-// The faults of each charge, in the order of the code.
-pub fn verdicts(code: Str) -> List<List<Fault>> {
-  audited(code).charges.map(charge => charge.faults(office))
+// Everything that's wrong on any of a charge's routes.
+pub fn faults_of(charge: TracedCharge) -> List<Fault> {
+  if charge.passes(office) { return [] }
+  if charge.arrivals.is_empty() { return [:untraced] }
+  Fault.all.filter(
+    fault => charge.arrivals.any(arrival => office.faults(arrival.amount).has(fault))
+  )
 }
+
+// The faults of each charge, in the order of the code.
+pub fn verdicts(code: Str) -> List<List<Fault>> { audited(code).charges.map(faults_of) }
 
 // The faults of the code's only charge.
 pub fn faults(code: Str) -> List<Fault> {

@@ -75,6 +75,12 @@ pub fn Value.without_containers(self) -> Value {
 }
 
 fn Thing.without_constant(self) -> Thing {
+  claim if self is :number(before, _) {
+    result is :number(after, _) and after == before
+  } else {
+    result == self
+  }
+
   if self is :number(amount, _) { :number(amount, none) } else { self }
 }
 

@@ -1,8 +1,8 @@
 import ../policy { Fault }
-import ../samples { audited_files, office }
+import ../samples { audited_files, faults_of }
 
 fn verdicts(files: [(Str, Str)]) -> List<List<Fault>> {
-  audited_files(files).charges.map(charge => charge.faults(office))
+  audited_files(files).charges.map(faults_of)
 }
 
 test "a helper in another file is followed, however it's imported" {
