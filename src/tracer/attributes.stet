@@ -1,7 +1,22 @@
 // Reading and writing attributes, and calling methods.
 part of tracer
 
+// Reading a field of more objects than this is slow enough to be worth remembering.
+const max_reread_owners = 16
+
+// A remembered read can only be stale if a cell has grown, and then there's another pass.
 fn Tracer.attribute(edit self, site: ExpressionId, owners: Value, name: Str) -> Value {
+  if owners.things.size <= max_reread_owners { return @read_attribute(site, owners, name) }
+
+  key = (site, "{name}", owners.things.keys())
+  if @pass.wide_reads.get(key) is some(known) { return known }
+
+  found = @read_attribute(site, owners, name)
+  @pass.wide_reads[key] = found
+  found
+}
+
+fn Tracer.read_attribute(edit self, site: ExpressionId, owners: Value, name: Str) -> Value {
   var results = Value()
   for thing, _ in owners.things {
     results.join(match thing {

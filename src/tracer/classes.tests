@@ -94,3 +94,15 @@ test "only an outside base's __init__ may change the fields" {
   expect faults(code.replace("BASE", "object")) == []
   expect faults(code.replace("BASE", "Model")) == [:untraced]
 }
+
+test "a field of many objects is read again once one of them changes" {
+  expect faults("""
+    class Line:
+      def __init__(self): self.fee = 1
+    last = Line()
+    for line in [{"Line(), ".repeat(30)}last]:
+      post(line.fee)
+      last.fee = 0.5
+    """)
+    == [:binary]
+}

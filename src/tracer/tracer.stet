@@ -53,6 +53,7 @@ type Pass {
   released: Set<Thing> = Set(),
   work: Int = 0,  // Expressions evaluated, and pairs of routes combined.
   costly_calls: Map<Function, List<CostlyCall>> = Map(),
+  wide_reads: Map<(ExpressionId, Text, List<Thing>), Value> = Map(),
   charges: Map<ExpressionId, Set<StepId>> = Map(),
   used_charges: Set<Charge> = Set(),
 }
