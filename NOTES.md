@@ -13,3 +13,19 @@
 4. An amount that may have more places than a bill does is reported.
 5. A charge passes only if every traced route satisfies the policy.
 6. No charge passes because the audit couldn't read or follow the code.
+
+## Other rules
+- `round`, `quantize`, `to_integral_value`, `int`, `//`, `math.floor`, `ceil`, `trunc` and formats like `.2f` are all roundings, whether of money or of a quantity that goes into it.
+- Rounding to fewer places than a bill has, as to whole dollars, is allowed.
+- Dividing an int by an int makes a float, and so does raising one to a power that may be negative. `"%.2f" % x` goes through a float too.
+- Places that keep growing, as in a loop of products, become unknown.
+- An outside function's result is untraced, and keeps the history of the amounts that it was given. It may change any container or object that it's given, and call any function. Sources, charges, printing and logging are taken not to.
+- A function that the audited code calls is judged by those calls alone. Outside code is taken not to change the audited code's globals, and nor are `eval`, `exec` and `globals()`.
+- A decorator from outside is taken to pass arguments on unchanged. The function's result is untraced, unless it's a source.
+- `from x import *` of an outside module is taken not to replace a builtin such as `round`.
+- The policy is believed about a source, except that a float that its audited body returns is still reported.
+- A call whose definition can't be seen is a charge if the last word of its name is a charge function's.
+- `None` isn't a route. A charge that no amount reaches fails.
+- If the policy names a charge function that's never called, the report says so and the exit code is 1.
+- A Decimal's default mode is half-even. If any code sets a context or its rounding, the default is unknown. If any lowers its precision below 28 digits, no decimal charge passes. Otherwise amounts are taken to fit the precision.
+- In a folder, hidden folders, `site-packages` and links to folders are skipped. Name one on the command line to audit it.

@@ -1,1 +1,1 @@
-# List every package with its version, as pip freeze does, those that your own packages need included.
+# The glue uses only Python's standard library.
