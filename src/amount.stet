@@ -49,6 +49,30 @@ spec fn is_rounded_again(later: History, earlier: History) -> Bool {
 
 spec fn is_exact(amount: Amount) -> Bool { amount.kind is :int | :decimal }
 
+spec fn is_number(amount: Amount) -> Bool { is_exact(amount) or amount.kind == :float }
+
+// A count that's too large for an Int is unknown, and never wraps around to one that would pass.
+spec fn has_places(amount: Amount, count: Int) -> Bool {
+  if amount.places is some(places) {
+    places == count
+  } else {
+    not Int.min_value() <= count <= Int.max_value()
+  }
+}
+
+// The amount's history has no fault that isn't in `earlier` or in its own kind.
+spec fn adds_no_fault(amount: Amount, earlier: History) -> Bool {
+  amount.history.was_binary == (earlier.was_binary or amount.kind == :float)
+    and amount.history.was_untraced == (earlier.was_untraced or amount.kind == :unknown)
+    and amount.history.roundings == earlier.roundings
+    and amount.history.mode == earlier.mode
+}
+
+// Each rounding in the history, if it has any, is known to have been in that mode.
+spec fn only_uses(history: History, mode: Mode) -> Bool {
+  history.roundings == :zero or history.mode == mode
+}
+
 pub fn Amount.new(kind: Kind, places: Int?, history: History = History {}) -> Amount {
   claim records_its_kind(result) and remembers(result.history, history)
 
@@ -62,6 +86,11 @@ pub fn Amount.new(kind: Kind, places: Int?, history: History = History {}) -> Am
 pub fn History.merged(self, other: History) -> History {
   claim remembers(result, self) and remembers(result, other)
   claim result.roundings == @roundings or result.roundings == other.roundings
+  claim if result.was_binary { @was_binary or other.was_binary }
+  claim if result.was_untraced { @was_untraced or other.was_untraced }
+  claim every wanted: Mode {
+    only_uses(result, wanted) == (only_uses(self, wanted) and only_uses(other, wanted))
+  }
 
   History {
     was_binary: @was_binary or other.was_binary,
@@ -100,10 +129,8 @@ pub fn Amount.combined(self, operator: Operator, other: Amount) -> Amount {
   claim remembers(result.history, @history) and remembers(result.history, other.history)
   claim records_its_kind(result)
   claim if is_exact(self) and is_exact(other) and @places is some(a) and other.places is some(b) {
-    (if operator is :add | :subtract { result.places == max(a, b) })
-      and (if operator == :multiply and Int.min_value() <= a + b <= Int.max_value() {
-        result.places is some(places) and places == a + b
-      })
+    (if operator is :add | :subtract | :remainder { result.places == max(a, b) })
+      and (if operator == :multiply { has_places(result, a + b) })
   }
 
   claim if operator == :divide { result.places is none }
@@ -113,6 +140,28 @@ pub fn Amount.combined(self, operator: Operator, other: Amount) -> Amount {
 
   claim if operator != :floor_divide and (@places is none or other.places is none) {
     result.places is none
+  }
+
+  claim if operator != :floor_divide {
+    adds_no_fault(result, @history.merged(other.history))
+      and (is_exact(result) or result.places is none)
+  }
+
+  claim if not (is_number(self) and is_number(other)) {
+    result.kind == :unknown
+  } else if @kind == :int and other.kind == :int {
+    result.kind == if operator == :divide { :float } else { :int }
+  } else {
+    result.kind == if is_exact(self) and is_exact(other) { :decimal } else { :float }
+  }
+
+  // Decimal(-7) // 2 is -3, where -7 // 2 is -4.
+  claim if operator == :floor_divide and result.kind != :unknown {
+    result.places == 0
+      and (if @history.roundings == :zero and other.history.roundings == :zero {
+        result.history.roundings == :once
+          and only_uses(result.history, if result.kind == :decimal { :down } else { :floor })
+      })
   }
 
   kind = result_kind(@kind, operator, other.kind)
@@ -135,11 +184,26 @@ pub fn Amount.combined(self, operator: Operator, other: Amount) -> Amount {
 pub fn Amount.raised(self, exponent: Amount, count: Int?) -> Amount {
   claim remembers(result.history, @history) and remembers(result.history, exponent.history)
   claim records_its_kind(result)
-  claim if @places is none { result.places is none }
+  claim adds_no_fault(result, @history.merged(exponent.history))
+  claim if is_exact(self)
+      and is_exact(exponent)
+      and @places is some(had)
+      and count is some(times)
+      and times >= 0 {
+    has_places(result, had * times)
+  } else {
+    result.places is none
+  }
+
+  claim if @kind == :int and exponent.kind == :int {
+    result.kind == if count is some(times) and times >= 0 { :int } else { :float }
+  } else {
+    result.kind == @combined(:multiply, exponent).kind
+  }
 
   if count is some(times) and times >= 0 {
     product = @combined(:multiply, exponent)
-    places = if product.places is none { none } else { @places?.checked_mul(times) }
+    places = if product.kind is :int | :decimal { @places?.checked_mul(times) } else { none }
     return Amount { ..product, places }
   }
 
@@ -156,7 +220,11 @@ pub fn Amount.rounded(self, places: Int?, mode: Mode?) -> Amount {
   } else {
     result.history.roundings == (if @history.roundings == :zero { :once } else { :twice })
       and (result.history.mode is none or result.history.mode == mode)
+      and (if mode is some(used) and only_uses(@history, used) { result.history.mode == used })
   }
+
+  claim result.history.was_binary == @history.was_binary
+  claim result.history.was_untraced == @history.was_untraced
 
   if @fits(places) { return Amount { ..self, places } }
 
@@ -183,11 +251,28 @@ pub fn Amount.converted(self, kind: Kind) -> Amount {
     is_rounded_again(result.history, @history)
   }
 
-  claim if kind != :int and @places is none { result.places is none }
+  claim if kind == :int {
+    result.places == 0 and result.history == @rounded(0, :down).history
+  } else {
+    adds_no_fault(result, @history)
+      and if @kind == :float and kind == :decimal {
+        result.places is none
+      } else {
+        result.places == @places
+      }
+  }
 
   if kind == :int { return Amount(:int, 0, @rounded(0, :down).history) }
 
   // Decimal(0.1) keeps the whole binary fraction, where Decimal(str(0.1)) has one place.
   exposes_fraction = @kind == :float and kind == :decimal
   Amount(kind, if exposes_fraction { none } else { @places }, @history)
+}
+
+// Decimal(str(fee)) and Decimal(fee) keep an exact amount's places, and add nothing to its history.
+pub proof fn exact_conversions_are_harmless(fee: Amount) {
+  require is_exact(fee)
+
+  claim fee.converted(:text).converted(:decimal) == Amount { ..fee, kind: :decimal }
+  claim fee.converted(:decimal) == Amount { ..fee, kind: :decimal }
 }

@@ -1,7 +1,7 @@
 // The office's rounding policy: which functions supply amounts, which post charges, and what an
 // amount on a bill has to be like.
 import json { Json }
-import ./amount { Amount, Kind, Mode }
+import ./amount { Amount, History, Kind, Mode, Operator }
 
 // A function's name, with as many of its leading modules and classes as it takes to tell it apart.
 pub type Name = Text where is_dotted_name(it), "must be a name like post_charge or fees.tuition"
@@ -90,4 +90,32 @@ pub fn Policy.charges_named(self, full_name: Str) -> List<Charge> {
 // compared, since missing a charge is worse than listing one too many.
 pub fn Policy.charges_resembling(self, name: Str) -> List<Charge> {
   @charges.filter(charge => last_word(charge.function) == last_word(name))
+}
+
+spec fn is_spoiled(history: History) -> Bool {
+  history.was_binary or history.was_untraced or history.roundings == :twice
+}
+
+// Every step remembers its inputs' history. So however many steps follow a float, an untraced
+// amount or a second rounding, the result is still spoiled, and no policy lets it onto a bill.
+pub proof fn nothing_launders_an_amount(policy: Policy, earlier: Amount, later: Amount) {
+  require is_spoiled(earlier.history), amount.remembers(later.history, earlier.history)
+
+  claim is_spoiled(later.history) and not policy.faults(later).is_empty()
+}
+
+// What the bursar asks for does pass: a fee times a rate, or a share of one, that's rounded once.
+pub proof fn one_rounding_passes(
+  policy: Policy,
+  fee_places: Int?,
+  rate_places: Int?,
+  operator: Operator,
+) {
+  require operator != :floor_divide
+
+  claim policy.faults(
+    Amount(:decimal, fee_places)
+      .combined(operator, Amount(:decimal, rate_places))
+      .rounded(policy.places, policy.rounding)
+  ).is_empty()
 }
