@@ -2,7 +2,7 @@
 import ./modules { Modules }
 import ./policy { Policy }
 import ./syntax { Expression, Program }
-import ./tracer/tracer
+import ./tracer/tracer { Tracing }
 import ./amount { Amount }
 import ./trail { StepId, Trail }
 
@@ -18,7 +18,23 @@ pub data Audit {
 }
 
 pub fn Audit.new(program: Frozen<Program>, module_names: [Text], office: Policy) -> Audit {
-  tracing = tracer.follow_amounts(program, Modules(module_names), office)
+  summarize(tracer.follow_amounts(program, Modules(module_names), office), program, office)
+}
+
+fn summarize(tracing: Tracing, program: Program, office: Policy) -> Audit {
+  // Each charge that the tracer found is judged, on all of its routes.
+  claim result.charges.size == tracing.charges.size
+  claim every site, steps in tracing.charges {
+    any charge in result.charges {
+      charge.call == program.expressions[site] and every step in steps {
+        charge.arrivals.has(Arrival { amount: tracing.trail.step(step).amount, step })
+      }
+    }
+  }
+
+  claim result.never_called.is_empty()
+    == every charge in office.charges { tracing.used_charges.has(charge) }
+
   var charges = tracing.charges.map((site, steps) => TracedCharge {
     call: program.expressions[site],
     arrivals: steps.map(step => Arrival { amount: tracing.trail.step(step).amount, step }),
@@ -38,6 +54,12 @@ pub fn TracedCharge.passes(self, office: Policy) -> Bool {
 }
 
 pub fn Audit.is_clean(self, office: Policy) -> Bool {
+  claim result
+    == (@never_called.is_empty() and every charge in @charges {
+      not charge.arrivals.is_empty()
+        and every arrival in charge.arrivals { policy.is_billable(office, arrival.amount) }
+    })
+
   // A clean audit hides no amount that could be off by a cent.
   claim if result {
     every charge in @charges {
@@ -46,6 +68,9 @@ pub fn Audit.is_clean(self, office: Policy) -> Bool {
           and not arrival.amount.history.was_untraced
           and arrival.amount.history.roundings != :twice
           and (arrival.amount.places is some(places) and places <= office.places)
+          and (if office.rounding is some(mode) and arrival.amount.history.roundings != :zero {
+            arrival.amount.history.mode == mode
+          })
       }
     }
   }

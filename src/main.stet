@@ -50,6 +50,13 @@ fn run(options: Options) -> Bool {
 }
 
 fn main() -> u8 {
+  // Unless it only printed its help or usage, the exit code is the audit's verdict, or else 2.
+  claim if not cli.report called {
+    (result == 0) == (Audit.is_clean returned true)
+      and (result == 1) == (Audit.is_clean returned false)
+      and result <= 2
+  }
+
   options = cli.read<Options>("rounding-audit") catch e { return cli.report(e) }
   is_clean = run(options) catch e {
     return match e {

@@ -51,6 +51,18 @@ test "a policy that doesn't fit the code isn't a clean audit" with scenarios {
   })
 }
 
+test "one charge function that's never called spoils an otherwise clean audit" with scenarios {
+  stdout = """
+    The policy says that refund posts charges, but no call of it was found.
+    1 charge checked: 1 passed, 0 failed.
+
+    """
+  with_tool(() => {
+    write_file("policy.json", policy_text.replace("1}]", `1}, {"function": "refund"}]`))
+    expect run_audit("post(1)") == CommandResult { exit_code: 1, stdout }
+  })
+}
+
 test "a folder's own Python files are each read once" with scenarios {
   with_tool(() => {
     for name in ["a.py", "deep/b.py", "notes.txt", ".git/c.py", "env/site-packages/d.py"] {

@@ -67,6 +67,13 @@ pub fn Policy.faults(self, amount: Amount) -> List<Fault> {
   claim result.is_empty() == is_billable(self, amount)
   claim result.has(:binary) == amount.history.was_binary
   claim result.has(:rounded_twice) == (amount.history.roundings == :twice)
+  claim result.has(:untraced) == (amount.history.was_untraced or amount.kind == :unknown)
+  claim result.has(:unrounded)
+    == (amount.kind != :unknown and not (amount.places is some(places) and places <= @places))
+  claim result.has(:wrong_mode)
+    == (@rounding is some(mode)
+      and amount.history.roundings != :zero
+      and amount.history.mode != mode)
 
   Fault.all.filter(fault => @has_fault(amount, fault))
 }
