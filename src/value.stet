@@ -84,7 +84,17 @@ fn Thing.without_constant(self) -> Thing {
   if self is :number(amount, _) { :number(amount, none) } else { self }
 }
 
+// Some route leaves an amount in just that condition.
+pub spec fn Value.may_be(self, wanted: Amount) -> Bool {
+  any thing, _ in @things { thing is :number(held, _) and held == wanted }
+}
+
 pub fn Value.covers(self, thing: Thing) -> Bool {
+  claim if @things.has(thing) { result }
+  claim if result {
+    if thing is :number(held, _) { @may_be(held) } else { @things.has(thing) }
+  }
+
   @things.has(thing) or @things.has(thing.without_constant())
 }
 

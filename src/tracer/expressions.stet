@@ -72,6 +72,10 @@ fn Tracer.evaluate_each(edit self, edit frame: Frame, sites: [ExpressionId]) -> 
 }
 
 fn union(options: [Value]) -> Value {
+  claim every option in options {
+    every thing, _ in option.things { result.covers(thing) }
+  }
+
   var joined = Value()
   for option in options { joined.join(option) }
   joined
@@ -102,7 +106,6 @@ table action_of(operator: Operator) -> Action {
   :divide or :floor_divide or :remainder => :divided
 }
 
-// Combines each route on the left with each on the right.
 fn Tracer.arithmetic(
   edit self,
   site: ExpressionId,
@@ -110,9 +113,24 @@ fn Tracer.arithmetic(
   operator: Operator,
   right: Value,
 ) -> Value {
+  @combine_each(site, @routes(site, left), operator, @routes(site, right))
+}
+
+fn Tracer.combine_each(
+  edit self,
+  site: ExpressionId,
+  lefts: [Route],
+  operator: Operator,
+  rights: [Route],
+) -> Value {
+  claim every a in lefts {
+    every b in rights {
+      result.things.has(:number(a.amount.combined(operator, b.amount), none))
+    }
+  }
+
   var results = Value()
-  rights = @routes(site, right)
-  for a in @routes(site, left) {
+  for a in lefts {
     for b in rights {
       combined = a.amount.combined(operator, b.amount)
       @pass.work += 1

@@ -20,7 +20,17 @@ type Exits {
   raised: Variables? = none,  // Inside a `try`, all that they've held since it began.
 }
 
+// Whatever a variable may hold in `part`, it may hold in `whole`.
+spec fn includes(whole: Variables?, part: Variables?) -> Bool {
+  variables = part else return true
+  whole is some(joined) and every name, held in variables {
+    joined.get(name) is some(kept) and every thing, _ in held.things { kept.covers(thing) }
+  }
+}
+
 fn join_into(edit into: Variables?, from: Variables?) {
+  claim includes(into, old into) and includes(into, from)
+
   incoming = from else return
   if edit into is some(variables) {
     for name, held in incoming { variables.get_or_insert(name, Value()).join(held) }

@@ -132,6 +132,8 @@ fn Tracer.record(
 
 // The same value, with one more step on each of its routes.
 fn Tracer.carried(edit self, site: ExpressionId, action: Action, held: Value) -> Value {
+  claim every thing, _ in held.things { result.covers(thing) }
+
   var carried = Value()
   for thing, step in held.things {
     if thing is :number(reached, _) and step is some(last) {
@@ -147,6 +149,16 @@ fn Tracer.carried(edit self, site: ExpressionId, action: Action, held: Value) ->
 // The routes of a value that's used as a number. None has no route, since Python would raise an
 // error, and anything else that isn't a number can't be traced.
 fn Tracer.routes(edit self, site: ExpressionId, held: Value) -> List<Route> {
+  claim every thing, _ in held.things {
+    thing is :nothing or any route in result {
+      if thing is :number(given, _) {
+        route.amount == given
+      } else {
+        route.amount.history.was_untraced
+      }
+    }
+  }
+
   var routes = List<Route>()
   for thing, step in held.things {
     if thing is :nothing { continue }
@@ -167,17 +179,27 @@ fn Tracer.untraced(edit self, site: ExpressionId) -> Route {
 
 // What code that the audit can't follow makes of these values. It keeps all of their history.
 fn Tracer.made_outside(edit self, site: ExpressionId, inputs: [Value]) -> Value {
-  var history = History {}, routes = List<Route>()
+  claim not result.things.is_empty()
+  claim every thing, _ in result.things { thing is :number(made, _) and made.history.was_untraced }
+
+  var routes = List<Route>()
   for input in inputs {
     for thing, step in input.things {
       if thing is :number(given, none) and step is some(last) {
-        history = history.merged(given.history)
         routes.push(Route { amount: given, step: last })
       }
     }
   }
 
-  @record(site, :unfollowed, Amount(:unknown, none, history), routes).value()
+  @record(site, :unfollowed, Amount(:unknown, none, merged_history(routes)), routes).value()
+}
+
+fn merged_history(routes: [Route]) -> History {
+  claim every route in routes { amount.remembers(result, route.amount.history) }
+
+  var history = History {}
+  for route in routes { history = history.merged(route.amount.history) }
+  history
 }
 
 // The digits that a Decimal holds by default.
@@ -187,6 +209,13 @@ const decimal_precision = 28
 // `balance *= rate` would add places forever. So after the first round, if the value already has
 // too many for a bill, any further count is recorded as unknown.
 fn Tracer.accumulate(edit self, edit into: Value, from: Value, round: Int) -> Bool {
+  claim every kept, _ in (old into).things { into.things.has(kept) }
+  claim every thing, _ in from.things {
+    into.covers(thing)
+      or (thing is :number(grown, _)
+        and into.covers(:number(Amount { ..grown, places: none }, none)))
+  }
+
   size_before = into.things.size
   is_compounding = round > 1 and into.things.any((thing, _) => @is_long(thing))
   for thing, step in from.things {
