@@ -4,6 +4,7 @@
 - **What is the office's rounding policy?** SPEC.md doesn't give it. The policy file says how many places a bill has (2 unless it says otherwise), and may require a rounding mode.
 - **Is a rounding that can't change the amount a second rounding?** Here it isn't: rounding an amount to cents when it's already in cents doesn't count.
 - **Is a total of lines that were each rounded once "rounded twice"?** Here it isn't. It is if the total then gains places, as from a tax rate, and is rounded again.
+- **Does `f"{n:.2f}"` of an int pass through a binary fraction?** Here it doesn't. Python does use a float, but that's exact up to 2^53, and otherwise every formatted total that starts from `0` would fail.
 - **What if an amount comes from code that can't be traced?** Here its charge doesn't pass.
 
 ## Rules that must always hold

@@ -257,6 +257,8 @@ pub fn Amount.converted(self, kind: Kind) -> Amount {
     adds_no_fault(result, @history)
       and if @kind == :float and kind == :decimal {
         result.places is none
+      } else if @kind == :float and kind == :text and @places is some(had) and had < 1 {
+        result.places == 1
       } else {
         result.places == @places
       }
@@ -264,9 +266,13 @@ pub fn Amount.converted(self, kind: Kind) -> Amount {
 
   if kind == :int { return Amount(:int, 0, @rounded(0, :down).history) }
 
-  // Decimal(0.1) keeps the whole binary fraction, where Decimal(str(0.1)) has one place.
-  exposes_fraction = @kind == :float and kind == :decimal
-  Amount(kind, if exposes_fraction { none } else { @places }, @history)
+  places = match (@kind, kind) {
+    (:float, :decimal) => none  // Decimal(0.1) keeps the whole binary fraction.
+    (:float, :text) => @places.map(count => max(count, 1))  // str(float(3)) is "3.0".
+    else => @places
+  }
+
+  Amount(kind, places, @history)
 }
 
 // Decimal(str(fee)) and Decimal(fee) keep an exact amount's places, and add nothing to its history.

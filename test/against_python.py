@@ -1,58 +1,29 @@
 #!/usr/bin/env python3
-"""Audits random billing code with $PROGRAM, and also runs that code on real Decimals.
+"""Audits random billing code with $PROGRAM, and also runs that code on real numbers.
 
-Whatever goes wrong in a run has to be in the report, and places that the report counts through sums
-and products have to be the ones that Decimal gives.
+Whatever goes wrong in a run has to be in the report, and places that the report counts have to be
+the ones that Decimal gives. An argument chooses another seed.
 """
-import dataclasses
 import decimal
-import json
-import operator
-import os
+import functools
 import random
 import re
-import subprocess
 import sys
-from pathlib import Path
+
+from auditing import UNTRACED, audit
+from watched import BINARY, TWICE, UNROUNDED, WRONG_MODE, Watched, load, watched
 
 rng = random.Random(int(sys.argv[1]) if len(sys.argv) > 1 else 1)
-decimal.getcontext().prec = 500
-BINARY, TWICE, UNROUNDED = "binary fraction", "rounded twice", "unrounded"
+FAULTS = {BINARY, TWICE, UNROUNDED, WRONG_MODE}
+MODES = {"half_up": decimal.ROUND_HALF_UP, "half_even": decimal.ROUND_HALF_EVEN, "half_down": decimal.ROUND_HALF_DOWN,
+         "up": decimal.ROUND_UP, "down": decimal.ROUND_DOWN, "ceiling": decimal.ROUND_CEILING,
+         "floor": decimal.ROUND_FLOOR, "zero_five_up": decimal.ROUND_05UP}
 
-
-@dataclasses.dataclass(frozen=True)
-class Watched:
-    """A real Decimal, with what has really happened to it."""
-    number: decimal.Decimal
-    was_float: bool = False
-    roundings: int = 0
-
-    def apply(self, operation, other):
-        return Watched(operation(self.number, other.number), self.was_float or other.was_float,
-                       max(self.roundings, other.roundings))
-
-    def __add__(self, other): return self.apply(operator.add, other)
-    def __sub__(self, other): return self.apply(operator.sub, other)
-    def __mul__(self, other): return self.apply(operator.mul, other)
-    def __truediv__(self, other): return self.apply(operator.truediv, other)
-    def __lt__(self, other): return self.number < other.number
-    def __round__(self, places): return self.quantize(watched(f"1e-{places}"))
-
-    def places(self):
-        return -self.number.as_tuple().exponent
-
-    def quantize(self, step):
-        return Watched(self.number.quantize(step.number), self.was_float,
-                       self.roundings + (self.places() > step.places()))
-
-
-def watched(value):
-    return value if isinstance(value, Watched) else Watched(decimal.Decimal(value))
-
-
-PREAMBLE = """\
+HEADER = "from decimal import Decimal\nimport decimal, math\n"
+HELPERS = """\
 def same(x): return x
-def cents(x): return x.quantize(Decimal("0.01"))
+def cents(x): return x.quantize(Decimal('0.01'))
+def cents_by(x, mode): return x.quantize(Decimal('0.01'), rounding=mode)
 def pick(x, y=Decimal("1")): return pick(y, x) if flip() else x
 def both(x, y):
     yield x
@@ -65,94 +36,129 @@ class Box:
     def put(self, x): self.x = x
 Box(tuition()).put(tuition())  # A method that nothing calls could be given anything.
 """
-VARIABLES = ["a", "b", "c"]
-EXACT = ["(E + E)", "(E - E)", "(E * E)", "same(E)", "second(E, E)", "Box(E).x", "(E, E)[1]", "round(E, 3)"]
-ANY = EXACT + ["cents(E)"] * 4 + [
-    "(E / Decimal(7))", "Decimal(str(float(E)))", "(E if flip() else E)", "max(E, E)", "pick(E)", "pick(E, E)",
-    "sum(items, E)", "min(x + E for x in items)", "max(both(E, E))", "box.x", "table['k']", "(lambda: E)()"]
-SIMPLE = ["V = E"] * 4 + ["V += E", "V, V = E, E", "items.append(E)", "box.put(E)", "table.update(k=E)", "post(E)"]
+HELPER_NAMES = ["same", "cents", "cents_by", "pick", "both", "second", "Box"]
+
+# Ways for package P to get the helpers, each with what then goes before a helper's name.
+IMPORTS = [(HELPERS, ""), ("from .money import *", ""), ("from P.money import " + ", ".join(HELPER_NAMES), ""),
+           ("from . import money", "money."), ("import P.money", "P.money."), ("import P.money as m", "m."),
+           ("import P", "P.")]
+
+# In a template, E is a Decimal, N an int, F a float, T a number as text, M a mode, V a variable and B a block.
+LEAVES = {"E": ["a", "b", "c", "tuition()", "tuition()", "Decimal(3)", "Decimal('0.5')", "rate()"],
+          "N": ["n", "hours()"], "F": ["legacy_fee()"], "T": ["quoted_fee()"], "V": ["a", "b", "c"],
+          "M": [spelling % mode for mode in MODES.values() for spelling in ["decimal.%s", "'%s'"]]}
+EXACT = {
+    "E": ["(E + E)", "(E - E)", "(E * E)", "same(E)", "second(E, E)", "Box(E).x", "(E, E)[1]", "round(E, 3)",
+          "(N * E)", "(-E)", "abs(E)", "(E % tuition())", "(rate() ** 2)", "E.scaleb(-2)", "Decimal(N)", "Decimal(T)",
+          "Decimal(T)", "(E // 7)", "cents_by(E, M)", "E.quantize(Decimal(10) ** -1, M)", "E.to_integral_value(M)"],
+    "N": ["(N + N)", "(N * 3)", "(N // 7)", "(N % hours())", "(N ** 2)", "int(E)", "int(N)", "round(E)", "round(N, 2)",
+          "math.floor(E)", "math.ceil(E)", "math.trunc(E)"],
+    "T": ["str(E)", "str(N)", 'f"{E}"', 'f"{E:.2f}"', 'f"{N:.3f}"', '"{:.1f}".format(E)', "format(E, '.3f')"],
+}
+ANY = {
+    "E": EXACT["E"] + ["cents(E)"] * 6 + [
+        "(E / Decimal(7))", "Decimal(str(float(E)))", "(E if flip() else E)", "max(E, E)", "pick(E)", "pick(E, E)",
+        "sum(items, E)", "min(x + E for x in items)", "max(both(E, E))", "box.x", "table['k']", "(lambda: E)()",
+        "(E ** -1)", "Decimal(F)", "Decimal(str(F))"],
+    "N": EXACT["N"] + ["int(F)", "round(F)"],
+    "F": ["float(E)", "float(N)", "float(T)", "(N / 7)", "(N ** -1)", "(F * 1.1)", "(F + N)", "round(F, 2)"],
+    "T": EXACT["T"] + ['("%.2f" % E)', 'f"{F:.2f}"'],
+}
+SIMPLE = ["V = E"] * 4 + ["V += E", "V, V = E, E", "items.append(E)", "box.put(E)", "table.update(k=E)", "post(E)",
+                          "n = N", "post(N)", "post(F)", "post(T)"]
 COMPOUND = [["if flip():", "B"], ["if flip():", "B", "else:", "B"], ["while flip():", "B"],
             ["for _ in range(2):", "B", " if flip(): continue", "B", " if flip(): break", "else:", "B"],
             ["try:", "B", " if flip(): raise KeyError", "B", "except KeyError:", "B", "finally:", "B"],
-            ["def change():", " nonlocal a, b, c", "B", "if flip(): change()"]]
+            ["def change():", " nonlocal a, b, c, n", "B", "if flip(): change()"]]
 
 
-def filled(template, forms, depth):
+def filled(template, forms, depth, leaves=LEAVES):
+    if 'f"{' in template:  # Python 3.11 can't nest double quotes.
+        forms = {kind: [form for form in options if '"' not in form] for kind, options in forms.items()}
+
     def expand(found):
-        if found[0] == "V":
-            return rng.choice(VARIABLES)
-        if depth == 0 or rng.random() < 0.3:
-            return rng.choice(VARIABLES + ["tuition()", "tuition()", "Decimal(3)", "Decimal('0.5')", "rate()"])
-        return filled(rng.choice(forms), forms, depth - 1)
-    return re.sub(r"\b[EV]\b", expand, template)
+        if found[0] not in forms or depth == 0 or rng.random() < 0.3:
+            return rng.choice(leaves[found[0]])
+        return filled(rng.choice(forms[found[0]]), forms, depth - 1, leaves)
+    return re.sub(r"\b[ENFTMV]\b", expand, template)
 
 
-def block(depth):
+def block(depth, simple, compound):
     lines = []
     for _ in range(rng.randint(1, 2)):
-        for line in rng.choice(COMPOUND) if depth and rng.random() < 0.5 else [rng.choice(SIMPLE)]:
-            lines += [" " + inner for inner in block(depth - 1)] if line == "B" else [filled(line, ANY, 2)]
+        for line in rng.choice(compound) if depth and rng.random() < 0.5 else [simple()]:
+            lines += [" " + inner for inner in block(depth - 1, simple, compound)] if line == "B" else [line]
     return lines
 
 
-def program(lines):
-    start = ["a = b = c = tuition()", "items, box, table = [a], Box(a), {'k': a}"]
-    return PREAMBLE + "def bill():\n" + "".join(f" {line}\n" for line in start + lines + ["post(a)", "post(b)"])
+class Program:
+    """A package in which the function `bill` has these lines."""
+
+    def __init__(self, package, lines):
+        start = ["a = b = c = tuition()", "n, items, box, table = hours(), [a], Box(a), {'k': a}"]
+        body = "".join(f" {line}\n" for line in start + lines + ["post(a)", "post(b)"])
+        imports, prefix = rng.choice(IMPORTS)
+        body = re.sub(rf"\b({'|'.join(HELPER_NAMES)})\(", rf"{prefix}\1(", body)
+        self.package, self.path = package, f"{package}/term.py"
+        self.code = HEADER + re.sub(r"\bP\b", package, f"{imports}\ndef bill():\n{body}")
+        self.files = {self.path: self.code, f"{package}/money.py": HEADER + HELPERS,
+                      f"{package}/__init__.py": "from .money import *"}
+
+    def run(self, times=60):
+        """Yields each charge's line and amount, over many random routes."""
+        posted = []
+        names = {"tuition": lambda: Watched(drawn(2)), "rate": lambda: Watched(drawn(4)),
+                 "hours": lambda: Watched(int(drawn(0))), "quoted_fee": lambda: Watched(str(drawn(2))),
+                 "legacy_fee": lambda: Watched(float(drawn(2))), "flip": lambda: rng.random() < 0.4,
+                 "post": lambda x: posted.append((sys._getframe(1).f_lineno, watched(x)))}
+        term = load(f"{self.package}.term", self.files, names)
+        for _ in range(times):
+            try:
+                term.bill()
+            except ArithmeticError:
+                pass  # It divided by zero, or its products outgrew Decimal. The charges before that still count.
+            yield from posted
+            posted.clear()
 
 
-def run(code):
-    """Returns each charge's line and amount, over many random routes."""
-    posted = []
-    names = {"Decimal": watched, "str": watched, "float": lambda x: dataclasses.replace(x, was_float=True),
-             "tuition": lambda: watched("1.23"), "rate": lambda: watched("0.0725"),
-             "flip": lambda: rng.random() < 0.4, "post": lambda x: posted.append((sys._getframe(1).f_lineno, x))}
-    exec("\n" + code, names)  # The blank line stands for the import.
-    for _ in range(60):
-        try:
-            names["bill"]()
-        except (decimal.InvalidOperation, decimal.Overflow):
-            pass  # A loop of products outgrew Decimal. The charges before that still count.
-    return posted
+def drawn(places):
+    return decimal.Decimal(rng.randrange(10**6, 10**8)).scaleb(-places)
 
 
-def audit(folder, programs, places):
-    """Returns the report's section on each failed charge, by its program's number and its line."""
-    Path(folder).mkdir()
-    for number, code in enumerate(programs):
-        Path(folder, f"p{number}.py").write_text("from decimal import Decimal\n" + code)
-    sources = [{"function": "tuition", "kind": "decimal", "places": 2},
-               {"function": "rate", "kind": "decimal", "places": 4}]
-    policy = {"places": places, "sources": sources, "charges": [{"function": "post", "position": 1}]}
-    Path("policy.json").write_text(json.dumps(policy))
-    done = subprocess.run([os.environ["PROGRAM"], "--policy", "policy.json", folder], capture_output=True, text=True)
-    assert done.returncode == 1, done.stderr
-    return {(int(found[1]), int(found[2])): found[0]
-            for found in re.finditer(r"FAIL \w+/p(\d+)\.py:(\d+):.*?\n\n", done.stdout, re.DOTALL)}
+def audit_all(programs, **policy):
+    return audit({path: code for program in programs for path, code in program.files.items()}, **policy)
 
 
 def check_nothing_is_missed():
-    programs = [program(block(2)) for _ in range(400)]
-    report, seen, passed = audit("any", programs, 2), set(), set()
-    for number, code in enumerate(programs):
-        for line, amount in run(code):
-            section = report.get((number, line), "")
-            assert "can't be traced" not in section, f"{code}\n{section}"
-            if not section:
-                passed.add((number, line))
-            faults = {BINARY: amount.was_float, TWICE: amount.roundings > 1, UNROUNDED: amount.places() > 2}
-            for fault in filter(faults.get, faults):
-                assert fault in section, f"missed '{fault}' at line {line - 1} of\n{code}\n{section}"
-                seen.add(fault)
-    assert seen == {BINARY, TWICE, UNROUNDED} and len(passed) > 300
+    seen, passed = set(), set()
+    for mode in [None, *MODES]:
+        programs = [Program(f"any_{mode}{n}", block(2, lambda: filled(rng.choice(SIMPLE), ANY, 2), COMPOUND))
+                    for n in range(80)]
+        report = audit_all(programs, rounding=mode)
+        for program in programs:
+            for line, amount in program.run():
+                section = report.get((program.path, line), "")
+                assert UNTRACED not in section, f"{program.code}\n{section}"
+                if not section:
+                    passed.add((program.path, line))
+                for fault in amount.faults(MODES.get(mode)):
+                    assert fault in headings(section), f"missed '{fault}' at line {line} of\n{program.code}\n{section}"
+                    seen.add(fault)
+    assert seen == FAULTS and len(passed) > 600
+
+
+@functools.cache
+def headings(section):
+    return "".join(re.findall(r"  Route .*\n", section))
 
 
 def check_places_are_exact():
-    programs = [program([filled("V = E", EXACT, 2) for _ in range(3)]) for _ in range(200)]
-    report = audit("exact", programs, 0)
-    for number, code in enumerate(programs):
-        for line, amount in run(code):
-            counted = re.findall(r"charged +decimal, (\w+) place", report.get((number, line), ""))
-            assert (counted or ["0"]) == [str(amount.places())], f"{counted} for {amount} at line {line - 1} of\n{code}"
+    programs = [Program(f"exact{n}", [filled("V = E", EXACT, 3) for _ in range(3)]) for n in range(400)]
+    report = audit_all(programs, places=0)
+    for program in programs:
+        for line, amount in program.run(5):
+            counted = re.findall(r"charged +decimal, (\w+) place", report.get((program.path, line), ""))
+            assert (counted or ["0"]) == [str(amount.places())], f"{counted} for {amount} at line {line} of\n{program.code}"
 
 
 check_nothing_is_missed()

@@ -173,7 +173,12 @@ fn Tracer.lost_digits(edit self, site: ExpressionId) -> List<Route> {
 
 // Writes a number as text, as f"{x:.2f}" does, or without `places`, as f"{x}" does.
 fn Tracer.format(edit self, site: ExpressionId, given: Value, places: Int?) -> Value {
-  @convert(site, if places is none { given } else { @round(site, given, [places]) }, :text)
+  if places is none { return @convert(site, given, :text) }
+
+  // Even an int is written with that many places.
+  union(@routes(site, @round(site, given, [places])).map(route => {
+    @record(site, :converted, Amount(:text, places, route.amount.history), [route]).value()
+  }))
 }
 
 // The places in a format that's surely one like ".2f".

@@ -7,6 +7,11 @@ test "decimal literals and powers have exact places" {
   expect places("post(Decimal(credits()).scaleb(-2))") == [2]
 }
 
+test "a whole number gains places when it's formatted, or written as a float" {
+  expect places(`post(Decimal(f"{credits():.3f}"))`) == [3]
+  expect places("post(Decimal(str(float(credits()))) * tuition())") == [3]
+}
+
 test "one rounding to cents passes, however it's written" {
   rounding = each(
     "x.quantize(CENT)",
