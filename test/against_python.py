@@ -2,7 +2,8 @@
 """Audits random billing code with $PROGRAM, and also runs that code on real numbers.
 
 Whatever goes wrong in a run has to be in the report, and places that the report counts have to be
-the ones that Decimal gives. An argument chooses another seed.
+the ones that Decimal gives. Where every route can be taken, each fault in the report has to happen in
+some run, too. An argument chooses another seed.
 """
 import decimal
 import functools
@@ -70,6 +71,17 @@ COMPOUND = [["if flip():", "B"], ["if flip():", "B", "else:", "B"], ["while flip
             ["for _ in range(2):", "B", " if flip(): continue", "B", " if flip(): break", "else:", "B"],
             ["try:", "B", " if flip(): raise KeyError", "B", "except KeyError:", "B", "finally:", "B"],
             ["def change():", " nonlocal a, b, c, n", "B", "if flip(): change()"]]
+
+# The audit pairs each route of one operand with each of the other, and lets a field hold all that it
+# ever held. So that every route can be taken, these use one variable, once, and store nothing.
+# Their amounts stay large, since a zero would divide exactly.
+SIDES = ["tuition()", "rate()", "hours()", "Decimal(quoted_fee())", "cents(rate())", "(hours() // 7)",
+         "(tuition() if flip() else rate() / 7)", "(cents_by(rate(), M) if flip() else hours() ** 2)"]
+STEPS = ["a + S", "a - S", "a * S", "a * S", "a / 7", "a // 7", "a % tuition()", "-a", "same(a)", "second(S, a)",
+         "(S, a)[1]", "cents(a)", "cents(a)", "cents_by(a, M)", "round(a, 1)", "round(a, 3)", "a.to_integral_value(M)",
+         "Decimal(int(a))", "Decimal(round(a))", "Decimal(math.floor(a))", "Decimal(math.ceil(a))", "Decimal(str(a))",
+         'Decimal(f"{a:.2f}")', 'Decimal("%.2f" % a)', "a + Decimal(hours() / 7)", "a if flip() else tuition()"]
+CHOICES = [["if flip():", "B"], ["if flip():", "B", "else:", "B"], ["if flip():", "B", " return"]]
 
 
 def filled(template, forms, depth, leaves=LEAVES):
@@ -161,5 +173,36 @@ def check_places_are_exact():
             assert (counted or ["0"]) == [str(amount.places())], f"{counted} for {amount} at line {line} of\n{program.code}"
 
 
+def step():
+    return "post(a)" if rng.random() < 0.15 else filled("a = " + rng.choice(STEPS).replace("S", rng.choice(SIDES)), {}, 0)
+
+
+def certain(faults):
+    """The audit only bounds a float's places, so after one, no other fault is sure to happen."""
+    return frozenset({BINARY} if BINARY in faults else faults)
+
+
+def check_nothing_is_invented():
+    seen = set()
+    for mode in [None, *MODES]:
+        programs = [Program(f"free_{mode}{n}", [step(), *block(1, step, CHOICES), "while flip():", f" {step()}", step()])
+                    for n in range(60)]
+        report = audit_all(programs, rounding=mode)
+        for program in programs:
+            unseen = set()
+            for line in range(1, program.code.count("\n") + 1):
+                for heading in headings(report.get((program.path, line), "")).splitlines():
+                    assert UNTRACED not in heading, program.code
+                    unseen.add((line, certain({fault for fault in FAULTS if fault in heading})))
+            seen.update(*(faults for _, faults in unseen))
+            for line, amount in program.run(20_000):
+                unseen.discard((line, certain(amount.faults(MODES.get(mode)))))
+                if not unseen:
+                    break
+            assert not unseen, f"under {mode}, no run has these lines' faults: {unseen}\n{program.code}"
+    assert seen == FAULTS
+
+
 check_nothing_is_missed()
 check_places_are_exact()
+check_nothing_is_invented()
