@@ -58,6 +58,11 @@ pub fn Thing.container(self) -> Object? {
   if self is :object(object) and object.shape is not :instance(_) { object } else { none }
 }
 
+// Whether it may be an object that the audit knows nothing about.
+pub fn Thing.is_unknown(self) -> Bool {
+  self is :named(_) | :number(Amount { kind: :unknown, .. }, _)
+}
+
 pub fn Thing.receiver(self) -> Receiver? {
   match self {
     :class(class) => Receiver { class, instance: none }

@@ -22,7 +22,15 @@ fn Tracer.read_attribute(edit self, site: ExpressionId, owners: Value, name: Str
     results.join(match thing {
       :nothing => Value()
       :named(path) => @member(site, path, name)
-      :number(_, _) | :function(_) | :method(_, _) => @unknown_attribute(site, name)
+      :number(_, _) => @unknown_attribute(site, name)
+      :function(_) | :method(_, _) => {
+        // Any other attribute may be a way to call it, as a task's `delay` is.
+        if name is not "__name__" | "__qualname__" | "__module__" | "__doc__" {
+          @release(site, Value.of(thing))
+        }
+
+        @unknown_attribute(site, name)
+      }
       :class(class) => @object_attribute(site, Receiver { class, instance: none }, name)
       :parent(class, receiver) => @object_attribute(site, receiver, name, above: class)
       :object(_) if thing.receiver() is some(receiver) => @object_attribute(site, receiver, name)
@@ -42,7 +50,9 @@ fn Tracer.set_attribute(edit self, site: ExpressionId, owners: Value, name: Str,
       :nothing => {}
       :object(object) => @put(object, :at(:string(name)), assigned)
       :class(class) if @program.scopes[class].locals.has(name) => @overwrite(class, name, assigned)
-      :named(path) if @module_scope(path) is some(module) => @overwrite(module, name, assigned)
+      :named(path)
+        if @module_scope(path) is some(module) and @program.scopes[module].locals.has(name) =>
+          @overwrite(module, name, assigned)
       else => {
         @store(:stray_attribute(name), assigned)
         @release(site, assigned)
@@ -69,11 +79,15 @@ fn Tracer.call_method(
     arguments.receiver = receiver
     builtin = match thing {
       :number(Amount { kind: :text, .. }, _) => @made_outside(site, [receiver] + arguments.all())
+      :named(path) if @modules.has(path) => none
       :number(_, _) | :named(_) => @call_number_method(site, receiver, name, arguments)
       _ if thing.container() is some(container) =>
         @call_container_method(site, container, name, arguments)
       else => none
     }
+
+    // An unknown object's `normalize` or `quantize` may not be Decimal's.
+    if builtin is not none and thing.is_unknown() { _ = @call_named(site, "?.{name}", arguments) }
 
     results.join(builtin else @call(site, @attribute(site, receiver, name), arguments))
   }

@@ -76,7 +76,7 @@ fn Tracer.fill_fields(edit self, instance: Object, class: ScopeId, arguments: Ar
   }
 
   // A base such as a database model may convert what it's given.
-  if @has_outside_base(class) { @release(instance.site, instance.value()) }
+  if @has_outside_base(class) { @expose(instance.site, instance) }
 
   for name in arguments.named.keys() { fields.push_unique(name) }
   for index, field in fields {
@@ -131,17 +131,23 @@ fn Tracer.object_attribute(
   above: ScopeId? = none,
 ) -> Value {
   var found = @class_attribute(site, receiver, name, above)
+  is_method = found.things.any((thing, _) => thing is :method(_, _) | :function(_))
   if receiver.instance is some(instance) { found.join(@load(:slot(instance, :at(:string(name))))) }
 
   // What no audited code ever sets must come from outside, as a base class's methods do.
   if @has_settled and found.things.is_empty() {
     if name == "__init__" and not @has_outside_base(receiver.class) { return found }
 
-    @release(site, receiver.value())
+    if receiver.instance is some(instance) {
+      @expose(site, instance)
+    } else {
+      _ = @construct(site, receiver.class, Arguments { is_from_outside: true })
+    }
+
     return @unknown_attribute(site, name)
   }
 
-  if found.things.any((thing, _) => thing is :method(_, _) | :function(_)) { return found }
+  if is_method { return found }
   if receiver.instance is some(instance) { found.join(@load(:slot(instance, :elsewhere))) }
   union([found, @load(:stray_attribute(name))])
 }

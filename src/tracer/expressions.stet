@@ -13,6 +13,7 @@ fn Tracer.evaluate(edit self, edit frame: Frame, site: ExpressionId) -> Value {
     :define(id) => @define(edit frame, id)
     :arithmetic(left, operator, right, in_place) => {
       operands = @evaluate_each(edit frame, [left, right])
+      @release_operands(site, operands)
       if operator is :add | :multiply {
         return @add_or_multiply(site, operands, operator, in_place)
       }
@@ -21,6 +22,7 @@ fn Tracer.evaluate(edit self, edit frame: Frame, site: ExpressionId) -> Value {
     }
     :power(base, exponent) => {
       operands = @evaluate_each(edit frame, [base, exponent])
+      @release_operands(site, operands)
       @power(site, operands[0], operands[1])
     }
     :formatted(number, places) => @format(site, @evaluate(edit frame, number), places)

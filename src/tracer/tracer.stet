@@ -51,6 +51,8 @@ type Pass {
   has_grown: Bool = false,  // It learned something that code before that point may have needed.
   started_files: Set<Size> = Set(),
   released: Set<Thing> = Set(),
+  exposed: Set<Object> = Set(),
+  opened_classes: Set<ScopeId> = Set(),
   work: Int = 0,  // Expressions evaluated, and pairs of routes combined.
   costly_calls: Map<Function, List<CostlyCall>> = Map(),
   wide_reads: Map<(ExpressionId, Text, List<Thing>), Value> = Map(),

@@ -11,8 +11,9 @@ type Cell =
   | pooled_result(Function)
   | slot(Object, Slot)
   | bases(ScopeId)
-  | instances(ScopeId)     // Including those of its subclasses.
-  | stray_attribute(Text)  // What's assigned to that attribute of unknown objects.
+  | instances(ScopeId)           // Including those of its subclasses.
+  | released_instances(ScopeId)  // Those of them that outside code has been given.
+  | stray_attribute(Text)        // What's assigned to that attribute of unknown objects.
 
 fn Tracer.load(self, cell: Cell) -> Value { @cells.get(cell) else Value() }
 

@@ -1,0 +1,52 @@
+import ../audit { Audit }
+import ../samples { audited_files, faults, faults_of, office, verdicts }
+import ../syntax { Python }
+
+test "outside code keeps what a function that it's given returns" {
+  expect faults("fees = [1]; adjust(lambda: fees); post(fees[0])") == [:untraced]
+}
+
+test "outside code may call the methods of an object that it's given" {
+  code = "class Account(Model):\n  def bill(self, fee): post(fee)\na = Account(); a.bill(1)\n"
+  expect faults(code) == []
+  expect faults(
+    code
+      + each("serve(a)", "a.save()", "serve(Account)", "getattr(a, job)(0.5)", "submit(other.bill)")
+  ) == [:untraced]
+}
+
+test "outside code may replace a class's data, or a function in a field" {
+  expect faults("class Fees: LAB = 1\nconfigure(Fees); post(Fees.LAB)") == [:untraced]
+  expect faults("class Plan: pass\np = Plan(); p.price = lambda: 1; adjust(p); post(p.price())")
+    == [:untraced]
+}
+
+test "a function's attribute may be a way to call it" {
+  code = "@task\ndef bill(fee): post(fee)\nbill(1)\n"
+  expect faults(code + "print(bill.__name__)") == []
+  expect faults(code + "bill.delay(0.5)") == [:untraced]
+}
+
+test "an outside object's operator is given the other operand" {
+  expect faults("def bill(fee): post(fee)\nbill(1); event += bill") == [:untraced]
+  expect faults("fees = [1] * count; post(fees[0])") == []
+}
+
+test "a module's function isn't taken for Decimal's method of that name" {
+  files = [
+    ("money", "def normalize(fees): fees[0] = 0.5"),
+    ("a", "import money; fees = [1]; money.normalize(fees); post(fees[0])"),
+  ]
+  expect audited_files(files).charges.map(faults_of) == [[:binary]]
+}
+
+test "an unknown object's charge function is noted where it's handed over" {
+  program = Frozen.of(Python.parse([copy "submit(books.post, 0.5)".bytes]))
+  ledger = Policy { ..office, charges: [Charge { function: "Ledger.post" }] }
+  expect Audit(program, ["a"], ledger).charges.map(faults_of) == [[:untraced]]
+}
+
+test "handing over a ledger isn't a charge" {
+  expect verdicts("class Ledger:\n  def post(self, amount): pass\nl = Ledger(); l.post(1); save(l)")
+    == [[]]
+}
