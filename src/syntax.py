@@ -20,6 +20,7 @@ OPERATORS = {ast.Add: Operator.add, ast.Sub: Operator.subtract, ast.Mult: Operat
              ast.Div: Operator.divide, ast.FloorDiv: Operator.floor_divide, ast.Mod: Operator.remainder}
 BINDINGS = {"staticmethod": Binding.static_method, "classmethod": Binding.class_method,
             "property": Binding.getter, "cached_property": Binding.getter}
+IMPLIED_BINDINGS = {"__new__": Binding.class_method, "__init_subclass__": Binding.class_method}
 
 
 def parse(files):
@@ -76,6 +77,13 @@ def is_abstract_method(node):
     return any(last_name(decorator) == "abstractmethod" for decorator in getattr(node, "decorator_list", []))
 
 
+def is_special(name, decorators):
+    """A constructor's parts are left out, since the audit sees where their class is called or handed over."""
+    if re.fullmatch(r"__\w+__", name):
+        return name not in ("__new__", "__init__", "__post_init__")
+    return any(last_name(decorator) in ("setter", "deleter") for decorator in decorators)
+
+
 @dataclass
 class ScopeDraft:
     """A Scope that's still being filled in."""
@@ -94,6 +102,7 @@ class ScopeDraft:
     parameters: list = field(default_factory=list)
     bases: list = field(default_factory=list)
     is_abstract: bool = False
+    is_special: bool = False
     fields: list = field(default_factory=list)
 
 
@@ -143,7 +152,7 @@ class Translator:
         return name
 
     def function(self, node, name, decorator_list, body):
-        binding, decorators = Binding.instance_method, []
+        binding, decorators = IMPLIED_BINDINGS.get(name, Binding.instance_method), []
         for decorator in decorator_list:
             if last_name(decorator) in BINDINGS:
                 binding = BINDINGS[last_name(decorator)]
@@ -155,7 +164,7 @@ class Translator:
         outer_renamed = self.renamed
         self.renamed = {old: new for old, new in outer_renamed.items() if old not in names}
         self.open_scope(ScopeKind.function, name, node, binding=binding, decorators=decorators,
-                        parameters=parameters, locals=names)
+                        parameters=parameters, locals=names, is_special=is_special(name, decorator_list))
         scope = self.close_scope(self.block(body))
         self.renamed = outer_renamed
         return Form.define(scope)
@@ -208,7 +217,8 @@ class Translator:
             case ast.Return(value):
                 return [Statement.give(self.expression(value) if value else self.add(node, Form.nothing))]
             case ast.Raise(exception, cause):
-                return [*self.evaluations(exception, cause), Statement.throw]
+                # Whoever catches it gets an object that the audit doesn't know.
+                return [Statement.evaluate(self.add(node, Form.opaque(self.each([exception, cause])))), Statement.throw]
             case ast.Break():
                 return [Statement.leave_loop]
             case ast.Continue():
@@ -250,14 +260,14 @@ class Translator:
         return self.add_statements(*self.evaluations(node.type), *caught) + self.block(node.body)
 
     def with_block(self, node):
-        statements, swallows_errors = [], False
-        for item in node.items:
-            manager = item.context_expr
-            entered = self.add(manager, Form.opaque(self.each([manager])))
-            statements.append(Statement.assign(self.each([item.optional_vars]), entered))
-            swallows_errors |= isinstance(manager, ast.Call) and last_name(manager.func) == "suppress"
-        body = self.block(node.body)
-        return statements + [Statement.attempt(body, [[]], [], []) if swallows_errors else Statement.branch([body])]
+        items = [(item.context_expr, self.expression(item.context_expr), self.optional(item.optional_vars))
+                 for item in node.items]
+        statement = Statement.branch([self.block(node.body)])
+        for written, manager, target in reversed(items):
+            if isinstance(written, ast.Call) and last_name(written.func) == "suppress":
+                statement = Statement.attempt(self.add_statements(statement), [[]], [], [])
+            statement = Statement.managed(manager, target, self.add_statements(statement))
+        return [statement]
 
     def match(self, node):
         """Captures are assigned before any arm, since one whose guard fails still keeps its value."""
@@ -320,6 +330,8 @@ class Translator:
                 return constant_form(-value)
             case ast.UnaryOp(ast.USub() | ast.UAdd(), operand):
                 return Form.sign(self.expression(operand))
+            case ast.Compare(ops=[ast.Is() | ast.IsNot()]):
+                return Form.condition([self.add(node, Form.either(self.children(node)))])
             case ast.UnaryOp(ast.Not()) | ast.Compare():
                 return Form.condition(self.children(node))
             case ast.BinOp(left, operator, right):

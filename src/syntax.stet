@@ -33,7 +33,7 @@ pub type Form =
   | sign(ExpressionId)
   | formatted(ExpressionId, Int?)     // written as text, and rounded if there's a number of places
   | either(List<ExpressionId>)        // the value of any one of them
-  | condition(List<ExpressionId>)     // True or False, after evaluating them
+  | condition(List<ExpressionId>)     // True or False, after comparing each with the next
   | then(ExpressionId, ExpressionId)  // the second's value, after evaluating the first
   | call(ExpressionId, List<Argument>)
   | sequence(List<ExpressionId>)         // a tuple, or the targets of an unpacking
@@ -61,7 +61,8 @@ pub type Statement =
   | next_round
   | branch(List<Block>)
   | for_each(target: ExpressionId, items: ExpressionId, body: Block, otherwise: Block)
-  | repeat(condition: ExpressionId?, body: Block, otherwise: Block)  // none for `while True`
+  | repeat(condition: ExpressionId?, body: Block, otherwise: Block)     // none for `while True`
+  | managed(manager: ExpressionId, target: ExpressionId?, body: Block)  // with
   | attempt(body: Block, handlers: List<Block>, otherwise: Block, cleanup: Block)
 
 pub type ScopeKind = module | class_body | function | generator
@@ -88,6 +89,7 @@ pub data Scope {
   parameters: List<Parameter>,
   bases: List<ExpressionId>,
   is_abstract: Bool,
+  is_special: Bool,    // Python calls it by itself, as it does __add__ or a property's setter.
   fields: List<Text>,  // A class's annotated names, which a dataclass takes as parameters.
 }
 
@@ -139,6 +141,16 @@ pub fn Program.methods(self) -> Map<Text, List<ScopeId>> {
   }
 
   by_name
+}
+
+// Every name that some class defines.
+pub fn Program.class_members(self) -> Set<Text> {
+  var names = Set<Text>()
+  for scope in @scopes {
+    if scope.kind == :class_body { names.add_all(scope.locals) }
+  }
+
+  names
 }
 
 // The f in a call that's written f(…) or x.f(…).

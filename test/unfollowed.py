@@ -37,6 +37,20 @@ class Line:
 Line().put(1)"""
 ACCOUNT = "class Account:\n def send(self, fee): post(fee)\nAccount().send(1)"
 SEND = "def send(fee): post(fee)\nsend(1)"
+TILL = """\
+class Till:
+ def __add__(self, fee): post(fee)
+ def __lt__(self, fee): post(fee)
+ def __gt__(self, fee): post(fee)
+ def __getitem__(self, fee): post(fee)
+ def __call__(self, fee): post(fee)
+ def send(self, fee): post(fee)
+ __rsub__ = send
+ @property
+ def fee(self): return 1
+ @fee.setter
+ def fee(self, fee): post(fee)
+t = Till(); t.__add__(1); t.__lt__(1); t.__gt__(1); t.__getitem__(1); t.__call__(1); t.send(1); t.fee = 1"""
 FEES = "class Fees: LAB, ALL = 1, [1]"
 
 # Each has its definitions, what x is, a charge that's sound until x is spoiled, and ways to spoil y, which is x.
@@ -51,6 +65,8 @@ VICTIMS = [
     (ACCOUNT, "Account()", "", ["y.send(BAD)", "getattr(y, 'se' + 'nd')(BAD)"]),
     (ACCOUNT, "Account().send", "", ["y(BAD)"]),
     (SEND, "send", "", ["y(BAD)", "y.__call__(BAD)"]),
+    ("class Bill:\n def __init__(self, fee): post(fee)", "Bill(1)", "", ["type(y)(BAD)", "y.__class__(BAD)"]),
+    (TILL, "Till()", "", ["y + BAD", "y += BAD", "BAD - y", "y < BAD", "max(BAD, y)", "y[BAD]", "y(BAD)", "y.fee = BAD"]),
     (FEES, "Fees", "post(Fees.LAB)", ["y.LAB = BAD", "setattr(y, 'LAB', BAD)"]),
     (FEES, "Fees()", "post(Fees.ALL[-1])", ["y.ALL.append(BAD)"]),
 ]
@@ -71,6 +87,25 @@ DISGUISES = [
     ("def own(held): yield held", "outside.first(own(X))"),
     (holder("pass"), "outside.field(Own(X), 'held')"),
     (holder("def get(self): return self.held"), "outside.call(Own(X).get)"),
+    (holder("def __add__(self, other): return self.held"), "(Own(X) + 1)"),
+    (holder("def __rtruediv__(self, other): return self.held"), "(1 / Own(X))"),
+    (holder("def __radd__(self, other): return self.held"), "sum([Own(X)])"),
+    (holder("def __pow__(self, other): return other"), "(Own(1) ** X)"),
+    (holder("def __or__(self, other): return other"), "(Own(1) | X)"),
+    (holder("def __neg__(self): return self.held"), "(-Own(X))"),
+    (holder("def __abs__(self): return self.held"), "abs(Own(X))"),
+    (holder("def __lt__(self, other): return self.held"), "(Own(X) < 1)"),
+    (holder("def __call__(self): return self.held"), "Own(X)()"),
+    (holder("def __getitem__(self, key): return self.held"), "Own(X)[0]"),
+    (holder("def __getitem__(self, key): return self.held"), "Own(X)[1:]"),
+    (holder("def __iter__(self): yield self.held"), "list(Own(X))[0]"),
+    (holder("def __next__(self): return self.held"), "next(Own(X))"),
+    (holder("def __getattr__(self, name): return self.held"), "Own(X).slot"),
+    (holder("slot = property(lambda self: self.held)"), "Own(X).slot"),
+    ("class OwnField:\n def __get__(self, at, kind): return at.held\n" + holder("slot = OwnField()"), "Own(X).slot"),
+    ("class Own:\n def __new__(cls, held): return held", "Own(X)"),
+    ("from typing import NamedTuple\nclass Own(NamedTuple): held: object", "Own(X)[0]"),
+    ("", "sum([[X]], [])[0]"),
 ]
 
 # Each has its definitions, and statements that do SPOIL with X as y.
@@ -88,6 +123,21 @@ CULPRITS = [
     ("", "outside.thing.slot = X"),
     ("", "list(map(outside.spoil, [X]))"),
     ("def own(y): SPOIL", "outside.Thing(own)(X)"),
+    ("class Own:\n def __mul__(self, y): SPOIL", "Own() * X"),
+    ("class Own:\n def __isub__(self, y): SPOIL", "own = Own(); own -= X"),
+    ("class Own:\n def __eq__(self, y): SPOIL", "Own() == X"),
+    ("class Own:\n def __contains__(self, y): SPOIL", "X in Own()"),
+    ("class Own:\n def __round__(self, y): SPOIL", "round(Own(), X)"),
+    ("class Own:\n def __getitem__(self, y): SPOIL", "Own()[X]"),
+    ("class Own:\n def __setitem__(self, y, item): SPOIL", "Own()[X] = 1"),
+    ("class Own:\n def __setitem__(self, key, y): SPOIL", "Own()[0] = X"),
+    ("class Own:\n def __setattr__(self, name, y): SPOIL", "Own().slot = X"),
+    ("class Own:\n @property\n def slot(self): pass\n @slot.setter\n def slot(self, y): SPOIL", "Own().slot = X"),
+    ("class Own:\n def own(self, y): SPOIL\n slot = property(None, own)", "Own().slot = X"),
+    ("class OwnField:\n def __set__(self, at, y): SPOIL\nclass Own: slot = OwnField()", "Own().slot = X"),
+    (holder("def __enter__(self): return self.held\n def __exit__(self, *error): pass"), "with Own(X) as y: SPOIL"),
+    (holder("pass").replace("Own", "Own(Exception)"), "try: raise Own(X)\n except Own as error: y = error.held; SPOIL"),
+    ("", "match [X]:\n  case [y]: SPOIL"),
 ]
 
 
@@ -142,7 +192,11 @@ def with_own_names(code, number):
 
 def check_unspoiled_charges_pass():
     files = {f"p{n}.py": Program(victim, "pass", CULPRITS[0], []).code for n, victim in enumerate(VICTIMS)}
-    assert list(audit(files | {"bad.py": "post(0.5)"})) == [("bad.py", 1)]
+
+    # Python may call a special method or a setter from anywhere, so a charge of its parameter never passes.
+    special = {(path, number) for path, code in files.items() for number, line in enumerate(code.splitlines(), 1)
+               if re.fullmatch(r" def (?!__init__)(__\w+__|fee)\(self, fee\): post\(fee\)", line)}
+    assert len(special) == 6 and set(audit(files)) == special
 
 
 check_unspoiled_charges_pass()

@@ -23,12 +23,12 @@ fn Tracer.read_attribute(edit self, site: ExpressionId, owners: Value, name: Str
       :nothing => Value()
       :named(path) => @member(site, path, name)
       :number(_, _) => @unknown_attribute(site, name)
+      _ if name is "__name__" | "__qualname__" | "__module__" | "__doc__" =>
+        @unknown_attribute(site, name)
+      :object(_) if name == "__class__" => @classes_of(site, Value.of(thing))
       :function(_) | :method(_, _) => {
-        // Any other attribute may be a way to call it, as a task's `delay` is.
-        if name is not "__name__" | "__qualname__" | "__module__" | "__doc__" {
-          @release(site, Value.of(thing))
-        }
-
+        // The attribute may be a way to call it, as a task's `delay` is.
+        @release(site, Value.of(thing))
         @unknown_attribute(site, name)
       }
       :class(class) => @object_attribute(site, Receiver { class, instance: none }, name)
@@ -48,7 +48,10 @@ fn Tracer.set_attribute(edit self, site: ExpressionId, owners: Value, name: Str,
   for thing, _ in owners.things {
     match thing {
       :nothing => {}
-      :object(object) => @put(object, :at(:string(name)), assigned)
+      :object(object) => {
+        @put(object, :at(:string(name)), assigned)
+        if thing.receiver() is some(receiver) { @call_setters(site, receiver, name, assigned) }
+      }
       :class(class) if @program.scopes[class].locals.has(name) => @overwrite(class, name, assigned)
       :named(path)
         if @module_scope(path) is some(module) and @program.scopes[module].locals.has(name) =>
@@ -95,13 +98,14 @@ fn Tracer.call_method(
   results
 }
 
-// Follows getattr with a constant name. After globals(), eval or exec, any of the module's
-// functions may have been called. Returns none for what's then treated as outside code.
+// Follows type, and getattr with a constant name. After globals(), eval or exec, any of the
+// module's functions may have been called. Returns none for what's then treated as outside code.
 fn Tracer.call_lookup(edit self, site: ExpressionId, name: Str, arguments: Arguments) -> Value? {
   if name is "builtins.globals" | "builtins.eval" | "builtins.exec" {
     @release(site, Value.of(:named(@modules.name(@program.expressions[site].file))))
   }
 
+  if name == "builtins.type" and arguments.all() is [only] { return @classes_of(site, only) }
   if name != "builtins.getattr" { return none }
 
   [owners, names, ..] = arguments.positional else return none

@@ -97,7 +97,8 @@ fn Tracer.call(edit self, site: ExpressionId, callee: Value, arguments: Argument
       :method(function, receiver) => @call_function(site, function, arguments, receiver.value())
       :class(class) => @construct(site, class, arguments)
       :number(_, _) | :object(_) | :parent(_, _) => {
-        @call_named(site, "?.{@program.callee_name(site) else ""}", arguments)
+        own = @call_special(site, Value.of(thing), ["__call__"], arguments)
+        union([@call_named(site, "?.{@program.callee_name(site) else ""}", arguments), own])
       }
     })
   }
@@ -117,11 +118,12 @@ fn Tracer.call_named(edit self, site: ExpressionId, name: Str, arguments: Argume
   if not sources.is_empty() { return @supply(site, sources) }
   if not charges.is_empty() { return @untraced(site).value() }
 
-  @call_number_function(site, name, arguments)
+  result = @call_number_function(site, name, arguments)
     else @call_container_function(site, name, arguments)
     else @call_lookup(site, name, arguments)
     else @call_observer(site, name)
     else @call_outside(site, name, arguments)
+  union([result, @call_builtins_method(site, name, arguments)])
 }
 
 fn Tracer.supply(edit self, site: ExpressionId, sources: [Source]) -> Value {

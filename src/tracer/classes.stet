@@ -40,6 +40,20 @@ fn Tracer.has_outside_base(self, class: ScopeId) -> Bool {
   })
 }
 
+fn Tracer.is_named_tuple(self, class: ScopeId) -> Bool {
+  @ancestry(class).any(id => @load(:bases(id)).things.has(:named("typing.NamedTuple")))
+}
+
+fn Tracer.classes_of(edit self, site: ExpressionId, objects: Value) -> Value {
+  union(objects.things.map((thing, _) => {
+    if thing is :object(Object { shape: :instance(class), .. }) {
+      Value.of(:class(class))
+    } else {
+      @untraced(site).value()
+    }
+  }))
+}
+
 // The ancestors whose `name` isn't overridden. With several bases there may be more than one, and
 // each is a route. For super(), `above` is the class to look past.
 fn Tracer.definers(self, class: ScopeId, name: Str, above: ScopeId? = none) -> List<ScopeId> {
@@ -65,7 +79,7 @@ fn Tracer.construct(edit self, site: ExpressionId, class: ScopeId, arguments: Ar
     _ = @call(site, @class_attribute(site, receiver, "__init__"), arguments)
   }
 
-  instance.value()
+  union([instance.value(), @call_special(site, instance.value(), ["__new__"], arguments)])
 }
 
 // What a dataclass or a NamedTuple does with its arguments.
@@ -132,6 +146,7 @@ fn Tracer.object_attribute(
 ) -> Value {
   var found = @class_attribute(site, receiver, name, above)
   is_method = found.things.any((thing, _) => thing is :method(_, _) | :function(_))
+  found.join(@call_getters(site, receiver, found))
   if receiver.instance is some(instance) { found.join(@load(:slot(instance, :at(:string(name))))) }
 
   // What no audited code ever sets must come from outside, as a base class's methods do.

@@ -122,7 +122,7 @@ fn Tracer.total(
   var total = start else @record(site, :started, Amount(:int, 0)).value()
   var round = 1
   loop {
-    next = @arithmetic(site, total, operator, items)
+    next = @operate(site, [total, items], operator, in_place: false)
     if not @accumulate(edit total, next, round) { return total }
     round += 1
   }

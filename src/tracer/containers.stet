@@ -75,9 +75,11 @@ fn Tracer.inside(
 }
 
 fn Tracer.item(edit self, site: ExpressionId, containers: Value, keys: Value) -> Value {
-  @inside(site, containers, (tracer, container) => {
+  items = @inside(site, containers, (tracer, container) => {
     union(slots_for(container, keys).map(slot => tracer.get(container, slot)))
   })
+
+  union([items, @own_item(site, containers, keys)])
 }
 
 // What a loop gets, or what unpacking puts at `position`.
@@ -87,17 +89,19 @@ fn Tracer.any_item(
   containers: Value,
   position: Int? = none,
 ) -> Value {
-  @inside(site, containers, (tracer, container) => match (container.shape, position) {
+  items = @inside(site, containers, (tracer, container) => match (container.shape, position) {
     (:dict, _) => tracer.load(:slot(container, :keys))
     (:tuple(_), some(index)) => tracer.get(container, :at(:integer(index)))
     else => tracer.get(container, none)
   })
+
+  union([items, @own_items(site, containers)])
 }
 
 fn Tracer.set_item(edit self, site: ExpressionId, containers: Value, keys: Value, item: Value) {
   for thing, _ in containers.things {
     container = thing.container() else {
-      if thing is not :nothing { @release(site, item) }
+      if thing is not :nothing { @release(site, union([keys, item])) }
       continue
     }
 
@@ -122,8 +126,8 @@ fn Tracer.unpack(edit self, edit frame: Frame, targets: [ExpressionId], source: 
   }
 }
 
-// `+` and `*`, where either side may be a list.
-fn Tracer.add_or_multiply(
+// `+`, `-` and `*`, where either side may be a list or a set.
+fn Tracer.operate_on_containers(
   edit self,
   site: ExpressionId,
   operands: [Value],

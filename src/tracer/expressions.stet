@@ -12,27 +12,26 @@ fn Tracer.evaluate(edit self, edit frame: Frame, site: ExpressionId) -> Value {
     :variable(name) => @read_variable(frame, site, name)
     :define(id) => @define(edit frame, id)
     :arithmetic(left, operator, right, in_place) => {
-      operands = @evaluate_each(edit frame, [left, right])
-      @release_operands(site, operands)
-      if operator is :add | :multiply {
-        return @add_or_multiply(site, operands, operator, in_place)
-      }
-
-      @arithmetic(site, operands[0], operator, operands[1])
+      @operate(site, @evaluate_each(edit frame, [left, right]), operator, in_place)
     }
     :power(base, exponent) => {
       operands = @evaluate_each(edit frame, [base, exponent])
-      @release_operands(site, operands)
-      @power(site, operands[0], operands[1])
+      union([
+        @power(site, operands[0], operands[1]),
+        @call_operator(site, operands, "pow", in_place: true),
+      ])
     }
     :formatted(number, places) => @format(site, @evaluate(edit frame, number), places)
     :attribute(owner, name) => @attribute(site, @evaluate(edit frame, owner), name)
     :module(_, _) => @import_module(site)
-    :sign(operand) => @without_constants(site, @evaluate(edit frame, operand))
+    :sign(operand) => {
+      signed = @evaluate(edit frame, operand)
+      union([@without_constants(site, signed), @call_special(site, signed, ["__neg__", "__pos__"])])
+    }
     :either(options) => union(@evaluate_each(edit frame, options))
     :condition(parts) => {
-      _ = @evaluate_each(edit frame, parts)
-      @count(site)
+      own = @call_comparisons(site, @evaluate_each(edit frame, parts))
+      union([@count(site), own])
     }
     :then(first, second) => {
       _ = @evaluate(edit frame, first)
@@ -60,7 +59,8 @@ fn Tracer.evaluate(edit self, edit frame: Frame, site: ExpressionId) -> Value {
         return @item(site, operands[0], operands[1])
       }
 
-      @new_list(site, @any_item(site, operands[0]))
+      own = @call_special(site, operands[0], ["__getitem__"], passing(operands[1..]))
+      union([@new_list(site, @any_item(site, operands[0])), own])
     }
     :any_item(container) => @any_item(site, @evaluate(edit frame, container))
     :interpolated(parts) | :slice(parts) => @made_outside(site, @evaluate_each(edit frame, parts))
@@ -106,6 +106,24 @@ table action_of(operator: Operator) -> Action {
   :subtract                              => :subtracted
   :multiply                              => :multiplied
   :divide or :floor_divide or :remainder => :divided
+}
+
+// An operator, whose sides may be numbers, containers or instances.
+fn Tracer.operate(
+  edit self,
+  site: ExpressionId,
+  operands: [Value],
+  operator: Operator,
+  in_place: Bool,
+) -> Value {
+  var results = if operator is :add | :subtract | :multiply {
+    @operate_on_containers(site, operands, operator, in_place)
+  } else {
+    @arithmetic(site, operands[0], operator, operands[1])
+  }
+
+  results.join(@call_operator(site, operands, method_stem(operator), in_place))
+  results
 }
 
 fn Tracer.arithmetic(

@@ -4,9 +4,7 @@ part of tracer
 // Printing and logging only look. Returns none for any other function.
 fn Tracer.call_observer(edit self, site: ExpressionId, name: Str) -> Value? {
   if name == "logging.getLogger" { return @named(site, "logging.Logger") }
-  if name is "builtins.print" | "builtins.type" or name.starts_with("logging.") {
-    return @untraced(site).value()
-  }
+  if name == "builtins.print" or name.starts_with("logging.") { return @untraced(site).value() }
 
   none
 }

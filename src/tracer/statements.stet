@@ -71,6 +71,7 @@ fn Tracer.run_block(edit self, edit frame: Frame, block: Block) {
       :repeat(some(condition), body, otherwise) =>
         @run_loop(edit frame, :until(condition), body, otherwise)
       :repeat(none, body, otherwise) => @run_loop(edit frame, :endless, body, otherwise)
+      :managed(manager, target, body) => @run_with(edit frame, manager, target, body)
       :attempt(body, handlers, otherwise, cleanup) => {
         @run_attempt(edit frame, body, handlers, otherwise, cleanup)
       }

@@ -12,6 +12,7 @@ part numbers
 part containers
 part container_calls
 part classes
+part special_methods
 part decorators
 part outside
 
@@ -33,6 +34,7 @@ type Tracer {
   modules: Modules,
   policy: Policy,
   methods: Map<Text, List<ScopeId>>,  // By their names.
+  class_members: Set<Text>,
   trail: Trail = Trail(),
   cells: Map<Cell, Value> = Map(),
   imported: Set<Text> = Set(),
@@ -63,8 +65,15 @@ type Pass {
 // Routes start at the top of each module, and at each function that the audited code never calls. A
 // survey that starts everywhere finds out which those are.
 pub fn follow_amounts(program: Frozen<Program>, modules: Modules, office: Policy) -> Tracing {
-  methods = program.methods()
-  var survey = Tracer { program, modules, policy: office, methods }
+  var tracer = Tracer {
+    program,
+    modules,
+    policy: office,
+    methods: program.methods(),
+    class_members: program.class_members(),
+  }
+
+  var survey = copy tracer
   definitions = program.definitions()
   loop {
     called_before = survey.callers.size
@@ -72,8 +81,8 @@ pub fn follow_amounts(program: Frozen<Program>, modules: Modules, office: Policy
     if survey.callers.size == called_before { break }
   }
 
-  var tracer = Tracer { program, modules, policy: office, methods }
-  var entries = definitions.filter(id => not survey.callers.has(id))
+  var entries =
+    definitions.filter(id => not survey.callers.has(id) or program.scopes[id].is_special)
   tracer.settle(entries)
 
   // Whatever that didn't reach needs a start too, such as functions that only call each other.
