@@ -188,6 +188,14 @@ class Translator:
                         is_abstract=any(is_abstract_method(line) for line in node.body))
         return Form.define(self.close_scope(self.block(node.body)))
 
+    def class_options(self, node):
+        """A metaclass, or a base that takes options, may do anything with the class."""
+        options = [keyword.value for keyword in node.keywords if last_name(keyword.value) != "ABCMeta"]
+        if not options:
+            return []
+        defined = self.add(node, Form.variable(self.mention(node.name)))
+        return [Statement.evaluate(self.add(node, Form.opaque([defined, *self.each(options)])))]
+
     # Statements
 
     def add_statements(self, *statements):
@@ -243,8 +251,7 @@ class Translator:
                 function = self.function(node, node.name, node.decorator_list, node.body)
                 return [self.assignment(node, node.name, function)]
             case ast.ClassDef(name):
-                options = self.evaluations(*(keyword.value for keyword in node.keywords))
-                return [*options, self.assignment(node, name, self.class_body(node))]
+                return [self.assignment(node, name, self.class_body(node)), *self.class_options(node)]
             case ast.Import(aliases):
                 return [self.import_module(node, alias) for alias in aliases]
             case ast.ImportFrom(_, aliases):

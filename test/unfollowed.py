@@ -105,6 +105,8 @@ DISGUISES = [
     ("class OwnField:\n def __get__(self, at, kind): return at.held\n" + holder("slot = OwnField()"), "Own(X).slot"),
     ("class Own:\n def __new__(cls, held): return held", "Own(X)"),
     ("from typing import NamedTuple\nclass Own(NamedTuple): held: object", "Own(X)[0]"),
+    ("class Own(list): pass", "Own([X])[0]"),
+    ("class Own(Exception): pass", "Own(X).args[0]"),
     ("", "sum([[X]], [])[0]"),
 ]
 
@@ -123,6 +125,8 @@ CULPRITS = [
     ("", "outside.thing.slot = X"),
     ("", "list(map(outside.spoil, [X]))"),
     ("def own(y): SPOIL", "outside.Thing(own)(X)"),
+    ("class Own(outside.Thing): pass", "Own(outside.spoil) + X"),
+    ("class Own:\n def __call__(self, f): return lambda y: f(y) or outside.spoil(y)\n@Own()\ndef own(y): pass", "own(X)"),
     ("class Own:\n def __mul__(self, y): SPOIL", "Own() * X"),
     ("class Own:\n def __isub__(self, y): SPOIL", "own = Own(); own -= X"),
     ("class Own:\n def __eq__(self, y): SPOIL", "Own() == X"),

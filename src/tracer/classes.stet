@@ -16,6 +16,10 @@ fn Tracer.define_class(edit self, edit frame: Frame, class: ScopeId) -> Value {
 
   var body = Frame { scope: class }
   @run_block(edit body, program.scopes[class].body)
+
+  // A base may convert its subclasses' data, as an Enum does.
+  if @has_outside_base(class) { @replace_data(program.scopes[class].site, class) }
+
   Value.of(:class(class))
 }
 
@@ -90,7 +94,10 @@ fn Tracer.fill_fields(edit self, instance: Object, class: ScopeId, arguments: Ar
   }
 
   // A base such as a database model may convert what it's given.
-  if @has_outside_base(class) { @expose(instance.site, instance) }
+  if @has_outside_base(class) {
+    @expose(instance.site, instance)
+    @release(instance.site, union(arguments.all()))
+  }
 
   for name in arguments.named.keys() { fields.push_unique(name) }
   for index, field in fields {

@@ -45,7 +45,7 @@ fn Tracer.decorate(
   arguments = Arguments { positional: [defined] }
   var results = Value()
   for thing, _ in @evaluate(edit frame, decorator).things {
-    if thing is :function(_) | :method(_, _) | :class(_) {
+    if thing is :function(_) | :method(_, _) | :class(_) | :object(_) {
       results.join(@call(decorator, Value.of(thing), arguments))
     } else {
       results.join(defined)

@@ -60,3 +60,14 @@ test "a class that's used as a decorator may change the arguments" {
     """)
     .has(:binary)
 }
+
+test "so may an instance that's used as one" {
+  expect faults("""
+    class Spoiler:
+      def __call__(self, function): return lambda fee: function(float(fee))
+    @Spoiler()
+    def bill(fee): post(fee)
+    bill(1)
+    """)
+    .has(:binary)
+}

@@ -50,3 +50,23 @@ test "handing over a ledger isn't a charge" {
   expect verdicts("class Ledger:\n  def post(self, amount): pass\nl = Ledger(); l.post(1); save(l)")
     == [[]]
 }
+
+test "an outside base may convert its subclass's data" {
+  code = "import abc, enum\nclass Fee(BASE): LAB = 1\npost(Fee.LAB)"
+  expect faults(code.replace("BASE", "abc.ABC")) == []
+  expect faults(code.replace("BASE", "float, enum.Enum")) == [:untraced]
+}
+
+test "a metaclass may call its class with anything" {
+  code = "class Bill(metaclass=META):\n  def __init__(self, fee): post(fee)\nBill(1)"
+  expect faults(code.replace("META", "ABCMeta")) == []
+  expect faults(code.replace("META", "Registry")) == [:untraced]
+}
+
+test "an outside base's constructor and operators keep what they're given" {
+  code = "class Batch(Queue):\n  def __init__(self): self.fee = 1\nbatch = Batch()\n"
+  expect faults(code + "post(batch.fee)") == []
+  expect faults(code + "batch + 1; post(batch.fee)") == [:untraced]
+  expect faults("class Job(Thread): pass\ndef bill(fee): post(fee)\nbill(1); Job(None, bill)")
+    == [:untraced]
+}

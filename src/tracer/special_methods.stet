@@ -52,6 +52,10 @@ fn Tracer.call_operator(
   }
 
   @release_operands(site, operands)
+  if @may_inherit(operands[0], "__{stem}__") or @may_inherit(operands[1], "__r{stem}__") {
+    @release(site, union(operands))
+  }
+
   var results = @call_special(site, operands[0], ["__{stem}__"], passing(operands[1..]))
   results.join(@call_special(site, operands[1], ["__r{stem}__"], passing(operands[..1])))
   if in_place {
@@ -59,6 +63,15 @@ fn Tracer.call_operator(
   }
 
   results
+}
+
+// Whether one of `owners` may get that method from a base that's outside the audit.
+fn Tracer.may_inherit(self, owners: Value, name: Str) -> Bool {
+  owners.things.any((thing, _) => {
+    thing is :object(Object { shape: :instance(class), .. })
+      and @has_outside_base(class)
+      and @definers(class, name).is_empty()
+  })
 }
 
 // abs(x) calls x.__abs__(), and returns whatever that does.
