@@ -21,7 +21,7 @@
 - Dividing an int by an int makes a float, and so does raising one to a power that may be negative. `"%.2f" % x` goes through a float too.
 - Places that keep growing, as in a loop of products, become unknown.
 - An outside function's result is untraced, and keeps the history of the amounts that it was given. It may change any container, object or class that it's given, and call any function or method. Sources, charges, printing and logging are taken not to.
-- A function that the audited code calls is judged by those calls alone. Outside code is taken not to change the audited code's globals, and nor are `eval`, `exec` and `globals()`.
+- A function that the audited code calls is judged by those calls alone. Outside code is taken not to change the audited code's globals or replace its methods, and nor are `eval`, `exec`, `globals()` and assigning to `__class__`.
 - The result of a class's own operator is untraced. Python may call an operator, a setter or another special method where the audit can't see, so their parameters are untraced too, apart from a constructor's.
 - A base class from outside may change its subclass's constants, and a metaclass may do anything with its class. `ABC`, `ABCMeta` and `NamedTuple` are known not to.
 - A decorator from outside is taken to pass arguments on unchanged. The function's result is untraced, unless it's a source.

@@ -69,6 +69,11 @@ def last_name(node):
     return getattr(node, "id", None) or getattr(node, "attr", None)
 
 
+def unmangled(name):
+    """From outside its class, Invoice's __total is spelled _Invoice__total."""
+    return re.sub(r"^_[A-Z][^\W_]*(?=__\w)", "", name)
+
+
 def is_abstract_method(node):
     match node:
         case ast.FunctionDef(body=[ast.Raise(error)] | [ast.Expr(), ast.Raise(error)]) if error:
@@ -352,7 +357,7 @@ class Translator:
             case ast.NamedExpr(target, value):
                 return Form.may_assign(self.bind(target.id), self.expression(value))
             case ast.Attribute(value, name):
-                return Form.attribute(self.expression(value), name)
+                return Form.attribute(self.expression(value), unmangled(name))
             case ast.Subscript(value, key):
                 return Form.item(self.expression(value), self.expression(key))
             case ast.JoinedStr() | ast.FormattedValue():

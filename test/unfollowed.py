@@ -59,9 +59,12 @@ VICTIMS = [
     ("", "{'fee': tuition()}", "post(x['fee'])", ["y['fee'] = BAD", "y.update(fee=BAD)", "y |= {'fee': BAD}"]),
     ("", "({'fees': [1]},)", "post(x[0]['fees'][-1])", ["y[0]['fees'].append(BAD)"]),
     (LINE, "Line()", "post(x.fee)", ["y.fee = BAD", "y.put(BAD)", "setattr(y, 'fee', BAD)", "vars(y)['fee'] = BAD",
-                                     "y.__dict__.update(fee=BAD)"]),
+                                     "y.__dict__.update(fee=BAD)", "y.__dict__ = {'fee': BAD}"]),
     (LINE, "Line()", "post(x.fees[-1])", ["y.fees.append(BAD)", "y.fees[0] = BAD"]),
     (LINE, "Line()", "post(x.price())", ["y.price = lambda: BAD"]),
+    ("class Vault:\n def __init__(self): self.__fee = 1\n def send(self): post(self.__fee)", "Vault()", "x.send()",
+     ["y._Vault__fee = BAD"]),
+    ("def send(fee=1): post(fee)", "send", "x()", ["y.__defaults__ = (BAD,)"]),
     (ACCOUNT, "Account()", "", ["y.send(BAD)", "getattr(y, 'se' + 'nd')(BAD)"]),
     (ACCOUNT, "Account().send", "", ["y(BAD)"]),
     (SEND, "send", "", ["y(BAD)", "y.__call__(BAD)"]),
@@ -191,7 +194,7 @@ def check_no_bad_charge_passes():
 
 
 def with_own_names(code, number):
-    return re.sub(r"\b(fees?|price|put|send|nd|held|get|slot|LAB|ALL)\b", rf"\1_{number}", code)
+    return re.sub(r"\b(fees?|\w*__fee|price|put|send|nd|held|get|slot|LAB|ALL)\b", rf"\1_{number}", code)
 
 
 def check_unspoiled_charges_pass():

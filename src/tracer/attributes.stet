@@ -45,6 +45,11 @@ fn Tracer.read_attribute(edit self, site: ExpressionId, owners: Value, name: Str
 }
 
 fn Tracer.set_attribute(edit self, site: ExpressionId, owners: Value, name: Str, assigned: Value) {
+  // These replace all of an object's fields at once, or a function's defaults.
+  if name is "__dict__" | "__class__" | "__defaults__" | "__kwdefaults__" {
+    @release(site, union([owners, assigned]))
+  }
+
   for thing, _ in owners.things {
     match thing {
       :nothing => {}
@@ -98,14 +103,20 @@ fn Tracer.call_method(
   results
 }
 
-// Follows type, and getattr with a constant name. After globals(), eval or exec, any of the
-// module's functions may have been called. Returns none for what's then treated as outside code.
+// Follows type, and getattr or setattr with a constant name. After globals(), eval or exec, any of
+// the module's functions may have been called. Returns none for what's then taken for outside code.
 fn Tracer.call_lookup(edit self, site: ExpressionId, name: Str, arguments: Arguments) -> Value? {
   if name is "builtins.globals" | "builtins.eval" | "builtins.exec" {
     @release(site, Value.of(:named(@modules.name(@program.expressions[site].file))))
   }
 
   if name == "builtins.type" and arguments.all() is [only] { return @classes_of(site, only) }
+  if name == "builtins.setattr" and arguments.positional is [owners, names, assigned] {
+    for thing, _ in names.things {
+      if thing is :number(_, some(:string(field))) { @set_attribute(site, owners, field, assigned) }
+    }
+  }
+
   if name != "builtins.getattr" { return none }
 
   [owners, names, ..] = arguments.positional else return none

@@ -65,6 +65,9 @@ fn Tracer.definers(self, class: ScopeId, name: Str, above: ScopeId? = none) -> L
     @program.scopes[id].locals.has(name) and not (above is some(past) and @ancestry(id).has(past))
   })
 
+  // Python keeps each class's __private names apart, so none overrides another.
+  if name.starts_with("__") and not name.ends_with("__") { return candidates }
+
   candidates.filter(id => not candidates.any(other => other != id and @ancestry(other).has(id)))
 }
 
@@ -169,7 +172,16 @@ fn Tracer.object_attribute(
     return @unknown_attribute(site, name)
   }
 
-  if is_method { return found }
+  if is_method {
+    // Only a function is taken to replace a method, since another object's field may share its
+    // name.
+    for stray, _ in @load(:stray_attribute(name)).things {
+      if stray is :function(_) | :method(_, _) { found.add(stray) }
+    }
+
+    return found
+  }
+
   if receiver.instance is some(instance) { found.join(@load(:slot(instance, :elsewhere))) }
   union([found, @load(:stray_attribute(name))])
 }

@@ -106,3 +106,40 @@ test "a field of many objects is read again once one of them changes" {
     """)
     == [:binary]
 }
+
+test "a method may be replaced" {
+  code = """
+    class Plan:
+      def price(self): return 1
+    class Half(Plan): pass
+    plan = Half()
+    CHANGE
+    post(plan.price())
+    """
+  expect faults(code.replace("CHANGE", "other.price = 0.5")) == []
+  change = each(
+    "Half.price = lambda self: 0.5",
+    "other.price = lambda: 0.5",
+    "setattr(plan, 'price', lambda: 0.5)",
+    "setattr(Plan, 'price', lambda self: 0.5)",
+  )
+  expect faults(code.replace("CHANGE", change)) == [:binary]
+}
+
+test "all of an object's fields may be replaced at once" {
+  code = "class Line: fee = 1\nclass Half: fee = 0.5\nline = Line()\nCHANGE\npost(line.fee)"
+  change = each("line.__dict__ = saved", "line.__class__ = Half")
+  expect faults(code.replace("CHANGE", change)) == [:untraced]
+}
+
+test "a private method isn't overridden" {
+  expect faults("""
+    class Plan:
+      def __price(self): return 0.5
+      def price(self): return self.__price()
+    class Full(Plan):
+      def __price(self): return 1
+    post(Full().price())
+    """)
+    == [:binary]
+}
