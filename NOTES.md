@@ -6,6 +6,7 @@
 - **Is a total of lines that were each rounded once "rounded twice"?** Here it isn't. It is if the total then gains places, as from a tax rate, and is rounded again.
 - **Does `f"{n:.2f}"` of an int pass through a binary fraction?** Here it doesn't. Python does use a float, but that's exact up to 2^53, and otherwise every formatted total that starts from `0` would fail.
 - **What if an amount comes from code that can't be traced?** Here its charge doesn't pass.
+- **May a context manager from outside swallow an exception?** Here only `suppress` does. Otherwise no rounding inside `with transaction():` would count after that block. If another one does, a charge can pass with an amount whose rounding was skipped.
 
 ## Rules that must always hold
 1. An amount that has ever been a binary fraction is reported, whatever is done to it afterward.
@@ -23,6 +24,7 @@
 - An outside function's result is untraced, and keeps the history of the amounts that it was given. It may change any container, object or class that it's given, and call any function or method. Sources, charges, printing and logging are taken not to.
 - A function that the audited code calls is judged by those calls alone. Outside code is taken not to change the audited code's globals or replace its methods, and nor are `eval`, `exec`, `globals()` and assigning to `__class__`.
 - The result of a class's own operator is untraced. Python may call an operator, a setter or another special method where the audit can't see, so their parameters are untraced too, apart from a constructor's.
+- A comparison, a lookup by key and `del` are taken not to change a container that's passed to them, as `fees` is in `cache[fees]`. A container on the left of an operator is taken to use its own, as in `[0] * count`.
 - A base class from outside may change its subclass's constants, and a metaclass may do anything with its class. `ABC`, `ABCMeta` and `NamedTuple` are known not to.
 - A decorator from outside is taken to pass arguments on unchanged. The function's result is untraced, unless it's a source.
 - `from x import *` of an outside module is taken not to replace a builtin such as `round`.

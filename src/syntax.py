@@ -232,6 +232,8 @@ class Translator:
             case ast.Raise(exception, cause):
                 # Whoever catches it gets an object that the audit doesn't know.
                 return [Statement.evaluate(self.add(node, Form.opaque(self.each([exception, cause])))), Statement.throw]
+            case ast.Assert(test, message) if message:
+                return [*self.evaluations(test), Statement.evaluate(self.add(node, Form.opaque(self.each([message]))))]
             case ast.Break():
                 return [Statement.leave_loop]
             case ast.Continue():
@@ -420,7 +422,7 @@ class Translator:
             case ast.Starred(value):
                 return Argument.starred(self.expression(value))
             case ast.keyword(None, value):
-                return Argument.spread(self.any_value(value))
+                return Argument.spread(self.any_value(value, self.expression(value)))
             case ast.keyword(name, value):
                 return Argument.named(name, self.expression(value))
             case ast.GeneratorExp():
@@ -428,8 +430,8 @@ class Translator:
                 return Argument.positional(self.add(node, Form.collect(False, self.comprehension(node))))
         return Argument.positional(self.expression(node))
 
-    def any_value(self, mapping):
-        return self.add(mapping, Form.item(self.expression(mapping), self.add(mapping, Form.opaque([]))))
+    def any_value(self, node, mapping):
+        return self.add(node, Form.item(mapping, self.add(node, Form.opaque([]))))
 
     def emit(self, node, key, item):
         [statement] = self.add_statements(Statement.evaluate(self.add(node, Form.emit(key, item))))
@@ -442,7 +444,9 @@ class Translator:
 
     def emit_entry(self, key, value):
         if key is None:
-            return self.emit(value, self.add(value, Form.opaque([])), self.any_value(value))
+            mapping = self.expression(value)
+            any_key = self.add(value, Form.opaque([self.add(value, Form.any_item(mapping))]))
+            return self.emit(value, any_key, self.any_value(value, mapping))
         return self.emit(value, self.expression(key), self.expression(value))
 
     def comprehension(self, node):

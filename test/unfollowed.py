@@ -110,6 +110,8 @@ DISGUISES = [
     ("from typing import NamedTuple\nclass Own(NamedTuple): held: object", "Own(X)[0]"),
     ("class Own(list): pass", "Own([X])[0]"),
     ("class Own(Exception): pass", "Own(X).args[0]"),
+    (holder("def __rdivmod__(self, other): return other, 0"), "divmod(X, Own(1))[0]"),
+    ("def own(held): return locals()", "own(X)['held']"),
     ("", "sum([[X]], [])[0]"),
 ]
 
@@ -144,6 +146,9 @@ CULPRITS = [
     ("class OwnField:\n def __set__(self, at, y): SPOIL\nclass Own: slot = OwnField()", "Own().slot = X"),
     (holder("def __enter__(self): return self.held\n def __exit__(self, *error): pass"), "with Own(X) as y: SPOIL"),
     (holder("pass").replace("Own", "Own(Exception)"), "try: raise Own(X)\n except Own as error: y = error.held; SPOIL"),
+    ("", "try: assert False, X\n except AssertionError as error: y = error.args[0]; SPOIL"),
+    ("def own_end(y): yield; return y\ndef own(z): y = yield from own_end(z); SPOIL", "list(own(X))"),
+    (holder("pass"), "for key in {**{Own(X): 1}}: y = key.held; SPOIL"),
     ("", "match [X]:\n  case [y]: SPOIL"),
 ]
 
@@ -200,10 +205,10 @@ def with_own_names(code, number):
 def check_unspoiled_charges_pass():
     files = {f"p{n}.py": Program(victim, "pass", CULPRITS[0], []).code for n, victim in enumerate(VICTIMS)}
 
-    # Python may call a special method or a setter from anywhere, so a charge of its parameter never passes.
-    special = {(path, number) for path, code in files.items() for number, line in enumerate(code.splitlines(), 1)
-               if re.fullmatch(r" def (?!__init__)(__\w+__|fee)\(self, fee\): post\(fee\)", line)}
-    assert len(special) == 6 and set(audit(files)) == special
+    # Python may call each of Till's methods from anywhere, so a charge of its parameter never passes.
+    special = {(path, number) for path, code in files.items() if TILL in code
+               for number, line in enumerate(code.splitlines(), 1) if "post(fee)" in line}
+    assert len(special) == 7 and set(audit(files)) == special
 
 
 check_unspoiled_charges_pass()

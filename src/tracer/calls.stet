@@ -84,7 +84,15 @@ fn Tracer.evaluate_call(
     return parents
   }
 
+  if function.things.any((thing, _) => thing is :named(name) and sees_locals(name)) {
+    @release(site, union(frame.variables?.values() else []))
+  }
+
   @call(site, function, @evaluate_arguments(edit frame, written))
+}
+
+fn sees_locals(name: Str) -> Bool {
+  name is "builtins.locals" | "builtins.eval" | "builtins.exec"
 }
 
 fn Tracer.call(edit self, site: ExpressionId, callee: Value, arguments: Arguments) -> Value {

@@ -17,6 +17,8 @@ fn Tracer.define_class(edit self, edit frame: Frame, class: ScopeId) -> Value {
   var body = Frame { scope: class }
   @run_block(edit body, program.scopes[class].body)
 
+  @release_aliases(class)
+
   // A base may convert its subclasses' data, as an Enum does.
   if @has_outside_base(class) { @replace_data(program.scopes[class].site, class) }
 

@@ -142,7 +142,11 @@ fn Tracer.run_body(edit self, function: Function, values: [Value]) -> Value {
   @running.push(function)
   @run_block(edit frame, scope.body)
   _ = @running.pop()
-  if frame.collector is some(yielded) { return yielded.value() }
+  if frame.collector is some(yielded) {
+    // `yield from` gets this as something unknown.
+    @release(scope.site, frame.returned.take() else Value())
+    return yielded.value()
+  }
 
   // A function with no `return` may be a stub that something else replaces.
   var returned = frame.returned.take() else return @untraced(scope.site).value()

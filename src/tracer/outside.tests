@@ -70,3 +70,8 @@ test "an outside base's constructor and operators keep what they're given" {
   expect faults("class Job(Thread): pass\ndef bill(fee): post(fee)\nbill(1); Job(None, bill)")
     == [:untraced]
 }
+
+test "locals() and eval hand over all of a function's variables" {
+  code = "def bill():\n  fees = [1]; CALL; post(fees[0])"
+  expect faults(code.replace("CALL", each("adjust(locals())", "eval(rule)"))) == [:untraced]
+}

@@ -28,6 +28,20 @@ fn Tracer.call_special(
   results
 }
 
+// After `__lt__ = compare`, Python may call `compare` by itself. A constructor's calls are seen.
+fn Tracer.release_aliases(edit self, class: ScopeId) {
+  for name in @program.scopes[class].locals.keys().sorted() {
+    if not (name.starts_with("__") and name.ends_with("__")) { continue }
+    if name is "__new__" | "__init__" | "__post_init__" { continue }
+
+    for member, _ in @load(:variable(class, name)).things {
+      if member is :function(function) and policy.last_word(@full_name(function.scope)) != name {
+        @release(@program.scopes[class].site, Value.of(member))
+      }
+    }
+  }
+}
+
 fn passing(positional: [Value]) -> Arguments { Arguments { positional } }
 
 table method_stem(operator: Operator) -> Str {
@@ -81,8 +95,11 @@ fn Tracer.call_builtins_method(
   name: Str,
   arguments: Arguments,
 ) -> Value {
-  if name is not "builtins.abs" | "builtins.round" | "builtins.pow" | "builtins.divmod"
-      | "math.floor" | "math.ceil" | "math.trunc" {
+  if name is "builtins.pow" | "builtins.divmod" and arguments.positional.size == 2 {
+    return @call_operator(site, arguments.positional, policy.last_word(name), in_place: false)
+  }
+
+  if name is not "builtins.abs" | "builtins.round" | "math.floor" | "math.ceil" | "math.trunc" {
     return Value()
   }
 

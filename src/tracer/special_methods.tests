@@ -15,6 +15,8 @@ test "a class's own operator is given its operands" {
 
 test "Python may call a special method where the audit can't see" {
   expect faults("class Line:\n  def __lt__(self, fee): post(fee)\nLine().__lt__(1)") == [:untraced]
+  expect faults("class Line:\n  def bill(self, fee): post(fee)\n  __lt__ = bill\nLine().bill(1)")
+    == [:untraced]
 }
 
 test "a loop over an object reaches its parts, and spoils only those that it changes" {
