@@ -91,3 +91,13 @@ test "pooling a costly function's calls loses no route" {
   for n in 0..20 { code.add("bill({n})\n") }
   expect verdicts(code + "post(bill(rate()))") == [[:unrounded], [:unrounded]]
 }
+
+test "a repeated call sees what was stored since the first one" {
+  expect faults("""
+    fees = [1]
+    def last(): return fees[-1]
+    def bill(): post(last())
+    bill(); fees.append(0.5); bill()
+    """)
+    == [:binary]
+}

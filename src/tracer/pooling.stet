@@ -15,10 +15,24 @@ const max_costly_calls = 8
 // `arguments` is what each parameter may be.
 type CostlyCall { arguments: List<Set<Thing>>, returned: Value }
 
+// All that a call's result depends on, apart from the cells.
+type CallKey { function: Function, site: ExpressionId?, arguments: List<List<(Thing, StepId?)>> }
+
+// A remembered result can only be stale if a cell has grown, and then there's another pass.
 fn Tracer.run_call(edit self, function: Function, values: [Value]) -> Value {
   if @running.has(function) { return @pool(function, values) }
 
   @note_call(function.scope)
+  arguments = values.map(given => given.things.map((thing, step) => (thing, step)))
+  key = CallKey { function, site: @caller, arguments }
+  if @pass.calls.get(key) is some(known) { return known }
+
+  returned = @run_new_call(function, values)
+  @pass.calls[key] = returned
+  returned
+}
+
+fn Tracer.run_new_call(edit self, function: Function, values: [Value]) -> Value {
   arguments = values.map(given => Set.of(given.things.keys()))
   if @pass.costly_calls.get(function) is some(earlier) {
     if earlier.first_where(call => call.arguments == arguments) is some(same) {

@@ -6,7 +6,8 @@
 // routes as well.
 part of tracer
 
-// Calls the methods of those names on each of `owners` that has them.
+// Calls the methods of those names on each of `owners` that has them. The calls are pooled, for
+// speed, unless they enter a `with`, whose objects have to be kept apart.
 fn Tracer.call_special(
   edit self,
   site: ExpressionId,
@@ -15,17 +16,39 @@ fn Tracer.call_special(
   arguments: Arguments = Arguments {},
 ) -> Value {
   var results = Value()
-  for name in names {
-    if not @class_members.has(name) { continue }
+  if not names.any(name => @class_members.has(name)) { return results }
 
-    for thing, _ in owners.things {
-      if thing is :object(_) and thing.receiver() is some(receiver) {
-        results.join(@call(site, @class_attribute(site, receiver, name), arguments))
+  for class, selves in instances_by_class(owners) {
+    for name in names {
+      for member, step in @class_attribute(site, Receiver { class, instance: none }, name).things {
+        results.join(
+          if member is :function(function)
+              and @program.scopes[function.scope].is_special
+              and name is not "__enter__" | "__aenter__" {
+            @pool(function, @parameter_values(function.scope, arguments, selves))
+          } else if member is :function(function)
+              and @program.scopes[function.scope].binding == :instance_method {
+            @call_function(site, function, arguments, selves)
+          } else {
+            @call(site, Value.of(member, step), arguments)
+          }
+        )
       }
     }
   }
 
   results
+}
+
+fn instances_by_class(held: Value) -> Map<ScopeId, Value> {
+  var groups = Map<ScopeId, Value>()
+  for thing, _ in held.things {
+    if thing is :object(Object { shape: :instance(class), .. }) {
+      groups.get_or_insert(class, Value()).add(thing)
+    }
+  }
+
+  groups
 }
 
 // After `__lt__ = compare`, Python may call `compare` by itself. A constructor's calls are seen.

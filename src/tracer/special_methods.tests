@@ -54,3 +54,12 @@ test "an object's class may be called through the object" {
   expect faults(code + each("type(bill)(0.5)", "bill.__class__(0.5)")) == [:binary]
   expect faults(code + "print(type(bill).__name__)") == []
 }
+
+test "two objects of one context manager are kept apart" {
+  expect faults("""
+    class Batch:
+      def __enter__(self): return self
+    with Batch() as good, Batch() as bad: good.fee = 1; bad.fee = 0.5; post(good.fee)
+    """)
+    == []
+}

@@ -56,6 +56,7 @@ type Pass {
   exposed: Set<Object> = Set(),
   opened_classes: Set<ScopeId> = Set(),
   work: Int = 0,  // Expressions evaluated, and pairs of routes combined.
+  calls: Map<CallKey, Value> = Map(),
   costly_calls: Map<Function, List<CostlyCall>> = Map(),
   wide_reads: Map<(ExpressionId, Text, List<Thing>), Value> = Map(),
   charges: Map<ExpressionId, Set<StepId>> = Map(),
