@@ -64,15 +64,24 @@ The audit errs toward reporting, so a listed route may be one that can't happen:
 
 Routes that leave an amount in the same condition are shown once, so run the audit again after a fix. [NOTES.md](NOTES.md) has the finer rules, and what the audit assumes.
 
-50,000 lines of plain billing code take about 5 seconds. Code in which most objects can reach most others takes far longer: about a minute for Python's own `asyncio`, and two for its `_pydecimal`.
+50,000 lines of plain billing code take about 5 seconds. Code in which most objects can reach most others takes far longer: more than two minutes for Python's own `asyncio` or `_pydecimal`.
 
 ## What's proved, and what's tested
 
-Proved, of the rules for one step and for the verdict:
+Proved, of the rules for one step:
 - No arithmetic, power, rounding or conversion forgets that an amount was a float, was untraced or was rounded.
-- For ints and decimals, a sum has the places of its longer side, and a product those of both sides. After `/` they're unknown, and further sums and products leave them so.
-- Each rounding counts, unless the amount is known to fit already.
-- Where two sets of routes are joined, no amount in either is lost.
-- A charge passes exactly if it has a route, and on every route that was found its amount is traced, was never a float, has at most the policy's places, and was rounded at most once and in the policy's mode.
+- An int divided by an int is a float, and so is one raised to a power that may be negative.
+- For ints and decimals, a sum or a remainder has the places of its longer side, and a product those of both sides. A power with a known exponent of 0 or more has that many times its base's. After `/` they're unknown, and further sums and products leave them so.
+- `Decimal(fee)` and `Decimal(str(fee))` keep the places and history of an int or a decimal. `Decimal` of a float has unknown places.
+- Each rounding counts, as do `int()` and `//`, unless the amount is known to fit already. `//` always counts.
+- A decimal fee times a rate, or a share of one, passes if it's rounded once as the policy asks.
 
-Finding the routes, and applying the right rule to each piece of Python, is only tested. So are the report and the exit codes. Besides examples, `test/against_python.py` audits hundreds of random programs and runs them too. It checks that each fault in a run is reported, and that the places are the ones that `Decimal` gives.
+Proved, of the routes and the verdict:
+- Where two sets of routes are joined, no amount in either is lost, though one that keeps growing may have its places made unknown. An operator combines every route of one side with every route of the other.
+- Each charge that the tracer found is judged, on every route that it found.
+- A charge passes exactly if it has a route, and on each its amount is traced, was never a float, has at most the policy's places, and was rounded at most once and in the policy's mode.
+- An audit is clean exactly if every charge passes and the tracer saw a call of each charge function. Unless the command only prints its help or usage, it exits with 0 just for a clean audit, with 1 just for one that isn't, and otherwise with 2.
+
+The proofs stop at the tracer. Finding the charges and their routes, and applying the right rule to each piece of Python, is only tested. So are the places from formats, `scaleb` and `Decimal(10) ** -2`, and the text of the report. Besides examples, two scripts audit random programs and run them too. Each takes another seed as an argument.
+- `test/against_python.py` draws arithmetic, roundings in every mode, formats, control flow and imports. It checks that each fault in a run is reported, and that the places are the ones that `Decimal` gives. For simpler programs, whose routes can all be taken, it checks that each reported fault happens in some run. After a float, it checks only that fault.
+- `test/unfollowed.py` slips a bad amount to a charge through outside calls, or a class's own operators, setters and the like, and checks that the charge fails. It draws from a list of such ways, and Python has others. NOTES.md says what the audit takes for granted.
