@@ -73,7 +73,7 @@ Proved, of the rules for one step:
 - An int divided by an int is a float, and so is one raised to a power that may be negative.
 - For ints and decimals, a sum or a remainder has the places of its longer side, and a product those of both sides. A power with a known exponent of 0 or more has that many times its base's. After `/` they're unknown, and further sums and products leave them so.
 - `Decimal(fee)` and `Decimal(str(fee))` keep the places and history of an int or a decimal. `Decimal` of a float has unknown places.
-- Each rounding counts, as do `int()` and `//`, unless the amount is known to fit already. `//` always counts.
+- Each rounding counts, and so does `int()`, unless the amount is known to fit already. `//` of two numbers always counts.
 - A decimal fee times a rate, or a share of one, passes if it's rounded once as the policy asks.
 
 Proved, of the routes and the verdict:
