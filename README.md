@@ -64,7 +64,7 @@ The audit errs toward reporting, so a listed route may be one that can't happen:
 
 Routes that leave an amount in the same condition are shown once, so run the audit again after a fix. [NOTES.md](NOTES.md) has the finer rules, and what the audit assumes.
 
-50,000 lines of plain billing code take about 5 seconds. Code in which most objects can reach most others takes far longer: more than two minutes for Python's own `asyncio` or `_pydecimal`.
+50,000 lines of plain billing code take about 5 seconds. Code in which most objects can reach most others takes far longer: about four minutes for Python's own `asyncio`, and more for its `_pydecimal`.
 
 ## What's proved, and what's tested
 
