@@ -1,0 +1,39 @@
+import ../audit { Audit }
+import ../policy { Fault }
+import ../samples { faults_of, office }
+import ../syntax { Python }
+
+// The faults of each charge in `code`, if the policy names `function`.
+fn verdicts_under(function: Str, code: Str, ledger: Str = "") -> List<List<Fault>> {
+  files: List<Text> = [code, ledger, "def post(amount): pass"]
+  program = Frozen.of(Python.parse(files.map(file => copy file.bytes)))
+  named = Policy { ..office, charges: [Charge { function, position: 1 }] }
+  Audit(program, ["a", "ledger.__init__", "ledger.core"], named).charges.map(faults_of)
+}
+
+test "a charge method may be inherited or overridden" {
+  classes = each(
+    "class Base:\n  def post(self, amount): pass\nclass Ledger(Base): pass\nbooks = Ledger()",
+    "class Ledger: pass\nclass Sql(Ledger):\n  def post(self, amount): pass\nbooks = Sql()",
+  )
+  expect verdicts_under("Ledger.post", "{classes}\nbooks.post(0.5)") == [[:binary]]
+}
+
+test "a module may get its charge function from elsewhere" {
+  ledger = each("from .core import post", "from .core import *", "from erp import submit as post")
+  expect verdicts_under("ledger.post", "from ledger import post; post(0.5)", ledger) == [[:binary]]
+}
+
+test "a charge is found on a ledger that the audited code never sets" {
+  code = each(
+    "class Biller:\n  books = None\n  def bill(self): self.books.post(0.5)",
+    "for books in []: books.post(0.5)",
+    "post = None\ndef bill(): post(0.5)",
+  )
+  expect verdicts_under("Ledger.post", code) == [[:binary]]
+}
+
+test "another class's method of the same name isn't a charge" {
+  code = "class Mail:\n  def post(self, amount): pass\n(Mail() if x else None).post(0.5)"
+  expect verdicts_under("Ledger.post", code) == []
+}
