@@ -1,4 +1,5 @@
 """Runs the built program, $PROGRAM, for the scripts that compare it with real runs."""
+import contextlib
 import json
 import os
 import re
@@ -14,15 +15,30 @@ SOURCES = [{"function": "tuition", "kind": "decimal", "places": 2},
            {"function": "legacy_fee", "kind": "float", "places": 2}]
 
 
+@contextlib.contextmanager
+def folder_of(files):
+    """`files` has each path's text, or a Path if it's a link to that."""
+    with tempfile.TemporaryDirectory(dir=".") as folder:
+        for name, contents in files.items():
+            path = Path(folder, name)
+            path.parent.mkdir(parents=True, exist_ok=True)
+            if isinstance(contents, Path):
+                path.symlink_to(contents)
+            else:
+                path.write_text(contents)
+        yield folder
+
+
+def run_audit(files, charge="post", **policy):
+    policy.update(sources=SOURCES, charges=[{"function": charge, "position": 1}])
+    with folder_of({**files, "policy.json": json.dumps(policy)}) as folder:
+        return subprocess.run([os.environ["PROGRAM"], "--policy", "policy.json", "."],
+                              cwd=folder, capture_output=True, text=True)
+
+
 def audit(files, **policy):
     """Returns the report's section on each failed charge, by its file's path and its line."""
-    policy.update(sources=SOURCES, charges=[{"function": "post", "position": 1}])
-    with tempfile.TemporaryDirectory(dir=".") as folder:
-        for path, text in {**files, "policy.json": json.dumps(policy)}.items():
-            Path(folder, path).parent.mkdir(exist_ok=True)
-            Path(folder, path).write_text(text)
-        done = subprocess.run([os.environ["PROGRAM"], "--policy", "policy.json", "."],
-                              cwd=folder, capture_output=True, text=True)
+    done = run_audit(files, **policy)
     assert done.returncode == 1, done.stderr
     return {(found[1], int(found[2])): found[0]
             for found in re.finditer(r"FAIL (\S+):(\d+):.*?\n\n", done.stdout, re.DOTALL)}
