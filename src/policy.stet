@@ -89,10 +89,6 @@ pub fn Policy.sources_named(self, full_name: Str) -> List<Source> {
   @sources.filter(source => is_short_for(source.function, full_name))
 }
 
-pub fn Policy.charges_named(self, full_name: Str) -> List<Charge> {
-  @charges.filter(charge => is_short_for(charge.function, full_name))
-}
-
 // For a call whose definition can't be seen, such as books.post(fee). Only the last word is
 // compared, since missing a charge is worse than listing one too many.
 pub fn Policy.charges_resembling(self, name: Str) -> List<Charge> {

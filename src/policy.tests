@@ -25,7 +25,7 @@ test "a policy with a mistake is refused" {
 test "names match by whole words, from the end" {
   expect office.sources_named(each("fees.tuition", "billing.fees.tuition")).size == 1
   expect office.sources_named(each("tuition", "old_fees.tuition", "fees.tuition.x")).is_empty()
-  expect office.charges_named("Journal.post").is_empty()
+  expect not is_short_for("Ledger.post", "Journal.post")
   expect office.charges_resembling("books.post").size == 1
 }
 

@@ -71,6 +71,8 @@ pub fn Thing.receiver(self) -> Receiver? {
   }
 }
 
+pub fn Value.is_unset(self) -> Bool { @things.all((thing, _) => thing is :nothing) }
+
 pub fn Value.containers(self) -> List<Object> {
   @things.filter_map((thing, _) => thing.container())
 }

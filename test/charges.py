@@ -6,7 +6,7 @@ POST = "def post(amount): erp.submit(amount)"
 METHOD = "\n def post(self, amount): erp.submit(amount)\n"
 
 FUNCTIONS = [POST, "from .core import post", "from .core import *", "from .core import send as post",
-             "from erp import post", "post = erp.submit", "post = lambda amount: erp.submit(amount)",
+             "from erp import post", "post = erp.bill", "post = lambda amount: erp.submit(amount)",
              "def make():\n def send(amount): erp.submit(amount)\n return send\npost = make()",
              "class Books:\n def send(self, amount): erp.submit(amount)\npost = Books().send"]
 FUNCTION_CALLS = ["import ledger; ledger.post(AMOUNT)", "from ledger import post as bill; bill(AMOUNT)",

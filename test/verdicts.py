@@ -17,7 +17,7 @@ import builtins, sys, types
 from decimal import Decimal
 builtins.post = lambda amount: print(repr(amount))
 builtins.tuition = lambda: Decimal("12345678.25")
-sys.modules["erp"] = types.SimpleNamespace(post=post, submit=post)
+sys.modules["erp"] = types.SimpleNamespace(post=post, submit=post, bill=post)
 sys.path += sys.argv[1:]
 import main
 exec(getattr(main, "host", ""), vars(main))

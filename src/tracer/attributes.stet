@@ -81,7 +81,7 @@ fn Tracer.call_method(
   name: Str,
   take arguments: Arguments,
 ) -> Value {
-  var results = Value()
+  var results = Value(), is_unset = true
   for thing, step in receivers.things {
     receiver = Value.of(thing, step)
     arguments.receiver = receiver
@@ -97,9 +97,12 @@ fn Tracer.call_method(
     // An unknown object's `normalize` or `quantize` may not be Decimal's.
     if builtin is not none and thing.is_unknown() { _ = @call_named(site, "?.{name}", arguments) }
 
-    results.join(builtin else @call(site, @attribute(site, receiver, name), arguments))
+    methods = if builtin is none { @attribute(site, receiver, name) } else { Value() }
+    if builtin is not none or not methods.is_unset() { is_unset = false }
+    results.join(builtin else @call(site, methods, arguments))
   }
 
+  if is_unset { @call_unset(site, name, arguments) }
   results
 }
 

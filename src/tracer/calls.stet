@@ -88,7 +88,12 @@ fn Tracer.evaluate_call(
     @release(site, union(frame.variables?.values() else []))
   }
 
-  @call(site, function, @evaluate_arguments(edit frame, written))
+  arguments = @evaluate_arguments(edit frame, written)
+  if function.is_unset() and program.callee_name(site) is some(name) {
+    @call_unset(site, name, arguments)
+  }
+
+  @call(site, function, arguments)
 }
 
 fn sees_locals(name: Str) -> Bool {
@@ -119,7 +124,7 @@ fn Tracer.call_named(edit self, site: ExpressionId, name: Str, arguments: Argume
   is_in_module = owner == "builtins" or @imported.has(owner)
   if not is_in_module { @call_namesakes(site, policy.last_word(name), arguments) }
 
-  charges = @policy.charges_resembling(name)
+  charges = @charges_of(:named(name))
   for charge in charges { @post(site, charge, arguments.amount_of(charge)) }
 
   sources = @policy.sources_named(name)
@@ -139,15 +144,4 @@ fn Tracer.supply(edit self, site: ExpressionId, sources: [Source]) -> Value {
     places: Int? = if source.kind == :int { 0 } else { source.places }
     @record(site, :supplied, Amount(source.kind, places)).value()
   }))
-}
-
-// `charged` is none if the call has no argument that the policy describes. The charge is then noted
-// with no routes, and doesn't pass.
-fn Tracer.post(edit self, site: ExpressionId, charge: Charge, charged: Value?) {
-  var routes = if charged is some(given) { @routes(site, given) } else { [] }
-  if routes.any(route => route.amount.kind == :decimal) { routes.append(@lost_digits(site)) }
-
-  steps = routes.map(route => @record(site, :charged, route.amount, [route]).step)
-  @pass.charges.get_or_insert(site, Set()).extend(steps)
-  @pass.used_charges.add(charge)
 }

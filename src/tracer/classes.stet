@@ -218,7 +218,7 @@ fn Tracer.any_receiver(self, function: ScopeId) -> Value? {
 fn Tracer.call_namesakes(edit self, site: ExpressionId, name: Str, arguments: Arguments) {
   for method in copy (@methods.get(name) else return) {
     values = @parameter_values(method, arguments, @any_receiver(method))
-    @post_if_charge(site, method, arguments, values)
+    @post_if_charge(site, Function { scope: method }, arguments, values)
     _ = @pool(Function { scope: method }, values)
   }
 }

@@ -11,10 +11,8 @@ fn Tracer.define(edit self, edit frame: Frame, id: ScopeId) -> Value {
   }
 
   // The policy speaks of a function as its callers see it, decorators and all.
-  name = @full_name(id)
-  if not (@policy.sources_named(name).is_empty() and @policy.charges_named(name).is_empty()) {
-    return defined
-  }
+  is_source = not @policy.sources_named(@full_name(id)).is_empty()
+  if is_source or @policy.charges.any(charge => @defines(id, charge)) { return defined }
 
   for decorator in reverse program.scopes[id].decorators {
     if not @is_transparent(edit frame, decorator) {

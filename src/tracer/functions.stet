@@ -9,9 +9,10 @@ fn Tracer.define_function(edit self, edit frame: Frame, function: ScopeId) -> Va
   Value.of(:function(Function { scope: function, made_by: @caller }))
 }
 
-fn Tracer.full_name(self, function: ScopeId) -> Text {
-  scope = @program.scopes[function]
-  "{@modules.name(scope.file)}.{scope.name}"
+fn Tracer.full_name(self, id: ScopeId) -> Text {
+  scope = @program.scopes[id]
+  module = @modules.name(scope.file)
+  if scope.kind == :module { module } else { "{module}.{scope.name}" }
 }
 
 // Calls a function or a class as code outside the audit might, with any arguments.
@@ -35,7 +36,7 @@ fn Tracer.call_function(
 ) -> Value {
   outer = replace(edit @caller, site)
   values = @parameter_values(function.scope, arguments, receiver)
-  @post_if_charge(site, function.scope, arguments, values)
+  @post_if_charge(site, function, arguments, values)
 
   returned = @run_call(function, values)
   @caller = outer
@@ -50,19 +51,6 @@ fn Tracer.call_function(
   }
 
   supplied
-}
-
-fn Tracer.post_if_charge(
-  edit self,
-  site: ExpressionId,
-  function: ScopeId,
-  arguments: Arguments,
-  values: [Value],
-) {
-  for charge in @policy.charges_named(@full_name(function)) {
-    index = @program.scopes[function].parameters.find_where(each => each.name == charge.argument)
-    @post(site, charge, index.map(found => values[found]) else arguments.amount_of(charge))
-  }
 }
 
 fn Tracer.parameter_values(

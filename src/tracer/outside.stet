@@ -43,9 +43,7 @@ fn Tracer.release(edit self, site: ExpressionId, given: Value) {
         }
       }
       :named(name) => {
-        for charge in @policy.charges_resembling(name) {
-          @post(site, charge, @untraced(site).value())
-        }
+        for charge in @charges_of(thing) { @post(site, charge, @untraced(site).value()) }
 
         if name.strip_prefix("?.") is some(method) { @call_namesakes(site, method, anything) }
       }

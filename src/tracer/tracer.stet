@@ -5,6 +5,7 @@ part expressions
 part variables
 part imports
 part calls
+part charges
 part functions
 part pooling
 part attributes
@@ -126,6 +127,7 @@ fn Tracer.run_pass(edit self, entries: [ScopeId]) {
   @passes += 1
   @pass = Pass {}
   for file in 0..@program.modules.size { @run_module(file) }
+  @find_charge_functions()
   for entry in entries { @call_from_outside(entry) }
   for function in @pooled.keys() { @run_pool(function) }
 }

@@ -10,6 +10,7 @@ type Cell =
   | pooled_argument(Function, Int)
   | pooled_result(Function)
   | slot(Object, Slot)
+  | charge_functions(Charge)  // What the policy's name for it may hold.
   | bases(ScopeId)
   | instances(ScopeId)           // Including those of its subclasses.
   | released_instances(ScopeId)  // Those of them that outside code has been given.

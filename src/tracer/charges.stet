@@ -1,0 +1,90 @@
+// Which calls are charges.
+part of tracer
+
+// The policy's name for a function needn't be the one that it was defined with, since a module may
+// import or make it, and a class may inherit it. So this notes what each such name holds.
+fn Tracer.find_charge_functions(edit self) {
+  program = copy @program
+  for charge in copy @policy.charges {
+    name = policy.last_word(charge.function)
+    for id, scope in program.scopes {
+      if scope.kind is not :module | :class_body or not @is_named_in(id, charge) { continue }
+
+      @note_charge_functions(charge, @starred(scope.site, id, name) else Value())
+      for owner in @definers(id, name) {
+        @note_charge_functions(charge, @load(:variable(owner, name)))
+      }
+    }
+  }
+}
+
+fn Tracer.note_charge_functions(edit self, charge: Charge, held: Value) {
+  // After `post = logged(post)`, the charge is the wrapper's call of the original.
+  if held.things.any((thing, _) => thing is :function(own) and @defines(own.scope, charge)) {
+    return
+  }
+
+  for thing, _ in held.things {
+    callee = if thing is :method(function, _) { Thing.function(function) } else { thing }
+    @store(:charge_functions(charge), Value.of(callee))
+  }
+}
+
+// Whether the policy means a member of that module or class, or of one of the class's bases.
+fn Tracer.is_named_in(self, owner: ScopeId, charge: Charge) -> Bool {
+  name = policy.last_word(charge.function)
+  @ancestry(owner).any(id => policy.is_short_for(charge.function, "{@full_name(id)}.{name}"))
+}
+
+fn Tracer.defines(self, function: ScopeId, charge: Charge) -> Bool {
+  scope = @program.scopes[function]
+  policy.last_word(scope.name) == policy.last_word(charge.function)
+    and scope.parent is some(owner)
+    and @is_named_in(owner, charge)
+}
+
+fn Tracer.charges_of(self, callee: Thing) -> List<Charge> {
+  @policy.charges.filter(charge => {
+    @load(:charge_functions(charge)).things.has(callee) or match callee {
+      :function(function) => @defines(function.scope, charge)
+      :named(name) => @policy.charges_resembling(name).has(charge)
+      else => false
+    }
+  })
+}
+
+// The audited code may leave a ledger as None, or a list of them empty, for other code to fill in.
+// The call is then known only by its name.
+fn Tracer.call_unset(edit self, site: ExpressionId, name: Str, arguments: Arguments) {
+  if not @has_settled { return }
+
+  @call_namesakes(site, name, arguments)
+  for charge in @policy.charges_resembling(name) {
+    @post(site, charge, arguments.amount_of(charge))
+  }
+}
+
+fn Tracer.post_if_charge(
+  edit self,
+  site: ExpressionId,
+  function: Function,
+  arguments: Arguments,
+  values: [Value],
+) {
+  for charge in @charges_of(:function(function)) {
+    index =
+      @program.scopes[function.scope].parameters.find_where(each => each.name == charge.argument)
+    @post(site, charge, index.map(found => values[found]) else arguments.amount_of(charge))
+  }
+}
+
+// `charged` is none if the call has no argument that the policy describes. The charge is then noted
+// with no routes, and doesn't pass.
+fn Tracer.post(edit self, site: ExpressionId, charge: Charge, charged: Value?) {
+  var routes = if charged is some(given) { @routes(site, given) } else { [] }
+  if routes.any(route => route.amount.kind == :decimal) { routes.append(@lost_digits(site)) }
+
+  steps = routes.map(route => @record(site, :charged, route.amount, [route]).step)
+  @pass.charges.get_or_insert(site, Set()).extend(steps)
+  @pass.used_charges.add(charge)
+}
