@@ -143,3 +143,22 @@ test "a private method isn't overridden" {
     """)
     == [:binary]
 }
+
+test "an unknown object's list may be one of ours" {
+  expect faults("""
+    class Invoice:
+      def __init__(self): self.lines = []
+      def bill(self): post(sum(self.lines))
+    def add_late_fee(invoice): invoice.lines.append(0.5)
+    """)
+    == [:binary, :unrounded]
+}
+
+test "a source's float is reported when it's called on an unknown object" {
+  expect faults("""
+    class Student:
+      def credits(self): return 1.5
+    def bill(student): post(student.credits())
+    """)
+    == [:binary]
+}
