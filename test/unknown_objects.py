@@ -25,7 +25,14 @@ def program(contents, holder, start):
             f"def adjust(invoice):\n {change.replace('X', 'invoice.' + path)}\n invoice.bill()\n{start}")
 
 
-check([program(contents, holder, start) for contents in CONTENTS for holder in HOLDERS
-       for start in ["adjust(Invoice())", "host = 'adjust(Invoice())'"]])
+def is_traceable(code):
+    """Outside code may give a dataclass any lines, and an unknown object's method may change a list."""
+    return "host" not in code or not ("default_factory" in code or "extend" in code)
+
+
+programs = [program(contents, holder, start) for contents in CONTENTS for holder in HOLDERS
+            for start in ["adjust(Invoice())", "host = 'adjust(Invoice())'"]]
+for expected in [True, False]:
+    check([code for code in programs if is_traceable(code) == expected], expected)
 check([f"class Student:\n def hours(self): return AMOUNT\ndef bill(student): post(student.hours())\n{start}"
        for start in ["bill(Student())", "host = 'bill(Student())'"]])

@@ -53,14 +53,14 @@ def check_each(programs, find_mistake):
     assert not mistakes, f"{len(mistakes)} of {len(programs)} programs get a wrong verdict, such as\n{min(mistakes, key=len)}"
 
 
-def check(programs, good_passes=True, **policy):
-    """Each program posts its AMOUNT. It has to fail if that's a float, and pass if it's in cents."""
+def check(programs, is_traceable=True, **policy):
+    """Each program posts its AMOUNT. It has to fail if that's a float, and with cents pass just if it's traceable."""
     def find_mistake(program):
         bad, good = files_of(program, BAD), files_of(program, GOOD)
         assert BAD in posted(bad), f"nothing bad was posted by\n{shown(bad)}"
         if (found := verdict(bad, **policy)) != "fails":
             return f"a bad charge that {found}:\n{shown(bad)}"
-        if good_passes and (found := verdict(good, **policy)) != "passes":
+        if (found := verdict(good, **policy)) != ("passes" if is_traceable else "fails"):
             return f"a good charge that {found}:\n{shown(good)}"
 
     check_each(programs, find_mistake)

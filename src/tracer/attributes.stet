@@ -22,7 +22,7 @@ fn Tracer.read_attribute(edit self, site: ExpressionId, owners: Value, name: Str
     results.join(match thing {
       :nothing => Value()
       :named(path) => @member(site, path, name)
-      :number(_, _) => @unknown_attribute(site, name)
+      :number(_, _) => @attribute_of_unknown(site, name)
       _ if name is "__name__" | "__qualname__" | "__module__" | "__doc__" =>
         @unknown_attribute(site, name)
       :object(_) if name == "__class__" => @classes_of(site, Value.of(thing))
@@ -55,6 +55,7 @@ fn Tracer.set_attribute(edit self, site: ExpressionId, owners: Value, name: Str,
       :nothing => {}
       :object(object) => {
         @put(object, :at(:string(name)), assigned)
+        @note_field(name, assigned)
         if thing.receiver() is some(receiver) { @call_setters(site, receiver, name, assigned) }
       }
       :class(class) if @program.scopes[class].locals.has(name) => @overwrite(class, name, assigned)
@@ -72,6 +73,34 @@ fn Tracer.set_attribute(edit self, site: ExpressionId, owners: Value, name: Str,
 // The name is kept, since it may be a source's or a charge's.
 fn Tracer.unknown_attribute(edit self, site: ExpressionId, name: Str) -> Value {
   @named(site, "?.{name}")
+}
+
+// An unknown object may be of any audited class, so it may give any field or property of that name.
+fn Tracer.attribute_of_unknown(edit self, site: ExpressionId, name: Str) -> Value {
+  var found = union([@unknown_attribute(site, name), @load(:any_field(name))])
+  for method in copy (@methods.get(name) else return found) {
+    if @program.scopes[method].binding != :getter { continue }
+
+    values = @parameter_values(method, Arguments {}, @any_receiver(method))
+    found.join(shared_parts(@pool(Function { scope: method }, values)))
+  }
+
+  found
+}
+
+fn Tracer.note_field(edit self, name: Str, held: Value) {
+  @store(:any_field(name), shared_parts(held))
+}
+
+// Something unknown stands for any amount or instance, but not for these, which have no name to be
+// found by when they're changed or called.
+fn shared_parts(held: Value) -> Value {
+  var parts = Value()
+  for thing, _ in held.things {
+    if thing.container() is not none or thing is :function(_) | :method(_, _) { parts.add(thing) }
+  }
+
+  parts
 }
 
 fn Tracer.call_method(

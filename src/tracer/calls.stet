@@ -122,8 +122,17 @@ fn Tracer.call(edit self, site: ExpressionId, callee: Value, arguments: Argument
 fn Tracer.call_named(edit self, site: ExpressionId, name: Str, arguments: Arguments) -> Value {
   owner = name.cut_last('.').0
   is_in_module = owner == "builtins" or @imported.has(owner)
-  if not is_in_module { @call_namesakes(site, policy.last_word(name), arguments) }
+  own = if is_in_module {
+    Value()
+  } else {
+    @call_namesakes(site, policy.last_word(name), arguments)
+  }
 
+  union([@call_unseen(site, name, arguments), own])
+}
+
+// Calls a function whose definition isn't in the audited code.
+fn Tracer.call_unseen(edit self, site: ExpressionId, name: Str, arguments: Arguments) -> Value {
   charges = @charges_of(:named(name))
   for charge in charges { @post(site, charge, arguments.amount_of(charge)) }
 

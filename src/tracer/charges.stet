@@ -58,7 +58,7 @@ fn Tracer.charges_of(self, callee: Thing) -> List<Charge> {
 fn Tracer.call_unset(edit self, site: ExpressionId, name: Str, arguments: Arguments) {
   if not @has_settled { return }
 
-  @call_namesakes(site, name, arguments)
+  _ = @call_namesakes(site, name, arguments)
   for charge in @policy.charges_resembling(name) {
     @post(site, charge, arguments.amount_of(charge))
   }

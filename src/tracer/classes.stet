@@ -17,6 +17,12 @@ fn Tracer.define_class(edit self, edit frame: Frame, class: ScopeId) -> Value {
   var body = Frame { scope: class }
   @run_block(edit body, program.scopes[class].body)
 
+  for name in program.scopes[class].locals.keys().sorted() {
+    for container in @load(:variable(class, name)).containers() {
+      @note_field(name, container.value())
+    }
+  }
+
   @release_aliases(class)
 
   // A base may convert its subclasses' data, as an Enum does.
@@ -113,6 +119,7 @@ fn Tracer.fill_fields(edit self, instance: Object, class: ScopeId, arguments: Ar
     }
 
     @put(instance, :at(:string(field)), @carried(instance.site, :stored, given))
+    @note_field(field, given)
   }
 }
 
@@ -215,10 +222,18 @@ fn Tracer.any_receiver(self, function: ScopeId) -> Value? {
 }
 
 // An unknown object may be of any audited class, so each method of that name gets the arguments.
-fn Tracer.call_namesakes(edit self, site: ExpressionId, name: Str, arguments: Arguments) {
-  for method in copy (@methods.get(name) else return) {
+// Returns what they may give that an untraced result, or the policy's word on a source, would hide.
+fn Tracer.call_namesakes(edit self, site: ExpressionId, name: Str, arguments: Arguments) -> Value {
+  var results = Value()
+  for method in copy (@methods.get(name) else return results) {
+    if @program.scopes[method].binding == :getter { continue }
+
     values = @parameter_values(method, arguments, @any_receiver(method))
     @post_if_charge(site, Function { scope: method }, arguments, values)
-    _ = @pool(Function { scope: method }, values)
+    returned = @pool(Function { scope: method }, values)
+    is_source = not @policy.sources_named(name).is_empty()
+    results.join(if is_source { @floats_returned(site, returned) } else { shared_parts(returned) })
   }
+
+  results
 }

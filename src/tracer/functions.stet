@@ -44,13 +44,17 @@ fn Tracer.call_function(
   sources = @policy.sources_named(@full_name(function.scope))
   if sources.is_empty() { return @carried(site, :returned, returned) }
 
-  // The policy is believed about a source, except that it can't hide a float that's in plain sight.
-  var supplied = @supply(site, sources)
+  union([@supply(site, sources), @floats_returned(site, returned)])
+}
+
+// The policy is believed about a source, except that it can't hide a float that's in plain sight.
+fn Tracer.floats_returned(edit self, site: ExpressionId, returned: Value) -> Value {
+  var floats = Value()
   for thing, step in @carried(site, :returned, returned).things {
-    if thing is :number(seen, _) and seen.history.was_binary { supplied.add(thing, step) }
+    if thing is :number(seen, _) and seen.history.was_binary { floats.add(thing, step) }
   }
 
-  supplied
+  floats
 }
 
 fn Tracer.parameter_values(

@@ -42,7 +42,7 @@ fn Tracer.member(edit self, site: ExpressionId, path: Str, name: Str) -> Value {
   // A name outside the audit grows at most two words past an import, as decimal.Decimal.from_float
   // does. Otherwise a loop such as `node = node.parent` would make new names forever.
   is_near_import = @imported.has(path) or @imported.has(path.cut_last('.').0)
-  if is_near_import { @named(site, full_name) } else { @unknown_attribute(site, name) }
+  if is_near_import { @named(site, full_name) } else { @attribute_of_unknown(site, name) }
 }
 
 fn Tracer.module_scope(self, name: Str) -> ScopeId? { @program.modules[try @modules.file(name)] }

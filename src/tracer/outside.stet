@@ -45,7 +45,9 @@ fn Tracer.release(edit self, site: ExpressionId, given: Value) {
       :named(name) => {
         for charge in @charges_of(thing) { @post(site, charge, @untraced(site).value()) }
 
-        if name.strip_prefix("?.") is some(method) { @call_namesakes(site, method, anything) }
+        if name.strip_prefix("?.") is some(method) {
+          @release(site, @call_namesakes(site, method, anything))
+        }
       }
       :function(function) => {
         @release(site, @call_function(site, function, anything, @any_receiver(function.scope)))

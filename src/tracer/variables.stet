@@ -11,6 +11,7 @@ type Cell =
   | pooled_result(Function)
   | slot(Object, Slot)
   | charge_functions(Charge)  // What the policy's name for it may hold.
+  | any_field(Text)           // The containers and functions in all fields of that name.
   | bases(ScopeId)
   | instances(ScopeId)           // Including those of its subclasses.
   | released_instances(ScopeId)  // Those of them that outside code has been given.
