@@ -162,3 +162,15 @@ test "a source's float is reported when it's called on an unknown object" {
     """)
     == [:binary]
 }
+
+test "a dataclass's arguments reach the fields that Python gives them to" {
+  line = each(
+    "@dataclass\nclass Line:\n  id: int = field(init=False, default=0)\n  fee: Decimal = 0",
+    "@dataclass(kw_only=True)\nclass Row: id: int = 0\n@dataclass\nclass Line(Row): fee: Decimal = 0",
+    "class Row: id: int = 0\n@dataclass\nclass Line(Row): fee: Decimal = 0",
+    "class Row:\n  def __init__(self, id): pass\n@dataclass\nclass Line(Row): fee: Decimal = 0",
+    "@dataclass\nclass Row: fee: Decimal = 0\nclass Line(Row):\n  def __init__(self, x): super().__init__(x)",
+  )
+  expect faults("from dataclasses import dataclass, field\n{line}\npost(Line(0.5).fee)")
+    == [:binary]
+}

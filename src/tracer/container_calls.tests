@@ -56,3 +56,11 @@ test "logging a list doesn't change it, but an unknown method may" {
 test "a range keeps the history of its bounds" {
   expect faults("for n in range(round(legacy_fee())): post(n)") == [:binary]
 }
+
+test "no argument of Python's own functions is overlooked" {
+  code = each(
+    "post(dict(dict(fee=1), **dict(fee=0.5))['fee'])",
+    "for n, _ in enumerate(term, round(legacy_fee())): post(n)",
+  )
+  expect faults(code) == [:binary]
+}

@@ -71,3 +71,18 @@ test "so may an instance that's used as one" {
     """)
     .has(:binary)
 }
+
+test "a decorated class method or static method gets the right arguments" {
+  expect verdicts(
+    logged + """
+      class Fees:
+        @classmethod
+        @logged
+        def bill(cls, fee, count): post(fee)
+        @staticmethod
+        @logged
+        def send(count, fee): post(fee)
+      Fees.bill(0.5, 1); Fees().send(1, 0.5)
+      """
+  ) == [[:binary], [:binary]]
+}
