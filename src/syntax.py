@@ -7,8 +7,8 @@ import sys
 import warnings
 from dataclasses import dataclass, field
 
-from stet import (Argument, Binding, Expression, Form, Operator, Parameter, ParameterKind, Program,
-                  Scope, ScopeKind, Statement, Unreadable)
+from stet import (Argument, Binding, Expression, Field, Form, Operator, Parameter, ParameterKind,
+                  Program, Scope, ScopeKind, Statement, Unreadable)
 
 # Each term of a long sum, and each elif, is a level deeper than the one before.
 sys.setrecursionlimit(20_000)
@@ -87,6 +87,25 @@ def is_special(name, decorators):
     if re.fullmatch(r"__\w+__", name):
         return name not in ("__new__", "__init__", "__post_init__")
     return any(last_name(decorator) in ("setter", "deleter") for decorator in decorators)
+
+
+def option(calls, name, default):
+    """The True or False that one of these calls is given under that name."""
+    given = [keyword.value for call in calls for keyword in getattr(call, "keywords", []) if keyword.arg == name]
+    return bool(given[0].value) if given and isinstance(given[0], ast.Constant) else default
+
+
+def fields_of(node):
+    by_keyword = option(node.decorator_list, "kw_only", False)
+    for line in node.body:
+        if not (isinstance(line, ast.AnnAssign) and line.simple):
+            continue
+        words = re.findall(r"\w+", ast.unparse(line.annotation))
+        if "KW_ONLY" in words:
+            by_keyword = True
+        elif "ClassVar" not in words:
+            is_positional = option([line.value], "init", True) and not option([line.value], "kw_only", by_keyword)
+            yield Field(line.target.id, is_positional)
 
 
 @dataclass
@@ -177,7 +196,8 @@ class Translator:
     def parameters(self, arguments):
         ordinary = arguments.posonlyargs + arguments.args
         defaults = [None] * (len(ordinary) - len(arguments.defaults)) + arguments.defaults
-        groups = [(ParameterKind.ordinary, ordinary, defaults),
+        groups = [(ParameterKind.positional_only, arguments.posonlyargs, defaults),
+                  (ParameterKind.ordinary, arguments.args, defaults[len(arguments.posonlyargs):]),
                   (ParameterKind.extra_positional, [arguments.vararg], [None]),
                   (ParameterKind.keyword_only, arguments.kwonlyargs, arguments.kw_defaults),
                   (ParameterKind.extra_named, [arguments.kwarg], [None])]
@@ -185,11 +205,8 @@ class Translator:
                 for kind, nodes, presets in groups for node, default in zip(nodes, presets) if node]
 
     def class_body(self, node):
-        fields = [line.target.id for line in node.body
-                  if isinstance(line, ast.AnnAssign) and line.simple
-                  and not re.search(r"\b(ClassVar|KW_ONLY)\b", ast.unparse(line.annotation))]
         self.open_scope(ScopeKind.class_body, node.name, node, bases=self.each(node.bases),
-                        decorators=self.each(node.decorator_list), fields=fields,
+                        decorators=self.each(node.decorator_list), fields=list(fields_of(node)),
                         is_abstract=any(is_abstract_method(line) for line in node.body))
         return Form.define(self.close_scope(self.block(node.body)))
 

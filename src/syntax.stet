@@ -70,8 +70,12 @@ pub type ScopeKind = module | class_body | function | generator
 // What a function is given when it's reached through an object.
 pub type Binding = instance_method | class_method | static_method | getter
 
-pub type ParameterKind = ordinary | keyword_only | extra_positional | extra_named
+pub type ParameterKind = positional_only | ordinary | keyword_only | extra_positional | extra_named
 pub data Parameter { name: Text, kind: ParameterKind, site: ExpressionId, preset: ExpressionId? }
+
+pub fn Parameter.takes_keyword(self) -> Bool { @kind is :ordinary | :keyword_only }
+
+pub data Field { name: Text, is_positional: Bool }
 
 pub data Scope {
   kind: ScopeKind,
@@ -89,8 +93,8 @@ pub data Scope {
   parameters: List<Parameter>,
   bases: List<ExpressionId>,
   is_abstract: Bool,
-  is_special: Bool,    // Python calls it by itself, as it does __add__ or a property's setter.
-  fields: List<Text>,  // A class's annotated names, which a dataclass takes as parameters.
+  is_special: Bool,     // Python calls it by itself, as it does __add__ or a property's setter.
+  fields: List<Field>,  // A class's annotated names, which a dataclass takes as parameters.
 }
 
 pub data Unreadable { file: Size, line: Size?, reason: Text }

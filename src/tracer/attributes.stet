@@ -114,6 +114,8 @@ fn Tracer.call_method(
   for thing, step in receivers.things {
     receiver = Value.of(thing, step)
     arguments.receiver = receiver
+    if name == "__init__" { @call_generated_init(site, thing, arguments) }
+
     builtin = match thing {
       :number(Amount { kind: :text, .. }, _) => @made_outside(site, [receiver] + arguments.all())
       :named(path) if @modules.has(path) => none

@@ -5,6 +5,7 @@ type Arguments {
   positional: List<Value> = [],
   named: Map<Text, Value> = Map(),
   spread: Value? = none,          // What any other argument may be, after *args or **kwargs.
+  has_starred: Bool = false,      // Some of the spread is passed by position.
   receiver: Value = Value(),      // The x in x.f().
   is_from_outside: Bool = false,  // Any parameter that's left may be given anything.
 }
@@ -58,6 +59,7 @@ fn Tracer.evaluate_arguments(edit self, edit frame: Frame, written: [Argument]) 
           for index in 0..size { arguments.positional.push(@any_item(site, items, index)) }
         } else {
           arguments.add_spread(@any_item(site, items))
+          arguments.has_starred = true
         }
       }
     }

@@ -79,50 +79,6 @@ fn Tracer.definers(self, class: ScopeId, name: Str, above: ScopeId? = none) -> L
   candidates.filter(id => not candidates.any(other => other != id and @ancestry(other).has(id)))
 }
 
-fn Tracer.construct(edit self, site: ExpressionId, class: ScopeId, arguments: Arguments) -> Value {
-  @reached.add(class)
-  @note_call(class)
-
-  instance = @object(site, :instance(class))
-  for id in @ancestry(class) { @store(:instances(id), instance.value()) }
-
-  receiver = Receiver { class, instance }
-  if @definers(class, "__init__").is_empty() {
-    @fill_fields(instance, class, arguments)
-    _ = @call(site, @class_attribute(site, receiver, "__post_init__"), Arguments {})
-  } else {
-    _ = @call(site, @class_attribute(site, receiver, "__init__"), arguments)
-  }
-
-  union([instance.value(), @call_special(site, instance.value(), ["__new__"], arguments)])
-}
-
-// What a dataclass or a NamedTuple does with its arguments.
-fn Tracer.fill_fields(edit self, instance: Object, class: ScopeId, arguments: Arguments) {
-  var fields = List<Text>()
-  for id in reverse @ancestry(class) {
-    for field in @program.scopes[id].fields { fields.push_unique(field) }
-  }
-
-  // A base such as a database model may convert what it's given.
-  if @has_outside_base(class) {
-    @expose(instance.site, instance)
-    @release(instance.site, union(arguments.all()))
-  }
-
-  for name in arguments.named.keys() { fields.push_unique(name) }
-  for index, field in fields {
-    given = if arguments.is_from_outside {
-      @untraced(instance.site).value()
-    } else {
-      arguments.find(index, field) else continue
-    }
-
-    @put(instance, :at(:string(field)), @carried(instance.site, :stored, given))
-    @note_field(field, given)
-  }
-}
-
 // What the receiver's class has under that name, with methods bound and properties called.
 fn Tracer.class_attribute(
   edit self,
@@ -136,7 +92,7 @@ fn Tracer.class_attribute(
     for thing, step in @load(:variable(definer, name)).things {
       found.join(
         if thing is :function(function) {
-          @bind(site, function, receiver)
+          @bind(site, function, @binding(function, definer, name), receiver)
         } else {
           Value.of(thing, step)
         }
@@ -147,8 +103,26 @@ fn Tracer.class_attribute(
   found
 }
 
-fn Tracer.bind(edit self, site: ExpressionId, function: Function, receiver: Receiver) -> Value {
-  match (@program.scopes[function.scope].binding, receiver.instance) {
+// `@classmethod` and the like apply to whatever the decorators below them return.
+fn Tracer.binding(self, member: Function, class: ScopeId, name: Str) -> Binding {
+  if @program.class_of(member.scope) != class and @methods.get(name) is some(namesakes) {
+    for id in namesakes {
+      written = @program.scopes[id]
+      if written.parent == class and not written.decorators.is_empty() { return written.binding }
+    }
+  }
+
+  @program.scopes[member.scope].binding
+}
+
+fn Tracer.bind(
+  edit self,
+  site: ExpressionId,
+  function: Function,
+  binding: Binding,
+  receiver: Receiver,
+) -> Value {
+  match (binding, receiver.instance) {
     (:class_method, _) => Value.of(:method(function, Receiver { ..receiver, instance: none }))
     (:static_method, _) | (_, none) => Value.of(:function(function))
     (:instance_method, _) => Value.of(:method(function, receiver))

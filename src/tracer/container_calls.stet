@@ -22,13 +22,17 @@ fn Tracer.call_container_function(
       union([made, arguments.named.get("default") else Value()])
     }
     "builtins.range" => @new_list(site, @without_constants(site, union(arguments.all())))
+    "builtins.iter" if arguments.positional.size == 2 => none  // It calls its first argument.
     "builtins.list" | "builtins.tuple" | "builtins.set" | "builtins.frozenset" | "builtins.iter"
         | "builtins.reversed" | "builtins.sorted" => {
       @new_list(site, @shown_to(site, arguments.named.get("key"), @any_item(site, first)))
     }
     "builtins.filter" => @new_list(site, @shown_to(site, first, @any_item(site, second)))
-    "builtins.enumerate" =>
-      @new_list(site, @new_tuple(site, [@count(site), @any_item(site, first)]))
+    "builtins.enumerate" => {
+      counts =
+        union([@count(site), @without_constants(site, arguments.find(1, "start") else Value())])
+      @new_list(site, @new_tuple(site, [counts, @any_item(site, first)]))
+    }
     "builtins.zip" if has_fixed_count => {
       @new_list(site, @new_tuple(site, arguments.positional.map(list => @any_item(site, list))))
     }
@@ -42,13 +46,13 @@ fn Tracer.call_container_function(
     }
     "builtins.dict" | "collections.OrderedDict" => {
       dict = @object(site, :dict)
-      @update(site, dict, first, arguments.named)
+      @update(site, dict, first, arguments.named, arguments.spread)
       dict.value()
     }
     "collections.defaultdict" => {
       dict = @object(site, :dict)
       @put(dict, :elsewhere, @call(site, first, Arguments {}))
-      @update(site, dict, second, arguments.named)
+      @update(site, dict, second, arguments.named, arguments.spread)
       dict.value()
     }
     else => none
@@ -81,7 +85,7 @@ fn Tracer.call_container_method(
     (:list, "pop") => return @get(container, none)
     (_, "copy") => return receiver
     (_, "count" | "index") => return @count(site)
-    (:dict, "update") => @update(site, container, first, arguments.named)
+    (:dict, "update") => @update(site, container, first, arguments.named, arguments.spread)
     (:list, "append" | "add") => @put(container, :elsewhere, @carried(site, :stored, first))
     (:list, "insert") => @put(container, :elsewhere, @carried(site, :stored, second))
     (:list, "extend" | "update") =>
@@ -128,14 +132,19 @@ fn Tracer.total(
   }
 }
 
-// Copies in another dict or a list of pairs, and then the named arguments.
+// Copies in another dict or a list of pairs, the named arguments, and those under any name.
 fn Tracer.update(
   edit self,
   site: ExpressionId,
   dict: Object,
   source: Value,
   named: Map<Text, Value>,
+  spread: Value?,
 ) {
+  if spread is some(items) and not items.things.is_empty() {
+    @set_item(site, dict.value(), @untraced(site).value(), items)
+  }
+
   for thing, step in source.things {
     if thing.container() is some(other) and other.shape == :dict {
       for key, key_step in @load(:slot(other, :keys)).things {

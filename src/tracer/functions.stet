@@ -80,8 +80,13 @@ fn Tracer.argument_for(
     return @extra_arguments(parameters, index, arguments)
   }
 
-  if parameter.kind == :ordinary and arguments.positional.get(index) is some(given) { return given }
-  if arguments.named.get(parameter.name) is some(given) { return given }
+  if parameter.kind != :keyword_only and arguments.positional.get(index) is some(given) {
+    return given
+  }
+
+  if parameter.takes_keyword() and arguments.named.get(parameter.name) is some(given) {
+    return given
+  }
 
   var options = arguments.spread else Value()
   if parameter.preset is some(preset) { options.join(@load(:preset(preset))) }
@@ -104,20 +109,16 @@ fn Tracer.extra_arguments(
   if arguments.is_from_outside { unplaced.add_route(@untraced(site)) }
   if parameters[index].kind == :extra_positional {
     extras = arguments.positional[min(index, arguments.positional.size)..]
-    if arguments.spread is none and not arguments.is_from_outside {
-      return @new_tuple(site, extras)
-    }
+    if not (arguments.has_starred or arguments.is_from_outside) { return @new_tuple(site, extras) }
 
     return @new_list(site, union([union(extras), unplaced]))
   }
 
   dict = @object(site, :dict)
-  if not unplaced.things.is_empty() {
-    @set_item(site, dict.value(), @untraced(site).value(), unplaced)
-  }
-
-  extras = arguments.named.filter((name, _) => not parameters.any(other => other.name == name))
-  @update(site, dict, Value(), extras)
+  extras = arguments.named.filter(
+    (name, _) => not parameters.any(other => other.takes_keyword() and other.name == name)
+  )
+  @update(site, dict, Value(), extras, unplaced)
   dict.value()
 }
 

@@ -13,6 +13,7 @@ part numbers
 part containers
 part container_calls
 part classes
+part constructors
 part special_methods
 part decorators
 part outside
@@ -20,7 +21,7 @@ part outside
 import ../amount { Amount, History, Kind, Mode, Operator }
 import ../modules { Modules }
 import ../policy { Charge, Policy, Source }
-import ../syntax { Argument, Block, ExpressionId, Parameter, Program, ScopeId }
+import ../syntax { Argument, Binding, Block, ExpressionId, Parameter, Program, ScopeId }
 import ../trail { Action, Step, StepId, Trail }
 import ../value { Constant, Function, Object, Receiver, Route, Shape, Thing, Value }
 
