@@ -49,3 +49,30 @@ test "a function that's looked up by name isn't missed" {
   expect verdicts([("fees", fees), ("a", "import fees; getattr(fees, job)(0.5)")]) == [[:untraced]]
   expect verdicts([("fees", fees + "globals()[job](0.5)")]) == [[:untraced]]
 }
+
+const fees_code = "def bill(fee): post(fee)\nbill(1)"
+
+test "a project's folder doesn't hide the package that it's named after" {
+  expect verdicts([
+    ("srv.billing.scripts.run", "from billing import fees; fees.bill(0.5)"),
+    ("srv.billing.src.billing.__init__", ""),
+    ("srv.billing.src.billing.fees", fees_code),
+  ]) == [[:binary]]
+}
+
+test "a module may be imported by a call, or by its package's star" {
+  code = each(
+    "import importlib; importlib.import_module('billing.fees').bill(0.5)",
+    "from billing import *; fees.bill(0.5)",
+  )
+  expect verdicts([
+    ("a", code),
+    ("billing.__init__", "__all__ = ['fees']"),
+    ("billing.fees", fees_code),
+  ]) == [[:binary]]
+}
+
+test "a star import from outside may replace the settings above it" {
+  expect verdicts([("a", "FEE = 5\nfrom local import *\nLAB = 5\npost(FEE); post(LAB)")])
+    == [[:untraced], []]
+}
