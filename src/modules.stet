@@ -47,16 +47,29 @@ pub fn Modules.resolve(self, file: Size, level: Size, path: Str) -> List<Text> {
 
   if path is "decimal" | "math" { return [path] }
 
-  while not folder.is_empty() {
-    if not @is_package(folder) and @has("{folder}.{path}") { return ["{folder}.{path}"] }
-    folder = parent(folder)
-  }
-
   namesakes = @importable.get(last_word(path)) else return [path]
   matches = namesakes.keys().filter(name => {
     root = name.trim_suffix(path).trim_suffix(".")
     is_short_for(path, name) and (root == parent(importer) or not @is_package(root))
   })
+
+  while not folder.is_empty() {
+    nearest = "{folder}.{path}"
+    if not @is_package(folder) and @has(nearest) {
+      if @file(nearest) is not none { return [nearest] }
+
+      // Python prefers a module or a package anywhere on its path to a plain folder. A folder that
+      // holds its namesake is just the project's.
+      files = matches.filter(name => @file(name) is not none)
+      return if files.any(name => name.starts_with("{nearest}.")) {
+        files
+      } else {
+        files + [nearest]
+      }
+    }
+
+    folder = parent(folder)
+  }
 
   if matches.is_empty() { [path] } else { matches }
 }

@@ -137,11 +137,18 @@ fn Tracer.call_method(
   results
 }
 
-// Follows type, and getattr or setattr with a constant name. After globals(), eval or exec, any of
-// the module's functions may have been called. Returns none for what's then taken for outside code.
+// Follows type, and getattr, setattr or an import with a constant name. After globals(), eval or
+// exec, any of the module's functions may have been called. Returns none for what's then taken for
+// outside code.
 fn Tracer.call_lookup(edit self, site: ExpressionId, name: Str, arguments: Arguments) -> Value? {
   if name is "builtins.globals" | "builtins.eval" | "builtins.exec" {
     @release(site, Value.of(:named(@modules.name(@program.expressions[site].file))))
+  }
+
+  if name is "importlib.import_module" | "builtins.__import__" {
+    names = try arguments.find(0, "name")
+    found = @modules_called(site, names, with_top: name == "builtins.__import__")
+    return union([found, @untraced(site).value()])
   }
 
   if name == "builtins.type" and arguments.all() is [only] { return @classes_of(site, only) }

@@ -75,10 +75,11 @@ fn Tracer.inside(
 }
 
 fn Tracer.item(edit self, site: ExpressionId, containers: Value, keys: Value) -> Value {
-  items = @inside(site, containers, (tracer, container) => {
+  var items = @inside(site, containers, (tracer, container) => {
     union(slots_for(container, keys).map(slot => tracer.get(container, slot)))
   })
 
+  if containers.things.has(:named("sys.modules")) { items.join(@modules_called(site, keys)) }
   union([items, @own_item(site, containers, keys)])
 }
 

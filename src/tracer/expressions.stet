@@ -23,7 +23,10 @@ fn Tracer.evaluate(edit self, edit frame: Frame, site: ExpressionId) -> Value {
     }
     :formatted(number, places) => @format(site, @evaluate(edit frame, number), places)
     :attribute(owner, name) => @attribute(site, @evaluate(edit frame, owner), name)
-    :module(_, _) => @import_module(site)
+    :module(_, _) => {
+      @replace_settings(edit frame, site)
+      @import_module(site)
+    }
     :sign(operand) => {
       signed = @evaluate(edit frame, operand)
       union([@without_constants(site, signed), @call_special(site, signed, ["__neg__", "__pos__"])])

@@ -47,25 +47,78 @@ fn Tracer.member(edit self, site: ExpressionId, path: Str, name: Str) -> Value {
 
 fn Tracer.module_scope(self, name: Str) -> ScopeId? { @program.modules[try @modules.file(name)] }
 
-// What a module's `from x import *` lines make of a name, if they're known to define it.
-fn Tracer.starred(edit self, site: ExpressionId, module: ScopeId, name: Str) -> Value? {
-  var pending = copy @program.scopes[module].star_imports
-  var seen = Set<Text>(), meanings = List<Value>()
+// The modules that import_module(name) or sys.modules[name] may give, where the name is a constant.
+fn Tracer.modules_called(
+  edit self,
+  site: ExpressionId,
+  names: Value,
+  with_top: Bool = false,
+) -> Value {
+  var found = Value()
+  for thing, _ in names.things {
+    :number(_, some(:string(path))) = thing else continue
+    file = @program.expressions[site].file
+    var meanings = @modules.resolve(file, 0, path)
+    if with_top { meanings.append(@modules.resolve(file, 0, path.cut('.').0)) }
+    for name in meanings { found.join(@module_named(site, name)) }
+  }
+
+  found
+}
+
+// The modules that these `from x import *` lines take names from, each before those that it
+// overrides.
+fn Tracer.star_sources(self, lines: [ExpressionId]) -> List<Text> {
+  var pending = copy lines, sources = List<Text>()
   while pending.pop() is some(line) {
     for path in @imported_names(line) {
-      if seen.has(path) { continue }
+      if sources.has(path) { continue }
 
-      seen.add(path)
-      if @module_scope(path) is some(id) {
-        pending.extend(@program.scopes[id].star_imports)
-        if @program.scopes[id].locals.has(name) { meanings.push(@load(:variable(id, name))) }
-      } else if is_exported(path, name) {
-        meanings.push(@named(site, "{path}.{name}"))
-      }
+      sources.push(path)
+      if @module_scope(path) is some(id) { pending.extend(@program.scopes[id].star_imports) }
     }
   }
 
+  sources
+}
+
+// What a module's `from x import *` lines make of a name, if they're known to define it.
+fn Tracer.starred(edit self, site: ExpressionId, module: ScopeId, name: Str) -> Value? {
+  var meanings = List<Value>(), may_be_replaced = false
+  for path in @star_sources(@program.scopes[module].star_imports) {
+    if @module_scope(path) is some(id) and @program.scopes[id].locals.has(name) {
+      held = @load(:variable(id, name))
+      meanings.push(if may_be_replaced { @or_replaced(site, held) } else { held })
+    } else if @modules.has("{path}.{name}") and not @program.scopes[module].locals.has(name) {
+      meanings.push(@module_named(site, "{path}.{name}"))
+    } else if is_exported(path, name) {
+      meanings.push(@named(site, "{path}.{name}"))
+    }
+
+    if @may_hold_settings(path) { may_be_replaced = true }
+  }
+
   if meanings.is_empty() { none } else { union(meanings) }
+}
+
+fn Tracer.may_hold_settings(self, path: Str) -> Bool {
+  not @modules.has(path) and path is not "decimal" | "math" | "typing"
+}
+
+fn Tracer.or_replaced(edit self, site: ExpressionId, held: Value) -> Value {
+  if not holds_data(held) { return held }
+  union([held, @record(site, :released, Amount(:unknown, none)).value()])
+}
+
+// If that import is a star's, and reaches outside the audit, it may replace the data that's above
+// it.
+fn Tracer.replace_settings(edit self, edit frame: Frame, site: ExpressionId) {
+  if not @program.scopes[frame.scope].star_imports.has(site) { return }
+  if not @star_sources([site]).any(path => @may_hold_settings(path)) { return }
+
+  for name, held in copy (frame.variables else return) {
+    @write_variable(edit frame, name, @or_replaced(site, held))
+  }
 }
 
 table is_exported(module: Str, name: Str) -> Bool {
