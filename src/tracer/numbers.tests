@@ -76,3 +76,17 @@ test "the code's own round or format isn't taken for Python's" {
   expect faults("def round(x, n): return x\npost(round(rate(), 2))") == [:unrounded]
   expect faults("def format(x, n): return x\npost(format(rate(), '.2f'))") == [:unrounded]
 }
+
+test "a lower precision is noticed however it's set, and whatever the decimal becomes" {
+  code = each(
+    "from decimal import *; setcontext(Context(prec=4)); post(tuition() * 3)",
+    "decimal.setcontext(decimal.Context(4)); post(tuition() * 3)",
+    "decimal.setcontext(decimal.BasicContext); post(tuition() * 3)",
+    "decimal.getcontext().prec = 4; post(str(tuition() * 3))",
+  )
+  expect faults(code) == [:untraced]
+}
+
+test "a context gives the mode when the rounding is None" {
+  expect faults("post(rate().quantize(CENT, None, ours))") == [:wrong_mode]
+}
