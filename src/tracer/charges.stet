@@ -81,9 +81,7 @@ fn Tracer.post_if_charge(
 // `charged` is none if the call has no argument that the policy describes. The charge is then noted
 // with no routes, and doesn't pass.
 fn Tracer.post(edit self, site: ExpressionId, charge: Charge, charged: Value?) {
-  var routes = if charged is some(given) { @routes(site, given) } else { [] }
-  if routes.any(route => route.amount.kind == :decimal) { routes.append(@lost_digits(site)) }
-
+  routes = @final_routes(site, charged else Value())
   steps = routes.map(route => @record(site, :charged, route.amount, [route]).step)
   @pass.charges.get_or_insert(site, Set()).extend(steps)
   @pass.used_charges.add(charge)

@@ -122,7 +122,8 @@ fn Tracer.replace_settings(edit self, edit frame: Frame, site: ExpressionId) {
 }
 
 table is_exported(module: Str, name: Str) -> Bool {
-  "decimal" | "Decimal" => true
+  "decimal" | "Decimal" or "Context" or "BasicContext" or "ExtendedContext" => true
+  "decimal" | "setcontext" or "localcontext" => true
   "math"    | "floor" or "ceil" or "trunc" or "pow" or "sqrt" or "fsum" => true
-  _         | _         => false
+  _         | _                              => false
 }

@@ -61,13 +61,15 @@ fn Tracer.call_number_method(
 
 // What decides a Decimal method's mode: its rounding, or else the context that follows that.
 fn Arguments.rounding(self, position: Int) -> Value? {
-  @find(position, "rounding") else @find(position + 1, "context")
+  context = @find(position + 1, "context")
+  rounding = @find(position, "rounding") else return context
+  if rounding.things.has(:nothing) { union([rounding, context else Value()]) } else { rounding }
 }
 
 fn power_of_ten(exponent: Int?) -> Amount { Amount(:decimal, exponent?.checked_mul(-1)) }
 
 fn Tracer.convert(edit self, site: ExpressionId, given: Value, kind: Kind) -> Value {
-  union(@routes(site, given).map(route => {
+  union(@final_routes(site, given).map(route => {
     converted = route.amount.converted(kind)
 
     // Decimal("0.01") is how a decimal is written, so it's shown as one step.
@@ -157,18 +159,44 @@ fn Tracer.call_round(edit self, site: ExpressionId, given: Value, digits: Value)
 }
 
 fn Tracer.round_to_int(edit self, site: ExpressionId, given: Value, mode: Mode) -> Value {
-  union(@routes(site, given).map(route => {
+  union(@final_routes(site, given).map(route => {
     action: Action = if route.amount.fits(0) { :unchanged } else { :rounded }
     @record(site, action, route.amount.rounded(0, mode).converted(:int), [route]).value()
   }))
 }
 
-// Once any code lowers `getcontext().prec`, any sum or product of Decimals may be rounded. These
-// are the routes that say so.
-fn Tracer.lost_digits(edit self, site: ExpressionId) -> List<Route> {
-  @routes(site, @load(:stray_attribute("prec")))
-    .filter(route => not (route.integer() is some(digits) and digits >= decimal_precision))
-    .map(route => @record(site, :cut_short, Amount(:unknown, none), [route]))
+// Notes the mode and precision that an outside call may give to decimal's context.
+fn Tracer.note_context(edit self, site: ExpressionId, name: Str, arguments: Arguments) {
+  if not name.starts_with("decimal.") { return }
+
+  for thing, _ in union([arguments.receiver] + arguments.all()).things {
+    if thing is :named("decimal.BasicContext" | "decimal.ExtendedContext") {
+      @store(:stray_attribute("prec"), @literal(site, Amount(:int, 0), :integer(9)))
+    }
+  }
+
+  if name is not "decimal.Context" | "decimal.setcontext" | "decimal.localcontext" { return }
+  if arguments.all().is_empty() { return }
+
+  @store(:stray_attribute("rounding"), @untraced(site).value())
+  position: Int? = if name == "decimal.Context" { 0 } else { none }
+  if arguments.find(position, "prec") is some(digits) { @store(:stray_attribute("prec"), digits) }
+}
+
+// Once any code lowers `getcontext().prec`, any sum or product of Decimals may be rounded. So where
+// a Decimal is charged or turned into something else, it gains a route that says so.
+fn Tracer.final_routes(edit self, site: ExpressionId, given: Value) -> List<Route> {
+  var routes = @routes(site, given)
+  precisions = @routes(site, @load(:stray_attribute("prec")))
+  low = precisions.first_where(
+    route => not (route.integer() is some(digits) and digits >= decimal_precision)
+  ) else return routes
+  for route in routes.filter(each => each.amount.kind == :decimal) {
+    cut = Amount { ..route.amount, history: History { ..route.amount.history, was_untraced: true } }
+    routes.push(@record(site, :cut_short, cut, [route, low]))
+  }
+
+  routes
 }
 
 // Writes a number as text, as f"{x:.2f}" does, or without `places`, as f"{x}" does.
@@ -176,7 +204,7 @@ fn Tracer.format(edit self, site: ExpressionId, given: Value, places: Int?) -> V
   if places is none { return @convert(site, given, :text) }
 
   // Even an int is written with that many places.
-  union(@routes(site, @round(site, given, [places])).map(route => {
+  union(@final_routes(site, @round(site, given, [places])).map(route => {
     @record(site, :converted, Amount(:text, places, route.amount.history), [route]).value()
   }))
 }

@@ -10,12 +10,7 @@ fn Tracer.call_observer(edit self, site: ExpressionId, name: Str) -> Value? {
 }
 
 fn Tracer.call_outside(edit self, site: ExpressionId, name: Str, arguments: Arguments) -> Value {
-  if name is "decimal.Context" | "decimal.setcontext" | "decimal.localcontext"
-      and not arguments.all().is_empty() {
-    @store(:stray_attribute("rounding"), @untraced(site).value())
-    if arguments.named.get("prec") is some(digits) { @store(:stray_attribute("prec"), digits) }
-  }
-
+  @note_context(site, name, arguments)
   @hand_outside(site, [arguments.receiver] + arguments.all())
 }
 
