@@ -1,5 +1,6 @@
 """The Python side of syntax.stet. It only translates syntax, and never runs the code it reads."""
 import ast
+import builtins
 import decimal
 import importlib.util
 import re
@@ -20,6 +21,9 @@ OPERATORS = {ast.Add: Operator.add, ast.Sub: Operator.subtract, ast.Mult: Operat
              ast.Div: Operator.divide, ast.FloorDiv: Operator.floor_divide, ast.Mod: Operator.remainder}
 BINDINGS = {"staticmethod": Binding.static_method, "classmethod": Binding.class_method,
             "property": Binding.getter, "cached_property": Binding.getter}
+BRANCHING = (ast.If, ast.For, ast.While, ast.Try, ast.TryStar, ast.With, ast.Match)
+CONSUMERS = {"all", "any", "dict", "extend", "frozenset", "fsum", "join", "list", "max", "min", "next", "prod", "set",
+             "sorted", "sum", "tuple", "update"}
 IMPLIED_BINDINGS = {"__new__": Binding.class_method, "__init_subclass__": Binding.class_method}
 
 
@@ -118,6 +122,7 @@ class ScopeDraft:
     parent: int | None
     body: list = field(default_factory=list)
     locals: set = field(default_factory=set)
+    porous: set = field(default_factory=set)
     globals: set = field(default_factory=set)
     captured: set = field(default_factory=set)
     star_imports: list = field(default_factory=list)
@@ -135,6 +140,7 @@ class Translator:
         self.scopes, self.statements, self.expressions = [], [], []
         self.open_scopes = []
         self.nonlocals = set()  # Pairs of a scope and a name that it declares nonlocal.
+        self.may_skip = {}  # For each module and class, whether its current statement branches.
         self.renamed = {}  # A comprehension's variables get names that nothing else can have.
 
     def module(self, file, data):
@@ -142,7 +148,9 @@ class Translator:
         self.file = file
         self.lines = importlib.util.decode_source(data).encode().split(b"\n")
         self.open_scope(ScopeKind.module, "", TOP_OF_FILE)
-        return self.close_scope(self.block(tree.body))
+        body = self.definitions(tree.body)
+        self.scope.porous &= vars(builtins).keys()
+        return self.close_scope(body)
 
     # Scopes and names
 
@@ -162,6 +170,8 @@ class Translator:
         return self.open_scopes.pop()
 
     def mention(self, name):
+        if self.renamed and name not in self.renamed and self.scope.kind == ScopeKind.class_body:
+            self.scope.porous.add(name)  # A comprehension doesn't see its class's names.
         name = self.renamed.get(name, name)
         for outer in self.open_scopes[:-1]:
             self.scopes[outer].captured.add(name)
@@ -172,8 +182,18 @@ class Translator:
         if name in self.scope.globals:
             self.scopes[self.open_scopes[0]].locals.add(name)
         elif (self.open_scopes[-1], name) not in self.nonlocals:
+            if name not in self.scope.locals and self.may_skip.get(self.open_scopes[-1]):
+                self.scope.porous.add(name)
             self.scope.locals.add(name)
         return name
+
+    def bind_outside_generators(self, name):
+        inner = self.open_scopes
+        while self.scope.name.endswith("<generator>"):
+            self.open_scopes = self.open_scopes[:-1]
+        self.bind(name)
+        self.open_scopes = inner
+        return self.mention(name)
 
     def function(self, node, name, decorator_list, body):
         binding, decorators = IMPLIED_BINDINGS.get(name, Binding.instance_method), []
@@ -208,7 +228,15 @@ class Translator:
         self.open_scope(ScopeKind.class_body, node.name, node, bases=self.each(node.bases),
                         decorators=self.each(node.decorator_list), fields=list(fields_of(node)),
                         is_abstract=any(is_abstract_method(line) for line in node.body))
-        return Form.define(self.close_scope(self.block(node.body)))
+        return Form.define(self.close_scope(self.definitions(node.body)))
+
+    def definitions(self, nodes):
+        """A module's or a class's block. A name that's first bound in a branch or a loop may stay unbound."""
+        body = []
+        for node in nodes:
+            self.may_skip[self.open_scopes[-1]] = isinstance(node, BRANCHING)
+            body += self.block([node])
+        return body
 
     def class_options(self, node):
         """A metaclass, or a base that takes options, may do anything with the class."""
@@ -374,7 +402,7 @@ class Translator:
             case ast.Name(name, context):
                 return Form.variable(self.bind(name) if isinstance(context, ast.Store) else self.mention(name))
             case ast.NamedExpr(target, value):
-                return Form.may_assign(self.bind(target.id), self.expression(value))
+                return Form.may_assign(self.bind_outside_generators(target.id), self.expression(value))
             case ast.Attribute(value, name):
                 return Form.attribute(self.expression(value), unmangled(name))
             case ast.Subscript(value, key):
@@ -383,6 +411,10 @@ class Translator:
                 return Form.interpolated(self.children(node))
             case ast.Slice():
                 return Form.slice(self.children(node))
+            case ast.Call(function, [ast.GeneratorExp() as items, *rest], keywords) if last_name(function) in CONSUMERS:
+                # These run a generator during the call.
+                first = Argument.positional(self.add(items, Form.collect(False, self.comprehension(items))))
+                return Form.call(self.expression(function), [first, *map(self.argument, rest + keywords)])
             case ast.Call(function, positional, keywords):
                 return Form.call(self.expression(function), [self.argument(a) for a in positional + keywords])
             case ast.Lambda(_, body):
@@ -400,15 +432,13 @@ class Translator:
             case ast.ListComp() | ast.SetComp() | ast.DictComp():
                 return Form.collect(isinstance(node, ast.DictComp), self.comprehension(node))
             case ast.GeneratorExp():
-                # It runs later, and sees what its variables hold then, as a function would.
-                self.open_scope(ScopeKind.generator, "<generator>", node)
-                return Form.call(self.add(node, Form.define(self.close_scope(self.comprehension(node)))), [])
+                return self.generator(node)
             case ast.Yield(value) | ast.YieldFrom(value):
                 if self.scope.kind not in (ScopeKind.function, ScopeKind.generator):
                     raise SyntaxError("'yield' outside function", (None, node.lineno, None, None))
                 self.scope.kind = ScopeKind.generator
                 item = self.expression(value) if value else self.add(node, Form.nothing)
-                return Form.emit(None, self.add(node, Form.any_item(item)) if isinstance(node, ast.YieldFrom) else item)
+                return Form.yielded(self.add(node, Form.any_item(item)) if isinstance(node, ast.YieldFrom) else item)
         return Form.opaque(self.children(node))
 
     def operation(self, left, operator, right, in_place):
@@ -442,9 +472,6 @@ class Translator:
                 return Argument.spread(self.any_value(value, self.expression(value)))
             case ast.keyword(name, value):
                 return Argument.named(name, self.expression(value))
-            case ast.GeneratorExp():
-                # As in sum(…), it's taken to run during the call.
-                return Argument.positional(self.add(node, Form.collect(False, self.comprehension(node))))
         return Argument.positional(self.expression(node))
 
     def any_value(self, node, mapping):
@@ -465,6 +492,16 @@ class Translator:
             any_key = self.add(value, Form.opaque([self.add(value, Form.any_item(mapping))]))
             return self.emit(value, any_key, self.any_value(value, mapping))
         return self.emit(value, self.expression(key), self.expression(value))
+
+    def generator(self, node):
+        """It's given its first loop's items at once. The rest runs later, and sees what its variables hold then."""
+        first, *rest = node.generators
+        items = Argument.positional(self.expression(first.iter))
+        parameter = Parameter("#items", ParameterKind.ordinary, self.add(first.iter, Form.nothing), None)
+        self.open_scope(ScopeKind.generator, "<generator>", node, parameters=[parameter], locals={"#items"})
+        given = ast.copy_location(ast.Name("#items", ast.Load()), first.iter)
+        body = self.comprehension(ast.GeneratorExp(node.elt, [ast.comprehension(first.target, given, first.ifs, 0), *rest]))
+        return Form.call(self.add(node, Form.define(self.close_scope(body))), [items])
 
     def comprehension(self, node):
         """Returns nested loops that emit each of its items."""

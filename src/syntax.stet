@@ -40,6 +40,7 @@ pub type Form =
   | rest(ExpressionId)                   // the target in `first, *rest = xs`
   | collect(is_dict: Bool, body: Block)  // a container of all that the block emits
   | emit(key: ExpressionId?, item: ExpressionId)
+  | yielded(ExpressionId)
   | may_assign(Text, ExpressionId)  // `:=`, which may be in a part that doesn't run
   | define(ScopeId)
   | module(level: Size, path: Text)   // `level` counts a relative import's dots
@@ -85,6 +86,8 @@ pub data Scope {
   parent: ScopeId?,
   body: Block,
   locals: Set<Text>,
+  // A module's or class's locals that may not hide a builtin's, a base's or an outer one.
+  porous: Set<Text>,
   globals: Set<Text>,
   captured: Set<Text>,  // The names that scopes inside this one mention.
   star_imports: List<ExpressionId>,

@@ -82,7 +82,9 @@ fn Tracer.evaluate_call(
   }
 
   function = @evaluate(edit frame, callee)
-  if function.things.has(:named("builtins.super")) and @parents(frame, site) is some(parents) {
+  arguments = @evaluate_arguments(edit frame, written)
+  if function.things.has(:named("builtins.super"))
+      and @parents(frame, site, arguments) is some(parents) {
     return parents
   }
 
@@ -90,7 +92,6 @@ fn Tracer.evaluate_call(
     @release(site, union(frame.variables?.values() else []))
   }
 
-  arguments = @evaluate_arguments(edit frame, written)
   if function.is_unset() and program.callee_name(site) is some(name) {
     @call_unset(site, name, arguments)
   }

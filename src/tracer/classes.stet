@@ -76,7 +76,8 @@ fn Tracer.definers(self, class: ScopeId, name: Str, above: ScopeId? = none) -> L
   // Python keeps each class's __private names apart, so none overrides another.
   if name.starts_with("__") and not name.ends_with("__") { return candidates }
 
-  candidates.filter(id => not candidates.any(other => other != id and @ancestry(other).has(id)))
+  sure = candidates.filter(id => not @program.scopes[id].porous.has(name))
+  candidates.filter(id => not sure.any(other => other != id and @ancestry(other).has(id)))
 }
 
 // What the receiver's class has under that name, with methods bound and properties called.
@@ -169,11 +170,19 @@ fn Tracer.object_attribute(
   union([found, @load(:stray_attribute(name))])
 }
 
-// What super() returns in a method.
-fn Tracer.parents(edit self, frame: Frame, site: ExpressionId) -> Value? {
+// What super() returns in a method, or super(Class, self) anywhere.
+fn Tracer.parents(edit self, frame: Frame, site: ExpressionId, arguments: Arguments) -> Value? {
+  if arguments.positional is [classes, selves] {
+    [:class(given)] = classes.things.keys() else return none
+    return parents_above(given, selves)
+  }
+
   class = try @program.class_of(frame.scope)
   first = try @program.scopes[frame.scope].parameters.first()
-  selves = @read_variable(frame, site, first.name)
+  parents_above(class, @read_variable(frame, site, first.name))
+}
+
+fn parents_above(class: ScopeId, selves: Value) -> Value {
   union(selves.things.map((thing, step) => {
     if thing.receiver() is some(receiver) {
       Value.of(:parent(class, receiver))

@@ -56,6 +56,10 @@ fn Tracer.evaluate(edit self, edit frame: Frame, site: ExpressionId) -> Value {
       @set_item(site, collector.value(), keys, @evaluate(edit frame, item))
       @untraced(site).value()
     }
+    :yielded(item) => {
+      @put(@generator(frame.scope), :elsewhere, @evaluate(edit frame, item))
+      @untraced(site).value()
+    }
     :item(container, key) => {
       operands = @evaluate_each(edit frame, [container, key])
       if program.expressions[key].form is not :slice(_) {

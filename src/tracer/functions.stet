@@ -122,11 +122,16 @@ fn Tracer.extra_arguments(
   dict.value()
 }
 
+// All that the running call of a generator yields.
+fn Tracer.generator(self, function: ScopeId) -> Object {
+  @object(@program.scopes[function].site, :list)
+}
+
 fn Tracer.run_body(edit self, function: Function, values: [Value]) -> Value {
   program = copy @program
   scope = program.scopes[function.scope]
   var frame = Frame { scope: function.scope, made_by: function.made_by }
-  if scope.kind == :generator { frame.collector = @object(scope.site, :list) }
+  if scope.kind == :generator { frame.collector = @generator(function.scope) }
   for index, parameter in scope.parameters {
     @write_variable(edit frame, parameter.name, @carried(parameter.site, :passed, values[index]))
   }

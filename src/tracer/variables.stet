@@ -33,22 +33,26 @@ fn Tracer.read_variable(edit self, frame: Frame, site: ExpressionId, name: Str) 
   module = @program.module_of(frame.scope)
   owner = @program.owner(frame.scope, name) else return @unassigned(site, module, name)
   var held = if owner == module { @starred(site, module, name) else Value() } else { Value() }
-  if owner != frame.scope { return union([@read_outer(frame, owner, name), held]) }
-
-  held.join(@load(:overwritten(owner, name)))
-  if frame.variables?.get(name) is some(local) {
-    held.join(local)
-  } else if @program.scopes[owner].kind is :module | :class_body {
-    // Until these assign a name, it has its meaning from further out.
-    outer = if @program.scopes[owner].parent is some(parent) {
-      @program.owner(parent, name)
+  var may_be_unassigned = @program.scopes[owner].porous.has(name)
+  if owner != frame.scope {
+    held = union([@read_outer(frame, owner, name), held])
+  } else {
+    held.join(@load(:overwritten(owner, name)))
+    if frame.variables?.get(name) is some(local) {
+      held.join(local)
     } else {
-      none
+      may_be_unassigned = true
     }
+  }
 
-    held.join(
-      if outer is some(id) { @load(:variable(id, name)) } else { @unassigned(site, module, name) }
-    )
+  // Until a class or a module assigns a name, it means the module's or the builtin. Data that's
+  // named like a builtin, such as a total called `sum`, isn't taken for it.
+  if not may_be_unassigned { return held }
+  match @program.scopes[owner].kind {
+    :class_body if @program.scopes[module].locals.has(name) =>
+      held.join(@load(:variable(module, name)))
+    :class_body | :module if not holds_data(held) => held.join(@unassigned(site, module, name))
+    else => {}
   }
 
   held
