@@ -94,3 +94,13 @@ test "a break goes through finally" {
     """)
     == [:binary]
 }
+
+test "suppress is known under another name" {
+  expect faults("""
+    from contextlib import suppress as ignoring
+    fee = rate()
+    with ignoring(KeyError): check(); fee = round(fee, 2)
+    post(fee)
+    """)
+    == [:unrounded]
+}
