@@ -319,12 +319,9 @@ class Translator:
         return self.add_statements(*self.evaluations(node.type), *caught) + self.block(node.body)
 
     def with_block(self, node):
-        items = [(item.context_expr, self.expression(item.context_expr), self.optional(item.optional_vars))
-                 for item in node.items]
+        items = [(self.expression(item.context_expr), self.optional(item.optional_vars)) for item in node.items]
         statement = Statement.branch([self.block(node.body)])
-        for written, manager, target in reversed(items):
-            if isinstance(written, ast.Call) and last_name(written.func) == "suppress":
-                statement = Statement.attempt(self.add_statements(statement), [[]], [], [])
+        for manager, target in reversed(items):
             statement = Statement.managed(manager, target, self.add_statements(statement))
         return [statement]
 

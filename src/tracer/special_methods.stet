@@ -208,7 +208,8 @@ fn Tracer.call_setters(
   }
 }
 
-// A `with` statement. A context manager in the audited code may swallow an exception.
+// A `with` statement. A context manager in the audited code may swallow an exception, as `suppress`
+// does.
 fn Tracer.run_with(
   edit self,
   edit frame: Frame,
@@ -227,7 +228,7 @@ fn Tracer.run_with(
   }
 
   if target is some(written) { @assign(edit frame, written, entered) }
-  if managers.things.any((thing, _) => thing is :object(_)) {
+  if managers.things.any((thing, _) => thing is :object(_) or thing == :named(suppressor)) {
     @run_attempt(edit frame, body, handlers: [[]], otherwise: [], cleanup: [])
   } else {
     @run_block(edit frame, body)
