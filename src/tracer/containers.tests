@@ -39,3 +39,12 @@ test "outside code may change a container, or call a function, that it's given" 
 test "each call has its own *args" {
   expect places("def first(*args): return args[0]\nfirst(rate()); post(first(tuition()))") == [2]
 }
+
+test "a lookup may find an equal key, add a key or change one" {
+  code = each(
+    "fees = \{Decimal('1.0'): 0.5}; post(fees.get(Decimal('1'), 0))",
+    "import collections; owing = collections.defaultdict(list); owing[1] = []; owing[0.5].append(who); post(max(owing))",
+    "class Cache:\n  def __delitem__(self, fees): fees[0] = 0.5\nfees = [1]; del Cache()[fees]; post(fees[0])",
+  )
+  expect faults(code) == [:binary]
+}
