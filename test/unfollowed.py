@@ -138,6 +138,7 @@ CULPRITS = [
     ("class Own:\n def __contains__(self, y): SPOIL", "X in Own()"),
     ("class Own:\n def __round__(self, y): SPOIL", "round(Own(), X)"),
     ("class Own:\n def __getitem__(self, y): SPOIL", "Own()[X]"),
+    ("class Own:\n def __delitem__(self, y): SPOIL", "del Own()[X]"),
     ("class Own:\n def __setitem__(self, y, item): SPOIL", "Own()[X] = 1"),
     ("class Own:\n def __setitem__(self, key, y): SPOIL", "Own()[0] = X"),
     ("class Own:\n def __setattr__(self, name, y): SPOIL", "Own().slot = X"),
