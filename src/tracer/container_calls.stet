@@ -51,6 +51,7 @@ fn Tracer.call_container_function(
     }
     "collections.defaultdict" => {
       dict = @object(site, :dict)
+      @store(:slot(dict, :factory), first)
       @put(dict, :elsewhere, @call(site, first, Arguments {}))
       @update(site, dict, second, arguments.named, arguments.spread)
       dict.value()

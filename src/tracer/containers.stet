@@ -6,10 +6,12 @@ type Slot =
   | elsewhere     // What's stored where the audit can't tell, and so may be under any key.
   | anywhere      // All of the above.
   | keys
+  | factory  // A defaultdict's, which adds each key that's looked up.
 
-// A list's items move, so only a tuple's positions and a dict's keys are told apart.
+// A list's items move, so only a tuple's positions and a dict's keys are told apart. Decimals
+// aren't, since those that are written differently may be equal.
 fn slot_for(container: Object, key: Thing) -> Slot? {
-  :number(_, some(constant)) = key else return none
+  :number(Amount { kind: :int | :text, .. }, some(constant)) = key else return none
   match (container.shape, constant) {
     (:tuple(_), :integer(0..)) | (:dict, :string(_)) => :at(constant)
     else => none
@@ -75,6 +77,12 @@ fn Tracer.inside(
 }
 
 fn Tracer.item(edit self, site: ExpressionId, containers: Value, keys: Value) -> Value {
+  for dict in containers.containers() {
+    if dict.shape == :dict and @cells.has(:slot(dict, :factory)) {
+      @store(:slot(dict, :keys), keys)
+    }
+  }
+
   var items = @inside(site, containers, (tracer, container) => {
     union(slots_for(container, keys).map(slot => tracer.get(container, slot)))
   })

@@ -141,9 +141,9 @@ fn Tracer.call_comparisons(edit self, site: ExpressionId, operands: [Value]) -> 
   results
 }
 
-// What `owners[key]` may be, for those that are instances.
+// What `owners[key]` may be, for those that are instances. It may follow a `del`.
 fn Tracer.own_item(edit self, site: ExpressionId, owners: Value, key: Value) -> Value {
-  var items = @call_special(site, owners, ["__getitem__"], passing([key]))
+  var items = @call_special(site, owners, ["__getitem__", "__delitem__"], passing([key]))
   for thing, _ in owners.things {
     if thing is :object(tuple) and tuple.shape is :instance(class) and @is_named_tuple(class) {
       items.join(@get(tuple, none))
