@@ -90,3 +90,8 @@ test "a lower precision is noticed however it's set, and whatever the decimal be
 test "a context gives the mode when the rounding is None" {
   expect faults("post(rate().quantize(CENT, None, ours))") == [:wrong_mode]
 }
+
+test "a cent may be made from a named number of places" {
+  cent = each("Decimal(10) ** -PLACES", "Decimal(1).scaleb(-PLACES)")
+  expect faults("PLACES = 2; post(rate().quantize({cent}))") == []
+}
