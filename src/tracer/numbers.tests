@@ -95,3 +95,12 @@ test "a cent may be made from a named number of places" {
   cent = each("Decimal(10) ** -PLACES", "Decimal(1).scaleb(-PLACES)")
   expect faults("PLACES = 2; post(rate().quantize({cent}))") == []
 }
+
+test "an exponent's signs give the same places on a name as on a literal" (
+  n: i8,
+  negations: [Bool; 3],
+) {
+  signs = negations.map(is_minus => if is_minus { "-" } else { "+" }).join("")
+  exponent = if negations.count(is_minus => is_minus) % 2 == 0 { Int(n) } else { -Int(n) }
+  expect places("N = {n}; post(tuition().scaleb({signs}{each("N", "({n})")}))") == [2 - exponent]
+}
