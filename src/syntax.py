@@ -384,8 +384,8 @@ class Translator:
                 return constant_form(value)
             case ast.UnaryOp(ast.USub(), ast.Constant(int() as value)):
                 return constant_form(-value)
-            case ast.UnaryOp(ast.USub() | ast.UAdd(), operand):
-                return Form.sign(self.expression(operand))
+            case ast.UnaryOp(ast.USub() | ast.UAdd() as sign, operand):
+                return Form.sign(self.expression(operand), isinstance(sign, ast.USub))
             case ast.Compare(ops=[ast.Is() | ast.IsNot()]):
                 return Form.condition([self.add(node, Form.either(self.children(node)))])
             case ast.UnaryOp(ast.Not()) | ast.Compare():

@@ -30,7 +30,7 @@ pub type Form =
   | any_item(ExpressionId)     // what a loop over it would get
   | arithmetic(left: ExpressionId, operator: Operator, right: ExpressionId, in_place: Bool)
   | power(ExpressionId, ExpressionId)
-  | sign(ExpressionId)
+  | sign(ExpressionId, is_minus: Bool)
   | formatted(ExpressionId, Int?)     // written as text, and rounded if there's a number of places
   | either(List<ExpressionId>)        // the value of any one of them
   | condition(List<ExpressionId>)     // True or False, after comparing each with the next

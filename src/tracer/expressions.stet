@@ -27,9 +27,10 @@ fn Tracer.evaluate(edit self, edit frame: Frame, site: ExpressionId) -> Value {
       @replace_settings(edit frame, site)
       @import_module(site)
     }
-    :sign(operand) => {
+    :sign(operand, is_minus) => {
       signed = @evaluate(edit frame, operand)
-      union([@without_constants(site, signed), @call_special(site, signed, ["__neg__", "__pos__"])])
+      numbers = union(@routes(site, signed).map(route => with_sign(route, is_minus).value()))
+      union([numbers, @call_special(site, signed, ["__neg__", "__pos__"])])
     }
     :either(options) => union(@evaluate_each(edit frame, options))
     :condition(parts) => {
@@ -106,6 +107,11 @@ fn Tracer.named(edit self, site: ExpressionId, name: Str) -> Value {
 // For what changes only an amount's size or sign, and not its kind, places or history.
 fn Tracer.without_constants(edit self, site: ExpressionId, operand: Value) -> Value {
   union(@routes(site, operand).map(route => Route { ..route, constant: none }.value()))
+}
+
+fn with_sign(route: Route, is_minus: Bool) -> Route {
+  n = route.integer() else return Route { ..route, constant: none }
+  Route { ..route, constant: :integer(if is_minus { -n } else { n }) }
 }
 
 table action_of(operator: Operator) -> Action {
