@@ -63,3 +63,8 @@ test "two objects of one context manager are kept apart" {
     """)
     == []
 }
+
+test "something that calls itself with no function between is untraced" {
+  expect faults("class Plan: __call__ = None\nplan = Plan(); Plan.__call__ = plan; post(plan())")
+    == [:untraced]
+}
