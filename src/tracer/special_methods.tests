@@ -68,3 +68,17 @@ test "something that calls itself with no function between is untraced" {
   expect faults("class Plan: __call__ = None\nplan = Plan(); Plan.__call__ = plan; post(plan())")
     == [:untraced]
 }
+
+test "any ring of classes and instances that call each other is traced to an end" {
+  var code = ""
+  for name in ["A", "B"] {
+    code.add("class {name}: __call__ = __new__ = __init__ = None\n")
+  }
+
+  code.add("a, b = A(), B()\n")
+  for name in ["A", "B"] {
+    code.add("{name}.{each("__call__", "__new__", "__init__")} = {each("A", "B", "a", "b")}\n")
+  }
+
+  expect faults(code + "a(); post(0.5)") == [:binary]
+}
