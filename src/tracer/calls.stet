@@ -111,15 +111,28 @@ fn Tracer.call(edit self, site: ExpressionId, callee: Value, arguments: Argument
       :function(function) => @call_function(site, function, arguments)
       :named(name) => @call_named(site, name, arguments)
       :method(function, receiver) => @call_function(site, function, arguments, receiver.value())
-      :class(class) => @construct(site, class, arguments)
-      :number(_, _) | :object(_) | :parent(_, _) => {
-        own = @call_special(site, Value.of(thing), ["__call__"], arguments)
-        union([@call_named(site, "?.{@program.callee_name(site) else ""}", arguments), own])
-      }
+      :class(_) | :number(_, _) | :object(_) | :parent(_, _) => @call_object(site, thing, arguments)
     })
   }
 
   results
+}
+
+// Its __call__ or __init__ may lead straight back to it, with no function between to be pooled.
+fn Tracer.call_object(edit self, site: ExpressionId, callee: Thing, arguments: Arguments) -> Value {
+  call = (callee, site, @running.size)
+  if @calling.has(call) { return @untraced(site).value() }
+
+  @calling.push(call)
+  returned = if callee is :class(class) {
+    @construct(site, class, arguments)
+  } else {
+    own = @call_special(site, Value.of(callee), ["__call__"], arguments)
+    union([@call_named(site, "?.{@program.callee_name(site) else ""}", arguments), own])
+  }
+
+  _ = @calling.pop()
+  returned
 }
 
 fn Tracer.call_named(edit self, site: ExpressionId, name: Str, arguments: Arguments) -> Value {

@@ -41,6 +41,8 @@ type Tracer {
   cells: Map<Cell, Value> = Map(),
   imported: Set<Text> = Set(),
   running: List<Function> = [],
+  // Each with the number of functions running then.
+  calling: List<(Thing, ExpressionId, Size)> = [],
   caller: ExpressionId? = none,  // The call that's being traced.
   reached: Set<ScopeId> = Set(),
   callers: Map<ScopeId, Set<ScopeId>> = Map(),
