@@ -133,6 +133,10 @@ pub fn Amount.combined(self, operator: Operator, other: Amount) -> Amount {
       and (if operator == :multiply { has_places(result, a + b) })
   }
 
+  claim result.history.was_binary
+    == (@history.was_binary or other.history.was_binary or result.kind == :float)
+  claim result.history.was_untraced
+    == (@history.was_untraced or other.history.was_untraced or result.kind == :unknown)
   claim if operator == :divide { result.places is none }
   claim if operator == :floor_divide and result.kind != :unknown {
     is_rounded_again(result.history, @history) and is_rounded_again(result.history, other.history)

@@ -22,13 +22,15 @@ pub fn Audit.new(program: Frozen<Program>, module_names: [Text], office: Policy)
 }
 
 fn summarize(tracing: Tracing, program: Program, office: Policy) -> Audit {
-  // Each charge that the tracer found is judged, on all of its routes.
+  // Each charge that the tracer found is judged, on all of its routes and on no more.
   claim result.charges.size == tracing.charges.size
   claim every site, steps in tracing.charges {
     any charge in result.charges {
-      charge.call == program.expressions[site] and every step in steps {
-        charge.arrivals.has(Arrival { amount: tracing.trail.step(step).amount, step })
-      }
+      charge.call == program.expressions[site]
+        and charge.arrivals.size == steps.size
+        and every step in steps {
+          charge.arrivals.has(Arrival { amount: tracing.trail.step(step).amount, step })
+        }
     }
   }
 

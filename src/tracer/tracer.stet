@@ -233,6 +233,10 @@ fn Tracer.accumulate(edit self, edit into: Value, from: Value, round: Int) -> Bo
         and into.covers(:number(Amount { ..grown, places: none }, none)))
   }
 
+  // Loops and passes stop when this is false, so it mustn't be while there's something new to
+  // trace.
+  claim result or into.things.size <= (old into).things.size
+
   size_before = into.things.size
   is_compounding = round > 1 and into.things.any((thing, _) => @is_long(thing))
   for thing, step in from.things {
