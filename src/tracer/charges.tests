@@ -37,3 +37,16 @@ test "another class's method of the same name isn't a charge" {
   code = "class Mail:\n  def post(self, amount): pass\n(Mail() if x else None).post(0.5)"
   expect verdicts_under("Ledger.post", code) == []
 }
+
+test "an optional object that some caller gives isn't taken for a ledger" {
+  expect verdicts_under(
+    "Ledger.post",
+    """
+      class Mail:
+        def post(self, amount): pass
+      def notify(mail=None):
+        if mail: mail.post(0.5)
+      notify(); notify(Mail())
+      """,
+  ) == []
+}

@@ -76,3 +76,18 @@ test "a star import from outside may replace the settings above it" {
   expect verdicts([("a", "FEE = 5\nfrom local import *\nLAB = 5\npost(FEE); post(LAB)")])
     == [[:untraced], []]
 }
+
+test "a star import of Python's own modules replaces no setting" {
+  expect verdicts([("a", "FEE = 5\nfrom {each("datetime", "os.path")} import *\npost(FEE)")])
+    == [[]]
+}
+
+test "a module may look itself up" {
+  expect verdicts([("a", "{fees_code}\nimport sys; sys.modules[__name__].bill(0.5)")])
+    == [[:binary]]
+}
+
+test "a class may see a setting that a star imported" {
+  code = "from local import *\nclass Staff:\n  if waived: FEE = 0\n  post(FEE)"
+  expect verdicts([("a", code), ("local", "FEE = 0.5")]) == [[:binary]]
+}

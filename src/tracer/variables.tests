@@ -25,3 +25,12 @@ test "a generator that's passed to a function may run later" {
   expect faults("x = 1; fees = enumerate(x for _ in term); x = 0.5\nfor _, fee in fees: post(fee)")
     == [:binary]
 }
+
+test "each call of a function has generators of its own" {
+  expect faults("""
+    def total(fees): return sum(fees)
+    def scaled(fee): return total(fee * n for n in [1, 2])
+    scaled(rate()); post(scaled(tuition()))
+    """)
+    == []
+}
