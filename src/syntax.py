@@ -40,7 +40,7 @@ def parse(files):
         except (RecursionError, MemoryError):
             raise Unreadable(file, None, "it's nested too deeply for Python")
     scopes = [Scope(**vars(draft)) for draft in translator.scopes]
-    return Program(modules, scopes, translator.statements, translator.expressions)
+    return Program(modules, scopes, translator.statements, translator.expressions, set(sys.stdlib_module_names))
 
 
 def valid_text(text):
@@ -493,12 +493,12 @@ class Translator:
     def generator(self, node):
         """It's given its first loop's items at once. The rest runs later, and sees what its variables hold then."""
         first, *rest = node.generators
-        items = Argument.positional(self.expression(first.iter))
+        items = self.expression(first.iter)
         parameter = Parameter("#items", ParameterKind.ordinary, self.add(first.iter, Form.nothing), None)
         self.open_scope(ScopeKind.generator, "<generator>", node, parameters=[parameter], locals={"#items"})
         given = ast.copy_location(ast.Name("#items", ast.Load()), first.iter)
         body = self.comprehension(ast.GeneratorExp(node.elt, [ast.comprehension(first.target, given, first.ifs, 0), *rest]))
-        return Form.call(self.add(node, Form.define(self.close_scope(body))), [items])
+        return Form.generator(self.close_scope(body), items)
 
     def comprehension(self, node):
         """Returns nested loops that emit each of its items."""

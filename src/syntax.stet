@@ -13,6 +13,7 @@ pub data Program {
   scopes: List<Scope>,
   statements: List<Statement>,
   expressions: List<Expression>,
+  standard_modules: Set<Text>,  // The names of Python's own.
 }
 
 // `code` is the expression as it's written, cut down to one short line.
@@ -40,6 +41,7 @@ pub type Form =
   | rest(ExpressionId)                   // the target in `first, *rest = xs`
   | collect(is_dict: Bool, body: Block)  // a container of all that the block emits
   | emit(key: ExpressionId?, item: ExpressionId)
+  | generator(ScopeId, items: ExpressionId)  // (… for x in items)
   | yielded(ExpressionId)
   | may_assign(Text, ExpressionId)  // `:=`, which may be in a part that doesn't run
   | define(ScopeId)

@@ -110,7 +110,7 @@ fn Tracer.call_method(
   name: Str,
   take arguments: Arguments,
 ) -> Value {
-  var results = Value(), is_unset = true
+  var results = Value()
   for thing, step in receivers.things {
     receiver = Value.of(thing, step)
     arguments.receiver = receiver
@@ -129,11 +129,11 @@ fn Tracer.call_method(
     if builtin is not none and thing.is_unknown() { _ = @call_named(site, "?.{name}", arguments) }
 
     methods = if builtin is none { @attribute(site, receiver, name) } else { Value() }
-    if builtin is not none or not methods.is_unset() { is_unset = false }
+    if builtin is not none or not methods.is_unset() { @resolved_calls.add(site) }
     results.join(builtin else @call(site, methods, arguments))
   }
 
-  if is_unset { @call_unset(site, name, arguments) }
+  @call_if_unset(site, arguments)
   results
 }
 

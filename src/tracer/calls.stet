@@ -92,10 +92,8 @@ fn Tracer.evaluate_call(
     @release(site, union(frame.variables?.values() else []))
   }
 
-  if function.is_unset() and program.callee_name(site) is some(name) {
-    @call_unset(site, name, arguments)
-  }
-
+  if not function.is_unset() { @resolved_calls.add(site) }
+  @call_if_unset(site, arguments)
   @call(site, function, arguments)
 }
 
@@ -118,9 +116,12 @@ fn Tracer.call(edit self, site: ExpressionId, callee: Value, arguments: Argument
   results
 }
 
+// `depth` is the number of functions that were running.
+type ObjectCall { callee: Thing, site: ExpressionId, depth: Size }
+
 // Its __call__ or __init__ may lead straight back to it, with no function between to be pooled.
 fn Tracer.call_object(edit self, site: ExpressionId, callee: Thing, arguments: Arguments) -> Value {
-  call = (callee, site, @running.size)
+  call = ObjectCall { callee, site, depth: @running.size }
   if @calling.has(call) { return @untraced(site).value() }
 
   @calling.push(call)

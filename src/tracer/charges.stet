@@ -54,10 +54,11 @@ fn Tracer.charges_of(self, callee: Thing) -> List<Charge> {
 }
 
 // The audited code may leave a ledger as None, or a list of them empty, for other code to fill in.
-// The call is then known only by its name.
-fn Tracer.call_unset(edit self, site: ExpressionId, name: Str, arguments: Arguments) {
-  if not @has_settled { return }
+// A call that finds nothing on any route is known only by its name.
+fn Tracer.call_if_unset(edit self, site: ExpressionId, arguments: Arguments) {
+  if not @has_settled or @resolved_calls.has(site) { return }
 
+  name: Text = @program.callee_name(site) else return
   _ = @call_namesakes(site, name, arguments)
   for charge in @policy.charges_resembling(name) {
     @post(site, charge, arguments.amount_of(charge))

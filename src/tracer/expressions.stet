@@ -57,6 +57,8 @@ fn Tracer.evaluate(edit self, edit frame: Frame, site: ExpressionId) -> Value {
       @set_item(site, collector.value(), keys, @evaluate(edit frame, item))
       @untraced(site).value()
     }
+    :generator(scope, items) =>
+      @run_call(Function { scope, made_by: @caller }, [@evaluate(edit frame, items)])
     :yielded(item) => {
       @put(@generator(frame.scope), :elsewhere, @evaluate(edit frame, item))
       @untraced(site).value()

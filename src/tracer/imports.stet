@@ -55,9 +55,13 @@ fn Tracer.modules_called(
   with_top: Bool = false,
 ) -> Value {
   var found = Value()
+  file = @program.expressions[site].file
+  if names.things.has(:named("builtins.__name__")) {
+    found = @module_named(site, copy @modules.name(file))
+  }
+
   for thing, _ in names.things {
     :number(_, some(:string(path))) = thing else continue
-    file = @program.expressions[site].file
     var meanings = @modules.resolve(file, 0, path)
     if with_top { meanings.append(@modules.resolve(file, 0, path.cut('.').0)) }
     for name in meanings { found.join(@module_named(site, name)) }
@@ -102,7 +106,7 @@ fn Tracer.starred(edit self, site: ExpressionId, module: ScopeId, name: Str) -> 
 }
 
 fn Tracer.may_hold_settings(self, path: Str) -> Bool {
-  not @modules.has(path) and path is not "decimal" | "math" | "typing"
+  not @modules.has(path) and not @program.standard_modules.has(path.cut('.').0)
 }
 
 fn Tracer.or_replaced(edit self, site: ExpressionId, held: Value) -> Value {

@@ -41,8 +41,8 @@ type Tracer {
   cells: Map<Cell, Value> = Map(),
   imported: Set<Text> = Set(),
   running: List<Function> = [],
-  // Each with the number of functions running then.
-  calling: List<(Thing, ExpressionId, Size)> = [],
+  calling: List<ObjectCall> = [],
+  resolved_calls: Set<ExpressionId> = Set(),
   caller: ExpressionId? = none,  // The call that's being traced.
   reached: Set<ScopeId> = Set(),
   callers: Map<ScopeId, Set<ScopeId>> = Map(),

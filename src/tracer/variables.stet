@@ -47,15 +47,16 @@ fn Tracer.read_variable(edit self, frame: Frame, site: ExpressionId, name: Str) 
 
   // Until a class or a module assigns a name, it means the module's or the builtin. Data that's
   // named like a builtin, such as a total called `sum`, isn't taken for it.
-  if not may_be_unassigned { return held }
-  match @program.scopes[owner].kind {
-    :class_body if @program.scopes[module].locals.has(name) =>
-      held.join(@load(:variable(module, name)))
-    :class_body | :module if not holds_data(held) => held.join(@unassigned(site, module, name))
-    else => {}
+  kind = @program.scopes[owner].kind
+  if not may_be_unassigned or kind is not :module | :class_body { return held }
+  if kind == :class_body {
+    held.join(@starred(site, module, name) else Value())
+    if @program.scopes[module].locals.has(name) {
+      return union([held, @load(:variable(module, name))])
+    }
   }
 
-  held
+  if holds_data(held) { held } else { union([held, @unassigned(site, module, name)]) }
 }
 
 fn Tracer.read_outer(self, frame: Frame, owner: ScopeId, name: Str) -> Value {
