@@ -82,21 +82,26 @@ fn Tracer.attribute_of_unknown(edit self, site: ExpressionId, name: Str) -> Valu
     if @program.scopes[method].binding != :getter { continue }
 
     values = @parameter_values(method, Arguments {}, @any_receiver(method))
-    found.join(shared_parts(@pool(Function { scope: method }, values)))
+    found.join(@shared_parts(@pool(Function { scope: method }, values)))
   }
 
   found
 }
 
 fn Tracer.note_field(edit self, name: Str, held: Value) {
-  @store(:any_field(name), shared_parts(held))
+  @store(:any_field(name), @shared_parts(held))
 }
 
 // Something unknown stands for any amount or instance, but not for these, which have no name to be
-// found by when they're changed or called.
-fn shared_parts(held: Value) -> Value {
+// found by when they're changed or called. It does stand for those that outside code was given. In
+// tangled code that's most of them, and following them is very slow, so this waits until they're
+// known.
+fn Tracer.shared_parts(self, held: Value) -> Value {
   var parts = Value()
+  if not @has_settled { return parts }
+
   for thing, _ in held.things {
+    if @released_before.has(thing) { continue }
     if thing.container() is not none or thing is :function(_) | :method(_, _) { parts.add(thing) }
   }
 

@@ -215,7 +215,7 @@ fn Tracer.call_namesakes(edit self, site: ExpressionId, name: Str, arguments: Ar
     @post_if_charge(site, Function { scope: method }, arguments, values)
     returned = @pool(Function { scope: method }, values)
     is_source = not @policy.sources_named(name).is_empty()
-    results.join(if is_source { @floats_returned(site, returned) } else { shared_parts(returned) })
+    results.join(if is_source { @floats_returned(site, returned) } else { @shared_parts(returned) })
   }
 
   results

@@ -47,6 +47,7 @@ type Tracer {
   reached: Set<ScopeId> = Set(),
   callers: Map<ScopeId, Set<ScopeId>> = Map(),
   pooled: Set<Function> = Set(),
+  released_before: Set<Thing> = Set(),  // What outside code was given in the last pass.
   passes: Int = 0,
   has_settled: Bool = false,  // The cells hold all that the audited code itself stores.
   pass: Pass = Pass {},
@@ -128,7 +129,7 @@ fn Tracer.settle(edit self, entries: [ScopeId]) {
 
 fn Tracer.run_pass(edit self, entries: [ScopeId]) {
   @passes += 1
-  @pass = Pass {}
+  @released_before = replace(edit @pass, Pass {}).released
   for file in 0..@program.modules.size { @run_module(file) }
   @find_charge_functions()
   for entry in entries { @call_from_outside(entry) }
