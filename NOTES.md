@@ -6,7 +6,11 @@
 - **Is a total of lines that were each rounded once "rounded twice"?** Here it isn't. It is if the total then gains places, as from a tax rate, and is rounded again.
 - **Does `f"{n:.2f}"` of an int pass through a binary fraction?** Here it doesn't. Python does use a float, but that's exact up to 2^53, and otherwise every formatted total that starts from `0` would fail.
 - **What if an amount comes from code that can't be traced?** Here its charge doesn't pass.
-- **May a context manager from outside swallow an exception?** Here only `suppress` does. Otherwise no rounding inside `with transaction():` would count after that block. If another one does, a charge can pass with an amount whose rounding was skipped.
+- **May a context manager from outside swallow an exception?** Here only `suppress` does. Otherwise no rounding inside `with transaction():` would count after that block. If another one does, a charge can pass with an amount whose rounding was skipped, and one after a block that always raises isn't counted.
+- **Should the audit look inside charge functions, and at the decorators of sources and charges?** Here it doesn't, so `post_charge` may itself call `float(amount)` unreported. Naming the function that it then calls as a charge covers that.
+- **Does `other.update(1)` on an unknown object count as a call of each audited `update`?** Here it does, so a method that only outside code really calls may be judged by that `1`, and pass. Otherwise every charge in a method that's only called on a parameter would fail.
+- **May an outside object change a container that it's only compared with, indexed by or on the right of?** Here it doesn't, as in `cache[fees]` and `[0] * count`. So `sum(fees * weights)` passes even if `weights` is a NumPy array of floats. Otherwise those common lines would make their lists untraced.
+- **Is `int(fee * 100)` of an amount in cents a rounding?** Here it is, since the product is counted as having 2 places. So it can be reported as a second rounding, or one in the wrong mode, though it changes nothing. The alternative is to count only the places that may not be zero.
 
 ## Rules that must always hold
 1. An amount that has ever been a binary fraction is reported, whatever is done to it afterward.
@@ -24,13 +28,16 @@
 - An outside function's result is untraced, and keeps the history of the amounts that it was given. It may change any container, object or class that it's given, and call any function or method. Sources, charges, printing and logging are taken not to.
 - A function that the audited code calls is judged by those calls alone. Outside code is taken not to change the audited code's globals or replace its methods, and nor are `eval`, `exec`, `globals()` and assigning to `__class__`.
 - The result of a class's own operator is untraced. Python may call an operator, a setter or another special method where the audit can't see, so their parameters are untraced too, apart from a constructor's.
-- A comparison, a lookup by key and `del` are taken not to change a container that's passed to them, as `fees` is in `cache[fees]`. A container on the left of an operator is taken to use its own, as in `[0] * count`.
-- A base class from outside may change its subclass's constants, and a metaclass may do anything with its class. `ABC`, `ABCMeta` and `NamedTuple` are known not to.
+- An unknown object may be an instance of any audited class, so what's done to `other.lines` is done to every audited `lines`. It's taken not to be an audited class or module. A module that's imported by a computed name is unknown.
+- A base class from outside may change its subclass's constants, and a metaclass may do anything with its class. `ABC`, `ABCMeta` and `NamedTuple` are known not to. Such a base is taken not to override an audited base's methods.
+- A dataclass's `init` and `kw_only` options are only read where they're written as `True` or `False`.
 - A decorator from outside is taken to pass arguments on unchanged. The function's result is untraced, unless it's a source.
-- `from x import *` of an outside module is taken not to replace a builtin such as `round`.
+- `from x import *` of an outside module may replace the data above it, unless the module is one of Python's own. It's taken not to replace a function, or a builtin such as `round`. Nor is `math.floor = …` taken to replace one of Python's.
 - The policy is believed about a source, except that a float that its audited body returns is still reported.
-- A call whose definition can't be seen is a charge if the last word of its name is a charge function's.
+- A call whose definition can't be seen is a charge if the last word of its name is a charge function's. So is a call on something that the audited code only ever leaves as `None` or empty.
+- Whatever the policy's name for a charge holds is a charge function: one that the module imports or makes, a method that the class inherits, and a subclass's override.
+- `normalize()` is taken to keep an amount's places, even in the step that's given to `quantize`.
 - `None` isn't a route. A charge that no amount reaches fails.
 - If the policy names a charge function that's never called, the report says so and the exit code is 1.
-- A Decimal's default mode is half-even. If any code sets a context or its rounding, the default is unknown. If any lowers its precision below 28 digits, no decimal charge passes. Otherwise amounts are taken to fit the precision.
-- In a folder, hidden folders, `site-packages` and links to folders are skipped. Name one on the command line to audit it.
+- A Decimal's default mode is half-even. If any code sets a context or its rounding, the default is unknown. If any lowers its precision below 28 digits, no charge that's made from a decimal passes. Otherwise amounts are taken to fit the precision.
+- In a folder, hidden folders, `site-packages` and links to folders are skipped. Name one on the command line to audit it. A link to a file is a module under its own name if it's found in a folder, and under its target's if it's named on the command line.

@@ -60,11 +60,11 @@ An amount that "can't be traced to a source" came from code that the audit can't
 
 The audit errs toward reporting, so a listed route may be one that can't happen:
 - It doesn't evaluate conditions, and takes every branch.
-- A field, a container, or a variable that's read from another function holds everything that was ever stored in it. So round an amount before you store it there, and not in place afterward.
+- A field, a container, or a variable that's read from another function or a generator holds everything that was ever stored in it. So round an amount before you store it there, and not in place afterward.
 
 Routes that leave an amount in the same condition are shown once, so run the audit again after a fix. [NOTES.md](NOTES.md) has the finer rules, and what the audit assumes.
 
-50,000 lines of plain billing code take about 5 seconds. Code in which most objects can reach most others takes far longer: about four minutes for Python's own `asyncio`, and more for its `_pydecimal`.
+50,000 lines of plain billing code take about 5 seconds. Code in which most objects can reach most others takes far longer: several minutes for Python's own `asyncio`. Each level of nested loops can double the time too, so 18 levels take 20 seconds. A chain of 20,000 helpers runs out of stack, and exits with 101.
 
 ## What's proved, and what's tested
 
@@ -77,11 +77,13 @@ Proved, of the rules for one step:
 - A decimal fee times a rate, or a share of one, passes if it's rounded once as the policy asks.
 
 Proved, of the routes and the verdict:
-- Where two sets of routes are joined, no amount in either is lost, though one that keeps growing may have its places made unknown. An operator combines every route of one side with every route of the other.
-- Each charge that the tracer found is judged, on every route that it found.
+- Where two sets of routes are joined, no amount in either is lost, though one that keeps growing may have its places made unknown. Given two sides' routes, arithmetic combines every one with every other.
+- Each charge that the tracer found is judged, on just the routes that it found.
 - A charge passes exactly if it has a route, and on each its amount is traced, was never a float, has at most the policy's places, and was rounded at most once and in the policy's mode.
-- An audit is clean exactly if every charge passes and the tracer saw a call of each charge function. Unless the command only prints its help or usage, it exits with 0 just for a clean audit, with 1 just for one that isn't, and otherwise with 2.
+- An audit is clean exactly if every charge passes and the tracer saw a call of each charge function. Unless the command only prints its help or usage, or crashes, it exits with 0 just for a clean audit, with 1 just for one that isn't, and otherwise with 2.
 
-The proofs stop at the tracer. Finding the charges and their routes, and applying the right rule to each piece of Python, is only tested. So are the places from formats, `scaleb` and `Decimal(10) ** -2`, and the text of the report. Besides examples, two scripts audit random programs and run them too. Each takes another seed as an argument.
+The proofs stop at the tracer. Finding the charges and their routes, going round loops often enough, and applying the right rule to each piece of Python, is only tested. So are the places from formats, `scaleb` and `Decimal(10) ** -2`, and the text of the report. Besides examples, two scripts audit random programs and run them too. Each takes another seed as an argument.
 - `test/against_python.py` draws arithmetic, roundings in every mode, formats, control flow and imports. It checks that each fault in a run is reported, and that the places are the ones that `Decimal` gives. For simpler programs, whose routes can all be taken, it checks that each reported fault happens in some run. After a float, it checks only that fault.
 - `test/unfollowed.py` slips a bad amount to a charge through outside calls, or a class's own operators, setters and the like, and checks that the charge fails. It draws from a list of such ways, and Python has others. NOTES.md says what the audit takes for granted.
+
+The other scripts that use `test/verdicts.py` each cross lists of ways to write one thing: charge functions, arguments, imports, names, unknown objects, dict keys, context managers and decimal contexts. They run each program, and check that it fails with a bad amount and passes with a good one that can be traced. These too are lists, so a clean audit isn't a proof that no bad charge exists.
