@@ -88,3 +88,45 @@ test "input that can't be read gets no verdict" with scenarios {
     expect run_audit("") == refusal("policy.json: must name a function that posts charges")
   })
 }
+
+const office_policy = `{"rounding": "half_up", "sources": [`
+  + `{"function": "price", "kind": "decimal", "places": 2},`
+  + `{"function": "rate", "kind": "decimal", "places": 4},`
+  + `{"function": "hours", "kind": "int"}], "charges": [{"function": "post", "position": 1}]}`
+
+fn expect_report(code: Str, expected: CommandResult) {
+  with_tool(() => {
+    write_file("policy.json", office_policy)
+    write_file("bill.py", code)
+    expect run_command("--policy policy.json bill.py") == expected
+  })
+}
+
+test "a charge is judged by what its decorator passes on" with scenarios {
+  code = """
+    from decimal import Decimal
+    from campus import db, price, hours
+    def card_fee(f):
+        def wrapper(amount):
+            return f(amount * Decimal("1.03"))
+        return wrapper
+    @card_fee
+    def post(amount):
+        db.insert(amount)
+    post(price())
+    post(hours())
+    """
+  stdout = """
+    FAIL bill.py:10: post(price())
+      Route 1 of 1 reaches the bill unrounded:
+        bill.py:10  price()                   supplied             decimal, 2 places
+        bill.py:4   amount                    passed in            decimal, 2 places
+        bill.py:5   Decimal("1.03")           written in the code  decimal, 2 places
+        bill.py:5   amount * Decimal("1.03")  multiplied           decimal, 4 places
+        bill.py:10  post(price())             charged              decimal, 4 places
+
+    2 charges checked: 1 passed, 1 failed.
+
+    """
+  expect_report(code, CommandResult { exit_code: 1, stdout })
+}
