@@ -466,7 +466,7 @@ class Translator:
             case ast.Starred(value):
                 return Argument.starred(self.expression(value))
             case ast.keyword(None, value):
-                return Argument.spread(self.any_value(value, self.expression(value)))
+                return Argument.spread(self.expression(value))
             case ast.keyword(name, value):
                 return Argument.named(name, self.expression(value))
         return Argument.positional(self.expression(node))

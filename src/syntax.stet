@@ -53,7 +53,7 @@ pub type Argument =
   | positional(ExpressionId)
   | named(Text, ExpressionId)
   | starred(ExpressionId)
-  | spread(ExpressionId)  // any one of the values in **kwargs
+  | spread(ExpressionId)  // **kwargs
 
 pub type Statement =
   | evaluate(ExpressionId)
@@ -141,6 +141,10 @@ pub fn Program.class_of(self, function: ScopeId) -> ScopeId? {
   if is_method { parent } else { none }
 }
 
+pub fn Program.makes_functions(self, function: ScopeId) -> Bool {
+  @scopes.any(scope => scope.parent == function and scope.kind == :function)
+}
+
 pub fn Program.methods(self) -> Map<Text, List<ScopeId>> {
   var by_name = Map<Text, List<ScopeId>>()
   for id, scope in @scopes {
@@ -160,6 +164,11 @@ pub fn Program.class_members(self) -> Set<Text> {
   }
 
   names
+}
+
+// The f of a decorator that's written @f or @f(…).
+pub fn Program.without_arguments(self, decorator: ExpressionId) -> ExpressionId {
+  if @expressions[decorator].form is :call(callee, _) { callee } else { decorator }
 }
 
 // The f in a call that's written f(…) or x.f(…).

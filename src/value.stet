@@ -7,12 +7,14 @@ import ./trail { StepId }
 pub type Constant = integer(Int) | string(Text)
 
 // All that one expression creates is one object to the audit, for each place that calls its
-// function. So each `Invoice()` in the code has a list of lines of its own.
-pub data Object { site: ExpressionId, caller: ExpressionId?, shape: Shape }
+// function. So each `Invoice()` in the code has a list of lines of its own. What a charge
+// function's decorators create is kept apart for each charge, too.
+pub data Object { site: ExpressionId, caller: ExpressionId?, charge: ExpressionId?, shape: Shape }
 pub type Shape = list | tuple(size: Size) | dict | instance(ScopeId)
 
 // `made_by` is the call of the enclosing function that defined this one, if that's known.
-pub data Function { scope: ScopeId, made_by: ExpressionId? = none }
+// `is_bare` marks a charge function as its own decorators are given it.
+pub data Function { scope: ScopeId, made_by: ExpressionId? = none, is_bare: Bool = false }
 
 // What a method is reached through: a class, or an instance of it.
 pub data Receiver { class: ScopeId, instance: Object? }

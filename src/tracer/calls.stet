@@ -4,6 +4,7 @@ part of tracer
 type Arguments {
   positional: List<Value> = [],
   named: Map<Text, Value> = Map(),
+  optional: Set<Text> = Set(),    // Those of the named that may be left out.
   spread: Value? = none,          // What any other argument may be, after *args or **kwargs.
   has_starred: Bool = false,      // Some of the spread is passed by position.
   receiver: Value = Value(),      // The x in x.f().
@@ -17,8 +18,8 @@ fn Arguments.find(self, position: Int?, name: Str = "") -> Value? {
   @spread
 }
 
-fn Arguments.amount_of(self, charge: Charge) -> Value? {
-  @named.get(charge.argument) else @find(charge.position.map(n => n - 1))
+fn Arguments.amount_of(self, charge: Charge, has_self: Bool = false) -> Value? {
+  @named.get(charge.argument) else @find(charge.position.map(n => if has_self { n } else { n - 1 }))
 }
 
 fn Arguments.all(self) -> List<Value> {
@@ -52,7 +53,8 @@ fn Tracer.evaluate_arguments(edit self, edit frame: Frame, written: [Argument]) 
       :positional(site) if arguments.spread is none => {
         arguments.positional.push(@evaluate(edit frame, site))
       }
-      :positional(site) | :spread(site) => arguments.add_spread(@evaluate(edit frame, site))
+      :positional(site) => arguments.add_spread(@evaluate(edit frame, site))
+      :spread(site) => @add_keywords(edit arguments, site, @evaluate(edit frame, site))
       :starred(site) => {
         items = @evaluate(edit frame, site)
         if arguments.spread is none and tuple_size(items) is some(size) {
@@ -66,6 +68,31 @@ fn Tracer.evaluate_arguments(edit self, edit frame: Frame, written: [Argument]) 
   }
 
   arguments
+}
+
+// Adds **mappings. A charge function's wrapper passes each keyword on under its own name, so that a
+// memo isn't taken for the amount.
+fn Tracer.add_keywords(edit self, edit arguments: Arguments, site: ExpressionId, mappings: Value) {
+  known = if @wrapping is none { none } else { @keywords(mappings) }
+  keywords = known else return arguments.add_spread(@item(site, mappings, @untraced(site).value()))
+  for name, given in keywords {
+    arguments.named.get_or_insert(name, Value()).join(union([given, Value.of(:nothing)]))
+    arguments.optional.add(name)
+  }
+}
+
+// What's under each key, if the value is surely a dict whose keys are all known.
+fn Tracer.keywords(self, mappings: Value) -> Map<Text, Value>? {
+  [:object(dict)] = mappings.things.keys() else return none
+  if dict.shape != :dict or not @load(:slot(dict, :elsewhere)).things.is_empty() { return none }
+
+  var keywords = Map<Text, Value>()
+  for key, _ in @load(:slot(dict, :keys)).things {
+    :number(_, some(:string(name))) = key else return none
+    keywords[name] = @get(dict, :at(:string(name)))
+  }
+
+  keywords
 }
 
 fn Tracer.evaluate_call(

@@ -30,6 +30,15 @@ fn Tracer.note_charge_functions(edit self, charge: Charge, held: Value) {
   }
 }
 
+// The decorated functions that the policy knows by another name, as after `post = send`. In a
+// survey, the name of each holds its bare function too.
+fn Tracer.find_aliased_charges(self) -> List<ScopeId> {
+  named = union(@policy.charges.map(charge => @load(:charge_functions(charge))))
+  named.things.filter_map((thing, _) => {
+    if thing is :function(own) and own.is_bare { some(own.scope) } else { none }
+  })
+}
+
 // Whether the policy means a member of that module or class, or of one of the class's bases.
 fn Tracer.is_named_in(self, owner: ScopeId, charge: Charge) -> Bool {
   name = policy.last_word(charge.function)
@@ -72,10 +81,23 @@ fn Tracer.post_if_charge(
   arguments: Arguments,
   values: [Value],
 ) {
-  for charge in @charges_of(:function(function)) {
-    index =
-      @program.scopes[function.scope].parameters.find_where(each => each.name == charge.argument)
-    @post(site, charge, index.map(found => values[found]) else arguments.amount_of(charge))
+  program = copy @program
+  scope = program.scopes[function.scope]
+  for charge in @charges_of(:function(Function { ..function, is_bare: false })) {
+    // A wrapper passes `self` as an argument, but the policy's position doesn't count it.
+    has_self = function.is_bare
+      and program.class_of(function.scope) is not none
+      and scope.binding != :static_method
+    index = scope.parameters.find_where(each => each.name == charge.argument)
+    charged = index.map(found => values[found]) else arguments.amount_of(charge, has_self)
+    if not function.is_bare or @wrappers(function.scope) is none {
+      @post(site, charge, charged)
+    } else if @wrapping_of(function) is some(wrapping) {
+      @pass.unwrapped.add(wrapping)
+      @post(wrapping.site, charge, charged)
+    } else {
+      @store(:passed_on(function.scope, charge), charged else @untraced(site).value())
+    }
   }
 }
 

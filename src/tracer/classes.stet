@@ -212,8 +212,12 @@ fn Tracer.call_namesakes(edit self, site: ExpressionId, name: Str, arguments: Ar
     if @program.scopes[method].binding == :getter { continue }
 
     values = @parameter_values(method, arguments, @any_receiver(method))
-    @post_if_charge(site, Function { scope: method }, arguments, values)
-    returned = @pool(Function { scope: method }, values)
+    function = Function { scope: method }
+    returned = @call_wrappers(site, function, arguments, @any_receiver(method)) else {
+      @post_if_charge(site, function, arguments, values)
+      @pool(function, values)
+    }
+
     is_source = not @policy.sources_named(name).is_empty()
     results.join(if is_source { @floats_returned(site, returned) } else { @shared_parts(returned) })
   }

@@ -12,44 +12,170 @@ fn Tracer.define(edit self, edit frame: Frame, id: ScopeId) -> Value {
 
   // The policy speaks of a function as its callers see it, decorators and all.
   is_source = not @policy.sources_named(@full_name(id)).is_empty()
-  if is_source or @policy.charges.any(charge => @defines(id, charge)) { return defined }
+  if is_source { return defined }
 
-  for decorator in reverse program.scopes[id].decorators {
-    if not @is_transparent(edit frame, decorator) {
-      defined = @decorate(edit frame, decorator, defined)
+  decorators = program.scopes[id].decorators
+  if @aliased_charges.has(id) or @policy.charges.any(charge => @defines(id, charge)) {
+    if not (is_class or decorators.is_empty()) { @wrap(edit frame, id) }
+    return defined
+  }
+
+  var is_wrapped = false
+  for decorator in reverse decorators {
+    name = @evaluate(edit frame, program.without_arguments(decorator))
+    if name.things.any((thing, _) => is_audited(thing)) { is_wrapped = true }
+    if not is_transparent(name) {
+      outside = union([defined, @untraced(decorator).value()])
+      defined = @decorate(decorator, @evaluate(edit frame, decorator), defined, outside)
     }
   }
 
+  if @is_survey and is_wrapped and not is_class { defined.join(@bare(id)) }
   defined
 }
 
+fn Tracer.bare(self, function: ScopeId) -> Value {
+  Value.of(:function(Function { scope: function, made_by: @caller, is_bare: true }))
+}
+
 // Whether it's one of Python's own that leave amounts alone.
-fn Tracer.is_transparent(edit self, edit frame: Frame, decorator: ExpressionId) -> Bool {
-  named = if @program.expressions[decorator].form is :call(callee, _) { callee } else { decorator }
-  @evaluate(edit frame, named).things.any((thing, _) => {
+fn is_transparent(name: Value) -> Bool {
+  name.things.any((thing, _) => {
     thing is :named(
       "functools.wraps" | "functools.cache" | "functools.lru_cache" | "dataclasses.dataclass"
     )
   })
 }
 
-// A decorator from outside the audit is taken to pass arguments on, but may return anything.
+fn is_audited(callee: Thing) -> Bool {
+  callee is :function(_) | :method(_, _) | :class(_) | :object(_)
+}
+
+// A decorator from outside the audit is taken to pass arguments on, and to give `outside`.
 fn Tracer.decorate(
   edit self,
-  edit frame: Frame,
-  decorator: ExpressionId,
-  take defined: Value,
+  site: ExpressionId,
+  decorators: Value,
+  defined: Value,
+  outside: Value,
 ) -> Value {
-  arguments = Arguments { positional: [defined] }
-  var results = Value()
-  for thing, _ in @evaluate(edit frame, decorator).things {
-    if thing is :function(_) | :method(_, _) | :class(_) | :object(_) {
-      results.join(@call(decorator, Value.of(thing), arguments))
-    } else {
-      results.join(defined)
-      results.add_route(@untraced(decorator))
+  union(decorators.things.map((thing, _) => {
+    if is_audited(thing) { @call(site, Value.of(thing), passing([defined])) } else { outside }
+  }))
+}
+
+// A call of a charge function on its way through that function's decorators, or one of those
+// decorators as it's applied.
+type Wrapping { function: ScopeId, site: ExpressionId }
+
+// A charge function's name holds the function itself, so that each call of it is known for a
+// charge. What its decorators make of it is kept aside, for those calls to go through.
+fn Tracer.wrap(edit self, edit frame: Frame, id: ScopeId) {
+  var wrappers = @bare(id)
+  for site in reverse copy @program.scopes[id].decorators {
+    wrapping = Wrapping { function: id, site }
+    outer = replace(edit @wrapping, wrapping)
+    decorators = @own_decorators(edit frame, wrapping)
+
+    // One function may both make the decorator and be it, so the two calls get different sites.
+    wrappers = @decorate(@program.without_arguments(site), decorators, wrappers, outside: wrappers)
+    @wrapping = outer
+  }
+
+  @store(:wrappers(id), wrappers)
+}
+
+// What a charge function's decorator may be. One from outside isn't called, but it may stand for an
+// audited one that it was given, as partial(card_fee, percent=3) does.
+fn Tracer.own_decorators(edit self, edit frame: Frame, wrapping: Wrapping) -> Value {
+  program = copy @program
+  var decorators = @evaluate(edit frame, program.without_arguments(wrapping.site)), given = Value()
+  if program.expressions[wrapping.site].form is :call(_, arguments) {
+    if decorators.things.any((thing, _) => is_audited(thing)) {
+      decorators = @evaluate(edit frame, wrapping.site)
+      given = @load(:handed_over(wrapping))
+    } else if arguments.first() is some(:positional(first))
+        and program.expressions[first].form is :variable(_) | :attribute(_, _) {
+      given = @evaluate(edit frame, first)
     }
   }
 
-  results
+  if decorators.things.any((thing, _) => thing.is_unknown()) {
+    for thing, _ in given.things {
+      if thing is :function(function) and program.makes_functions(function.scope) {
+        decorators.add(thing)
+      }
+    }
+  }
+
+  // One that the audited code never sets is outside code's to fill in.
+  if @has_settled and decorators.things.is_empty() { Value.of(:nothing) } else { decorators }
+}
+
+// Returns none if the function has no decorators of that kind, or they only give it back.
+fn Tracer.wrappers(self, id: ScopeId) -> Value? {
+  wrappers = try @cells.get(:wrappers(id))
+  is_given_back = not wrappers.things.is_empty()
+    and wrappers.things.all(
+      (thing, _) => thing is :function(own) and own.is_bare and own.scope == id
+    )
+  if is_given_back { none } else { wrappers }
+}
+
+// The call that a bare function is being called for, if that's known.
+fn Tracer.wrapping_of(self, function: Function) -> Wrapping? {
+  if function.is_bare and @wrapping?.function == function.scope { @wrapping } else { none }
+}
+
+// Calls a charge function through its wrappers. Returns none if it has none, or is bare.
+fn Tracer.call_wrappers(
+  edit self,
+  site: ExpressionId,
+  function: Function,
+  arguments: Arguments,
+  receiver: Value?,
+) -> Value? {
+  if function.is_bare { return none }
+
+  wrappers = try @wrappers(function.scope)
+  var passed = copy arguments
+  if receiver is some(first) { passed.positional.insert(0, first) }
+
+  wrapping = Wrapping { function: function.scope, site }
+  outer = replace(edit @wrapping, wrapping)
+  returned = @call_each_wrapper(site, function, wrappers, passed)
+  @wrapping = outer
+
+  for charge in @charges_of(:function(function)) {
+    strays = @load(:passed_on(function.scope, charge))
+    is_lost = strays.is_unset() and not @pass.unwrapped.has(wrapping)
+    @post(site, charge, if is_lost { @made_outside(site, arguments.all()) } else { strays })
+  }
+
+  returned
+}
+
+// A wrapper may lead straight back to the function's name. One that isn't the audited code's is
+// only able to reach the bare function if that was released, so it needn't be called.
+fn Tracer.call_each_wrapper(
+  edit self,
+  site: ExpressionId,
+  function: Function,
+  wrappers: Value,
+  arguments: Arguments,
+) -> Value {
+  call = ObjectCall { callee: :function(function), site, depth: @running.size }
+  if @calling.has(call) { return @untraced(site).value() }
+
+  @calling.push(call)
+  var returned = @call_special(site, wrappers, ["__call__"], arguments)
+  for thing, _ in wrappers.things {
+    is_own = thing is :function(_) | :method(_, _) | :class(_)
+    returned.join(
+      if is_own { @call(site, Value.of(thing), arguments) } else { @untraced(site).value() }
+    )
+  }
+
+  _ = @calling.pop()
+  returned
 }

@@ -1,3 +1,4 @@
+import ../policy { Fault }
 import ../samples { faults, verdicts }
 
 const logged = """
@@ -85,4 +86,104 @@ test "a decorated class method or static method gets the right arguments" {
       Fees.bill(0.5, 1); Fees().send(1, 0.5)
       """
   ) == [[:binary], [:binary]]
+}
+
+test "a charge method's decorator is followed on an object that's unknown or unset" {
+  ledger = """
+    def as_float(f): return lambda self, amount: f(self, float(amount))
+    class Ledger:
+      @as_float
+      def post(self, amount): pass
+
+    """
+  call = each("def bill(books): books.post(1)", "books = None; books.post(1)")
+  expect faults(ledger + call).has(:binary)
+}
+
+test "a wrapper's arguments go where the policy says" {
+  expect verdicts(
+    logged + """
+      class Ledger:
+        @logged
+        @logged
+        def post(self, fee, memo): pass
+      Ledger().post(tuition(), memo=note); Ledger().post(0.5, memo=1)
+      @logged
+      def post(amount, memo): pass
+      post(memo=note, amount=tuition())
+      """
+  ) == [[], [:binary], []]
+}
+
+test "a wrapper may drop a keyword, and leave the amount to its default" {
+  expect faults("""
+    def capped(f):
+      def wrapper(**named): named.pop("amount"); f(**named)
+      return wrapper
+    @capped
+    def post(amount=0.5): pass
+    post(amount=1)
+    """)
+    == [:binary]
+}
+
+test "a decorator that only registers a charge function gives it another name" {
+  expect verdicts("""
+    handlers = []
+    def registered(f): handlers.append(f); return f
+    @registered
+    def post(amount): pass
+    post(1); handlers[0](0.5)
+    """)
+    == [[], [:binary]]
+}
+
+test "what a decorator passes on later may be any call's amount" {
+  expect verdicts("""
+    waiting = []
+    def queued(f): return lambda amount: waiting.append((f, amount * rate()))
+    @queued
+    def post(amount): pass
+    post(1); post(2)
+    for send, fee in waiting: send(fee)
+    """)
+    == [[:unrounded], [:unrounded]]
+}
+
+test "a wrapper that does much work is followed for each charge" {
+  busy = "def busy(f):\n  def wrapper(amount):\n" + "    work = 1\n".repeat(1100)
+  code = busy + "    f(amount)\n  return wrapper\n@busy\n@busy\ndef post(amount): pass\n"
+  found = verdicts(code + List.filled_by(12, n => "post({n})\n").join("") + "post(0.5); post(0.5)")
+  expect found == List.filled(12, List<Fault>()) + [[:binary], [:binary]]
+}
+
+test "a decorated charge function may call itself, or be its own wrapper" {
+  expect verdicts(logged + "@logged\ndef post(amount): post(1)\npost(2)") == [[], []]
+  expect faults("def same(f): return post\n@same\ndef post(amount): pass\npost(1)") == [:untraced]
+}
+
+test "an audited decorator is followed though outside code applies it" {
+  code = """
+    from functools import partial
+    def as_float(f=None, n=1):
+      if f is None: return partial(as_float, n=n)
+      return lambda amount: f(float(amount))
+    @DECORATOR
+    def post(amount): pass
+    post(1)
+    """
+  decorator = each("as_float(n=2)", "partial(as_float, n=2)", "method_decorator(as_float)")
+  expect faults(code.replace("DECORATOR", decorator)).has(:binary)
+}
+
+test "a charge function's outside decorator changes nothing, whatever it's given" {
+  code = """
+    def is_staff(user): return user.is_staff
+    def retrying(): return retry(when=is_staff)
+    @DECORATOR
+    def post(amount): return amount
+    post(post(1))
+    """
+  decorator = each("router.post('/fees')", "allowed(is_staff)", "retrying()")
+  expect verdicts(code.replace("DECORATOR", decorator)) == [[], []]
 }

@@ -34,12 +34,18 @@ fn Tracer.call_function(
   arguments: Arguments,
   receiver: Value? = none,
 ) -> Value {
-  outer = replace(edit @caller, site)
+  if @call_wrappers(site, function, arguments, receiver) is some(wrapped) { return wrapped }
+
+  // The bare function's body runs for the call of its wrappers, but isn't one of them.
+  wrapping = @wrapping_of(function)
+  outer = (replace(edit @caller, wrapping?.site else site), @wrapping)
   values = @parameter_values(function.scope, arguments, receiver)
   @post_if_charge(site, function, arguments, values)
 
-  returned = @run_call(function, values)
-  @caller = outer
+  if function.is_bare { @wrapping = none }
+  returned = @run_call(Function { ..function, is_bare: false }, values)
+  @caller = outer.0
+  @wrapping = outer.1
 
   sources = @policy.sources_named(@full_name(function.scope))
   if sources.is_empty() { return @carried(site, :returned, returned) }
@@ -85,6 +91,10 @@ fn Tracer.argument_for(
   }
 
   if parameter.takes_keyword() and arguments.named.get(parameter.name) is some(given) {
+    if arguments.optional.has(parameter.name) and parameter.preset is some(preset) {
+      return union([given, @load(:preset(preset))])
+    }
+
     return given
   }
 

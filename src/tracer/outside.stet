@@ -24,9 +24,14 @@ fn Tracer.hand_outside(edit self, site: ExpressionId, inputs: [Value]) -> Value 
 }
 
 // It may call a function with anything and keep the result, and put anything in a container or a
-// field.
+// field. Each thing is released once in a pass, so those calls are on behalf of no one charge.
 fn Tracer.release(edit self, site: ExpressionId, given: Value) {
+  wrapping = @wrapping.take()
   for thing, _ in given.things {
+    if wrapping is some(giver) and thing is :function(_) | :method(_, _) {
+      @store(:handed_over(giver), Value.of(thing))
+    }
+
     if thing is :nothing | :number(_, _) or @pass.released.has(thing) { continue }
 
     // A charge function from outside is noted at each place that hands it over.
@@ -63,6 +68,8 @@ fn Tracer.release(edit self, site: ExpressionId, given: Value) {
       }
     }
   }
+
+  @wrapping = wrapping
 }
 
 // Outside code may read and replace all that the object holds.

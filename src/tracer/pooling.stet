@@ -16,7 +16,12 @@ const max_costly_calls = 8
 type CostlyCall { arguments: List<Set<Thing>>, returned: Value }
 
 // All that a call's result depends on, apart from the cells.
-type CallKey { function: Function, site: ExpressionId?, arguments: List<List<(Thing, StepId?)>> }
+type CallKey {
+  function: Function,
+  site: ExpressionId?,
+  wrapping: Wrapping?,
+  arguments: List<List<(Thing, StepId?)>>,
+}
 
 // A remembered result can only be stale if a cell has grown, and then there's another pass.
 fn Tracer.run_call(edit self, function: Function, values: [Value]) -> Value {
@@ -24,7 +29,7 @@ fn Tracer.run_call(edit self, function: Function, values: [Value]) -> Value {
 
   @note_call(function.scope)
   arguments = values.map(given => given.things.map((thing, step) => (thing, step)))
-  key = CallKey { function, site: @caller, arguments }
+  key = CallKey { function, site: @caller, wrapping: @wrapping, arguments }
   if @pass.calls.get(key) is some(known) { return known }
 
   returned = @run_new_call(function, values)
@@ -34,7 +39,7 @@ fn Tracer.run_call(edit self, function: Function, values: [Value]) -> Value {
 
 fn Tracer.run_new_call(edit self, function: Function, values: [Value]) -> Value {
   arguments = values.map(given => Set.of(given.things.keys()))
-  if @pass.costly_calls.get(function) is some(earlier) {
+  if @pass.costly_calls.get((function, @wrapping)) is some(earlier) {
     if earlier.first_where(call => call.arguments == arguments) is some(same) {
       return @carried(@program.scopes[function.scope].site, :reused, same.returned)
     }
@@ -45,7 +50,8 @@ fn Tracer.run_new_call(edit self, function: Function, values: [Value]) -> Value 
   work_before = @pass.work
   returned = @run_body(function, values)
   if @pass.work - work_before > max_cheap_work {
-    @pass.costly_calls.get_or_insert(function, []).push(CostlyCall { arguments, returned })
+    @pass.costly_calls.get_or_insert((function, @wrapping), [])
+      .push(CostlyCall { arguments, returned })
   }
 
   returned

@@ -44,6 +44,9 @@ type Tracer {
   calling: List<ObjectCall> = [],
   resolved_calls: Set<ExpressionId> = Set(),
   caller: ExpressionId? = none,  // The call that's being traced.
+  wrapping: Wrapping? = none,
+  is_survey: Bool = false,
+  aliased_charges: List<ScopeId> = [],
   reached: Set<ScopeId> = Set(),
   callers: Map<ScopeId, Set<ScopeId>> = Map(),
   pooled: Set<Function> = Set(),
@@ -62,7 +65,8 @@ type Pass {
   opened_classes: Set<ScopeId> = Set(),
   work: Int = 0,  // Expressions evaluated, and pairs of routes combined.
   calls: Map<CallKey, Value> = Map(),
-  costly_calls: Map<Function, List<CostlyCall>> = Map(),
+  costly_calls: Map<(Function, Wrapping?), List<CostlyCall>> = Map(),
+  unwrapped: Set<Wrapping> = Set(),  // The calls that were followed to the bare function.
   wide_reads: Map<(ExpressionId, Text, List<Thing>), Value> = Map(),
   charges: Map<ExpressionId, Set<StepId>> = Map(),
   used_charges: Set<Charge> = Set(),
@@ -79,7 +83,7 @@ pub fn follow_amounts(program: Frozen<Program>, modules: Modules, office: Policy
     class_members: program.class_members(),
   }
 
-  var survey = copy tracer
+  var survey = Tracer { ..tracer, is_survey: true }
   definitions = program.definitions()
   loop {
     called_before = survey.callers.size
@@ -87,6 +91,7 @@ pub fn follow_amounts(program: Frozen<Program>, modules: Modules, office: Policy
     if survey.callers.size == called_before { break }
   }
 
+  tracer.aliased_charges = survey.find_aliased_charges()
   var entries =
     definitions.filter(id => not survey.callers.has(id) or program.scopes[id].is_special)
   tracer.settle(entries)
