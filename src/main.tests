@@ -130,3 +130,40 @@ test "a charge is judged by what its decorator passes on" with scenarios {
     """
   expect_report(code, CommandResult { exit_code: 1, stdout })
 }
+
+test "a float that a source's decorator returns is reported" with scenarios {
+  code = """
+    from decimal import Decimal
+    from campus import db, cache, post
+    def via_float(f):
+        def wrapper():
+            return Decimal(str(float(f())))
+        return wrapper
+    @via_float
+    def price():
+        return db.price()
+    post(price())
+    def cached(f):
+        def wrapper():
+            return cache.get("hours") or f()
+        return wrapper
+    @cached
+    def hours():
+        return db.hours()
+    post(hours())
+    """
+  stdout = """
+    FAIL bill.py:10: post(price())
+      Route 2 of 2 passes through a binary fraction:
+        bill.py:5   f()                       supplied   decimal, 2 places
+        bill.py:5   float(f())                converted  float, 2 places
+        bill.py:5   str(float(f()))           converted  text, 2 places, was a float
+        bill.py:5   Decimal(str(float(f())))  converted  decimal, 2 places, was a float
+        bill.py:10  price()                   returned   decimal, 2 places, was a float
+        bill.py:10  post(price())             charged    decimal, 2 places, was a float
+
+    2 charges checked: 1 passed, 1 failed.
+
+    """
+  expect_report(code, CommandResult { exit_code: 1, stdout })
+}
