@@ -1,10 +1,13 @@
 #!/usr/bin/env python3
-"""Each call of a decorated charge function is one charge, which is judged by what that call really posts."""
+"""Each call of a decorated charge function is one charge, which is judged by what that call really posts.
+
+A decorated source is believed, unless it really gives an amount that was a float.
+"""
 import re
 from decimal import Decimal
 
 from auditing import run_audit
-from verdicts import check_each, posted
+from verdicts import check, check_each, posted
 
 HEADER = """\
 import erp, functools
@@ -40,14 +43,17 @@ TARGETS = [(f"DECORATORS\ndef post{BODY}", "post('Ann', AMOUNT)"),
 AMOUNTS = ["tuition()", "tuition() * Decimal('0.333')"]
 
 
+def decorated(code, stack):
+    return re.sub(r"( *)DECORATORS", lambda found: "\n".join(f"{found[1]}@{name}" for name in stack), code)
+
+
 def is_billable(amount):
     return amount.startswith("Decimal") and eval(amount).as_tuple().exponent >= -2
 
 
 def find_mistake(case):
     decorator, change, stack, (target, call) = case
-    target = re.sub(r"( *)DECORATORS", lambda found: "\n".join(f"{found[1]}@{name}" for name in stack), target)
-    start = f"{HEADER}{decorator.replace('CHANGE', change)}\n{target}\ndef bill():\n"
+    start = f"{HEADER}{decorator.replace('CHANGE', change)}\n{decorated(target, stack)}\ndef bill():\n"
     calls = "".join(f" {call.replace('AMOUNT', amount)}\n" for amount in AMOUNTS)
     files = {"main.py": start + calls + "bill()"}
 
@@ -61,3 +67,23 @@ def find_mistake(case):
 
 check_each([(decorator, change, stack, target) for decorator in FOLLOWED + UNFOLLOWED for change in CHANGES
             for stack in (STACKS if decorator in FOLLOWED else STACKS[:2]) for target in TARGETS], find_mistake)
+
+# Each is a decorator `own`, which gives AMOUNT in place of the source's.
+REPLACING = [
+    "def own(f): return lambda *given: f(*given) and AMOUNT",
+    "def own(f):\n @functools.wraps(f)\n def wrapper(*given): return AMOUNT\n return wrapper",
+    "def own(f): return functools.update_wrapper(lambda *given: AMOUNT, f)",
+    "def own(f): return functools.lru_cache()(lambda *given: AMOUNT)",
+    "def own(f):\n kept = {}\n return lambda *given: kept.setdefault(given, AMOUNT)",
+    "def own(f): return lambda *given: functools.reduce(lambda a, b: AMOUNT, [1, 2])",
+    "def by(f, n): return lambda *given: AMOUNT\ndef own(f): return functools.partial(by, n=1)(f)",
+    "class Own:\n def __call__(self, f): return lambda *given: AMOUNT\nown = Own()",
+    "class own:\n def __init__(self, f): pass\n def __call__(self, *given): return AMOUNT",
+]
+SOURCE = "class Student:\n DECORATORS\n def hours(self): return 1\n"
+SOURCES = ["DECORATORS\ndef hours(): return 1\npost(hours())", SOURCE + "post(Student().hours())",
+           SOURCE + "def bill(student): post(student.hours())\nhost = 'bill(Student())'",
+           SOURCE.replace("DECORATORS", "@property\n DECORATORS") + "post(Student().hours)"]
+
+check([f"{HEADER}{decorator}\n{decorated(source, stack)}" for decorator in REPLACING for source in SOURCES
+       for stack in [["own"], ["logged", "own", "logged"], ["functools.cache", "own"]]])
