@@ -7,7 +7,7 @@
 - **Does `f"{n:.2f}"` of an int pass through a binary fraction?** Here it doesn't. Python does use a float, but that's exact up to 2^53, and otherwise every formatted total that starts from `0` would fail.
 - **What if an amount comes from code that can't be traced?** Here its charge doesn't pass.
 - **May a context manager from outside swallow an exception?** Here only `suppress` does. Otherwise no rounding inside `with transaction():` would count after that block. If another one does, a charge can pass with an amount whose rounding was skipped, and one after a block that always raises isn't counted.
-- **Should the audit look inside charge functions, and at the decorators of sources?** Here it doesn't, so `post_charge` may itself call `float(amount)` unreported. Naming the function that it then calls as a charge covers that.
+- **Should the audit look inside charge functions?** Here it doesn't, so `post_charge` may itself call `float(amount)` unreported. Naming the function that it then calls as a charge covers that.
 - **Does `other.update(1)` on an unknown object count as a call of each audited `update`?** Here it does, so a method that only outside code really calls may be judged by that `1`, and pass. Otherwise every charge in a method that's only called on a parameter would fail.
 - **May an outside object change a container that it's only compared with, indexed by or on the right of?** Here it doesn't, as in `cache[fees]` and `[0] * count`. So `sum(fees * weights)` passes even if `weights` is a NumPy array of floats. Otherwise those common lines would make their lists untraced.
 - **Is `int(fee * 100)` of an amount in cents a rounding?** Here it is, since the product is counted as having 2 places. So it can be reported as a second rounding, or one in the wrong mode, though it changes nothing. The alternative is to count only the places that may not be zero.
@@ -19,7 +19,7 @@
 4. An amount that may have more places than a bill does is reported.
 5. A charge passes only if every traced route satisfies the policy.
 6. No charge passes because the audit couldn't read or follow the code.
-7. No charge passes because the audit skipped a decorator in the audited code that changes its amount on the way into the charge function, so that it breaks the policy.
+7. No charge passes because the audit skipped a decorator in the audited code that turns its amount into a float, or that changes it on its way into the charge function so that it breaks the policy.
 
 ## Other rules
 - `round`, `quantize`, `to_integral_value`, `int`, `//`, `math.floor`, `ceil`, `trunc` and formats like `.2f` are all roundings, whether of money or of a quantity that goes into it.
@@ -36,7 +36,7 @@
 - Each call of a charge function is one charge, which is judged by the amount that the function's audited decorators pass on. It fails if they pass nothing on, give the function to outside code, or are classes or their instances. What they pass on later, as from a queue, counts for every call.
 - An audited decorator counts even if an outside one applies it, provided that it's named there, as in `@partial(card_fee, percent=3)`.
 - `from x import *` of an outside module may replace the data above it, unless the module is one of Python's own. It's taken not to replace a function, or a builtin such as `round`. Nor is `math.floor = …` taken to replace one of Python's.
-- The policy is believed about a source, except that a float that its audited body returns is still reported.
+- The policy is believed about a source, except that a float that its audited body or an audited decorator returns is still reported. If the decorator's result comes from outside code, so is a float from any function that it gave to that code.
 - A call whose definition can't be seen is a charge if the last word of its name is a charge function's. So is a call on something that the audited code only ever leaves as `None` or empty.
 - Whatever the policy's name for a charge holds is a charge function: one that the module imports or makes, a method that the class inherits, and a subclass's override.
 - `normalize()` is taken to keep an amount's places, even in the step that's given to `quantize`.

@@ -7,13 +7,13 @@ import ./trail { StepId }
 pub type Constant = integer(Int) | string(Text)
 
 // All that one expression creates is one object to the audit, for each place that calls its
-// function. So each `Invoice()` in the code has a list of lines of its own. What a charge
-// function's decorators create is kept apart for each charge, too.
-pub data Object { site: ExpressionId, caller: ExpressionId?, charge: ExpressionId?, shape: Shape }
+// function. So each `Invoice()` in the code has a list of lines of its own. What the decorators of
+// a source or a charge function create is kept apart for each call of that, too.
+pub data Object { site: ExpressionId, caller: ExpressionId?, within: ExpressionId?, shape: Shape }
 pub type Shape = list | tuple(size: Size) | dict | instance(ScopeId)
 
 // `made_by` is the call of the enclosing function that defined this one, if that's known.
-// `is_bare` marks a charge function as its own decorators are given it.
+// `is_bare` marks a source or a charge function as its own decorators are given it.
 pub data Function { scope: ScopeId, made_by: ExpressionId? = none, is_bare: Bool = false }
 
 // What a method is reached through: a class, or an instance of it.
@@ -65,6 +65,11 @@ pub fn Thing.is_unknown(self) -> Bool {
   self is :named(_) | :number(Amount { kind: :unknown, .. }, _)
 }
 
+// Whether it may be that, or an amount that was made from one.
+pub fn Thing.is_untraced(self) -> Bool {
+  self is :named(_) or (self is :number(held, _) and held.history.was_untraced)
+}
+
 pub fn Thing.receiver(self) -> Receiver? {
   match self {
     :class(class) => Receiver { class, instance: none }
@@ -81,6 +86,12 @@ pub fn Value.containers(self) -> List<Object> {
 
 pub fn Value.without_containers(self) -> Value {
   Value { things: Frozen.of(@things.filter((thing, _) => thing.container() is none)) }
+}
+
+// The amounts that are floats, or once were.
+pub fn Value.floats(self) -> Value {
+  floats = @things.filter((thing, _) => thing is :number(held, _) and held.history.was_binary)
+  Value { things: Frozen.of(floats) }
 }
 
 fn Thing.without_constant(self) -> Thing {

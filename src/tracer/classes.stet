@@ -166,8 +166,21 @@ fn Tracer.object_attribute(
     return found
   }
 
-  if receiver.instance is some(instance) { found.join(@load(:slot(instance, :elsewhere))) }
+  if receiver.instance is some(instance) and not @is_wrapped_property(receiver.class, name, above) {
+    found.join(@load(:slot(instance, :elsewhere)))
+  }
+
   union([found, @load(:stray_attribute(name))])
+}
+
+// The policy is believed about such a source, though its decorators give `self` to outside code.
+fn Tracer.is_wrapped_property(self, class: ScopeId, name: Str, above: ScopeId?) -> Bool {
+  (@methods.get(name) else return false).any(method => {
+    @wrappers(method) is not none
+      and @program.scopes[method].binding == :getter
+      and @definers(class, name, above) is [only]
+      and @program.scopes[method].parent == only
+  })
 }
 
 // What super() returns in a method, or super(Class, self) anywhere.
@@ -213,13 +226,15 @@ fn Tracer.call_namesakes(edit self, site: ExpressionId, name: Str, arguments: Ar
 
     values = @parameter_values(method, arguments, @any_receiver(method))
     function = Function { scope: method }
-    returned = @call_wrappers(site, function, arguments, @any_receiver(method)) else {
-      @post_if_charge(site, function, arguments, values)
-      @pool(function, values)
-    }
+    wrapped = @call_wrappers(site, function, arguments, @any_receiver(method))
+    if wrapped is none { @post_if_charge(site, function, arguments, values) }
 
-    is_source = not @policy.sources_named(name).is_empty()
-    results.join(if is_source { @floats_returned(site, returned) } else { @shared_parts(returned) })
+    if @policy.sources_named(name).is_empty() {
+      results.join(@shared_parts(wrapped else @pool(function, values)))
+    } else {
+      results.join(@floats_returned(site, @pool(function, values)))
+      results.join(@floats_wrapped(site, method, wrapped else Value()))
+    }
   }
 
   results

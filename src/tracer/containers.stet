@@ -25,7 +25,7 @@ fn slots_for(container: Object, keys: Value) -> List<Slot?> {
 }
 
 fn Tracer.object(self, site: ExpressionId, shape: Shape) -> Object {
-  Object { site, caller: @caller, charge: @wrapping?.site, shape }
+  Object { site, caller: @caller, within: @wrapping?.site, shape }
 }
 
 fn Tracer.put(edit self, container: Object, slot: Slot, item: Value) {

@@ -10,12 +10,9 @@ fn Tracer.define(edit self, edit frame: Frame, id: ScopeId) -> Value {
     @define_function(edit frame, id)
   }
 
-  // The policy speaks of a function as its callers see it, decorators and all.
-  is_source = not @policy.sources_named(@full_name(id)).is_empty()
-  if is_source { return defined }
-
   decorators = program.scopes[id].decorators
-  if @aliased_charges.has(id) or @policy.charges.any(charge => @defines(id, charge)) {
+  is_source = not @policy.sources_named(@full_name(id)).is_empty()
+  if is_source or @aliased_charges.has(id) or @policy.charges.any(charge => @defines(id, charge)) {
     if not (is_class or decorators.is_empty()) { @wrap(edit frame, id) }
     return defined
   }
@@ -64,12 +61,12 @@ fn Tracer.decorate(
   }))
 }
 
-// A call of a charge function on its way through that function's decorators, or one of those
+// A call of a source or a charge function on its way through its decorators, or one of those
 // decorators as it's applied.
 type Wrapping { function: ScopeId, site: ExpressionId }
 
-// A charge function's name holds the function itself, so that each call of it is known for a
-// charge. What its decorators make of it is kept aside, for those calls to go through.
+// The name of a source or a charge function holds the function itself, so that each call of it is
+// known for one. What its decorators make of it is kept aside, for those calls to go through.
 fn Tracer.wrap(edit self, edit frame: Frame, id: ScopeId) {
   var wrappers = @bare(id)
   for site in reverse copy @program.scopes[id].decorators {
@@ -85,7 +82,7 @@ fn Tracer.wrap(edit self, edit frame: Frame, id: ScopeId) {
   @store(:wrappers(id), wrappers)
 }
 
-// What a charge function's decorator may be. One from outside isn't called, but it may stand for an
+// What such a function's decorator may be. One from outside isn't called, but it may stand for an
 // audited one that it was given, as partial(card_fee, percent=3) does.
 fn Tracer.own_decorators(edit self, edit frame: Frame, wrapping: Wrapping) -> Value {
   program = copy @program
@@ -127,7 +124,7 @@ fn Tracer.wrapping_of(self, function: Function) -> Wrapping? {
   if function.is_bare and @wrapping?.function == function.scope { @wrapping } else { none }
 }
 
-// Calls a charge function through its wrappers. Returns none if it has none, or is bare.
+// Calls a function through its wrappers. Returns none if it has none, or is bare.
 fn Tracer.call_wrappers(
   edit self,
   site: ExpressionId,
@@ -178,4 +175,28 @@ fn Tracer.call_each_wrapper(
 
   _ = @calling.pop()
   returned
+}
+
+// The floats among what a source's wrappers returned. If outside code had a part in that, they may
+// also be those of any function that the decorators gave to it.
+fn Tracer.floats_wrapped(edit self, site: ExpressionId, source: ScopeId, wrapped: Value) -> Value {
+  if not wrapped.things.any((thing, _) => thing.is_untraced()) { return wrapped.floats() }
+
+  sites = @program.scopes[source].decorators + [site]
+  var given = union(sites.map(at => @load(:handed_over(Wrapping { function: source, site: at }))))
+  anything = Arguments { is_from_outside: true }
+  loop {
+    known = copy given
+    given.join(@call_special(site, known, ["__call__"], anything))
+    for thing, _ in known.things {
+      if thing is :function(function) | :method(function, _) and not function.is_bare {
+        values = @parameter_values(function.scope, anything, @any_receiver(function.scope))
+        given.join(@run_call(function, values))
+      }
+    }
+
+    if given.things.size == known.things.size { break }
+  }
+
+  union([wrapped.floats(), @floats_returned(site, given)])
 }

@@ -187,3 +187,35 @@ test "a charge function's outside decorator changes nothing, whatever it's given
   decorator = each("router.post('/fees')", "allowed(is_staff)", "retrying()")
   expect verdicts(code.replace("DECORATOR", decorator)) == [[], []]
 }
+
+test "a source is believed over its decorators, apart from a float" {
+  code = "def own(f): return WRAPPER\n@DECORATOR\ndef tuition(): return BODY\npost(tuition())"
+  wrapper = each("f", "lambda: f() / 3", "lambda: cache.get('fee')", "cached(f)", "None")
+  source = code.replace("WRAPPER", wrapper).replace("DECORATOR", each("own", "outside"))
+  expect faults(source.replace("BODY", "db.fee()")) == []
+  expect faults(source.replace("BODY", "0.5")).has(:binary)
+}
+
+test "a decorator's float that isn't returned spoils no source" {
+  expect faults("""
+    def timed(f):
+      def wrapper(): gauge.watch(lambda: 0.5); log(1 / 3); return f()
+      return wrapper
+    @timed
+    def tuition(): return db.fee()
+    post(tuition())
+    """)
+    == []
+}
+
+test "a source's wrapper may be an object that outside code gives back" {
+  expect faults("""
+    class Spoiled:
+      def __call__(self): return 0.5
+    def own(f): return proxy(Spoiled())
+    @own
+    def tuition(): return 1
+    post(tuition())
+    """)
+    == [:binary]
+}

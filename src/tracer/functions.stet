@@ -34,33 +34,35 @@ fn Tracer.call_function(
   arguments: Arguments,
   receiver: Value? = none,
 ) -> Value {
-  if @call_wrappers(site, function, arguments, receiver) is some(wrapped) { return wrapped }
+  sources = @policy.sources_named(@full_name(function.scope))
+  wrapped = @call_wrappers(site, function, arguments, receiver)
+
+  // A source's own body is looked at even so, since its decorators may hide what that returns.
+  if sources.is_empty() and wrapped is some(results) { return results }
 
   // The bare function's body runs for the call of its wrappers, but isn't one of them.
   wrapping = @wrapping_of(function)
   outer = (replace(edit @caller, wrapping?.site else site), @wrapping)
   values = @parameter_values(function.scope, arguments, receiver)
-  @post_if_charge(site, function, arguments, values)
+  if wrapped is none { @post_if_charge(site, function, arguments, values) }
 
   if function.is_bare { @wrapping = none }
   returned = @run_call(Function { ..function, is_bare: false }, values)
   @caller = outer.0
   @wrapping = outer.1
 
-  sources = @policy.sources_named(@full_name(function.scope))
   if sources.is_empty() { return @carried(site, :returned, returned) }
 
-  union([@supply(site, sources), @floats_returned(site, returned)])
+  union([
+    @supply(site, sources),
+    @floats_returned(site, returned),
+    @floats_wrapped(site, function.scope, wrapped else Value()),
+  ])
 }
 
 // The policy is believed about a source, except that it can't hide a float that's in plain sight.
 fn Tracer.floats_returned(edit self, site: ExpressionId, returned: Value) -> Value {
-  var floats = Value()
-  for thing, step in @carried(site, :returned, returned).things {
-    if thing is :number(seen, _) and seen.history.was_binary { floats.add(thing, step) }
-  }
-
-  floats
+  @carried(site, :returned, returned.floats())
 }
 
 fn Tracer.parameter_values(

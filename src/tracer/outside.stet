@@ -28,7 +28,7 @@ fn Tracer.hand_outside(edit self, site: ExpressionId, inputs: [Value]) -> Value 
 fn Tracer.release(edit self, site: ExpressionId, given: Value) {
   wrapping = @wrapping.take()
   for thing, _ in given.things {
-    if wrapping is some(giver) and thing is :function(_) | :method(_, _) {
+    if wrapping is some(giver) and is_audited(thing) and thing.container() is none {
       @store(:handed_over(giver), Value.of(thing))
     }
 
