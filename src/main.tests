@@ -167,3 +167,53 @@ test "a float that a source's decorator returns is reported" with scenarios {
     """
   expect_report(code, CommandResult { exit_code: 1, stdout })
 }
+
+test "an outside context manager may skip a rounding" with scenarios {
+  code = """
+    from decimal import Decimal, ROUND_HALF_UP
+    from campus import price, rate, post, notify, ignore_errors
+    def cents(x): return x.quantize(Decimal("0.01"), ROUND_HALF_UP)
+    fee = price() * rate()
+    with ignore_errors():
+        notify()
+        fee = cents(fee)
+    post(fee)
+    """
+  stdout = """
+    FAIL bill.py:8: post(fee)
+      Route 2 of 2 reaches the bill unrounded:
+        bill.py:4  price()           supplied    decimal, 2 places
+        bill.py:4  rate()            supplied    decimal, 4 places
+        bill.py:4  price() * rate()  multiplied  decimal, 6 places
+        bill.py:4  fee               assigned    decimal, 6 places
+        bill.py:8  post(fee)         charged     decimal, 6 places
+
+    1 charge checked: 0 passed, 1 failed.
+
+    """
+  expect_report(code, CommandResult { exit_code: 1, stdout })
+}
+
+test "a rounding in a block counts where no exception can skip it" with scenarios {
+  code = """
+    from decimal import Decimal, ROUND_HALF_UP, localcontext
+    from campus import price, rate, post, transaction
+    def cents(x): return x.quantize(Decimal("0.01"), ROUND_HALF_UP)
+    a = price() * rate()
+    with localcontext():
+        a = cents(a)
+    post(a)
+    b = price() * rate()
+    with open("log.txt"):
+        b = cents(b)
+    post(b)
+    c = price() * rate()
+    with transaction():
+        c = cents(c)
+        post(c)
+    with transaction():
+        d = cents(price() * rate())
+    post(d)
+    """
+  expect_report(code, CommandResult { stdout: "4 charges checked: 4 passed, 0 failed.\n" })
+}
