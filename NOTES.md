@@ -6,7 +6,6 @@
 - **Is a total of lines that were each rounded once "rounded twice"?** Here it isn't. It is if the total then gains places, as from a tax rate, and is rounded again.
 - **Does `f"{n:.2f}"` of an int pass through a binary fraction?** Here it doesn't. Python does use a float, but that's exact up to 2^53, and otherwise every formatted total that starts from `0` would fail.
 - **What if an amount comes from code that can't be traced?** Here its charge doesn't pass.
-- **May a context manager from outside swallow an exception?** Here only `suppress` does. Otherwise no rounding inside `with transaction():` would count after that block. If another one does, a charge can pass with an amount whose rounding was skipped, and one after a block that always raises isn't counted.
 - **Should the audit look inside charge functions?** Here it doesn't, so `post_charge` may itself call `float(amount)` unreported. Naming the function that it then calls as a charge covers that.
 - **Does `other.update(1)` on an unknown object count as a call of each audited `update`?** Here it does, so a method that only outside code really calls may be judged by that `1`, and pass. Otherwise every charge in a method that's only called on a parameter would fail.
 - **May an outside object change a container that it's only compared with, indexed by or on the right of?** Here it doesn't, as in `cache[fees]` and `[0] * count`. So `sum(fees * weights)` passes even if `weights` is a NumPy array of floats. Otherwise those common lines would make their lists untraced.
@@ -27,6 +26,7 @@
 - Dividing an int by an int makes a float, and so does raising one to a power that may be negative. `"%.2f" % x` goes through a float too.
 - Places that keep growing, as in a loop of products, become unknown.
 - An outside function's result is untraced, and keeps the history of the amounts that it was given. It may change any container, object or class that it's given, and call any function or method. Sources, charges, printing and logging are taken not to.
+- Any context manager may swallow an exception, apart from Python's `open` and `localcontext`. So a rounding inside its block may have been skipped after it, and a charge after a block that always raises is counted.
 - A function that the audited code calls is judged by those calls alone. Outside code is taken not to change the audited code's globals or replace its methods, and nor are `eval`, `exec`, `globals()` and assigning to `__class__`.
 - The result of a class's own operator is untraced. Python may call an operator, a setter or another special method where the audit can't see, so their parameters are untraced too, apart from a constructor's.
 - An unknown object may be an instance of any audited class, so what's done to `other.lines` is done to every audited `lines`. It's taken not to be an audited class or module. A module that's imported by a computed name is unknown.

@@ -3,8 +3,9 @@ import ./amount { Amount }
 import ./syntax { ExpressionId, ScopeId }
 import ./trail { StepId }
 
-// A constant that may turn out to matter, as the 2 does in round(fee, 2).
-pub type Constant = integer(Int) | string(Text)
+// A constant that may turn out to matter, as the 2 does in round(fee, 2). A
+// `plain_manager` is an outside object that's known never to swallow an exception.
+pub type Constant = integer(Int) | string(Text) | plain_manager
 
 // All that one expression creates is one object to the audit, for each place that calls its
 // function. So each `Invoice()` in the code has a list of lines of its own. What the decorators of

@@ -9,13 +9,12 @@ fn Tracer.call_observer(edit self, site: ExpressionId, name: Str) -> Value? {
   none
 }
 
-// Stands for the context manager that `suppress` makes.
-const suppressor = "contextlib.suppress()"
-
 fn Tracer.call_outside(edit self, site: ExpressionId, name: Str, arguments: Arguments) -> Value {
   @note_context(site, name, arguments)
   made = @hand_outside(site, [arguments.receiver] + arguments.all())
-  if policy.last_word(name) == "suppress" { union([made, @named(site, suppressor)]) } else { made }
+  if name is not "builtins.open" | "io.open" | "decimal.localcontext" { return made }
+
+  union(@routes(site, made).map(route => Route { ..route, constant: :plain_manager }.value()))
 }
 
 fn Tracer.hand_outside(edit self, site: ExpressionId, inputs: [Value]) -> Value {

@@ -208,8 +208,7 @@ fn Tracer.call_setters(
   }
 }
 
-// A `with` statement. A context manager in the audited code may swallow an exception, as `suppress`
-// does.
+// A `with` statement. Its manager may swallow an exception, unless it's known not to.
 fn Tracer.run_with(
   edit self,
   edit frame: Frame,
@@ -228,7 +227,12 @@ fn Tracer.run_with(
   }
 
   if target is some(written) { @assign(edit frame, written, entered) }
-  if managers.things.any((thing, _) => thing is :object(_) or thing == :named(suppressor)) {
+
+  // One that the audited code leaves unset is outside code's to fill in.
+  if (@has_settled and managers.is_unset())
+      or managers.things.any(
+        (thing, _) => thing is not :nothing | :number(_, some(:plain_manager))
+      ) {
     @run_attempt(edit frame, body, handlers: [[]], otherwise: [], cleanup: [])
   } else {
     @run_block(edit frame, body)

@@ -81,8 +81,9 @@ test "an exception may come before the rounding" {
     == [[:unrounded], [:unrounded], []]
 
   code = "fee = rate()\nwith MANAGER: fee = fee.quantize(CENT)\npost(fee)"
-  expect faults(code.replace("MANAGER", "transaction()")) == []
-  expect faults(code.replace("MANAGER", "suppress(ValueError)")) == [:unrounded]
+  expect faults(code.replace("MANAGER", each("open(path)", "decimal.localcontext()"))) == []
+  expect faults(code.replace("MANAGER", each("suppress(ValueError)", "transaction()")))
+    == [:unrounded]
 }
 
 test "a break goes through finally" {
@@ -103,4 +104,15 @@ test "suppress is known under another name" {
     post(fee)
     """)
     == [:unrounded]
+}
+
+test "a manager is known by its value, and one that's left unset may swallow" {
+  code = "def bill(manager):\n  fee = rate()\n  with manager: fee = 1\n  post(fee)\n"
+  expect faults(code + "from io import open as opened; bill(opened(path))") == []
+  expect faults(code + each("bill(None)", "bill(open(path)); bill(lock)")) == [:unrounded]
+}
+
+test "a charge after a block that always raises is counted" {
+  expect verdicts("with transaction(): raise Late()\npost(0.5)") == [[:binary]]
+  expect verdicts("with open(path): raise Late()\npost(0.5)") == []
 }

@@ -208,7 +208,7 @@ fn Tracer.made_outside(edit self, site: ExpressionId, inputs: [Value]) -> Value 
   var routes = List<Route>()
   for input in inputs {
     for thing, step in input.things {
-      if thing is :number(given, none) and step is some(last) {
+      if thing is :number(given, none | some(:plain_manager)) and step is some(last) {
         routes.push(Route { amount: given, step: last })
       }
     }
