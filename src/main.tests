@@ -217,3 +217,29 @@ test "a rounding in a block counts where no exception can skip it" with scenario
     """
   expect_report(code, CommandResult { stdout: "4 charges checked: 4 passed, 0 failed.\n" })
 }
+
+test "a list times an outside value can't be traced" with scenarios {
+  code = """
+    import numpy
+    from campus import hours, price, post, plan
+    fees = [hours(), hours()]
+    weights = numpy.array([0.5, 0.25])
+    post(sum(fees * weights))
+    for each in [price()] * plan.count:
+        post(each)
+    """
+  stdout = """
+    FAIL bill.py:5: post(sum(fees * weights))
+      Route 2 of 2 can't be traced to a source:
+        bill.py:5  sum(fees * weights)        starts from a whole number  int
+        bill.py:4  numpy.array([0.5, 0.25])   not traced further          unknown
+        bill.py:4  weights                    assigned                    unknown
+        bill.py:5  fees * weights             not traced further          unknown
+        bill.py:5  sum(fees * weights)        added                       unknown
+        bill.py:5  post(sum(fees * weights))  charged                     unknown
+
+    2 charges checked: 1 passed, 1 failed.
+
+    """
+  expect_report(code, CommandResult { exit_code: 1, stdout })
+}

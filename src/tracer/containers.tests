@@ -48,3 +48,9 @@ test "a lookup may find an equal key, add a key or change one" {
   )
   expect faults(code) == [:binary]
 }
+
+test "a list minus an outside value can't be traced, though a set keeps its own items" {
+  expect faults("post(sum({each("[1, 2]", "(1, 2)", "[1]")} - weights))") == [:untraced]
+  fees = each("\{1, 2}", "\{n for n in [1]}", "set([1])", "\{1: who}.keys()", "\{1} - paid")
+  expect faults("post(sum({fees} - waived))") == []
+}
