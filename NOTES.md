@@ -8,7 +8,6 @@
 - **What if an amount comes from code that can't be traced?** Here its charge doesn't pass.
 - **Should the audit look inside charge functions?** Here it doesn't, so `post_charge` may itself call `float(amount)` unreported. Naming the function that it then calls as a charge covers that.
 - **Does `other.update(1)` on an unknown object count as a call of each audited `update`?** Here it does, so a method that only outside code really calls may be judged by that `1`, and pass. Otherwise every charge in a method that's only called on a parameter would fail.
-- **May an outside object change a container that it's only compared with, indexed by or on the right of?** Here it doesn't, as in `cache[fees]` and `[0] * count`. So `sum(fees * weights)` passes even if `weights` is a NumPy array of floats. Otherwise those common lines would make their lists untraced.
 - **Is `int(fee * 100)` of an amount in cents a rounding?** Here it is, since the product is counted as having 2 places. So it can be reported as a second rounding, or one in the wrong mode, though it changes nothing. The alternative is to count only the places that may not be zero.
 
 ## Rules that must always hold
@@ -27,6 +26,8 @@
 - Places that keep growing, as in a loop of products, become unknown.
 - An outside function's result is untraced, and keeps the history of the amounts that it was given. It may change any container, object or class that it's given, and call any function or method. Sources, charges, printing and logging are taken not to.
 - Any context manager may swallow an exception, apart from Python's `open` and `localcontext`. So a rounding inside its block may have been skipped after it, and a charge after a block that always raises is counted.
+- An outside object is taken not to change a container that it's only compared with, indexed by or on the right of, as in `cache[fees]`.
+- A list or a tuple plus, minus or times something untraced can't be traced, apart from README.md's exception for one item. A set minus something keeps its own items.
 - A function that the audited code calls is judged by those calls alone. Outside code is taken not to change the audited code's globals or replace its methods, and nor are `eval`, `exec`, `globals()` and assigning to `__class__`.
 - The result of a class's own operator is untraced. Python may call an operator, a setter or another special method where the audit can't see, so their parameters are untraced too, apart from a constructor's.
 - An unknown object may be an instance of any audited class, so what's done to `other.lines` is done to every audited `lines`. It's taken not to be an audited class or module. A module that's imported by a computed name is unknown.

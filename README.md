@@ -62,6 +62,9 @@ The audit errs toward reporting, so a listed route may be one that can't happen:
 - It doesn't evaluate conditions, and takes every branch.
 - A field, a container, or a variable that's read from another function or a generator holds everything that was ever stored in it. So round an amount before you store it there, and not in place afterward.
 
+A bad charge can still pass in these ways:
+- A list or a tuple times something untraced can't be traced, except for one item that's written in place, as in `[each] * plan.count`. That's taken to repeat the item, though `plan.count` could be an array of floats.
+
 Routes that leave an amount in the same condition are shown once, so run the audit again after a fix. [NOTES.md](NOTES.md) has the finer rules, and what the audit assumes.
 
 50,000 lines of plain billing code take about 5 seconds. Code in which most objects can reach most others takes far longer: several minutes for Python's own `asyncio`. Each level of nested loops can double the time too, so 18 levels take 20 seconds. A chain of 20,000 helpers runs out of stack, and exits with 101.

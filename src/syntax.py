@@ -8,7 +8,7 @@ import sys
 import warnings
 from dataclasses import dataclass, field
 
-from stet import (Argument, Binding, Expression, Field, Form, Operator, Parameter, ParameterKind,
+from stet import (Argument, Binding, Collection, Expression, Field, Form, Operator, Parameter, ParameterKind,
                   Program, Scope, ScopeKind, Statement, Unreadable)
 
 # Each term of a long sum, and each elif, is a level deeper than the one before.
@@ -19,6 +19,8 @@ CODE_WIDTH = 48
 TOP_OF_FILE = ast.Pass(lineno=1, end_lineno=1, col_offset=0, end_col_offset=0)
 OPERATORS = {ast.Add: Operator.add, ast.Sub: Operator.subtract, ast.Mult: Operator.multiply,
              ast.Div: Operator.divide, ast.FloorDiv: Operator.floor_divide, ast.Mod: Operator.remainder}
+COLLECTIONS = {ast.Tuple: Collection.list, ast.List: Collection.list, ast.ListComp: Collection.list,
+               ast.Set: Collection.set, ast.SetComp: Collection.set, ast.DictComp: Collection.dict}
 BINDINGS = {"staticmethod": Binding.static_method, "classmethod": Binding.class_method,
             "property": Binding.getter, "cached_property": Binding.getter}
 BRANCHING = (ast.If, ast.For, ast.While, ast.Try, ast.TryStar, ast.With, ast.Match)
@@ -410,7 +412,7 @@ class Translator:
                 return Form.slice(self.children(node))
             case ast.Call(function, [ast.GeneratorExp() as items, *rest], keywords) if last_name(function) in CONSUMERS:
                 # These run a generator during the call.
-                first = Argument.positional(self.add(items, Form.collect(False, self.comprehension(items))))
+                first = Argument.positional(self.add(items, Form.collect(Collection.list, self.comprehension(items))))
                 return Form.call(self.expression(function), [first, *map(self.argument, rest + keywords)])
             case ast.Call(function, positional, keywords):
                 return Form.call(self.expression(function), [self.argument(a) for a in positional + keywords])
@@ -423,11 +425,11 @@ class Translator:
             case ast.Tuple(items) if not any(isinstance(item, ast.Starred) for item in items):
                 return Form.sequence(self.each(items))
             case ast.Tuple(items) | ast.List(items) | ast.Set(items):
-                return Form.collect(False, [self.emit_item(item) for item in items])
+                return Form.collect(COLLECTIONS[type(node)], [self.emit_item(item) for item in items])
             case ast.Dict(keys, values):
-                return Form.collect(True, [self.emit_entry(key, value) for key, value in zip(keys, values)])
+                return Form.collect(Collection.dict, [self.emit_entry(key, value) for key, value in zip(keys, values)])
             case ast.ListComp() | ast.SetComp() | ast.DictComp():
-                return Form.collect(isinstance(node, ast.DictComp), self.comprehension(node))
+                return Form.collect(COLLECTIONS[type(node)], self.comprehension(node))
             case ast.GeneratorExp():
                 return self.generator(node)
             case ast.Yield(value) | ast.YieldFrom(value):

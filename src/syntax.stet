@@ -37,9 +37,9 @@ pub type Form =
   | condition(List<ExpressionId>)     // True or False, after comparing each with the next
   | then(ExpressionId, ExpressionId)  // the second's value, after evaluating the first
   | call(ExpressionId, List<Argument>)
-  | sequence(List<ExpressionId>)         // a tuple, or the targets of an unpacking
-  | rest(ExpressionId)                   // the target in `first, *rest = xs`
-  | collect(is_dict: Bool, body: Block)  // a container of all that the block emits
+  | sequence(List<ExpressionId>)      // a tuple, or the targets of an unpacking
+  | rest(ExpressionId)                // the target in `first, *rest = xs`
+  | collect(Collection, body: Block)  // a container of all that the block emits
   | emit(key: ExpressionId?, item: ExpressionId)
   | generator(ScopeId, items: ExpressionId)  // (… for x in items)
   | yielded(ExpressionId)
@@ -48,6 +48,8 @@ pub type Form =
   | module(level: Size, path: Text)   // `level` counts a relative import's dots
   | interpolated(List<ExpressionId>)  // any other f-string
   | opaque(List<ExpressionId>)        // anything else, with the expressions in it
+
+pub type Collection = list | set | dict
 
 pub type Argument =
   | positional(ExpressionId)
@@ -164,6 +166,17 @@ pub fn Program.class_members(self) -> Set<Text> {
   }
 
   names
+}
+
+// Whether it's written as [x] or (x,).
+pub fn Program.is_one_item(self, id: ExpressionId) -> Bool {
+  match @expressions[id].form {
+    :sequence([_]) => true
+    :collect(:list, [only]) => @statements[only] is :evaluate(emit)
+      and @expressions[emit].form is :emit(_, item)
+      and @expressions[item].form is not :any_item(_)
+    else => false
+  }
 }
 
 // The f of a decorator that's written @f or @f(…).

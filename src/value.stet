@@ -11,7 +11,7 @@ pub type Constant = integer(Int) | string(Text) | plain_manager
 // function. So each `Invoice()` in the code has a list of lines of its own. What the decorators of
 // a source or a charge function create is kept apart for each call of that, too.
 pub data Object { site: ExpressionId, caller: ExpressionId?, within: ExpressionId?, shape: Shape }
-pub type Shape = list | tuple(size: Size) | dict | instance(ScopeId)
+pub type Shape = list | set | tuple(size: Size) | dict | instance(ScopeId)
 
 // `made_by` is the call of the enclosing function that defined this one, if that's known.
 // `is_bare` marks a source or a charge function as its own decorators are given it.

@@ -23,8 +23,9 @@ fn Tracer.call_container_function(
     }
     "builtins.range" => @new_list(site, @without_constants(site, union(arguments.all())))
     "builtins.iter" if arguments.positional.size == 2 => none  // It calls its first argument.
-    "builtins.list" | "builtins.tuple" | "builtins.set" | "builtins.frozenset" | "builtins.iter"
-        | "builtins.reversed" | "builtins.sorted" => {
+    "builtins.set" | "builtins.frozenset" => @new_list(site, @any_item(site, first), :set)
+    "builtins.list" | "builtins.tuple" | "builtins.iter" | "builtins.reversed"
+        | "builtins.sorted" => {
       @new_list(site, @shown_to(site, arguments.named.get("key"), @any_item(site, first)))
     }
     "builtins.filter" => @new_list(site, @shown_to(site, first, @any_item(site, second)))
@@ -78,18 +79,19 @@ fn Tracer.call_container_method(
       @set_item(site, receiver, first, second)
       return @item(site, receiver, first)
     }
-    (:dict, "keys") => return @new_list(site, @any_item(site, receiver))
+    (:dict, "keys") => return @new_list(site, @any_item(site, receiver), :set)
     (:dict, "values") => return @new_list(site, @get(container, none))
     (:dict, "items") => {
-      return @new_list(site, @new_tuple(site, [@any_item(site, receiver), @get(container, none)]))
+      pairs = @new_tuple(site, [@any_item(site, receiver), @get(container, none)])
+      return @new_list(site, pairs, :set)
     }
-    (:list, "pop") => return @get(container, none)
+    (:list | :set, "pop") => return @get(container, none)
     (_, "copy") => return receiver
     (_, "count" | "index") => return @count(site)
     (:dict, "update") => @update(site, container, first, arguments.named, arguments.spread)
-    (:list, "append" | "add") => @put(container, :elsewhere, @carried(site, :stored, first))
+    (:list | :set, "append" | "add") => @put(container, :elsewhere, @carried(site, :stored, first))
     (:list, "insert") => @put(container, :elsewhere, @carried(site, :stored, second))
-    (:list, "extend" | "update") =>
+    (:list | :set, "extend" | "update") =>
       @put(container, :elsewhere, @any_item(site, union(arguments.all())))
     (:list, "sort") => _ = @shown_to(site, arguments.named.get("key"), @get(container, none))
     (_, "clear" | "remove" | "discard" | "reverse") => {}

@@ -1,4 +1,4 @@
-// Lists, tuples, dicts and generators. A set counts as a list.
+// Lists, sets, tuples and dicts. A generator counts as a list.
 part of tracer
 
 type Slot =
@@ -38,8 +38,8 @@ fn Tracer.get(self, container: Object, slot: Slot?) -> Value {
   union([@load(:slot(container, known)), @load(:slot(container, :elsewhere))])
 }
 
-fn Tracer.new_list(edit self, site: ExpressionId, items: Value) -> Value {
-  list = @object(site, :list)
+fn Tracer.new_list(edit self, site: ExpressionId, items: Value, shape: Shape = :list) -> Value {
+  list = @object(site, shape)
   @put(list, :elsewhere, items)
   list.value()
 }
@@ -148,15 +148,35 @@ fn Tracer.operate_on_containers(
   lists = operands.flat_map(operand => operand.containers())
   if lists.is_empty() { return results }
 
-  parts = if operator == :add { union(operands) } else { union(lists.map(list => list.value())) }
+  var parts = Value()
+  for side, operand in operands {
+    may_make_items = @may_defer(site, operands, 1 - side)
+    for thing, step in operand.things {
+      if operator == :add
+          or thing.container() is not none
+          or (may_make_items and thing.is_untraced()) {
+        parts.add(thing, step)
+      }
+    }
+  }
+
   items = @any_item(site, parts)
-  results.join(@new_list(site, items))
+  results.join(@new_list(site, items, if operator == :subtract { :set } else { :list }))
   for list in operands[0].containers() {
-    if in_place and list.shape == :list {
+    if in_place and list.shape is :list | :set {
       @put(list, :elsewhere, items)
       results.join(list.value())
     }
   }
 
   results
+}
+
+// Whether that side may be a list or a tuple that leaves the operator to the other side, as one
+// does to an array. One item that's written in place, as in `[each] * count`, is taken to be
+// repeated.
+fn Tracer.may_defer(self, site: ExpressionId, operands: [Value], side: Int) -> Bool {
+  is_repeated = @program.expressions[site].form is :arithmetic(left, :multiply, right, _)
+    and @program.is_one_item(if side == 0 { left } else { right })
+  not is_repeated and operands[side].containers().any(list => list.shape is :list | :tuple(_))
 }

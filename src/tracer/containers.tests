@@ -54,3 +54,10 @@ test "a list minus an outside value can't be traced, though a set keeps its own 
   fees = each("\{1, 2}", "\{n for n in [1]}", "set([1])", "\{1: who}.keys()", "\{1} - paid")
   expect faults("post(sum({fees} - waived))") == []
 }
+
+test "a list is only repeated by a count that can be traced, unless it's one item in place" {
+  expect faults("post(sum({each("[tuition()]", "(tuition(),)")} * plan.count))") == []
+  expect faults("post(sum([1, 2] * {each("3", "credits()", "len(terms)")}))") == []
+  expect faults("post(sum([1, 2] * {each("plan.count", "round(plan.count)")}))") == [:untraced]
+  expect faults("post(sum([1, 2] * array(legacy_fee())))") == [:binary, :untraced]
+}

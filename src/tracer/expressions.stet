@@ -48,9 +48,9 @@ fn Tracer.evaluate(edit self, edit frame: Frame, site: ExpressionId) -> Value {
       assigned
     }
     :sequence(items) => @new_tuple(site, @evaluate_each(edit frame, items))
-    :collect(is_dict, body) => {
-      @collect(edit frame, @object(site, if is_dict { :dict } else { :list }), body)
-    }
+    :collect(:list, body) => @collect(edit frame, @object(site, :list), body)
+    :collect(:set, body) => @collect(edit frame, @object(site, :set), body)
+    :collect(:dict, body) => @collect(edit frame, @object(site, :dict), body)
     :emit(key, item) => {
       collector = frame.collector else panic("only a container or a generator emits")
       keys = if key is some(written) { @evaluate(edit frame, written) } else { Value.of(:nothing) }

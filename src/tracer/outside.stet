@@ -121,7 +121,7 @@ fn holds_data(held: Value) -> Bool {
 }
 
 // An outside object's operator is an outside function, which is given the other operand. A
-// container on the left is taken to use its own operator, as in `[0] * count`.
+// container on the left is taken not to be changed by it, as in `[0] * count`.
 fn Tracer.release_operands(edit self, site: ExpressionId, operands: [Value]) {
   for side, operand in operands {
     if not operands[1 - side].things.any((thing, _) => thing.is_unknown()) { continue }
