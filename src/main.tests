@@ -243,3 +243,32 @@ test "a list times an outside value can't be traced" with scenarios {
     """
   expect_report(code, CommandResult { exit_code: 1, stdout })
 }
+
+test "a normalized step has unknown places" with scenarios {
+  code = """
+    from decimal import Decimal, ROUND_HALF_UP
+    from campus import price, rate, post
+    def cents(x): return x.quantize(Decimal("0.01"), ROUND_HALF_UP)
+    step = Decimal("1.00").normalize()
+    fee = cents(price() * rate())
+    post(fee.quantize(step, ROUND_HALF_UP))
+    post(fee.normalize())
+    """
+  stdout = """
+    FAIL bill.py:6: post(fee.quantize(step, ROUND_HALF_UP))
+      Route 1 of 1 is rounded twice and reaches the bill unrounded:
+        bill.py:5  price()                                     supplied    decimal, 2 places
+        bill.py:5  rate()                                      supplied    decimal, 4 places
+        bill.py:5  price() * rate()                            multiplied  decimal, 6 places
+        bill.py:3  x                                           passed in   decimal, 6 places
+        bill.py:3  x.quantize(Decimal("0.01"), ROUND_HALF_UP)  rounded     decimal, 2 places, rounded once (ROUND_HALF_UP)
+        bill.py:5  cents(price() * rate())                     returned    decimal, 2 places, rounded once (ROUND_HALF_UP)
+        bill.py:5  fee                                         assigned    decimal, 2 places, rounded once (ROUND_HALF_UP)
+        bill.py:6  fee.quantize(step, ROUND_HALF_UP)           rounded     decimal, unknown places, rounded twice (ROUND_HALF_UP)
+        bill.py:6  post(fee.quantize(step, ROUND_HALF_UP))     charged     decimal, unknown places, rounded twice (ROUND_HALF_UP)
+
+    2 charges checked: 1 passed, 1 failed.
+
+    """
+  expect_report(code, CommandResult { exit_code: 1, stdout })
+}
