@@ -40,7 +40,7 @@
 - The policy is believed about a source, except that a float that its audited body or an audited decorator returns is still reported. If the decorator's result comes from outside code, so is a float from any function that it gave to that code.
 - A call whose definition can't be seen is a charge if the last word of its name is a charge function's. So is a call on something that the audited code only ever leaves as `None` or empty.
 - Whatever the policy's name for a charge holds is a charge function: one that the module imports or makes, a method that the class inherits, and a subclass's override.
-- `normalize()` is taken to keep an amount's places, even in the step that's given to `quantize`.
+- `normalize()` is taken to keep an amount's places. But a step for `quantize` has unknown places once it has been through `normalize()`, been made a float or been rounded as one.
 - `None` isn't a route. A charge that no amount reaches fails.
 - If the policy names a charge function that's never called, the report says so and the exit code is 1.
 - A Decimal's default mode is half-even. If any code sets a context or its rounding, the default is unknown. If any lowers its precision below 28 digits, no charge that's made from a decimal passes. Otherwise amounts are taken to fit the precision.

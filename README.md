@@ -72,7 +72,7 @@ Routes that leave an amount in the same condition are shown once, so run the aud
 ## What's proved, and what's tested
 
 Proved, of the rules for one step:
-- No arithmetic, power, rounding or conversion forgets that an amount was a float, was untraced or was rounded.
+- No arithmetic, power, rounding or conversion forgets that an amount was a float, was untraced, was rounded or was normalized.
 - An int divided by an int is a float, and so is one raised to a power that may be negative.
 - For ints and decimals, a sum or a remainder has the places of its longer side, and a product those of both sides. A power with a known exponent of 0 or more has that many times its base's. After `/` they're unknown, and further sums and products leave them so.
 - `Decimal(fee)` and `Decimal(str(fee))` keep the places and history of an int or a decimal. `Decimal` of a float has unknown places.

@@ -22,7 +22,8 @@ pub data History {
   was_binary: Bool = false,
   was_untraced: Bool = false,
   roundings: Roundings = :zero,
-  mode: Mode? = none,  // The mode of all its roundings, if they're known to share one.
+  mode: Mode? = none,         // The mode of all its roundings, if they're known to share one.
+  was_trimmed: Bool = false,  // It may have lost trailing zeros, and so have fewer places.
 }
 
 pub data Amount { kind: Kind, places: Int?, history: History }
@@ -33,6 +34,7 @@ pub type Operator = add | subtract | multiply | divide | floor_divide | remainde
 pub spec fn remembers(later: History, earlier: History) -> Bool {
   (later.was_binary or not earlier.was_binary)
     and (later.was_untraced or not earlier.was_untraced)
+    and (later.was_trimmed or not earlier.was_trimmed)
     and Int(later.roundings) >= Int(earlier.roundings)
     and (earlier.roundings == :zero or later.mode is none or later.mode == earlier.mode)
 }
@@ -95,6 +97,7 @@ pub fn History.merged(self, other: History) -> History {
   History {
     was_binary: @was_binary or other.was_binary,
     was_untraced: @was_untraced or other.was_untraced,
+    was_trimmed: @was_trimmed or other.was_trimmed,
     roundings: if Int(@roundings) >= Int(other.roundings) { @roundings } else { other.roundings },
     mode: if @roundings == :zero {
       other.mode
@@ -245,6 +248,23 @@ pub fn Amount.rounded(self, places: Int?, mode: Mode?) -> Amount {
 // Whether the amount is known to have no more than that many places.
 pub fn Amount.fits(self, places: Int?) -> Bool {
   @places is some(own) and places is some(limit) and own <= limit
+}
+
+// The amount once it may have lost its trailing zeros, as it does to normalize().
+pub fn Amount.trimmed(self) -> Amount {
+  claim remembers(result.history, @history) and result.step_places() is none
+
+  Amount { ..self, history: History { ..@history, was_trimmed: true } }
+}
+
+// The places that `quantize` rounds to, if this is its step.
+pub fn Amount.step_places(self) -> Int? {
+  if @history.was_trimmed { none } else { @places }
+}
+
+// Just what the policy judges and the report shows.
+pub fn Amount.as_billed(self) -> Amount {
+  Amount { ..self, history: History { ..@history, was_trimmed: false } }
 }
 
 // What int(), Decimal(), float() or str() makes of the amount.

@@ -95,6 +95,19 @@ pub fn Value.floats(self) -> Value {
   Value { things: Frozen.of(floats) }
 }
 
+// Amounts that a report would show alike are one route.
+pub fn Value.as_billed(self) -> Value {
+  var billed = Value()
+  for thing, step in @things {
+    billed.add(
+      if thing is :number(held, constant) { :number(held.as_billed(), constant) } else { thing },
+      step,
+    )
+  }
+
+  billed
+}
+
 fn Thing.without_constant(self) -> Thing {
   claim if self is :number(before, _) {
     result is :number(after, _) and after == before

@@ -104,7 +104,7 @@ fn Tracer.post_if_charge(
 // `charged` is none if the call has no argument that the policy describes. The charge is then noted
 // with no routes, and doesn't pass.
 fn Tracer.post(edit self, site: ExpressionId, charge: Charge, charged: Value?) {
-  routes = @final_routes(site, charged else Value())
+  routes = @final_routes(site, (charged else Value()).as_billed())
   steps = routes.map(route => @record(site, :charged, route.amount, [route]).step)
   @pass.charges.get_or_insert(site, Set()).extend(steps)
   @pass.used_charges.add(charge)

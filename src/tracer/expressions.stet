@@ -111,6 +111,19 @@ fn Tracer.without_constants(edit self, site: ExpressionId, operand: Value) -> Va
   union(@routes(site, operand).map(route => Route { ..route, constant: none }.value()))
 }
 
+// For a change that isn't shown as a step.
+fn Tracer.changed(
+  edit self,
+  site: ExpressionId,
+  operand: Value,
+  change: fn(Amount) -> Amount,
+) -> Value {
+  union(
+    @routes(site, operand)
+      .map(route => Route { amount: change(route.amount), step: route.step }.value())
+  )
+}
+
 fn with_sign(route: Route, is_minus: Bool) -> Route {
   n = route.integer() else return Route { ..route, constant: none }
   Route { ..route, constant: :integer(if is_minus { -n } else { n }) }

@@ -43,7 +43,12 @@ fn Tracer.call_number_method(
   match name {
     "quantize" => {
       patterns = @routes(site, try arguments.find(0, "exp"))
-      @round(site, receiver, patterns.map(pattern => pattern.amount.places), arguments.rounding(1))
+      @round(
+        site,
+        receiver,
+        patterns.map(pattern => pattern.amount.step_places()),
+        arguments.rounding(1),
+      )
     }
     "to_integral" | "to_integral_value" | "to_integral_exact" => {
       @round(site, receiver, [0], arguments.rounding(0))
@@ -54,7 +59,8 @@ fn Tracer.call_number_method(
         shifts.map(shift => @record(site, :written, power_of_ten(shift.integer()), [shift]).value())
       @arithmetic(site, receiver, :multiply, union(factors))
     }
-    "copy_abs" | "copy_negate" | "normalize" => @without_constants(site, receiver)
+    "copy_abs" | "copy_negate" => @without_constants(site, receiver)
+    "normalize" => @changed(site, receiver, each => each.trimmed())
     else => none
   }
 }
@@ -70,7 +76,8 @@ fn power_of_ten(exponent: Int?) -> Amount { Amount(:decimal, exponent?.checked_m
 
 fn Tracer.convert(edit self, site: ExpressionId, given: Value, kind: Kind) -> Value {
   union(@final_routes(site, given).map(route => {
-    converted = route.amount.converted(kind)
+    var converted = route.amount.converted(kind)
+    if kind == :float and route.amount.kind != :float { converted = converted.trimmed() }
 
     // Decimal("0.01") is how a decimal is written, so it's shown as one step.
     if kind == :decimal and route.constant is not none and @is_literal_on_line(route, site) {
@@ -153,7 +160,9 @@ fn Tracer.modes(self, kind: Kind, rounding: Value) -> List<Mode?> {
 }
 
 fn Tracer.call_round(edit self, site: ExpressionId, given: Value, digits: Value) -> Value {
-  var results = @round(site, given, @routes(site, digits).map(route => route.integer()))
+  rounded = @round(site, given, @routes(site, digits).map(route => route.integer()))
+  var results =
+    @changed(site, rounded, each => if each.kind == :float { each.trimmed() } else { each })
   if digits.things.has(:nothing) { results.join(@round_to_int(site, given, :half_even)) }
   results
 }

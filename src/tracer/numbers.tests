@@ -104,3 +104,10 @@ test "an exponent's signs give the same places on a name as on a literal" (
   exponent = if negations.count(is_minus => is_minus) % 2 == 0 { Int(n) } else { -Int(n) }
   expect places("N = {n}; post(tuition().scaleb({signs}{each("N", "({n})")}))") == [2 - exponent]
 }
+
+test "a normalized amount keeps its places, and is one route with its original" {
+  expect places("fee = tuition(); post(fee if whole else fee.normalize())") == [2]
+  expect faults("post(rate().normalize().quantize(CENT))") == []
+  expect faults("post(rate().quantize({each("Decimal(str(0.01))", `Decimal(f"{0.01:.2f}")`)}))")
+    == []
+}
