@@ -272,3 +272,41 @@ test "a normalized step has unknown places" with scenarios {
     """
   expect_report(code, CommandResult { exit_code: 1, stdout })
 }
+
+test "whole cents aren't rounded again" with scenarios {
+  code = """
+    from decimal import Decimal, ROUND_HALF_UP
+    from campus import price, rate, post
+    def cents(x): return x.quantize(Decimal("0.01"), ROUND_HALF_UP)
+    PER_DOLLAR = Decimal("100")
+    fee = cents(price() * rate())
+    post(int(fee * 100))
+    post(int(PER_DOLLAR * fee))
+    post(round(price() * 100 + fee * 100))
+    post(cents(fee.quantize(Decimal("0.0001"))))
+    """
+  expect_report(code, CommandResult { stdout: "4 charges checked: 4 passed, 0 failed.\n" })
+}
+
+test "a rounding counts if it drops more than known zeros" with scenarios {
+  code = """
+    from campus import price, post
+    post(int(price() * 100))
+    post(int(price() * 100 + price()))
+    """
+  stdout = """
+    FAIL bill.py:3: post(int(price() * 100 + price()))
+      Route 1 of 1 isn't rounded in the policy's mode:
+        bill.py:3  price()                             supplied             decimal, 2 places
+        bill.py:3  100                                 written in the code  int
+        bill.py:3  price() * 100                       multiplied           decimal, 2 places
+        bill.py:3  price()                             supplied             decimal, 2 places
+        bill.py:3  price() * 100 + price()             added                decimal, 2 places
+        bill.py:3  int(price() * 100 + price())        converted            int, rounded once (ROUND_DOWN)
+        bill.py:3  post(int(price() * 100 + price()))  charged              int, rounded once (ROUND_DOWN)
+
+    2 charges checked: 1 passed, 1 failed.
+
+    """
+  expect_report(code, CommandResult { exit_code: 1, stdout })
+}
