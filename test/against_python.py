@@ -51,9 +51,10 @@ LEAVES = {"E": ["a", "b", "c", "tuition()", "tuition()", "Decimal(3)", "Decimal(
 EXACT = {
     "E": ["(E + E)", "(E - E)", "(E * E)", "same(E)", "second(E, E)", "Box(E).x", "(E, E)[1]", "round(E, 3)",
           "(N * E)", "(-E)", "abs(E)", "(E % tuition())", "(rate() ** 2)", "E.scaleb(-2)", "Decimal(N)", "Decimal(T)",
-          "Decimal(T)", "(E // 7)", "cents_by(E, M)", "E.quantize(Decimal(10) ** -1, M)", "E.to_integral_value(M)"],
+          "Decimal(T)", "(E // 7)", "cents_by(E, M)", "E.quantize(Decimal(10) ** -1, M)", "E.to_integral_value(M)",
+          "(E * 100)", "(Decimal('10.0') * E)"],
     "N": ["(N + N)", "(N * 3)", "(N // 7)", "(N % hours())", "(N ** 2)", "int(E)", "int(N)", "round(E)", "round(N, 2)",
-          "math.floor(E)", "math.ceil(E)", "math.trunc(E)"],
+          "math.floor(E)", "math.ceil(E)", "math.trunc(E)", "(N * 10)", "int(E * 100)"],
     "T": ["str(E)", "str(N)", 'f"{E}"', 'f"{E:.2f}"', 'f"{N:.3f}"', '"{:.1f}".format(E)', "format(E, '.3f')"],
 }
 ANY = {
@@ -80,7 +81,8 @@ SIDES = ["tuition()", "rate()", "hours()", "Decimal(quoted_fee())", "cents(rate(
 STEPS = ["a + S", "a - S", "a * S", "a * S", "a / 7", "a // 7", "a % tuition()", "-a", "same(a)", "second(S, a)",
          "(S, a)[1]", "cents(a)", "cents(a)", "cents_by(a, M)", "round(a, 1)", "round(a, 3)", "a.to_integral_value(M)",
          "Decimal(int(a))", "Decimal(round(a))", "Decimal(math.floor(a))", "Decimal(math.ceil(a))", "Decimal(str(a))",
-         'Decimal(f"{a:.2f}")', 'Decimal("%.2f" % a)', "a + Decimal(hours() / 7)", "a if flip() else tuition()"]
+         'Decimal(f"{a:.2f}")', 'Decimal("%.2f" % a)', "a + Decimal(hours() / 7)", "a if flip() else tuition()",
+         "a * 100", "Decimal('10') * a", "Decimal(int(a * 100))", "round(a * 1000 + S, 1)", "round(round(a, 5), 2)"]
 CHOICES = [["if flip():", "B"], ["if flip():", "B", "else:", "B"], ["if flip():", "B", " return"]]
 
 

@@ -26,18 +26,27 @@ class Watched:
     was_float: bool = False
     roundings: int = 0
     modes: frozenset = frozenset()
+    zeros: int = 0  # How many of its last digits the rules know to be zeros.
 
     def __post_init__(self):
-        self.was_float |= isinstance(self.number, float)
+        if isinstance(self.number, float):
+            self.was_float, self.zeros = True, 0
         if abs(decimal.Decimal(self.number)) > 10**200:
             raise OverflowError
 
     def holding(self, number):
-        return Watched(number, self.was_float, self.roundings, self.modes)
+        return dataclasses.replace(self, number=number)
 
     def places(self):
         exact = decimal.Decimal(str(self.number))
         return -(exact.normalize() if isinstance(self.number, float) else exact).as_tuple().exponent
+
+    def needed(self):
+        """Its places, less its known zeros."""
+        return self.places() - self.zeros
+
+    def needing(self, places):
+        return dataclasses.replace(self, zeros=self.places() - places)
 
     def faults(self, mode):
         """What's wrong with this amount on a bill in cents."""
@@ -48,6 +57,12 @@ class Watched:
     def apply(self, operation, other):
         result = Watched(operation(self.number, other.number), self.was_float or other.was_float,
                          max(self.roundings, other.roundings), self.modes | other.modes)
+        if operation in (operator.add, operator.sub):
+            return result.needing(max(self.needed(), other.needed()))
+        if operation is operator.mul:
+            return result.needing(self.needed() + other.needed())
+        if operation is operator.pow and other.number >= 0:
+            return result.needing(self.needed() * other.number)
         if operation is not operator.floordiv or not self.number % other.number:
             return result
         mode = decimal.ROUND_DOWN if isinstance(result.number, decimal.Decimal) else decimal.ROUND_FLOOR
@@ -57,8 +72,9 @@ class Watched:
         """`result` is Python's answer, which shows that `places` and `mode` are what it really used."""
         expected = decimal.Decimal(self.number).quantize(decimal.Decimal(1).scaleb(-places), mode)
         assert result == float(expected) if isinstance(result, float) else Fraction(result) == expected
-        if self.places() <= places:
-            return self.holding(result)
+        if self.needed() <= places:
+            assert isinstance(self.number, float) or expected == decimal.Decimal(self.number), "it changed, but didn't count"
+            return self.holding(result) if isinstance(self.number, float) else self.holding(result).needing(self.needed())
         return Watched(result, self.was_float, self.roundings + 1, self.modes | {mode})
 
     __add__, __radd__ = arithmetic(operator.add)
@@ -98,7 +114,11 @@ class Template(str):
 
 
 def watched(value):
-    return value if isinstance(value, Watched) else Watched(value)
+    """Anything that isn't watched yet is written in the code."""
+    if isinstance(value, Watched):
+        return value
+    found = re.fullmatch(r"10+(\.0*)?", str(value))
+    return Watched(value, zeros=found[0].count("0") if found else 0)
 
 
 def conversion(kind):
