@@ -34,7 +34,7 @@
 - A base class from outside may change its subclass's constants, and a metaclass may do anything with its class. `ABC`, `ABCMeta` and `NamedTuple` are known not to. Such a base is taken not to override an audited base's methods.
 - A dataclass's `init` and `kw_only` options are only read where they're written as `True` or `False`.
 - A decorator from outside is taken to pass arguments on unchanged. The function's result is untraced, unless it's a source or a charge function.
-- Each call of a charge function is one charge, which is judged by the amount that the function's audited decorators pass on. It fails if they pass nothing on, give the function to outside code, or are classes or their instances. What they pass on later, as from a queue, counts for every call.
+- Each call of a charge function is one charge, which is judged by the amount that the function's audited decorators pass on. It fails if they pass nothing on or give the function to outside code, and if a decorator is an instance of a class. What they pass on later, as from a queue, or through a class's `__call__`, counts for every call.
 - An audited decorator counts even if an outside one applies it, provided that it's named there, as in `@partial(card_fee, percent=3)`.
 - `from x import *` of an outside module may replace the data above it, unless the module is one of Python's own. It's taken not to replace a function, or a builtin such as `round`. Nor is `math.floor = …` taken to replace one of Python's.
 - The policy is believed about a source, except that a float that its audited body or an audited decorator returns is still reported. If the decorator's result comes from outside code, so is a float from any function that it gave to that code.

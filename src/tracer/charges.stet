@@ -95,7 +95,7 @@ fn Tracer.post_if_charge(
     } else if @wrapping_of(function) is some(wrapping) {
       @pass.unwrapped.add(wrapping)
       @post(wrapping.site, charge, charged)
-    } else {
+    } else if not (@wrapping is some(start) and @wrapper_scopes.has(start.function)) {
       @store(:passed_on(function.scope, charge), charged else @untraced(site).value())
     }
   }

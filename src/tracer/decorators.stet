@@ -77,6 +77,10 @@ fn Tracer.wrap(edit self, edit frame: Frame, id: ScopeId) {
     // One function may both make the decorator and be it, so the two calls get different sites.
     wrappers = @decorate(@program.without_arguments(site), decorators, wrappers, outside: wrappers)
     @wrapping = outer
+    for thing, _ in wrappers.things {
+      if thing is :function(wrapper) and not wrapper.is_bare { @wrapper_scopes.add(wrapper.scope) }
+      if thing.receiver() is some(wrapper) { @wrapper_scopes.add(wrapper.class) }
+    }
   }
 
   @store(:wrappers(id), wrappers)

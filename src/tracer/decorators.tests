@@ -219,3 +219,16 @@ test "a source's wrapper may be an object that outside code gives back" {
     """)
     == [:binary]
 }
+
+test "a wrapper that outside code might call adds no amount to the audited calls" {
+  code = """
+    class Counted:
+      def __init__(self, f): self.f = f
+      def __call__(self, amount): self.f(amount)
+    @Counted
+    def post(amount): pass
+    post(AMOUNT)
+    """
+  expect faults(code.replace("AMOUNT", "1")) == []
+  expect faults(code.replace("AMOUNT", "0.5")) == [:binary]
+}

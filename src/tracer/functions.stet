@@ -22,8 +22,12 @@ fn Tracer.call_from_outside(edit self, id: ScopeId) {
   if @program.scopes[id].kind == :class_body {
     _ = @construct(site, id, anything)
   } else {
-    // It isn't a charge in the audited code, even if the function is one that posts them.
+    // It isn't a charge in the audited code, even if the function is one that posts them, or a
+    // wrapper of one.
+    owner = @program.class_of(id) else id
+    if @wrapper_scopes.has(owner) { @wrapping = Wrapping { function: owner, site } }
     _ = @run_call(Function { scope: id }, @parameter_values(id, anything, @any_receiver(id)))
+    @wrapping = none
   }
 }
 

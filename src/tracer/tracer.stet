@@ -45,6 +45,7 @@ type Tracer {
   resolved_calls: Set<ExpressionId> = Set(),
   caller: ExpressionId? = none,  // The call that's being traced.
   wrapping: Wrapping? = none,
+  wrapper_scopes: Set<ScopeId> = Set(),  // The functions and classes that wrappers are of.
   is_survey: Bool = false,
   aliased_charges: List<ScopeId> = [],
   reached: Set<ScopeId> = Set(),
