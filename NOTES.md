@@ -8,19 +8,20 @@
 - **What if an amount comes from code that can't be traced?** Here its charge doesn't pass.
 - **Should the audit look inside charge functions?** Here it doesn't, so `post_charge` may itself call `float(amount)` unreported. Naming the function that it then calls as a charge covers that.
 - **Does `other.update(1)` on an unknown object count as a call of each audited `update`?** Here it does, so a method that only outside code really calls may be judged by that `1`, and pass. Otherwise every charge in a method that's only called on a parameter would fail.
-- **Is `int(fee * 100)` of an amount in cents a rounding?** Here it is, since the product is counted as having 2 places. So it can be reported as a second rounding, or one in the wrong mode, though it changes nothing. The alternative is to count only the places that may not be zero.
 
 ## Rules that must always hold
 1. An amount that has ever been a binary fraction is reported, whatever is done to it afterward.
-2. An amount that is rounded, and later rounded again, is reported.
+2. An amount that is rounded, and later rounded again in a way that could change it, is reported.
 3. Decimal places are counted exactly through sums and products, and are unknown after a division until the amount is rounded.
 4. An amount that may have more places than a bill does is reported.
 5. A charge passes only if every traced route satisfies the policy.
 6. No charge passes because the audit couldn't read or follow the code.
 7. No charge passes because the audit skipped a decorator in the audited code that turns its amount into a float, or that changes it on its way into the charge function so that it breaks the policy.
+8. A rounding that could change an amount always counts.
 
 ## Other rules
 - `round`, `quantize`, `to_integral_value`, `int`, `//`, `math.floor`, `ceil`, `trunc` and formats like `.2f` are all roundings, whether of money or of a quantity that goes into it.
+- A rounding that drops only known zeros doesn't count, as a second rounding or for its mode, so `int(fee * 100)` of a fee in cents passes. Zeros are known from 10, 100, 1000 and so on, written in the code as an int or a decimal, and from padding to more places. They're carried through sums, products, powers, assignments and helpers. None are known in a float, or after `/`, `//` or `%`, and `//` always counts. They don't change the places that are shown, or held against the policy's.
 - Rounding to fewer places than a bill has, as to whole dollars, is allowed.
 - Dividing an int by an int makes a float, and so does raising one to a power that may be negative. `"%.2f" % x` goes through a float too.
 - Places that keep growing, as in a loop of products, become unknown.

@@ -26,7 +26,8 @@ pub data History {
   was_trimmed: Bool = false,  // It may have lost trailing zeros, and so have fewer places.
 }
 
-pub data Amount { kind: Kind, places: Int?, history: History }
+// `zeros` is how many of its last digits are known to be zeros, as two of `fee * 100` are.
+pub data Amount { kind: Kind, places: Int?, history: History, zeros: Size = 0 }
 
 pub type Operator = add | subtract | multiply | divide | floor_divide | remainder
 
@@ -60,6 +61,11 @@ spec fn has_places(amount: Amount, count: Int) -> Bool {
   } else {
     not Int.min_value() <= count <= Int.max_value()
   }
+}
+
+// The amount is known to have no digit but zeros after that many places.
+spec fn ends_by(amount: Amount, count: Int) -> Bool {
+  amount.places is some(places) and places - amount.zeros <= count
 }
 
 // The amount's history has no fault that isn't in `earlier` or in its own kind.
@@ -120,6 +126,33 @@ table result_kind(left: Kind, operator: Operator, right: Kind) -> Kind {
   _                 | _       | _                 => :decimal
 }
 
+// The places that may hold something other than a zero.
+fn Amount.needed_places(self) -> i128? { i128(try @places) - @zeros }
+
+// The same amount, knowing that any digits after the `needed` places are zeros.
+fn Amount.needing(self, needed: i128?) -> Amount {
+  zeros = if @kind is not :float | :unknown and @places is some(had) and needed is some(count) {
+    Size.of(i128(had) - count)
+  } else {
+    none
+  }
+
+  Amount { ..self, zeros: zeros else 0 }
+}
+
+// The same number, written with more places, or with fewer zeros.
+pub fn Amount.with_places(self, places: Int?) -> Amount {
+  Amount { ..self, places }.needing(@needed_places())
+}
+
+fn needed_by_result(left: i128?, operator: Operator, right: i128?) -> i128? {
+  match operator {
+    :add | :subtract => max(try left, try right)
+    :multiply => (try left) + (try right)
+    :divide | :floor_divide | :remainder => none
+  }
+}
+
 fn exact_places(left: Int?, operator: Operator, right: Int?) -> Int? {
   match operator {
     :add | :subtract | :remainder => max(try left, try right)
@@ -141,6 +174,17 @@ pub fn Amount.combined(self, operator: Operator, other: Amount) -> Amount {
   claim result.history.was_untraced
     == (@history.was_untraced or other.history.was_untraced or result.kind == :unknown)
   claim if operator == :divide { result.places is none }
+
+  // No digit is taken for a zero unless the sides' own zeros make it one.
+  claim if result.zeros > 0 {
+    is_exact(result) and result.places is some(places) and match operator {
+      :add | :subtract =>
+        ends_by(self, places - result.zeros) and ends_by(other, places - result.zeros)
+      :multiply => result.zeros == @zeros + other.zeros
+      :divide | :floor_divide | :remainder => false
+    }
+  }
+
   claim if operator == :floor_divide and result.kind != :unknown {
     is_rounded_again(result.history, @history) and is_rounded_again(result.history, other.history)
   }
@@ -185,6 +229,7 @@ pub fn Amount.combined(self, operator: Operator, other: Amount) -> Amount {
   }
 
   Amount(kind, places, history)
+    .needing(needed_by_result(@needed_places(), operator, other.needed_places()))
 }
 
 // `count` is the exponent's value, if it's a known integer.
@@ -202,6 +247,10 @@ pub fn Amount.raised(self, exponent: Amount, count: Int?) -> Amount {
     result.places is none
   }
 
+  claim if result.zeros > 0 {
+    is_exact(result) and count is some(times) and result.zeros == @zeros * times
+  }
+
   claim if @kind == :int and exponent.kind == :int {
     result.kind == if count is some(times) and times >= 0 { :int } else { :float }
   } else {
@@ -211,7 +260,8 @@ pub fn Amount.raised(self, exponent: Amount, count: Int?) -> Amount {
   if count is some(times) and times >= 0 {
     product = @combined(:multiply, exponent)
     places = if product.kind is :int | :decimal { @places?.checked_mul(times) } else { none }
-    return Amount { ..product, places }
+    zeros = if places is none { none } else { Size.of(i128(@zeros) * times) }
+    return Amount { ..product, places, zeros: zeros else 0 }
   }
 
   // An exponent that may be negative divides, which turns an int into a float.
@@ -222,18 +272,20 @@ pub fn Amount.raised(self, exponent: Amount, count: Int?) -> Amount {
 pub fn Amount.rounded(self, places: Int?, mode: Mode?) -> Amount {
   claim remembers(result.history, @history)
   claim result.kind == @kind and result.places == places
-  claim if @places is some(had) and places is some(kept) and had <= kept {
-    result.history == @history
+  claim if places is some(kept) and ends_by(self, kept) {
+    result.history == @history and (result.zeros == 0 or ends_by(self, kept - result.zeros))
   } else {
-    result.history.roundings == (if @history.roundings == :zero { :once } else { :twice })
+    result.zeros == 0
+      and result.history.roundings == (if @history.roundings == :zero { :once } else { :twice })
       and (result.history.mode is none or result.history.mode == mode)
       and (if mode is some(used) and only_uses(@history, used) { result.history.mode == used })
   }
 
+  claim if @kind == :float { result.zeros == 0 }
   claim result.history.was_binary == @history.was_binary
   claim result.history.was_untraced == @history.was_untraced
 
-  if @fits(places) { return Amount { ..self, places } }
+  if @is_unchanged_by_rounding(places) { return @with_places(places) }
 
   is_first = @history.roundings == :zero
   history = History {
@@ -243,6 +295,11 @@ pub fn Amount.rounded(self, places: Int?, mode: Mode?) -> Amount {
   }
 
   Amount { kind: @kind, places, history }
+}
+
+// Whether rounding to that many places is known to drop nothing but zeros.
+pub fn Amount.is_unchanged_by_rounding(self, places: Int?) -> Bool {
+  @needed_places() is some(needed) and places is some(kept) and needed <= kept
 }
 
 // Whether the amount is known to have no more than that many places.
@@ -262,18 +319,26 @@ pub fn Amount.step_places(self) -> Int? {
   if @history.was_trimmed { none } else { @places }
 }
 
+// Whether it differs from `other` at most in having fewer known zeros, which can only add faults.
+pub fn Amount.stands_for(self, other: Amount) -> Bool {
+  @zeros <= other.zeros and Amount { ..self, zeros: other.zeros } == other
+}
+
 // Just what the policy judges and the report shows.
 pub fn Amount.as_billed(self) -> Amount {
-  Amount { ..self, history: History { ..@history, was_trimmed: false } }
+  Amount { ..self, zeros: 0, history: History { ..@history, was_trimmed: false } }
 }
 
 // What int(), Decimal(), float() or str() makes of the amount.
 pub fn Amount.converted(self, kind: Kind) -> Amount {
   claim remembers(result.history, @history)
   claim result.kind == kind and records_its_kind(result)
-  claim if kind == :int and not (@places is some(had) and had <= 0) {
-    is_rounded_again(result.history, @history)
+  claim if kind == :float { result.zeros == 0 }
+  claim if result.zeros > 0 and result.places is some(places) {
+    ends_by(self, places - result.zeros)
   }
+
+  claim if kind == :int and not ends_by(self, 0) { is_rounded_again(result.history, @history) }
 
   claim if kind == :int {
     result.places == 0 and result.history == @rounded(0, :down).history
@@ -288,7 +353,10 @@ pub fn Amount.converted(self, kind: Kind) -> Amount {
       }
   }
 
-  if kind == :int { return Amount(:int, 0, @rounded(0, :down).history) }
+  if kind == :int {
+    whole = @rounded(0, :down)
+    return Amount { ..Amount(:int, 0, whole.history), zeros: whole.zeros }
+  }
 
   places = match (@kind, kind) {
     (:float, :decimal) => none  // Decimal(0.1) keeps the whole binary fraction.
@@ -296,7 +364,8 @@ pub fn Amount.converted(self, kind: Kind) -> Amount {
     else => @places
   }
 
-  Amount(kind, places, @history)
+  zeros = if @kind == :float or kind is :float | :unknown { 0 } else { @zeros }
+  Amount { ..Amount(kind, places, @history), zeros }
 }
 
 // Decimal(str(fee)) and Decimal(fee) keep an exact amount's places, and add nothing to its history.

@@ -107,6 +107,16 @@ pub proof fn nothing_launders_an_amount(policy: Policy, earlier: Amount, later: 
   claim is_spoiled(later.history) and not policy.faults(later).is_empty()
 }
 
+// A fee that may go on a bill still may as a whole number of cents.
+pub proof fn whole_cents_pass(policy: Policy, fee: Amount) {
+  require is_billable(policy, fee), fee.kind == :decimal, fee.places == 2, fee.zeros == 0
+
+  claim is_billable(
+    policy,
+    fee.combined(:multiply, Amount { ..Amount(:int, 0), zeros: 2 }).converted(:int),
+  )
+}
+
 // What the bursar asks for does pass: a fee times a rate, or a share of one, that's rounded once.
 pub proof fn one_rounding_passes(
   policy: Policy,

@@ -50,12 +50,25 @@ def valid_text(text):
     return text.encode("utf-8", "backslashreplace").decode()
 
 
-def decimal_places(text):
+def finite_decimal(literal):
     try:
-        number = decimal.Decimal(text)
+        number = decimal.Decimal(literal)
     except (decimal.InvalidOperation, ValueError):
         return None
-    return -number.as_tuple().exponent if number.is_finite() else None
+    return number if number.is_finite() else None
+
+
+def decimal_places(text):
+    number = finite_decimal(text)
+    return None if number is None else -number.as_tuple().exponent
+
+
+def zeros_of_power_of_ten(literal):
+    number = finite_decimal(literal)
+    if number is None or number.adjusted() < 1:
+        return 0
+    first, *rest = number.as_tuple().digits
+    return len(rest) if first == 1 and not any(rest) else 0
 
 
 def constant_form(value):
@@ -63,11 +76,11 @@ def constant_form(value):
         case None:
             return Form.nothing
         case int():
-            return Form.integer(int(value) if abs(value) < 2**63 else None)
+            return Form.integer(int(value) if abs(value) < 2**63 else None, zeros_of_power_of_ten(value))
         case float():
             return Form.fraction(decimal_places(repr(value)))
         case str():
-            return Form.string(valid_text(value), decimal_places(value))
+            return Form.string(valid_text(value), decimal_places(value), zeros_of_power_of_ten(value))
     return Form.opaque([])
 
 

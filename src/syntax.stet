@@ -19,11 +19,12 @@ pub data Program {
 // `code` is the expression as it's written, cut down to one short line.
 pub data Expression { file: Size, line: Size, column: Size, code: Text, form: Form }
 
+// A literal's `zeros` are those that it's written with, if it's 10, 100, 1000 or so on.
 pub type Form =
   | nothing
-  | integer(Int?)                     // none if it's too large for an Int
-  | fraction(places: Int?)            // a float literal
-  | string(text: Text, places: Int?)  // it has places if Decimal() can read it
+  | integer(Int?, zeros: Size)                     // none if it's too large for an Int
+  | fraction(places: Int?)                         // a float literal
+  | string(text: Text, places: Int?, zeros: Size)  // it has places if Decimal() can read it
   | variable(Text)
   | attribute(ExpressionId, Text)
   | item(container: ExpressionId, key: ExpressionId)

@@ -15,12 +15,12 @@ test "an expression keeps its place and its spelling" {
 }
 
 test "a literal's places are counted as Decimal counts them" {
-  expect parsed("'12.500'").expressions.last()?.form == :string("12.500", 3)
-  expect parsed("'1e-4'").expressions.last()?.form == :string("1e-4", 4)
-  expect parsed("'NaN'").expressions.last()?.form == :string("NaN", none)
+  expect parsed("'12.500'").expressions.last()?.form == :string("12.500", 3, 0)
+  expect parsed("'1e-4'").expressions.last()?.form == :string("1e-4", 4, 0)
+  expect parsed("'NaN'").expressions.last()?.form == :string("NaN", none, 0)
   expect parsed("0.075").expressions.last()?.form == :fraction(3)
-  expect parsed("-2").expressions.last()?.form == :integer(-2)
-  expect parsed("9".repeat(30)).expressions.last()?.form == :integer(none)
+  expect parsed("-2").expressions.last()?.form == :integer(-2, 0)
+  expect parsed("9".repeat(30)).expressions.last()?.form == :integer(none, 0)
 }
 
 test "each way of formatting a number to fixed places is recognized" {

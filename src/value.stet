@@ -89,6 +89,11 @@ pub fn Value.without_containers(self) -> Value {
   Value { things: Frozen.of(@things.filter((thing, _) => thing.container() is none)) }
 }
 
+// Whether any amount that isn't a constant meets that test.
+pub fn Value.has_amount(self, is_wanted: fn(Amount) -> Bool) -> Bool {
+  @things.any((thing, _) => thing is :number(held, none) and is_wanted(held))
+}
+
 // The amounts that are floats, or once were.
 pub fn Value.floats(self) -> Value {
   floats = @things.filter((thing, _) => thing is :number(held, _) and held.history.was_binary)

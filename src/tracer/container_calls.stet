@@ -21,7 +21,7 @@ fn Tracer.call_container_function(
       made = @call(site, arguments.named.get("default_factory") else Value(), Arguments {})
       union([made, arguments.named.get("default") else Value()])
     }
-    "builtins.range" => @new_list(site, @without_constants(site, union(arguments.all())))
+    "builtins.range" => @new_list(site, @without_zeros(site, union(arguments.all())))
     "builtins.iter" if arguments.positional.size == 2 => none  // It calls its first argument.
     "builtins.set" | "builtins.frozenset" => @new_list(site, @any_item(site, first), :set)
     "builtins.list" | "builtins.tuple" | "builtins.iter" | "builtins.reversed"
@@ -30,8 +30,7 @@ fn Tracer.call_container_function(
     }
     "builtins.filter" => @new_list(site, @shown_to(site, first, @any_item(site, second)))
     "builtins.enumerate" => {
-      counts =
-        union([@count(site), @without_constants(site, arguments.find(1, "start") else Value())])
+      counts = union([@count(site), @without_zeros(site, arguments.find(1, "start") else Value())])
       @new_list(site, @new_tuple(site, [counts, @any_item(site, first)]))
     }
     "builtins.zip" if has_fixed_count => {

@@ -6,9 +6,11 @@ fn Tracer.evaluate(edit self, edit frame: Frame, site: ExpressionId) -> Value {
   program = copy @program
   match program.expressions[site].form {
     :nothing => Value.of(:nothing)
-    :integer(n) => @literal(site, Amount(:int, 0), n.map(known => Constant.integer(known)))
+    :integer(n, zeros) =>
+      @literal(site, Amount { ..Amount(:int, 0), zeros }, n.map(known => Constant.integer(known)))
     :fraction(places) => @literal(site, Amount(:float, places), none)
-    :string(text, places) => @literal(site, Amount(:text, places), :string(text))
+    :string(text, places, zeros) =>
+      @literal(site, Amount { ..Amount(:text, places), zeros }, :string(text))
     :variable(name) => @read_variable(frame, site, name)
     :define(id) => @define(edit frame, id)
     :arithmetic(left, operator, right, in_place) => {
@@ -106,9 +108,14 @@ fn Tracer.named(edit self, site: ExpressionId, name: Str) -> Value {
   Value.of(:named(name), @untraced(site).step)
 }
 
-// For what changes only an amount's size or sign, and not its kind, places or history.
+// For what changes only an amount's sign.
 fn Tracer.without_constants(edit self, site: ExpressionId, operand: Value) -> Value {
   union(@routes(site, operand).map(route => Route { ..route, constant: none }.value()))
+}
+
+// For what changes an amount's digits, but not its kind, places or history.
+fn Tracer.without_zeros(edit self, site: ExpressionId, operand: Value) -> Value {
+  @changed(site, operand, each => Amount { ..each, zeros: 0 })
 }
 
 // For a change that isn't shown as a step.

@@ -14,6 +14,9 @@ fn Tracer.call_number_function(
   match name {
     "decimal.Decimal" | "decimal.Decimal.from_float" => @convert(site, first, :decimal)
     "builtins.float" => @convert(site, first, :float)
+    "builtins.int" if arguments.all().size > 1 => {
+      @without_zeros(site, @convert(site, first, :int))  // Its digits are in another base.
+    }
     "builtins.int" => @convert(site, first, :int)
     "builtins.str" | "builtins.repr" => @convert(site, first, :text)
     "builtins.format" => @format(site, first, try fixed_places(try arguments.find(1)))
@@ -134,9 +137,14 @@ fn Tracer.round(
     for mode in @modes(route.amount.kind, rounding else Value.of(:nothing)) {
       for kept in places {
         var rounded = route.amount.rounded(kept, mode)
-        if rounded.kind == :int { rounded.places = 0 }
+        if rounded.kind == :int { rounded = rounded.with_places(0) }
 
-        action: Action = if route.amount.fits(kept) { :unchanged } else { :rounded }
+        action: Action = if route.amount.is_unchanged_by_rounding(kept) {
+          :unchanged
+        } else {
+          :rounded
+        }
+
         results.add_route(@record(site, action, rounded, [route]))
       }
     }
@@ -169,7 +177,7 @@ fn Tracer.call_round(edit self, site: ExpressionId, given: Value, digits: Value)
 
 fn Tracer.round_to_int(edit self, site: ExpressionId, given: Value, mode: Mode) -> Value {
   union(@final_routes(site, given).map(route => {
-    action: Action = if route.amount.fits(0) { :unchanged } else { :rounded }
+    action: Action = if route.amount.is_unchanged_by_rounding(0) { :unchanged } else { :rounded }
     @record(site, action, route.amount.rounded(0, mode).converted(:int), [route]).value()
   }))
 }
@@ -214,7 +222,8 @@ fn Tracer.format(edit self, site: ExpressionId, given: Value, places: Int?) -> V
 
   // Even an int is written with that many places.
   union(@final_routes(site, @round(site, given, [places])).map(route => {
-    @record(site, :converted, Amount(:text, places, route.amount.history), [route]).value()
+    written = Amount { ..route.amount.with_places(places), kind: :text }
+    @record(site, :converted, written, [route]).value()
   }))
 }
 

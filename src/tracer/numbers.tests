@@ -111,3 +111,50 @@ test "a normalized amount keeps its places, and is one route with its original" 
   expect faults("post(rate().quantize({each("Decimal(str(0.01))", `Decimal(f"{0.01:.2f}")`)}))")
     == []
 }
+
+test "zeros are known from a power of ten or from padding, wherever they're carried" {
+  code = each(
+    "post(int(fee * {each("100", "-1000", "Decimal(100)", "Decimal('100.00')", "Decimal('1.0E2')", "10 ** 2")}))",
+    "SCALE = 100\ndef in_cents(x): return x * Decimal(SCALE)\npost(math.ceil(in_cents(fee)))",
+    "post(int(fee * 10 * credits() * 10 + 5))",
+    "post(int(sum(each * 100 for each in [fee, fee])))",
+    "total = fee * 100\nwhile due: total = total * 10 + 100 * fee\npost(int(total))",
+    "post(round(round(fee, 4) - fee, 2))",
+    `post(int(Decimal(f"{credits():.2f}")))`,
+  )
+  expect faults("fee = round(rate(), 2)\n{code}") == []
+}
+
+test "a rounding counts unless the digits that it drops are known to be zeros" {
+  factor = each(
+    "10",
+    "200",
+    "Decimal('1.00')",
+    "(100 if whole else 1)",
+    "(100 + 1)",
+    "round(credits(), 2)",
+  )
+  code = each(
+    "post(int(fee * {factor}))",
+    "for n in range({each("100", "100, 1000")}): post(int(fee * n))",
+    "post(int(fee * int('100', 7)))",
+    "post(int(fee * credits() ** 100))",
+    "post(int(fee * 100 {each("/ 1", "% 7")}))",
+    "total = fee * 100\nwhile due: total += fee\npost(int(total))",
+  )
+  expect faults("fee = round(rate(), 2)\n{code}") == [:rounded_twice, :wrong_mode]
+}
+
+test "a float has no known zeros, and is still reported after a power of ten" {
+  expect faults(
+    "post(int({each("legacy_fee() * 100", "float(tuition() * 100)", "tuition() * 100.0")}))"
+  ) == [:binary, :wrong_mode]
+  expect faults("post(int(Decimal(str(legacy_fee())) * 100))") == [:binary]
+}
+
+test "known zeros change neither the places nor the routes of a charge" {
+  expect places("post(tuition() * 100 if whole else tuition())") == [2]
+  expect places("fee = rate() * 1000\nwhile due: fee *= 10\npost(fee)") == [4]
+  expect places("a = b = rate() * 100; c = rate()\nwhile due: a = b; b = c\npost(a)") == [4]
+  expect faults("post(rate() * 100)") == [:unrounded]
+}

@@ -231,13 +231,15 @@ const decimal_precision = 28
 
 // Joins `from` to a value that builds up over many rounds, and returns whether that grew. A loop of
 // `balance *= rate` would add places forever. So after the first round, if the value already has
-// too many for a bill, any further count is recorded as unknown.
+// too many for a bill, any further count is recorded as unknown. Likewise `fee *= 10` would add
+// zeros forever, so an amount that's already there with fewer then stands for it.
 fn Tracer.accumulate(edit self, edit into: Value, from: Value, round: Int) -> Bool {
   claim every kept, _ in (old into).things { into.things.has(kept) }
   claim every thing, _ in from.things {
     into.covers(thing)
       or (thing is :number(grown, _)
-        and into.covers(:number(Amount { ..grown, places: none }, none)))
+        and (into.covers(:number(Amount { ..grown, places: none, zeros: 0 }, none))
+          or any kept, _ in into.things { kept is :number(held, none) and held.stands_for(grown) }))
   }
 
   // Loops and passes stop when this is false, so it mustn't be while there's something new to
@@ -249,8 +251,18 @@ fn Tracer.accumulate(edit self, edit into: Value, from: Value, round: Int) -> Bo
   for thing, step in from.things {
     if into.covers(thing) { continue }
 
-    if is_compounding and @is_long(thing) and thing is :number(grown, _) and step is some(last) {
-      unbounded = Amount { ..grown, places: none }
+    if round > 1
+        and thing is :number(grown, _)
+        and into.has_amount(held => held.stands_for(grown)) {
+      continue
+    }
+
+    if is_compounding
+        and @is_long(thing)
+        and thing is :number(grown, _)
+        and step is some(last)
+        and not into.has_amount(held => held.as_billed() == grown.as_billed()) {
+      unbounded = Amount { ..grown, places: none, zeros: 0 }
       site = @trail.step(last).site
       into.add_route(@record(site, :compounded, unbounded, [Route { amount: grown, step: last }]))
     } else {
