@@ -232,3 +232,18 @@ test "a wrapper that outside code might call adds no amount to the audited calls
   expect faults(code.replace("AMOUNT", "1")) == []
   expect faults(code.replace("AMOUNT", "0.5")) == [:binary]
 }
+
+test "a decorator's other methods may pass an amount on" {
+  expect faults("""
+    class Batched:
+      def __init__(self, f): self.f = f
+      def __call__(self, amount):
+        if late: self.held = amount
+        else: self.f(amount)
+      def flush(self): self.f(float(self.held))
+    @Batched
+    def post(amount): pass
+    post(1)
+    """)
+    .has(:binary)
+}

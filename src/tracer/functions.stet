@@ -24,7 +24,8 @@ fn Tracer.call_from_outside(edit self, id: ScopeId) {
   } else {
     // It isn't a charge in the audited code, even if the function is one that posts them, or a
     // wrapper of one.
-    owner = @program.class_of(id) else id
+    is_call = @program.scopes[id].name.ends_with(".__call__")
+    owner = if is_call { @program.class_of(id) else id } else { id }
     if @wrapper_scopes.has(owner) { @wrapping = Wrapping { function: owner, site } }
     _ = @run_call(Function { scope: id }, @parameter_values(id, anything, @any_receiver(id)))
     @wrapping = none
