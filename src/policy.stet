@@ -109,7 +109,8 @@ pub proof fn nothing_launders_an_amount(policy: Policy, earlier: Amount, later: 
 
 // A fee that may go on a bill still may as a whole number of cents.
 pub proof fn whole_cents_pass(policy: Policy, fee: Amount) {
-  require is_billable(policy, fee), fee.kind == :decimal, fee.places == 2, fee.zeros == 0
+  require is_billable(policy, fee), fee.kind == :decimal, fee.places == 2
+  require Size.of(fee.zeros + 2) is not none  // A count of zeros that overflows is forgotten.
 
   claim is_billable(
     policy,
