@@ -94,7 +94,6 @@ fn Tracer.own_decorators(edit self, edit frame: Frame, wrapping: Wrapping) -> Va
   if program.expressions[wrapping.site].form is :call(_, arguments) {
     if decorators.things.any((thing, _) => is_audited(thing)) {
       decorators = @evaluate(edit frame, wrapping.site)
-      given = @load(:handed_over(wrapping))
     } else if arguments.first() is some(:positional(first))
         and program.expressions[first].form is :variable(_) | :attribute(_, _) {
       given = @evaluate(edit frame, first)
@@ -102,6 +101,10 @@ fn Tracer.own_decorators(edit self, edit frame: Frame, wrapping: Wrapping) -> Va
   }
 
   if decorators.things.any((thing, _) => thing.is_unknown()) {
+    for last in decorators.things.filter_map((_, step) => step) {
+      for step in @trail.leading_to(last) { given.join(@load(:first_argument(step.site))) }
+    }
+
     for thing, _ in given.things {
       if thing is :function(function) and program.makes_functions(function.scope) {
         decorators.add(thing)

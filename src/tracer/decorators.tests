@@ -168,11 +168,12 @@ test "an audited decorator is followed though outside code applies it" {
     def as_float(f=None, n=1):
       if f is None: return partial(as_float, n=n)
       return lambda amount: f(float(amount))
+    kept = partial(as_float, n=3)
     @DECORATOR
     def post(amount): pass
     post(1)
     """
-  decorator = each("as_float(n=2)", "partial(as_float, n=2)", "method_decorator(as_float)")
+  decorator = each("kept", "as_float(n=2)", "partial(as_float, n=2)", "method_decorator(as_float)")
   expect faults(code.replace("DECORATOR", decorator)).has(:binary)
 }
 

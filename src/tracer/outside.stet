@@ -11,6 +11,10 @@ fn Tracer.call_observer(edit self, site: ExpressionId, name: Str) -> Value? {
 
 fn Tracer.call_outside(edit self, site: ExpressionId, name: Str, arguments: Arguments) -> Value {
   @note_context(site, name, arguments)
+  for thing, _ in (arguments.positional.first() else Value()).things {
+    if thing is :function(_) { @store(:first_argument(site), Value.of(thing)) }
+  }
+
   made = @hand_outside(site, [arguments.receiver] + arguments.all())
   if name is not "builtins.open" | "io.open" | "decimal.localcontext" { return made }
 
