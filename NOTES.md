@@ -1,13 +1,7 @@
 # Notes
 
 ## Open questions
-- **What is the office's rounding policy?** SPEC.md doesn't give it. The policy file says how many places a bill has (2 unless it says otherwise), and may require a rounding mode.
-- **Is a rounding that can't change the amount a second rounding?** Here it isn't: rounding an amount to cents when it's already in cents doesn't count.
-- **Is a total of lines that were each rounded once "rounded twice"?** Here it isn't. It is if the total then gains places, as from a tax rate, and is rounded again.
-- **Does `f"{n:.2f}"` of an int pass through a binary fraction?** Here it doesn't. Python does use a float, but that's exact up to 2^53, and otherwise every formatted total that starts from `0` would fail.
-- **What if an amount comes from code that can't be traced?** Here its charge doesn't pass.
-- **Should the audit look inside charge functions?** Here it doesn't, so `post_charge` may itself call `float(amount)` unreported. Naming the function that it then calls as a charge covers that.
-- **Does `other.update(1)` on an unknown object count as a call of each audited `update`?** Here it does, so a method that only outside code really calls may be judged by that `1`, and pass. Otherwise every charge in a method that's only called on a parameter would fail.
+- **Is a decorator that outside code makes from an audited function an audited one?** Here it is if that function is the outside call's first argument and defines a function of its own, as in `partial(card_fee, percent=3)`. Any other is a decorator from outside, as after `fee = decorator(add_fee)`, so a bad charge can pass. Otherwise a callback, as in `@allowed(is_staff)`, would fail every charge.
 
 ## Rules that must always hold
 1. An amount that has ever been a binary fraction is reported, whatever is done to it afterward.
@@ -21,14 +15,17 @@
 
 ## Other rules
 - `round`, `quantize`, `to_integral_value`, `int`, `//`, `math.floor`, `ceil`, `trunc` and formats like `.2f` are all roundings, whether of money or of a quantity that goes into it.
+- Rounding an amount to places that it's known to fit already doesn't count.
+- A total of lines that were each rounded once has been rounded once. It's rounded twice if it then gains places, as from a tax rate, and is rounded again.
 - A rounding that drops only known zeros doesn't count, as a second rounding or for its mode, so `int(fee * 100)` of a fee in cents passes. Zeros are known from 10, 100, 1000 and so on, written in the code as an int or a decimal, and from padding to more places. They're carried through sums, products, powers, assignments and helpers. None are known in a float, or after `/`, `//` or `%`, and `//` always counts. They don't change the places that are shown, or held against the policy's.
 - Rounding to fewer places than a bill has, as to whole dollars, is allowed.
-- Dividing an int by an int makes a float, and so does raising one to a power that may be negative. `"%.2f" % x` goes through a float too.
+- Dividing an int by an int makes a float, and so does raising one to a power that may be negative. `"%.2f" % x` goes through a float too, but `f"{n:.2f}"` of an int is taken not to.
 - Places that keep growing, as in a loop of products, become unknown.
+- A charge doesn't pass if its amount comes from code that can't be traced.
 - An outside function's result is untraced, and keeps the history of the amounts that it was given. It may change any container, object or class that it's given, and call any function or method. Sources, charges, printing and logging are taken not to.
 - Any context manager may swallow an exception, apart from Python's `open` and `localcontext`. So a rounding inside its block may have been skipped after it, and a charge after a block that always raises is counted.
 - An outside object is taken not to change a container that it's only compared with, indexed by or on the right of, as in `cache[fees]`.
-- A list or a tuple plus, minus or times something untraced can't be traced, apart from README.md's exception for one item. A set minus something keeps its own items.
+- A list or a tuple plus, minus or times something untraced can't be traced, apart from README.md's exception for one item. An int that was made from something untraced is untraced too. A set minus something keeps its own items.
 - A function that the audited code calls is judged by those calls alone. Outside code is taken not to change the audited code's globals or replace its methods, and nor are `eval`, `exec`, `globals()` and assigning to `__class__`.
 - The result of a class's own operator is untraced. Python may call an operator, a setter or another special method where the audit can't see, so their parameters are untraced too, apart from a constructor's.
 - An unknown object may be an instance of any audited class, so what's done to `other.lines` is done to every audited `lines`. It's taken not to be an audited class or module. A module that's imported by a computed name is unknown.
@@ -36,7 +33,6 @@
 - A dataclass's `init` and `kw_only` options are only read where they're written as `True` or `False`.
 - A decorator from outside is taken to pass arguments on unchanged. The function's result is untraced, unless it's a source or a charge function.
 - Each call of a charge function is one charge, which is judged by the amount that the function's audited decorators pass on. It fails if they pass nothing on or give the function to outside code, and if a decorator is an instance of a class. What they pass on later, as from a queue, or through a class's `__call__`, counts for every call.
-- An audited decorator counts even if an outside one applies it, provided that it's named there, as in `@partial(card_fee, percent=3)`.
 - `from x import *` of an outside module may replace the data above it, unless the module is one of Python's own. It's taken not to replace a function, or a builtin such as `round`. Nor is `math.floor = …` taken to replace one of Python's.
 - The policy is believed about a source, except that a float that its audited body or an audited decorator returns is still reported. If the decorator's result comes from outside code, so is a float from any function that it gave to that code.
 - A call whose definition can't be seen is a charge if the last word of its name is a charge function's. So is a call on something that the audited code only ever leaves as `None` or empty.

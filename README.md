@@ -54,7 +54,7 @@ A name matches the end of a function's full name, so `post`, `Ledger.post` and `
 
 ## Reading the report
 
-A charge passes only if every route to it satisfies the policy. Routes go through assignments, branches, loops, exceptions, helpers, imports, containers, classes and decorators.
+A charge passes only if every route to it satisfies the policy. Routes go through assignments, branches, loops, exceptions, helpers, imports, containers, classes and decorators. A charge is judged by the amount that its function's audited decorators pass on, and a float from a source's audited decorator is reported. A rounding inside a `with` block may have been skipped after it, unless the block is Python's `open` or `localcontext`. A rounding that drops only known zeros doesn't count, so `int(fee * 100)` of a fee in cents passes.
 
 An amount that "can't be traced to a source" came from code that the audit can't see, or is a parameter of a function that nothing calls. Audit that code too, or name it as a source.
 
@@ -63,6 +63,8 @@ The audit errs toward reporting, so a listed route may be one that can't happen:
 - A field, a container, or a variable that's read from another function or a generator holds everything that was ever stored in it. So round an amount before you store it there, and not in place afterward.
 
 A bad charge can still pass in these ways:
+- The audit stops at a charge function's body, so it doesn't see a `float(amount)` there. Also name what that function calls to store the amount as a charge.
+- A call on an unknown object counts as a call of each audited method with the same name. So if an unrelated `other.update(1)` is the only call seen of an audited `update`, that method is judged by the `1`.
 - A list or a tuple times something untraced can't be traced, except for one item that's written in place, as in `[each] * plan.count`. That's taken to repeat the item, though `plan.count` could be an array of floats.
 
 Routes that leave an amount in the same condition are shown once, so run the audit again after a fix. [NOTES.md](NOTES.md) has the finer rules, and what the audit assumes.
@@ -76,17 +78,18 @@ Proved, of the rules for one step:
 - An int divided by an int is a float, and so is one raised to a power that may be negative.
 - For ints and decimals, a sum or a remainder has the places of its longer side, and a product those of both sides. A power with a known exponent of 0 or more has that many times its base's. After `/` they're unknown, and further sums and products leave them so.
 - `Decimal(fee)` and `Decimal(str(fee))` keep the places and history of an int or a decimal. `Decimal` of a float has unknown places.
-- Each rounding counts, and so does `int()`, unless the amount is known to fit already. `//` of two numbers always counts.
-- A decimal fee times a rate, or a share of one, passes if it's rounded once as the policy asks.
+- Each rounding counts, and so does `int()`, unless the amount fits already or drops only known zeros. `//` of two numbers always counts.
+- Arithmetic, powers, roundings and conversions take a digit for a zero only if their inputs' places and known zeros make it one. None is known after a division or a rounding that counts, or in a float that they make.
+- A decimal fee times a rate, or a share of one, passes if it's rounded once as the policy asks. A decimal with 2 places that passes still does as `int(fee * 100)`.
 
 Proved, of the routes and the verdict:
-- Where two sets of routes are joined, no amount in either is lost, though one that keeps growing may have its places made unknown. Given two sides' routes, arithmetic combines every one with every other.
+- Where two sets of routes are joined, no amount in either is lost, though one that keeps growing may have its places made unknown, or be stood for by the same amount with fewer known zeros. Given two sides' routes, arithmetic combines every one with every other.
 - Each charge that the tracer found is judged, on just the routes that it found.
 - A charge passes exactly if it has a route, and on each its amount is traced, was never a float, has at most the policy's places, and was rounded at most once and in the policy's mode.
 - An audit is clean exactly if every charge passes and the tracer saw a call of each charge function. Unless the command only prints its help or usage, or crashes, it exits with 0 just for a clean audit, with 1 just for one that isn't, and otherwise with 2.
 
-The proofs stop at the tracer. Finding the charges and their routes, going round loops often enough, and applying the right rule to each piece of Python, is only tested. So are the places from formats, `scaleb` and `Decimal(10) ** -2`, and the text of the report. Besides examples, two scripts audit random programs and run them too. Each takes another seed as an argument.
-- `test/against_python.py` draws arithmetic, roundings in every mode, formats, control flow and imports. It checks that each fault in a run is reported, and that the places are the ones that `Decimal` gives. For simpler programs, whose routes can all be taken, it checks that each reported fault happens in some run. After a float, it checks only that fault.
+The proofs stop at the tracer. Finding the charges and their routes, going round loops often enough, and applying the right rule to each piece of Python, is only tested. So are the places from formats, `scaleb` and `Decimal(10) ** -2`, the zeros in literals and formats, and the text of the report. Besides examples, two scripts audit random programs and run them too. Each takes another seed as an argument.
+- `test/against_python.py` draws arithmetic, roundings in every mode, powers of ten, formats, control flow and imports. It checks that each fault in a run is reported, that the places are the ones that `Decimal` gives, and that a rounding that doesn't count changes nothing. For simpler programs, whose routes can all be taken, it checks that each reported fault happens in some run. After a float, it checks only that fault.
 - `test/unfollowed.py` slips a bad amount to a charge through outside calls, or a class's own operators, setters and the like, and checks that the charge fails. It draws from a list of such ways, and Python has others. NOTES.md says what the audit takes for granted.
 
-The other scripts that use `test/verdicts.py` each cross lists of ways to write one thing: charge functions, arguments, imports, names, unknown objects, dict keys, context managers and decimal contexts. They run each program, and check that it fails with a bad amount and passes with a good one that can be traced. These too are lists, so a clean audit isn't a proof that no bad charge exists.
+The other scripts that use `test/verdicts.py` each cross lists of ways to write one thing: charge functions, arguments, imports, names, unknown objects, dict keys, decorators, operators on lists, `quantize` steps, context managers and decimal contexts. They run each program, and check that it fails with a bad amount and passes with a good one that can be traced. These too are lists, so a clean audit isn't a proof that no bad charge exists.
