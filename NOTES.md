@@ -1,17 +1,20 @@
 # Notes
 
 ## Open questions
-- **Is a decorator that outside code makes from an audited function an audited one?** Here it is if that function is the outside call's first argument and defines a function of its own, as in `partial(card_fee, percent=3)`. Any other is a decorator from outside, as after `fee = decorator(add_fee)`, so a bad charge can pass. Otherwise a callback, as in `@allowed(is_staff)`, would fail every charge.
+- **Does an approval of a decorated function cover a rounding that its decorator does?** Here it doesn't. It's of what the function's own `return` gives, before any decorator sees that, so the report says that it covers no rounding. The office can approve the decorator's wrapper, which approves every use of it.
 
 ## Rules that must always hold
 1. An amount that has ever been a binary fraction is reported, whatever is done to it afterward.
-2. An amount that is rounded, and later rounded again in a way that could change it, is reported.
+2. An amount that is rounded, and later rounded again in a way that could change it, is reported, unless an approval covered it in between.
 3. Decimal places are counted exactly through sums and products, and are unknown after a division until the amount is rounded.
 4. An amount that may have more places than a bill does is reported.
 5. A charge passes only if every traced route satisfies the policy.
 6. No charge passes because the audit couldn't read or follow the code.
 7. No charge passes because the audit skipped a decorator in the audited code that turns its amount into a float, or that changes it on its way into the charge function so that it breaks the policy.
-8. A rounding that could change an amount always counts.
+8. A rounding that could change an amount always counts, unless an approval covers it.
+9. An approval excuses only roundings that it covers. Floats, untraced amounts, too many places, and other roundings that come twice or in the wrong mode are still reported.
+10. Every charge that would fail without approvals is still listed, as failed or as approved.
+11. With no approvals, a report says nothing of them.
 
 ## Other rules
 - `round`, `quantize`, `to_integral_value`, `int`, `//`, `math.floor`, `ceil`, `trunc` and formats like `.2f` are all roundings, whether of money or of a quantity that goes into it.
@@ -19,6 +22,11 @@
 - A total of lines that were each rounded once has been rounded once. It's rounded twice if it then gains places, as from a tax rate, and is rounded again.
 - A rounding that drops only known zeros doesn't count, as a second rounding or for its mode, so `int(fee * 100)` of a fee in cents passes. Zeros are known from 10, 100, 1000 and so on, written in the code as an int or a decimal, and from padding to more places. They're carried through sums, products, powers, assignments and helpers. None are known in a float, or after `/`, `//` or `%`, and `//` always counts. They don't change the places that are shown, or held against the policy's.
 - Rounding to fewer places than a bill has, as to whole dollars, is allowed.
+- An approval covers an amount that, at its place, has been rounded once, is known to have been rounded in its mode, and has at most its places. From there on the amount counts as never rounded, and nothing else about it changes. Copies made earlier, and amounts inside a container or an object, aren't covered.
+- Where several approvals share a place, each is tried on the amount as it arrives, so each may count as covering it.
+- An approval's `function` has to be defined in the audited code, so one that names a class or `math.floor` covers nothing. What a generator yields isn't returned. The policy is refused if the name matches functions with different full names.
+- An approval's `variable` is one word. It's assigned by `=`, `+=` and the like, unpacking, `for`, `with`, `:=` and `case`, but not by being passed in, by an inner function or by a comprehension's own `for`. In `a = fee = …` only `fee` is covered, while the value of `(fee := …)` is. `:=` and `case` have no `assigned` step before their `approved` one.
+- A charge that's sound with the approvals but would fail without them is approved, and doesn't keep an audit from being clean. One that passes without them has passed. An approval that covers no amount anywhere makes the exit code 1.
 - Dividing an int by an int makes a float, and so does raising one to a power that may be negative. `"%.2f" % x` goes through a float too, but `f"{n:.2f}"` of an int is taken not to.
 - Places that keep growing, as in a loop of products, become unknown.
 - A charge doesn't pass if its amount comes from code that can't be traced.
@@ -32,6 +40,7 @@
 - A base class from outside may change its subclass's constants, and a metaclass may do anything with its class. `ABC`, `ABCMeta` and `NamedTuple` are known not to. Such a base is taken not to override an audited base's methods.
 - A dataclass's `init` and `kw_only` options are only read where they're written as `True` or `False`.
 - A decorator from outside is taken to pass arguments on unchanged. The function's result is untraced, unless it's a source or a charge function.
+- A decorator that outside code makes from an audited function is an audited one if that function is the outside call's first argument and defines a function of its own, as in `partial(card_fee, percent=3)`. Any other is a decorator from outside, as after `fee = decorator(add_fee)`, or with the callback in `@allowed(is_staff)`.
 - Each call of a charge function is one charge, which is judged by the amount that the function's audited decorators pass on. It fails if they pass nothing on or give the function to outside code, and if a decorator is an instance of a class. What they pass on later, as from a queue, or through a class's `__call__`, counts for every call.
 - `from x import *` of an outside module may replace the data above it, unless the module is one of Python's own. It's taken not to replace a function, or a builtin such as `round`. Nor is `math.floor = …` taken to replace one of Python's.
 - The policy is believed about a source, except that a float that its audited body or an audited decorator returns is still reported. If the decorator's result comes from outside code, so is a float from any function that it gave to that code.
