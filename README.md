@@ -62,10 +62,11 @@ The audit errs toward reporting, so a listed route may be one that can't happen:
 - It doesn't evaluate conditions, and takes every branch.
 - A field, a container, or a variable that's read from another function or a generator holds everything that was ever stored in it. So round an amount before you store it there, and not in place afterward.
 
-Three limits can still let a bad charge pass, besides what NOTES.md says that the audit assumes:
+Four limits can still let a bad charge pass, besides what NOTES.md says that the audit assumes:
 - The audit stops at a charge function's body, so it doesn't see a `float(amount)` there. Also name what that function calls to store the amount as a charge.
 - A call on an unknown object counts as a call of each audited method with the same name. So if an unrelated `other.update(1)` is the only call seen of an audited `update`, that method is judged by the `1`.
 - A list or a tuple times something untraced can't be traced, except for one item that's written in place, as in `[each] * plan.count`. That's taken to repeat the item, though `plan.count` could be an array of floats.
+- A decorator that outside code makes from an audited function is only followed if that function is the call's first argument and defines a function of its own, as in `partial(card_fee, percent=3)`. After `fee = decorator(add_fee)`, `@fee` is taken to pass the amount on unchanged, whatever `add_fee` does to it.
 
 Routes that leave an amount in the same condition are shown once, so run the audit again after a fix. [NOTES.md](NOTES.md) has the finer rules, and what the audit assumes.
 
