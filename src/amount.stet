@@ -314,6 +314,11 @@ pub fn Amount.trimmed(self) -> Amount {
   Amount { ..self, history: History { ..@history, was_trimmed: true } }
 }
 
+// The amount once an approval has covered it, which is as if it had never been rounded.
+pub fn Amount.approved(self) -> Amount {
+  Amount { ..self, history: History { ..@history, roundings: :zero, mode: none } }
+}
+
 // The places that `quantize` rounds to, if this is its step.
 pub fn Amount.step_places(self) -> Int? {
   if @history.was_trimmed { none } else { @places }

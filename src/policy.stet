@@ -21,11 +21,32 @@ pub data Source { function: Name, kind: Kind, places: Size? = none }
 pub data Charge { function: Name, argument: Text = "amount", position: Position? = none }
 pub type Position = Int where it >= 1
 
+pub type Variable = Text
+  where is_dotted_name(it) and not it.contains("."), "must be a variable's name, like fee"
+
+pub type Reason = Text
+  where is_one_line(it) and not it.is_blank(), "must be one line, and not blank"
+
+fn is_one_line(text: Str) -> Bool {
+  not text.chars.any(c => c is '\n'..='\r' | '\u{85}' | '\u{2028}' | '\u{2029}')
+}
+
+// A rounding that the office's rules call for. It's of what the function returns, or else of what
+// its own body assigns to `variable`. `rounding` and `places` are the policy's if they're left out.
+pub data Approval {
+  function: Name,
+  variable: Variable? = none,
+  rounding: Mode? = none,
+  places: Size? = none,
+  reason: Reason,
+}
+
 pub data Policy {
   places: Size = 2,
   rounding: Mode? = none,
   sources: List<Source>,
   charges: List<Charge>,
+  approvals: List<Approval> = [],
 } where not charges.is_empty(), "must name a function that posts charges"
 
 pub Policy is Json
@@ -76,6 +97,14 @@ pub fn Policy.faults(self, amount: Amount) -> List<Fault> {
       and amount.history.mode != mode)
 
   Fault.all.filter(fault => @has_fault(amount, fault))
+}
+
+// Whether the approval covers an amount that's at its place.
+pub fn Policy.covers(self, approval: Approval, amount: Amount) -> Bool {
+  mode = approval.rounding else @rounding
+  amount.history.roundings == :once
+    and (mode is none or amount.history.mode == mode)
+    and amount.fits(approval.places else @places)
 }
 
 // Whether `name` is `full_name` or its last few words.

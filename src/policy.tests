@@ -39,3 +39,73 @@ test "each fault is named" {
   expect office.faults(rate.rounded(2, none)) == [:wrong_mode]
   expect office.faults(Amount(:unknown, none)) == [:untraced]
 }
+
+fn with_approval(fields: Str) -> Text {
+  `{"sources": [], "charges": [{"function": "post"}], "approvals": [{` + fields + `}]}`
+}
+
+test "an approval is read from JSON" {
+  text = with_approval(
+    `"function": "a.plan", "variable": "each", "rounding": "down", "places": 0, "reason": "Plans"`
+  )
+  expect json.decode_strict<Policy>(text).approvals == [
+    Approval { function: "a.plan", variable: "each", rounding: :down, places: 0, reason: "Plans" },
+  ]
+}
+
+test "an approval with a mistake is refused" {
+  fields = each(
+    `"function": "plan"`,
+    `"reason": "Plans"`,
+    `"function": "plan()", "reason": "Plans"`,
+    `"function": "plan", "reason": ""`,
+    `"function": "plan", "reason": " \t\u00a0"`,
+    `"function": "plan", "reason": "Plans\n"`,
+    `"function": "plan", "reason": "Payment\rplans"`,
+    `"function": "plan", "reason": "Payment\u2028plans"`,
+    `"function": "plan", "reason": "Plans", "variable": ""`,
+    `"function": "plan", "reason": "Plans", "variable": "self.each"`,
+    `"function": "plan", "reason": "Plans", "variables": "each"`,
+    `"function": "plan", "reason": "Plans", "rounding": "nearest"`,
+    `"function": "plan", "reason": "Plans", "places": -1`,
+  )
+  expect json.decode_strict<Policy>(with_approval(fields)) fails json.Error { .. }
+}
+
+const plain = Approval { function: "plan", reason: "Plans" }
+const share = Amount(:decimal, none)
+
+test "an approval covers one rounding, in its mode and within its places" {
+  line = share.rounded(2, :half_up)
+  expect office.covers(plain, each(line, line.combined(:add, line), share.rounded(0, :half_up)))
+  expect not office.covers(
+    plain,
+    each(
+      Amount(:decimal, 2),
+      line.rounded(1, :half_up),
+      share.rounded(3, :half_up),
+      share.rounded(none, :half_up),
+      share.rounded(2, :down),
+      share.rounded(2, none),
+      line.combined(:add, share.rounded(2, :down)),
+      line.rounded(4, :half_up),
+    ),
+  )
+}
+
+test "an approval's own mode and places replace the policy's" {
+  own = Approval { ..plain, rounding: :down, places: 3 }
+  expect office.covers(own, share.rounded(3, :down))
+  expect not office.covers(own, each(share.rounded(2, :half_up), share.rounded(4, :down)))
+  expect not office.covers(Approval { ..plain, places: 0 }, share.rounded(2, :half_up))
+}
+
+test "any mode will do if neither the approval nor the policy gives one" {
+  expect Policy { ..office, rounding: none }.covers(plain, share.rounded(2, each(:down, none)))
+}
+
+test "an approved amount may be rounded once more" {
+  each_month = share.rounded(2, :down).approved()
+  expect each_month == Amount(:decimal, 2)
+  expect office.faults(each_month.combined(:multiply, share).rounded(2, :half_up)) == []
+}
