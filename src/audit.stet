@@ -1,6 +1,6 @@
 // The verdict on each charge.
 import ./modules { Modules }
-import ./policy { Policy }
+import ./policy { Approval, Policy }
 import ./syntax { Expression, Program }
 import ./tracer/tracer { Tracing }
 import ./amount { Amount }
@@ -9,12 +9,19 @@ import ./trail { StepId, Trail }
 // An amount as it reaches a charge by one route.
 pub data Arrival { amount: Amount, step: StepId }
 
-pub data TracedCharge { call: Expression, arrivals: List<Arrival> }
+pub data TracedCharge {
+  call: Expression,
+  arrivals: List<Arrival>,  // As they'd be if the policy had no approvals.
+  with_approvals: List<Arrival>,
+}
+
+pub type Verdict = passed | approved | failed
 
 pub data Audit {
   trail: Trail,
-  charges: List<TracedCharge>,  // In the order of the code.
-  never_called: List<Text>,     // Charge functions that the policy names, perhaps with a typo.
+  charges: List<TracedCharge>,       // In the order of the code.
+  never_called: List<Text>,          // Charge functions that the policy names, perhaps with a typo.
+  unused_approvals: List<Approval>,  // Those that covered no amount.
 }
 
 pub fn Audit.new(program: Frozen<Program>, module_names: [Text], office: Policy) -> Audit {
@@ -27,55 +34,91 @@ fn summarize(tracing: Tracing, program: Program, office: Policy) -> Audit {
   claim every site, steps in tracing.charges {
     any charge in result.charges {
       charge.call == program.expressions[site]
-        and charge.arrivals.size == steps.size
-        and every step in steps {
-          charge.arrivals.has(Arrival { amount: tracing.trail.step(step).amount, step })
-        }
+        and are_ends_of(charge.arrivals, steps, tracing.trail)
+        and are_ends_of(
+          charge.with_approvals,
+          tracing.with_approvals.get(site) else steps,
+          tracing.trail,
+        )
     }
   }
 
   claim result.never_called.is_empty()
     == every charge in office.charges { tracing.used_charges.has(charge) }
+  claim result.unused_approvals.is_empty()
+    == every approval in office.approvals { tracing.used_approvals.has(approval) }
 
   var charges = tracing.charges.map((site, steps) => TracedCharge {
     call: program.expressions[site],
-    arrivals: steps.map(step => Arrival { amount: tracing.trail.step(step).amount, step }),
+    arrivals: arrivals_at(steps, tracing.trail),
+    with_approvals: arrivals_at(tracing.with_approvals.get(site) else steps, tracing.trail),
   })
 
   charges.sort_by(charge => (charge.call.file, charge.call.line, charge.call.column))
   unused = office.charges.filter(charge => not tracing.used_charges.has(charge))
-  Audit { trail: tracing.trail, charges, never_called: unused.map(charge => "{charge.function}") }
+  Audit {
+    trail: tracing.trail,
+    charges,
+    never_called: unused.map(charge => "{charge.function}"),
+    unused_approvals: office.approvals.filter(approval => not tracing.used_approvals.has(approval)),
+  }
 }
 
-pub fn TracedCharge.passes(self, office: Policy) -> Bool {
-  claim result
-    == (not @arrivals.is_empty()
-      and every arrival in @arrivals { policy.is_billable(office, arrival.amount) })
+spec fn are_ends_of(arrivals: [Arrival], steps: Set<StepId>, trail: Trail) -> Bool {
+  arrivals.size == steps.size and every step in steps {
+    arrivals.has(Arrival { amount: trail.step(step).amount, step })
+  }
+}
 
-  not @arrivals.is_empty() and @arrivals.all(arrival => office.faults(arrival.amount).is_empty())
+fn arrivals_at(steps: Set<StepId>, trail: Trail) -> List<Arrival> {
+  steps.map(step => Arrival { amount: trail.step(step).amount, step })
+}
+
+// There's a route, and every route brings an amount that may go on a bill.
+spec fn are_billable(arrivals: [Arrival], office: Policy) -> Bool {
+  not arrivals.is_empty()
+    and every arrival in arrivals { policy.is_billable(office, arrival.amount) }
+}
+
+fn are_sound(arrivals: [Arrival], office: Policy) -> Bool {
+  not arrivals.is_empty() and arrivals.all(arrival => office.faults(arrival.amount).is_empty())
+}
+
+pub fn TracedCharge.verdict(self, office: Policy) -> Verdict {
+  claim (result == :passed) == are_billable(@arrivals, office)
+  claim (result == :approved)
+    == (are_billable(@with_approvals, office) and not are_billable(@arrivals, office))
+
+  if are_sound(@arrivals, office) { return :passed }
+  if are_sound(@with_approvals, office) { :approved } else { :failed }
+}
+
+spec fn hide_nothing(arrivals: [Arrival], office: Policy) -> Bool {
+  not arrivals.is_empty() and every arrival in arrivals {
+    not arrival.amount.history.was_binary
+      and not arrival.amount.history.was_untraced
+      and arrival.amount.history.roundings != :twice
+      and (arrival.amount.places is some(places) and places <= office.places)
+      and (if office.rounding is some(mode) and arrival.amount.history.roundings != :zero {
+        arrival.amount.history.mode == mode
+      })
+  }
 }
 
 pub fn Audit.is_clean(self, office: Policy) -> Bool {
   claim result
-    == (@never_called.is_empty() and every charge in @charges {
-      not charge.arrivals.is_empty()
-        and every arrival in charge.arrivals { policy.is_billable(office, arrival.amount) }
+    == (@never_called.is_empty() and @unused_approvals.is_empty() and every charge in @charges {
+      are_billable(charge.arrivals, office) or are_billable(charge.with_approvals, office)
     })
 
-  // A clean audit hides no amount that could be off by a cent.
+  // A clean audit hides no amount that could be off by a cent, but for a rounding that's approved.
   claim if result {
     every charge in @charges {
-      every arrival in charge.arrivals {
-        not arrival.amount.history.was_binary
-          and not arrival.amount.history.was_untraced
-          and arrival.amount.history.roundings != :twice
-          and (arrival.amount.places is some(places) and places <= office.places)
-          and (if office.rounding is some(mode) and arrival.amount.history.roundings != :zero {
-            arrival.amount.history.mode == mode
-          })
-      }
+      hide_nothing(charge.arrivals, office) or hide_nothing(charge.with_approvals, office)
     }
   }
 
-  @never_called.is_empty() and @charges.all(charge => charge.passes(office))
+  @never_called.is_empty()
+    and @unused_approvals.is_empty()
+    and @charges.all(charge => charge.verdict(office) != :failed)
 }

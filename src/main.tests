@@ -310,3 +310,135 @@ test "a rounding counts if it drops more than known zeros" with scenarios {
     """
   expect_report(code, CommandResult { exit_code: 1, stdout })
 }
+
+const campus_policy = `{"places": 2, "rounding": "half_up", "sources": [`
+  + `{"function": "price", "kind": "decimal", "places": 2},`
+  + `{"function": "rate", "kind": "decimal", "places": 4},`
+  + `{"function": "days", "kind": "int"}, {"function": "legacy", "kind": "float"}],`
+  + `"charges": [{"function": "post", "position": 1}], "approvals": [APPROVALS]}`
+
+const campus_preamble = """
+  from decimal import Decimal, ROUND_DOWN, ROUND_HALF_UP
+  from campus import price, rate, days, legacy, post, months, is_staff
+  CENT = Decimal("0.01")
+  def cents(x):
+      return x.quantize(CENT, ROUND_HALF_UP)
+
+  """
+
+// `code` starts at line 6 of bill.py.
+fn write_campus(approvals: [Text], code: Str) {
+  write_file("policy.json", campus_policy.replace("APPROVALS", approvals.join(", ")))
+  write_file("bill.py", "{campus_preamble}{code}\n")
+}
+
+fn expect_approvals(approvals: [Text], code: Str, expected: CommandResult) {
+  with_tool(() => {
+    write_campus(approvals, code)
+    expect run_command("--policy policy.json bill.py") == expected
+  })
+}
+
+test "a charge that's only sound with an approval is approved" with scenarios {
+  approvals: List<Text> = [`{"function": "tuition", "reason": "Fee schedule 4.2"}`]
+  code = """
+    def tuition():
+        return cents(price() * rate())
+    post(tuition())
+    post(-cents(tuition() * rate()))
+    """
+  stdout = """
+    APPROVED bill.py:9: post(-cents(tuition() * rate()))
+    Approval of tuition: Fee schedule 4.2
+    2 charges checked: 1 passed, 1 approved, 0 failed.
+
+    """
+  expect_approvals(approvals, code, CommandResult { stdout })
+}
+
+test "an approval doesn't excuse the helper that rounds, or too many places" with scenarios {
+  approvals: List<Text> = [`{"function": "tuition", "reason": "Fee schedule 4.2"}`]
+  code = """
+    def tuition():
+        return cents(price() / 3)
+    post(tuition() * rate())
+    post(cents(cents(price() / 3) / 2))
+    post(cents(tuition() / 2))
+    """
+  stdout = """
+    FAIL bill.py:8: post(tuition() * rate())
+      Route 1 of 1 reaches the bill unrounded:
+        bill.py:7  price()                          supplied             decimal, 2 places
+        bill.py:7  3                                written in the code  int
+        bill.py:7  price() / 3                      divided              decimal, unknown places
+        bill.py:4  x                                passed in            decimal, unknown places
+        bill.py:5  x.quantize(CENT, ROUND_HALF_UP)  rounded              decimal, 2 places, rounded once (ROUND_HALF_UP)
+        bill.py:7  cents(price() / 3)               returned             decimal, 2 places, rounded once (ROUND_HALF_UP)
+        bill.py:7  cents(price() / 3)               approved             decimal, 2 places
+        bill.py:8  tuition()                        returned             decimal, 2 places
+        bill.py:8  rate()                           supplied             decimal, 4 places
+        bill.py:8  tuition() * rate()               multiplied           decimal, 6 places
+        bill.py:8  post(tuition() * rate())         charged              decimal, 6 places
+
+    FAIL bill.py:9: post(cents(cents(price() / 3) / 2))
+      Route 1 of 1 is rounded twice:
+        bill.py:9  price()                              supplied             decimal, 2 places
+        bill.py:9  3                                    written in the code  int
+        bill.py:9  price() / 3                          divided              decimal, unknown places
+        bill.py:4  x                                    passed in            decimal, unknown places
+        bill.py:5  x.quantize(CENT, ROUND_HALF_UP)      rounded              decimal, 2 places, rounded once (ROUND_HALF_UP)
+        bill.py:9  cents(price() / 3)                   returned             decimal, 2 places, rounded once (ROUND_HALF_UP)
+        bill.py:9  2                                    written in the code  int
+        bill.py:9  cents(price() / 3) / 2               divided              decimal, unknown places, rounded once (ROUND_HALF_UP)
+        bill.py:4  x                                    passed in            decimal, unknown places, rounded once (ROUND_HALF_UP)
+        bill.py:5  x.quantize(CENT, ROUND_HALF_UP)      rounded              decimal, 2 places, rounded twice (ROUND_HALF_UP)
+        bill.py:9  cents(cents(price() / 3) / 2)        returned             decimal, 2 places, rounded twice (ROUND_HALF_UP)
+        bill.py:9  post(cents(cents(price() / 3) / 2))  charged              decimal, 2 places, rounded twice (ROUND_HALF_UP)
+
+    APPROVED bill.py:10: post(cents(tuition() / 2))
+    Approval of tuition: Fee schedule 4.2
+    3 charges checked: 0 passed, 1 approved, 2 failed.
+
+    """
+  expect_approvals(approvals, code, CommandResult { exit_code: 1, stdout })
+}
+
+test "an approval that covers nothing spoils a clean audit" with scenarios {
+  approvals: List<Text> = [
+    `{"function": "meals", "rounding": "down", "reason": "Meal plans"}`,
+    `{"function": "parking", "reason": "Permits"}`,
+  ]
+  code = """
+    def meals():
+        return cents(price() / 3)
+    post(meals())
+    """
+  stdout = """
+    The approval of meals covers no rounding.
+    The approval of parking covers no rounding.
+    1 charge checked: 1 passed, 0 approved, 0 failed.
+
+    """
+  expect_approvals(approvals, code, CommandResult { exit_code: 1, stdout })
+}
+
+test "an empty list of approvals leaves the report as it was" with scenarios {
+  stdout = "1 charge checked: 1 passed, 0 failed.\n"
+  expect_approvals([], "post(price())", CommandResult { stdout })
+}
+
+test "approvals come before the charge functions that are never called" with scenarios {
+  stdout = """
+    Approval of cents: Any fee
+    The policy says that post posts charges, but no call of it was found.
+    0 charges checked: 0 passed, 0 approved, 0 failed.
+
+    """
+  approvals: List<Text> = [`{"function": "cents", "reason": "Any fee"}`]
+  expect_approvals(approvals, "cents(rate())", CommandResult { exit_code: 1, stdout })
+}
+
+test "an approval needs a reason" with scenarios {
+  expected = refusal(`policy.json: "approvals[0].reason": is needed`)
+  expect_approvals([`{"function": "cents"}`], "post(price())", expected)
+}

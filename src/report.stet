@@ -3,7 +3,7 @@ import printf
 import unicode
 import ./amount { Amount }
 import ./audit { Audit, TracedCharge }
-import ./policy { Fault, Policy }
+import ./policy { Approval, Fault, Policy }
 import ./syntax { Expression, Program }
 import ./trail { Step }
 
@@ -16,9 +16,12 @@ pub data Report {
 }
 
 pub fn Report.text(self) -> Text {
-  broken = @audit.charges.filter(charge => not charge.passes(@office))
+  broken = @audit.charges.filter(charge => charge.verdict(@office) == :failed)
+  approved = @audit.charges.filter(charge => charge.verdict(@office) == :approved)
   var text = ""
   for charge in broken { text.add(@section(charge)) }
+  for charge in approved { text.add(@heading("APPROVED", charge)) }
+  for approval in @office.approvals { text.add(@approval_line(approval)) }
 
   for name in @audit.never_called {
     text.add("The policy says that {name} posts charges, but no call of it was found.\n")
@@ -26,24 +29,41 @@ pub fn Report.text(self) -> Text {
 
   total = @audit.charges.size
   checked = total.with_noun("charge", "charges")
-  passed = (total - broken.size).with_commas()
-  text.add("{checked} checked: {passed} passed, {broken.size.with_commas()} failed.\n")
+  passed = (total - approved.size - broken.size).with_commas()
+  text.add("{checked} checked: {passed} passed, ")
+  if not @office.approvals.is_empty() { text.add("{approved.size.with_commas()} approved, ") }
+  text.add("{broken.size.with_commas()} failed.\n")
   text
 }
 
+fn Report.approval_line(self, approval: Approval) -> Text {
+  prefix = if approval.variable is some(variable) { "{variable} in " } else { "" }
+  name = "{prefix}{approval.function}"
+  if @audit.unused_approvals.has(approval) {
+    "The approval of {name} covers no rounding.\n"
+  } else {
+    "Approval of {name}: {approval.reason}\n"
+  }
+}
+
+fn Report.heading(self, verdict: Str, charge: TracedCharge) -> Text {
+  printf.replace_control_chars("{verdict} {@place(charge.call)}: {charge.call.code}") + "\n"
+}
+
 fn Report.section(self, charge: TracedCharge) -> Text {
-  var text = printf.replace_control_chars("FAIL {@place(charge.call)}: {charge.call.code}") + "\n"
-  if charge.arrivals.is_empty() {
+  arrivals = charge.with_approvals
+  var text = @heading("FAIL", charge)
+  if arrivals.is_empty() {
     text.add(
       "  No amount was found in this call. Check the charge's argument and position in the policy.\n"
     )
   }
 
-  for index, arrival in charge.arrivals {
+  for index, arrival in arrivals {
     faults = @office.faults(arrival.amount)
     if faults.is_empty() { continue }
 
-    text.add("  Route {index + 1} of {charge.arrivals.size} {listed(faults)}:\n")
+    text.add("  Route {index + 1} of {arrivals.size} {listed(faults)}:\n")
     rows = @audit.trail.leading_to(arrival.step).map(step => @row(step))
     for line in unicode.format_table(rows, []).lines() { text.add("    {line}\n") }
   }

@@ -1,6 +1,6 @@
 // Audits snippets of Python under one office's policy, for the other tests.
 import ./audit { Audit, TracedCharge }
-import ./policy { Charge, Fault, Policy, Source }
+import ./policy { Approval, Charge, Fault, Policy, Source }
 import ./syntax { Python }
 
 pub const office = Policy {
@@ -19,17 +19,17 @@ const preamble = "import decimal, math; from decimal import Decimal; CENT = Deci
 pub fn audited(code: Str) -> Audit { audited_files([("billing", code)]) }
 
 // Each file is a module's name and its code.
-pub fn audited_files(files: [(Str, Str)]) -> Audit {
+pub fn audited_files(files: [(Str, Str)], approvals: [Approval] = []) -> Audit {
   program = Python.parse(files.map(((_, code)) => concat([preamble, code])))
-  Audit(Frozen.of(program), files.map(((name, _)) => "{name}"), office)
+  Audit(Frozen.of(program), files.map(((name, _)) => "{name}"), Policy { ..office, approvals })
 }
 
 // Everything that's wrong on any of a charge's routes.
 pub fn faults_of(charge: TracedCharge) -> List<Fault> {
-  if charge.passes(office) { return [] }
-  if charge.arrivals.is_empty() { return [:untraced] }
+  if charge.verdict(office) != :failed { return [] }
+  if charge.with_approvals.is_empty() { return [:untraced] }
   Fault.all.filter(
-    fault => charge.arrivals.any(arrival => office.faults(arrival.amount).has(fault))
+    fault => charge.with_approvals.any(arrival => office.faults(arrival.amount).has(fault))
   )
 }
 

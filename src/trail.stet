@@ -22,6 +22,7 @@ pub table Action | description: Str {
   converted      | "converted"
   rounded        | "rounded"
   unchanged      | "needs no rounding"
+  approved       | "approved"
   cut_short      | "may be cut to that many digits"
   charged        | "charged"
 }

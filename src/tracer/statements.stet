@@ -56,8 +56,9 @@ fn Tracer.run_block(edit self, edit frame: Frame, block: Block) {
         for target in targets { @assign(edit frame, target, assigned) }
       }
       :give(expression) => {
-        frame.returned =
-          union([frame.returned.take() else Value(), @evaluate(edit frame, expression)])
+        given = @evaluate(edit frame, expression)
+        returned = @approve_returned(frame, expression, given)
+        frame.returned = union([frame.returned.take() else Value(), returned])
         frame.variables = none
       }
       :throw => frame.variables = none

@@ -17,18 +17,24 @@ part constructors
 part special_methods
 part decorators
 part outside
+part approvals
 
 import ../amount { Amount, History, Kind, Mode, Operator }
 import ../modules { Modules }
-import ../policy { Charge, Policy, Source }
+import ../policy { Approval, Charge, Policy, Source }
 import ../syntax { Argument, Binding, Block, ExpressionId, Parameter, Program, ScopeId }
 import ../trail { Action, Step, StepId, Trail }
 import ../value { Constant, Function, Object, Receiver, Route, Shape, Thing, Value }
 
+// The last step of each route to each charge.
+pub type Endings = Map<ExpressionId, Set<StepId>>
+
 pub data Tracing {
   trail: Trail,
-  charges: Map<ExpressionId, Set<StepId>>,  // The last step of each route to each charge.
+  charges: Endings,         // As they'd be if the policy had no approvals.
+  with_approvals: Endings,  // Empty if no approval names an audited function.
   used_charges: Set<Charge>,
+  used_approvals: Set<Approval>,
 }
 
 type Tracer {
@@ -37,6 +43,7 @@ type Tracer {
   policy: Policy,
   methods: Map<Text, List<ScopeId>>,  // By their names.
   class_members: Set<Text>,
+  approvals: Map<ScopeId, List<Approval>> = Map(),  // Those that this tracer applies.
   trail: Trail = Trail(),
   cells: Map<Cell, Value> = Map(),
   imported: Set<Text> = Set(),
@@ -69,8 +76,9 @@ type Pass {
   costly_calls: Map<(Function, Wrapping?), List<CostlyCall>> = Map(),
   unwrapped: Set<Wrapping> = Set(),  // The calls that were followed to the bare function.
   wide_reads: Map<(ExpressionId, Text, List<Thing>), Value> = Map(),
-  charges: Map<ExpressionId, Set<StepId>> = Map(),
+  charges: Endings = Map(),
   used_charges: Set<Charge> = Set(),
+  used_approvals: Set<Approval> = Set(),
 }
 
 // Routes start at the top of each module, and at each function that the audited code never calls. A
@@ -84,6 +92,7 @@ pub fn follow_amounts(program: Frozen<Program>, modules: Modules, office: Policy
     class_members: program.class_members(),
   }
 
+  approvals = tracer.find_approvals()
   var survey = Tracer { ..tracer, is_survey: true }
   definitions = program.definitions()
   loop {
@@ -93,27 +102,40 @@ pub fn follow_amounts(program: Frozen<Program>, modules: Modules, office: Policy
   }
 
   tracer.aliased_charges = survey.find_aliased_charges()
+
+  // Whether a charge needs an approval only shows by tracing the code without them, and with them.
+  var approving = Tracer { ..tracer, approvals }
+  tracer.trace_from_starts(survey)
+  approving.trail = take tracer.trail
+  if not approving.approvals.is_empty() { approving.trace_from_starts(survey) }
+  Tracing {
+    trail: approving.trail,
+    charges: tracer.pass.charges,
+    with_approvals: approving.pass.charges,
+    used_charges: tracer.pass.used_charges,
+    used_approvals: approving.pass.used_approvals,
+  }
+}
+
+// Afterward, the last pass has all that was found.
+fn Tracer.trace_from_starts(edit self, survey: Tracer) {
+  definitions = @program.definitions()
   var entries =
-    definitions.filter(id => not survey.callers.has(id) or program.scopes[id].is_special)
-  tracer.settle(entries)
+    definitions.filter(id => not survey.callers.has(id) or @program.scopes[id].is_special)
+  @settle(entries)
 
   // Whatever that didn't reach needs a start too, such as functions that only call each other.
-  var unreached = List<ScopeId>(), seen = copy tracer.reached
+  var unreached = List<ScopeId>(), seen = copy @reached
   for id in definitions { survey.list_after_callers(id, edit seen, edit unreached) }
   for id in unreached {
-    if tracer.reached.has(id) { continue }
+    if @reached.has(id) { continue }
     entries.push(id)
-    tracer.call_from_outside(id)
+    @call_from_outside(id)
   }
 
-  if tracer.pass.has_grown { tracer.settle(entries) }
-  tracer.has_settled = true
-  tracer.settle(entries)
-  Tracing {
-    trail: tracer.trail,
-    charges: tracer.pass.charges,
-    used_charges: tracer.pass.used_charges,
-  }
+  if @pass.has_grown { @settle(entries) }
+  @has_settled = true
+  @settle(entries)
 }
 
 fn Tracer.list_after_callers(self, id: ScopeId, edit seen: Set<ScopeId>, edit list: List<ScopeId>) {

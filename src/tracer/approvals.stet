@@ -1,0 +1,48 @@
+// The places where the policy approves a rounding.
+part of tracer
+
+// The approvals that name each audited function.
+fn Tracer.find_approvals(self) -> Map<ScopeId, List<Approval>> {
+  var found = Map<ScopeId, List<Approval>>()
+  for approval in @policy.approvals {
+    for id in @functions_named(approval.function) { found.get_or_insert(id, []).push(approval) }
+  }
+
+  found
+}
+
+fn Tracer.functions_named(self, name: Str) -> List<ScopeId> {
+  @program.definitions().filter(id => {
+    @program.scopes[id].kind != :class_body and policy.is_short_for(name, @full_name(id))
+  })
+}
+
+fn Tracer.approve_returned(edit self, frame: Frame, site: ExpressionId, returned: Value) -> Value {
+  of_function = @approvals.get(frame.scope) else return returned
+  @approve(site, of_function.filter(approval => approval.variable is none), returned)
+}
+
+// The same value, with an `approved` step on each route that one of these approvals covers.
+fn Tracer.approve(edit self, site: ExpressionId, approvals: [Approval], held: Value) -> Value {
+  var after = Value()
+  for thing, step in held.things {
+    if thing is :number(arrived, constant)
+        and step is some(last)
+        and @note_covering(approvals, arrived) {
+      approved =
+        @record(site, :approved, arrived.approved(), [Route { amount: arrived, step: last }])
+      after.add_route(Route { ..approved, constant })
+    } else {
+      after.add(thing, step)
+    }
+  }
+
+  after
+}
+
+// Notes each of the approvals that covers the amount, and returns whether there was one.
+fn Tracer.note_covering(edit self, approvals: [Approval], arrived: Amount) -> Bool {
+  covering = approvals.filter(approval => @policy.covers(approval, arrived))
+  @pass.used_approvals.extend(covering)
+  not covering.is_empty()
+}
