@@ -43,7 +43,11 @@ fn run(options: Options) -> Bool {
   office = read_policy(options.policy)
   files = code_files.read_all(options.code.map(file => file.path()))
   program = Frozen.of(parse(files))
-  findings = Audit(program, files.map(file => file.module_name()), office)
+  findings = Audit(program, files.map(file => file.module_name()), office) catch e {
+    matches = "matches more than one function: {e.full_names.join(", ")}"
+    fail Failure { message: "{options.policy.text()}: the approval of {e.function} {matches}" }
+  }
+
   file_names = files.map(file => file.name)
   io.write_stdout(Report { audit: findings, office, program, file_names }.text())
   findings.is_clean(office)

@@ -442,3 +442,18 @@ test "an approval needs a reason" with scenarios {
   expected = refusal(`policy.json: "approvals[0].reason": is needed`)
   expect_approvals([`{"function": "cents"}`], "post(price())", expected)
 }
+
+test "an approval that could mean either of two functions is refused" with scenarios {
+  with_tool(() => {
+    code = "def tuition():\n    return cents(price() / 3)\npost(cents(tuition() / 2))"
+    write_campus([`{"function": "tuition", "reason": "Fee schedule 4.2"}`], code)
+    write_file("summer.py", "def tuition():\n    return 0\n")
+    expect run_command("--policy policy.json bill.py summer.py") == refusal(
+      "policy.json: the approval of tuition matches more than one function: "
+        + "here.bill.tuition, here.summer.tuition"
+    )
+
+    write_campus([`{"function": "bill.tuition", "reason": "Fee schedule 4.2"}`], code)
+    expect run_command("--policy policy.json bill.py summer.py").exit_code == 0
+  })
+}

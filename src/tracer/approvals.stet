@@ -1,11 +1,20 @@
 // The places where the policy approves a rounding.
 part of tracer
 
+// An approval's `function`, and the different full names that it matches.
+pub data AmbiguousApproval { function: Text, full_names: List<Text> }
+
 // The approvals that name each audited function.
 fn Tracer.find_approvals(self) -> Map<ScopeId, List<Approval>> {
   var found = Map<ScopeId, List<Approval>>()
   for approval in @policy.approvals {
-    for id in @functions_named(approval.function) { found.get_or_insert(id, []).push(approval) }
+    functions = @functions_named(approval.function)
+    full_names = Set.of(functions.map(id => @full_name(id))).keys()
+    if full_names.size > 1 {
+      fail AmbiguousApproval { function: approval.function, full_names }
+    }
+
+    for id in functions { found.get_or_insert(id, []).push(approval) }
   }
 
   found

@@ -103,3 +103,13 @@ test "an approval of something that isn't an audited function covers nothing" {
   code = "class Plan: FEE = round(rate(), 2)\npost(Plan.FEE)"
   expect audited_with([approval], code).unused_approvals == [approval]
 }
+
+test "a name may match several definitions only if they have one full name" {
+  rounds = "def share(): return cents(rate())"
+  charge = "post(cents(share() / 2))"
+  expect verdicts_with(of_share, "if a:\n  {rounds}\nelse:\n  {rounds}\n{charge}") == [:approved]
+  expect audited_with([of_share], "{rounds}\nclass Plan:\n  {rounds}") fails AmbiguousApproval {
+    function: "share",
+    full_names: ["billing.share", "billing.Plan.share"],
+  }
+}
