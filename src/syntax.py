@@ -348,7 +348,8 @@ class Translator:
             for pattern in ast.walk(case.pattern):
                 if name := getattr(pattern, "name", None) or getattr(pattern, "rest", None):
                     value = subject if pattern is case.pattern else self.add(pattern, Form.opaque([subject]))
-                    statements.append(Statement.evaluate(self.add(pattern, Form.may_assign(self.bind(name), value))))
+                    target = self.add(pattern, Form.variable(self.bind(name)))
+                    statements.append(Statement.evaluate(self.add(pattern, Form.may_assign(target, value))))
             statements += self.evaluations(case.guard)
             arms.append(self.block(case.body))
         last = node.cases[-1]
@@ -414,7 +415,8 @@ class Translator:
             case ast.Name(name, context):
                 return Form.variable(self.bind(name) if isinstance(context, ast.Store) else self.mention(name))
             case ast.NamedExpr(target, value):
-                return Form.may_assign(self.bind_outside_generators(target.id), self.expression(value))
+                variable = Form.variable(self.bind_outside_generators(target.id))
+                return Form.may_assign(self.add(target, variable), self.expression(value))
             case ast.Attribute(value, name):
                 return Form.attribute(self.expression(value), unmangled(name))
             case ast.Subscript(value, key):

@@ -44,7 +44,8 @@ pub type Form =
   | emit(key: ExpressionId?, item: ExpressionId)
   | generator(ScopeId, items: ExpressionId)  // (… for x in items)
   | yielded(ExpressionId)
-  | may_assign(Text, ExpressionId)  // `:=`, which may be in a part that doesn't run
+  // `:=`, which may be in a part that doesn't run
+  | may_assign(variable: ExpressionId, ExpressionId)
   | define(ScopeId)
   | module(level: Size, path: Text)   // `level` counts a relative import's dots
   | interpolated(List<ExpressionId>)  // any other f-string
@@ -126,6 +127,16 @@ pub fn Program.owner(self, user: ScopeId, name: Str) -> ScopeId? {
 }
 
 pub fn Program.module_of(self, id: ScopeId) -> ScopeId { @modules[@scopes[id].file] }
+
+// The scope whose body has that one's code. It's the same one, except for (… for x in items).
+pub fn Program.written_in(self, id: ScopeId) -> ScopeId {
+  scope = @scopes[id]
+  if scope.name.ends_with("<generator>") and scope.parent is some(outer) {
+    @written_in(outer)
+  } else {
+    id
+  }
+}
 
 // Every function and class.
 pub fn Program.definitions(self) -> List<ScopeId> {

@@ -26,9 +26,16 @@ fn Tracer.functions_named(self, name: Str) -> List<ScopeId> {
   })
 }
 
-fn Tracer.approve_returned(edit self, frame: Frame, site: ExpressionId, returned: Value) -> Value {
-  of_function = @approvals.get(frame.scope) else return returned
-  @approve(site, of_function.filter(approval => approval.variable is none), returned)
+// For a value that the function assigns to that variable, or without one, returns.
+fn Tracer.approve_at(
+  edit self,
+  site: ExpressionId,
+  function: ScopeId,
+  variable: Str?,
+  held: Value,
+) -> Value {
+  of_function = @approvals.get(function) else return held
+  @approve(site, of_function.filter(approval => approval.variable == variable), held)
 }
 
 // The same value, with an `approved` step on each route that one of these approvals covers.

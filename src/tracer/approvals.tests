@@ -113,3 +113,74 @@ test "a name may match several definitions only if they have one full name" {
     full_names: ["billing.share", "billing.Plan.share"],
   }
 }
+
+const of_fee = Approval { function: "bill", variable: "fee", reason: "Fees are billed in cents" }
+
+// A function with that body, which then rounds half of `charged` and posts it.
+fn bill(body: Str, charged: Str = "fee") -> Text {
+  "def bill():\n  {body.replace("\n", "\n  ")}\n  post(cents({charged} / 2))"
+}
+
+test "a variable is approved however the function assigns it" {
+  body = each(
+    "fee = cents(rate())",
+    "fee: Decimal = cents(rate())",
+    "fee = tuition(); fee += cents(rate())",
+    "fee = cents(rate()); fee *= 2",
+    "other = fee = cents(rate())",
+    "_, fee = 1, cents(rate())",
+    "fee = sum([cents(rate()), cents(rate())], tuition())",
+    "for fee in [cents(rate())]: pass",
+    "with Quote() as fee: pass",
+    "if fee := cents(rate()): pass",
+    "[fee := cents(rate()) for _ in term]",
+    "list(enumerate((fee := cents(rate())) for _ in term))",
+    "match cents(rate()):\n  case fee: pass",
+    "global fee; fee = cents(rate())",
+    "fee = tuition()\nwhile owed: fee = cents(fee * rate())",
+  )
+  quote = "class Quote:\n  def __enter__(self): return cents(rate())\n"
+  expect verdicts_with(of_fee, quote + bill(body)) == [:approved]
+}
+
+test "what's read from an approved variable is approved" {
+  (body, charged) = each(
+    ("fee = cents(rate()); later = fee", "later"),
+    ("fee = cents(rate()); fees = [fee]", "fees[0]"),
+    ("fee = cents(rate())", "(lambda: fee)()"),
+    ("pass", "(fee := cents(rate()))"),
+  )
+  expect verdicts_with(of_fee, bill(body, charged)) == [:approved]
+}
+
+test "only what the function's own body assigns to the variable is approved" {
+  (body, charged) = each(
+    ("earlier = cents(rate()); fee = earlier", "earlier"),
+    ("fee = other = cents(rate())", "other"),
+    ("fee = [cents(rate())]", "fee[0]"),
+    ("_, *fee = tuition(), cents(rate())", "fee[0]"),
+    ("fees = [fee for fee in [cents(rate())]]", "fees[0]"),
+    ("fees = (fee for fee in [cents(rate())])", "next(fees)"),
+    ("def inner(): fee = cents(rate()); return fee", "inner()"),
+    ("fee = tuition()\ndef inner():\n  nonlocal fee; fee = cents(rate())\ninner()", "fee"),
+    ("class Plan: fee = cents(rate())", "Plan.fee"),
+    ("class Plan: pass\nplan = Plan(); plan.fee = cents(rate())", "plan.fee"),
+  )
+  expect faults_with(of_fee, bill(body, charged)) == [:rounded_twice]
+}
+
+test "an approved variable isn't a parameter that's passed in, or what the function returns" {
+  code = each("def bill(fee): return fee", "def bill(x): fee = 0; return x")
+  expect faults_with(of_fee, "{code}\npost(cents(bill(cents(rate())) / 2))") == [:rounded_twice]
+}
+
+test "an approval of a function isn't one of its variables" {
+  expect faults_with(Approval { ..of_fee, variable: none }, bill("fee = cents(rate())"))
+    == [:rounded_twice]
+}
+
+test "an amount that has been approved leaves nothing for a later approval to cover" {
+  of_bill = Approval { ..of_fee, variable: none }
+  code = "def bill(): fee = cents(rate()); return fee\npost(bill())"
+  expect audited_with([of_bill, of_fee], code).unused_approvals == [of_bill]
+}

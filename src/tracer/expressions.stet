@@ -44,8 +44,10 @@ fn Tracer.evaluate(edit self, edit frame: Frame, site: ExpressionId) -> Value {
       @evaluate(edit frame, second)
     }
     :call(callee, arguments) => @evaluate_call(edit frame, site, callee, arguments)
-    :may_assign(name, source) => {
-      assigned = @evaluate(edit frame, source)
+    :may_assign(target, source) => {
+      :variable(name) = program.expressions[target].form else panic("`:=` only assigns a name")
+      given = @evaluate(edit frame, source)
+      assigned = @approve_at(target, program.written_in(frame.scope), name, given)
       @write_variable(edit frame, name, union([frame.variables?.get(name) else Value(), assigned]))
       assigned
     }

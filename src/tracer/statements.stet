@@ -57,7 +57,7 @@ fn Tracer.run_block(edit self, edit frame: Frame, block: Block) {
       }
       :give(expression) => {
         given = @evaluate(edit frame, expression)
-        returned = @approve_returned(frame, expression, given)
+        returned = @approve_at(expression, frame.scope, none, given)
         frame.returned = union([frame.returned.take() else Value(), returned])
         frame.variables = none
       }
@@ -154,7 +154,10 @@ fn Tracer.assign(edit self, edit frame: Frame, target: ExpressionId, source: Val
   program = copy @program
   assigned = @carried(target, :assigned, source)
   match program.expressions[target].form {
-    :variable(name) => @write_variable(edit frame, name, assigned)
+    :variable(name) => {
+      approved = @approve_at(target, frame.scope, name, assigned)
+      @write_variable(edit frame, name, approved)
+    }
     :sequence(targets) => @unpack(edit frame, targets, source)
     :item(container, key) => {
       operands = @evaluate_each(edit frame, [container, key])
