@@ -118,14 +118,14 @@ class Program:
         self.files = {self.path: self.code, f"{package}/money.py": HEADER + HELPERS,
                       f"{package}/__init__.py": "from .money import *"}
 
-    def run(self, times=60):
+    def run(self, times=60, **more_names):
         """Yields each charge's line and amount, over many random routes."""
         posted = []
         names = {"tuition": lambda: Watched(drawn(2)), "rate": lambda: Watched(drawn(4)),
                  "hours": lambda: Watched(int(drawn(0))), "quoted_fee": lambda: Watched(str(drawn(2))),
                  "legacy_fee": lambda: Watched(float(drawn(2))), "flip": lambda: rng.random() < 0.4,
                  "post": lambda x: posted.append((sys._getframe(1).f_lineno, watched(x)))}
-        term = load(f"{self.package}.term", self.files, names)
+        term = load(f"{self.package}.term", self.files, names | more_names)
         for _ in range(times):
             try:
                 term.bill()
@@ -205,6 +205,7 @@ def check_nothing_is_invented():
     assert seen == FAULTS
 
 
-check_nothing_is_missed()
-check_places_are_exact()
-check_nothing_is_invented()
+if __name__ == "__main__":
+    check_nothing_is_missed()
+    check_places_are_exact()
+    check_nothing_is_invented()

@@ -54,6 +54,12 @@ class Watched:
                  WRONG_MODE: mode and self.modes - {mode}}
         return frozenset(filter(found.get, found))
 
+    def approved(self, mode, places):
+        """What's left after an approval of that many places, in that mode or without one in any."""
+        if self.roundings == 1 and (mode is None or self.modes == {mode}) and self.places() <= places:
+            return dataclasses.replace(self, roundings=0, modes=frozenset())
+        return self
+
     def apply(self, operation, other):
         result = Watched(operation(self.number, other.number), self.was_float or other.was_float,
                          max(self.roundings, other.roundings), self.modes | other.modes)
