@@ -316,6 +316,12 @@ pub fn Amount.trimmed(self) -> Amount {
 
 // The amount once an approval has covered it, which is as if it had never been rounded.
 pub fn Amount.approved(self) -> Amount {
+  claim result.history.roundings == :zero and result.history.mode is none
+  claim self == Amount {
+    ..result,
+    history: History { ..result.history, roundings: @history.roundings, mode: @history.mode },
+  }
+
   Amount { ..self, history: History { ..@history, roundings: :zero, mode: none } }
 }
 

@@ -101,6 +101,16 @@ pub fn Policy.faults(self, amount: Amount) -> List<Fault> {
 
 // Whether the approval covers an amount that's at its place.
 pub fn Policy.covers(self, approval: Approval, amount: Amount) -> Bool {
+  claim result
+    == (amount.history.roundings == :once
+      and (if approval.rounding is some(own) {
+        amount.history.mode == own
+      } else {
+        @rounding is none or amount.history.mode == @rounding
+      })
+      and amount.places is some(had)
+      and had <= (if approval.places is some(limit) { limit } else { @places }))
+
   mode = approval.rounding else @rounding
   amount.history.roundings == :once
     and (mode is none or amount.history.mode == mode)
@@ -128,12 +138,45 @@ spec fn is_spoiled(history: History) -> Bool {
   history.was_binary or history.was_untraced or history.roundings == :twice
 }
 
-// Every step remembers its inputs' history. So however many steps follow a float, an untraced
-// amount or a second rounding, the result is still spoiled, and no policy lets it onto a bill.
+// Every step but an approval remembers its inputs' history. So however many steps follow a float,
+// an untraced amount or a second rounding, the result is still spoiled, and no policy lets it onto
+// a bill.
 pub proof fn nothing_launders_an_amount(policy: Policy, earlier: Amount, later: Amount) {
   require is_spoiled(earlier.history), amount.remembers(later.history, earlier.history)
 
   claim is_spoiled(later.history) and not policy.faults(later).is_empty()
+}
+
+// Nor does an approval launder one. The only fault that it can take away is a mode that it allows,
+// and it adds none.
+pub proof fn an_approval_hides_nothing_else(policy: Policy, approval: Approval, fee: Amount) {
+  require policy.covers(approval, fee)
+
+  claim is_spoiled(fee.approved().history) == is_spoiled(fee.history)
+  claim every fault: Fault {
+    policy.faults(fee.approved()).has(fault)
+      == (fault != :wrong_mode and policy.faults(fee).has(fault))
+  }
+
+  claim if policy.faults(fee).has(:wrong_mode) {
+    approval.rounding is some(mode) and fee.history.mode == mode
+  }
+}
+
+// An approved fee may be multiplied or divided, and then rounded once more.
+pub proof fn an_approved_fee_may_be_rounded_again(
+  policy: Policy,
+  fee: Amount,
+  rate_places: Int?,
+  operator: Operator,
+) {
+  require fee.kind == :decimal, not is_spoiled(fee.history), operator != :floor_divide
+
+  claim policy.faults(
+    fee.approved()
+      .combined(operator, Amount(:decimal, rate_places))
+      .rounded(policy.places, policy.rounding)
+  ).is_empty()
 }
 
 // A fee that may go on a bill still may as a whole number of cents.

@@ -38,8 +38,23 @@ fn Tracer.approve_at(
   @approve(site, of_function.filter(approval => approval.variable == variable), held)
 }
 
+spec fn is_covered(office: Policy, approvals: [Approval], arrived: Amount) -> Bool {
+  any approval in approvals { office.covers(approval, arrived) }
+}
+
 // The same value, with an `approved` step on each route that one of these approvals covers.
 fn Tracer.approve(edit self, site: ExpressionId, approvals: [Approval], held: Value) -> Value {
+  // No route is lost, and only those that are covered change.
+  claim every thing, step in held.things {
+    if thing is :number(arrived, constant)
+        and step is not none
+        and is_covered(old @policy, approvals, arrived) {
+      result.covers(:number(arrived.approved(), constant))
+    } else {
+      result.covers(thing)
+    }
+  }
+
   var after = Value()
   for thing, step in held.things {
     if thing is :number(arrived, constant)
@@ -58,6 +73,13 @@ fn Tracer.approve(edit self, site: ExpressionId, approvals: [Approval], held: Va
 
 // Notes each of the approvals that covers the amount, and returns whether there was one.
 fn Tracer.note_covering(edit self, approvals: [Approval], arrived: Amount) -> Bool {
+  claim result == is_covered(@policy, approvals, arrived)
+  claim every approval: Approval {
+    @pass.used_approvals.has(approval)
+      == ((old @pass.used_approvals).has(approval)
+        or (approvals.has(approval) and @policy.covers(approval, arrived)))
+  }
+
   covering = approvals.filter(approval => @policy.covers(approval, arrived))
   @pass.used_approvals.extend(covering)
   not covering.is_empty()
