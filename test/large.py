@@ -42,10 +42,20 @@ awkward = {
 for name, code in awkward.items():
     Path(f"code/{name}.py").write_text(code)
 
-Path("policy.json").write_text(json.dumps({
-    "sources": [{"function": "tuition", "kind": "decimal", "places": 2}],
-    "charges": [{"function": "post", "position": 1}],
-}))
-done = subprocess.run([os.environ["PROGRAM"], "--policy", "policy.json", "code"], capture_output=True, text=True)
-assert done.returncode == 1, done.stderr[:2000]
-assert done.stdout.endswith("4,004 charges checked: 3,800 passed, 204 failed.\n"), done.stdout[-200:]
+Path("code/waiver.py").write_text("from shared import *\ndef billed(): return cents(tuition() / 3)\npost(cents(billed() / 2))")
+
+
+def expect_summary(summary, **policy):
+    Path("policy.json").write_text(json.dumps({
+        "sources": [{"function": "tuition", "kind": "decimal", "places": 2}],
+        "charges": [{"function": "post", "position": 1}],
+        **policy,
+    }))
+    done = subprocess.run([os.environ["PROGRAM"], "--policy", "policy.json", "code"], capture_output=True, text=True)
+    assert done.returncode == 1, done.stderr[:2000]
+    assert done.stdout.endswith(f"4,005 charges checked: {summary}.\n"), done.stdout[-200:]
+
+
+expect_summary("3,800 passed, 205 failed")
+approved = ["billed", "Invoice.total", *(f"department{department}.bill0" for department in range(200))]
+expect_summary("3,800 passed, 1 approved, 204 failed", approvals=[{"function": name, "reason": "Rule"} for name in approved])
