@@ -10,7 +10,7 @@ Building needs Python 3.11 or later, and the command reads that version's syntax
     cd example
     ../tmp/main --policy policy.json billing
 
-Name any number of files or folders. It exits with 0 if every charge passes, 1 if the audit found something, and 2 if the policy or the code can't be read. The example prints [example/report.txt](example/report.txt), which ends:
+Name any number of files or folders. It exits with 0 if every charge passes or is approved, 1 if the audit found something, and 2 if the policy or the code can't be read. The example prints [example/report.txt](example/report.txt), which ends:
 
 ```
 FAIL billing/term.py:30: ledger.post_charge(student, fee)
@@ -52,6 +52,35 @@ FAIL billing/term.py:30: ledger.post_charge(student, fee)
 
 A name matches the end of a function's full name, so `post`, `Ledger.post` and `books.Ledger.post` all work. For a source that's a method of an object from outside the audit, as `student.credit_hours()` is, give just the method's name.
 
+## Approving a rounding
+
+Where the office's rules call for a rounding, the policy can approve it in one place:
+
+```json
+"approvals": [
+  {"function": "term.bill_installment", "variable": "installment", "reason": "Payment plans, rule 7"}
+]
+```
+
+- `function` is a function in the audited code, and the approval is of what it returns. The policy is refused if the name matches functions with different full names.
+- With `variable`, it's instead of each amount that the function's own body assigns to that variable, including by `+=`.
+- `rounding` and `places` are the policy's if left out. If neither gives a mode, any will do.
+- `reason` is one line, for the report.
+
+An amount is covered if at that place it has been rounded once, in that mode, and has at most that many places. From there on it counts as never rounded, so it may be rounded once more, or approved again. Floats, untraced amounts, too many places on the bill and other roundings are still reported.
+
+**Approving a shared rounding helper, such as `to_cents`, approves every use of it.** Approve the function or the variable that the rule is about.
+
+A charge that's only sound because of approvals is listed as approved, and doesn't keep the audit from being clean. With the approval above, the example's report ends:
+
+```
+APPROVED billing/term.py:23: ledger.post_charge(student, to_cents(installm...
+Approval of installment in term.bill_installment: Payment plans, rule 7
+4 charges checked: 1 passed, 1 approved, 2 failed.
+```
+
+A failed route has an `approved` step wherever it was covered. An approval that covers no rounding is reported and makes the exit code 1, so remove it along with the code that it was for.
+
 ## Reading the report
 
 A charge passes only if every route to it satisfies the policy. Routes go through assignments, branches, loops, exceptions, helpers, imports, containers, classes and decorators. A charge is judged by the amount that its function's audited decorators pass on, and a float from a source's audited decorator is reported. A rounding inside a `with` block may have been skipped after it, unless the block is Python's `open` or `localcontext`. A rounding that drops only known zeros doesn't count, so `int(fee * 100)` of a fee in cents passes.
@@ -70,7 +99,7 @@ Four limits can still let a bad charge pass, besides what NOTES.md says that the
 
 Routes that leave an amount in the same condition are shown once, so run the audit again after a fix. [NOTES.md](NOTES.md) has the finer rules, and what the audit assumes.
 
-50,000 lines of plain billing code take about 5 seconds. Code in which most objects can reach most others takes far longer: several minutes for Python's own `asyncio`. Each level of nested loops can double the time too, so 18 levels take 20 seconds. A chain of 20,000 helpers runs out of stack, and exits with 101.
+50,000 lines of plain billing code take about 5 seconds. Code in which most objects can reach most others takes far longer: several minutes for Python's own `asyncio`. Each level of nested loops can double the time too, so 18 levels take 20 seconds. With approvals the code is traced twice, so it can take twice as long. A chain of 20,000 helpers runs out of stack, and exits with 101.
 
 ## What's proved, and what's tested
 
@@ -82,15 +111,18 @@ Proved, of the rules for one step:
 - Each rounding counts, and so does `int()`, unless the amount fits already or drops only known zeros. `//` of two numbers always counts.
 - Arithmetic, powers, roundings and conversions take a digit for a zero only if their inputs' places and known zeros make it one. None is known after a division or a rounding that counts, or in a float that they make.
 - A decimal fee times a rate, or a share of one, passes if it's rounded once as the policy asks. A decimal with 2 places that passes still does as `int(fee * 100)`.
+- An approval covers an amount exactly if it was rounded once, in the approval's mode, and has at most its places. That changes nothing but the record of its rounding. The only fault that it takes away is a mode that the approval names, and it adds none. A traced decimal that was never a float may then be multiplied or divided, and rounded once more.
 
 Proved, of the routes and the verdict:
 - Where two sets of routes are joined, no amount in either is lost, though one that keeps growing may have its places made unknown, or be stood for by the same amount with fewer known zeros. Given two sides' routes, arithmetic combines every one with every other.
-- Each charge that the tracer found is judged, on just the routes that it found.
-- A charge passes exactly if it has a route, and on each its amount is traced, was never a float, has at most the policy's places, and was rounded at most once and in the policy's mode.
-- An audit is clean exactly if every charge passes and the tracer saw a call of each charge function. Unless the command only prints its help or usage, or crashes, it exits with 0 just for a clean audit, with 1 just for one that isn't, and otherwise with 2.
+- Given the approvals of a place, no amount there is lost, and only those that one of them covers are changed.
+- Each charge that the tracer found without approvals is judged, on just the routes that it found without them and with them.
+- A charge passes exactly if, without approvals, it has a route, and on each its amount is traced, was never a float, has at most the policy's places, and was rounded at most once and in the policy's mode. It's approved exactly if that holds only with the approvals.
+- An audit is clean exactly if every charge passes or is approved, and the tracer saw a call of each charge function and an amount that each approval covers. Unless the command only prints its help or usage, or crashes, it exits with 0 just for a clean audit, with 1 just for one that isn't, and otherwise with 2.
 
-The proofs stop at the tracer. Finding the charges and their routes, going round loops often enough, and applying the right rule to each piece of Python, is only tested. So are the places from formats, `scaleb` and `Decimal(10) ** -2`, the zeros in literals and formats, and the text of the report. Besides examples, two scripts audit random programs and run them too. Each takes another seed as an argument.
+The proofs stop at the tracer. Finding the charges and their routes, going round loops often enough, finding each approval's place, and applying the right rule to each piece of Python, is only tested. So are the places from formats, `scaleb` and `Decimal(10) ** -2`, the zeros in literals and formats, and the text of the report. Besides examples, three scripts audit random programs and run them too. Each takes another seed as an argument.
 - `test/against_python.py` draws arithmetic, roundings in every mode, powers of ten, formats, control flow and imports. It checks that each fault in a run is reported, that the places are the ones that `Decimal` gives, and that a rounding that doesn't count changes nothing. For simpler programs, whose routes can all be taken, it checks that each reported fault happens in some run. After a float, it checks only that fault.
+- `test/approvals.py` adds random approvals of a function and a variable to such programs. It checks the faults in the same two ways, and that the same charges are listed as without approvals.
 - `test/unfollowed.py` slips a bad amount to a charge through outside calls, or a class's own operators, setters and the like, and checks that the charge fails. It draws from a list of such ways, and Python has others. NOTES.md says what the audit takes for granted.
 
 The other scripts that use `test/verdicts.py` each cross lists of ways to write one thing: charge functions, arguments, imports, names, unknown objects, dict keys, decorators, operators on lists, `quantize` steps, context managers and decimal contexts. They run each program, and check that it fails with a bad amount and passes with a good one that can be traced. These too are lists, so a clean audit isn't a proof that no bad charge exists.

@@ -1,7 +1,7 @@
 // rounding-audit --policy FILE CODE...
 //
-// Exits with 0 if every charge passes, 1 if the audit found something, and 2 if it couldn't be
-// done.
+// Exits with 0 if every charge passes or is approved, 1 if the audit found something, and 2 if it
+// couldn't be done.
 import cli
 import io
 import json
