@@ -1,7 +1,7 @@
 # Notes
 
 ## Open questions
-- **Does an approval of a decorated function cover a rounding that its decorator does?** Here it doesn't. It's of what the function's own `return` gives, before any decorator sees that, so the report says that it covers no rounding. The office can approve the decorator's wrapper, which approves every use of it.
+None.
 
 ## Rules that must always hold
 1. An amount that has ever been a binary fraction is reported, whatever is done to it afterward.
@@ -15,6 +15,8 @@
 9. An approval excuses only roundings that it covers. Floats, untraced amounts, too many places, and other roundings that come twice or in the wrong mode are still reported.
 10. Every charge that would fail without approvals is still listed, as failed or as approved.
 11. With no approvals, a report says nothing of them.
+12. An audit that left a file out is never clean, and names every such file.
+13. Without `--keep-going`, no file is left out: one that can't be parsed stops the audit.
 
 ## Other rules
 - `round`, `quantize`, `to_integral_value`, `int`, `//`, `math.floor`, `ceil`, `trunc` and formats like `.2f` are all roundings, whether of money or of a quantity that goes into it.
@@ -25,6 +27,7 @@
 - An approval covers an amount that, at its place, has been rounded once, is known to have been rounded in its mode, and has at most its places. From there on the amount counts as never rounded, and nothing else about it changes. Copies made earlier, and amounts inside a container or an object, aren't covered.
 - Where several approvals share a place, each is tried on the amount as it arrives, so each may count as covering it.
 - An approval's `function` has to be defined in the audited code, so one that names a class or `math.floor` covers nothing. What a generator yields isn't returned. The policy is refused if the name matches functions with different full names.
+- An approval of a decorated function is of what its own `return` gives, so it doesn't cover a rounding that its decorator does. The office can approve the decorator's wrapper, which approves every use of it.
 - An approval's `variable` is one word. It's assigned by `=`, `+=` and the like, unpacking, `for`, `with`, `:=` and `case`, but not by being passed in, by an inner function or by a comprehension's own `for`. In `a = fee = …` only `fee` is covered, while the value of `(fee := …)` is. `:=` and `case` have no `assigned` step before their `approved` one.
 - A charge that's sound with the approvals but would fail without them is approved, and doesn't keep an audit from being clean. One that passes without them has passed. An approval that covers no amount anywhere makes the exit code 1.
 - Dividing an int by an int makes a float, and so does raising one to a power that may be negative. `"%.2f" % x` goes through a float too, but `f"{n:.2f}"` of an int is taken not to.
@@ -51,3 +54,5 @@
 - If the policy names a charge function that's never called, the report says so and the exit code is 1.
 - A Decimal's default mode is half-even. If any code sets a context or its rounding, the default is unknown. If any lowers its precision below 28 digits, no charge that's made from a decimal passes. Otherwise amounts are taken to fit the precision.
 - In a folder, hidden folders, `site-packages` and links to folders are skipped. Name one on the command line to audit it. A link to a file is a module under its own name if it's found in a folder, and under its target's if it's named on the command line.
+- Each file that `--keep-going` leaves out gets its message on standard error, and a line just before the report's closing count, once and in the order that the files are read. If no file can be parsed, each still gets its message, but there's no report and the exit code is 2.
+- A file that's left out is outside code, even the part above its mistake. Imports still lead to it, so a namesake in another folder doesn't stand in for it, and a left-out `__init__.py` still makes its folder a package.
