@@ -32,7 +32,7 @@ fn parse(files: [CodeFile]) -> Program {
     fail Failure { message: "there are no Python files to audit" }
   }
 
-  Python.parse(files.map(file => file.contents)) catch e {
+  Python.parse(files.map(file => file.contents), keep_going: false) catch e {
     line = if e.line is some(number) { ":{number}" } else { "" }
     fail Failure { message: "{files[e.file].name}{line}: {e.reason}" }
   }

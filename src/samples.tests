@@ -19,8 +19,12 @@ const preamble = "import decimal, math; from decimal import Decimal; CENT = Deci
 pub fn audited(code: Str) -> Audit { audited_files([("billing", code)]) }
 
 // Each file is a module's name and its code.
-pub fn audited_files(files: [(Str, Str)], approvals: [Approval] = []) -> Audit {
-  program = Python.parse(files.map(((_, code)) => concat([preamble, code])))
+pub fn audited_files(
+  files: [(Str, Str)],
+  approvals: [Approval] = [],
+  keep_going: Bool = false,
+) -> Audit {
+  program = Python.parse(files.map(((_, code)) => concat([preamble, code])), keep_going)
   Audit(Frozen.of(program), files.map(((name, _)) => "{name}"), Policy { ..office, approvals })
 }
 

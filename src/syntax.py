@@ -8,8 +8,8 @@ import sys
 import warnings
 from dataclasses import dataclass, field
 
-from stet import (Argument, Binding, Collection, Expression, Field, Form, Operator, Parameter, ParameterKind,
-                  Program, Scope, ScopeKind, Statement, Unreadable)
+from stet import (Argument, Binding, Collection, Expression, Field, Form, Module, Operator, Parameter,
+                  ParameterKind, Program, Scope, ScopeKind, Statement, Unreadable)
 
 # Each term of a long sum, and each elif, is a level deeper than the one before.
 sys.setrecursionlimit(20_000)
@@ -29,20 +29,29 @@ CONSUMERS = {"all", "any", "dict", "extend", "frozenset", "fsum", "join", "list"
 IMPLIED_BINDINGS = {"__new__": Binding.class_method, "__init_subclass__": Binding.class_method}
 
 
-def parse(files):
-    translator = Translator()
-    modules = []
+def parse(files, keep_going):
+    modules, drafts, statements, expressions = [], [], [], []
     for file, data in enumerate(files):
+        sizes = len(drafts), len(statements), len(expressions)
         try:
-            modules.append(translator.module(file, data))
-        except SyntaxError as error:
-            raise Unreadable(file, error.lineno or None, valid_text(error.msg))
-        except ValueError as error:
-            raise Unreadable(file, None, valid_text(str(error)))
-        except (RecursionError, MemoryError):
-            raise Unreadable(file, None, "it's nested too deeply for Python")
-    scopes = [Scope(**vars(draft)) for draft in translator.scopes]
-    return Program(modules, scopes, translator.statements, translator.expressions, set(sys.stdlib_module_names))
+            modules.append(Module.parsed(Translator(drafts, statements, expressions).module(file, data)))
+        except (SyntaxError, ValueError, RecursionError, MemoryError) as error:
+            if not keep_going:
+                raise unreadable(file, error)
+            modules.append(Module.left_out(unreadable(file, error)))
+            # Some mistakes only show once part of the file has been translated.
+            del drafts[sizes[0]:], statements[sizes[1]:], expressions[sizes[2]:]
+    scopes = [Scope(**vars(draft)) for draft in drafts]
+    return Program(modules, scopes, statements, expressions, set(sys.stdlib_module_names))
+
+
+def unreadable(file, error):
+    match error:
+        case SyntaxError():
+            return Unreadable(file, error.lineno or None, valid_text(error.msg))
+        case ValueError():
+            return Unreadable(file, None, valid_text(str(error)))
+    return Unreadable(file, None, "it's nested too deeply for Python")
 
 
 def valid_text(text):
@@ -151,8 +160,10 @@ class ScopeDraft:
 
 
 class Translator:
-    def __init__(self):
-        self.scopes, self.statements, self.expressions = [], [], []
+    """Adds one file's nodes to the program's lists."""
+
+    def __init__(self, scopes, statements, expressions):
+        self.scopes, self.statements, self.expressions = scopes, statements, expressions
         self.open_scopes = []
         self.nonlocals = set()  # Pairs of a scope and a name that it declares nonlocal.
         self.may_skip = {}  # For each module and class, whether its current statement branches.

@@ -9,12 +9,14 @@ pub type ScopeId = Size
 pub type Block = List<StatementId>
 
 pub data Program {
-  modules: List<ScopeId>,  // One for each file, in order.
+  modules: List<Module>,  // One for each file, in order.
   scopes: List<Scope>,
   statements: List<Statement>,
   expressions: List<Expression>,
   standard_modules: Set<Text>,  // The names of Python's own.
 }
+
+pub type Module = parsed(ScopeId) | left_out(Unreadable)
 
 // `code` is the expression as it's written, cut down to one short line.
 pub data Expression { file: Size, line: Size, column: Size, code: Text, form: Form }
@@ -109,7 +111,8 @@ pub data Scope {
 pub data Unreadable { file: Size, line: Size?, reason: Text }
 
 pub port Python {
-  parse(files: [List<u8>]) readonly -> Program fails Unreadable
+  // With `keep_going` it doesn't fail, but leaves out each file that it can't parse.
+  parse(files: [List<u8>], keep_going: Bool) readonly -> Program fails Unreadable
 }
 
 // The scope whose variable `name` means, in code that's in `user`. It's none for a builtin.
@@ -126,7 +129,14 @@ pub fn Program.owner(self, user: ScopeId, name: Str) -> ScopeId? {
   }
 }
 
-pub fn Program.module_of(self, id: ScopeId) -> ScopeId { @modules[@scopes[id].file] }
+// It's none for a file that was left out.
+pub fn Program.top_scope(self, file: Size) -> ScopeId? {
+  if @modules[file] is :parsed(scope) { scope } else { none }
+}
+
+pub fn Program.module_of(self, id: ScopeId) -> ScopeId {
+  @top_scope(@scopes[id].file) else panic("a file that was left out has no scopes")
+}
 
 // The scope whose body has that one's code. It's the same one, except for (… for x in items).
 pub fn Program.written_in(self, id: ScopeId) -> ScopeId {

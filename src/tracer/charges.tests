@@ -6,7 +6,7 @@ import ../syntax { Python }
 // The faults of each charge in `code`, if the policy names `function`.
 fn verdicts_under(function: Str, code: Str, ledger: Str = "") -> List<List<Fault>> {
   files: List<Text> = [code, ledger, "def post(amount): pass"]
-  program = Frozen.of(Python.parse(files.map(file => copy file.bytes)))
+  program = Frozen.of(Python.parse(files.map(file => copy file.bytes), keep_going: false))
   named = Policy { ..office, charges: [Charge { function, position: 1 }] }
   Audit(program, ["a", "ledger.__init__", "ledger.core"], named).charges.map(faults_of)
 }

@@ -2,11 +2,12 @@
 part of tracer
 
 fn Tracer.run_module(edit self, file: Size) {
+  scope = @program.top_scope(file) else return
   if @pass.started_files.has(file) { return }
 
   @pass.started_files.add(file)
   outer = (replace(edit @running, []), @caller.take())
-  _ = @run_body(Function { scope: @program.modules[file] }, [])
+  _ = @run_body(Function { scope }, [])
   @running = outer.0
   @caller = outer.1
 }
@@ -45,7 +46,7 @@ fn Tracer.member(edit self, site: ExpressionId, path: Str, name: Str) -> Value {
   if is_near_import { @named(site, full_name) } else { @attribute_of_unknown(site, name) }
 }
 
-fn Tracer.module_scope(self, name: Str) -> ScopeId? { @program.modules[try @modules.file(name)] }
+fn Tracer.module_scope(self, name: Str) -> ScopeId? { @program.top_scope(try @modules.file(name)) }
 
 // The modules that import_module(name) or sys.modules[name] may give, where the name is a constant.
 fn Tracer.modules_called(
@@ -89,7 +90,8 @@ fn Tracer.star_sources(self, lines: [ExpressionId]) -> List<Text> {
 // What a module's `from x import *` lines make of a name, if they're known to define it.
 fn Tracer.starred(edit self, site: ExpressionId, module: ScopeId, name: Str) -> Value? {
   var meanings = List<Value>(), may_be_replaced = false
-  for path in @star_sources(@program.scopes[module].star_imports) {
+  sources = @star_sources(@program.scopes[module].star_imports)
+  for path in sources {
     if @module_scope(path) is some(id) and @program.scopes[id].locals.has(name) {
       held = @load(:variable(id, name))
       meanings.push(if may_be_replaced { @or_replaced(site, held) } else { held })
@@ -102,11 +104,26 @@ fn Tracer.starred(edit self, site: ExpressionId, module: ScopeId, name: Str) -> 
     if @may_hold_settings(path) { may_be_replaced = true }
   }
 
-  if meanings.is_empty() { none } else { union(meanings) }
+  if meanings.is_empty() { return none }
+
+  // A line that may mean any of several namesakes may mean one that was left out.
+  for path in sources {
+    if @is_left_out(path)
+        and sources.count(other => policy.last_word(other) == policy.last_word(path)) > 1 {
+      meanings.push(@named(site, "{path}.{name}"))
+    }
+  }
+
+  union(meanings)
+}
+
+fn Tracer.is_left_out(self, name: Str) -> Bool {
+  @modules.file(name) is some(file) and @program.modules[file] is :left_out(_)
 }
 
 fn Tracer.may_hold_settings(self, path: Str) -> Bool {
-  not @modules.has(path) and not @program.standard_modules.has(path.cut('.').0)
+  if @modules.has(path) { return @is_left_out(path) }
+  not @program.standard_modules.has(path.cut('.').0)
 }
 
 fn Tracer.or_replaced(edit self, site: ExpressionId, held: Value) -> Value {

@@ -91,3 +91,55 @@ test "a class may see a setting that a star imported" {
   code = "from local import *\nclass Staff:\n  if waived: FEE = 0\n  post(FEE)"
   expect verdicts([("a", code), ("local", "FEE = 0.5")]) == [[:binary]]
 }
+
+fn verdicts_leaving_out(name: Str, files: [(Str, Str)]) -> List<List<Fault>> {
+  draft = "FEE = 5\ndef fee(): return 5\npost(0.5)\nyield"
+  with_draft = each([(name, draft)] + files, files + [(name, draft)])
+  audited_files(with_draft, keep_going: true).charges.map(faults_of)
+}
+
+test "what comes from a file that was left out can't be traced, even if it has a namesake" {
+  code = each(
+    "import fees; post(fees.FEE)",
+    "from fees import fee; post(fee())",
+    "from fees import *; post(fee())",
+    "from fees import *; post(FEE)",
+    "FEE = 5\nfrom fees import *\npost(FEE)",
+    "import fees; lines = [5]; fees.adjust(lines); post(lines[0])",
+  )
+  (left_out, namesake) = each(
+    ("app.fees", "app.other"),
+    ("app.fees", "app.old.fees"),
+    ("app.fees.__init__", "app.fees"),
+    ("old.fees", "lib.fees"),
+  )
+  expect verdicts_leaving_out(left_out, [
+    ("app.term", code),
+    (namesake, "FEE = 5\ndef fee(): return 5\ndef adjust(lines): pass"),
+  ]) == [[:untraced]]
+}
+
+test "a file that was left out doesn't hide a nearer one, or the rest of its package" {
+  (left_out, code) = each(
+    ("app.old.fees", "import fees"),
+    ("app.__init__", "from . import fees"),
+    ("app.__init__", "from app import fees"),
+  )
+  expect verdicts_leaving_out(left_out, [
+    ("app.term", "{code}; post(fees.FEE); post(fees.FEE * rate())"),
+    ("app.fees", "FEE = 5"),
+  ]) == [[], [:unrounded]]
+}
+
+test "an __init__.py that was left out still makes a package" {
+  expect verdicts_leaving_out("app.terms.__init__", [
+    ("app.terms.fall", "import fees; post(fees.FEE)"),
+    ("app.terms.fees", "FEE = 5"),
+    ("app.fees", "FEE = 0.5"),
+  ]) == [[:binary]]
+}
+
+test "the policy is believed about a source or a charge in a file that was left out" {
+  code = "import office; office.post(office.tuition()); office.post(office.rate())"
+  expect verdicts_leaving_out("office", [("term", code)]) == [[], [:unrounded]]
+}

@@ -41,7 +41,7 @@ test "a module's function isn't taken for Decimal's method of that name" {
 }
 
 test "an unknown object's charge function is noted where it's handed over" {
-  program = Frozen.of(Python.parse([copy "submit(books.post, 0.5)".bytes]))
+  program = Frozen.of(Python.parse([copy "submit(books.post, 0.5)".bytes], keep_going: false))
   ledger = Policy { ..office, charges: [Charge { function: "Ledger.post" }] }
   expect Audit(program, ["a"], ledger).charges.map(faults_of) == [[:untraced]]
 }
