@@ -1,7 +1,7 @@
 // The verdict on each charge.
 import ./modules { Modules }
 import ./policy { Approval, Policy }
-import ./syntax { Expression, Program }
+import ./syntax { Expression, Program, Unreadable }
 import ./tracer/tracer { Tracing }
 import ./amount { Amount }
 import ./trail { StepId, Trail }
@@ -22,6 +22,7 @@ pub data Audit {
   charges: List<TracedCharge>,       // In the order of the code.
   never_called: List<Text>,          // Charge functions that the policy names, perhaps with a typo.
   unused_approvals: List<Approval>,  // Those that covered no amount.
+  left_out: List<Unreadable>,        // The files that couldn't be parsed.
 }
 
 pub fn Audit.new(program: Frozen<Program>, module_names: [Text], office: Policy) -> Audit {
@@ -48,6 +49,11 @@ fn summarize(tracing: Tracing, program: Program, office: Policy) -> Audit {
   claim result.unused_approvals.is_empty()
     == every approval in office.approvals { tracing.used_approvals.has(approval) }
 
+  // The audit lists every file that was left out, and no other.
+  claim every problem: Unreadable {
+    result.left_out.has(problem) == program.modules.has(:left_out(problem))
+  }
+
   var charges = tracing.charges.map((site, steps) => TracedCharge {
     call: program.expressions[site],
     arrivals: arrivals_at(steps, tracing.trail),
@@ -61,6 +67,7 @@ fn summarize(tracing: Tracing, program: Program, office: Policy) -> Audit {
     charges,
     never_called: unused.map(charge => "{charge.function}"),
     unused_approvals: office.approvals.filter(approval => not tracing.used_approvals.has(approval)),
+    left_out: program.left_out(),
   }
 }
 
@@ -107,9 +114,12 @@ spec fn hide_nothing(arrivals: [Arrival], office: Policy) -> Bool {
 
 pub fn Audit.is_clean(self, office: Policy) -> Bool {
   claim result
-    == (@never_called.is_empty() and @unused_approvals.is_empty() and every charge in @charges {
-      are_billable(charge.arrivals, office) or are_billable(charge.with_approvals, office)
-    })
+    == (@left_out.is_empty()
+      and @never_called.is_empty()
+      and @unused_approvals.is_empty()
+      and every charge in @charges {
+        are_billable(charge.arrivals, office) or are_billable(charge.with_approvals, office)
+      })
 
   // A clean audit hides no amount that could be off by a cent, but for a rounding that's approved.
   claim if result {
@@ -118,7 +128,8 @@ pub fn Audit.is_clean(self, office: Policy) -> Bool {
     }
   }
 
-  @never_called.is_empty()
+  @left_out.is_empty()
+    and @never_called.is_empty()
     and @unused_approvals.is_empty()
     and @charges.all(charge => charge.verdict(office) != :failed)
 }

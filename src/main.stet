@@ -1,7 +1,7 @@
-// rounding-audit --policy FILE CODE...
+// rounding-audit --policy FILE [--keep-going] CODE...
 //
-// Exits with 0 if every charge passes or is approved, 1 if the audit found something, and 2 if it
-// couldn't be done.
+// Exits with 0 if every charge passes or is approved, 1 if the audit found something or left a file
+// out, and 2 if it couldn't be done.
 import cli
 import io
 import json
@@ -10,11 +10,12 @@ import ./audit { Audit }
 import ./code_files { CodeFile }
 import ./policy { Policy }
 import ./report { Report }
-import ./syntax { Program, Python }
+import ./syntax { Program, Python, Unreadable }
 
 // Lists the charges in Python billing code that break the office's rounding policy.
 data Options {
   policy: cli.File,      // the policy, in JSON
+  keep_going: Bool,      // leave out files that can't be parsed, and audit the rest
   code: List<cli.File>,  // Python files, or folders of them
 } where not code.is_empty(), "name a Python file or a folder to audit"
 
@@ -27,22 +28,37 @@ fn read_policy(file: cli.File) -> Policy {
   json.decode_strict<Policy>(contents) catch e { fail Failure { message: "{file.text()}: {e}" } }
 }
 
-fn parse(files: [CodeFile]) -> Program {
+fn described(problem: Unreadable, files: [CodeFile]) -> Text {
+  line = if problem.line is some(number) { ":{number}" } else { "" }
+  "{files[problem.file].name}{line}: {problem.reason}"
+}
+
+fn parse(files: [CodeFile], keep_going: Bool) -> Program {
   if files.is_empty() {
     fail Failure { message: "there are no Python files to audit" }
   }
 
-  Python.parse(files.map(file => file.contents), keep_going: false) catch e {
-    line = if e.line is some(number) { ":{number}" } else { "" }
-    fail Failure { message: "{files[e.file].name}{line}: {e.reason}" }
+  program = Python.parse(files.map(file => file.contents), keep_going) catch e {
+    fail Failure { message: described(e, files) }
   }
+
+  left_out = program.left_out()
+  for problem in left_out {
+    Log.line("rounding-audit: {system.unquoted_line(described(problem, files))}")
+  }
+
+  if left_out.size == files.size {
+    fail Failure { message: "none of the Python files can be parsed" }
+  }
+
+  program
 }
 
 // Returns whether the audit is clean.
 fn run(options: Options) -> Bool {
   office = read_policy(options.policy)
   files = code_files.read_all(options.code.map(file => file.path()))
-  program = Frozen.of(parse(files))
+  program = Frozen.of(parse(files, options.keep_going))
   findings = Audit(program, files.map(file => file.module_name()), office) catch e {
     matches = "matches more than one function: {e.full_names.join(", ")}"
     fail Failure { message: "{options.policy.text()}: the approval of {e.function} {matches}" }

@@ -27,6 +27,11 @@ pub fn Report.text(self) -> Text {
     text.add("The policy says that {name} posts charges, but no call of it was found.\n")
   }
 
+  for problem in @audit.left_out {
+    name = printf.replace_control_chars(@file_names[problem.file])
+    text.add("{name} can't be parsed, and was left out.\n")
+  }
+
   total = @audit.charges.size
   checked = total.with_noun("charge", "charges")
   passed = (total - approved.size - broken.size).with_commas()

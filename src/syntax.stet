@@ -129,6 +129,11 @@ pub fn Program.owner(self, user: ScopeId, name: Str) -> ScopeId? {
   }
 }
 
+// Why each file that was left out couldn't be parsed, in the order of the files.
+pub fn Program.left_out(self) -> List<Unreadable> {
+  @modules.filter_map(module => if module is :left_out(problem) { some(problem) } else { none })
+}
+
 // It's none for a file that was left out.
 pub fn Program.top_scope(self, file: Size) -> ScopeId? {
   if @modules[file] is :parsed(scope) { scope } else { none }
