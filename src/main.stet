@@ -56,6 +56,16 @@ fn parse(files: [CodeFile], keep_going: Bool) -> Program {
 
 // Returns whether the audit is clean.
 fn run(options: Options) -> Bool {
+  // An audit is never clean unless the parser read every file, whatever became of its charges.
+  claim if succeeds and result {
+    every Python.parse(_, _) returned program {
+      every module in program.modules { module is :parsed(_) }
+    }
+  }
+
+  // The parser is only told to leave files out if the user asked for that.
+  claim before Python.parse(_, keep_going) { keep_going == options.keep_going }
+
   office = read_policy(options.policy)
   files = code_files.read_all(options.code.map(file => file.path()))
   program = Frozen.of(parse(files, options.keep_going))
