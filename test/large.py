@@ -45,17 +45,25 @@ for name, code in awkward.items():
 Path("code/waiver.py").write_text("from shared import *\ndef billed(): return cents(tuition() / 3)\npost(cents(billed() / 2))")
 
 
-def expect_summary(summary, **policy):
+def expect_summary(summary, *options, **policy):
     Path("policy.json").write_text(json.dumps({
         "sources": [{"function": "tuition", "kind": "decimal", "places": 2}],
         "charges": [{"function": "post", "position": 1}],
         **policy,
     }))
-    done = subprocess.run([os.environ["PROGRAM"], "--policy", "policy.json", "code"], capture_output=True, text=True)
+    done = subprocess.run([os.environ["PROGRAM"], "--policy", "policy.json", *options, "code"],
+                          capture_output=True, text=True)
     assert done.returncode == 1, done.stderr[:2000]
     assert done.stdout.endswith(f"4,005 charges checked: {summary}.\n"), done.stdout[-200:]
+    return done.stdout
 
 
 expect_summary("3,800 passed, 205 failed")
 approved = ["billed", "Invoice.total", *(f"department{department}.bill0" for department in range(200))]
 expect_summary("3,800 passed, 1 approved, 204 failed", approvals=[{"function": name, "reason": "Rule"} for name in approved])
+
+# Half of these drafts are only refused once their code has been translated.
+for n in range(2000):
+    Path(f"code/department{n % 200}_draft{n}.py").write_text(BILL.format(n=n, extra="0.5") + ("yield" if n % 2 else "("))
+report = expect_summary("3,800 passed, 205 failed", "--keep-going")
+assert report.count("can't be parsed, and was left out.\n") == 2000
