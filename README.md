@@ -10,7 +10,7 @@ Building needs Python 3.11 or later, and the command reads that version's syntax
     cd example
     ../tmp/main --policy policy.json billing
 
-Name any number of files or folders. It exits with 0 if every charge passes or is approved, 1 if the audit found something, and 2 if the policy or the code can't be read. The example prints [example/report.txt](example/report.txt), which ends:
+Name any number of files or folders. It exits with 0 if every charge passes or is approved, 1 if the audit found something or left a file out, and 2 if the policy or the code can't be read. The example prints [example/report.txt](example/report.txt), which ends:
 
 ```
 FAIL billing/term.py:30: ledger.post_charge(student, fee)
@@ -27,6 +27,15 @@ FAIL billing/term.py:30: ledger.post_charge(student, fee)
 
 4 charges checked: 1 passed, 3 failed.
 ```
+
+A file that can't be parsed stops the audit. With `--keep-going` it's left out, and the other files are audited. That goes for a syntax error, a bad encoding, a null byte or nesting that's too deep. Standard error gets the file's line and reason, and the report names it just before the count:
+
+```
+billing/old/export.py can't be parsed, and was left out.
+4 charges checked: 4 passed, 0 failed.
+```
+
+Such an audit is never clean, and exits with 1. The file's own charges and calls aren't seen, and an amount that comes from it can't be traced, unless it's a source's. The command still exits with 2, and prints no report, if the policy is bad, a file is missing or can't be opened, or no file can be parsed.
 
 ## The policy
 
@@ -118,11 +127,14 @@ Proved, of the routes and the verdict:
 - Given the approvals of a place, no amount there is lost, and only those that one of them covers are changed.
 - Each charge that the tracer found without approvals is judged, on just the routes that it found without them and with them.
 - A charge passes exactly if, without approvals, it has a route, and on each its amount is traced, was never a float, has at most the policy's places, and was rounded at most once and in the policy's mode. It's approved exactly if that holds only with the approvals.
-- An audit is clean exactly if every charge passes or is approved, and the tracer saw a call of each charge function and an amount that each approval covers. Unless the command only prints its help or usage, or crashes, it exits with 0 just for a clean audit, with 1 just for one that isn't, and otherwise with 2.
+- An audit's findings list just the files that the parser left out, and the parser is only told to leave files out with `--keep-going`.
+- An audit is clean exactly if no file was left out, every charge passes or is approved, and the tracer saw a call of each charge function and an amount that each approval covers. Unless the command only prints its help or usage, or crashes, it exits with 0 just for a clean audit, with 1 just for one that isn't, and otherwise with 2.
 
-The proofs stop at the tracer. Finding the charges and their routes, going round loops often enough, finding each approval's place, and applying the right rule to each piece of Python, is only tested. So are the places from formats, `scaleb` and `Decimal(10) ** -2`, the zeros in literals and formats, and the text of the report. Besides examples, three scripts audit random programs and run them too. Each takes another seed as an argument.
+The proofs stop at the tracer. Finding the charges and their routes, going round loops often enough, finding each approval's place, and applying the right rule to each piece of Python, is only tested. So are the places from formats, `scaleb` and `Decimal(10) ** -2`, the zeros in literals and formats, which files the parser leaves out, and the text of the report, including its lines on those files. Besides examples, three scripts audit random programs and run them too. Each takes another seed as an argument.
 - `test/against_python.py` draws arithmetic, roundings in every mode, powers of ten, formats, control flow and imports. It checks that each fault in a run is reported, that the places are the ones that `Decimal` gives, and that a rounding that doesn't count changes nothing. For simpler programs, whose routes can all be taken, it checks that each reported fault happens in some run. After a float, it checks only that fault.
 - `test/approvals.py` adds random approvals of a function and a variable to such programs. It checks the faults in the same two ways, and that the same charges are listed as without approvals.
 - `test/unfollowed.py` slips a bad amount to a charge through outside calls, or a class's own operators, setters and the like, and checks that the charge fails. It draws from a list of such ways, and Python has others. NOTES.md says what the audit takes for granted.
+
+`test/keep_going.py` damages files at random, and checks that `--keep-going` gives the report that naming the others by hand does, with a line and a message for each file that's left out.
 
 The other scripts that use `test/verdicts.py` each cross lists of ways to write one thing: charge functions, arguments, imports, names, unknown objects, dict keys, decorators, operators on lists, `quantize` steps, context managers and decimal contexts. They run each program, and check that it fails with a bad amount and passes with a good one that can be traced. These too are lists, so a clean audit isn't a proof that no bad charge exists.
