@@ -1,0 +1,130 @@
+# Reviews
+
+## 2027-01-07, at ede5f33
+
+I audited about 80 small programs with the built command, and ran most of them to see what they really post. They covered inheritance, dataclasses, registries, decimal contexts, approvals, namesakes, links, and one project inside another. I also tried `--keep-going` on 34 files with odd encodings, nesting or literals, long tables and chains of discounts, and 1,069 files of Python's own library, one at a time. Nothing crashed, though 8 of the library's files were stopped after 25 seconds.
+
+Unless it says otherwise, a case is a `main.py` that's audited by `--policy policy.json .`, with this policy and these first lines:
+
+```json
+{"rounding": "half_up",
+ "sources": [{"function": "tuition", "kind": "decimal", "places": 2}],
+ "charges": [{"function": "post", "position": 1}]}
+```
+```python
+from decimal import Decimal, ROUND_HALF_UP
+from erp import tuition, post  # Outside the audit. In real runs, tuition() is 100.25.
+def cents(x): return x.quantize(Decimal("0.01"), ROUND_HALF_UP)
+```
+
+### Bugs, worst first
+
+In 1 to 5 a bad charge passes: the program printed `1 charge checked: 1 passed, 0 failed.` and exited with 0.
+
+**1. A float passes if it goes through `super()` in a class whose two bases share a base.**
+
+```python
+class Fee:
+    def amount(self): return tuition() * Decimal(1.1)
+class Lab(Fee):
+    def amount(self): return super().amount() + 25
+class Late(Fee):
+    def amount(self): return super().amount() + 10
+class LateLab(Late, Lab): pass
+def bill(waived):
+    post(Decimal("0.00") if waived else LateLab().amount())
+bill(False)
+```
+
+It really posts 145.2750000000000089039886575, so it should fail as a binary fraction that's unrounded (rules 1, 4 and 6 of NOTES.md). An amount that's passed down is lost too. This posts 33.416666666666664, and passes:
+
+```python
+class Biller:
+    def bill(self, fee): post(fee)
+class Logged(Biller):
+    def bill(self, fee): super().bill(fee)
+class Checked(Biller):
+    def bill(self, fee): super().bill(fee)
+class Office(Logged, Checked): pass
+Biller().bill(tuition())
+Office().bill(float(tuition()) / 3)
+```
+
+A good charge can fail as well. With `return tuition()` in `Fee`, a plain `post(LateLab().amount())` gets "No amount was found in this call".
+
+**2. A float passes if the audit can't find its argument, and another route through that call is good.** The policy's charge is `{"function": "Ledger.post_charge"}`, since README.md asks for no position where the function is audited.
+
+```python
+class Ledger:
+    def post_charge(self, student, amount): print(amount)
+class OldLedger(Ledger):
+    def post_charge(self, student, amt): print(amt)
+def charge(ledger, fee): ledger.post_charge("ann", fee)
+charge(Ledger(), tuition())
+charge(OldLedger(), float(tuition()) / 3)
+```
+
+It posts 33.416666666666664. An override is a charge function, so this should fail (rules 1 and 6), as `OldLedger().post_charge("ann", …)` does when it's called directly. The same happens with `def send(*args, **kw): post(*args, **kw)`, called as `send(amount=tuition())` and as `send(float(tuition()) / 3)`, if the policy leaves out `post`'s position.
+
+**3. A rounding in the wrong mode passes if a star import doesn't bring in the module's own `round`.**
+
+```python
+# money.py, after the same imports
+__all__ = ["FEE"]
+FEE = 5
+def round(x, n): return x.quantize(Decimal("0.01"), ROUND_HALF_UP)
+# main.py
+from money import *
+post(round(tuition() / 2, 2))
+```
+
+Python uses its own `round`, which is half-even, and posts 50.12 where the policy gives 50.13. It should fail for its mode.
+
+**4. A float passes if a generator is kept by an audited method that's called `extend`.**
+
+```python
+class Queue:
+    def extend(self, items): self.items = items
+q = Queue()
+rate = Decimal(1)
+q.extend(x * rate for x in [tuition()])
+rate = Decimal(1.1)
+post(sum(q.items))
+```
+
+It posts 110.2750000000000089039886575, so it should fail (rules 1 and 4).
+
+**5. A float passes if two folders' names differ only by `.` and `-`.** `v1.0/main.py` has `import money` and `post(money.fee())`. `v1.0/money.py` has `def fee(): return 0.5`, and `v1-0/money.py` has `def fee(): return 5`. Audit `v1.0 v1-0`. It posts 0.5, so it should fail, as it does when `v1.0` is audited alone.
+
+**6. A link to a file outside its folder stops the audit.** `b/money.py` is a link to `../s/money.py`, which can be read. NOTES.md says that such a link is a module under its own name, so `b` should be audited. Auditing `b`, or `b s`, exits with 2, with `"b/money.py": access is denied` and advice on editing package.stet, which staff can't follow. Naming only `b/money.py` works.
+
+**7. A plain folder called `collections` makes good charges fail.** With `billing/collections/letters.py` and no `__init__.py`, this `billing/main.py` gets "can't be traced to a source":
+
+```python
+from collections import defaultdict
+d = defaultdict(Decimal)
+d["a"] += tuition()
+post(d["a"])
+```
+
+Python imports its own `collections` and posts 100.25, so it should pass, as it does without the folder.
+
+**8. A left-out link is listed twice.** `b/old.py` is a link to `s/old.txt` inside `b`, which has `print 1`, and `b/main.py` is sound. `--keep-going b/old.py b` prints `b/old.py can't be parsed, and was left out.` twice, and its message twice. NOTES.md says once.
+
+### Gaps for the owner to decide
+
+README.md or NOTES.md names each of these, or allows it. In the first group, the audit came out clean, with no warning.
+
+- **Adding a unit test can turn a failed audit clean.** A web handler `def bill(fee): post(fee)` under `@flask.route(…)` fails as untraced. It passes once `tests/test_bill.py` calls `bill(Decimal("1.00"))`, since a function is judged by the audited calls alone. An unrelated `other.update(1)` does the same for a method `update`.
+- **A test's stub stands in for an outside module.** With `tests/stubs/rates.py` in the folder, `post(rates.late_fee())` is judged by the stub. Only NOTES.md's line on left-out files hints at this.
+- **A source is believed, and so is its namesake.** An audited `Plan.tuition` that returns `tuition() / 3` is taken for the source, and 33.41666… passes. A rounding inside a source's own body isn't counted either, so a second one passes.
+- **Settings that are loaded at run time aren't seen.** `cfg.py` has `RATE = 1`, and a loop of `setattr(cfg, k, v)` or a `globals().update(…)` sets it to 1.5 from JSON. `post(cfg.RATE * 100)` posts a float. A `RATE = None` or a `RATES = {}` that outside code fills in adds no route, so the charge passes on its other routes.
+- **A mixin from outside is taken not to override.** In `class Aid(Discount, Fee)`, an outside `Discount.amount` posts 90.22500000000001.
+- **Rounding by `%` isn't a rounding.** After `fee = cents(tuition() / 3)`, `post(fee - fee % Decimal("0.05"))` rounds down to a nickel, which is a second rounding in the wrong mode.
+- **Some charges aren't seen at all:** one in a folder's `.pyw` file, and `getattr(erp, name)(0.5)` with a computed name.
+- **README.md's other three limits** are as it says: a float inside a charge function's body, `[each] * plan.count`, and `fee = decorator(add_fee)`.
+
+These cost time, or could mislead:
+- `cents(sum(fees) / len(fees))` of two Decimals fails as a binary fraction, by the route on which the list is empty.
+- With `--keep-going`, an approval of a function in a left-out file "covers no rounding", and README.md says to remove such an approval.
+- Python's `argparse.py`, one file of 2,630 lines, takes over 3 minutes, with no sign of progress.
