@@ -112,29 +112,44 @@ Routes that leave an amount in the same condition are shown once, so run the aud
 
 ## What's proved, and what's tested
 
-Proved, of the rules for one step:
-- No arithmetic, power, rounding or conversion forgets that an amount was a float, was untraced, was rounded or was normalized.
+The proofs are about each step of a route, and about the verdict on the routes that were found. Finding the charges and their routes is only tested. If a route is missed, its charge can pass on the others, so a clean audit isn't a proof that no bad charge exists. [REVIEWS.md](REVIEWS.md) has the cases that reviews have found.
+
+Proved, of one step:
+- No arithmetic, power, rounding or conversion forgets that an amount was a float, was untraced, was rounded or went through `normalize()`.
 - An int divided by an int is a float, and so is one raised to a power that may be negative.
-- For ints and decimals, a sum or a remainder has the places of its longer side, and a product those of both sides. A power with a known exponent of 0 or more has that many times its base's. After `/` they're unknown, and further sums and products leave them so.
+- For ints and decimals, a sum or a remainder has the places of its longer side, and a product those of both sides together. A power with a known exponent of 0 or more has that many times its base's places. After `/` the places are unknown, and further sums and products leave them so.
 - `Decimal(fee)` and `Decimal(str(fee))` keep the places and history of an int or a decimal. `Decimal` of a float has unknown places.
 - Each rounding counts, and so does `int()`, unless the amount fits already or drops only known zeros. `//` of two numbers always counts.
-- Arithmetic, powers, roundings and conversions take a digit for a zero only if their inputs' places and known zeros make it one. None is known after a division or a rounding that counts, or in a float that they make.
-- A decimal fee times a rate, or a share of one, passes if it's rounded once as the policy asks. A decimal with 2 places that passes still does as `int(fee * 100)`.
-- An approval covers an amount exactly if it was rounded once, in the approval's mode, and has at most its places. That changes nothing but the record of its rounding. The only fault that it takes away is a mode that the approval names, and it adds none. A traced decimal that was never a float may then be multiplied or divided, and rounded once more.
+- A step only takes a digit for a zero if its inputs make it one. No zeros are known after a division, after a rounding that counts, or in a float that the step makes.
+- A fee that's multiplied or divided by a rate, and then rounded as the policy asks, passes if both are decimals straight from a source.
+- A decimal with 2 places that passes still does as `int(fee * 100)`.
+- An approval covers an amount exactly if it was rounded once, in the approval's mode, and has at most the approval's places.
+- Covering an amount only clears the record of that rounding. It adds no fault, and the only one that it takes away is a mode that the approval names. A traced decimal that was never a float may then be multiplied or divided by a rate from a source, and rounded once more.
 
-Proved, of the routes and the verdict:
-- Where two sets of routes are joined, no amount in either is lost, though one that keeps growing may have its places made unknown, or be stood for by the same amount with fewer known zeros. Given two sides' routes, arithmetic combines every one with every other.
-- Given the approvals of a place, no amount there is lost, and only those that one of them covers are changed.
-- Each charge that the tracer found without approvals is judged, on just the routes that it found without them and with them.
-- A charge passes exactly if, without approvals, it has a route, and on each its amount is traced, was never a float, has at most the policy's places, and was rounded at most once and in the policy's mode. It's approved exactly if that holds only with the approvals.
-- An audit's findings list just the files that the parser left out, and the parser is only told to leave files out with `--keep-going`.
-- An audit is clean exactly if no file was left out, every charge passes or is approved, and the tracer saw a call of each charge function and an amount that each approval covers. Unless the command only prints its help or usage, or crashes, it exits with 0 just for a clean audit, with 1 just for one that isn't, and otherwise with 2.
+Proved, of the routes that were found:
+- Where routes meet, as after an `if`, no amount is lost. One that keeps growing, as in a loop, may end up with unknown places or fewer known zeros.
+- Arithmetic combines every route of one side with every route of the other.
+- At an approval's place, no amount is lost, and only those that are covered change.
+- Every charge that was found is judged on all of the routes that were found for it, and on no others.
+- A charge passes exactly if it has a route and, without approvals, every route is sound. A sound route's amount is traced, was never a float, has at most the policy's places, and was rounded at most once and in the policy's mode. A charge is approved exactly if it takes the approvals to make that true.
 
-The proofs stop at the tracer. Finding the charges and their routes, going round loops often enough, finding each approval's place, and applying the right rule to each piece of Python, is only tested. So are the places from formats, `scaleb` and `Decimal(10) ** -2`, the zeros in literals and formats, which files the parser leaves out, and the text of the report, including its lines on those files. Besides examples, three scripts audit random programs and run them too. Each takes another seed as an argument.
+Proved, of the whole audit:
+- It's clean exactly if no file was left out, every charge that was found passes or is approved, a call of each charge function was found, and each approval covers some amount.
+- It keeps a list of exactly the files that the parser left out. The parser is only told to leave files out with `--keep-going`.
+- The exit code is 0 just for a clean audit, 1 just for one that isn't, and otherwise 2. That doesn't cover printing the help or usage, or a crash.
+
+Only tested:
+- Reading the policy, finding the files in a folder, and which files the parser leaves out.
+- Following the code: its imports, calls, classes and loops, which argument is a charge's amount, and where each approval's place is.
+- Choosing the right rule for each piece of Python, including the mode that a rounding uses.
+- The places and zeros of literals and formats, and the places from `scaleb` and `Decimal(10) ** -2`.
+- The text of the report, including its counts and its lines on files that were left out.
+
+Besides examples, three scripts audit random programs and run them too. Each takes another seed as an argument.
 - `test/against_python.py` draws arithmetic, roundings in every mode, powers of ten, formats, control flow and imports. It checks that each fault in a run is reported, that the places are the ones that `Decimal` gives, and that a rounding that doesn't count changes nothing. For simpler programs, whose routes can all be taken, it checks that each reported fault happens in some run. After a float, it checks only that fault.
 - `test/approvals.py` adds random approvals of a function and a variable to such programs. It checks the faults in the same two ways, and that the same charges are listed as without approvals.
 - `test/unfollowed.py` slips a bad amount to a charge through outside calls, or a class's own operators, setters and the like, and checks that the charge fails. It draws from a list of such ways, and Python has others. NOTES.md says what the audit takes for granted.
 
 `test/keep_going.py` damages files at random, and checks that `--keep-going` gives the report that naming the others by hand does, with a line and a message for each file that's left out.
 
-The other scripts that use `test/verdicts.py` each cross lists of ways to write one thing: charge functions, arguments, imports, names, unknown objects, dict keys, decorators, operators on lists, `quantize` steps, context managers and decimal contexts. They run each program, and check that it fails with a bad amount and passes with a good one that can be traced. These too are lists, so a clean audit isn't a proof that no bad charge exists.
+The other scripts that use `test/verdicts.py` each cross lists of ways to write one thing: charge functions, arguments, imports, names, unknown objects, dict keys, decorators, operators on lists, `quantize` steps, context managers and decimal contexts. They run each program, and check that it fails with a bad amount and passes with a good one that can be traced. These too are lists, and Python has other ways.
