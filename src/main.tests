@@ -759,3 +759,64 @@ test "a file that's left out gets the message that would have stopped the audit"
 test "the help gives the option to keep going" with scenarios {
   with_tool(() => { expect run_command("--help").stdout.contains("--keep-going") })
 }
+
+const ledger_by_position = `{"function": "Ledger.post_charge", "position": 2}`
+
+fn expect_charged(charge: Str, code: Str, expected: CommandResult) {
+  sources = `{"function": "price", "kind": "decimal", "places": 2},`
+    + `{"function": "legacy", "kind": "float"}`
+  with_tool(() => {
+    write_file("policy.json", "\{\"sources\": [{sources}], \"charges\": [{charge}]}")
+    write_file("bill.py", code)
+    expect run_command("--policy policy.json bill.py") == expected
+  })
+}
+
+test "a charge method's position doesn't count a self that's passed by hand" with scenarios {
+  code = """
+    from office import price, legacy, post
+    class Ledger:
+        def post_charge(self, student, amt):
+            print(amt)
+    class CardLedger(Ledger):
+        def post_charge(self, student, amt):
+            Ledger.post_charge(self, student, float(amt))
+    CardLedger().post_charge(1001, price())
+    """
+  stdout = """
+    FAIL bill.py:7: Ledger.post_charge(self, student, float(amt))
+      Route 1 of 1 passes through a binary fraction:
+        bill.py:8  price()                                        supplied   decimal, 2 places
+        bill.py:6  amt                                            passed in  decimal, 2 places
+        bill.py:7  float(amt)                                     converted  float, 2 places
+        bill.py:7  Ledger.post_charge(self, student, float(amt))  charged    float, 2 places
+
+    2 charges checked: 1 passed, 1 failed.
+
+    """
+  expect_charged(ledger_by_position, code, CommandResult { exit_code: 1, stdout })
+}
+
+test "nor does it count a method's own self that's passed to an outside base" with scenarios {
+  code = """
+    from office import price, legacy, post
+    import erp
+    class CardLedger(erp.Ledger):
+        def bill(self, fee):
+            erp.Ledger.post_charge(self, 1001, float(fee))
+            erp.Ledger.post_charge(self, "ann", fee)
+    CardLedger().bill(price())
+    """
+  stdout = """
+    FAIL bill.py:5: erp.Ledger.post_charge(self, 1001, float(fee))
+      Route 1 of 1 passes through a binary fraction:
+        bill.py:7  price()                                         supplied   decimal, 2 places
+        bill.py:4  fee                                             passed in  decimal, 2 places
+        bill.py:5  float(fee)                                      converted  float, 2 places
+        bill.py:5  erp.Ledger.post_charge(self, 1001, float(fee))  charged    float, 2 places
+
+    2 charges checked: 1 passed, 1 failed.
+
+    """
+  expect_charged(ledger_by_position, code, CommandResult { exit_code: 1, stdout })
+}
