@@ -29,8 +29,8 @@ def folder_of(files):
         yield folder
 
 
-def run_audit(files, charge="post", **policy):
-    policy.update(sources=SOURCES, charges=[{"function": charge, "position": 1}])
+def run_audit(files, charge="post", position=1, **policy):
+    policy = {"sources": SOURCES, "charges": [{"function": charge, "position": position}], **policy}
     with folder_of({**files, "policy.json": json.dumps(policy)}) as folder:
         return subprocess.run([os.environ["PROGRAM"], "--policy", "policy.json", "."],
                               cwd=folder, capture_output=True, text=True)
