@@ -48,6 +48,7 @@ None.
 - `from x import *` of an outside module may replace the data above it, unless the module is one of Python's own. It's taken not to replace a function, or a builtin such as `round`. Nor is `math.floor = …` taken to replace one of Python's.
 - The policy is believed about a source, except that a float that its audited body or an audited decorator returns is still reported. If the decorator's result comes from outside code, so is a float from any function that it gave to that code.
 - A call whose definition can't be seen is a charge if the last word of its name is a charge function's. So is a call on something that the audited code only ever leaves as `None` or empty.
+- A charge's `position` leaves out the instance that a method is given through its class, as in `Ledger.post(self, …)`. An audited function takes one if it's no static method, and its first parameter is called `self` or is given an instance of its class. If a class's function has no `self` and is given something unknown first, the arguments at both positions are judged.
 - Whatever the policy's name for a charge holds is a charge function: one that the module imports or makes, a method that the class inherits, and a subclass's override.
 - `normalize()` is taken to keep an amount's places. But a step for `quantize` has unknown places once it has been through `normalize()`, been made a float or been rounded as one.
 - `None` isn't a route. A charge that no amount reaches fails.

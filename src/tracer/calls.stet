@@ -9,6 +9,7 @@ type Arguments {
   has_starred: Bool = false,      // Some of the spread is passed by position.
   receiver: Value = Value(),      // The x in x.f().
   is_from_outside: Bool = false,  // Any parameter that's left may be given anything.
+  self_of: ScopeId? = none,       // The class of the calling method, if it passes its `self` first.
 }
 
 // What's passed for a parameter, or none if it's surely left out.
@@ -18,8 +19,13 @@ fn Arguments.find(self, position: Int?, name: Str = "") -> Value? {
   @spread
 }
 
-fn Arguments.amount_of(self, charge: Charge, has_self: Bool = false) -> Value? {
-  @named.get(charge.argument) else @find(charge.position.map(n => if has_self { n } else { n - 1 }))
+fn Arguments.amount_of(self, charge: Charge) -> Value? {
+  @named.get(charge.argument) else @find(charge.position.map(n => n - 1))
+}
+
+// The arguments of Ledger.post(self, …) as they'd be in self.post(…).
+fn Arguments.without_self(self) -> Arguments {
+  Arguments { ..self, positional: @positional[min(1, @positional.size)..], self_of: none }
 }
 
 fn Arguments.all(self) -> List<Value> {
@@ -65,6 +71,10 @@ fn Tracer.evaluate_arguments(edit self, edit frame: Frame, written: [Argument]) 
         }
       }
     }
+  }
+
+  if arguments.positional.first() is some(first) {
+    arguments.self_of = @class_of_self(frame, first)
   }
 
   arguments
@@ -166,23 +176,26 @@ fn Tracer.call_object(edit self, site: ExpressionId, callee: Thing, arguments: A
 fn Tracer.call_named(edit self, site: ExpressionId, name: Str, arguments: Arguments) -> Value {
   owner = name.cut_last('.').0
   is_in_module = owner == "builtins" or @imported.has(owner)
-  own = if is_in_module {
-    Value()
-  } else {
-    @call_namesakes(site, policy.last_word(name), arguments)
-  }
+  counted = if @is_through_base(name, arguments) { arguments.without_self() } else { arguments }
+  own = if is_in_module { Value() } else { @call_namesakes(site, policy.last_word(name), counted) }
 
-  union([@call_unseen(site, name, arguments), own])
+  charges = @charges_of(:named(name))
+  for charge in charges { @post(site, charge, counted.amount_of(charge)) }
+
+  union([@call_unseen(site, name, arguments, is_charge: not charges.is_empty()), own])
 }
 
-// Calls a function whose definition isn't in the audited code.
-fn Tracer.call_unseen(edit self, site: ExpressionId, name: Str, arguments: Arguments) -> Value {
-  charges = @charges_of(:named(name))
-  for charge in charges { @post(site, charge, arguments.amount_of(charge)) }
-
+// What a function whose definition isn't in the audited code does and returns.
+fn Tracer.call_unseen(
+  edit self,
+  site: ExpressionId,
+  name: Str,
+  arguments: Arguments,
+  is_charge: Bool,
+) -> Value {
   sources = @policy.sources_named(name)
   if not sources.is_empty() { return @supply(site, sources) }
-  if not charges.is_empty() { return @untraced(site).value() }
+  if is_charge { return @untraced(site).value() }
 
   result = @call_number_function(site, name, arguments)
     else @call_container_function(site, name, arguments)

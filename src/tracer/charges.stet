@@ -80,16 +80,18 @@ fn Tracer.post_if_charge(
   function: Function,
   arguments: Arguments,
   values: [Value],
+  is_bound: Bool,
 ) {
-  program = copy @program
-  scope = program.scopes[function.scope]
   for charge in @charges_of(:function(Function { ..function, is_bare: false })) {
-    // A wrapper passes `self` as an argument, but the policy's position doesn't count it.
-    has_self = function.is_bare
-      and program.class_of(function.scope) is not none
-      and scope.binding != :static_method
-    index = scope.parameters.find_where(each => each.name == charge.argument)
-    charged = index.map(found => values[found]) else arguments.amount_of(charge, has_self)
+    parameters = @program.scopes[function.scope].parameters
+    charged = if parameters.find_where(each => each.name == charge.argument) is some(index) {
+      some(values[index])
+    } else if is_bound {
+      arguments.amount_of(charge)
+    } else {
+      @unbound_amount(function, charge, arguments)
+    }
+
     if not function.is_bare or @wrappers(function.scope) is none {
       @post(site, charge, charged)
     } else if @wrapping_of(function) is some(wrapping) {
@@ -99,6 +101,38 @@ fn Tracer.post_if_charge(
       @store(:passed_on(function.scope, charge), charged else @untraced(site).value())
     }
   }
+}
+
+// The policy's position doesn't count `self`, though a wrapper or a call through the class passes
+// it.
+fn Tracer.unbound_amount(self, function: Function, charge: Charge, arguments: Arguments) -> Value? {
+  past_self = arguments.without_self().amount_of(charge)
+  if @takes_self(function, charge, arguments) { return past_self }
+
+  // A class's function may be written without `self`, so something unknown may be either.
+  given = try arguments.amount_of(charge)
+  may_be_self = @program.class_of(function.scope) is not none
+    and @program.scopes[function.scope].binding != :static_method
+    and arguments.positional.first() is some(first)
+    and first.things.any((thing, _) => thing.is_unknown())
+  if may_be_self and past_self is some(next) { union([given, next]) } else { given }
+}
+
+// Whether a charge function is a method that's given its instance or its class first.
+fn Tracer.takes_self(self, function: Function, charge: Charge, arguments: Arguments) -> Bool {
+  scope = @program.scopes[function.scope]
+  class = @program.class_of(function.scope)
+  if scope.binding == :static_method { return false }
+  if class is none and @defines(function.scope, charge) { return false }
+  if class is not none and function.is_bare { return true }
+  if scope.parameters.first() is some(first) and first.name == "self" { return true }
+
+  // After `post = send` in a class, `send` is its method too.
+  member = Thing.function(Function { ..function, is_bare: false })
+  name = policy.last_word(charge.function)
+  instances_by_class(arguments.positional.first() else Value()).any((own, _) => {
+    @ancestry(own).any(id => id == class or @load(:variable(id, name)).things.has(member))
+  })
 }
 
 // `charged` is none if the call has no argument that the policy describes. The charge is then noted

@@ -49,7 +49,9 @@ fn Tracer.call_function(
   wrapping = @wrapping_of(function)
   outer = (replace(edit @caller, wrapping?.site else site), @wrapping)
   values = @parameter_values(function.scope, arguments, receiver)
-  if wrapped is none { @post_if_charge(site, function, arguments, values) }
+  if wrapped is none {
+    @post_if_charge(site, function, arguments, values, is_bound: receiver is not none)
+  }
 
   if function.is_bare { @wrapping = none }
   returned = @run_call(Function { ..function, is_bare: false }, values)
