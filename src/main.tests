@@ -761,6 +761,7 @@ test "the help gives the option to keep going" with scenarios {
 }
 
 const ledger_by_position = `{"function": "Ledger.post_charge", "position": 2}`
+const post_by_position = `{"function": "post", "position": 1}`
 
 fn expect_charged(charge: Str, code: Str, expected: CommandResult) {
   sources = `{"function": "price", "kind": "decimal", "places": 2},`
@@ -819,4 +820,57 @@ test "nor does it count a method's own self that's passed to an outside base" wi
 
     """
   expect_charged(ledger_by_position, code, CommandResult { exit_code: 1, stdout })
+}
+
+test "super() passes an amount through both bases that share a base" with scenarios {
+  code = """
+    from office import price, legacy, post
+    class Biller:
+        def bill(self, fee):
+            post(fee)
+    class Logged(Biller):
+        def bill(self, fee):
+            super().bill(fee)
+    class Checked(Biller):
+        def bill(self, fee):
+            super().bill(fee)
+    class Office(Logged, Checked):
+        pass
+    Biller().bill(price())
+    Office().bill(legacy())
+    """
+  stdout = """
+    FAIL bill.py:4: post(fee)
+      Route 2 of 2 passes through a binary fraction and reaches the bill unrounded:
+        bill.py:14  legacy()   supplied   float, unknown places
+        bill.py:6   fee        passed in  float, unknown places
+        bill.py:9   fee        passed in  float, unknown places
+        bill.py:3   fee        passed in  float, unknown places
+        bill.py:4   post(fee)  charged    float, unknown places
+
+    1 charge checked: 0 passed, 1 failed.
+
+    """
+  expect_charged(post_by_position, code, CommandResult { exit_code: 1, stdout })
+}
+
+test "super() returns an amount through both bases that share a base" with scenarios {
+  code = """
+    from office import price, legacy, post
+    class Fee:
+        def amount(self):
+            return price()
+    class Lab(Fee):
+        def amount(self):
+            return super().amount() + 25
+    class Late(Fee):
+        def amount(self):
+            return super().amount() + 10
+    class LateLab(Late, Lab):
+        pass
+    post(LateLab().amount())
+    """
+  expect_charged(post_by_position, code, CommandResult {
+    stdout: "1 charge checked: 1 passed, 0 failed.\n",
+  })
 }
