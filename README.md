@@ -146,9 +146,10 @@ Only tested:
 - The places and zeros of literals and formats, and the places from `scaleb` and `Decimal(10) ** -2`.
 - The text of the report, including its counts and its lines on files that were left out.
 
-Besides examples, three scripts audit random programs and run them too. Each takes another seed as an argument.
+Besides examples, four scripts audit random programs and run them too. Each takes another seed as an argument.
 - `test/against_python.py` draws arithmetic, roundings in every mode, powers of ten, formats, control flow and imports. It checks that each fault in a run is reported, that the places are the ones that `Decimal` gives, and that a rounding that doesn't count changes nothing. For simpler programs, whose routes can all be taken, it checks that each reported fault happens in some run. After a float, it checks only that fault.
 - `test/approvals.py` adds random approvals of a function and a variable to such programs. It checks the faults in the same two ways, and that the same charges are listed as without approvals.
+- `test/inheritance.py` draws hierarchies of classes that use `super()`, and checks that a route has just the methods that Python runs, in their order. Where that order can't be known, or a dataclass has a part, it only checks that a float is reported.
 - `test/unfollowed.py` slips a bad amount to a charge through outside calls, or a class's own operators, setters and the like, and checks that the charge fails. It draws from a list of such ways, and Python has others. NOTES.md says what the audit takes for granted.
 
 `test/keep_going.py` damages files at random, and checks that `--keep-going` gives the report that naming the others by hand does, with a line and a message for each file that's left out.

@@ -134,7 +134,10 @@ fn Tracer.call_method(
     if builtin is not none and thing.is_unknown() { _ = @call_named(site, "?.{name}", arguments) }
 
     methods = if builtin is none { @attribute(site, receiver, name) } else { Value() }
-    if builtin is not none or not methods.is_unset() { @resolved_calls.add(site) }
+
+    // super().__init__() may lead to `object`'s or a dataclass's, which aren't in the code.
+    is_parent_init = thing is :parent(_, _) and name == "__init__"
+    if builtin is not none or is_parent_init or not methods.is_unset() { @resolved_calls.add(site) }
     results.join(builtin else @call(site, methods, arguments))
   }
 

@@ -11,7 +11,7 @@ fn Tracer.find_charge_functions(edit self) {
       if scope.kind is not :module | :class_body or not @is_named_in(id, charge) { continue }
 
       @note_charge_functions(charge, @starred(scope.site, id, name) else Value())
-      for owner in @definers(id, name) {
+      for owner in @definers_in(@search_each_base(id), name) {
         @note_charge_functions(charge, @load(:variable(owner, name)))
       }
     }

@@ -50,3 +50,17 @@ test "an optional object that some caller gives isn't taken for a ledger" {
       """,
   ) == []
 }
+
+test "each base's method is a charge method, so a mixin can't hide a float from the next" {
+  expect verdicts_under(
+    "Ledger.post",
+    """
+      class Base:
+        def post(self, amount): pass
+      class Mixin:
+        def post(self, amount): super().post(float(amount))
+      class Ledger(Mixin, Base): pass
+      Ledger().post(1)
+      """,
+  ) == [[:binary], []]
+}

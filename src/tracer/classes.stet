@@ -3,7 +3,10 @@ part of tracer
 
 fn Tracer.define_class(edit self, edit frame: Frame, class: ScopeId) -> Value {
   program = copy @program
-  bases = union(@evaluate_each(edit frame, program.scopes[class].bases))
+  written = @evaluate_each(edit frame, program.scopes[class].bases)
+  for index, base in written { @store(:base(class, index), base) }
+
+  bases = union(written)
   @store(:bases(class), bases)
 
   // Outside code is taken to use an abstract class only through its audited subclasses.
@@ -64,20 +67,6 @@ fn Tracer.classes_of(edit self, site: ExpressionId, objects: Value) -> Value {
       @untraced(site).value()
     }
   }))
-}
-
-// The ancestors whose `name` isn't overridden. With several bases there may be more than one, and
-// each is a route. For super(), `above` is the class to look past.
-fn Tracer.definers(self, class: ScopeId, name: Str, above: ScopeId? = none) -> List<ScopeId> {
-  candidates = @ancestry(class).filter(id => {
-    @program.scopes[id].locals.has(name) and not (above is some(past) and @ancestry(id).has(past))
-  })
-
-  // Python keeps each class's __private names apart, so none overrides another.
-  if name.starts_with("__") and not name.ends_with("__") { return candidates }
-
-  sure = candidates.filter(id => not @program.scopes[id].porous.has(name))
-  candidates.filter(id => not sure.any(other => other != id and @ancestry(other).has(id)))
 }
 
 // What the receiver's class has under that name, with methods bound and properties called.
@@ -144,7 +133,8 @@ fn Tracer.object_attribute(
   if receiver.instance is some(instance) { found.join(@load(:slot(instance, :at(:string(name))))) }
 
   // What no audited code ever sets must come from outside, as a base class's methods do.
-  if @has_settled and found.things.is_empty() {
+  is_unset = found.things.is_empty()
+  if @has_settled and (is_unset or @may_look_outside(receiver.class, name, above)) {
     if name == "__init__" and not @has_outside_base(receiver.class) { return found }
 
     if receiver.instance is some(instance) {
@@ -153,7 +143,8 @@ fn Tracer.object_attribute(
       _ = @construct(site, receiver.class, Arguments { is_from_outside: true })
     }
 
-    return @unknown_attribute(site, name)
+    found.join(@unknown_attribute(site, name))
+    if is_unset { return found }
   }
 
   if is_method {

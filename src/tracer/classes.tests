@@ -174,3 +174,95 @@ test "a dataclass's arguments reach the fields that Python gives them to" {
   expect faults("from dataclasses import dataclass, field\n{line}\npost(Line(0.5).fee)")
     == [:binary]
 }
+
+test "super() goes on to an outside base that two bases share" {
+  lab = each("Lab", "(Lab if x else Fee)")
+  expect faults("""
+    from erp import Fee
+    class Lab(Fee):
+      def amount(self): return super().amount() + 25
+    class Late(Fee):
+      def amount(self): return super().amount() + 10
+    class LateLab(Late, {lab}): pass
+    post(0 if waived else LateLab().amount())
+    """)
+    == [:untraced]
+}
+
+test "super() only gets to a later base's method if the first base may not have one" {
+  code = """
+    class Good:
+      def fee(self): return 1
+    class Bad:
+      def fee(self): return 0.5
+    class Maybe:
+      if x:
+        def fee(self): return 1
+    class Plan(FIRST, Bad):
+      def fee(self): return super().fee()
+    post(Plan().fee())
+    """
+  expect faults(code.replace("FIRST", "Good")) == []
+  expect faults(code.replace("FIRST", each("Maybe", "Good if x else object"))) == [:binary]
+}
+
+test "each base's method is a route among classes that don't use super()" {
+  expect faults("""
+    class Good:
+      def fee(self): return 1
+    class Bad:
+      def fee(self): return 0.5
+    class Plan(Good, Bad): pass
+    post(Plan().fee())
+    """)
+    == [:binary]
+}
+
+test "unseen bases of outside classes may put a later base's method first" {
+  expect faults("""
+    class Good:
+      def fee(self): return 1
+    class First(Model, Good): pass
+    class Second(Table):  # If Table extends Model, this comes before Good.
+      def fee(self): return 0.5
+    class Plan(First, Second):
+      def fee(self): return super().fee()
+    post(Plan().fee())
+    """)
+    == [:binary]
+}
+
+test "classes that Python would refuse, or that extend themselves, still get a verdict" {
+  classes = each(
+    "class Late(Fee): pass\nclass Plan(Fee, Late):",
+    "class Plan(Fee, Fee):",
+    "Plan = Fee\nwhile x:\n  class Plan(Plan):",
+  ) + "\n    def fee(self): return super().fee()"
+  expect faults("class Fee:\n  def fee(self): return 0.5\n{classes}\npost(Plan().fee())")
+    .has(:binary)
+}
+
+test "a mixin keeps its place under a decorator from outside" {
+  expect faults("""
+    class Fee:
+      def amount(self): return rate()
+    @registered
+    class Rounded:
+      def amount(self): return round(super().amount(), 2)
+    class Plan(Rounded, Fee): pass
+    post(Plan().amount())
+    """)
+    == []
+}
+
+test "the last super().__init__() of a chain calls no other class's" {
+  expect faults("""
+    class Priced:
+      def __init__(self, fee): super().__init__(); self.fee = fee
+    class Logged:
+      def __init__(self): super().__init__()
+    class Line({each("Priced", "Priced, Logged")}): pass
+    Logged(); post(Line(tuition()).fee)
+    """)
+    == []
+}

@@ -24,13 +24,12 @@ fn Tracer.may_be_dataclass(self, class: ScopeId) -> Bool {
 // The nearest dataclass whose __init__ isn't overridden. For super(), `above` is the class to look
 // past.
 fn Tracer.init_generator(self, class: ScopeId, above: ScopeId? = none) -> ScopeId? {
-  overriders = @definers(class, "__init__", above)
-  for id in @ancestry(class) {
-    if above is some(past) and @ancestry(id).has(past) { continue }
-    if @may_be_dataclass(id) and not overriders.any(other => @ancestry(other).has(id)) { return id }
-  }
-
-  none
+  search = @search(class, above)
+  search.classes.first_where(id => {
+    @may_be_dataclass(id)
+      and not @program.scopes[id].locals.has("__init__")
+      and not @is_overridden(search, id, "__init__")
+  })
 }
 
 // Follows super().__init__(…) or Base.__init__(self, …) to a dataclass.

@@ -13,6 +13,7 @@ part numbers
 part containers
 part container_calls
 part classes
+part inheritance
 part constructors
 part special_methods
 part decorators

@@ -17,6 +17,7 @@ type Cell =
   | first_argument(ExpressionId)  // The functions that an outside call is given first.
   | any_field(Text)               // The containers and functions in all fields of that name.
   | bases(ScopeId)
+  | base(ScopeId, Int)           // What may be at that position among them.
   | instances(ScopeId)           // Including those of its subclasses.
   | released_instances(ScopeId)  // Those of them that outside code has been given.
   | stray_attribute(Text)        // What's assigned to that attribute of unknown objects.
