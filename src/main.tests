@@ -874,3 +874,36 @@ test "super() returns an amount through both bases that share a base" with scena
     stdout: "1 charge checked: 1 passed, 0 failed.\n",
   })
 }
+
+test "a method's decorator is followed on an unknown object" with scenarios {
+  code = """
+    from office import price, legacy, post
+    def with_card_fee(f):
+        def wrapper(self, fee):
+            return f(self, float(fee))
+        return wrapper
+    class Biller:
+        @with_card_fee
+        def bill(self, fee):
+            post(fee)
+        @with_card_fee
+        def quote(self, fee):
+            return fee
+    def handle(biller):
+        biller.bill(price())
+    Biller().quote(price())
+    """
+  stdout = """
+    FAIL bill.py:9: post(fee)
+      Route 1 of 1 passes through a binary fraction:
+        bill.py:14  price()     supplied   decimal, 2 places
+        bill.py:3   fee         passed in  decimal, 2 places
+        bill.py:4   float(fee)  converted  float, 2 places
+        bill.py:8   fee         passed in  float, 2 places
+        bill.py:9   post(fee)   charged    float, 2 places
+
+    1 charge checked: 0 passed, 1 failed.
+
+    """
+  expect_charged(post_by_position, code, CommandResult { exit_code: 1, stdout })
+}
