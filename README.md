@@ -154,4 +154,4 @@ Besides examples, four scripts audit random programs and run them too. Each take
 
 `test/keep_going.py` damages files at random, and checks that `--keep-going` gives the report that naming the others by hand does, with a line and a message for each file that's left out.
 
-The other scripts that use `test/verdicts.py` each cross lists of ways to write one thing: charge functions, their positions, arguments, imports, names, unknown objects, dict keys, decorators, operators on lists, `quantize` steps, context managers and decimal contexts. They run each program, and check that it fails with a bad amount and passes with a good one that can be traced. These too are lists, and Python has other ways.
+The other scripts that use `test/verdicts.py` each cross lists of ways to write one thing: charge functions, their positions, arguments, imports, names, unknown objects, dict keys, decorators, decorated methods, operators on lists, `quantize` steps, context managers and decimal contexts. They run each program, and check that it fails with a bad amount and passes with a good one that can be traced. These too are lists, and Python has other ways.

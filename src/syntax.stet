@@ -185,14 +185,16 @@ pub fn Program.methods(self) -> Map<Text, List<ScopeId>> {
   by_name
 }
 
-// Every name that some class defines.
-pub fn Program.class_members(self) -> Set<Text> {
-  var names = Set<Text>()
-  for scope in @scopes {
-    if scope.kind == :class_body { names.add_all(scope.locals) }
+// Every name that some class defines, with the classes that do.
+pub fn Program.class_members(self) -> Map<Text, List<ScopeId>> {
+  var classes = Map<Text, List<ScopeId>>()
+  for id, scope in @scopes {
+    if scope.kind != :class_body { continue }
+
+    for name in scope.locals { classes.get_or_insert(name, []).push(id) }
   }
 
-  names
+  classes
 }
 
 // Whether it's written as [x] or (x,).

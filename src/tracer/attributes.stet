@@ -78,11 +78,22 @@ fn Tracer.unknown_attribute(edit self, site: ExpressionId, name: Str) -> Value {
 // An unknown object may be of any audited class, so it may give any field or property of that name.
 fn Tracer.attribute_of_unknown(edit self, site: ExpressionId, name: Str) -> Value {
   var found = union([@unknown_attribute(site, name), @load(:any_field(name))])
-  for method in copy (@methods.get(name) else return found) {
-    if @program.scopes[method].binding != :getter { continue }
+  getters =
+    (@methods.get(name) else return found).filter(id => @program.scopes[id].binding == :getter)
+  if getters.is_empty() { return found }
+
+  for method in getters {
+    if @is_replaced(method) { continue }
 
     values = @parameter_values(method, Arguments {}, @any_receiver(method))
     found.join(@shared_parts(@pool(Function { scope: method }, values)))
+  }
+
+  for (class, member) in @replacements(name) {
+    if member is :function(wrapper) and @binding(wrapper, class, name) == :getter {
+      returned = @call_function(site, wrapper, Arguments {}, @any_receiver_in(class, :getter))
+      found.join(@shared_parts(returned))
+    }
   }
 
   found

@@ -235,8 +235,12 @@ fn Tracer.origin(self, step: StepId?) -> ExpressionId? {
 
 // What a method gets as `self` or `cls` when the audit can't see what it's called on.
 fn Tracer.any_receiver(self, function: ScopeId) -> Value? {
-  instances = @load(:instances(try @program.class_of(function)))
-  match @program.scopes[function].binding {
+  @any_receiver_in(try @program.class_of(function), @program.scopes[function].binding)
+}
+
+fn Tracer.any_receiver_in(self, class: ScopeId, binding: Binding) -> Value? {
+  instances = @load(:instances(class))
+  match binding {
     :instance_method | :getter => instances
     :class_method => union(
       instances.things.filter_map((thing, _) => Value.of(:class((try thing.receiver()).class)))
@@ -250,7 +254,7 @@ fn Tracer.any_receiver(self, function: ScopeId) -> Value? {
 fn Tracer.call_namesakes(edit self, site: ExpressionId, name: Str, arguments: Arguments) -> Value {
   var results = Value()
   for method in copy (@methods.get(name) else return results) {
-    if @program.scopes[method].binding == :getter { continue }
+    if @program.scopes[method].binding == :getter or @is_replaced(method) { continue }
 
     values = @parameter_values(method, arguments, @any_receiver(method))
     function = Function { scope: method }
@@ -265,6 +269,12 @@ fn Tracer.call_namesakes(edit self, site: ExpressionId, name: Str, arguments: Ar
       results.join(@floats_returned(site, @pool(function, values)))
       results.join(@floats_wrapped(site, method, wrapped else Value()))
     }
+  }
+
+  for (class, member) in @replacements(name) {
+    returned = @call_replacement(site, class, name, member, arguments)
+    is_source = not @policy.sources_named(name).is_empty()
+    results.join(if is_source { returned.floats() } else { @shared_parts(returned) })
   }
 
   results

@@ -61,6 +61,63 @@ fn Tracer.decorate(
   }))
 }
 
+// Whether a method's decorators put something else in its place, so that only they can call it.
+fn Tracer.is_replaced(self, method: ScopeId) -> Bool {
+  scope = @program.scopes[method]
+  if @is_survey or scope.decorators.is_empty() { return false }
+
+  class = @program.class_of(method) else panic("a method has a class")
+  not @load(:variable(class, policy.last_word(scope.name))).things
+    .any((thing, _) => thing is :function(own) and own.scope == method)
+}
+
+// The audited code that stands in for methods of that name, with each class that holds it. A
+// decorator may put it there, or a line like `bill = logged(bill)`, even in a subclass.
+fn Tracer.replacements(self, name: Str) -> List<(ScopeId, Thing)> {
+  var found = List<(ScopeId, Thing)>()
+  methods = Set.of(@methods.get(name) else return found)
+  owners = Set.of(methods.filter_map(method => @program.class_of(method)))
+  for class in @class_members.get(name) else return found {
+    for member, _ in @load(:variable(class, name)).things {
+      if is_audited(member)
+          and not (member is :function(own) and methods.has(own.scope))
+          and @ancestry(class).any(id => owners.has(id)) {
+        found.push((class, member))
+      }
+    }
+  }
+
+  found
+}
+
+// Calls one of those as a method of any instance of the class.
+fn Tracer.call_replacement(
+  edit self,
+  site: ExpressionId,
+  class: ScopeId,
+  name: Str,
+  member: Thing,
+  arguments: Arguments,
+) -> Value {
+  if member is :function(wrapper) {
+    binding = @binding(wrapper, class, name)
+    if binding == :getter { return Value() }
+
+    return @call_function(site, wrapper, arguments, @any_receiver_in(class, binding))
+  }
+
+  // An object's __get__ or __call__ may lead straight back here.
+  call = ObjectCall { callee: member, site, depth: @running.size }
+  if @calling.has(call) { return Value() }
+
+  @calling.push(call)
+  owners = passing([@load(:instances(class)), Value.of(:class(class))])
+  bound = @call_special(site, Value.of(member), ["__get__"], owners)
+  returned = @call_audited(site, union([Value.of(member), bound]), arguments)
+  _ = @calling.pop()
+  returned
+}
+
 // A call of a source or a charge function on its way through its decorators, or one of those
 // decorators as it's applied.
 type Wrapping { function: ScopeId, site: ExpressionId }
@@ -172,15 +229,26 @@ fn Tracer.call_each_wrapper(
   if @calling.has(call) { return @untraced(site).value() }
 
   @calling.push(call)
-  var returned = @call_special(site, wrappers, ["__call__"], arguments)
-  for thing, _ in wrappers.things {
+  returned = @call_audited(site, wrappers, arguments)
+  _ = @calling.pop()
+  returned
+}
+
+// Calls those of `callees` that are in the audited code. Any other's result is untraced.
+fn Tracer.call_audited(
+  edit self,
+  site: ExpressionId,
+  callees: Value,
+  arguments: Arguments,
+) -> Value {
+  var returned = @call_special(site, callees, ["__call__"], arguments)
+  for thing, _ in callees.things {
     is_own = thing is :function(_) | :method(_, _) | :class(_)
     returned.join(
       if is_own { @call(site, Value.of(thing), arguments) } else { @untraced(site).value() }
     )
   }
 
-  _ = @calling.pop()
   returned
 }
 

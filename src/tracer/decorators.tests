@@ -248,3 +248,41 @@ test "a decorator's other methods may pass an amount on" {
     """)
     .has(:binary)
 }
+
+test "an unknown object's decorated method may be called before its class is defined" {
+  expect faults(
+    logged + """
+      biller.bill(rate())
+      def rounded(f): return lambda self, fee: f(self, round(fee, 2))
+      class Biller:
+        @{each("rounded", "logged\n  @rounded", "outside\n  @rounded")}
+        def bill(self, fee): post(fee)
+      """
+  ) == []
+}
+
+test "an unknown object's methods that share a decorator are kept apart" {
+  expect verdicts(
+    logged + """
+      class Biller:
+        @logged
+        def bill(self, fee, memo=None): post(fee)
+        @logged
+        def refund(self, fee): post(fee)
+      def handle(biller): biller.bill(1); biller.bill(2, note); biller.refund(0.5)
+      """
+  ) == [[], [:binary]]
+}
+
+test "an object that stands in for a method may lead back to it" {
+  expect faults("""
+    class Looped:
+      def __init__(self, f): pass
+      {each("__get__", "__call__")} = other.bill
+    class Biller:
+      @Looped
+      def bill(self, fee): post(fee)
+    def handle(biller): biller.bill(1)
+    """)
+    == [:untraced]
+}

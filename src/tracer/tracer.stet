@@ -43,7 +43,7 @@ type Tracer {
   modules: Modules,
   policy: Policy,
   methods: Map<Text, List<ScopeId>>,  // By their names.
-  class_members: Set<Text>,
+  class_members: Map<Text, List<ScopeId>>,
   approvals: Map<ScopeId, List<Approval>> = Map(),  // Those that this tracer applies.
   trail: Trail = Trail(),
   cells: Map<Cell, Value> = Map(),
