@@ -761,6 +761,7 @@ test "the help gives the option to keep going" with scenarios {
 }
 
 const ledger_by_position = `{"function": "Ledger.post_charge", "position": 2}`
+const ledger_by_name = `{"function": "Ledger.post_charge"}`
 const post_by_position = `{"function": "post", "position": 1}`
 
 fn expect_charged(charge: Str, code: Str, expected: CommandResult) {
@@ -906,4 +907,58 @@ test "a method's decorator is followed on an unknown object" with scenarios {
 
     """
   expect_charged(post_by_position, code, CommandResult { exit_code: 1, stdout })
+}
+
+test "a call fails if its amount isn't found on one of its routes" with scenarios {
+  code = """
+    from office import price, legacy, post
+    class Ledger:
+        def post_charge(self, student, amount):
+            print(amount)
+    class OldLedger(Ledger):
+        def post_charge(self, student, amt):
+            print(amt)
+    def charge(ledger, fee):
+        ledger.post_charge("ann", fee)
+    charge(Ledger(), price())
+    charge(OldLedger(), legacy())
+    """
+  stdout = """
+    FAIL bill.py:9: ledger.post_charge("ann", fee)
+      No amount was found in this call. Check the charge's argument and position in the policy.
+
+    1 charge checked: 0 passed, 1 failed.
+
+    """
+  expect_charged(ledger_by_name, code, CommandResult { exit_code: 1, stdout })
+}
+
+test "an amount that isn't found comes before the broken routes, and isn't one" with scenarios {
+  code = """
+    from office import price, legacy, post
+    class Ledger:
+        def post_charge(self, student, amount):
+            print(amount)
+    class OldLedger(Ledger):
+        def post_charge(self, student, amt):
+            print(amt)
+    def charge(ledger, fee):
+        ledger.post_charge("ann", fee)
+    charge(Ledger(), price() / 3)
+    charge(OldLedger(), legacy())
+    """
+  stdout = """
+    FAIL bill.py:9: ledger.post_charge("ann", fee)
+      No amount was found in this call. Check the charge's argument and position in the policy.
+      Route 1 of 1 reaches the bill unrounded:
+        bill.py:10  price()                         supplied             decimal, 2 places
+        bill.py:10  3                               written in the code  int
+        bill.py:10  price() / 3                     divided              decimal, unknown places
+        bill.py:8   fee                             passed in            decimal, unknown places
+        bill.py:9   ledger.post_charge("ann", fee)  charged              decimal, unknown places
+
+    1 charge checked: 0 passed, 1 failed.
+
+    """
+  expect_charged(ledger_by_name, code, CommandResult { exit_code: 1, stdout })
 }
