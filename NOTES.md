@@ -17,6 +17,8 @@ None.
 11. With no approvals, a report says nothing of them.
 12. An audit that left a file out is never clean, and names every such file.
 13. Without `--keep-going`, no file is left out: one that can't be parsed stops the audit.
+14. A charge is judged by the amount that really reaches it, through `super()`, through its class or through an audited decorator.
+15. No charge passes, or is approved, if on some route an amount that the policy names wasn't found.
 
 ## Other rules
 - `round`, `quantize`, `to_integral_value`, `int`, `//`, `math.floor`, `ceil`, `trunc` and formats like `.2f` are all roundings, whether of money or of a quantity that goes into it.
@@ -53,6 +55,8 @@ None.
 - Whatever the policy's name for a charge holds is a charge function: one that the module imports or makes, a method that the class inherits, and a subclass's override.
 - `normalize()` is taken to keep an amount's places. But a step for `quantize` has unknown places once it has been through `normalize()`, been made a float or been rounded as one.
 - `None` isn't a route. A charge that no amount reaches fails.
+- Every amount that the policy names for a function has to be found in each call of it. A call on an unknown object needs no `position` if an audited charge method of that name has room for its arguments, and names the amount. A call of `bank.post` needn't have the amount of `erp.post`, if the policy names both.
+- An amount is found in `**kwargs` if its name is among the keys. If the keys aren't known, or after `*args` of an unknown size, all that's in them is judged. With no `position`, the amount then counts as not found if the call has other arguments by position, unless it fails as untraced anyway.
 - If the policy names a charge function that's never called, the report says so and the exit code is 1.
 - A Decimal's default mode is half-even. If any code sets a context or its rounding, the default is unknown. If any lowers its precision below 28 digits, no charge that's made from a decimal passes. Otherwise amounts are taken to fit the precision.
 - In a folder, hidden folders, `site-packages` and links to folders are skipped. Name one on the command line to audit it. A link to a file is a module under its own name if it's found in a folder, and under its target's if it's named on the command line.

@@ -96,6 +96,8 @@ A charge passes only if every route to it satisfies the policy. Routes go throug
 
 An amount that "can't be traced to a source" came from code that the audit can't see, or is a parameter of a function that nothing calls. Audit that code too, or name it as a source.
 
+"No amount was found in this call" means that on some route the call has no argument that the policy describes, as when an override gives the amount another name. The charge fails, however sound its other routes are. Giving the `position` usually mends that.
+
 The audit errs toward reporting, so a listed route may be one that can't happen:
 - It doesn't evaluate conditions, and takes every branch.
 - A field, a container, or a variable that's read from another function or a generator holds everything that was ever stored in it. So round an amount before you store it there, and not in place afterward.
@@ -132,7 +134,7 @@ Proved, of the routes that were found:
 - Arithmetic combines every route of one side with every route of the other.
 - At an approval's place, no amount is lost, and only those that are covered change.
 - Every charge that was found is judged on all of the routes that were found for it, and on no others.
-- A charge passes exactly if it has a route and, without approvals, every route is sound. A sound route's amount is traced, was never a float, has at most the policy's places, and was rounded at most once and in the policy's mode. A charge is approved exactly if it takes the approvals to make that true.
+- A charge that's noted as lacking an amount on some route fails. Any other passes exactly if it has a route and, without approvals, every route is sound. A sound route's amount is traced, was never a float, has at most the policy's places, and was rounded at most once and in the policy's mode. A charge is approved exactly if it takes the approvals to make that true.
 
 Proved, of the whole audit:
 - It's clean exactly if no file was left out, every charge that was found passes or is approved, a call of each charge function was found, and each approval covers some amount.
@@ -141,7 +143,7 @@ Proved, of the whole audit:
 
 Only tested:
 - Reading the policy, finding the files in a folder, and which files the parser leaves out.
-- Following the code: its imports, calls, classes and loops, which argument is a charge's amount, and where each approval's place is.
+- Following the code: its imports, calls, classes and loops, which argument is a charge's amount, whether it's missing, and where each approval's place is.
 - Choosing the right rule for each piece of Python, including the mode that a rounding uses.
 - The places and zeros of literals and formats, and the places from `scaleb` and `Decimal(10) ** -2`.
 - The text of the report, including its counts and its lines on files that were left out.
@@ -151,6 +153,8 @@ Besides examples, four scripts audit random programs and run them too. Each take
 - `test/approvals.py` adds random approvals of a function and a variable to such programs. It checks the faults in the same two ways, and that the same charges are listed as without approvals.
 - `test/inheritance.py` draws hierarchies of classes that use `super()`, and checks that a route has just the methods that Python runs, in their order. Where that order can't be known, or a dataclass has a part, it only checks that a float is reported.
 - `test/unfollowed.py` slips a bad amount to a charge through outside calls, or a class's own operators, setters and the like, and checks that the charge fails. It draws from a list of such ways, and Python has others. NOTES.md says what the audit takes for granted.
+
+`test/missing_amounts.py` audits pairs of routes through one call, and checks that it fails just if either lacks an amount.
 
 `test/keep_going.py` damages files at random, and checks that `--keep-going` gives the report that naming the others by hand does, with a line and a message for each file that's left out.
 

@@ -13,6 +13,7 @@ pub data TracedCharge {
   call: Expression,
   arrivals: List<Arrival>,  // As they'd be if the policy had no approvals.
   with_approvals: List<Arrival>,
+  lacks_amount: Bool,  // On some route, an amount that the policy names wasn't found.
 }
 
 pub type Verdict = passed | approved | failed
@@ -35,6 +36,7 @@ fn summarize(tracing: Tracing, program: Program, office: Policy) -> Audit {
   claim every site, steps in tracing.charges {
     any charge in result.charges {
       charge.call == program.expressions[site]
+        and charge.lacks_amount == tracing.missing_amounts.has(site)
         and are_ends_of(charge.arrivals, steps, tracing.trail)
         and are_ends_of(
           charge.with_approvals,
@@ -58,6 +60,7 @@ fn summarize(tracing: Tracing, program: Program, office: Policy) -> Audit {
     call: program.expressions[site],
     arrivals: arrivals_at(steps, tracing.trail),
     with_approvals: arrivals_at(tracing.with_approvals.get(site) else steps, tracing.trail),
+    lacks_amount: tracing.missing_amounts.has(site),
   })
 
   charges.sort_by(charge => (charge.call.file, charge.call.line, charge.call.column))
@@ -92,10 +95,13 @@ fn are_sound(arrivals: [Arrival], office: Policy) -> Bool {
 }
 
 pub fn TracedCharge.verdict(self, office: Policy) -> Verdict {
-  claim (result == :passed) == are_billable(@arrivals, office)
+  claim (result == :passed) == (not @lacks_amount and are_billable(@arrivals, office))
   claim (result == :approved)
-    == (are_billable(@with_approvals, office) and not are_billable(@arrivals, office))
+    == (not @lacks_amount
+      and are_billable(@with_approvals, office)
+      and not are_billable(@arrivals, office))
 
+  if @lacks_amount { return :failed }
   if are_sound(@arrivals, office) { return :passed }
   if are_sound(@with_approvals, office) { :approved } else { :failed }
 }
@@ -118,7 +124,8 @@ pub fn Audit.is_clean(self, office: Policy) -> Bool {
       and @never_called.is_empty()
       and @unused_approvals.is_empty()
       and every charge in @charges {
-        are_billable(charge.arrivals, office) or are_billable(charge.with_approvals, office)
+        not charge.lacks_amount
+          and (are_billable(charge.arrivals, office) or are_billable(charge.with_approvals, office))
       })
 
   // A clean audit hides no amount that could be off by a cent, but for a rounding that's approved.

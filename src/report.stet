@@ -58,7 +58,7 @@ fn Report.heading(self, verdict: Str, charge: TracedCharge) -> Text {
 fn Report.section(self, charge: TracedCharge) -> Text {
   arrivals = charge.with_approvals
   var text = @heading("FAIL", charge)
-  if arrivals.is_empty() {
+  if charge.lacks_amount or arrivals.is_empty() {
     text.add(
       "  No amount was found in this call. Check the charge's argument and position in the policy.\n"
     )

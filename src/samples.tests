@@ -31,10 +31,10 @@ pub fn audited_files(
 // Everything that's wrong on any of a charge's routes.
 pub fn faults_of(charge: TracedCharge) -> List<Fault> {
   if charge.verdict(office) != :failed { return [] }
-  if charge.with_approvals.is_empty() { return [:untraced] }
-  Fault.all.filter(
-    fault => charge.with_approvals.any(arrival => office.faults(arrival.amount).has(fault))
-  )
+  Fault.all.filter(fault => {
+    (fault == :untraced and (charge.lacks_amount or charge.with_approvals.is_empty()))
+      or charge.with_approvals.any(arrival => office.faults(arrival.amount).has(fault))
+  })
 }
 
 // The faults of each charge, in the order of the code.

@@ -219,6 +219,13 @@ pub fn Program.callee_name(self, call: ExpressionId) -> Str? {
   if @expressions[callee].form is :variable(name) | :attribute(_, name) { name } else { none }
 }
 
+// Whether a method can be given that many arguments by position, besides its `self` or `cls`.
+pub fn Scope.has_room_for(self, count: Size) -> Bool {
+  room = @parameters.count(each => each.kind is :positional_only | :ordinary)
+  @parameters.any(each => each.kind == :extra_positional)
+    or (if @binding == :static_method { count <= room } else { count < room })
+}
+
 // Whether code outside the scope may read this variable of it.
 pub fn Scope.shares(self, name: Str) -> Bool {
   @kind is :module | :class_body or @captured.has(name)

@@ -4,12 +4,14 @@ part of tracer
 type Arguments {
   positional: List<Value> = [],
   named: Map<Text, Value> = Map(),
-  optional: Set<Text> = Set(),    // Those of the named that may be left out.
-  spread: Value? = none,          // What any other argument may be, after *args or **kwargs.
-  has_starred: Bool = false,      // Some of the spread is passed by position.
-  receiver: Value = Value(),      // The x in x.f().
+  optional: Set<Text> = Set(),  // Those of the named that may be left out.
+  spread: Value? = none,  // What any other argument may be, after *args or **kwargs.
+  has_starred: Bool = false,  // Some of the spread is passed by position.
+  spread_names: Set<Text> = Set(),  // The keywords that the spread is known to have.
+  has_open_spread: Bool = false,  // It has more, whose names or positions aren't known.
+  receiver: Value = Value(),  // The x in x.f().
   is_from_outside: Bool = false,  // Any parameter that's left may be given anything.
-  self_of: ScopeId? = none,       // The class of the calling method, if it passes its `self` first.
+  self_of: ScopeId? = none,  // The class of the calling method, if it passes its `self` first.
 }
 
 // What's passed for a parameter, or none if it's surely left out.
@@ -19,8 +21,21 @@ fn Arguments.find(self, position: Int?, name: Str = "") -> Value? {
   @spread
 }
 
+// Returns none if the call has no argument that the policy describes.
 fn Arguments.amount_of(self, charge: Charge) -> Value? {
-  @named.get(charge.argument) else @find(charge.position.map(n => n - 1))
+  if @named.get(charge.argument) is some(given) { return given }
+  if charge.position is some(n) and @positional.get(n - 1) is some(given) { return given }
+
+  spread = try @spread
+  if @spread_names.has(charge.argument) { return spread }
+  if not @has_open_spread { return none }
+
+  // With no position to go by, the amount may be one of the arguments before the spread. Then a
+  // sound spread mustn't stand for it.
+  may_be_earlier = charge.position is none and not @positional.is_empty()
+  if may_be_earlier and not spread.things.any((thing, _) => thing.is_untraced()) { return none }
+
+  spread
 }
 
 // The arguments of Ledger.post(self, …) as they'd be in self.post(…).
@@ -35,8 +50,13 @@ fn Arguments.all(self) -> List<Value> {
 }
 
 // A spread may leave any argument out, which None stands for.
-fn Arguments.add_spread(edit self, given: Value) {
+fn Arguments.add_spread(edit self, given: Value, names: List<Text>? = none) {
   @spread = union([@spread.take() else Value.of(:nothing), given])
+  if names is some(known) {
+    @spread_names.extend(known)
+  } else if not given.things.is_empty() {
+    @has_open_spread = true
+  }
 }
 
 // If a value is surely a tuple, and of one size.
@@ -83,11 +103,14 @@ fn Tracer.evaluate_arguments(edit self, edit frame: Frame, written: [Argument]) 
 // Adds **mappings. A charge function's wrapper passes each keyword on under its own name, so that a
 // memo isn't taken for the amount.
 fn Tracer.add_keywords(edit self, edit arguments: Arguments, site: ExpressionId, mappings: Value) {
-  known = if @wrapping is none { none } else { @keywords(mappings) }
-  keywords = known else return arguments.add_spread(@item(site, mappings, @untraced(site).value()))
-  for name, given in keywords {
-    arguments.named.get_or_insert(name, Value()).join(union([given, Value.of(:nothing)]))
-    arguments.optional.add(name)
+  known = @keywords(mappings)
+  if @wrapping is not none and known is some(keywords) {
+    for name, given in keywords {
+      arguments.named.get_or_insert(name, Value()).join(union([given, Value.of(:nothing)]))
+      arguments.optional.add(name)
+    }
+  } else {
+    arguments.add_spread(@item(site, mappings, @untraced(site).value()), known?.keys())
   }
 }
 
@@ -180,7 +203,9 @@ fn Tracer.call_named(edit self, site: ExpressionId, name: Str, arguments: Argume
   own = if is_in_module { Value() } else { @call_namesakes(site, policy.last_word(name), counted) }
 
   charges = @charges_of(:named(name))
-  for charge in charges { @post(site, charge, counted.amount_of(charge)) }
+  for charge in charges {
+    @post_unseen(site, charge, name, counted, may_be_own: not is_in_module)
+  }
 
   union([@call_unseen(site, name, arguments, is_charge: not charges.is_empty()), own])
 }

@@ -70,8 +70,43 @@ fn Tracer.call_if_unset(edit self, site: ExpressionId, arguments: Arguments) {
   name: Text = @program.callee_name(site) else return
   _ = @call_namesakes(site, name, arguments)
   for charge in @policy.charges_resembling(name) {
-    @post(site, charge, arguments.amount_of(charge))
+    @post_unseen(site, charge, name, arguments, may_be_own: true)
   }
+}
+
+// A call whose definition can't be seen needn't show the amount by itself. The policy may describe
+// it by an audited method, which then judges the call, or may mean another function of that name.
+fn Tracer.post_unseen(
+  edit self,
+  site: ExpressionId,
+  charge: Charge,
+  name: Str,
+  arguments: Arguments,
+  may_be_own: Bool,
+) {
+  charged = arguments.amount_of(charge)
+  is_excused = charged is none
+    and ((may_be_own and @fits_charge_method(charge, name, arguments)) or @is_another(charge, name))
+  @post(site, charge, if is_excused { Value() } else { charged })
+}
+
+fn Tracer.fits_charge_method(self, charge: Charge, name: Str, arguments: Arguments) -> Bool {
+  (@methods.get(policy.last_word(name)) else return false).any(method => {
+    scope = @program.scopes[method]
+    @charges_of(:function(Function { scope: method })).has(charge)
+      and scope.binding != :getter
+      and (@wrappers(method) is not none or scope.has_room_for(arguments.positional.size))
+  })
+}
+
+// Whether the policy names the outside function, and means a different one by `charge`.
+fn Tracer.is_another(self, charge: Charge, name: Str) -> Bool {
+  not policy.is_short_for(charge.function, name)
+    and not @load(:charge_functions(charge)).things.has(:named(name))
+    and @policy.charges.any(other => {
+      policy.is_short_for(other.function, name)
+        and not policy.is_short_for(other.function, charge.function)
+    })
 }
 
 fn Tracer.post_if_charge(
@@ -98,7 +133,11 @@ fn Tracer.post_if_charge(
       @pass.unwrapped.add(wrapping)
       @post(wrapping.site, charge, charged)
     } else if not (@wrapping is some(start) and @wrapper_scopes.has(start.function)) {
-      @store(:passed_on(function.scope, charge), charged else @untraced(site).value())
+      if charged is not none or arguments.is_from_outside {
+        @store(:passed_on(function.scope, charge), charged else @untraced(site).value())
+      } else if @has_settled {
+        @store(:passed_on_without(function.scope, charge), Value.of(:nothing))
+      }
     }
   }
 }
@@ -135,11 +174,14 @@ fn Tracer.takes_self(self, function: Function, charge: Charge, arguments: Argume
   })
 }
 
-// `charged` is none if the call has no argument that the policy describes. The charge is then noted
-// with no routes, and doesn't pass.
+// `charged` is none if the call has no argument that the policy describes. The charge then fails,
+// whatever its other routes bring.
 fn Tracer.post(edit self, site: ExpressionId, charge: Charge, charged: Value?) {
+  claim if charged is none { @pass.missing_amounts.has(site) }
+
   routes = @final_routes(site, (charged else Value()).as_billed())
   steps = routes.map(route => @record(site, :charged, route.amount, [route]).step)
   @pass.charges.get_or_insert(site, Set()).extend(steps)
   @pass.used_charges.add(charge)
+  if charged is none { @pass.missing_amounts.add(site) }
 }

@@ -64,3 +64,48 @@ test "each base's method is a charge method, so a mixin can't hide a float from 
       """,
   ) == [[:binary], []]
 }
+
+// Whether each charge in `code` has a route on which an amount isn't found.
+fn lacking_under(charges: List<Charge>, code: Str) -> List<Bool> {
+  program = Frozen.of(Python.parse([copy code.bytes], keep_going: false))
+  Audit(program, ["a"], Policy { ..office, charges }).charges.map(charge => charge.lacks_amount)
+}
+
+test "an unknown object's amount is found by the audited method that the call fits" {
+  ledger = "class Ledger:\n  def post(self, student, amount): pass\n"
+  start = each("def bill(books): ", "books = None; ", "from erp import books; ")
+  expect lacking_under(
+    [Charge { function: "Ledger.post" }],
+    "{ledger}{start}books.post('Ann', 1); books.post('Ann', 2027, 0.5)",
+  ) == [false, true]
+}
+
+test "an outside function needn't have the amount of another that the policy names" {
+  charges: List<Charge> = [
+    Charge { function: "erp.post", position: 2 },
+    Charge { function: "bank.post", position: 1 },
+  ]
+  expect lacking_under(charges, "import erp, bank; bank.post(1); erp.post(1); other.post(1)")
+    == [false, true, true]
+}
+
+test "each amount that the policy names for a function has to be found" {
+  charges: List<Charge> = [
+    Charge { function: "bill" },
+    Charge { function: each("bill", "a.bill"), argument: "taxes" },
+  ]
+  expect lacking_under(charges, "def bill(amount, tax): pass\nbill(1, 0.5)") == [true]
+}
+
+test "what a decorator passes on later may lack the amount" {
+  code = """
+    waiting = []
+    def queued(f): return lambda amount: waiting.append((f, amount))
+    @queued
+    def post(fee): pass
+    post(1)
+    for send, fee in waiting: send(fee); LATER
+    """
+  expect lacking_under(office.charges, code.replace("LATER", "pass")) == [false]
+  expect lacking_under(office.charges, code.replace("LATER", "send(fee=0.5)")) == [true]
+}

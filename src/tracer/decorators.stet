@@ -211,6 +211,7 @@ fn Tracer.call_wrappers(
     strays = @load(:passed_on(function.scope, charge))
     is_lost = strays.is_unset() and not @pass.unwrapped.has(wrapping)
     @post(site, charge, if is_lost { @made_outside(site, arguments.all()) } else { strays })
+    if @cells.has(:passed_on_without(function.scope, charge)) { @post(site, charge, none) }
   }
 
   returned

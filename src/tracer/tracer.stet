@@ -32,8 +32,9 @@ pub type Endings = Map<ExpressionId, Set<StepId>>
 
 pub data Tracing {
   trail: Trail,
-  charges: Endings,         // As they'd be if the policy had no approvals.
-  with_approvals: Endings,  // Empty if no approval names an audited function.
+  charges: Endings,                    // As they'd be if the policy had no approvals.
+  with_approvals: Endings,             // Empty if no approval names an audited function.
+  missing_amounts: Set<ExpressionId>,  // The charges whose amount wasn't found on some route.
   used_charges: Set<Charge>,
   used_approvals: Set<Approval>,
 }
@@ -78,6 +79,7 @@ type Pass {
   unwrapped: Set<Wrapping> = Set(),  // The calls that were followed to the bare function.
   wide_reads: Map<(ExpressionId, Text, List<Thing>), Value> = Map(),
   charges: Endings = Map(),
+  missing_amounts: Set<ExpressionId> = Set(),
   used_charges: Set<Charge> = Set(),
   used_approvals: Set<Approval> = Set(),
 }
@@ -113,6 +115,7 @@ pub fn follow_amounts(program: Frozen<Program>, modules: Modules, office: Policy
     trail: approving.trail,
     charges: tracer.pass.charges,
     with_approvals: approving.pass.charges,
+    missing_amounts: tracer.pass.missing_amounts.union(approving.pass.missing_amounts),
     used_charges: tracer.pass.used_charges,
     used_approvals: approving.pass.used_approvals,
   }
