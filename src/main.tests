@@ -645,7 +645,7 @@ test "the other files are audited past one that can't be parsed" with scenarios 
         billing/term.py:3  post(price() * rate())  charged     decimal, 6 places
 
     billing/old/export.py can't be parsed, and was left out.
-    2 charges checked: 1 passed, 1 failed.
+    2 charges checked: 1 unconfirmed, 1 failed.
 
     """
   stderr = "rounding-audit: billing/old/export.py:1: {export_reason}\n"
@@ -658,7 +658,7 @@ test "files that are left out are each named once, in order, and spoil the audit
   stdout = """
     scratch.py can't be parsed, and was left out.
     export.py can't be parsed, and was left out.
-    1 charge checked: 1 passed, 0 failed.
+    1 charge checked: 1 unconfirmed, 0 failed.
 
     """
   stderr = """
@@ -690,12 +690,28 @@ test "a file that's left out comes after approvals and uncalled charge functions
     Approval of tuition: Rule 2
     The policy says that refund posts charges, but no call of it was found.
     draft.py can't be parsed, and was left out.
-    1 charge checked: 0 passed, 1 approved, 0 failed.
+    1 charge checked: 1 unconfirmed, 0 failed.
 
     """
   stderr = "rounding-audit: draft.py:1: '(' was never closed\n"
   with_files([("policy.json", office), ("draft.py", draft), ("term.py", term)], () => {
     expect keep_going("draft.py term.py") == CommandResult { exit_code: 1, stdout, stderr }
+  })
+}
+
+test "a charge is unconfirmed if a file that may bring it a float is left out" with scenarios {
+  bill = "from office import price, legacy, post\ndef bill(fee):\n    post(fee)\nbill(price())\n"
+  caller = "from office import legacy\nfrom bill import bill\nbill(legacy())\nprint 'done'\n"
+  stdout = """
+    old.py can't be parsed, and was left out.
+    1 charge checked: 1 unconfirmed, 0 failed.
+
+    """
+  stderr = "rounding-audit: old.py:4: {export_reason}\n"
+  office =
+    billing_policy.replace(`"rate", "kind": "decimal", "places": 4`, `"legacy", "kind": "float"`)
+  with_files([("policy.json", office), ("bill.py", bill), ("old.py", caller)], () => {
+    expect keep_going("bill.py old.py") == CommandResult { exit_code: 1, stdout, stderr }
   })
 }
 
@@ -747,7 +763,7 @@ test "a file that's left out gets the message that would have stopped the audit"
 
   // The name is made safe to print, as it is in a FAIL line.
   stdout = "code/a\u{fffd}b.py can't be parsed, and was left out.\n"
-    + "1 charge checked: 1 passed, 0 failed.\n"
+    + "1 charge checked: 1 unconfirmed, 0 failed.\n"
   with_files([("code/term.py", sound_term)], () => {
     write_file("code/a\nb.py", broken)
     stopped = run_command("--policy policy.json code")

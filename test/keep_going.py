@@ -1,7 +1,8 @@
 #!/usr/bin/env python3
 """With --keep-going, the report is the one from naming the other files by hand, plus a line for each that's left out.
 
-The files are the example's, and copies of them that are damaged at random. Takes a seed as its argument.
+Its count has each charge that didn't fail as unconfirmed. The files are the example's, and copies of them that
+are damaged at random. Takes a seed as its argument.
 """
 import os
 import random
@@ -38,7 +39,7 @@ for _ in range(8):
         done = run(folder, "--keep-going", *names, "billing")
 
     left_out = [f"{name} can't be parsed, and was left out." for name in messages]
-    assert done.stdout.splitlines() == [*findings, *left_out, count], done.stdout
+    assert done.stdout.splitlines() == [*findings, *left_out, count.replace(" passed", " unconfirmed")], done.stdout
     assert (done.returncode, done.stderr) == (1, "".join(messages.values())), done.stderr
 
 # A file that can't be opened still stops the audit.

@@ -65,5 +65,5 @@ expect_summary("3,800 passed, 1 approved, 204 failed", approvals=[{"function": n
 # Half of these drafts are only refused once their code has been translated.
 for n in range(2000):
     Path(f"code/department{n % 200}_draft{n}.py").write_text(BILL.format(n=n, extra="0.5") + ("yield" if n % 2 else "("))
-report = expect_summary("3,800 passed, 205 failed", "--keep-going")
+report = expect_summary("3,800 unconfirmed, 205 failed", "--keep-going")
 assert report.count("can't be parsed, and was left out.\n") == 2000
