@@ -106,6 +106,26 @@ pub fn TracedCharge.verdict(self, office: Policy) -> Verdict {
   if are_sound(@with_approvals, office) { :approved } else { :failed }
 }
 
+// The report's closing count.
+pub data Tally { passed: Int = 0, approved: Int = 0, unconfirmed: Int = 0, failed: Int }
+
+pub fn Audit.tally(self, office: Policy) -> Tally {
+  // Each charge is counted once, and as failed just if it did.
+  claim result.passed + result.approved + result.unconfirmed + result.failed == @charges.size
+  claim result.failed == @charges.count(charge => charge.verdict(office) == :failed)
+
+  // Nothing is vouched for unless all of the code was read. If it was, each charge has its verdict.
+  claim if not @left_out.is_empty() { result.passed == 0 and result.approved == 0 }
+  claim if @left_out.is_empty() {
+    result.unconfirmed == 0
+      and result.approved == @charges.count(charge => charge.verdict(office) == :approved)
+  }
+
+  failed = @charges.count(charge => charge.verdict(office) == :failed)
+  approved = @charges.count(charge => charge.verdict(office) == :approved)
+  Tally { passed: @charges.size - approved - failed, approved, failed }
+}
+
 spec fn hide_nothing(arrivals: [Arrival], office: Policy) -> Bool {
   not arrivals.is_empty() and every arrival in arrivals {
     not arrival.amount.history.was_binary

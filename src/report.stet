@@ -32,13 +32,15 @@ pub fn Report.text(self) -> Text {
     text.add("{name} can't be parsed, and was left out.\n")
   }
 
-  total = @audit.charges.size
-  checked = total.with_noun("charge", "charges")
-  passed = (total - approved.size - broken.size).with_commas()
-  text.add("{checked} checked: {passed} passed, ")
-  if not @office.approvals.is_empty() { text.add("{approved.size.with_commas()} approved, ") }
-  text.add("{broken.size.with_commas()} failed.\n")
-  text
+  text + @closing_count()
+}
+
+fn Report.closing_count(self) -> Text {
+  tally = @audit.tally(@office)
+  var text = "{@audit.charges.size.with_noun("charge", "charges")} checked: "
+  text.add("{tally.passed.with_commas()} passed, ")
+  if not @office.approvals.is_empty() { text.add("{tally.approved.with_commas()} approved, ") }
+  text + "{tally.failed.with_commas()} failed.\n"
 }
 
 fn Report.approval_line(self, approval: Approval) -> Text {
