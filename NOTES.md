@@ -19,6 +19,7 @@ None.
 13. Without `--keep-going`, no file is left out: one that can't be parsed stops the audit.
 14. A charge is judged by the amount that really reaches it, through `super()`, through its class or through an audited decorator.
 15. No charge passes, or is approved, if on some route an amount that the policy names wasn't found.
+16. An audit that left a file out counts no charge as passed or approved.
 
 ## Other rules
 - `round`, `quantize`, `to_integral_value`, `int`, `//`, `math.floor`, `ceil`, `trunc` and formats like `.2f` are all roundings, whether of money or of a quantity that goes into it.

@@ -32,8 +32,10 @@ A file that can't be parsed stops the audit. With `--keep-going` it's left out, 
 
 ```
 billing/old/export.py can't be parsed, and was left out.
-4 charges checked: 4 passed, 0 failed.
+4 charges checked: 3 unconfirmed, 1 failed.
 ```
+
+Every charge that didn't fail is then unconfirmed, even one that's listed as approved. Nobody can tell what the file does: it may call a helper with a float, change a global or the precision, or define a decorator, a source or an override. Mend it and run the audit again before you sign anything off.
 
 Such an audit is never clean, and exits with 1. The file's own charges and calls aren't seen, and an amount that comes from it can't be traced, unless it's a source's. The command still exits with 2, and prints no report, if the policy is bad, a file is missing or can't be opened, or no file can be parsed.
 
@@ -139,6 +141,7 @@ Proved, of the routes that were found:
 Proved, of the whole audit:
 - It's clean exactly if no file was left out, every charge that was found passes or is approved, a call of each charge function was found, and each approval covers some amount.
 - It keeps a list of exactly the files that the parser left out. The parser is only told to leave files out with `--keep-going`.
+- It counts each charge once, by its verdict. If a file was left out, it counts none as passed or approved, and each that didn't fail as unconfirmed.
 - The exit code is 0 just for a clean audit, 1 just for one that isn't, and otherwise 2. That doesn't cover printing the help or usage, or a crash.
 
 Only tested:
@@ -146,7 +149,7 @@ Only tested:
 - Following the code: its imports, calls, classes and loops, which argument is a charge's amount, whether it's missing, and where each approval's place is.
 - Choosing the right rule for each piece of Python, including the mode that a rounding uses.
 - The places and zeros of literals and formats, and the places from `scaleb` and `Decimal(10) ** -2`.
-- The text of the report, including its counts and its lines on files that were left out.
+- The text of the report, including how it prints those counts, and its lines on files that were left out.
 
 Besides examples, four scripts audit random programs and run them too. Each takes another seed as an argument.
 - `test/against_python.py` draws arithmetic, roundings in every mode, powers of ten, formats, control flow and imports. It checks that each fault in a run is reported, that the places are the ones that `Decimal` gives, and that a rounding that doesn't count changes nothing. For simpler programs, whose routes can all be taken, it checks that each reported fault happens in some run. After a float, it checks only that fault.
@@ -156,6 +159,6 @@ Besides examples, four scripts audit random programs and run them too. Each take
 
 `test/missing_amounts.py` audits pairs of routes through one call, and checks that it fails just if either lacks an amount.
 
-`test/keep_going.py` damages files at random, and checks that `--keep-going` gives the report that naming the others by hand does, with a line and a message for each file that's left out.
+`test/keep_going.py` damages files at random, and checks that `--keep-going` gives the report that naming the others by hand does, with a line and a message for each file that's left out, and the charges that passed as unconfirmed.
 
 The other scripts that use `test/verdicts.py` each cross lists of ways to write one thing: charge functions, their positions, arguments, imports, names, unknown objects, dict keys, decorators, decorated methods, operators on lists, `quantize` steps, context managers and decimal contexts. They run each program, and check that it fails with a bad amount and passes with a good one that can be traced. These too are lists, and Python has other ways.

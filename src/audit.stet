@@ -122,6 +122,10 @@ pub fn Audit.tally(self, office: Policy) -> Tally {
   }
 
   failed = @charges.count(charge => charge.verdict(office) == :failed)
+
+  // A file that was left out may change what reaches any charge.
+  if not @left_out.is_empty() { return Tally { unconfirmed: @charges.size - failed, failed } }
+
   approved = @charges.count(charge => charge.verdict(office) == :approved)
   Tally { passed: @charges.size - approved - failed, approved, failed }
 }

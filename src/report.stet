@@ -38,8 +38,13 @@ pub fn Report.text(self) -> Text {
 fn Report.closing_count(self) -> Text {
   tally = @audit.tally(@office)
   var text = "{@audit.charges.size.with_noun("charge", "charges")} checked: "
-  text.add("{tally.passed.with_commas()} passed, ")
-  if not @office.approvals.is_empty() { text.add("{tally.approved.with_commas()} approved, ") }
+  if @audit.left_out.is_empty() {
+    text.add("{tally.passed.with_commas()} passed, ")
+    if not @office.approvals.is_empty() { text.add("{tally.approved.with_commas()} approved, ") }
+  } else {
+    text.add("{tally.unconfirmed.with_commas()} unconfirmed, ")
+  }
+
   text + "{tally.failed.with_commas()} failed.\n"
 }
 
