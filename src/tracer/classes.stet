@@ -256,26 +256,60 @@ fn Tracer.call_namesakes(edit self, site: ExpressionId, name: Str, arguments: Ar
   for method in copy (@methods.get(name) else return results) {
     if @program.scopes[method].binding == :getter or @is_replaced(method) { continue }
 
-    values = @parameter_values(method, arguments, @any_receiver(method))
     function = Function { scope: method }
-    wrapped = @call_wrappers(site, function, arguments, @any_receiver(method))
-    if wrapped is none {
-      @post_if_charge(site, function, arguments, values, is_bound: true)
-    }
-
-    if @policy.sources_named(name).is_empty() {
-      results.join(@shared_parts(wrapped else @pool(function, values)))
-    } else {
-      results.join(@floats_returned(site, @pool(function, values)))
-      results.join(@floats_wrapped(site, method, wrapped else Value()))
-    }
+    results.join(@pool_namesake(site, name, function, arguments, @any_receiver(method)))
   }
 
-  for (class, member) in @replacements(name) {
-    returned = @call_replacement(site, class, name, member, arguments)
-    is_source = not @policy.sources_named(name).is_empty()
-    results.join(if is_source { returned.floats() } else { @shared_parts(returned) })
+  replacements = @replacements(name)
+  for (class, member) in replacements {
+    if member is :function(wrapper) {
+      binding = @binding(wrapper, class, name)
+      if binding == :getter { continue }
+
+      receiver = @any_receiver_in(class, binding)
+      if replacements.size > max_unpooled_wrappers {
+        outer = replace(edit @caller, site)
+        results.join(@pool_namesake(site, name, wrapper, arguments, receiver))
+        @caller = outer
+      } else {
+        results.join(@revealed(name, @call_function(site, wrapper, arguments, receiver)))
+      }
+    } else {
+      results.join(@revealed(name, @call_as_member(site, class, member, arguments)))
+    }
   }
 
   results
+}
+
+// Pooling a wrapper of *args mixes up its calls, but following many at each call is slow.
+const max_unpooled_wrappers = 8
+
+fn Tracer.pool_namesake(
+  edit self,
+  site: ExpressionId,
+  name: Str,
+  function: Function,
+  arguments: Arguments,
+  receiver: Value?,
+) -> Value {
+  values = @parameter_values(function.scope, arguments, receiver)
+  wrapped = @call_wrappers(site, function, arguments, receiver)
+  if wrapped is none {
+    @post_if_charge(site, function, arguments, values, is_bound: true)
+  }
+
+  if @policy.sources_named(name).is_empty() {
+    return @shared_parts(wrapped else @pool(function, values))
+  }
+
+  union([
+    @floats_returned(site, @pool(function, values)),
+    @floats_wrapped(site, function.scope, wrapped else Value()),
+  ])
+}
+
+// What a namesake returned that the result of an unknown object's method wouldn't stand for.
+fn Tracer.revealed(self, name: Str, returned: Value) -> Value {
+  if @policy.sources_named(name).is_empty() { @shared_parts(returned) } else { returned.floats() }
 }

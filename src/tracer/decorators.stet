@@ -90,22 +90,14 @@ fn Tracer.replacements(self, name: Str) -> List<(ScopeId, Thing)> {
   found
 }
 
-// Calls one of those as a method of any instance of the class.
-fn Tracer.call_replacement(
+// Calls one of those that isn't a function, as a method of any instance of the class.
+fn Tracer.call_as_member(
   edit self,
   site: ExpressionId,
   class: ScopeId,
-  name: Str,
   member: Thing,
   arguments: Arguments,
 ) -> Value {
-  if member is :function(wrapper) {
-    binding = @binding(wrapper, class, name)
-    if binding == :getter { return Value() }
-
-    return @call_function(site, wrapper, arguments, @any_receiver_in(class, binding))
-  }
-
   // An object's __get__ or __call__ may lead straight back here.
   call = ObjectCall { callee: member, site, depth: @running.size }
   if @calling.has(call) { return Value() }

@@ -286,3 +286,17 @@ test "an object that stands in for a method may lead back to it" {
     """)
     == [:untraced]
 }
+
+test "an unknown object may be of any of many classes whose methods are decorated" {
+  classes = List.filled_by(20, n => """
+    class Biller{n}:
+      @{if n == 12 { "as_float" } else { "logged" }}
+      def bill(self, fee, other): post(fee); other.refund(0.5)
+      @logged
+      def refund(self, fee): pass
+
+    """)
+  code = logged + "def as_float(f): return lambda self, fee, other: f(self, float(fee), other)\n"
+  expect verdicts(code + classes.join("") + "def handle(biller): biller.bill(1, biller)")
+    == List.filled_by<List<Fault>>(20, n => if n == 12 { [:binary] } else { [] })
+}

@@ -113,6 +113,7 @@ fn merge_orders(take lines: List<List<Thing>>) -> List<Thing>? {
   var merged = List<Thing>()
   loop {
     lines.retain(line => not line.is_empty())
+    lines.dedup()
     if lines.size <= 1 { return merged + (lines.pop() else []) }
 
     heads = lines.map(line => line[0])
