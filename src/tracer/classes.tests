@@ -266,3 +266,17 @@ test "the last super().__init__() of a chain calls no other class's" {
     """)
     == []
 }
+
+test "an earlier base's constant doesn't hide a dataclass's default" {
+  expect faults("""
+    from dataclasses import dataclass
+    @dataclass
+    class Plan: share: float = 0.5
+    class Full:
+      share = 1
+      def __init__(self): super().__init__()
+    class FullPlan(Full, Plan): pass
+    post(FullPlan().share)
+    """)
+    == [:binary]
+}

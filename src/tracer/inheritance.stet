@@ -44,7 +44,8 @@ fn Tracer.definers_in(self, search: Search, name: Str) -> List<ScopeId> {
 
 // Whether the search surely finds `name` before it gets to that class.
 fn Tracer.is_overridden(self, search: Search, class: ScopeId, name: Str) -> Bool {
-  if search.is_in_order {
+  // A dataclass's __init__ stores its defaults, whatever another base has under their names.
+  if search.is_in_order and not @program.scopes[class].fields.any(field => field.name == name) {
     at = search.classes.find(class) else panic("the class is one that's searched")
     return search.classes[..at].any(id => @surely_has(id, name))
   }
