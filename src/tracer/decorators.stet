@@ -61,14 +61,17 @@ fn Tracer.decorate(
   }))
 }
 
-// Whether a method's decorators put something else in its place, so that only they can call it.
+// Whether a method's decorators put other audited code in its place. If they leave only something
+// from outside there, that's taken to pass the arguments on.
 fn Tracer.is_replaced(self, method: ScopeId) -> Bool {
   scope = @program.scopes[method]
   if @is_survey or scope.decorators.is_empty() { return false }
 
   class = @program.class_of(method) else panic("a method has a class")
-  not @load(:variable(class, policy.last_word(scope.name))).things
-    .any((thing, _) => thing is :function(own) and own.scope == method)
+  held = @load(:variable(class, policy.last_word(scope.name))).things
+  if held.any((thing, _) => thing is :function(own) and own.scope == method) { return false }
+
+  held.is_empty() or held.any((thing, _) => is_audited(thing))
 }
 
 // The audited code that stands in for methods of that name, with each class that holds it. A

@@ -300,3 +300,16 @@ test "an unknown object may be of any of many classes whose methods are decorate
   expect verdicts(code + classes.join("") + "def handle(biller): biller.bill(1, biller)")
     == List.filled_by<List<Fault>>(20, n => if n == 12 { [:binary] } else { [] })
 }
+
+test "a method still gets its arguments if its decorator leaves only outside code in its place" {
+  expect faults("""
+    tasks = []
+    def task(f): tasks.append(f); return proxy(f.__name__)
+    class Biller:
+      @task
+      def bill(self, fee): post(fee)
+    tasks[0](Biller(), 1)
+    def handle(biller): biller.bill(0.5)
+    """)
+    == [:binary]
+}
