@@ -42,9 +42,9 @@ None.
 - A list or a tuple plus, minus or times something untraced can't be traced, apart from README.md's exception for one item. An int that was made from something untraced is untraced too. A set minus something keeps its own items.
 - A function that the audited code calls is judged by those calls alone. Outside code is taken not to change the audited code's globals or replace its methods, and nor are `eval`, `exec`, `globals()` and assigning to `__class__`.
 - The result of a class's own operator is untraced. Python may call an operator, a setter or another special method where the audit can't see, so their parameters are untraced too, apart from a constructor's.
-- An unknown object may be an instance of any audited class, so what's done to `other.lines` is done to every audited `lines`. Its methods and properties are called through their audited decorators. It's taken not to be an audited class or module. A module that's imported by a computed name is unknown.
+- An unknown object may be an instance of any audited class, so what's done to `other.lines` is done to every audited `lines`. Its methods and properties are called through their audited decorators. If more than 8 classes decorate a method of one name, the calls of each are judged together, which may add routes. It's taken not to be an audited class or module. A module that's imported by a computed name is unknown.
 - A base class from outside may change its subclass's constants, and a metaclass may do anything with its class. `ABC`, `ABCMeta` and `NamedTuple` are known not to. Such a base is taken not to override an audited base's methods.
-- If a class or any of its bases uses `super()`, names are looked up in Python's own order. Otherwise each base that has the name is a route. So is each that may come next if the order isn't known, as when a base is chosen at run time, or an outside base comes before an audited one further up.
+- If a class or any of its bases uses `super()`, names are looked up in Python's own order. Otherwise each base that has the name is a route. So is each that may come next if the order isn't known, as when a base is chosen at run time, or an outside base comes before an audited one further up. A decorator from outside is taken not to change that order.
 - A dataclass's `init` and `kw_only` options are only read where they're written as `True` or `False`.
 - A decorator from outside is taken to pass arguments on unchanged. The function's result is untraced, unless it's a source or a charge function.
 - A decorator that outside code makes from an audited function is an audited one if that function is the outside call's first argument and defines a function of its own, as in `partial(card_fee, percent=3)`. Any other is a decorator from outside, as after `fee = decorator(add_fee)`, or with the callback in `@allowed(is_staff)`.

@@ -102,11 +102,12 @@ An amount that "can't be traced to a source" came from code that the audit can't
 
 The audit errs toward reporting, so a listed route may be one that can't happen:
 - It doesn't evaluate conditions, and takes every branch.
+- If several bases of a class have a method of one name, each is a route, unless the classes use `super()`. Then Python's own order is followed.
 - A field, a container, or a variable that's read from another function or a generator holds everything that was ever stored in it. So round an amount before you store it there, and not in place afterward.
 
-These limits can still let a bad charge pass, besides what NOTES.md says that the audit assumes:
+These limits can still let a bad charge pass, besides the rarer ones in [REVIEWS.md](REVIEWS.md) and what NOTES.md says that the audit assumes:
 - The audit stops at a charge function's body, so it doesn't see a `float(amount)` there. Also name what that function calls to store the amount as a charge.
-- The code can't show whether an outside class's method takes an instance. When a method calls through an outside base of its own class and passes its own `self` first, as in `erp.Ledger.post_charge(self, student, fee)`, that argument isn't counted toward `position`. In other calls through an outside class it is, so `erp.Ledger.post_charge(ledger, student, fee)` is judged by the student. Write that as `ledger.post_charge(student, fee)`, or pass the amount by its name.
+- The code can't show whether an outside class's method takes an instance. When a method calls through an outside base of its own class and passes its own `self` first, as in `erp.Ledger.post_charge(self, student, fee)`, that argument isn't counted toward `position`. In other calls through an outside class it is, so `erp.Ledger.post_charge(ledger, student, fee)` is judged by the student. Write that as `ledger.post_charge(student, fee)`, or pass the amount by the keyword that the policy gives. The rule also picks the wrong argument if the base's method is static, and is given `self` as the student.
 - A call on an unknown object counts as a call of each audited method with the same name. So if an unrelated `other.update(1)` is the only call seen of an audited `update`, that method is judged by the `1`.
 - A list or a tuple times something untraced can't be traced, except for one item that's written in place, as in `[each] * plan.count`. That's taken to repeat the item, though `plan.count` could be an array of floats.
 - A decorator that outside code makes from an audited function is only followed if that function is the call's first argument and defines a function of its own, as in `partial(card_fee, percent=3)`. After `fee = decorator(add_fee)`, `@fee` is taken to pass the amount on unchanged, whatever `add_fee` does to it.

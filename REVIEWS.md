@@ -1,5 +1,7 @@
 # Reviews
 
+Bugs 1, 2, 10, 12 and 13 have been fixed. The owner accepts the other bugs and gaps as known limits.
+
 ## 2027-01-07, at ede5f33
 
 I audited about 80 small programs with the built command, and ran most of them to see what they really post. They covered inheritance, dataclasses, registries, decimal contexts, approvals, namesakes, links, and one project inside another. I also tried `--keep-going` on 34 files with odd encodings, nesting or literals, long tables and chains of discounts, and 1,069 files of Python's own library, one at a time. Nothing crashed, though 8 of the library's files were stopped after 25 seconds.
