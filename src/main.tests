@@ -1,15 +1,47 @@
 import server/scenarios { CommandResult, run_command, write_file }
 
-const policy_text = `{"sources": [{"function": "tuition", "kind": "decimal", "places": 2}],`
-  + `"charges": [{"function": "post", "position": 1}]}`
+const sources = `{"function": "price", "kind": "decimal", "places": 2},`
+  + `{"function": "rate", "kind": "decimal", "places": 4},`
+  + `{"function": "hours", "kind": "int"}, {"function": "days", "kind": "int"},`
+  + `{"function": "legacy", "kind": "float"}`
 
-fn with_tool(scene: fn()) {
-  scenarios.run(main, autostart: false, files: [("policy.json", policy_text)], scene)
+const post = `{"function": "post", "position": 1}`
+
+// What a test chooses of the policy. Each charge and approval is in JSON, as staff would write it.
+data Office {
+  places: Int? = none,
+  rounding: Text? = none,
+  charges: List<Text> = [post],
+  approvals: List<Text>? = none,
 }
 
-fn run_audit(code: Str) -> CommandResult {
-  write_file("a.py", code)
-  run_command("--policy policy.json a.py")
+const half_up = Office { rounding: "half_up" }
+
+fn write_policy(office: Office) {
+  var fields: List<Text> = [
+    "\"sources\": [{sources}]",
+    "\"charges\": [{office.charges.join(", ")}]",
+  ]
+  if office.places is some(places) { fields.push("\"places\": {places}") }
+  if office.rounding is some(mode) { fields.push("\"rounding\": \"{mode}\"") }
+  if office.approvals is some(approvals) { fields.push("\"approvals\": [{approvals.join(", ")}]") }
+  write_file("policy.json", "\{{fields.join(", ")}}")
+}
+
+// Runs `scene` on a machine that has the command, the office's policy.json and these files.
+fn with_files(files: [(Str, Str)], office: Office = Office {}, scene: fn()) {
+  scenarios.run(main, autostart: false, () => {
+    write_policy(office)
+    for (name, contents) in files { write_file(name, contents) }
+    scene()
+  })
+}
+
+fn run_audit(arguments: Str) -> CommandResult { run_command("--policy policy.json {arguments}") }
+
+// Audits the code as bill.py.
+fn expect_audit(code: Str, expected: CommandResult, office: Office = Office {}) {
+  with_files([("bill.py", code)], office, () => { expect run_audit("bill.py") == expected })
 }
 
 fn refusal(message: Str) -> CommandResult {
@@ -17,36 +49,31 @@ fn refusal(message: Str) -> CommandResult {
 }
 
 test "clean code exits with 0" with scenarios {
-  with_tool(() => {
-    expect run_audit("post(tuition())")
-      == CommandResult { stdout: "1 charge checked: 1 passed, 0 failed.\n" }
-  })
+  expect_audit("post(price())", CommandResult { stdout: "1 charge checked: 1 passed, 0 failed.\n" })
 }
 
 test "a broken charge is listed with each step of its broken routes" with scenarios {
+  code = "post(5)\nhalf = price() / 2\npost(price() if whole else half)"
   stdout = """
-    FAIL a.py:3: post(tuition() if whole else half)
+    FAIL bill.py:3: post(price() if whole else half)
       Route 2 of 2 reaches the bill unrounded:
-        a.py:2  tuition()                           supplied             decimal, 2 places
-        a.py:2  2                                   written in the code  int
-        a.py:2  tuition() / 2                       divided              decimal, unknown places
-        a.py:2  half                                assigned             decimal, unknown places
-        a.py:3  post(tuition() if whole else half)  charged              decimal, unknown places
+        bill.py:2  price()                           supplied             decimal, 2 places
+        bill.py:2  2                                 written in the code  int
+        bill.py:2  price() / 2                       divided              decimal, unknown places
+        bill.py:2  half                              assigned             decimal, unknown places
+        bill.py:3  post(price() if whole else half)  charged              decimal, unknown places
 
     2 charges checked: 1 passed, 1 failed.
 
     """
-  with_tool(() => {
-    expect run_audit("post(5)\nhalf = tuition() / 2\npost(tuition() if whole else half)")
-      == CommandResult { exit_code: 1, stdout }
-  })
+  expect_audit(code, CommandResult { exit_code: 1, stdout })
 }
 
 test "a policy that doesn't fit the code isn't a clean audit" with scenarios {
-  with_tool(() => {
-    misspelled = run_audit("psot(1)")
+  with_files([("misspelled.py", "psot(1)"), ("no_amount.py", "post(fee=1)")], () => {
+    misspelled = run_audit("misspelled.py")
     expect misspelled.exit_code == 1 and misspelled.stdout.contains("no call of it was found")
-    no_amount = run_audit("post(fee=1)")
+    no_amount = run_audit("no_amount.py")
     expect no_amount.exit_code == 1 and no_amount.stdout.contains("No amount was found")
   })
 }
@@ -57,48 +84,27 @@ test "one charge function that's never called spoils an otherwise clean audit" w
     1 charge checked: 1 passed, 0 failed.
 
     """
-  with_tool(() => {
-    write_file("policy.json", policy_text.replace("1}]", `1}, {"function": "refund"}]`))
-    expect run_audit("post(1)") == CommandResult { exit_code: 1, stdout }
-  })
+  office = Office { charges: [post, `{"function": "refund"}`] }
+  expect_audit("post(1)", CommandResult { exit_code: 1, stdout }, office)
 }
 
 test "a folder's own Python files are each read once" with scenarios {
-  with_tool(() => {
-    for name in ["a.py", "deep/b.py", "notes.txt", ".git/c.py", "env/site-packages/d.py"] {
-      write_file("code/{name}", "post(1)")
-    }
-
-    expect run_command("--policy policy.json code code/a.py").stdout
-      .starts_with("2 charges checked")
+  names = ["a.py", "deep/b.py", "notes.txt", ".git/c.py", "env/site-packages/d.py"]
+  with_files([], () => {
+    for name in names { write_file("code/{name}", "post(1)") }
+    expect run_audit("code code/a.py").stdout.starts_with("2 charges checked")
   })
 }
 
 test "input that can't be read gets no verdict" with scenarios {
-  with_tool(() => {
-    expect run_audit("post(1)\nx = = 1") == refusal("a.py:2: invalid syntax")
-    expect run_command("--policy policy.json b.py") == refusal(`"b.py": no such file or folder`)
+  with_files([("a.py", "post(1)\nx = = 1"), ("empty.py", ""), ("papers/notes.txt", "")], () => {
+    expect run_audit("a.py") == refusal("a.py:2: invalid syntax")
+    expect run_audit("b.py") == refusal(`"b.py": no such file or folder`)
     expect run_command("--policy policy.json").exit_code == 2
-
-    write_file("papers/notes.txt", "")
-    expect run_command("--policy policy.json papers")
-      == refusal("there are no Python files to audit")
+    expect run_audit("papers") == refusal("there are no Python files to audit")
 
     write_file("policy.json", `{"sources": [], "charges": []}`)
-    expect run_audit("") == refusal("policy.json: must name a function that posts charges")
-  })
-}
-
-const office_policy = `{"rounding": "half_up", "sources": [`
-  + `{"function": "price", "kind": "decimal", "places": 2},`
-  + `{"function": "rate", "kind": "decimal", "places": 4},`
-  + `{"function": "hours", "kind": "int"}], "charges": [{"function": "post", "position": 1}]}`
-
-fn expect_report(code: Str, expected: CommandResult) {
-  with_tool(() => {
-    write_file("policy.json", office_policy)
-    write_file("bill.py", code)
-    expect run_command("--policy policy.json bill.py") == expected
+    expect run_audit("empty.py") == refusal("policy.json: must name a function that posts charges")
   })
 }
 
@@ -128,7 +134,7 @@ test "a charge is judged by what its decorator passes on" with scenarios {
     2 charges checked: 1 passed, 1 failed.
 
     """
-  expect_report(code, CommandResult { exit_code: 1, stdout })
+  expect_audit(code, CommandResult { exit_code: 1, stdout }, half_up)
 }
 
 test "a float that a source's decorator returns is reported" with scenarios {
@@ -165,7 +171,7 @@ test "a float that a source's decorator returns is reported" with scenarios {
     2 charges checked: 1 passed, 1 failed.
 
     """
-  expect_report(code, CommandResult { exit_code: 1, stdout })
+  expect_audit(code, CommandResult { exit_code: 1, stdout }, half_up)
 }
 
 test "an outside context manager may skip a rounding" with scenarios {
@@ -191,7 +197,7 @@ test "an outside context manager may skip a rounding" with scenarios {
     1 charge checked: 0 passed, 1 failed.
 
     """
-  expect_report(code, CommandResult { exit_code: 1, stdout })
+  expect_audit(code, CommandResult { exit_code: 1, stdout }, half_up)
 }
 
 test "a rounding in a block counts where no exception can skip it" with scenarios {
@@ -215,7 +221,7 @@ test "a rounding in a block counts where no exception can skip it" with scenario
         d = cents(price() * rate())
     post(d)
     """
-  expect_report(code, CommandResult { stdout: "4 charges checked: 4 passed, 0 failed.\n" })
+  expect_audit(code, CommandResult { stdout: "4 charges checked: 4 passed, 0 failed.\n" }, half_up)
 }
 
 test "a list times an outside value can't be traced" with scenarios {
@@ -241,7 +247,7 @@ test "a list times an outside value can't be traced" with scenarios {
     2 charges checked: 1 passed, 1 failed.
 
     """
-  expect_report(code, CommandResult { exit_code: 1, stdout })
+  expect_audit(code, CommandResult { exit_code: 1, stdout }, half_up)
 }
 
 test "a normalized step has unknown places" with scenarios {
@@ -270,7 +276,7 @@ test "a normalized step has unknown places" with scenarios {
     2 charges checked: 1 passed, 1 failed.
 
     """
-  expect_report(code, CommandResult { exit_code: 1, stdout })
+  expect_audit(code, CommandResult { exit_code: 1, stdout }, half_up)
 }
 
 test "whole cents aren't rounded again" with scenarios {
@@ -285,7 +291,7 @@ test "whole cents aren't rounded again" with scenarios {
     post(round(price() * 100 + fee * 100))
     post(cents(fee.quantize(Decimal("0.0001"))))
     """
-  expect_report(code, CommandResult { stdout: "4 charges checked: 4 passed, 0 failed.\n" })
+  expect_audit(code, CommandResult { stdout: "4 charges checked: 4 passed, 0 failed.\n" }, half_up)
 }
 
 test "a rounding counts if it drops more than known zeros" with scenarios {
@@ -308,16 +314,13 @@ test "a rounding counts if it drops more than known zeros" with scenarios {
     2 charges checked: 1 passed, 1 failed.
 
     """
-  expect_report(code, CommandResult { exit_code: 1, stdout })
+  expect_audit(code, CommandResult { exit_code: 1, stdout }, half_up)
 }
 
-const campus_policy = `{"places": 2, "rounding": "half_up", "sources": [`
-  + `{"function": "price", "kind": "decimal", "places": 2},`
-  + `{"function": "rate", "kind": "decimal", "places": 4},`
-  + `{"function": "days", "kind": "int"}, {"function": "legacy", "kind": "float"}],`
-  + `"charges": [{"function": "post", "position": 1}], "approvals": [APPROVALS]}`
+fn approving(approvals: [Text]) -> Office { Office { ..half_up, places: 2, approvals } }
 
-const campus_preamble = """
+// The code that follows this starts at line 6.
+const preamble = """
   from decimal import Decimal, ROUND_DOWN, ROUND_HALF_UP
   from campus import price, rate, days, legacy, post, months, is_staff
   CENT = Decimal("0.01")
@@ -326,21 +329,8 @@ const campus_preamble = """
 
   """
 
-// `code` starts at line 6 of bill.py.
-fn write_campus(approvals: [Text], code: Str) {
-  write_file("policy.json", campus_policy.replace("APPROVALS", approvals.join(", ")))
-  write_file("bill.py", "{campus_preamble}{code}\n")
-}
-
-fn expect_approvals(approvals: [Text], code: Str, expected: CommandResult) {
-  with_tool(() => {
-    write_campus(approvals, code)
-    expect run_command("--policy policy.json bill.py") == expected
-  })
-}
-
 test "a charge that's only sound with an approval is approved" with scenarios {
-  approvals: List<Text> = [`{"function": "tuition", "reason": "Fee schedule 4.2"}`]
+  office = approving([`{"function": "tuition", "reason": "Fee schedule 4.2"}`])
   code = """
     def tuition():
         return cents(price() * rate())
@@ -353,11 +343,11 @@ test "a charge that's only sound with an approval is approved" with scenarios {
     2 charges checked: 1 passed, 1 approved, 0 failed.
 
     """
-  expect_approvals(approvals, code, CommandResult { stdout })
+  expect_audit(preamble + code, CommandResult { stdout }, office)
 }
 
 test "an approval doesn't excuse the helper that rounds, or too many places" with scenarios {
-  approvals: List<Text> = [`{"function": "tuition", "reason": "Fee schedule 4.2"}`]
+  office = approving([`{"function": "tuition", "reason": "Fee schedule 4.2"}`])
   code = """
     def tuition():
         return cents(price() / 3)
@@ -400,14 +390,14 @@ test "an approval doesn't excuse the helper that rounds, or too many places" wit
     3 charges checked: 0 passed, 1 approved, 2 failed.
 
     """
-  expect_approvals(approvals, code, CommandResult { exit_code: 1, stdout })
+  expect_audit(preamble + code, CommandResult { exit_code: 1, stdout }, office)
 }
 
 test "an approval that covers nothing spoils a clean audit" with scenarios {
-  approvals: List<Text> = [
+  office = approving([
     `{"function": "meals", "rounding": "down", "reason": "Meal plans"}`,
     `{"function": "parking", "reason": "Permits"}`,
-  ]
+  ])
   code = """
     def meals():
         return cents(price() / 3)
@@ -419,12 +409,12 @@ test "an approval that covers nothing spoils a clean audit" with scenarios {
     1 charge checked: 1 passed, 0 approved, 0 failed.
 
     """
-  expect_approvals(approvals, code, CommandResult { exit_code: 1, stdout })
+  expect_audit(preamble + code, CommandResult { exit_code: 1, stdout }, office)
 }
 
 test "an empty list of approvals leaves the report as it was" with scenarios {
   stdout = "1 charge checked: 1 passed, 0 failed.\n"
-  expect_approvals([], "post(price())", CommandResult { stdout })
+  expect_audit(preamble + "post(price())", CommandResult { stdout }, approving([]))
 }
 
 test "approvals come before the charge functions that are never called" with scenarios {
@@ -434,32 +424,31 @@ test "approvals come before the charge functions that are never called" with sce
     0 charges checked: 0 passed, 0 approved, 0 failed.
 
     """
-  approvals: List<Text> = [`{"function": "cents", "reason": "Any fee"}`]
-  expect_approvals(approvals, "cents(rate())", CommandResult { exit_code: 1, stdout })
+  office = approving([`{"function": "cents", "reason": "Any fee"}`])
+  expect_audit(preamble + "cents(rate())", CommandResult { exit_code: 1, stdout }, office)
 }
 
 test "an approval needs a reason" with scenarios {
   expected = refusal(`policy.json: "approvals[0].reason": is needed`)
-  expect_approvals([`{"function": "cents"}`], "post(price())", expected)
+  expect_audit(preamble + "post(price())", expected, approving([`{"function": "cents"}`]))
 }
 
 test "an approval that could mean either of two functions is refused" with scenarios {
-  with_tool(() => {
-    code = "def tuition():\n    return cents(price() / 3)\npost(cents(tuition() / 2))"
-    write_campus([`{"function": "tuition", "reason": "Fee schedule 4.2"}`], code)
-    write_file("summer.py", "def tuition():\n    return 0\n")
-    expect run_command("--policy policy.json bill.py summer.py") == refusal(
+  bill = preamble + "def tuition():\n    return cents(price() / 3)\npost(cents(tuition() / 2))"
+  office = approving([`{"function": "tuition", "reason": "Fee schedule 4.2"}`])
+  with_files([("bill.py", bill), ("summer.py", "def tuition():\n    return 0\n")], office, () => {
+    expect run_audit("bill.py summer.py") == refusal(
       "policy.json: the approval of tuition matches more than one function: "
         + "here.bill.tuition, here.summer.tuition"
     )
 
-    write_campus([`{"function": "bill.tuition", "reason": "Fee schedule 4.2"}`], code)
-    expect run_command("--policy policy.json bill.py summer.py").exit_code == 0
+    write_policy(approving([`{"function": "bill.tuition", "reason": "Fee schedule 4.2"}`]))
+    expect run_audit("bill.py summer.py").exit_code == 0
   })
 }
 
 test "variables are approved in their own modes and places" with scenarios {
-  approvals: List<Text> = [
+  office = approving([
     `{"function": "bill.plan", "variable": "each", "rounding": "down", "reason": "Payment plans"}`,
     `{"function": "late", "variable": "weeks", "rounding": "floor", "places": 0,`
       + `"reason": "Whole weeks only"}`,
@@ -467,7 +456,7 @@ test "variables are approved in their own modes and places" with scenarios {
       + `"reason": "Refund table"}`,
     `{"function": "refund", "variable": "earned", "reason": "Refund worksheet"}`,
     `{"function": "interest", "variable": "balance", "reason": "Monthly statements"}`,
-  ]
+  ])
   code = """
     def plan():
         each = (price() / 4).quantize(CENT, ROUND_DOWN)
@@ -500,11 +489,11 @@ test "variables are approved in their own modes and places" with scenarios {
     5 charges checked: 0 passed, 5 approved, 0 failed.
 
     """
-  expect_approvals(approvals, code, CommandResult { stdout })
+  expect_audit(preamble + code, CommandResult { stdout }, office)
 }
 
 test "an approval doesn't excuse a float" with scenarios {
-  approvals: List<Text> = [`{"function": "lab", "variable": "fee", "reason": "Lab fees"}`]
+  office = approving([`{"function": "lab", "variable": "fee", "reason": "Lab fees"}`])
   code = """
     def lab():
         fee = cents(Decimal(legacy()))
@@ -531,15 +520,15 @@ test "an approval doesn't excuse a float" with scenarios {
     1 charge checked: 0 passed, 0 approved, 1 failed.
 
     """
-  expect_approvals(approvals, code, CommandResult { exit_code: 1, stdout })
+  expect_audit(preamble + code, CommandResult { exit_code: 1, stdout }, office)
 }
 
 test "an approval doesn't cover two roundings, or more than its places" with scenarios {
-  approvals: List<Text> = [
+  office = approving([
     `{"function": "tuition", "reason": "Fee schedule 4.2"}`,
     `{"function": "housing", "variable": "night", "rounding": "half_even",`
       + `"reason": "Nightly rate"}`,
-  ]
+  ])
   code = """
     def tuition():
         if is_staff():
@@ -582,13 +571,12 @@ test "an approval doesn't cover two roundings, or more than its places" with sce
     2 charges checked: 0 passed, 0 approved, 2 failed.
 
     """
-  expect_approvals(approvals, code, CommandResult { exit_code: 1, stdout })
+  expect_audit(preamble + code, CommandResult { exit_code: 1, stdout }, office)
 }
 
 test "a route through := is shown as approved at the variable" with scenarios {
-  approvals: List<Text> = [
-    `{"function": "late", "variable": "weeks", "rounding": "floor", "reason": "Weeks"}`,
-  ]
+  office =
+    approving([`{"function": "late", "variable": "weeks", "rounding": "floor", "reason": "Weeks"}`])
   code = """
     def late():
         if weeks := days() // 7:
@@ -609,30 +597,15 @@ test "a route through := is shown as approved at the variable" with scenarios {
     1 charge checked: 0 passed, 0 approved, 1 failed.
 
     """
-  expect_approvals(approvals, code, CommandResult { exit_code: 1, stdout })
+  expect_audit(preamble + code, CommandResult { exit_code: 1, stdout }, office)
 }
-
-const billing_policy = `{"places": 2, "sources": [`
-  + `{"function": "price", "kind": "decimal", "places": 2},`
-  + `{"function": "rate", "kind": "decimal", "places": 4}],`
-  + `"charges": [{"function": "post", "position": 1}]}`
 
 const sound_term = "from office import price, rate, post\npost(round(price() * rate(), 2))\n"
 const old_export = "print \"exported\"\n"
 const draft = "x = (1,\n"
 const export_reason = "Missing parentheses in call to 'print'. Did you mean print(...)?"
 
-fn with_files(files: [(Str, Str)], scene: fn()) {
-  with_tool(() => {
-    write_file("policy.json", billing_policy)
-    for (name, contents) in files { write_file(name, contents) }
-    scene()
-  })
-}
-
-fn keep_going(code: Str) -> CommandResult {
-  run_command("--policy policy.json --keep-going {code}")
-}
+fn keep_going(code: Str) -> CommandResult { run_audit("--keep-going {code}") }
 
 test "the other files are audited past one that can't be parsed" with scenarios {
   term = sound_term + "post(price() * rate())\n"
@@ -674,11 +647,11 @@ test "files that are left out are each named once, in order, and spoil the audit
 }
 
 test "a file that's left out comes after approvals and uncalled charge functions" with scenarios {
-  office = billing_policy.replace(
-    "1}]",
-    `1}, {"function": "refund", "position": 1}],`
-      + `"approvals": [{"function": "tuition", "reason": "Rule 2"}]`,
-  )
+  office = Office {
+    charges: [post, `{"function": "refund", "position": 1}`],
+    approvals: [`{"function": "tuition", "reason": "Rule 2"}`],
+  }
+
   term = """
     from office import price, rate, post
     def tuition():
@@ -694,7 +667,7 @@ test "a file that's left out comes after approvals and uncalled charge functions
 
     """
   stderr = "rounding-audit: draft.py:1: '(' was never closed\n"
-  with_files([("policy.json", office), ("draft.py", draft), ("term.py", term)], () => {
+  with_files([("draft.py", draft), ("term.py", term)], office, () => {
     expect keep_going("draft.py term.py") == CommandResult { exit_code: 1, stdout, stderr }
   })
 }
@@ -708,9 +681,7 @@ test "a charge is unconfirmed if a file that may bring it a float is left out" w
 
     """
   stderr = "rounding-audit: old.py:4: {export_reason}\n"
-  office =
-    billing_policy.replace(`"rate", "kind": "decimal", "places": 4`, `"legacy", "kind": "float"`)
-  with_files([("policy.json", office), ("bill.py", bill), ("old.py", caller)], () => {
+  with_files([("bill.py", bill), ("old.py", caller)], () => {
     expect keep_going("bill.py old.py") == CommandResult { exit_code: 1, stdout, stderr }
   })
 }
@@ -724,8 +695,7 @@ test "keeping going changes nothing if every file parses" with scenarios {
 
 test "without the option, a file that can't be parsed stops the audit" with scenarios {
   with_files([("billing/term.py", sound_term), ("billing/old/export.py", old_export)], () => {
-    expect run_command("--policy policy.json billing")
-      == refusal("billing/old/export.py:1: {export_reason}")
+    expect run_audit("billing") == refusal("billing/old/export.py:1: {export_reason}")
   })
 }
 
@@ -766,29 +736,18 @@ test "a file that's left out gets the message that would have stopped the audit"
     + "1 charge checked: 1 unconfirmed, 0 failed.\n"
   with_files([("code/term.py", sound_term)], () => {
     write_file("code/a\nb.py", broken)
-    stopped = run_command("--policy policy.json code")
+    stopped = run_audit("code")
     expect stopped.exit_code == 2
     expect keep_going("code") == CommandResult { exit_code: 1, stdout, stderr: stopped.stderr }
   })
 }
 
 test "the help gives the option to keep going" with scenarios {
-  with_tool(() => { expect run_command("--help").stdout.contains("--keep-going") })
+  with_files([], () => { expect run_command("--help").stdout.contains("--keep-going") })
 }
 
-const ledger_by_position = `{"function": "Ledger.post_charge", "position": 2}`
-const ledger_by_name = `{"function": "Ledger.post_charge"}`
-const post_by_position = `{"function": "post", "position": 1}`
-
-fn expect_charged(charge: Str, code: Str, expected: CommandResult) {
-  sources = `{"function": "price", "kind": "decimal", "places": 2},`
-    + `{"function": "legacy", "kind": "float"}`
-  with_tool(() => {
-    write_file("policy.json", "\{\"sources\": [{sources}], \"charges\": [{charge}]}")
-    write_file("bill.py", code)
-    expect run_command("--policy policy.json bill.py") == expected
-  })
-}
+const ledger_by_position = Office { charges: [`{"function": "Ledger.post_charge", "position": 2}`] }
+const ledger_by_name = Office { charges: [`{"function": "Ledger.post_charge"}`] }
 
 test "a charge method's position doesn't count a self that's passed by hand" with scenarios {
   code = """
@@ -812,7 +771,7 @@ test "a charge method's position doesn't count a self that's passed by hand" wit
     2 charges checked: 1 passed, 1 failed.
 
     """
-  expect_charged(ledger_by_position, code, CommandResult { exit_code: 1, stdout })
+  expect_audit(code, CommandResult { exit_code: 1, stdout }, ledger_by_position)
 }
 
 test "nor does it count a method's own self that's passed to an outside base" with scenarios {
@@ -836,7 +795,7 @@ test "nor does it count a method's own self that's passed to an outside base" wi
     2 charges checked: 1 passed, 1 failed.
 
     """
-  expect_charged(ledger_by_position, code, CommandResult { exit_code: 1, stdout })
+  expect_audit(code, CommandResult { exit_code: 1, stdout }, ledger_by_position)
 }
 
 test "super() passes an amount through both bases that share a base" with scenarios {
@@ -868,7 +827,7 @@ test "super() passes an amount through both bases that share a base" with scenar
     1 charge checked: 0 passed, 1 failed.
 
     """
-  expect_charged(post_by_position, code, CommandResult { exit_code: 1, stdout })
+  expect_audit(code, CommandResult { exit_code: 1, stdout })
 }
 
 test "super() returns an amount through both bases that share a base" with scenarios {
@@ -887,9 +846,7 @@ test "super() returns an amount through both bases that share a base" with scena
         pass
     post(LateLab().amount())
     """
-  expect_charged(post_by_position, code, CommandResult {
-    stdout: "1 charge checked: 1 passed, 0 failed.\n",
-  })
+  expect_audit(code, CommandResult { stdout: "1 charge checked: 1 passed, 0 failed.\n" })
 }
 
 test "a method's decorator is followed on an unknown object" with scenarios {
@@ -922,7 +879,7 @@ test "a method's decorator is followed on an unknown object" with scenarios {
     1 charge checked: 0 passed, 1 failed.
 
     """
-  expect_charged(post_by_position, code, CommandResult { exit_code: 1, stdout })
+  expect_audit(code, CommandResult { exit_code: 1, stdout })
 }
 
 test "a call fails if its amount isn't found on one of its routes" with scenarios {
@@ -946,7 +903,7 @@ test "a call fails if its amount isn't found on one of its routes" with scenario
     1 charge checked: 0 passed, 1 failed.
 
     """
-  expect_charged(ledger_by_name, code, CommandResult { exit_code: 1, stdout })
+  expect_audit(code, CommandResult { exit_code: 1, stdout }, ledger_by_name)
 }
 
 test "an amount that isn't found comes before the broken routes, and isn't one" with scenarios {
@@ -976,5 +933,5 @@ test "an amount that isn't found comes before the broken routes, and isn't one" 
     1 charge checked: 0 passed, 1 failed.
 
     """
-  expect_charged(ledger_by_name, code, CommandResult { exit_code: 1, stdout })
+  expect_audit(code, CommandResult { exit_code: 1, stdout }, ledger_by_name)
 }
