@@ -79,7 +79,7 @@ fn run(options: Options) -> Bool {
   findings.is_clean(office)
 }
 
-fn main() -> u8 {
+pub fn main() -> u8 {
   // Unless it only printed its help or usage, the exit code is the audit's verdict, or else 2.
   claim if not cli.report called {
     (result == 0) == (Audit.is_clean returned true)
