@@ -107,3 +107,77 @@ test "an amount that isn't found comes before the broken routes, and isn't one" 
     """
   expect_audit(code, CommandResult { exit_code: 1, stdout }, ledger_by_name)
 }
+
+test "a call fails if it lacks one of two amounts that the policy names" with scenarios {
+  office = Office { charges: [`{"function": "bill"}`, `{"function": "bill", "argument": "taxes"}`] }
+  code = """
+    from office import price
+    def bill(amount, tax):
+        print(amount, tax)
+    bill(price(), price())
+    """
+  stdout = """
+    FAIL bill.py:4: bill(price(), price())
+      No amount was found in this call. Check the charge's argument and position in the policy.
+
+    1 charge checked: 0 passed, 1 failed.
+
+    """
+  expect_audit(code, CommandResult { exit_code: 1, stdout }, office)
+}
+
+test "a call needs only its own function's amount, and None alone isn't one" with scenarios {
+  office = Office {
+    charges: [
+      `{"function": "erp.post", "position": 2}`,
+      `{"function": "bank.post", "position": 1}`,
+    ],
+  }
+
+  code = """
+    import bank, erp
+    from office import price
+    bank.post(price())
+    erp.post(1001, price())
+    erp.post(price())
+    bank.post(None)
+    bank.post(price() if erp.is_due else None)
+    """
+  stdout = """
+    FAIL bill.py:5: erp.post(price())
+      No amount was found in this call. Check the charge's argument and position in the policy.
+
+    FAIL bill.py:6: bank.post(None)
+      No amount was found in this call. Check the charge's argument and position in the policy.
+
+    5 charges checked: 3 passed, 2 failed.
+
+    """
+  expect_audit(code, CommandResult { exit_code: 1, stdout }, office)
+}
+
+test "an audited method finds the amount of a call on an unknown or unset ledger" with scenarios {
+  code = """
+    from office import price
+    class Ledger:
+        def post_charge(self, student, amount):
+            print(amount)
+    books = None
+    def bill(ledger):
+        ledger.post_charge("ann", price())
+    def refund():
+        books.post_charge("ann", price() / 2)
+    """
+  stdout = """
+    FAIL bill.py:9: books.post_charge("ann", price() / 2)
+      Route 1 of 1 reaches the bill unrounded:
+        bill.py:9  price()                                supplied             decimal, 2 places
+        bill.py:9  2                                      written in the code  int
+        bill.py:9  price() / 2                            divided              decimal, unknown places
+        bill.py:9  books.post_charge("ann", price() / 2)  charged              decimal, unknown places
+
+    2 charges checked: 1 passed, 1 failed.
+
+    """
+  expect_audit(code, CommandResult { exit_code: 1, stdout }, ledger_by_name)
+}

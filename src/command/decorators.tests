@@ -100,3 +100,92 @@ test "a method's decorator is followed on an unknown object" with scenarios {
     """
   expect_audit(code, CommandResult { exit_code: 1, stdout })
 }
+
+test "a float from a source's decorator is reported on an unknown object" with scenarios {
+  code = """
+    from office import post
+    def halved(f):
+        def wrapper(self):
+            return f(self) / 2
+        return wrapper
+    class Student:
+        @halved
+        def hours(self):
+            return 12
+    def bill(student):
+        post(student.hours())
+    """
+  stdout = """
+    FAIL bill.py:11: post(student.hours())
+      Route 2 of 2 passes through a binary fraction and reaches the bill unrounded:
+        bill.py:4   f(self)                supplied             int
+        bill.py:4   2                      written in the code  int
+        bill.py:4   f(self) / 2            divided              float, unknown places
+        bill.py:11  student.hours()        returned             float, unknown places
+        bill.py:11  post(student.hours())  charged              float, unknown places
+
+    1 charge checked: 0 passed, 1 failed.
+
+    """
+  expect_audit(code, CommandResult { exit_code: 1, stdout })
+}
+
+test "a property's decorator is followed on an unknown object" with scenarios {
+  code = """
+    from office import price, rate, post
+    def taxed(f):
+        def wrapper(self):
+            return f(self, price() * rate())
+        return wrapper
+    class Account:
+        @property
+        @taxed
+        def receipt(self, fee):
+            post(fee)
+        @taxed
+        def quote(self, fee):
+            return fee
+    Account().quote()
+    def show(account):
+        print(account.receipt)
+    """
+  stdout = """
+    FAIL bill.py:10: post(fee)
+      Route 1 of 1 reaches the bill unrounded:
+        bill.py:4   price()           supplied    decimal, 2 places
+        bill.py:4   rate()            supplied    decimal, 4 places
+        bill.py:4   price() * rate()  multiplied  decimal, 6 places
+        bill.py:9   fee               passed in   decimal, 6 places
+        bill.py:10  post(fee)         charged     decimal, 6 places
+
+    1 charge checked: 0 passed, 1 failed.
+
+    """
+  expect_audit(code, CommandResult { exit_code: 1, stdout })
+}
+
+test "a call fails if its decorator later passes on no amount" with scenarios {
+  code = """
+    from office import price
+    waiting = []
+    def queued(f):
+        def wrapper(amount):
+            waiting.append((f, amount))
+        return wrapper
+    @queued
+    def post(fee):
+        print(fee)
+    post(price())
+    for send, each in waiting:
+        send(each)
+        send(fee=each)
+    """
+  stdout = """
+    FAIL bill.py:10: post(price())
+      No amount was found in this call. Check the charge's argument and position in the policy.
+
+    1 charge checked: 0 passed, 1 failed.
+
+    """
+  expect_audit(code, CommandResult { exit_code: 1, stdout })
+}

@@ -118,3 +118,26 @@ test "a rounding in a block counts where no exception can skip it" with scenario
     """
   expect_audit(code, CommandResult { stdout: "4 charges checked: 4 passed, 0 failed.\n" }, half_up)
 }
+
+test "a lowered precision may cut a decimal short, but not an int" with scenarios {
+  code = """
+    from decimal import getcontext
+    from office import price, hours, post
+    getcontext().prec = 6
+    post(hours())
+    post(price())
+    """
+  stdout = """
+    FAIL bill.py:5: post(price())
+      Route 2 of 2 can't be traced to a source:
+        bill.py:5  price()            supplied                        decimal, 2 places
+        bill.py:3  6                  written in the code             int
+        bill.py:3  getcontext().prec  assigned                        int
+        bill.py:5  post(price())      may be cut to that many digits  decimal, 2 places, untraced
+        bill.py:5  post(price())      charged                         decimal, 2 places, untraced
+
+    2 charges checked: 1 passed, 1 failed.
+
+    """
+  expect_audit(code, CommandResult { exit_code: 1, stdout })
+}

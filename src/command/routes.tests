@@ -1,6 +1,6 @@
 // Reports on routes through classes, containers and modules.
 import server/scenarios { CommandResult }
-import ./running { expect_audit, half_up }
+import ./running { expect_audit, half_up, run_audit, with_files }
 
 test "super() passes an amount through both bases that share a base" with scenarios {
   code = """
@@ -77,4 +77,41 @@ test "a list times an outside value can't be traced" with scenarios {
 
     """
   expect_audit(code, CommandResult { exit_code: 1, stdout }, half_up)
+}
+
+test "sound amounts pass through a package's mixins and a compounding loop" with scenarios {
+  lines = """
+    from decimal import Decimal, ROUND_HALF_UP
+    def cents(x):
+        return x.quantize(Decimal("0.01"), ROUND_HALF_UP)
+    class Logged:
+        def __init__(self):
+            super().__init__()
+    class Priced:
+        def __init__(self, fee):
+            super().__init__()
+            self.fee = cents(fee)
+    class Line(Priced, Logged):
+        pass
+    """
+  term = """
+    from office import price, rate, months, post
+    from .lines import Line, cents
+    post(Line(price() * rate()).fee)
+    balance = price()
+    for month in months():
+        balance += balance * rate()
+    post(cents(balance))
+    """
+  files: List<(Str, Str)> = [
+    ("billing/__init__.py", ""),
+    ("billing/lines.py", lines),
+    ("billing/term.py", term),
+    ("billing/.old/term.py", "post(0.5)"),
+    ("billing/env/site-packages/vendor.py", "post(0.5)"),
+  ]
+  with_files(files, half_up, () => {
+    expect run_audit("billing")
+      == CommandResult { stdout: "2 charges checked: 2 passed, 0 failed.\n" }
+  })
 }
