@@ -1,6 +1,6 @@
 // Audits snippets of Python under one office's policy, for the other tests.
 import ./audit { Audit, TracedCharge }
-import ./policy { Approval, Charge, Fault, Policy, Source }
+import ./policy { Charge, Fault, Policy, Source }
 import ./syntax { Python }
 
 pub const office = Policy {
@@ -21,11 +21,11 @@ pub fn audited(code: Str) -> Audit { audited_files([("billing", code)]) }
 // Each file is a module's name and its code.
 pub fn audited_files(
   files: [(Str, Str)],
-  approvals: [Approval] = [],
+  policy: Policy = office,
   keep_going: Bool = false,
 ) -> Audit {
   program = Python.parse(files.map(((_, code)) => concat([preamble, code])), keep_going)
-  Audit(Frozen.of(program), files.map(((name, _)) => "{name}"), Policy { ..office, approvals })
+  Audit(Frozen.of(program), files.map(((name, _)) => "{name}"), policy)
 }
 
 // Everything that's wrong on any of a charge's routes.

@@ -5,7 +5,10 @@ import ../samples { audited_files, faults_of, office }
 const of_share = Approval { function: "share", reason: "Shares are billed in cents" }
 
 fn audited_with(approvals: [Approval], code: Str) -> Audit {
-  audited_files([("billing", "def cents(x): return x.quantize(CENT)\n{code}")], approvals)
+  audited_files([("billing", "def cents(x): return x.quantize(CENT)\n{code}")], Policy {
+    ..office,
+    approvals,
+  })
 }
 
 fn verdicts_with(approval: Approval, code: Str) -> List<Verdict> {

@@ -1,14 +1,15 @@
-import ../audit { Audit }
 import ../policy { Fault }
-import ../samples { faults_of, office }
-import ../syntax { Python }
+import ../samples { audited_files, faults_of, office }
 
 // The faults of each charge in `code`, if the policy names `function`.
 fn verdicts_under(function: Str, code: Str, ledger: Str = "") -> List<List<Fault>> {
-  files: List<Text> = [code, ledger, "def post(amount): pass"]
-  program = Frozen.of(Python.parse(files.map(file => copy file.bytes), keep_going: false))
+  files: List<(Str, Str)> = [
+    ("a", code),
+    ("ledger.__init__", ledger),
+    ("ledger.core", "def post(amount): pass"),
+  ]
   named = Policy { ..office, charges: [Charge { function, position: 1 }] }
-  Audit(program, ["a", "ledger.__init__", "ledger.core"], named).charges.map(faults_of)
+  audited_files(files, named).charges.map(faults_of)
 }
 
 test "a charge method may be inherited or overridden" {
@@ -67,8 +68,8 @@ test "each base's method is a charge method, so a mixin can't hide a float from 
 
 // Whether each charge in `code` has a route on which an amount isn't found.
 fn lacking_under(charges: List<Charge>, code: Str) -> List<Bool> {
-  program = Frozen.of(Python.parse([copy code.bytes], keep_going: false))
-  Audit(program, ["a"], Policy { ..office, charges }).charges.map(charge => charge.lacks_amount)
+  audited_files([("a", code)], Policy { ..office, charges }).charges
+    .map(charge => charge.lacks_amount)
 }
 
 test "an unknown object's amount is found by the audited method that the call fits" {

@@ -1,6 +1,4 @@
-import ../audit { Audit }
 import ../samples { audited_files, faults, faults_of, office, verdicts }
-import ../syntax { Python }
 
 test "outside code keeps what a function that it's given returns" {
   expect faults("fees = [1]; adjust(lambda: fees); post(fees[0])") == [:untraced]
@@ -41,9 +39,9 @@ test "a module's function isn't taken for Decimal's method of that name" {
 }
 
 test "an unknown object's charge function is noted where it's handed over" {
-  program = Frozen.of(Python.parse([copy "submit(books.post, 0.5)".bytes], keep_going: false))
   ledger = Policy { ..office, charges: [Charge { function: "Ledger.post" }] }
-  expect Audit(program, ["a"], ledger).charges.map(faults_of) == [[:untraced]]
+  expect audited_files([("a", "submit(books.post, 0.5)")], ledger).charges.map(faults_of)
+    == [[:untraced]]
 }
 
 test "handing over a ledger isn't a charge" {
