@@ -1,25 +1,5 @@
-// Calls: of sources, of charges, and of code outside the audit.
+// Calls: works out what's being called, and passes the call to the part that knows that kind.
 part of tracer
-
-type Arguments {
-  positional: List<Value> = [],
-  named: Map<Text, Value> = Map(),
-  optional: Set<Text> = Set(),  // Those of the named that may be left out.
-  spread: Value? = none,  // What any other argument may be, after *args or **kwargs.
-  has_starred: Bool = false,  // Some of the spread is passed by position.
-  spread_names: Set<Text> = Set(),  // The keywords that the spread is known to have.
-  has_open_spread: Bool = false,  // It has more, whose names or positions aren't known.
-  receiver: Value = Value(),  // The x in x.f().
-  is_from_outside: Bool = false,  // Any parameter that's left may be given anything.
-  self_of: ScopeId? = none,  // The class of the calling method, if it passes its `self` first.
-}
-
-// What's passed for a parameter, or none if it's surely left out.
-fn Arguments.find(self, position: Int?, name: Str = "") -> Value? {
-  if position is some(index) and @positional.get(index) is some(given) { return given }
-  if @named.get(name) is some(given) { return given }
-  @spread
-}
 
 // Returns none if the call has no argument that the policy describes.
 fn Arguments.amount_of(self, charge: Charge) -> Value? {
@@ -27,105 +7,17 @@ fn Arguments.amount_of(self, charge: Charge) -> Value? {
   if charge.position is some(n) and @positional.get(n - 1) is some(given) { return given }
 
   spread = try @spread
-  if @spread_names.has(charge.argument) { return spread }
-  if not @has_open_spread { return none }
+  if spread.names.has(charge.argument) { return spread.items }
+  if not spread.is_open { return none }
 
   // With no position to go by, the amount may be one of the arguments before the spread. Then a
   // sound spread mustn't stand for it.
   may_be_earlier = charge.position is none and not @positional.is_empty()
-  if may_be_earlier and not spread.things.any((thing, _) => thing.is_untraced()) { return none }
-
-  spread
-}
-
-// The arguments of Ledger.post(self, …) as they'd be in self.post(…).
-fn Arguments.without_self(self) -> Arguments {
-  Arguments { ..self, positional: @positional[min(1, @positional.size)..], self_of: none }
-}
-
-fn Arguments.all(self) -> List<Value> {
-  var all = @positional + @named.values()
-  if @spread is some(spread) { all.push(spread) }
-  all
-}
-
-// A spread may leave any argument out, which None stands for.
-fn Arguments.add_spread(edit self, given: Value, names: List<Text>? = none) {
-  @spread = union([@spread.take() else Value.of(:nothing), given])
-  if names is some(known) {
-    @spread_names.extend(known)
-  } else if not given.things.is_empty() {
-    @has_open_spread = true
-  }
-}
-
-// If a value is surely a tuple, and of one size.
-fn tuple_size(held: Value) -> Size? {
-  sizes = held.things.map((thing, _) => if thing.container()?.shape is some(:tuple(size)) {
-    some(size)
-  } else {
-    none
-  })
-
-  first = try sizes.first()
-  if sizes.all(size => size == first) { first } else { none }
-}
-
-fn Tracer.evaluate_arguments(edit self, edit frame: Frame, written: [Argument]) -> Arguments {
-  var arguments = Arguments {}
-  for argument in written {
-    match argument {
-      :named(name, site) => arguments.named[name] = @evaluate(edit frame, site)
-      :positional(site) if arguments.spread is none => {
-        arguments.positional.push(@evaluate(edit frame, site))
-      }
-      :positional(site) => arguments.add_spread(@evaluate(edit frame, site))
-      :spread(site) => @add_keywords(edit arguments, site, @evaluate(edit frame, site))
-      :starred(site) => {
-        items = @evaluate(edit frame, site)
-        if arguments.spread is none and tuple_size(items) is some(size) {
-          for index in 0..size { arguments.positional.push(@any_item(site, items, index)) }
-        } else {
-          arguments.add_spread(@any_item(site, items))
-          arguments.has_starred = true
-        }
-      }
-    }
+  if may_be_earlier and not spread.items.things.any((thing, _) => thing.is_untraced()) {
+    return none
   }
 
-  if arguments.positional.first() is some(first) {
-    arguments.self_of = @class_of_self(frame, first)
-  }
-
-  arguments
-}
-
-// Adds **mappings. A charge function's wrapper passes each keyword on under its own name, so that a
-// memo isn't taken for the amount.
-fn Tracer.add_keywords(edit self, edit arguments: Arguments, site: ExpressionId, mappings: Value) {
-  known = @keywords(mappings)
-  if @wrapping is not none and known is some(keywords) {
-    for name, given in keywords {
-      arguments.named.get_or_insert(name, Value()).join(union([given, Value.of(:nothing)]))
-      arguments.optional.add(name)
-    }
-  } else {
-    arguments.add_spread(@item(site, mappings, @untraced(site).value()), known?.keys())
-  }
-}
-
-// What's under each key, if the value is surely a dict whose keys are all known.
-fn Tracer.keywords(self, mappings: Value) -> Map<Text, Value>? {
-  [:object(dict)] = mappings.things.keys() else return none
-  if dict.shape != :dict or not @load(:slot(dict, :elsewhere)).things.is_empty() { return none }
-
-  var keywords = Map<Text, Value>()
-  for key, _ in @load(:slot(dict, :keys)).things {
-    :number(_, some(:string(name))) = key else return none
-    keywords[name] = @get(dict, :at(:string(name)))
-  }
-
-  keywords
+  spread.items
 }
 
 fn Tracer.evaluate_call(

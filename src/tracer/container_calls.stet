@@ -46,14 +46,14 @@ fn Tracer.call_container_function(
     }
     "builtins.dict" | "collections.OrderedDict" => {
       dict = @object(site, :dict)
-      @update(site, dict, first, arguments.named, arguments.spread)
+      @update(site, dict, first, arguments.named, arguments.spread?.items)
       dict.value()
     }
     "collections.defaultdict" => {
       dict = @object(site, :dict)
       @store(:slot(dict, :factory), first)
       @put(dict, :elsewhere, @call(site, first, Arguments {}))
-      @update(site, dict, second, arguments.named, arguments.spread)
+      @update(site, dict, second, arguments.named, arguments.spread?.items)
       dict.value()
     }
     else => none
@@ -87,7 +87,7 @@ fn Tracer.call_container_method(
     (:list | :set, "pop") => return @get(container, none)
     (_, "copy") => return receiver
     (_, "count" | "index") => return @count(site)
-    (:dict, "update") => @update(site, container, first, arguments.named, arguments.spread)
+    (:dict, "update") => @update(site, container, first, arguments.named, arguments.spread?.items)
     (:list | :set, "append" | "add") => @put(container, :elsewhere, @carried(site, :stored, first))
     (:list, "insert") => @put(container, :elsewhere, @carried(site, :stored, second))
     (:list | :set, "extend" | "update") =>
@@ -107,7 +107,7 @@ fn Tracer.shown_to(edit self, site: ExpressionId, function: Value?, items: Value
 }
 
 fn Tracer.extreme(edit self, site: ExpressionId, arguments: Arguments) -> Value {
-  given = union([union(arguments.positional), arguments.spread else Value()])
+  given = union([union(arguments.positional), arguments.spread?.items else Value()])
   is_one_list = arguments.positional.size == 1 and arguments.spread is none
   options = if is_one_list { @any_item(site, given) } else { given }
   union([

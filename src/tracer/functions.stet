@@ -107,7 +107,7 @@ fn Tracer.argument_for(
     return given
   }
 
-  var options = arguments.spread else Value()
+  var options = arguments.spread?.items else Value()
   if parameter.preset is some(preset) { options.join(@load(:preset(preset))) }
   if arguments.is_from_outside or (parameter.preset is none and arguments.spread is none) {
     options.add_route(@untraced(parameter.site))
@@ -124,11 +124,12 @@ fn Tracer.extra_arguments(
   arguments: Arguments,
 ) -> Value {
   site = parameters[index].site
-  var unplaced = arguments.spread else Value()
+  var unplaced = arguments.spread?.items else Value()
   if arguments.is_from_outside { unplaced.add_route(@untraced(site)) }
   if parameters[index].kind == :extra_positional {
     extras = arguments.positional[min(index, arguments.positional.size)..]
-    if not (arguments.has_starred or arguments.is_from_outside) { return @new_tuple(site, extras) }
+    has_starred = arguments.spread?.has_starred else false
+    if not (has_starred or arguments.is_from_outside) { return @new_tuple(site, extras) }
 
     return @new_list(site, union([union(extras), unplaced]))
   }

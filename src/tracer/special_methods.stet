@@ -65,8 +65,6 @@ fn Tracer.release_aliases(edit self, class: ScopeId) {
   }
 }
 
-fn passing(positional: [Value]) -> Arguments { Arguments { positional } }
-
 table method_stem(operator: Operator) -> Str {
   :add          => "add"
   :subtract     => "sub"

@@ -4,6 +4,7 @@ part statements
 part expressions
 part variables
 part imports
+part arguments
 part calls
 part charges
 part functions
