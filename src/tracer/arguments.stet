@@ -27,11 +27,6 @@ fn Arguments.find(self, position: Int?, name: Str = "") -> Value? {
   @spread?.items
 }
 
-// The arguments of Ledger.post(self, …) as they'd be in self.post(…).
-fn Arguments.without_self(self) -> Arguments {
-  Arguments { ..self, positional: @positional[min(1, @positional.size)..], self_of: none }
-}
-
 fn Arguments.all(self) -> List<Value> {
   var all = @positional + @named.values()
   if @spread is some(spread) { all.push(spread.items) }

@@ -1,25 +1,6 @@
 // Calls: works out what's being called, and passes the call to the part that knows that kind.
 part of tracer
 
-// Returns none if the call has no argument that the policy describes.
-fn Arguments.amount_of(self, charge: Charge) -> Value? {
-  if @named.get(charge.argument) is some(given) { return given }
-  if charge.position is some(n) and @positional.get(n - 1) is some(given) { return given }
-
-  spread = try @spread
-  if spread.names.has(charge.argument) { return spread.items }
-  if not spread.is_open { return none }
-
-  // With no position to go by, the amount may be one of the arguments before the spread. Then a
-  // sound spread mustn't stand for it.
-  may_be_earlier = charge.position is none and not @positional.is_empty()
-  if may_be_earlier and not spread.items.things.any((thing, _) => thing.is_untraced()) {
-    return none
-  }
-
-  spread.items
-}
-
 fn Tracer.evaluate_call(
   edit self,
   edit frame: Frame,
@@ -91,12 +72,12 @@ fn Tracer.call_object(edit self, site: ExpressionId, callee: Thing, arguments: A
 fn Tracer.call_named(edit self, site: ExpressionId, name: Str, arguments: Arguments) -> Value {
   owner = name.cut_last('.').0
   is_in_module = owner == "builtins" or @imported.has(owner)
-  counted = if @is_through_base(name, arguments) { arguments.without_self() } else { arguments }
+  counted = @counted_arguments(name, arguments)
   own = if is_in_module { Value() } else { @call_namesakes(site, policy.last_word(name), counted) }
 
   charges = @charges_of(:named(name))
   for charge in charges {
-    @post_unseen(site, charge, name, counted, may_be_own: not is_in_module)
+    @post(site, charge, @unseen_amount(charge, name, counted, may_be_own: not is_in_module))
   }
 
   union([@call_unseen(site, name, arguments, is_charge: not charges.is_empty()), own])

@@ -1,4 +1,5 @@
-// Which calls are charges.
+// Which calls are charges, and which of them each amount is posted to. charged_amounts.stet finds
+// the amounts.
 part of tracer
 
 // The policy's name for a function needn't be the one that it was defined with, since a module may
@@ -70,45 +71,11 @@ fn Tracer.call_if_unset(edit self, site: ExpressionId, arguments: Arguments) {
   name: Text = @program.callee_name(site) else return
   _ = @call_namesakes(site, name, arguments)
   for charge in @policy.charges_resembling(name) {
-    @post_unseen(site, charge, name, arguments, may_be_own: true)
+    @post(site, charge, @unseen_amount(charge, name, arguments, may_be_own: true))
   }
 }
 
-// A call whose definition can't be seen needn't show the amount by itself. The policy may describe
-// it by an audited method, which then judges the call, or may mean another function of that name.
-fn Tracer.post_unseen(
-  edit self,
-  site: ExpressionId,
-  charge: Charge,
-  name: Str,
-  arguments: Arguments,
-  may_be_own: Bool,
-) {
-  charged = arguments.amount_of(charge)
-  is_excused = charged is none
-    and ((may_be_own and @fits_charge_method(charge, name, arguments)) or @is_another(charge, name))
-  @post(site, charge, if is_excused { Value() } else { charged })
-}
-
-fn Tracer.fits_charge_method(self, charge: Charge, name: Str, arguments: Arguments) -> Bool {
-  (@methods.get(policy.last_word(name)) else return false).any(method => {
-    scope = @program.scopes[method]
-    @charges_of(:function(Function { scope: method })).has(charge)
-      and scope.binding != :getter
-      and (@wrappers(method) is not none or scope.has_room_for(arguments.positional.size))
-  })
-}
-
-// Whether the policy names the outside function, and means a different one by `charge`.
-fn Tracer.is_another(self, charge: Charge, name: Str) -> Bool {
-  not policy.is_short_for(charge.function, name)
-    and not @load(:charge_functions(charge)).things.has(:named(name))
-    and @policy.charges.any(other => {
-      policy.is_short_for(other.function, name)
-        and not policy.is_short_for(other.function, charge.function)
-    })
-}
-
+// For a call that reaches an audited function's body, whose parameters get `values`.
 fn Tracer.post_if_charge(
   edit self,
   site: ExpressionId,
@@ -118,70 +85,59 @@ fn Tracer.post_if_charge(
   is_bound: Bool,
 ) {
   for charge in @charges_of(:function(Function { ..function, is_bare: false })) {
-    parameters = @program.scopes[function.scope].parameters
-    charged = if parameters.find_where(each => each.name == charge.argument) is some(index) {
-      some(values[index])
-    } else if is_bound {
-      arguments.amount_of(charge)
+    charged = @audited_amount(function, charge, arguments, values, is_bound)
+    if function.is_bare and @wrappers(function.scope) is not none {
+      @pass_on(site, function, charge, charged, arguments.is_from_outside)
     } else {
-      @unbound_amount(function, charge, arguments)
-    }
-
-    if not function.is_bare or @wrappers(function.scope) is none {
       @post(site, charge, charged)
-    } else if @wrapping_of(function) is some(wrapping) {
-      @pass.unwrapped.add(wrapping)
-      @post(wrapping.site, charge, charged)
-    } else if not (@wrapping is some(start) and @wrapper_scopes.has(start.function)) {
-      if charged is not none or arguments.is_from_outside {
-        @store(:passed_on(function.scope, charge), charged else @untraced(site).value())
-      } else if @has_settled {
-        @store(:passed_on_without(function.scope, charge), Value.of(:nothing))
-      }
     }
   }
 }
 
-// The policy's position doesn't count `self`, though a wrapper or a call through the class passes
-// it.
-fn Tracer.unbound_amount(self, function: Function, charge: Charge, arguments: Arguments) -> Value? {
-  past_self = arguments.without_self().amount_of(charge)
-  if @takes_self(function, charge, arguments) { return past_self }
+// A decorator's call of the bare function isn't a charge of its own. Its amount belongs to the call
+// of the decorated function that led to it, or is kept for every such call if that isn't known.
+fn Tracer.pass_on(
+  edit self,
+  site: ExpressionId,
+  function: Function,
+  charge: Charge,
+  charged: Charged,
+  is_from_outside: Bool,
+) {
+  if @wrapping_of(function) is some(wrapping) {
+    @pass.unwrapped.add(wrapping)
+    return @post(wrapping.site, charge, charged)
+  }
 
-  // A class's function may be written without `self`, so something unknown may be either.
-  given = try arguments.amount_of(charge)
-  may_be_self = @program.class_of(function.scope) is not none
-    and @program.scopes[function.scope].binding != :static_method
-    and arguments.positional.first() is some(first)
-    and first.things.any((thing, _) => thing.is_unknown())
-  if may_be_self and past_self is some(next) { union([given, next]) } else { given }
+  // A route that starts at the wrapper itself belongs to no call in the audited code.
+  if @wrapping is some(start) and @wrapper_scopes.has(start.function) { return }
+
+  if charged is :found(given) {
+    @store(:passed_on(function.scope, charge), given)
+  } else if is_from_outside {
+    @store(:passed_on(function.scope, charge), @untraced(site).value())
+  } else if @has_settled and not @missing_when_passed_on.has((function.scope, charge)) {
+    @missing_when_passed_on.add((function.scope, charge))
+    @pass.has_grown = true
+  }
 }
 
-// Whether a charge function is a method that's given its instance or its class first.
-fn Tracer.takes_self(self, function: Function, charge: Charge, arguments: Arguments) -> Bool {
-  scope = @program.scopes[function.scope]
-  class = @program.class_of(function.scope)
-  if scope.binding == :static_method { return false }
-  if class is none and @defines(function.scope, charge) { return false }
-  if class is not none and function.is_bare { return true }
-  if scope.parameters.first() is some(first) and first.name == "self" { return true }
-
-  // After `post = send` in a class, `send` is its method too.
-  member = Thing.function(Function { ..function, is_bare: false })
-  name = policy.last_word(charge.function)
-  instances_by_class(arguments.positional.first() else Value()).any((own, _) => {
-    @ancestry(own).any(id => id == class or @load(:variable(id, name)).things.has(member))
-  })
+// Posts what `pass_on` has kept to a call that has been through the function's decorators.
+fn Tracer.post_passed_on(edit self, site: ExpressionId, function: Function, arguments: Arguments) {
+  call = Wrapping { function: function.scope, site }
+  for charge in @charges_of(:function(function)) {
+    @post(site, charge, @stray_amounts(call, charge, arguments))
+    if @missing_when_passed_on.has((function.scope, charge)) { @post(site, charge, :missing) }
+  }
 }
 
-// `charged` is none if the call has no argument that the policy describes. The charge then fails,
-// whatever its other routes bring.
-fn Tracer.post(edit self, site: ExpressionId, charge: Charge, charged: Value?) {
-  claim if charged is none { @pass.missing_amounts.has(site) }
+// Notes the call as a charge. If its amount is missing it fails, whatever its other routes bring.
+fn Tracer.post(edit self, site: ExpressionId, charge: Charge, charged: Charged) {
+  claim if charged is :missing { @pass.missing_amounts.has(site) }
 
-  routes = @final_routes(site, (charged else Value()).as_billed())
+  routes = if charged is :found(given) { @final_routes(site, given.as_billed()) } else { [] }
   steps = routes.map(route => @record(site, :charged, route.amount, [route]).step)
   @pass.charges.get_or_insert(site, Set()).extend(steps)
   @pass.used_charges.add(charge)
-  if charged is none { @pass.missing_amounts.add(site) }
+  if charged is :missing { @pass.missing_amounts.add(site) }
 }

@@ -196,43 +196,6 @@ fn parents_above(class: ScopeId, selves: Value) -> Value {
   }))
 }
 
-// The class of the method that the running code is in, if `given` is that method's own `self`.
-fn Tracer.class_of_self(self, frame: Frame, given: Value) -> ScopeId? {
-  var method = frame.scope
-  while @program.class_of(method) is none { method = try @program.scopes[method].parent }
-
-  scope = @program.scopes[method]
-  if scope.binding is :static_method | :class_method { return none }
-
-  name = (try scope.parameters.first()).name
-  own = if method == frame.scope {
-    try frame.variables?.get(name)
-  } else {
-    @read_outer(frame, method, name)
-  }
-
-  if given == own { @program.class_of(method) } else { none }
-}
-
-// Whether a method calls an outside base's method and passes its own `self` first, as in
-// erp.Ledger.post(self, …). `name` is the outside method's.
-fn Tracer.is_through_base(self, name: Str, arguments: Arguments) -> Bool {
-  lineage = @ancestry(arguments.self_of else return false)
-  bases = union(lineage.map(id => @load(:bases(id))))
-  if bases.things.has(:named(name.cut_last('.').0)) { return true }
-
-  arguments.receiver.things.any((thing, step) => match thing {
-    :class(id) => lineage.has(id) and @definers(id, policy.last_word(name)).is_empty()
-    :number(_, _) => bases.things.get(thing) is some(base) and @origin(base) == @origin(step)
-    else => bases.things.has(thing)
-  })
-}
-
-// The outside call that made something unknown, which is all that tells it from another.
-fn Tracer.origin(self, step: StepId?) -> ExpressionId? {
-  @trail.leading_to(try step).last_where(each => each.action == :unfollowed)?.site
-}
-
 // What a method gets as `self` or `cls` when the audit can't see what it's called on.
 fn Tracer.any_receiver(self, function: ScopeId) -> Value? {
   @any_receiver_in(try @program.class_of(function), @program.scopes[function].binding)

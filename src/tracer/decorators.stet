@@ -201,14 +201,7 @@ fn Tracer.call_wrappers(
   outer = replace(edit @wrapping, wrapping)
   returned = @call_each_wrapper(site, function, wrappers, passed)
   @wrapping = outer
-
-  for charge in @charges_of(:function(function)) {
-    strays = @load(:passed_on(function.scope, charge))
-    is_lost = strays.is_unset() and not @pass.unwrapped.has(wrapping)
-    @post(site, charge, if is_lost { @made_outside(site, arguments.all()) } else { strays })
-    if @cells.has(:passed_on_without(function.scope, charge)) { @post(site, charge, none) }
-  }
-
+  @post_passed_on(site, function, arguments)
   returned
 }
 

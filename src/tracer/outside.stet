@@ -50,7 +50,7 @@ fn Tracer.release(edit self, site: ExpressionId, given: Value) {
         }
       }
       :named(name) => {
-        for charge in @charges_of(thing) { @post(site, charge, @untraced(site).value()) }
+        for charge in @charges_of(thing) { @post(site, charge, :found(@untraced(site).value())) }
 
         if name.strip_prefix("?.") is some(method) {
           @release(site, @call_namesakes(site, method, anything))

@@ -7,6 +7,7 @@ part imports
 part arguments
 part calls
 part charges
+part charged_amounts
 part functions
 part pooling
 part attributes
@@ -56,6 +57,9 @@ type Tracer {
   caller: ExpressionId? = none,  // The call that's being traced.
   wrapping: Wrapping? = none,
   wrapper_scopes: Set<ScopeId> = Set(),  // The functions and classes that wrappers are of.
+
+  // The charge functions that a decorator has called with no amount, and for no known call.
+  missing_when_passed_on: Set<(ScopeId, Charge)> = Set(),
   is_survey: Bool = false,
   aliased_charges: List<ScopeId> = [],
   reached: Set<ScopeId> = Set(),

@@ -10,13 +10,12 @@ type Cell =
   | pooled_argument(Function, Int)
   | pooled_result(Function)
   | slot(Object, Slot)
-  | charge_functions(Charge)  // What the policy's name for it may hold.
-  | wrappers(ScopeId)  // What its decorators make of a source or a charge function.
-  | passed_on(ScopeId, Charge)  // What they pass to it where the audit can't tell for which call.
-  | passed_on_without(ScopeId, Charge)  // Set if such a call of it has no amount.
-  | handed_over(Wrapping)  // The functions and objects that they give to outside code.
+  | charge_functions(Charge)      // What the policy's name for it may hold.
+  | wrappers(ScopeId)             // What its decorators make of a source or a charge function.
+  | passed_on(ScopeId, Charge)    // What they pass to it where the audit can't tell for which call.
+  | handed_over(Wrapping)         // The functions and objects that they give to outside code.
   | first_argument(ExpressionId)  // The functions that an outside call is given first.
-  | any_field(Text)  // The containers and functions in all fields of that name.
+  | any_field(Text)               // The containers and functions in all fields of that name.
   | bases(ScopeId)
   | base(ScopeId, Int)           // What may be at that position among them.
   | instances(ScopeId)           // Including those of its subclasses.
