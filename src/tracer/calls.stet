@@ -49,24 +49,14 @@ fn Tracer.call(edit self, site: ExpressionId, callee: Value, arguments: Argument
   results
 }
 
-// `depth` is the number of functions that were running.
-type ObjectCall { callee: Thing, site: ExpressionId, depth: Size }
-
-// Its __call__ or __init__ may lead straight back to it, with no function between to be pooled.
 fn Tracer.call_object(edit self, site: ExpressionId, callee: Thing, arguments: Arguments) -> Value {
-  call = ObjectCall { callee, site, depth: @running.size }
-  if @calling.has(call) { return @untraced(site).value() }
+  @unless_circular(site, callee, (edit tracer) => {
+    if callee is :class(class) { return tracer.construct(site, class, arguments) }
 
-  @calling.push(call)
-  returned = if callee is :class(class) {
-    @construct(site, class, arguments)
-  } else {
-    own = @call_special(site, Value.of(callee), ["__call__"], arguments)
-    union([@call_named(site, "?.{@program.callee_name(site) else ""}", arguments), own])
-  }
-
-  _ = @calling.pop()
-  returned
+    own = tracer.call_special(site, Value.of(callee), ["__call__"], arguments)
+    name = "?.{tracer.program.callee_name(site) else ""}"
+    union([tracer.call_named(site, name, arguments), own])
+  })
 }
 
 fn Tracer.call_named(edit self, site: ExpressionId, name: Str, arguments: Arguments) -> Value {

@@ -231,9 +231,12 @@ fn Tracer.call_namesakes(edit self, site: ExpressionId, name: Str, arguments: Ar
 
       receiver = @any_receiver_in(class, binding)
       if replacements.size > max_unpooled_wrappers {
-        outer = replace(edit @caller, site)
-        results.join(@pool_namesake(site, name, wrapper, arguments, receiver))
-        @caller = outer
+        results.join(
+          @with_caller(
+            site,
+            (edit tracer) => tracer.pool_namesake(site, name, wrapper, arguments, receiver),
+          )
+        )
       } else {
         results.join(@revealed(name, @call_function(site, wrapper, arguments, receiver)))
       }

@@ -101,21 +101,12 @@ fn Tracer.call_as_member(
   member: Thing,
   arguments: Arguments,
 ) -> Value {
-  // An object's __get__ or __call__ may lead straight back here.
-  call = ObjectCall { callee: member, site, depth: @running.size }
-  if @calling.has(call) { return Value() }
-
-  @calling.push(call)
-  owners = passing([@load(:instances(class)), Value.of(:class(class))])
-  bound = @call_special(site, Value.of(member), ["__get__"], owners)
-  returned = @call_audited(site, union([Value.of(member), bound]), arguments)
-  _ = @calling.pop()
-  returned
+  @unless_circular(site, member, (edit tracer) => {
+    owners = passing([tracer.load(:instances(class)), Value.of(:class(class))])
+    bound = tracer.call_special(site, Value.of(member), ["__get__"], owners)
+    tracer.call_audited(site, union([Value.of(member), bound]), arguments)
+  })
 }
-
-// A call of a source or a charge function on its way through its decorators, or one of those
-// decorators as it's applied.
-type Wrapping { function: ScopeId, site: ExpressionId }
 
 // The name of a source or a charge function holds the function itself, so that each call of it is
 // known for one. What its decorators make of it is kept aside, for those calls to go through.
@@ -123,12 +114,14 @@ fn Tracer.wrap(edit self, edit frame: Frame, id: ScopeId) {
   var wrappers = @bare(id)
   for site in reverse copy @program.scopes[id].decorators {
     wrapping = Wrapping { function: id, site }
-    outer = replace(edit @wrapping, wrapping)
-    decorators = @own_decorators(edit frame, wrapping)
 
     // One function may both make the decorator and be it, so the two calls get different sites.
-    wrappers = @decorate(@program.without_arguments(site), decorators, wrappers, outside: wrappers)
-    @wrapping = outer
+    applied_at = @program.without_arguments(site)
+    wrappers = @with_wrapping(wrapping, (edit tracer) => {
+      decorators = tracer.own_decorators(edit frame, wrapping)
+      tracer.decorate(applied_at, decorators, wrappers, outside: wrappers)
+    })
+
     for thing, _ in wrappers.things {
       if thing is :function(wrapper) and not wrapper.is_bare { @wrapper_scopes.add(wrapper.scope) }
       if thing.receiver() is some(wrapper) { @wrapper_scopes.add(wrapper.class) }
@@ -178,11 +171,6 @@ fn Tracer.wrappers(self, id: ScopeId) -> Value? {
   if is_given_back { none } else { wrappers }
 }
 
-// The call that a bare function is being called for, if that's known.
-fn Tracer.wrapping_of(self, function: Function) -> Wrapping? {
-  if function.is_bare and @wrapping?.function == function.scope { @wrapping } else { none }
-}
-
 // Calls a function through its wrappers. Returns none if it has none, or is bare.
 fn Tracer.call_wrappers(
   edit self,
@@ -197,29 +185,17 @@ fn Tracer.call_wrappers(
   var passed = copy arguments
   if receiver is some(first) { passed.positional.insert(0, first) }
 
-  wrapping = Wrapping { function: function.scope, site }
-  outer = replace(edit @wrapping, wrapping)
-  returned = @call_each_wrapper(site, function, wrappers, passed)
-  @wrapping = outer
+  // A wrapper that isn't the audited code's is only able to reach the bare function if that was
+  // released, so it needn't be called.
+  returned = @with_wrapping(Wrapping { function: function.scope, site }, (edit tracer) => {
+    tracer.unless_circular(
+      site,
+      :function(function),
+      (edit inner) => inner.call_audited(site, wrappers, passed),
+    )
+  })
+
   @post_passed_on(site, function, arguments)
-  returned
-}
-
-// A wrapper may lead straight back to the function's name. One that isn't the audited code's is
-// only able to reach the bare function if that was released, so it needn't be called.
-fn Tracer.call_each_wrapper(
-  edit self,
-  site: ExpressionId,
-  function: Function,
-  wrappers: Value,
-  arguments: Arguments,
-) -> Value {
-  call = ObjectCall { callee: :function(function), site, depth: @running.size }
-  if @calling.has(call) { return @untraced(site).value() }
-
-  @calling.push(call)
-  returned = @call_audited(site, wrappers, arguments)
-  _ = @calling.pop()
   returned
 }
 

@@ -26,9 +26,16 @@ fn Tracer.call_from_outside(edit self, id: ScopeId) {
     // wrapper of one.
     is_call = @program.scopes[id].name.ends_with(".__call__")
     owner = if is_call { @program.class_of(id) else id } else { id }
-    if @wrapper_scopes.has(owner) { @wrapping = Wrapping { function: owner, site } }
-    _ = @run_call(Function { scope: id }, @parameter_values(id, anything, @any_receiver(id)))
-    @wrapping = none
+    start: Wrapping? = if @wrapper_scopes.has(owner) {
+      Wrapping { function: owner, site }
+    } else {
+      none
+    }
+
+    _ = @with_wrapping(start, (edit tracer) => {
+      values = tracer.parameter_values(id, anything, tracer.any_receiver(id))
+      tracer.run_call(Function { scope: id }, values)
+    })
   }
 }
 
@@ -46,17 +53,17 @@ fn Tracer.call_function(
   if sources.is_empty() and wrapped is some(results) { return results }
 
   // The bare function's body runs for the call of its wrappers, but isn't one of them.
-  wrapping = @wrapping_of(function)
-  outer = (replace(edit @caller, wrapping?.site else site), @wrapping)
-  values = @parameter_values(function.scope, arguments, receiver)
-  if wrapped is none {
-    @post_if_charge(site, function, arguments, values, is_bound: receiver is not none)
-  }
+  caller = @wrapping_of(function)?.site else site
+  wrapping = if function.is_bare { none } else { @wrapping }
+  returned = @with_caller(caller, (edit tracer) => {
+    values = tracer.parameter_values(function.scope, arguments, receiver)
+    if wrapped is none {
+      tracer.post_if_charge(site, function, arguments, values, is_bound: receiver is not none)
+    }
 
-  if function.is_bare { @wrapping = none }
-  returned = @run_call(Function { ..function, is_bare: false }, values)
-  @caller = outer.0
-  @wrapping = outer.1
+    body = Function { ..function, is_bare: false }
+    tracer.with_wrapping(wrapping, (edit inner) => inner.run_call(body, values))
+  })
 
   if sources.is_empty() { return @carried(site, :returned, returned) }
 

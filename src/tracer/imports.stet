@@ -6,10 +6,11 @@ fn Tracer.run_module(edit self, file: Size) {
   if @pass.started_files.has(file) { return }
 
   @pass.started_files.add(file)
-  outer = (replace(edit @running, []), @caller.take())
-  _ = @run_body(Function { scope }, [])
-  @running = outer.0
-  @caller = outer.1
+
+  // A module's top is no part of the function that happens to import it first.
+  importers = replace(edit @running, [])
+  _ = @with_caller(none, (edit tracer) => tracer.run_body(Function { scope }, []))
+  @running = importers
 }
 
 fn Tracer.imported_names(self, site: ExpressionId) -> List<Text> {

@@ -26,12 +26,11 @@ fn Tracer.hand_outside(edit self, site: ExpressionId, inputs: [Value]) -> Value 
   @made_outside(site, inputs)
 }
 
-// It may call a function with anything and keep the result, and put anything in a container or a
-// field. Each thing is released once in a pass, so those calls are on behalf of no one charge.
+// Outside code is given these things. Each is released once in a pass, so the calls that it may
+// make of them are on behalf of no one charge.
 fn Tracer.release(edit self, site: ExpressionId, given: Value) {
-  wrapping = @wrapping.take()
   for thing, _ in given.things {
-    if wrapping is some(giver) and is_audited(thing) and thing.container() is none {
+    if @wrapping is some(giver) and is_audited(thing) and thing.container() is none {
       @store(:handed_over(giver), Value.of(thing))
     }
 
@@ -40,39 +39,42 @@ fn Tracer.release(edit self, site: ExpressionId, given: Value) {
     // A charge function from outside is noted at each place that hands it over.
     is_outside = thing is :named(name) and @module_scope(name) is none
     if not is_outside { @pass.released.add(thing) }
+    @with_wrapping(none, (edit tracer) => tracer.use_outside(site, thing))
+  }
+}
 
-    anything = Arguments { is_from_outside: true }
-    match thing {
-      :nothing | :number(_, _) => {}
-      :named(path) if @module_scope(path) is some(module) => {
-        for name in @program.scopes[module].locals.keys().sorted() {
-          @release(site, @load(:variable(module, name)))
-        }
-      }
-      :named(name) => {
-        for charge in @charges_of(thing) { @post(site, charge, :found(@untraced(site).value())) }
-
-        if name.strip_prefix("?.") is some(method) {
-          @release(site, @call_namesakes(site, method, anything))
-        }
-      }
-      :function(function) => {
-        @release(site, @call_function(site, function, anything, @any_receiver(function.scope)))
-      }
-      :method(_, _) => @release(site, @call(site, Value.of(thing), anything))
-      :class(class) => {
-        for id in @ancestry(class) { @replace_data(site, id) }
-        @release(site, @construct(site, class, anything))
-      }
-      :parent(_, receiver) => @release(site, receiver.value())
-      :object(object) => {
-        @expose(site, object)
-        if thing.receiver() is some(receiver) { @release_members(site, receiver) }
+// Outside code may call a function with anything and keep the result, and put anything in a
+// container or a field.
+fn Tracer.use_outside(edit self, site: ExpressionId, thing: Thing) {
+  anything = Arguments { is_from_outside: true }
+  match thing {
+    :nothing | :number(_, _) => {}
+    :named(path) if @module_scope(path) is some(module) => {
+      for name in @program.scopes[module].locals.keys().sorted() {
+        @release(site, @load(:variable(module, name)))
       }
     }
-  }
+    :named(name) => {
+      for charge in @charges_of(thing) { @post(site, charge, :found(@untraced(site).value())) }
 
-  @wrapping = wrapping
+      if name.strip_prefix("?.") is some(method) {
+        @release(site, @call_namesakes(site, method, anything))
+      }
+    }
+    :function(function) => {
+      @release(site, @call_function(site, function, anything, @any_receiver(function.scope)))
+    }
+    :method(_, _) => @release(site, @call(site, Value.of(thing), anything))
+    :class(class) => {
+      for id in @ancestry(class) { @replace_data(site, id) }
+      @release(site, @construct(site, class, anything))
+    }
+    :parent(_, receiver) => @release(site, receiver.value())
+    :object(object) => {
+      @expose(site, object)
+      if thing.receiver() is some(receiver) { @release_members(site, receiver) }
+    }
+  }
 }
 
 // Outside code may read and replace all that the object holds.

@@ -5,6 +5,7 @@ part expressions
 part variables
 part imports
 part arguments
+part current_call
 part calls
 part charges
 part charged_amounts
