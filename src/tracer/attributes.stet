@@ -70,55 +70,6 @@ fn Tracer.set_attribute(edit self, site: ExpressionId, owners: Value, name: Str,
   }
 }
 
-// The name is kept, since it may be a source's or a charge's.
-fn Tracer.unknown_attribute(edit self, site: ExpressionId, name: Str) -> Value {
-  @named(site, "?.{name}")
-}
-
-// An unknown object may be of any audited class, so it may give any field or property of that name.
-fn Tracer.attribute_of_unknown(edit self, site: ExpressionId, name: Str) -> Value {
-  var found = union([@unknown_attribute(site, name), @load(:any_field(name))])
-  getters =
-    (@methods.get(name) else return found).filter(id => @program.scopes[id].binding == :getter)
-  if getters.is_empty() { return found }
-
-  for method in getters {
-    if @is_replaced(method) { continue }
-
-    values = @parameter_values(method, Arguments {}, @any_receiver(method))
-    found.join(@shared_parts(@pool(Function { scope: method }, values)))
-  }
-
-  for (class, member) in @replacements(name) {
-    if member is :function(wrapper) and @binding(wrapper, class, name) == :getter {
-      returned = @call_function(site, wrapper, Arguments {}, @any_receiver_in(class, :getter))
-      found.join(@shared_parts(returned))
-    }
-  }
-
-  found
-}
-
-fn Tracer.note_field(edit self, name: Str, held: Value) {
-  @store(:any_field(name), @shared_parts(held))
-}
-
-// Something unknown stands for any amount or instance, but not for these, which have no name to be
-// found by when they're changed or called. It does stand for those that outside code was given. In
-// tangled code that's most of them, and following them is very slow, so this waits until they're
-// known.
-fn Tracer.shared_parts(self, held: Value) -> Value {
-  var parts = Value()
-  if not @has_settled { return parts }
-
-  for thing, _ in held.things {
-    if @released_before.has(thing) { continue }
-    if thing.container() is not none or thing is :function(_) | :method(_, _) { parts.add(thing) }
-  }
-
-  parts
-}
-
 fn Tracer.call_method(
   edit self,
   site: ExpressionId,

@@ -211,71 +211,3 @@ fn Tracer.any_receiver_in(self, class: ScopeId, binding: Binding) -> Value? {
     :static_method => none
   }
 }
-
-// An unknown object may be of any audited class, so each method of that name gets the arguments.
-// Returns what they may give that an untraced result, or the policy's word on a source, would hide.
-fn Tracer.call_namesakes(edit self, site: ExpressionId, name: Str, arguments: Arguments) -> Value {
-  var results = Value()
-  for method in copy (@methods.get(name) else return results) {
-    if @program.scopes[method].binding == :getter or @is_replaced(method) { continue }
-
-    function = Function { scope: method }
-    results.join(@pool_namesake(site, name, function, arguments, @any_receiver(method)))
-  }
-
-  replacements = @replacements(name)
-  for (class, member) in replacements {
-    if member is :function(wrapper) {
-      binding = @binding(wrapper, class, name)
-      if binding == :getter { continue }
-
-      receiver = @any_receiver_in(class, binding)
-      if replacements.size > max_unpooled_wrappers {
-        results.join(
-          @with_caller(
-            site,
-            (edit tracer) => tracer.pool_namesake(site, name, wrapper, arguments, receiver),
-          )
-        )
-      } else {
-        results.join(@revealed(name, @call_function(site, wrapper, arguments, receiver)))
-      }
-    } else {
-      results.join(@revealed(name, @call_as_member(site, class, member, arguments)))
-    }
-  }
-
-  results
-}
-
-// Pooling a wrapper of *args mixes up its calls, but following many at each call is slow.
-const max_unpooled_wrappers = 8
-
-fn Tracer.pool_namesake(
-  edit self,
-  site: ExpressionId,
-  name: Str,
-  function: Function,
-  arguments: Arguments,
-  receiver: Value?,
-) -> Value {
-  values = @parameter_values(function.scope, arguments, receiver)
-  wrapped = @call_wrappers(site, function, arguments, receiver)
-  if wrapped is none {
-    @post_if_charge(site, function, arguments, values, is_bound: true)
-  }
-
-  if @policy.sources_named(name).is_empty() {
-    return @shared_parts(wrapped else @pool(function, values))
-  }
-
-  union([
-    @floats_returned(site, @pool(function, values)),
-    @floats_wrapped(site, function.scope, wrapped else Value()),
-  ])
-}
-
-// What a namesake returned that the result of an unknown object's method wouldn't stand for.
-fn Tracer.revealed(self, name: Str, returned: Value) -> Value {
-  if @policy.sources_named(name).is_empty() { @shared_parts(returned) } else { returned.floats() }
-}

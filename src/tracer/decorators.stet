@@ -61,53 +61,6 @@ fn Tracer.decorate(
   }))
 }
 
-// Whether a method's decorators put other audited code in its place. If they leave only something
-// from outside there, that's taken to pass the arguments on.
-fn Tracer.is_replaced(self, method: ScopeId) -> Bool {
-  scope = @program.scopes[method]
-  if @is_survey or scope.decorators.is_empty() { return false }
-
-  class = @program.class_of(method) else panic("a method has a class")
-  held = @load(:variable(class, policy.last_word(scope.name))).things
-  if held.any((thing, _) => thing is :function(own) and own.scope == method) { return false }
-
-  held.is_empty() or held.any((thing, _) => is_audited(thing))
-}
-
-// The audited code that stands in for methods of that name, with each class that holds it. A
-// decorator may put it there, or a line like `bill = logged(bill)`, even in a subclass.
-fn Tracer.replacements(self, name: Str) -> List<(ScopeId, Thing)> {
-  var found = List<(ScopeId, Thing)>()
-  methods = Set.of(@methods.get(name) else return found)
-  owners = Set.of(methods.filter_map(method => @program.class_of(method)))
-  for class in @class_members.get(name) else return found {
-    for member, _ in @load(:variable(class, name)).things {
-      if is_audited(member)
-          and not (member is :function(own) and methods.has(own.scope))
-          and @ancestry(class).any(id => owners.has(id)) {
-        found.push((class, member))
-      }
-    }
-  }
-
-  found
-}
-
-// Calls one of those that isn't a function, as a method of any instance of the class.
-fn Tracer.call_as_member(
-  edit self,
-  site: ExpressionId,
-  class: ScopeId,
-  member: Thing,
-  arguments: Arguments,
-) -> Value {
-  @unless_circular(site, member, (edit tracer) => {
-    owners = passing([tracer.load(:instances(class)), Value.of(:class(class))])
-    bound = tracer.call_special(site, Value.of(member), ["__get__"], owners)
-    tracer.call_audited(site, union([Value.of(member), bound]), arguments)
-  })
-}
-
 // The name of a source or a charge function holds the function itself, so that each call of it is
 // known for one. What its decorators make of it is kept aside, for those calls to go through.
 fn Tracer.wrap(edit self, edit frame: Frame, id: ScopeId) {

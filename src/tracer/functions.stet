@@ -67,14 +67,42 @@ fn Tracer.call_function(
 
   if sources.is_empty() { return @carried(site, :returned, returned) }
 
-  union([
-    @supply(site, sources),
-    @floats_returned(site, returned),
-    @floats_wrapped(site, function.scope, wrapped else Value()),
-  ])
+  union([@supply(site, sources), @source_floats(site, function.scope, returned, wrapped)])
 }
 
-// The policy is believed about a source, except that it can't hide a float that's in plain sight.
+// A quicker call, for a method that's only one of many that may be meant. Its body is traced with
+// its other pooled calls, and the caller supplies a source's amount.
+fn Tracer.call_pooled(
+  edit self,
+  site: ExpressionId,
+  function: Function,
+  arguments: Arguments,
+  receiver: Value?,
+  is_source: Bool,
+) -> Value {
+  values = @parameter_values(function.scope, arguments, receiver)
+  wrapped = @call_wrappers(site, function, arguments, receiver)
+  if wrapped is none {
+    @post_if_charge(site, function, arguments, values, is_bound: true)
+  }
+
+  if not is_source { return wrapped else @pool(function, values) }
+
+  @source_floats(site, function.scope, @pool(function, values), wrapped)
+}
+
+// The policy is believed about a source, except that it can't hide a float that's in plain sight,
+// in what its body or its wrappers returned.
+fn Tracer.source_floats(
+  edit self,
+  site: ExpressionId,
+  source: ScopeId,
+  returned: Value,
+  wrapped: Value?,
+) -> Value {
+  union([@floats_returned(site, returned), @floats_wrapped(site, source, wrapped else Value())])
+}
+
 fn Tracer.floats_returned(edit self, site: ExpressionId, returned: Value) -> Value {
   @carried(site, :returned, returned.floats())
 }

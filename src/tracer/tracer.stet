@@ -12,6 +12,7 @@ part charged_amounts
 part functions
 part pooling
 part attributes
+part unknown_objects
 part numbers
 part containers
 part container_calls
