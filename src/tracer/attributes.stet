@@ -93,7 +93,9 @@ fn Tracer.call_method(
     }
 
     // An unknown object's `normalize` or `quantize` may not be Decimal's.
-    if builtin is not none and thing.is_unknown() { _ = @call_named(site, "?.{name}", arguments) }
+    if builtin is not none and thing.is_unknown() {
+      _ = @call_named(site, name_on_unknown(name), arguments)
+    }
 
     methods = if builtin is none { @attribute(site, receiver, name) } else { Value() }
 

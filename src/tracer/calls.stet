@@ -1,4 +1,5 @@
-// Calls: works out what's being called, and passes the call to the part that knows that kind.
+// Evaluates a call: works out what's being called, and hands it to the code for that kind of
+// callee.
 part of tracer
 
 fn Tracer.evaluate_call(
@@ -54,7 +55,7 @@ fn Tracer.call_object(edit self, site: ExpressionId, callee: Thing, arguments: A
     if callee is :class(class) { return tracer.construct(site, class, arguments) }
 
     own = tracer.call_special(site, Value.of(callee), ["__call__"], arguments)
-    name = "?.{tracer.program.callee_name(site) else ""}"
+    name = name_on_unknown(tracer.program.callee_name(site) else "")
     union([tracer.call_named(site, name, arguments), own])
   })
 }

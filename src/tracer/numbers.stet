@@ -156,8 +156,7 @@ fn Tracer.round(
 // A mode is none if the audit can't tell which it is.
 fn Tracer.modes(self, kind: Kind, rounding: Value) -> List<Mode?> {
   // Only a Decimal follows the context, which `getcontext().rounding = …` changes.
-  is_context_changed =
-    kind == :decimal and not @load(:stray_attribute("rounding")).things.is_empty()
+  is_context_changed = kind == :decimal and @is_default_mode_changed()
   rounding.things.map((thing, _) => match thing {
     :nothing if not is_context_changed => some(Mode.half_even)
     :named(name) | :number(_, some(:string(name))) => {
@@ -180,40 +179,6 @@ fn Tracer.round_to_int(edit self, site: ExpressionId, given: Value, mode: Mode) 
     action: Action = if route.amount.is_unchanged_by_rounding(0) { :unchanged } else { :rounded }
     @record(site, action, route.amount.rounded(0, mode).converted(:int), [route]).value()
   }))
-}
-
-// Notes the mode and precision that an outside call may give to decimal's context.
-fn Tracer.note_context(edit self, site: ExpressionId, name: Str, arguments: Arguments) {
-  if not name.starts_with("decimal.") { return }
-
-  for thing, _ in union([arguments.receiver] + arguments.all()).things {
-    if thing is :named("decimal.BasicContext" | "decimal.ExtendedContext") {
-      @store(:stray_attribute("prec"), @literal(site, Amount(:int, 0), :integer(9)))
-    }
-  }
-
-  if name is not "decimal.Context" | "decimal.setcontext" | "decimal.localcontext" { return }
-  if arguments.all().is_empty() { return }
-
-  @store(:stray_attribute("rounding"), @untraced(site).value())
-  position: Int? = if name == "decimal.Context" { 0 } else { none }
-  if arguments.find(position, "prec") is some(digits) { @store(:stray_attribute("prec"), digits) }
-}
-
-// Once any code lowers `getcontext().prec`, any sum or product of Decimals may be rounded. So where
-// a Decimal is charged or turned into something else, it gains a route that says so.
-fn Tracer.final_routes(edit self, site: ExpressionId, given: Value) -> List<Route> {
-  var routes = @routes(site, given)
-  precisions = @routes(site, @load(:stray_attribute("prec")))
-  low = precisions.first_where(
-    route => not (route.integer() is some(digits) and digits >= decimal_precision)
-  ) else return routes
-  for route in routes.filter(each => each.amount.kind == :decimal) {
-    cut = Amount { ..route.amount, history: History { ..route.amount.history, was_untraced: true } }
-    routes.push(@record(site, :cut_short, cut, [route, low]))
-  }
-
-  routes
 }
 
 // Writes a number as text, as f"{x:.2f}" does, or without `places`, as f"{x}" does.

@@ -57,7 +57,7 @@ fn Tracer.use_outside(edit self, site: ExpressionId, thing: Thing) {
     :named(name) => {
       for charge in @charges_of(thing) { @post(site, charge, :found(@untraced(site).value())) }
 
-      if name.strip_prefix("?.") is some(method) {
+      if member_of_unknown(name) is some(method) {
         @release(site, @call_namesakes(site, method, anything))
       }
     }

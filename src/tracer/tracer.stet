@@ -14,6 +14,7 @@ part pooling
 part attributes
 part unknown_objects
 part numbers
+part decimal_context
 part containers
 part container_calls
 part classes
@@ -53,17 +54,25 @@ type Tracer {
   trail: Trail = Trail(),
   cells: Map<Cell, Value> = Map(),
   imported: Set<Text> = Set(),
-  running: List<Function> = [],
-  calling: List<ObjectCall> = [],
-  resolved_calls: Set<ExpressionId> = Set(),
+  running: List<Function> = [],  // The functions whose bodies are being traced, innermost last.
+  calling: List<ObjectCall> = [],  // The calls under way that may lead straight back to themselves.
   caller: ExpressionId? = none,  // The call that's being traced.
-  wrapping: Wrapping? = none,
+  wrapping: Wrapping? = none,  // The one that the running code is part of, if any.
   wrapper_scopes: Set<ScopeId> = Set(),  // The functions and classes that wrappers are of.
+
+  // The calls that have found something to call on some route. Any other is known only by its name.
+  resolved_calls: Set<ExpressionId> = Set(),
+
+  // This tracer starts at every function, only to learn who calls whom and what `aliased_charges`
+  // are. The routes that it finds aren't judged.
+  is_survey: Bool = false,
+
+  // The decorated functions that are charge functions under another name, as after `post = send`.
+  aliased_charges: List<ScopeId> = [],
 
   // The charge functions that a decorator has called with no amount, and for no known call.
   missing_when_passed_on: Set<(ScopeId, Charge)> = Set(),
-  is_survey: Bool = false,
-  aliased_charges: List<ScopeId> = [],
+
   reached: Set<ScopeId> = Set(),
   callers: Map<ScopeId, Set<ScopeId>> = Map(),
   pooled: Set<Function> = Set(),
@@ -258,9 +267,6 @@ fn merged_history(routes: [Route]) -> History {
   for route in routes { history = history.merged(route.amount.history) }
   history
 }
-
-// The digits that a Decimal holds by default.
-const decimal_precision = 28
 
 // Joins `from` to a value that builds up over many rounds, and returns whether that grew. A loop of
 // `balance *= rate` would add places forever. So after the first round, if the value already has

@@ -2,9 +2,18 @@
 // what's done to its member is done to each audited namesake.
 part of tracer
 
-// The name is kept, since it may be a source's or a charge's.
+// An unknown object's member is treated as something outside the audit, whose dotted name has "?"
+// for its owner. No Python name can clash with that, and the last word can still match a source's
+// or a charge's.
+const unknown_owner = "?."
+
+fn name_on_unknown(member: Str) -> Text { "{unknown_owner}{member}" }
+
+// The member that such a name was made from, or none for any other name.
+fn member_of_unknown(name: Str) -> Str? { name.strip_prefix(unknown_owner) }
+
 fn Tracer.unknown_attribute(edit self, site: ExpressionId, name: Str) -> Value {
-  @named(site, "?.{name}")
+  @named(site, name_on_unknown(name))
 }
 
 // An unknown object may give any field or property of that name.
