@@ -5,10 +5,10 @@ type Arguments {
   positional: List<Value> = [],
   named: Map<Text, Value> = Map(),
   optional: Set<Text> = Set(),  // Those of the named that may be left out.
-  spread: Spread? = none,
-  receiver: Value = Value(),      // The x in x.f().
+  spread: Frozen<Spread>? = none,  // It's rare, and is kept out of line to save stack.
+  receiver: Value = Value(),  // The x in x.f().
   is_from_outside: Bool = false,  // Any parameter that's left may be given anything.
-  self_of: ScopeId? = none,       // The class of the calling method, if it passes its `self` first.
+  self_of: ScopeId? = none,  // The class of the calling method, if it passes its `self` first.
 }
 
 // The arguments that *args or **kwargs gives, where the audit can't tell one from another.
@@ -39,7 +39,7 @@ fn Arguments.add_spread(
   names: List<Text>? = none,
   is_starred: Bool = false,
 ) {
-  var spread = @spread.take() else Spread {}
+  var spread = @spread?.value else Spread {}
   spread.items.join(given)
   if is_starred { spread.has_starred = true }
   if names is some(known) {
@@ -48,7 +48,7 @@ fn Arguments.add_spread(
     spread.is_open = true
   }
 
-  @spread = spread
+  @spread = Frozen.of(spread)
 }
 
 fn passing(positional: [Value]) -> Arguments { Arguments { positional } }

@@ -4,7 +4,7 @@ part of tracer
 
 // Traces code on behalf of a call, or of none. The objects, functions and captured variables that
 // the code makes are kept apart from other calls'.
-inline fn Tracer.with_caller<T>(edit self, call: ExpressionId?, follow: fn(edit Tracer) -> T) -> T {
+fn Tracer.with_caller<T>(edit self, call: ExpressionId?, follow: fn(edit Tracer) -> T) -> T {
   outer = replace(edit @caller, call)
   found = follow(edit self)
   @caller = outer
@@ -17,11 +17,7 @@ type Wrapping { function: ScopeId, site: ExpressionId }
 
 // Traces code as part of that wrapping, or of none. That's how an amount that reaches the bare
 // function is posted to the call that it came from.
-inline fn Tracer.with_wrapping<T>(
-  edit self,
-  wrapping: Wrapping?,
-  follow: fn(edit Tracer) -> T,
-) -> T {
+fn Tracer.with_wrapping<T>(edit self, wrapping: Wrapping?, follow: fn(edit Tracer) -> T) -> T {
   outer = replace(edit @wrapping, wrapping)
   found = follow(edit self)
   @wrapping = outer
@@ -38,7 +34,7 @@ type ObjectCall { callee: Thing, site: ExpressionId, depth: Size }
 
 // A call of an object, a class or a function's wrappers may lead straight back to itself, with no
 // function between to be pooled. The inner call isn't followed, so its result is untraced.
-inline fn Tracer.unless_circular(
+fn Tracer.unless_circular(
   edit self,
   site: ExpressionId,
   callee: Thing,

@@ -52,22 +52,29 @@ fn Tracer.call_function(
   // A source's own body is looked at even so, since its decorators may hide what that returns.
   if sources.is_empty() and wrapped is some(results) { return results }
 
-  // The bare function's body runs for the call of its wrappers, but isn't one of them.
-  caller = @wrapping_of(function)?.site else site
-  wrapping = if function.is_bare { none } else { @wrapping }
-  returned = @with_caller(caller, (edit tracer) => {
+  // The bare function's body runs for the call of its wrappers.
+  returned = @with_caller(@wrapping_of(function)?.site else site, (edit tracer) => {
     values = tracer.parameter_values(function.scope, arguments, receiver)
     if wrapped is none {
       tracer.post_if_charge(site, function, arguments, values, is_bound: receiver is not none)
     }
 
-    body = Function { ..function, is_bare: false }
-    tracer.with_wrapping(wrapping, (edit inner) => inner.run_call(body, values))
+    if function.is_bare {
+      tracer.run_bare(function, values)
+    } else {
+      tracer.run_call(function, values)
+    }
   })
 
   if sources.is_empty() { return @carried(site, :returned, returned) }
 
   union([@supply(site, sources), @source_floats(site, function.scope, returned, wrapped)])
+}
+
+// A bare function's body is no part of its wrappers.
+fn Tracer.run_bare(edit self, function: Function, values: [Value]) -> Value {
+  body = Function { ..function, is_bare: false }
+  @with_wrapping(none, (edit tracer) => tracer.run_call(body, values))
 }
 
 // A quicker call, for a method that's only one of many that may be meant. Its body is traced with
