@@ -9,7 +9,7 @@ import sys
 
 from against_python import (ANY, CHOICES, COMPOUND, FAULTS, MODES, SIMPLE, Program, block, certain, filled, headings,
                             rng, step)
-from auditing import run_audit
+from auditing import run_audit, sections
 
 FORMS = {**ANY, "E": ANY["E"] + ["billed(E)", "billed(cents(E))", "billed(cents_by(E, M))"] * 3}
 STEPS = ["a = billed(a)", "a = billed(cents(a * rate()))", "a += cents(rate())", "a = cents(a / 7)"]
@@ -37,11 +37,6 @@ class ApprovedProgram(Program):
         code = re.sub(r"(?m)^ +(\w, )?a(, \w)? \+?= .*", r"\g<0>; a = approve(a, 'a')", self.code)
         self.files[self.path] = code.replace("def billed(x): return x", "def billed(x): return approve(x)")
         return self.run(times, approve=approve)
-
-
-def sections(report, verdict):
-    return {(found[1], int(found[2])): found[0]
-            for found in re.finditer(rf"(?m)^{verdict} (\S+):(\d+):.*\n(  .*\n)*", report)}
 
 
 def audit_approved(programs, mode):

@@ -1,4 +1,4 @@
-"""Runs the built program, $PROGRAM, for the scripts that compare it with real runs."""
+"""Runs the built program, $PROGRAM, and reads its report, for the other scripts."""
 import contextlib
 import json
 import os
@@ -29,16 +29,25 @@ def folder_of(files):
         yield folder
 
 
-def run_audit(files, charge="post", position=1, **policy):
+def run_program(folder, *arguments, policy="policy.json"):
+    return subprocess.run([os.environ["PROGRAM"], "--policy", policy, *arguments], cwd=folder, capture_output=True, text=True)
+
+
+def run_audit(files, *options, charge="post", position=1, **policy):
+    """Audits a folder of these files. Any other keyword is a field of the policy."""
     policy = {"sources": SOURCES, "charges": [{"function": charge, "position": position}], **policy}
     with folder_of({**files, "policy.json": json.dumps(policy)}) as folder:
-        return subprocess.run([os.environ["PROGRAM"], "--policy", "policy.json", "."],
-                              cwd=folder, capture_output=True, text=True)
+        return run_program(folder, *options, ".")
+
+
+def sections(report, verdict="FAIL"):
+    """Returns the report's section on each charge with that verdict, by its file's path and its line."""
+    return {(found[1], int(found[2])): found[0]
+            for found in re.finditer(rf"(?m)^{verdict} (\S+):(\d+):.*\n(  .*\n)*", report)}
 
 
 def audit(files, **policy):
-    """Returns the report's section on each failed charge, by its file's path and its line."""
+    """Returns the sections on the failed charges of an audit that isn't clean."""
     done = run_audit(files, **policy)
     assert done.returncode == 1, done.stderr
-    return {(found[1], int(found[2])): found[0]
-            for found in re.finditer(r"FAIL (\S+):(\d+):.*?\n\n", done.stdout, re.DOTALL)}
+    return sections(done.stdout)

@@ -4,23 +4,18 @@
 Its count has each charge that didn't fail as unconfirmed. The files are the example's, and copies of them that
 are damaged at random. Takes a seed as its argument.
 """
-import os
+import functools
 import random
-import subprocess
 import sys
 from pathlib import Path
 
-from auditing import folder_of
+from auditing import folder_of, run_program
 
 EXAMPLE = Path(__file__).parent.parent / "example"
 CODE = {f"billing/{path.name}": path.read_text() for path in sorted(EXAMPLE.glob("billing/*.py"))}
 DAMAGE = ["", "(", "'", "\0", " ", "yield\n", "x = 1" + " + 1" * 9000 + "\n"]
 random.seed(sys.argv[1] if len(sys.argv) > 1 else 1)
-
-
-def run(folder, *arguments):
-    return subprocess.run([os.environ["PROGRAM"], "--policy", EXAMPLE.resolve() / "policy.json", *arguments],
-                          cwd=folder, capture_output=True, text=True)
+run = functools.partial(run_program, policy=EXAMPLE.resolve() / "policy.json")
 
 
 def damaged(code):

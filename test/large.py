@@ -1,9 +1,6 @@
 #!/usr/bin/env python3
 """Runs the built program, $PROGRAM, on about 50,000 lines, some of them very long or deep."""
-import json
-import os
-import subprocess
-from pathlib import Path
+from auditing import run_audit
 
 SHARED = """\
 from decimal import Decimal
@@ -26,11 +23,10 @@ def bill{n}(student):
     post(invoice.total())
 """
 
-Path("code").mkdir()
-Path("code/shared.py").write_text(SHARED)
+files = {"shared.py": SHARED}
 for department in range(200):
     bills = [BILL.format(n=n, extra="25" if n else "Decimal(0.5)") for n in range(20)]
-    Path(f"code/department{department}.py").write_text("from shared import *\n" + "".join(bills))
+    files[f"department{department}.py"] = "from shared import *\n" + "".join(bills)
 
 # Each of these has one float, at its far end.
 awkward = {
@@ -40,19 +36,13 @@ awkward = {
     "table": "FEES = {\n" + "".join(f"'c{n}': {{'fee': {n}}},\n" for n in range(5000)) + "'z': {'fee': 0.5}}\npost(FEES[c]['fee'])",
 }
 for name, code in awkward.items():
-    Path(f"code/{name}.py").write_text(code)
+    files[f"{name}.py"] = code
 
-Path("code/waiver.py").write_text("from shared import *\ndef billed(): return cents(tuition() / 3)\npost(cents(billed() / 2))")
+files["waiver.py"] = "from shared import *\ndef billed(): return cents(tuition() / 3)\npost(cents(billed() / 2))"
 
 
 def expect_summary(summary, *options, **policy):
-    Path("policy.json").write_text(json.dumps({
-        "sources": [{"function": "tuition", "kind": "decimal", "places": 2}],
-        "charges": [{"function": "post", "position": 1}],
-        **policy,
-    }))
-    done = subprocess.run([os.environ["PROGRAM"], "--policy", "policy.json", *options, "code"],
-                          capture_output=True, text=True)
+    done = run_audit(files, *options, **policy)
     assert done.returncode == 1, done.stderr[:2000]
     assert done.stdout.endswith(f"4,005 charges checked: {summary}.\n"), done.stdout[-200:]
     return done.stdout
@@ -64,6 +54,6 @@ expect_summary("3,800 passed, 1 approved, 204 failed", approvals=[{"function": n
 
 # Half of these drafts are only refused once their code has been translated.
 for n in range(2000):
-    Path(f"code/department{n % 200}_draft{n}.py").write_text(BILL.format(n=n, extra="0.5") + ("yield" if n % 2 else "("))
+    files[f"department{n % 200}_draft{n}.py"] = BILL.format(n=n, extra="0.5") + ("yield" if n % 2 else "(")
 report = expect_summary("3,800 unconfirmed, 205 failed", "--keep-going")
 assert report.count("can't be parsed, and was left out.\n") == 2000
