@@ -7,9 +7,9 @@ argument chooses another seed.
 import re
 import sys
 
-from against_python import (ANY, CHOICES, COMPOUND, FAULTS, MODES, SIMPLE, Program, block, certain, filled, headings,
-                            rng, step)
 from auditing import run_audit, sections
+from random_billing import (ANY, CHOICES, COMPOUND, FAULTS, MODES, SIMPLE, Program, block, check_faults_are_reported,
+                            check_reported_faults_happen, filled, rng, step)
 
 FORMS = {**ANY, "E": ANY["E"] + ["billed(E)", "billed(cents(E))", "billed(cents_by(E, M))"] * 3}
 STEPS = ["a = billed(a)", "a = billed(cents(a * rate()))", "a += cents(rate())", "a = cents(a / 7)"]
@@ -24,6 +24,9 @@ class ApprovedProgram(Program):
         self.approvals = [{**place, "rounding": rng.choice([None, None, "half_even", "down"]),
                            "places": rng.choice([None, None, 0, 3]), "reason": "Drawn"}
                           for place in places for _ in range(rng.choice([0, 1, 1, 2]))]
+
+    def __str__(self):
+        return f"{self.code}\n{self.approvals}"
 
     def run_approved(self, mode, times=60):
         """Runs a copy of the code that applies the approvals at their places."""
@@ -64,12 +67,8 @@ def check_nothing_else_is_excused():
         failed, count = audit_approved(programs, mode)
         approved += count
         for program in programs:
-            for line, amount in program.run_approved(mode):
-                section = failed.get((program.path, line), "")
-                for fault in amount.faults(MODES.get(mode)):
-                    assert fault in headings(section), \
-                        f"missed '{fault}' at line {line} of\n{program.code}\n{mode} {program.approvals}\n{section}"
-                    seen.add(fault)
+            faults, _ = check_faults_are_reported(program, program.run_approved(mode), failed, mode)
+            seen |= faults
     assert seen == FAULTS and approved > 15, approved
 
 
@@ -83,14 +82,7 @@ def check_each_covered_rounding_is_excused():
         failed, count = audit_approved(programs, mode)
         approved += count
         for program in programs:
-            unseen = {(line, certain({fault for fault in FAULTS if fault in heading}))
-                      for (path, line), section in failed.items() if path == program.path
-                      for heading in headings(section).splitlines()}
-            for line, amount in program.run_approved(mode, 20_000):
-                unseen.discard((line, certain(amount.faults(MODES.get(mode)))))
-                if not unseen:
-                    break
-            assert not unseen, f"under {mode} and {program.approvals}, no run has these lines' faults: {unseen}\n{program.code}"
+            check_reported_faults_happen(program, program.run_approved(mode, 20_000), failed, mode)
     assert approved > 15, approved
 
 
