@@ -1,12 +1,11 @@
 #!/usr/bin/env python3
 """An argument goes where Python puts it, and nowhere else."""
-from verdicts import check
+from verdicts import LOGGED, check
 
 HEADER = """\
 from dataclasses import KW_ONLY, InitVar, dataclass, field
 from typing import ClassVar
-def logged(f): return lambda *given, **named: f(*given, **named)
-"""
+""" + LOGGED
 
 # Each has Line's bases, its line before `fee`, and the arguments before the fee, which are floats.
 LAYOUTS = [("", "other: float = 0", "0.25, "), ("", "other: int = field(init=False, default=0)", ""),

@@ -5,7 +5,7 @@ Where that's the only route, the report is the one from naming the object's clas
 on a second method too, so that its wrapper doesn't start a route of its own.
 """
 from auditing import run_audit
-from verdicts import check_each, posted
+from verdicts import LOGGED, check_each, posted
 
 # Each is a decorator `own` for a method of (self, fee), which passes on CHANGE in place of x.
 FOLLOWED = [
@@ -20,7 +20,7 @@ OBJECTS = [
     "class own:\n def __init__(self, f): self.f = f\n def __call__(self, x): return self.f(None, CHANGE)",
     "class own:\n def __init__(self, f): self.f = f\n def __get__(self, at, kind): return lambda x: self.f(at, CHANGE)",
 ]
-HEADER = "import functools\ndef logged(f): return lambda *given, **named: f(*given, **named)\n"
+HEADER = "import functools\n" + LOGGED
 QUOTE = " @own\n def quote(self, fee): return fee\n"
 BILL = " def bill(self, fee): post(fee)\n"
 PLAIN_BILLERS = [f"class Biller:\n{QUOTE} @own\n{BILL}", f"class Base:\n{QUOTE} @own\n{BILL}class Biller(Base): pass\n"]

@@ -7,13 +7,12 @@ import re
 from decimal import Decimal
 
 from auditing import run_audit
-from verdicts import check, check_each, posted
+from verdicts import LOGGED, check, check_each, posted
 
 HEADER = """\
 import erp, functools
 from decimal import Decimal
-def logged(f): return lambda *given, **named: f(*given, **named)
-"""
+""" + LOGGED
 
 # Each is a decorator `own` for a function of (payer, amount), which passes on CHANGE in place of x.
 FOLLOWED = [

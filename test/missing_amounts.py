@@ -6,14 +6,10 @@ Each pair of routes through a call is audited together, with and without an appr
 import itertools
 
 from auditing import run_audit
-from verdicts import check_each
+from verdicts import LOGGED, check_each
 
 NO_AMOUNT = "No amount was found"
-HEADER = """\
-import erp
-def logged(f): return lambda *given, **named: f(*given, **named)
-def share(): return round(tuition() / 3, 2)
-"""
+HEADER = f"import erp\n{LOGGED}def share(): return round(tuition() / 3, 2)\n"
 FEES = {"tuition()": [], "round(share() / 2, 2)": [{"function": "share", "reason": "Rule"}]}
 BY_NAME, TAX = {"function": "Ledger.post"}, {"function": "Ledger.post", "argument": "tax"}
 BY_POSITION = {"function": "Ledger.post", "position": 2}

@@ -4,9 +4,9 @@
 The arguments on either side of it are sound in half of the programs, and floats in the rest. So judging
 either of them gives a wrong verdict.
 """
-from verdicts import check
+from verdicts import LOGGED, check
 
-HEADER = "import erp\ndef logged(f): return lambda *given, **named: f(*given, **named)\n"
+HEADER = "import erp\n" + LOGGED
 REST = "student, amt, term): erp.submit(amt)\n"
 
 # Each defines Ledger, and has what a call through the class passes before the student.

@@ -11,6 +11,9 @@ from auditing import folder_of, run_audit
 
 GOOD, BAD = "tuition()", "0.5"
 
+# An audited decorator that passes everything on unchanged.
+LOGGED = "def logged(f): return lambda *given, **named: f(*given, **named)\n"
+
 # Runs main.py, and then its `host` if it has one, which is text so that the audit doesn't see it.
 RUNNER = """\
 import builtins, sys, types
