@@ -78,7 +78,8 @@ fn Tracer.run_bare(edit self, function: Function, values: [Value]) -> Value {
 }
 
 // A quicker call, for a method that's only one of many that may be meant. Its body is traced with
-// its other pooled calls, and the caller supplies a source's amount.
+// its other pooled calls, and a source's own amount is left to `call_unseen`. Unlike
+// `call_function`, it fills the parameters before the wrappers run, and keeps the current caller.
 fn Tracer.call_pooled(
   edit self,
   site: ExpressionId,
